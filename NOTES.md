@@ -1,0 +1,42 @@
+# Notes
+
+## Open questions
+- **May a spare set go for minor work while the brigade is already below the minimum?** Taking it
+  costs no team, but it does "leave fewer teams than the minimum". Today it has to wait, which is
+  the safer reading: that spare is part of the next team.
+- **May the chief repair a set, or sign one in?** The brief gives both to mechanics, so today the
+  chief may do neither. A workshop needs two mechanics, and a third to sign in a set that both have
+  worked on.
+- **Is a team the same size for every model?** Today the chief sets one size for the brigade.
+- **Should the page be in Polish?** It's in English, as the brief is. Polish names and reports are
+  kept and searched as they're typed.
+
+## Rules that always hold
+1. A set counts only while it's on the rack, isn't retired, and has no open "unusable" report.
+2. A team is a full number of counting sets of one model. Sets of different models never add up to
+   a team.
+3. A set that's reported unusable stops counting at once. No report is refused or held back because
+   of what it does to the number of teams.
+4. Minor work never starts if it would leave fewer teams than the chief's minimum, even when two
+   mechanics act together. Minor work is any work on a set that still counts, routine service too.
+5. The repair of an unusable set never has to wait for the minimum.
+6. A set leaves the bench only when a mechanic signs in its recorded repair.
+7. Nobody signs off their own repair. That goes for everyone who has had the set on their bench
+   since it left the rack.
+8. A reported defect is never changed or withdrawn. It closes only when a repair that names it is
+   signed in.
+9. A repair that would complete another team is never listed below one that wouldn't.
+10. Only the chief sets the minimum and the size of a team, and keeps the list of models and sets.
+11. Every change to a set is logged in the name of whoever made it, and the log is never rewritten.
+12. Nobody outside the brigade sees or changes anything, and only the chief sees email addresses.
+
+| | Rescuer | Mechanic | Chief |
+|-|-|-|-|
+| See the desk, the sets and the log | yes | yes | yes |
+| Report a defect | yes | yes | yes |
+| Take a set to the bench, record a repair, sign one in or send it back | | yes | |
+| Set the minimum and the team size; add, correct and retire sets | | | yes |
+| Invite people, give roles and disable accounts | | | yes |
+
+## Other rules
+- Nobody joins by themselves. The chief invites each person.
