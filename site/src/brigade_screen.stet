@@ -1,0 +1,12 @@
+// Where the chief keeps the brigade's models.
+import ./layout { Shell }
+import ./model_list { ModelList }
+import ../../src/models
+
+view BrigadeScreen() at "/" in Shell {
+  live models = await Server.models.list()
+
+  <title>"Brigade"</title>
+  <h1>"Brigade"</h1>
+  <ModelList models={@models}/>
+}

@@ -1,0 +1,46 @@
+// The models of breathing set that the brigade owns. The chief keeps the list.
+import calls { Edit }
+import unicode
+import extra/text_order
+import server/backend { Staff, Tx, User }
+import ./access
+import ./state { State }
+
+pub type ModelName = state.ModelName
+pub data Model { key id: Text, name: ModelName }
+
+pub fn by_name(db: State) -> List<Model> {
+  var models = db.models.all().map(row => Model { id: row.key(), name: row.value().name })
+  text_order.sort_by(edit models, model => model.name)
+  models
+}
+
+export query list(_user: User, db: State) -> List<Model> { by_name(db) }
+
+export mutation add(_chief: Staff, edit db: State, edit tx: Tx, name: ModelName) -> Text {
+  id = tx.new_id()
+  db.models.insert(id, state.Model { name: unused_name(db, id, name) })
+  id
+}
+
+export mutation rename(
+  _chief: Staff,
+  edit db: State,
+  id: Text,
+  name: Edit<ModelName>,
+) -> ModelName {
+  new_name = unused_name(db, id, name.over(access.model(db, id).name))
+  db.models.put(id, state.Model { name: new_name })
+  new_name
+}
+
+// Two spellings of one model would split its sets, and hide a team.
+fn unused_name(db: State, id: Str, typed: Str) -> ModelName {
+  name = ModelName.of(unicode.trim(typed)) else fail calls.invalid("Enter a name.", field: "name")
+  if db.models.find(it => it.name, unicode.name_key(name)) is some((other_id, other))
+      and other_id != id {
+    fail calls.invalid("{other.name} is already on the list.", field: "name")
+  }
+
+  name
+}
