@@ -5,6 +5,7 @@ import ./account { signed_in }
 import ./main { play }
 import ./people { invited }
 import ./models
+import ./register
 
 // The brigade shares one workshop, so this is about roles and strangers. It finds each export by
 // itself, and fails if someone can use one that isn't listed for them below.
@@ -41,7 +42,8 @@ fn set_up_users(name: Str) -> Customer {
   ((rescuer, _), (mechanic, _)) = (invited(name), invited("mechanic-{name}", :mechanic))
   (leaver, leaver_id) = invited("left-{name}", :mechanic)
   chief.send(Server.people.set_disabled(leaver_id, true))
-  _ = chief.send(Server.models.add("Model {name}"))
+  model_id = chief.send(Server.models.add("Model {name}"))
+  _ = chief.send(Server.register.add(model_id, "{name}-1..{name}-3"))
   Customer {
     people: [copy mechanic, copy rescuer],
     staff: [chief],

@@ -7,10 +7,15 @@ import ./access
 import ./state { State }
 
 pub type ModelName = state.ModelName
-pub data Model { key id: Text, name: ModelName }
+pub data Model { key id: Text, name: ModelName, set_count: Int }
 
 pub fn by_name(db: State) -> List<Model> {
-  var models = db.models.all().map(row => Model { id: row.key(), name: row.value().name })
+  var models = db.models.all().map(row => Model {
+    id: row.key(),
+    name: row.value().name,
+    set_count: db.sets.count_by(it => it.model, row.key()),
+  })
+
   text_order.sort_by(edit models, model => model.name)
   models
 }
@@ -32,6 +37,15 @@ export mutation rename(
   new_name = unused_name(db, id, name.over(access.model(db, id).name))
   db.models.put(id, state.Model { name: new_name })
   new_name
+}
+
+export mutation remove(_chief: Staff, edit db: State, id: Text) {
+  model = access.model(db, id)
+  if db.sets.count_by(it => it.model, id) > 0 {
+    fail calls.invalid("{model.name} can't be removed, since there are sets of it.")
+  }
+
+  db.models.remove(id)
 }
 
 // Two spellings of one model would split its sets, and hide a team.

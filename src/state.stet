@@ -4,8 +4,9 @@ import unicode
 import server/members
 import server/saved_state
 import server/store
-import ./roles
+import ./breathing_set { BreathingSet }
 import ./roles { Role }
+import ./rules
 
 // A form shows the message that follows each `where`.
 pub type UserName = Text
@@ -21,10 +22,26 @@ pub ModelIndexes is store.Indexes<Text, Model> {
   fn add_keys(edit self, _id: Text, model: Model) { @name.add_unique(unicode.name_key(model.name)) }
 }
 
+// `ready` has the sets that count, by their model.
+pub data SetIndexes {
+  number: store.Index<Text>,
+  model: store.Index<Text>,
+  ready: store.Index<Text>,
+}
+
+pub SetIndexes is store.Indexes<Text, BreathingSet> {
+  fn add_keys(edit self, _id: Text, set: BreathingSet) {
+    @number.add_unique(unicode.name_key(set.number))
+    @model.add(set.model_id)
+    if set.counts() { @ready.add(set.model_id) }
+  }
+}
+
 // The whole brigade may see all of these rows. Each table's key is an id.
 pub type State {
   pub names: store.Table<Text, UserName> = store.Table(),
   pub models: store.Table<Text, Model, store.InMemory, ModelIndexes> = store.Table(),
+  pub sets: store.Table<Text, BreathingSet, store.InMemory, SetIndexes> = store.Table(),
 }
 
 pub State is store.Tables
@@ -48,13 +65,20 @@ pub State is saved_state.Stored {
   // This runs after every change, whichever mutation made it. If a rule is broken, nothing is
   // saved.
   fn rules(before: State, after: State, edit tx: saved_state.Tx) {
-    State { names, models } = after
-    is_chief = roles.is_chief(tx.role)
+    State { names: _, models: _, sets: _ } = after  // A new table won't compile until it's listed.
 
-    only_own_name = names.all_changes(before.names, (member_id, _, _) => member_id == tx.user_id)
-    tx.guard_rule("only the chief can set someone else's name", is_chief or only_own_name)
+    tx.guard_rule(
+      "only the chief can set someone else's name",
+      rules.only_chief_names_others(before, after, tx),
+    )
+    tx.guard_rule(
+      "only the chief keeps the register",
+      rules.only_chief_keeps_register(before, after, tx),
+    )
+    tx.guard_rule("no set is removed", rules.no_set_is_removed(before, after))
+  }
 
-    same_models = models.all_changes(before.models, (_, _, _) => false)
-    tx.guard_rule("only the chief keeps the list of models", is_chief or same_models)
+  fn invariants(before: State, after: State, edit checks: saved_state.Checks) {
+    checks.guard_rule("every set has a model", rules.every_set_has_a_model(before, after))
   }
 }

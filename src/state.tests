@@ -4,6 +4,7 @@
 fn workshop() -> State {
   var db = State {}
   db.models.insert("w70", Model { name: "W-70" })
+  db.sets.insert("1", BreathingSet { number: "W-1", model_id: "w70" })
   db
 }
 
@@ -27,5 +28,23 @@ test "only the chief keeps the list of models" {
   (id, model) = (each("w70", "bg4"), Model { name: "BG4" })
   expect broken_rule("ann", :chief, db => db.models.put(id, model)) is none
   expect broken_rule("ann", :mechanic, db => db.models.put(id, model))
-    == "only the chief keeps the list of models"
+    == "only the chief keeps the register"
+}
+
+test "only the chief adds, renumbers or retires a set" {
+  (id, set) = each(
+    ("2", BreathingSet { number: "W-2", model_id: "w70" }),
+    ("1", BreathingSet { number: "W-2", model_id: "w70" }),
+    ("1", BreathingSet { number: "W-1", model_id: "w70", is_retired: true }),
+  )
+  expect broken_rule("ann", :chief, db => db.sets.put(id, set)) is none
+  expect broken_rule("ann", :mechanic, db => db.sets.put(id, set))
+    == "only the chief keeps the register"
+}
+
+test "not even the chief removes a set, or leaves one without a model" {
+  stray = BreathingSet { number: "D-1", model_id: "bg4" }
+  expect broken_rule("ann", :chief, db => db.sets.remove("1")) == "no set is removed"
+  expect broken_rule("ann", :chief, db => db.models.remove("w70")) == "every set has a model"
+  expect broken_rule("ann", :chief, db => db.sets.put("2", stray)) == "every set has a model"
 }

@@ -1,4 +1,5 @@
-// Where the chief keeps the brigade's models.
+// Where the chief keeps the brigade's models and sets.
+import ./add_sets_form { AddSetsForm }
 import ./layout { Shell }
 import ./model_list { ModelList }
 import ../../src/models
@@ -8,5 +9,8 @@ view BrigadeScreen() at "/" in Shell {
 
   <title>"Brigade"</title>
   <h1>"Brigade"</h1>
-  <ModelList models={@models}/>
+  <div class="columns">
+    <ModelList models={@models}/>
+    <AddSetsForm models={@models}/>
+  </div>
 }

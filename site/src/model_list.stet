@@ -1,4 +1,4 @@
-// The chief's list of models, with forms to add and rename one.
+// The chief's list of models, with forms to add, rename and remove one.
 import editing { Draft }
 import ../../src/models { Model }
 
@@ -35,7 +35,18 @@ view ModelRow(model: Model) {
     if @is_renaming {
       <RenameForm model={model} on.close={@is_renaming = false}/>
     } else {
-      <div><strong>{model.name}</strong></div>
+      <div>
+        <strong>{model.name}</strong><small>{model.set_count.with_noun("set", "sets")}</small>
+      </div>
+      if model.set_count == 0 {
+        <button
+          class="ghost small"
+          aria-label="Remove {model.name}"
+          on.click={await Server.models.remove(model.id)}
+        >
+          "Remove"
+        </button>
+      }
       <button class="ghost small" aria-label="Rename {model.name}" on.click={@is_renaming = true}>
         "Rename"
       </button>

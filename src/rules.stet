@@ -1,0 +1,33 @@
+// The rules in NOTES.md about saved data. Each compares the State before a change with the State
+// after it, and `State.rules` runs them all after every change.
+import server/saved_state { Tx }
+import ./roles
+import ./state { State }
+
+pub fn only_chief_names_others(before: State, after: State, tx: Tx) -> Bool {
+  roles.is_chief(tx.role) or after.names.all_changes(before.names, (id, _, _) => id == tx.user_id)
+}
+
+pub fn only_chief_keeps_register(before: State, after: State, tx: Tx) -> Bool {
+  same_models = after.models.all_changes(before.models, (_, _, _) => false)
+  same_entries = after.sets.all_new_values(
+    before.sets,
+    set => (set.number, set.model_id, set.is_retired),
+    _ => false,
+  )
+
+  roles.is_chief(tx.role) or (same_models and same_entries)
+}
+
+// Otherwise a set could be removed with its defects, and added again without them.
+pub fn no_set_is_removed(before: State, after: State) -> Bool {
+  after.sets.all_changes(before.sets, (_, _, set) => set is not none)
+}
+
+pub fn every_set_has_a_model(before: State, after: State) -> Bool {
+  after.sets.all_new_values(before.sets, set => set.model_id, id => after.models.has(id))
+    and after.models.all_changes(
+      before.models,
+      (id, _, model) => model is not none or after.sets.count_by(it => it.model, id) == 0,
+    )
+}
