@@ -40,3 +40,8 @@
 
 ## Other rules
 - Nobody joins by themselves. The chief invites each person.
+- A new brigade starts with five sets to a team and a minimum of two teams.
+- The chief may raise the minimum above what the brigade has. Work that's already on the bench goes on.
+- A new set counts at once. Up to 200 can be added at a time, and either all are added or none.
+- No two sets share a number, and no two models a name, whatever their case.
+- A model can be removed only if it has no sets.

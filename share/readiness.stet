@@ -3,8 +3,8 @@
 pub type TeamSize = Int where 1 <= it <= 20, "A team takes from 1 to 20 sets."
 pub type Minimum = Int where 0 <= it <= 99, "Choose a minimum from 0 to 99 teams."
 
-// What the chief has laid down. A Polish rescue team has five members.
-pub data Policy { team_size: TeamSize = 5, minimum: Minimum = 2 }
+// What the chief has laid down.
+pub data Policy { team_size: TeamSize, minimum: Minimum }
 
 // `ready` is how many sets count, by the id of their model.
 pub data Stock { policy: Policy, ready: Map<Text, Size> }

@@ -9,7 +9,7 @@ test "sets of different models don't add up to a team" {
   expect stock(4, 4).teams() == 0
   expect stock(9, 6).teams() == 2
   expect stock(10, 5).teams() == 3
-  expect Stock { policy: Policy {}, ready: Map() }.teams() == 0
+  expect Stock { ..stock(0, 0), ready: Map() }.teams() == 0
 }
 
 test "a model with no spare needs a whole team's sets for its next team" {
@@ -39,5 +39,6 @@ test "the count agrees with dealing the sets out by hand" (size: TeamSize, w70: 
     }
   }
 
-  expect Stock { ..stock(w70, bg4), policy: Policy { team_size: size } }.teams() == teams
+  expect Stock { ..stock(w70, bg4), policy: Policy { team_size: size, minimum: 0 } }.teams()
+    == teams
 }

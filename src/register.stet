@@ -4,6 +4,7 @@ import unicode
 import server/backend { Staff, Tx }
 import ./access
 import ./breathing_set { BreathingSet }
+import ./logbook
 import ./set_numbers
 import ./state { State }
 
@@ -20,7 +21,7 @@ export mutation add(
   for number in set_numbers.parse(numbers) {
     id = tx.new_id()
     check_unused(db, id, number, field: "numbers")
-    db.sets.insert(id, BreathingSet { number, model_id })
+    logbook.save_set(edit db, edit tx, id, BreathingSet { number, model_id }, :added)
     ids.push(id)
   }
 

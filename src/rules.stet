@@ -19,6 +19,10 @@ pub fn only_chief_keeps_register(before: State, after: State, tx: Tx) -> Bool {
   roles.is_chief(tx.role) or (same_models and same_entries)
 }
 
+pub fn only_chief_sets_policy(before: State, after: State, tx: Tx) -> Bool {
+  roles.is_chief(tx.role) or after.policy() == before.policy()
+}
+
 // Otherwise a set could be removed with its defects, and added again without them.
 pub fn no_set_is_removed(before: State, after: State) -> Bool {
   after.sets.all_changes(before.sets, (_, _, set) => set is not none)
@@ -30,4 +34,15 @@ pub fn every_set_has_a_model(before: State, after: State) -> Bool {
       before.models,
       (id, _, model) => model is not none or after.sets.count_by(it => it.model, id) == 0,
     )
+}
+
+pub fn changes_are_logged(before: State, after: State) -> Bool {
+  after.sets.all_changes(before.sets, (id, _, _) => {
+    after.log.count_by(it => it.set, id) > before.log.count_by(it => it.set, id)
+  })
+}
+
+pub fn log_is_honest(before: State, after: State, tx: Tx) -> Bool {
+  after.log.all_old_rows(before.log, _ => false)
+    and after.log.all_new_values(before.log, entry => entry.author_id, id => id == tx.user_id)
 }

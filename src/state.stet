@@ -4,7 +4,9 @@ import unicode
 import server/members
 import server/saved_state
 import server/store
+import ../share/readiness { Minimum, Policy, Stock, TeamSize }
 import ./breathing_set { BreathingSet }
+import ./logbook { Entry }
 import ./roles { Role }
 import ./rules
 
@@ -37,14 +39,33 @@ pub SetIndexes is store.Indexes<Text, BreathingSet> {
   }
 }
 
+pub data EntryIndexes { set: store.Index<Text> }
+
+pub EntryIndexes is store.Indexes<Text, Entry> {
+  fn add_keys(edit self, _id: Text, entry: Entry) {
+    if entry.set_id is some(set_id) { @set.add(set_id) }
+  }
+}
+
 // The whole brigade may see all of these rows. Each table's key is an id.
 pub type State {
   pub names: store.Table<Text, UserName> = store.Table(),
   pub models: store.Table<Text, Model, store.InMemory, ModelIndexes> = store.Table(),
   pub sets: store.Table<Text, BreathingSet, store.InMemory, SetIndexes> = store.Table(),
+  pub log: store.Table<Text, Entry, store.InMemory, EntryIndexes> = store.Table(),
+  pub team_size: TeamSize = 5,  // A Polish rescue team has five members.
+  pub minimum: Minimum = 2,
 }
 
 pub State is store.Tables
+
+pub fn State.policy(self) -> Policy { Policy { team_size: @team_size, minimum: @minimum } }
+
+// No total is saved, so none can fall out of step with the sets.
+pub fn State.stock(self) -> Stock {
+  ready = Map.of(@models.all().keys(), id => (id, Size(@sets.count_by(it => it.ready, id))))
+  Stock { policy: @policy(), ready }
+}
 
 pub const database = saved_state.Database<State>.new()
 
@@ -65,7 +86,8 @@ pub State is saved_state.Stored {
   // This runs after every change, whichever mutation made it. If a rule is broken, nothing is
   // saved.
   fn rules(before: State, after: State, edit tx: saved_state.Tx) {
-    State { names: _, models: _, sets: _ } = after  // A new table won't compile until it's listed.
+    // A new table won't compile until it's listed here.
+    State { names: _, models: _, sets: _, log: _, team_size: _, minimum: _ } = after
 
     tx.guard_rule(
       "only the chief can set someone else's name",
@@ -76,6 +98,12 @@ pub State is saved_state.Stored {
       rules.only_chief_keeps_register(before, after, tx),
     )
     tx.guard_rule("no set is removed", rules.no_set_is_removed(before, after))
+    tx.guard_rule("only the chief sets the policy", rules.only_chief_sets_policy(before, after, tx))
+    tx.guard_rule("every change to a set is logged", rules.changes_are_logged(before, after))
+    tx.guard_rule(
+      "the log is only added to, in one's own name",
+      rules.log_is_honest(before, after, tx),
+    )
   }
 
   fn invariants(before: State, after: State, edit checks: saved_state.Checks) {

@@ -5,7 +5,27 @@ fn workshop() -> State {
   var db = State {}
   db.models.insert("w70", Model { name: "W-70" })
   db.sets.insert("1", BreathingSet { number: "W-1", model_id: "w70" })
+  db.log.insert("earlier", entry("ann", "1"))
   db
+}
+
+fn entry(author_id: Str, set_id: Str) -> Entry {
+  Entry {
+    at: Moment.epoch(),
+    author_id,
+    set_id,
+    event: :added,
+    note: "",
+    teams_before: 0,
+    teams_after: 0,
+    minimum: 0,
+  }
+}
+
+// Saves and logs a set, with none of a mutation's checks.
+fn save(edit db: State, author_id: Str, id: Str, set: BreathingSet) {
+  db.sets.put(id, set)
+  db.log.put("later-{id}", entry(author_id, id))
 }
 
 // Returns the name of the first rule that this edit to the workshop breaks.
@@ -37,8 +57,8 @@ test "only the chief adds, renumbers or retires a set" {
     ("1", BreathingSet { number: "W-2", model_id: "w70" }),
     ("1", BreathingSet { number: "W-1", model_id: "w70", is_retired: true }),
   )
-  expect broken_rule("ann", :chief, db => db.sets.put(id, set)) is none
-  expect broken_rule("ann", :mechanic, db => db.sets.put(id, set))
+  expect broken_rule("ann", :chief, db => save(edit db, "ann", id, set)) is none
+  expect broken_rule("ann", :mechanic, db => save(edit db, "ann", id, set))
     == "only the chief keeps the register"
 }
 
@@ -46,5 +66,25 @@ test "not even the chief removes a set, or leaves one without a model" {
   stray = BreathingSet { number: "D-1", model_id: "bg4" }
   expect broken_rule("ann", :chief, db => db.sets.remove("1")) == "no set is removed"
   expect broken_rule("ann", :chief, db => db.models.remove("w70")) == "every set has a model"
-  expect broken_rule("ann", :chief, db => db.sets.put("2", stray)) == "every set has a model"
+  expect broken_rule("ann", :chief, db => save(edit db, "ann", "2", stray))
+    == "every set has a model"
+}
+
+test "only the chief sets the policy" {
+  expect broken_rule("ann", :chief, db => db.minimum = 9) is none
+  expect broken_rule("ann", :mechanic, db => db.minimum = 9) == "only the chief sets the policy"
+  expect broken_rule("ann", :mechanic, db => db.team_size = 1) == "only the chief sets the policy"
+}
+
+test "every change to a set is logged" {
+  set = BreathingSet { number: "W-2", model_id: "w70" }
+  expect broken_rule("ann", :chief, db => db.sets.put("1", set))
+    == "every change to a set is logged"
+}
+
+test "the log is only added to, in one's own name" {
+  rule = "the log is only added to, in one's own name"
+  expect broken_rule("ann", :chief, db => db.log.remove("earlier")) == rule
+  expect broken_rule("ann", :chief, db => db.log.put("earlier", entry("ann", "2"))) == rule
+  expect broken_rule("ann", :chief, db => db.log.put("later", entry("bo", "1"))) == rule
 }

@@ -1,0 +1,62 @@
+// Saves each change to a set or to the policy, along with its entry in the log.
+import server/saved_state { Tx }
+import ../share/readiness { Policy }
+import ./breathing_set { BreathingSet }
+import ./state { State }
+
+pub type Event = added | policy_set
+
+// `minimum` is the chief's minimum once the change was made.
+pub data Entry {
+  at: Moment,
+  author_id: Text,
+  set_id: Text?,
+  event: Event,
+  note: Text,
+  teams_before: Int,
+  teams_after: Int,
+  minimum: Int,
+}
+
+pub fn save_set(
+  edit db: State,
+  edit tx: Tx,
+  id: Str,
+  take set: BreathingSet,
+  event: Event,
+  note: Str = "",
+) {
+  teams_before = db.stock().teams()
+  db.sets.put(id, set)
+  add_entry(edit db, edit tx, id, event, note, teams_before)
+}
+
+pub fn save_policy(edit db: State, edit tx: Tx, policy: Policy) {
+  teams_before = db.stock().teams()
+  db.team_size = policy.team_size
+  db.minimum = policy.minimum
+  note = "{policy.team_size.with_noun("set", "sets")} to a team, and a minimum of {policy.minimum}"
+  add_entry(edit db, edit tx, none, :policy_set, note, teams_before)
+}
+
+fn add_entry(
+  edit db: State,
+  edit tx: Tx,
+  set_id: Text?,
+  event: Event,
+  note: Str,
+  teams_before: Int,
+) {
+  entry = Entry {
+    at: tx.now,
+    author_id: tx.user_id,
+    set_id,
+    event,
+    note,
+    teams_before,
+    teams_after: db.stock().teams(),
+    minimum: db.minimum,
+  }
+
+  db.log.insert(tx.new_id(), entry)
+}
