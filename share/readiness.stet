@@ -6,6 +6,9 @@ pub type Minimum = Int where 0 <= it <= 99, "Choose a minimum from 0 to 99 teams
 // What the chief has laid down.
 pub data Policy { team_size: TeamSize, minimum: Minimum }
 
+// The number of teams before something is done, and after it.
+pub data Effect { before: Int, after: Int }
+
 // `ready` is how many sets count, by the id of their model.
 pub data Stock { policy: Policy, ready: Map<Text, Size> }
 

@@ -1,10 +1,10 @@
 // Saves each change to a set or to the policy, along with its entry in the log.
 import server/saved_state { Tx }
-import ../share/readiness { Policy }
+import ../share/readiness { Effect, Policy }
 import ./breathing_set { BreathingSet }
 import ./state { State }
 
-pub type Event = added | policy_set
+pub type Event = added | reported_unusable | reported_minor | policy_set
 
 // `minimum` is the chief's minimum once the change was made.
 pub data Entry {
@@ -25,10 +25,11 @@ pub fn save_set(
   take set: BreathingSet,
   event: Event,
   note: Str = "",
-) {
+) -> Effect {
   teams_before = db.stock().teams()
   db.sets.put(id, set)
   add_entry(edit db, edit tx, id, event, note, teams_before)
+  Effect { before: teams_before, after: db.stock().teams() }
 }
 
 pub fn save_policy(edit db: State, edit tx: Tx, policy: Policy) {

@@ -9,9 +9,9 @@ import ./roles { Role }
 // Returns someone whom the chief has invited, and their account's id.
 pub fn invited(name: Str, role: Role = :rescuer) -> (TestClient, Text) {
   (chief, since) = (signed_in("chief"), checkpoint())
-  chief.send(Server.people.invite(name, "{name}@example.com", role))
+  chief.send(Server.people.invite(name, "{name.lower_ascii()}@example.com", role))
   anonymous().send(Server.reset.set_password(mailed_code(name, since), "a-password"))
-  (signed_in(name), id_of(chief, name))
+  (signed_in(name), id_of(chief, name.lower_ascii()))
 }
 
 fn id_of(chief: TestClient, name: Str) -> Text {

@@ -21,7 +21,7 @@ export mutation add(
   for number in set_numbers.parse(numbers) {
     id = tx.new_id()
     check_unused(db, id, number, field: "numbers")
-    logbook.save_set(edit db, edit tx, id, BreathingSet { number, model_id }, :added)
+    _ = logbook.save_set(edit db, edit tx, id, BreathingSet { number, model_id }, :added)
     ids.push(id)
   }
 

@@ -1,0 +1,13 @@
+// The words for how bad a defect is, and for where a set stands.
+
+pub table Severity | label: Str {
+  unusable         | "Unusable"
+  minor            | "Due for attention"
+}
+
+pub table Status | label: Str          | counts: Bool {
+  ready          | "Ready"             | true
+  due            | "Due for attention" | true
+  unusable       | "Unusable"          | false
+  retired        | "Retired"           | false
+}

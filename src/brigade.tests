@@ -1,0 +1,55 @@
+// A small brigade for scenes to start from.
+import calls { Edit }
+import server/scenarios { TestClient }
+import ../share/condition { Severity }
+import ../share/readiness { Effect, Minimum, Policy }
+import ./account { signed_in }
+import ./breathing_set { Note }
+import ./cards { SetCard }
+import ./models { ModelName }
+import ./people { invited }
+import ./policy
+import ./register
+import ./reports
+
+// Rafal is a rescuer, and Marek and Ola are mechanics.
+pub data Brigade { chief: TestClient, rafal: TestClient, marek: TestClient, ola: TestClient }
+
+// A team takes three sets. Those of model W-70 are W-1, W-2 and so on, and those of BG4 are D-1 on.
+pub fn brigade(w70: Int, bg4: Int, minimum: Minimum) -> Brigade {
+  chief = signed_in("chief")
+  set_policy(chief, Policy { team_size: 3, minimum })
+  for (name, prefix, count) in [("W-70", "W", w70), ("BG4", "D", bg4)] {
+    model_id = chief.send(Server.models.add(ModelName.of(name) else never))
+    if count > 0 {
+      _ = chief.send(Server.register.add(model_id, "{prefix}-1..{prefix}-{count}"))
+    }
+  }
+
+  Brigade {
+    chief,
+    rafal: invited("Rafal").0,
+    marek: invited("Marek", :mechanic).0,
+    ola: invited("Ola", :mechanic).0,
+  }
+}
+
+pub fn set_policy(chief: TestClient, new: Policy) {
+  _ = chief.send(Server.policy.update(Edit.of(chief.send(Server.policy.current()), new)))
+}
+
+pub fn card(viewer: TestClient, number: Str) -> SetCard {
+  all_sets = viewer.send(Server.cards.list())
+  copy (all_sets.first_where(it => it.number == number) else panic("there's no such set"))
+}
+
+pub fn report(
+  reporter: TestClient,
+  number: Str,
+  severity: Severity,
+  description: Note = "It leaks",
+) {
+  _ = reporter.send(Server.reports.add(card(reporter, number).id, severity, description))
+}
+
+pub fn teams(viewer: TestClient) -> Int { viewer.send(Server.cards.list())[0].effect.before }

@@ -1,0 +1,31 @@
+// Reporting a defect, which anyone in the brigade may do.
+import server/backend { Tx, User }
+import ../share/condition { Severity }
+import ../share/readiness { Effect }
+import ./access
+import ./breathing_set { Defect, Note }
+import ./logbook
+import ./state { State }
+
+// This takes no `Seen` and never looks at the minimum. A report stands whatever has happened to the
+// set meanwhile, and whatever it does to the number of teams.
+export mutation add(
+  _user: User,
+  edit db: State,
+  edit tx: Tx,
+  set_id: Text,
+  severity: Severity,
+  description: Note,
+) -> Effect {
+  var set = access.set(db, set_id)
+  set.defects.push(Defect {
+    id: tx.new_id(),
+    severity,
+    description,
+    reporter_id: tx.user_id,
+    reported_at: tx.now,
+  })
+
+  event: logbook.Event = if severity is :unusable { :reported_unusable } else { :reported_minor }
+  logbook.save_set(edit db, edit tx, set_id, set, event, note: description)
+}
