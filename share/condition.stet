@@ -9,5 +9,6 @@ pub table Status | label: Str          | counts: Bool {
   ready          | "Ready"             | true
   due            | "Due for attention" | true
   unusable       | "Unusable"          | false
+  on_bench       | "On the bench"      | false
   retired        | "Retired"           | false
 }

@@ -1,7 +1,9 @@
-// Who may do what. Everyone in the brigade may see the whole workshop, and the chief's mutations
-// take `Staff`, which refuses anyone else.
+// Who may do what. Everyone in the brigade may see the whole workshop and report a defect. The
+// chief's mutations take `Staff`, which refuses anyone else, and bench work is decided here.
 import calls
+import server/backend { User }
 import ./breathing_set { BreathingSet }
+import ./roles
 import ./state { Model, State }
 
 pub fn model(db: State, id: Str) -> Model {
@@ -10,4 +12,42 @@ pub fn model(db: State, id: Str) -> Model {
 
 pub fn set(db: State, id: Str) -> BreathingSet {
   db.sets.get(id) else fail calls.not_found("The brigade has no such set.")
+}
+
+pub type Action = start | take_over
+
+// Returns the set if `user` may do `action` to it. Otherwise the page shows why they may not.
+pub fn set_to_work_on(db: State, user: User, id: Str, action: Action) -> BreathingSet {
+  if not roles.is_mechanic(user.role) { fail calls.forbidden("Only a mechanic can do that.") }
+  saved = set(db, id)
+  if obstacle(action, place(saved, user.id)) is some(reason) {
+    fail calls.invalid("{saved.number} {reason}.")
+  }
+
+  saved
+}
+
+// The page offers just these, so it never tests a role or a name itself.
+pub fn actions(user: User, saved: BreathingSet) -> List<Action> {
+  if not roles.is_mechanic(user.role) { return [] }
+  Action.all.filter(action => obstacle(action, place(saved, user.id)) is none)
+}
+
+// Where a set is, from one mechanic's point of view.
+type Place = retired | rack | own_bench | other_bench
+
+fn place(saved: BreathingSet, mechanic_id: Str) -> Place {
+  if saved.is_retired { return :retired }
+  job = saved.job else return :rack
+  if job.mechanic_id == mechanic_id { :own_bench } else { :other_bench }
+}
+
+// The first row that matches wins. Its words follow the set's number.
+table obstacle(action: Action, place: Place) -> Str? {
+  _          | :retired     => "has been retired"
+  :start     | :rack        => none
+  :start     | _            => "has already been taken to the bench"
+  _          | :rack        => "is on the rack"
+  :take_over | :other_bench => none
+  :take_over | :own_bench   => "is already on your bench"
 }

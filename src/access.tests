@@ -46,12 +46,13 @@ fn set_up_users(name: Str) -> Customer {
   _ = chief.send(Server.register.add(model_id, "{name}-1..{name}-3"))
   Customer {
     people: [copy mechanic, copy rescuer],
-    staff: [chief],
+    staff: [copy chief],
     staff_only: ["/_calls/people/*"],
     refused: [
       (leaver, "/_calls/* except {open_to_visitors}"),
       (rescuer, "/_calls/* except {open_to_brigade}"),
-      (mechanic, "/_calls/* except {open_to_brigade}"),
+      (mechanic, "/_calls/* except {open_to_brigade} /_calls/bench/*"),
+      (chief, "/_calls/bench/*"),
     ],
   }
 }

@@ -1,11 +1,12 @@
 // A small brigade for scenes to start from.
-import calls { Edit }
+import calls { Edit, Seen }
 import server/scenarios { TestClient }
 import ../share/condition { Severity }
-import ../share/readiness { Effect, Minimum, Policy }
+import ../share/readiness { Minimum, Policy }
 import ./account { signed_in }
+import ./bench
 import ./breathing_set { Note }
-import ./cards { SetCard }
+import ./cards { SetCard, Sight }
 import ./models { ModelName }
 import ./people { invited }
 import ./policy
@@ -53,3 +54,10 @@ pub fn report(
 }
 
 pub fn teams(viewer: TestClient) -> Int { viewer.send(Server.cards.list())[0].effect.before }
+
+// What the page would send with a decision about this set.
+pub fn seen(viewer: TestClient, number: Str) -> Seen<Sight> { Seen.of(card(viewer, number).sight) }
+
+pub fn start_work(mechanic: TestClient, number: Str) {
+  _ = mechanic.send(Server.bench.start(seen(mechanic, number)))
+}

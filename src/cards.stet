@@ -1,10 +1,13 @@
 // What the page is told about a set. Every screen draws from the same card.
+import calls { Seen }
 import extra/text_order
 import server/backend { User }
 import ../share/condition { Severity, Status }
 import ../share/readiness { Effect, Stock }
+import ./access
+import ./access { Action }
 import ./account
-import ./breathing_set { BreathingSet, Defect }
+import ./breathing_set { BreathingSet, Defect, Job }
 import ./state { State }
 
 pub data SetCard {
@@ -14,8 +17,18 @@ pub data SetCard {
   model: Text,
   status: Status,
   defects: List<DefectCard>,
-  effect: Effect,  // of taking it away if it counts, and otherwise of getting it back
+  effect: Effect,   // of taking it away if it counts, and otherwise of getting it back
+  must_wait: Bool,  // whether the minimum keeps it on the rack
+  job: JobCard?,
+  actions: List<Action>,  // what this user may do, apart from the minimum
+  sight: Sight,
 }
+
+pub data JobCard { mechanic: Text, started_at: Moment }
+
+// What a decision about a set rests on. A screen may be out of date, so the page sends this in
+// place of an id, and the server refuses if it has changed.
+pub data Sight { key id: Text, revision: Int, costs_a_team: Bool }
 
 pub data DefectCard {
   key id: Text,
@@ -26,16 +39,16 @@ pub data DefectCard {
 }
 
 // In the order of their numbers.
-pub fn all(db: State) -> List<SetCard> {
+pub fn all(db: State, user: User) -> List<SetCard> {
   stock = db.stock()
-  var cards = db.sets.all().map(row => card(db, stock, row.key(), row.value()))
+  var cards = db.sets.all().map(row => card(db, user, stock, row.key(), row.value()))
   text_order.sort_by(edit cards, it => it.number)
   cards
 }
 
-export query list(_user: User, db: State) -> List<SetCard> { all(db) }
+export query list(user: User, db: State) -> List<SetCard> { all(db, user) }
 
-fn card(db: State, stock: Stock, id: Str, set: BreathingSet) -> SetCard {
+fn card(db: State, user: User, stock: Stock, id: Str, set: BreathingSet) -> SetCard {
   SetCard {
     id,
     number: set.number,
@@ -44,6 +57,10 @@ fn card(db: State, stock: Stock, id: Str, set: BreathingSet) -> SetCard {
     status: set.status(),
     defects: set.defects.map(defect => defect_card(db, defect)),
     effect: effect(stock, set),
+    must_wait: set.counts() and not stock.can_spare(set.model_id),
+    job: set.job.map(job => job_card(db, job)),
+    actions: access.actions(user, set),
+    sight: sight(db, stock, id, set),
   }
 }
 
@@ -57,6 +74,10 @@ fn defect_card(db: State, defect: Defect) -> DefectCard {
   }
 }
 
+fn job_card(db: State, job: Job) -> JobCard {
+  JobCard { mechanic: account.name_of(db, job.mechanic_id), started_at: job.started_at }
+}
+
 fn effect(stock: Stock, set: BreathingSet) -> Effect {
   later = if set.counts() {
     stock.with_one_less(set.model_id)
@@ -65,4 +86,17 @@ fn effect(stock: Stock, set: BreathingSet) -> Effect {
   }
 
   Effect { before: stock.teams(), after: later.teams() }
+}
+
+// Every change to a set is logged, so its number of entries serves as a revision.
+fn sight(db: State, stock: Stock, id: Str, set: BreathingSet) -> Sight {
+  Effect { before, after } = effect(stock, set)
+  Sight { id, revision: db.log.count_by(it => it.set, id), costs_a_team: after < before }
+}
+
+pub fn check_unchanged(db: State, seen: Seen<Sight>, set: BreathingSet) {
+  seen.check_unchanged(
+    sight(db, db.stock(), seen.value.id, set),
+    message: "Things have changed for {set.number} since you saw it. Have another look first.",
+  )
 }

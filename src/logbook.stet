@@ -4,7 +4,14 @@ import ../share/readiness { Effect, Policy }
 import ./breathing_set { BreathingSet }
 import ./state { State }
 
-pub type Event = added | reported_unusable | reported_minor | policy_set
+pub type Event =
+  | added
+  | reported_unusable
+  | reported_minor
+  | repair_started
+  | minor_work_started
+  | taken_over
+  | policy_set
 
 // `minimum` is the chief's minimum once the change was made.
 pub data Entry {

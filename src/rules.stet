@@ -4,6 +4,15 @@ import server/saved_state { Tx }
 import ./roles
 import ./state { State }
 
+// Minor work is any that starts on a set which counted until then.
+pub fn minor_work_leaves_minimum(before: State, after: State) -> Bool {
+  no_minor_work_starts = after.sets.all_changes(before.sets, (_, old_set, new_set) => {
+    not (old_set is some(was) and was.counts() and new_set?.job is not none)
+  })
+
+  no_minor_work_starts or after.stock().teams() >= after.minimum
+}
+
 pub fn only_chief_names_others(before: State, after: State, tx: Tx) -> Bool {
   roles.is_chief(tx.role) or after.names.all_changes(before.names, (id, _, _) => id == tx.user_id)
 }

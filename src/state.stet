@@ -89,6 +89,7 @@ pub State is saved_state.Stored {
     // A new table won't compile until it's listed here.
     State { names: _, models: _, sets: _, log: _, team_size: _, minimum: _ } = after
 
+    tx.guard_rule("minor work leaves the minimum", rules.minor_work_leaves_minimum(before, after))
     tx.guard_rule(
       "only the chief can set someone else's name",
       rules.only_chief_names_others(before, after, tx),

@@ -1,8 +1,10 @@
 // These tests break each rule in `State.rules` on purpose. The mutations never do, so nothing else
 // would notice if a rule were weakened or removed.
+import ./breathing_set { Job }
 
+// A team takes one set, and the minimum is one team, which W-1 makes up.
 fn workshop() -> State {
-  var db = State {}
+  var db = State { team_size: 1, minimum: 1 }
   db.models.insert("w70", Model { name: "W-70" })
   db.sets.insert("1", BreathingSet { number: "W-1", model_id: "w70" })
   db.log.insert("earlier", entry("ann", "1"))
@@ -73,7 +75,7 @@ test "not even the chief removes a set, or leaves one without a model" {
 test "only the chief sets the policy" {
   expect broken_rule("ann", :chief, db => db.minimum = 9) is none
   expect broken_rule("ann", :mechanic, db => db.minimum = 9) == "only the chief sets the policy"
-  expect broken_rule("ann", :mechanic, db => db.team_size = 1) == "only the chief sets the policy"
+  expect broken_rule("ann", :mechanic, db => db.team_size = 9) == "only the chief sets the policy"
 }
 
 test "every change to a set is logged" {
@@ -87,4 +89,11 @@ test "the log is only added to, in one's own name" {
   expect broken_rule("ann", :chief, db => db.log.remove("earlier")) == rule
   expect broken_rule("ann", :chief, db => db.log.put("earlier", entry("ann", "2"))) == rule
   expect broken_rule("ann", :chief, db => db.log.put("later", entry("bo", "1"))) == rule
+}
+
+test "minor work leaves the minimum" {
+  job = Job { mechanic_id: "ann", started_at: Moment.epoch() }
+  taken = BreathingSet { number: "W-1", model_id: "w70", job }
+  expect broken_rule("ann", :mechanic, db => save(edit db, "ann", "1", taken))
+    == "minor work leaves the minimum"
 }

@@ -1,0 +1,81 @@
+import tasks
+import server/scenarios
+import ../share/readiness { Policy }
+import ./brigade { brigade, card, report, seen, set_policy, start_work, teams }
+import ./main { play }
+
+with scenarios
+
+test "minor work may use up the spares and reach the minimum, but not go below it" {
+  play(() => {
+    crew = brigade(w70: 4, bg4: 3, minimum: 1)
+    report(crew.rafal, "D-1", :minor)
+    expect crew.marek.send(Server.bench.start(seen(crew.marek, "D-1")))
+      == Effect { before: 2, after: 1 }
+    expect crew.marek.send(Server.bench.start(seen(crew.marek, "W-1")))
+      == Effect { before: 1, after: 1 }
+    expect start_work(crew.ola, "W-2") fails e
+      and e.message == "W-2 must wait. Taking it would leave 0 teams, and the chief's minimum is 1."
+    start_work(crew.ola, "D-2")
+    expect teams(crew.chief) == 1
+  })
+}
+
+test "below the minimum a spare must wait too, but a repair never does" {
+  play(() => {
+    crew = brigade(w70: 5, bg4: 0, minimum: 2)
+    report(crew.rafal, "W-1", :minor)
+    report(crew.rafal, "W-1", :unusable)
+    expect start_work(crew.marek, "W-2") fails e and e.message.contains("must wait")
+    start_work(crew.marek, "W-1")
+    expect card(crew.rafal, "W-1").status is :on_bench
+  })
+}
+
+test "of two mechanics who each take the one set that can be spared, one is refused" {
+  play(() => {
+    simulate(only: [], () => {
+      crew = brigade(w70: 3, bg4: 3, minimum: 1)
+      mechanics = [copy crew.marek, copy crew.ola]
+      sights = [seen(crew.marek, "W-1"), seen(crew.ola, "D-1")]
+      replies = tasks.map_index(2, i => mechanics[i].post_call(Server.bench.start(sights[i])))
+      expect replies.count(reply => reply.status() == 200) == 1
+      expect replies.count(reply => reply.contains("must wait")) == 1
+      expect teams(crew.chief) == 1
+    })
+  })
+}
+
+test "a mechanic who saw a spare isn't left to break up a team unawares" {
+  play(() => {
+    crew = brigade(w70: 4, bg4: 3, minimum: 1)
+    as_a_spare = seen(crew.ola, "W-2")
+    start_work(crew.marek, "W-1")
+    expect crew.ola.send(Server.bench.start(as_a_spare)) fails e and e.code == "changed_elsewhere"
+    start_work(crew.ola, "W-2")
+  })
+}
+
+test "a minimum that has just been raised holds for a screen that's behind" {
+  play(() => {
+    crew = brigade(w70: 6, bg4: 0, minimum: 1)
+    as_it_was = seen(crew.ola, "W-1")
+    set_policy(crew.chief, Policy { team_size: 3, minimum: 2 })
+    expect crew.ola.send(Server.bench.start(as_it_was)) fails e and e.message.contains("must wait")
+  })
+}
+
+test "only a mechanic takes a set, and another has to take it over by name" {
+  play(() => {
+    crew = brigade(w70: 3, bg4: 0, minimum: 0)
+    for other in [copy crew.rafal, copy crew.chief] {
+      expect start_work(other, "W-1") fails e and e.message == "Only a mechanic can do that."
+    }
+
+    start_work(crew.marek, "W-1")
+    expect start_work(crew.ola, "W-1") fails e
+      and e.message == "W-1 has already been taken to the bench."
+    crew.ola.send(Server.bench.take_over(seen(crew.ola, "W-1")))
+    expect card(crew.rafal, "W-1").job?.mechanic == "Ola"
+  })
+}
