@@ -48,3 +48,6 @@
 - A mechanic may take over a set from another's bench. Both then count as having worked on it.
 - A decision about a set is refused once if the set has changed since it was shown, or if taking it
   has since come to cost a team, or ceased to.
+- A repair needn't fix every defect, or any. Those that it leaves stay open after it's signed in.
+- A set that was taken or reported by mistake goes the same way: a record, and a second signature.
+- Any mechanic may send a recorded repair back, with a reason, to whoever had the set last.

@@ -10,5 +10,6 @@ pub table Status | label: Str          | counts: Bool {
   due            | "Due for attention" | true
   unusable       | "Unusable"          | false
   on_bench       | "On the bench"      | false
+  awaiting_check | "Awaiting sign-off" | false
   retired        | "Retired"           | false
 }

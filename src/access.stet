@@ -14,7 +14,7 @@ pub fn set(db: State, id: Str) -> BreathingSet {
   db.sets.get(id) else fail calls.not_found("The brigade has no such set.")
 }
 
-pub type Action = start | take_over
+pub type Action = start | take_over | record | send_back | sign_in
 
 // Returns the set if `user` may do `action` to it. Otherwise the page shows why they may not.
 pub fn set_to_work_on(db: State, user: User, id: Str, action: Action) -> BreathingSet {
@@ -34,20 +34,31 @@ pub fn actions(user: User, saved: BreathingSet) -> List<Action> {
 }
 
 // Where a set is, from one mechanic's point of view.
-type Place = retired | rack | own_bench | other_bench
+type Place = retired | rack | own_bench | other_bench | own_repair | other_repair
 
 fn place(saved: BreathingSet, mechanic_id: Str) -> Place {
   if saved.is_retired { return :retired }
   job = saved.job else return :rack
+  if job.repair is not none {
+    return if job.was_worked_on_by(mechanic_id) { :own_repair } else { :other_repair }
+  }
+
   if job.mechanic_id == mechanic_id { :own_bench } else { :other_bench }
 }
 
 // The first row that matches wins. Its words follow the set's number.
 table obstacle(action: Action, place: Place) -> Str? {
-  _          | :retired     => "has been retired"
-  :start     | :rack        => none
-  :start     | _            => "has already been taken to the bench"
-  _          | :rack        => "is on the rack"
-  :take_over | :other_bench => none
-  :take_over | :own_bench   => "is already on your bench"
+  _                     | :retired                     => "has been retired"
+  :start                | :rack                        => none
+  :start                | _                            => "has already been taken to the bench"
+  _                     | :rack                        => "is on the rack"
+  :take_over            | :other_bench                 => none
+  :take_over            | :own_bench                   => "is already on your bench"
+  :record               | :own_bench                   => none
+  :record               | :other_bench                 => "is on another mechanic's bench"
+  :take_over or :record | _                            => "is already waiting to be signed in"
+  :send_back            | :own_repair or :other_repair => none
+  :sign_in              | :other_repair                => none
+  :sign_in              | :own_repair                  => "is your own repair, so another mechanic has to sign it in"
+  _                     | _                            => "is still being worked on"
 }

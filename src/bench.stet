@@ -3,7 +3,8 @@ import calls { Seen }
 import server/backend { Tx, User }
 import ../share/readiness { Effect }
 import ./access
-import ./breathing_set { BreathingSet, Job }
+import ./access { Action }
+import ./breathing_set { BreathingSet, Job, Note, Repair }
 import ./cards { Sight }
 import ./logbook
 import ./state { State }
@@ -34,9 +35,58 @@ fn check_minimum(db: State, set: BreathingSet) {
 
 // For a job that's left unfinished at the end of a shift.
 export mutation take_over(user: User, edit db: State, edit tx: Tx, seen: Seen<Sight>) {
-  id = seen.value.id
-  var set = access.set_to_work_on(db, user, id, :take_over)
+  var (set, job) = open_job(db, user, seen, :take_over)
+  job.hand_to(tx.user_id)
+  set.job = job
+  _ = logbook.save_set(edit db, edit tx, seen.value.id, set, :taken_over)
+}
+
+// Nothing need be fixed, as after a routine service, or when a part can't be had.
+export mutation record(
+  user: User,
+  edit db: State,
+  edit tx: Tx,
+  seen: Seen<Sight>,
+  fixed_ids: List<Text>,
+  work: Note,
+) {
+  var (set, job) = open_job(db, user, seen, :record)
+  if not fixed_ids.all(id => set.defects.any(defect => defect.id == id)) {
+    fail calls.invalid("{set.number} has no such defect.")
+  }
+
+  job.repair = Repair { work, fixed_ids, recorded_at: tx.now }
+  set.job = job
+  _ = logbook.save_set(edit db, edit tx, seen.value.id, set, :repair_recorded, note: work)
+}
+
+// The set goes back to the mechanic who had it last, who may also do this to correct a record.
+export mutation send_back(
+  user: User,
+  edit db: State,
+  edit tx: Tx,
+  seen: Seen<Sight>,
+  reason: Note,
+) {
+  var (set, job) = open_job(db, user, seen, :send_back)
+  job.repair = none
+  job.sent_back_for = reason
+  set.job = job
+  _ = logbook.save_set(edit db, edit tx, seen.value.id, set, :sent_back, note: reason)
+}
+
+export mutation sign_in(user: User, edit db: State, edit tx: Tx, seen: Seen<Sight>) -> Effect {
+  (set, _) = open_job(db, user, seen, :sign_in)
+  closed =
+    set.defects.filter(defect => set.is_fixed(defect)).map(defect => Text(defect.description))
+  note = if closed.is_empty() { "" } else { "Closed: {closed.join("; ")}" }
+  logbook.save_set(edit db, edit tx, seen.value.id, set.signed_in(), :signed_in, note: note)
+}
+
+// Returns the set and its job, if `user` may do `action` and has seen them as they are.
+fn open_job(db: State, user: User, seen: Seen<Sight>, action: Action) -> (BreathingSet, Job) {
+  set = access.set_to_work_on(db, user, seen.value.id, action)
   cards.check_unchanged(db, seen, set)
-  set.hand_to(tx.user_id)
-  _ = logbook.save_set(edit db, edit tx, id, set, :taken_over)
+  job = copy (set.job else panic("only `start` is allowed on the rack"))
+  (set, job)
 }

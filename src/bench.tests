@@ -1,8 +1,11 @@
 import tasks
 import server/scenarios
 import ../share/readiness { Policy }
-import ./brigade { brigade, card, report, seen, set_policy, start_work, teams }
+import ./brigade {
+  brigade, card, record_repair, report, seen, set_policy, sign_off, start_work, teams,
+}
 import ./main { play }
+import ./people { invited }
 
 with scenarios
 
@@ -77,5 +80,74 @@ test "only a mechanic takes a set, and another has to take it over by name" {
       and e.message == "W-1 has already been taken to the bench."
     crew.ola.send(Server.bench.take_over(seen(crew.ola, "W-1")))
     expect card(crew.rafal, "W-1").job?.mechanic == "Ola"
+  })
+}
+
+// ## Signing off
+
+test "a repaired set counts again only once a second mechanic has signed it in" {
+  play(() => {
+    crew = brigade(w70: 3, bg4: 0, minimum: 1)
+    report(crew.rafal, "W-1", :unusable)
+    start_work(crew.marek, "W-1")
+    expect sign_off(crew.ola, "W-1") fails e and e.message == "W-1 is still being worked on."
+    expect record_repair(crew.ola, "W-1") fails e
+      and e.message == "W-1 is on another mechanic's bench."
+    record_repair(crew.marek, "W-1")
+    expect sign_off(crew.marek, "W-1") fails e
+      and e.message == "W-1 is your own repair, so another mechanic has to sign it in."
+    for other in [copy crew.rafal, copy crew.chief] {
+      expect sign_off(other, "W-1") fails e and e.kind is :forbidden
+    }
+
+    expect teams(crew.chief) == 0
+    sign_off(crew.ola, "W-1")
+    expect teams(crew.chief) == 1 and card(crew.rafal, "W-1").status is :ready
+  })
+}
+
+test "handing a job on doesn't let a mechanic sign off their own work" {
+  play(() => {
+    crew = brigade(w70: 3, bg4: 0, minimum: 0)
+    start_work(crew.marek, "W-1")
+    record_repair(crew.marek, "W-1")
+    crew.ola.send(Server.bench.send_back(seen(crew.ola, "W-1"), "It still leaks"))
+    crew.ola.send(Server.bench.take_over(seen(crew.ola, "W-1")))
+    record_repair(crew.ola, "W-1")
+    for worker in [copy crew.marek, copy crew.ola] {
+      expect sign_off(worker, "W-1") fails e and e.message.contains("your own repair")
+    }
+
+    sign_off(invited("Piotr", :mechanic).0, "W-1")
+  })
+}
+
+test "a defect that's reported after the repair survives its signing in" {
+  play(() => {
+    crew = brigade(w70: 3, bg4: 0, minimum: 0)
+    report(crew.rafal, "W-1", :minor, "Frayed strap")
+    start_work(crew.marek, "W-1")
+    record_repair(crew.marek, "W-1")
+    before_report = seen(crew.ola, "W-1")
+    report(crew.rafal, "W-1", :unusable, "Cracked hose")
+    expect crew.ola.send(Server.bench.sign_in(before_report)) fails e
+      and e.code == "changed_elsewhere"
+    expect card(crew.ola, "W-1").effect == Effect { before: 0, after: 0 }
+
+    sign_off(crew.ola, "W-1")
+    signed = card(crew.ola, "W-1")
+    expect signed.status is :unusable
+      and signed.defects.map(it => it.description) == ["Cracked hose"]
+  })
+}
+
+test "a repair can't name another set's defect" {
+  play(() => {
+    crew = brigade(w70: 3, bg4: 0, minimum: 0)
+    report(crew.rafal, "W-2", :unusable)
+    start_work(crew.marek, "W-1")
+    others = card(crew.marek, "W-2").defects.map(it => it.id)
+    expect crew.marek.send(Server.bench.record(seen(crew.marek, "W-1"), others, "Done")) fails e
+      and e.message == "W-1 has no such defect."
   })
 }

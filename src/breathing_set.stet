@@ -16,11 +16,25 @@ pub data Defect {
   reported_at: Moment,
 }
 
+// `fixed_ids` names the defects that will close when it's signed in.
+pub data Repair { work: Note, fixed_ids: List<Text>, recorded_at: Moment }
+
 // One visit to the bench. It lasts from when a set leaves the rack until it's signed back in.
 pub data Job {
   mechanic_id: Text,
   earlier_ids: List<Text> = [],  // the mechanics who had it before
   started_at: Moment,
+  repair: Repair? = none,
+  sent_back_for: Note? = none,  // why the last repair wasn't accepted
+}
+
+pub fn Job.was_worked_on_by(self, user_id: Str) -> Bool {
+  @mechanic_id == user_id or @earlier_ids.has(user_id)
+}
+
+pub fn Job.hand_to(edit self, mechanic_id: Str) {
+  @earlier_ids.push(@mechanic_id)
+  @mechanic_id = mechanic_id
 }
 
 pub data BreathingSet {
@@ -48,13 +62,19 @@ pub fn BreathingSet.status(self) -> Status {
   claim result.counts == @counts()
 
   if @is_retired { return :retired }
-  if @job is not none { return :on_bench }
+  if @job is some(job) {
+    return if job.repair is none { :on_bench } else { :awaiting_check }
+  }
+
   if @is_unusable() { return :unusable }
   if @defects.is_empty() { :ready } else { :due }
 }
 
-pub fn BreathingSet.hand_to(edit self, mechanic_id: Str) {
-  edit job = @job else panic("access.stet has seen that it's on the bench")
-  job.earlier_ids.push(job.mechanic_id)
-  job.mechanic_id = mechanic_id
+pub fn BreathingSet.is_fixed(self, defect: Defect) -> Bool {
+  @job is some(job) and job.repair is some(repair) and repair.fixed_ids.has(defect.id)
+}
+
+// The set as it's back on the rack. Any defect that its repair doesn't name is still open.
+pub fn BreathingSet.signed_in(self) -> BreathingSet {
+  BreathingSet { ..self, job: none, defects: @defects.filter(defect => not @is_fixed(defect)) }
 }

@@ -61,3 +61,13 @@ pub fn seen(viewer: TestClient, number: Str) -> Seen<Sight> { Seen.of(card(viewe
 pub fn start_work(mechanic: TestClient, number: Str) {
   _ = mechanic.send(Server.bench.start(seen(mechanic, number)))
 }
+
+// Records a repair of all the set's open defects.
+pub fn record_repair(mechanic: TestClient, number: Str, work: Note = "Fitted a new seal") {
+  fixed_ids = card(mechanic, number).defects.map(defect => defect.id)
+  mechanic.send(Server.bench.record(seen(mechanic, number), fixed_ids, work))
+}
+
+pub fn sign_off(mechanic: TestClient, number: Str) {
+  _ = mechanic.send(Server.bench.sign_in(seen(mechanic, number)))
+}

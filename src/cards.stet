@@ -24,7 +24,13 @@ pub data SetCard {
   sight: Sight,
 }
 
-pub data JobCard { mechanic: Text, started_at: Moment }
+pub data JobCard {
+  mechanic: Text,
+  earlier_mechanics: List<Text>,
+  started_at: Moment,
+  work: Text?,  // none until a repair is recorded
+  sent_back_for: Text?,
+}
 
 // What a decision about a set rests on. A screen may be out of date, so the page sends this in
 // place of an id, and the server refuses if it has changed.
@@ -36,6 +42,7 @@ pub data DefectCard {
   description: Text,
   reporter: Text,
   reported_at: Moment,
+  is_fixed: Bool,  // by a repair that hasn't been signed in yet
 }
 
 // In the order of their numbers.
@@ -55,7 +62,7 @@ fn card(db: State, user: User, stock: Stock, id: Str, set: BreathingSet) -> SetC
     model_id: set.model_id,
     model: db.models.get(set.model_id)?.name else panic("every set has a model"),
     status: set.status(),
-    defects: set.defects.map(defect => defect_card(db, defect)),
+    defects: set.defects.map(defect => defect_card(db, set, defect)),
     effect: effect(stock, set),
     must_wait: set.counts() and not stock.can_spare(set.model_id),
     job: set.job.map(job => job_card(db, job)),
@@ -64,23 +71,37 @@ fn card(db: State, user: User, stock: Stock, id: Str, set: BreathingSet) -> SetC
   }
 }
 
-fn defect_card(db: State, defect: Defect) -> DefectCard {
+fn defect_card(db: State, set: BreathingSet, defect: Defect) -> DefectCard {
   DefectCard {
     id: defect.id,
     severity: defect.severity,
     description: defect.description,
     reporter: account.name_of(db, defect.reporter_id),
     reported_at: defect.reported_at,
+    is_fixed: set.is_fixed(defect),
   }
 }
 
 fn job_card(db: State, job: Job) -> JobCard {
-  JobCard { mechanic: account.name_of(db, job.mechanic_id), started_at: job.started_at }
+  var earlier_ids = List<Text>()
+  for id in job.earlier_ids {
+    if id != job.mechanic_id and not earlier_ids.has(id) { earlier_ids.push(id) }
+  }
+
+  JobCard {
+    mechanic: account.name_of(db, job.mechanic_id),
+    earlier_mechanics: earlier_ids.map(id => account.name_of(db, id)),
+    started_at: job.started_at,
+    work: job.repair?.work,
+    sent_back_for: job.sent_back_for,
+  }
 }
 
 fn effect(stock: Stock, set: BreathingSet) -> Effect {
   later = if set.counts() {
     stock.with_one_less(set.model_id)
+  } else if set.status() is :awaiting_check and not set.signed_in().counts() {
+    copy stock  // Its repair leaves it unusable.
   } else {
     stock.with_one_more(set.model_id)
   }

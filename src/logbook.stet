@@ -11,6 +11,9 @@ pub type Event =
   | repair_started
   | minor_work_started
   | taken_over
+  | repair_recorded
+  | sent_back
+  | signed_in
   | policy_set
 
 // `minimum` is the chief's minimum once the change was made.
