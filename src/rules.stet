@@ -1,8 +1,11 @@
 // The rules in NOTES.md about saved data. Each compares the State before a change with the State
 // after it, and `State.rules` runs them all after every change.
 import server/saved_state { Tx }
+import ./breathing_set { Job }
 import ./roles
 import ./state { State }
+
+// ## The bench
 
 // Minor work is any that starts on a set which counted until then.
 pub fn minor_work_leaves_minimum(before: State, after: State) -> Bool {
@@ -12,6 +15,44 @@ pub fn minor_work_leaves_minimum(before: State, after: State) -> Bool {
 
   no_minor_work_starts or after.stock().teams() >= after.minimum
 }
+
+pub fn only_mechanics_do_bench_work(before: State, after: State, tx: Tx) -> Bool {
+  roles.is_mechanic(tx.role)
+    or after.sets.all_changes(before.sets, (_, old_set, new_set) => old_set?.job == new_set?.job)
+}
+
+// The next rule rests on this one, since it asks a job who has worked on it.
+pub fn jobs_remember_their_workers(before: State, after: State, tx: Tx) -> Bool {
+  after.sets.all_changes(before.sets, (_, old_set, new_set) => {
+    job = new_set?.job else return true
+    was = old_set?.job else return job.mechanic_id == tx.user_id
+    is_new_repair = job.repair is not none and job.repair != was.repair
+    keeps_workers(was, job) and (not is_new_repair or job.mechanic_id == tx.user_id)
+  })
+}
+
+fn keeps_workers(was: Job, job: Job) -> Bool {
+  job.was_worked_on_by(was.mechanic_id) and was.earlier_ids.all(id => job.was_worked_on_by(id))
+}
+
+pub fn second_mechanic_signs_in(before: State, after: State, tx: Tx) -> Bool {
+  after.sets.all_changes(before.sets, (_, old_set, new_set) => {
+    was = old_set?.job else return true
+    is_second = was.mechanic_id != tx.user_id and not was.earlier_ids.has(tx.user_id)
+    new_set?.job is not none or (was.repair is not none and is_second)
+  })
+}
+
+// ## Defects
+
+pub fn defects_close_only_by_sign_in(before: State, after: State) -> Bool {
+  after.sets.all_changes(before.sets, (_, old_set, new_set) => {
+    (some(was), some(set)) = (old_set, new_set) else return true
+    was.defects.all(defect => set.defects.has(defect) or (set.job is none and was.is_fixed(defect)))
+  })
+}
+
+// ## The chief
 
 pub fn only_chief_names_others(before: State, after: State, tx: Tx) -> Bool {
   roles.is_chief(tx.role) or after.names.all_changes(before.names, (id, _, _) => id == tx.user_id)
@@ -44,6 +85,8 @@ pub fn every_set_has_a_model(before: State, after: State) -> Bool {
       (id, _, model) => model is not none or after.sets.count_by(it => it.model, id) == 0,
     )
 }
+
+// ## The log
 
 pub fn changes_are_logged(before: State, after: State) -> Bool {
   after.sets.all_changes(before.sets, (id, _, _) => {

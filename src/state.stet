@@ -91,6 +91,22 @@ pub State is saved_state.Stored {
 
     tx.guard_rule("minor work leaves the minimum", rules.minor_work_leaves_minimum(before, after))
     tx.guard_rule(
+      "only a mechanic does bench work",
+      rules.only_mechanics_do_bench_work(before, after, tx),
+    )
+    tx.guard_rule(
+      "a job remembers its workers",
+      rules.jobs_remember_their_workers(before, after, tx),
+    )
+    tx.guard_rule(
+      "a second mechanic signs in each repair",
+      rules.second_mechanic_signs_in(before, after, tx),
+    )
+    tx.guard_rule(
+      "a defect closes only by a sign-in",
+      rules.defects_close_only_by_sign_in(before, after),
+    )
+    tx.guard_rule(
       "only the chief can set someone else's name",
       rules.only_chief_names_others(before, after, tx),
     )

@@ -1,6 +1,6 @@
 // These tests break each rule in `State.rules` on purpose. The mutations never do, so nothing else
 // would notice if a rule were weakened or removed.
-import ./breathing_set { Job }
+import ./breathing_set { Defect, Job, Repair }
 
 // A team takes one set, and the minimum is one team, which W-1 makes up.
 fn workshop() -> State {
@@ -32,7 +32,17 @@ fn save(edit db: State, author_id: Str, id: Str, set: BreathingSet) {
 
 // Returns the name of the first rule that this edit to the workshop breaks.
 fn broken_rule(user_id: Str, role: Role, make_edit: fn(edit State)) -> Text? {
-  before = workshop()
+  broken_rule_from(workshop(), user_id, role, make_edit)
+}
+
+// The same for a change to one more set, from `was` to `set`.
+fn broken_by(user_id: Str, role: Role, was: BreathingSet, set: BreathingSet) -> Text? {
+  var before = workshop()
+  before.sets.insert("2", was)
+  broken_rule_from(before, user_id, role, db => save(edit db, user_id, "2", set))
+}
+
+fn broken_rule_from(before: State, user_id: Str, role: Role, make_edit: fn(edit State)) -> Text? {
   var after = copy before, tx = saved_state.fake_tx(user_id, Moment.epoch(), role.rank())
   make_edit(edit after)
   saved_state.run_rules(before, after, edit tx)
@@ -96,4 +106,65 @@ test "minor work leaves the minimum" {
   taken = BreathingSet { number: "W-1", model_id: "w70", job }
   expect broken_rule("ann", :mechanic, db => save(edit db, "ann", "1", taken))
     == "minor work leaves the minimum"
+}
+
+// ## One set on its way through the workshop
+
+const long_ago = Moment.epoch()
+
+const leak = Defect {
+  id: "leak",
+  severity: :unusable,
+  description: "Leak",
+  reporter_id: "di",
+  reported_at: long_ago,
+}
+
+const leaking = BreathingSet { number: "W-2", model_id: "w70", defects: [leak] }
+const mended = BreathingSet { ..leaking, defects: [] }
+
+fn on_bench(
+  mechanic_id: Str,
+  earlier_ids: List<Text> = [],
+  fixed_ids: List<Text>? = none,
+) -> BreathingSet {
+  repair = fixed_ids.map(ids => Repair { work: "Done", fixed_ids: ids, recorded_at: long_ago })
+  BreathingSet { ..leaking, job: Job { mechanic_id, earlier_ids, started_at: long_ago, repair } }
+}
+
+test "only a mechanic does bench work" {
+  (was, set) = each((leaking, on_bench("ann")), (on_bench("bo", fixed_ids: ["leak"]), mended))
+  expect broken_by("ann", :mechanic, was, set) is none
+  expect broken_by("ann", each(:rescuer, :chief), was, set) == "only a mechanic does bench work"
+}
+
+test "a job remembers its workers" {
+  expect broken_by("ann", :mechanic, on_bench("bo"), on_bench("ann", earlier_ids: ["bo"])) is none
+  (was, set) = each(
+    (leaking, on_bench("bo")),
+    (on_bench("bo"), on_bench("ann")),
+    (on_bench("bo", earlier_ids: ["ann"]), on_bench("bo")),
+    (on_bench("bo"), on_bench("bo", fixed_ids: ["leak"])),
+  )
+  expect broken_by("ann", :mechanic, was, set) == "a job remembers its workers"
+}
+
+test "a second mechanic signs in each repair" {
+  was = each(
+    on_bench("bo"),
+    on_bench("ann", fixed_ids: ["leak"]),
+    on_bench("bo", earlier_ids: ["ann"], fixed_ids: ["leak"]),
+  )
+  expect broken_by("ann", :mechanic, was, leaking) == "a second mechanic signs in each repair"
+}
+
+test "a defect closes only by a sign-in" {
+  repaired = on_bench("bo", fixed_ids: ["leak"])
+  (was, set) = each(
+    (leaking, mended),
+    (leaking, BreathingSet { ..leaking, defects: [Defect { ..leak, severity: :minor }] }),
+    (on_bench("bo", fixed_ids: ["another"]), mended),
+    (repaired, BreathingSet { ..repaired, defects: [] }),
+  )
+  expect broken_by("ann", :mechanic, was, set) == "a defect closes only by a sign-in"
 }
