@@ -39,12 +39,14 @@ pub fn Stock.with_one_more(self, model_id: Str) -> Stock {
 
 pub fn Stock.with_one_less(self, model_id: Str) -> Stock {
   require @ready_of(model_id) > 0
-
-  // A set that's taken away costs a team just when its model has no spare.
-  claim result.teams()
-    == @teams() - (if @ready_of(model_id) % @policy.team_size == 0 { 1 } else { 0 })
+  claim result.teams() == @teams() - @cost_of_one(model_id)
 
   @with_count(model_id, @ready_of(model_id) - 1)
+}
+
+// A set that's taken away costs a team just when its model has no spare.
+fn Stock.cost_of_one(self, model_id: Str) -> Int {
+  if @ready_of(model_id) % @policy.team_size == 0 { 1 } else { 0 }
 }
 
 fn Stock.with_count(self, model_id: Str, count: Size) -> Stock {
@@ -57,5 +59,5 @@ fn Stock.with_count(self, model_id: Str, count: Size) -> Stock {
 pub fn Stock.can_spare(self, model_id: Str) -> Bool {
   require @ready_of(model_id) > 0
 
-  @with_one_less(model_id).teams() >= @policy.minimum
+  @teams() - @cost_of_one(model_id) >= @policy.minimum
 }

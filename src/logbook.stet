@@ -28,6 +28,13 @@ pub data Entry {
   minimum: Int,
 }
 
+pub fn add_set(edit db: State, edit tx: Tx, take set: BreathingSet) -> Text {
+  (id, teams_before) = (tx.new_id(), db.stock().teams())
+  db.sets.insert(id, set)
+  add_entry(edit db, edit tx, id, :added, "", teams_before)
+  id
+}
+
 pub fn save_set(
   edit db: State,
   edit tx: Tx,

@@ -19,19 +19,32 @@ export mutation add(
   _ = access.model(db, model_id)
   var ids = List<Text>()
   for number in set_numbers.parse(numbers) {
-    id = tx.new_id()
-    check_unused(db, id, number, field: "numbers")
-    _ = logbook.save_set(edit db, edit tx, id, BreathingSet { number, model_id }, :added)
-    ids.push(id)
+    invariant identical(db.models, old db.models) and identical(db.names, old db.names)
+    invariant tx.user_id == old tx.user_id and tx.role == old tx.role
+    invariant every id: Text {
+      identical(db.sets.row(id), (old db).sets.row(id))
+        or ((old db).sets.row(id) is none
+          and db.sets.row(id) is some(set)
+          and set.job is none
+          and set.model_id == model_id)
+    }
+
+    invariant every id: Text {
+      identical(db.log.row(id), (old db).log.row(id))
+        or ((old db).log.row(id) is none and db.log.row(id)?.author_id == tx.user_id)
+    }
+
+    check_unused(db, none, number, field: "numbers")
+    ids.push(logbook.add_set(edit db, edit tx, BreathingSet { number, model_id }))
   }
 
   ids
 }
 
 // People report a set by its number, so no two may share one.
-fn check_unused(db: State, id: Str, number: Str, field: Str = "number") {
+fn check_unused(db: State, own_id: Str?, number: Str, field: Str = "number") {
   (other_id, other) = db.sets.find(it => it.number, unicode.name_key(number)) else return
-  if other_id != id {
+  if other_id != own_id {
     fail calls.invalid("Two sets can't both be {other.number}.", field: field)
   }
 }

@@ -9,6 +9,7 @@ import ./breathing_set { BreathingSet }
 import ./logbook { Entry }
 import ./roles { Role }
 import ./rules
+import ./team_proofs { ready_sets, true_teams }
 
 // A form shows the message that follows each `where`.
 pub type UserName = Text
@@ -63,7 +64,25 @@ pub fn State.policy(self) -> Policy { Policy { team_size: @team_size, minimum: @
 
 // No total is saved, so none can fall out of step with the sets.
 pub fn State.stock(self) -> Stock {
-  ready = Map.of(@models.all().keys(), id => (id, Size(@sets.count_by(it => it.ready, id))))
+  claim result.policy == @policy()
+  claim result.teams() == true_teams(self)
+  claim every id: Text {
+    result.ready_of(id) == (if @models.has(id) { ready_sets(self, id) } else { 0 })
+  }
+
+  model_ids = @models.all().keys()
+  var ready = Map<Text, Size>()
+  for done, model_id in model_ids {
+    invariant every id: Text {
+      ready.get(id) == (if model_ids[..done].has(id) { ready_sets(self, id) } else { none })
+    }
+
+    invariant ready.values().sum(count => count / @team_size)
+      == @models.entries()[..done].sum(model => ready_sets(self, model.0) / @team_size)
+
+    ready[model_id] = Size(@sets.count_by(it => it.ready, model_id))
+  }
+
   Stock { policy: @policy(), ready }
 }
 
@@ -84,46 +103,72 @@ pub State is saved_state.Stored {
   staff_role = Role.chief.rank()
 
   // This runs after every change, whichever mutation made it. If a rule is broken, nothing is
-  // saved.
+  // saved. Each `proved require` has `stet prove` show that no mutation can break that rule.
   fn rules(before: State, after: State, edit tx: saved_state.Tx) {
     // A new table won't compile until it's listed here.
     State { names: _, models: _, sets: _, log: _, team_size: _, minimum: _ } = after
 
-    tx.guard_rule("minor work leaves the minimum", rules.minor_work_leaves_minimum(before, after))
-    tx.guard_rule(
+    kept_minimum =
+      tx.keeps_rule("minor work leaves the minimum", rules.minor_work_leaves_minimum(before, after))
+    proved require kept_minimum
+
+    kept_mechanics = tx.keeps_rule(
       "only a mechanic does bench work",
       rules.only_mechanics_do_bench_work(before, after, tx),
     )
-    tx.guard_rule(
+    proved require kept_mechanics
+
+    kept_workers = tx.keeps_rule(
       "a job remembers its workers",
       rules.jobs_remember_their_workers(before, after, tx),
     )
-    tx.guard_rule(
+    proved require kept_workers
+
+    kept_sign_in = tx.keeps_rule(
       "a second mechanic signs in each repair",
       rules.second_mechanic_signs_in(before, after, tx),
     )
-    tx.guard_rule(
+    proved require kept_sign_in
+
+    kept_defects = tx.keeps_rule(
       "a defect closes only by a sign-in",
       rules.defects_close_only_by_sign_in(before, after),
     )
-    tx.guard_rule(
+    proved require kept_defects
+
+    kept_names = tx.keeps_rule(
       "only the chief can set someone else's name",
       rules.only_chief_names_others(before, after, tx),
     )
-    tx.guard_rule(
+    proved require kept_names
+
+    kept_register = tx.keeps_rule(
       "only the chief keeps the register",
       rules.only_chief_keeps_register(before, after, tx),
     )
-    tx.guard_rule("no set is removed", rules.no_set_is_removed(before, after))
-    tx.guard_rule("only the chief sets the policy", rules.only_chief_sets_policy(before, after, tx))
-    tx.guard_rule("every change to a set is logged", rules.changes_are_logged(before, after))
-    tx.guard_rule(
+    proved require kept_register
+
+    kept_sets = tx.keeps_rule("no set is removed", rules.no_set_is_removed(before, after))
+    proved require kept_sets
+
+    kept_policy = tx.keeps_rule(
+      "only the chief sets the policy",
+      rules.only_chief_sets_policy(before, after, tx),
+    )
+    proved require kept_policy
+
+    kept_log = tx.keeps_rule(
       "the log is only added to, in one's own name",
       rules.log_is_honest(before, after, tx),
     )
+    proved require kept_log
+
+    tx.guard_rule("every change to a set is logged", rules.changes_are_logged(before, after))
   }
 
   fn invariants(before: State, after: State, edit checks: saved_state.Checks) {
-    checks.guard_rule("every set has a model", rules.every_set_has_a_model(before, after))
+    kept_models =
+      checks.keeps_rule("every set has a model", rules.every_set_has_a_model(before, after))
+    proved require kept_models
   }
 }

@@ -18,6 +18,8 @@ view ReportScreen(set: Text? = none) at "/report" in Shell {
   live chosen = if @typed is some(typed) { with_number(@in_service, typed) } else { @linked }
 
   <title>"Report a defect"</title>
+
+  // allow(unchecked-edit): A link only suggests the set, and a report replaces nothing.
   <form
     class="report"
     on.submit={
