@@ -51,3 +51,8 @@
 - A repair needn't fix every defect, or any. Those that it leaves stay open after it's signed in.
 - A set that was taken or reported by mistake goes the same way: a record, and a second signature.
 - Any mechanic may send a recorded repair back, with a reason, to whoever had the set last.
+- Repairs are listed by how few sets their model lacks for its next team, and those that can't lead
+  to a team go last. In a tie, a team that the bench isn't yet seeing to goes first, and then the set
+  that has been unusable longest.
+- Minor jobs that cost no team are listed first, and those that must wait last. Each is judged as if
+  it were the next to start.

@@ -13,3 +13,6 @@ pub table Status | label: Str          | counts: Bool {
   awaiting_check | "Awaiting sign-off" | false
   retired        | "Retired"           | false
 }
+
+// Whether the set is out of the count, but expected back.
+pub fn Status.is_away(self) -> Bool { not @counts and self is not :retired }

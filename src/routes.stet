@@ -5,6 +5,7 @@ import ./account
 import ./account_mail
 import ./bench
 import ./cards
+import ./desk
 import ./models
 import ./people
 import ./policy
@@ -25,6 +26,7 @@ pub fn add(edit router: backend.Router) {
   account.add_routes(edit router)
   bench.add_routes(edit router)
   cards.add_routes(edit router)
+  desk.add_routes(edit router)
   models.add_routes(edit router)
   people.add_routes(edit router)
   policy.add_routes(edit router)

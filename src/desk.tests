@@ -1,0 +1,67 @@
+import server/scenarios { TestClient, wait }
+import ../share/condition { Severity }
+import ./brigade { brigade, record_repair, report, start_work }
+import ./main { play }
+
+with scenarios
+
+// Reports these sets a minute apart.
+fn report_in_turn(reporter: TestClient, numbers: [Str], severity: Severity) {
+  for number in numbers {
+    report(reporter, number, severity)
+    wait(1m)
+  }
+}
+
+fn repair_order(viewer: TestClient) -> List<(Text, queue.Outlook)> {
+  viewer.send(Server.desk.today()).repairs.map(it => (it.card.number, it.outlook))
+}
+
+test "a repair that completes a team goes before older ones that don't" {
+  play(() => {
+    crew = brigade(w70: 6, bg4: 3, minimum: 0)
+    report_in_turn(crew.rafal, ["W-5", "W-2", "D-1"], :unusable)
+    expect repair_order(crew.marek)
+      == [("D-1", :completes_team), ("W-5", :toward_team), ("W-2", :toward_team)]
+  })
+}
+
+test "a repair that can't lead to a team goes last, though it lacks as few" {
+  play(() => {
+    crew = brigade(w70: 5, bg4: 3, minimum: 0)
+    report_in_turn(crew.rafal, ["W-1", "D-1", "D-2"], :unusable)
+    expect repair_order(crew.marek)
+      == [("D-1", :toward_team), ("D-2", :toward_team), ("W-1", :adds_spare)]
+  })
+}
+
+test "a team that the bench is already seeing to yields to one that it isn't" {
+  play(() => {
+    crew = brigade(w70: 4, bg4: 3, minimum: 0)
+    report_in_turn(crew.rafal, ["W-1", "W-2", "D-1"], :unusable)
+    expect repair_order(crew.marek).map(it => it.0) == ["W-1", "W-2", "D-1"]
+    start_work(crew.marek, "W-1")
+    expect repair_order(crew.marek) == [("D-1", :completes_team), ("W-2", :completes_team)]
+  })
+}
+
+test "a repair's wait is counted from when the set became unusable" {
+  play(() => {
+    crew = brigade(w70: 4, bg4: 0, minimum: 0)
+    report_in_turn(crew.rafal, ["W-1"], :minor)
+    report_in_turn(crew.rafal, ["W-2", "W-1"], :unusable)
+    expect repair_order(crew.marek).map(it => it.0) == ["W-2", "W-1"]
+  })
+}
+
+test "a minor job that must wait goes last, and says what would free it" {
+  play(() => {
+    crew = brigade(w70: 4, bg4: 4, minimum: 2)
+    report_in_turn(crew.rafal, ["D-1", "W-1"], :minor)
+    start_work(crew.marek, "D-4")
+    record_repair(crew.marek, "D-4")
+    jobs = crew.ola.send(Server.desk.today()).minor_jobs
+    expect jobs.map(it => (it.card.number, it.card.must_wait)) == [("W-1", false), ("D-1", true)]
+    expect jobs[0].freed_by.is_empty() and jobs[1].freed_by == ["BG4"]
+  })
+}

@@ -1,0 +1,79 @@
+// The order in which the waiting sets should go to the bench.
+import ../share/readiness { Stock }
+import ./cards { SetCard }
+
+// What a repair does for the brigade, from the most to the least.
+pub type Outlook =
+  | completes_team
+  | toward_team  // It takes some more repairs of that model too.
+  | adds_spare   // There are too few of that model for another team, even if all are repaired.
+
+// `in_hand` has the numbers of the same model's sets that are already in the workshop.
+pub data WaitingRepair { card: SetCard, outlook: Outlook, sets_short: Int, in_hand: List<Text> }
+
+// `freed_by` has the models of which one more set would let a job start that must wait now.
+pub data MinorJob { card: SetCard, freed_by: List<Text> }
+
+pub fn repairs(stock: Stock, sets: [SetCard]) -> List<WaitingRepair> {
+  // A repair that would complete a team is never listed below one that wouldn't.
+  claim every i in 1..result.size {
+    if stock.sets_short(result[i].card.model_id) == 1 {
+      stock.sets_short(result[i - 1].card.model_id) == 1
+    }
+  }
+
+  // No unusable set drops off the list.
+  claim result.size == sets.count(card => card.status is :unusable)
+
+  var waiting = sets.filter(card => card.status is :unusable).map(card => assess(stock, sets, card))
+  waiting.sort_by(
+    repair => (
+      Int(repair.outlook),
+      repair.sets_short,
+      repair.in_hand.size >= repair.sets_short,
+      waiting_since(repair.card),
+    )
+  )
+
+  waiting
+}
+
+fn assess(stock: Stock, sets: [SetCard], card: SetCard) -> WaitingRepair {
+  sets_short = stock.sets_short(card.model_id)
+  away = sets.filter(other => other.model_id == card.model_id and other.status.is_away())
+  outlook: Outlook = if sets_short == 1 {
+    :completes_team
+  } else if sets_short <= away.size {
+    :toward_team
+  } else {
+    :adds_spare
+  }
+
+  in_hand = away.filter(other => other.job is not none).map(other => other.number)
+  WaitingRepair { card, outlook, sets_short, in_hand }
+}
+
+// Those that cost no team come first, and those that must wait come last.
+pub fn minor_jobs(stock: Stock, sets: [SetCard]) -> List<MinorJob> {
+  var due = sets.filter(card => card.status is :due)
+  due.sort_by(card => (card.must_wait, card.sight.costs_a_team, waiting_since(card)))
+  away = Map.of(sets.filter(card => card.status.is_away()), card => (card.model_id, card.model))
+  due.map(card => MinorJob { card, freed_by: freeing_models(stock, away, card) })
+}
+
+fn freeing_models(stock: Stock, away: Map<Text, Text>, card: SetCard) -> List<Text> {
+  var names = List<Text>()
+  for model_id, name in away {
+    if card.must_wait and stock.with_one_more(model_id).can_spare(card.model_id) {
+      names.push(name)
+    }
+  }
+
+  names
+}
+
+// An unusable set has waited since it stopped counting, and not since some milder report.
+fn waiting_since(card: SetCard) -> Moment {
+  first = card.defects.min_by(defect => (defect.severity is :minor, defect.reported_at))
+  first?.reported_at else panic("a waiting set has a defect")
+}
