@@ -7,7 +7,7 @@ with scenarios
 
 test "the chief adds and renames models, but can't list one twice" with test_tabs {
   play(() => {
-    tab = signed_in("chief").open_tab("/")
+    tab = signed_in("chief").open_tab("/brigade")
     for name in ["Faser W-70", "Dräger BG4", " dräger bg4 "] {
       tab.type("New model", name)
       tab.click("Add model")

@@ -8,7 +8,7 @@ with scenarios
 test "the chief changes the team size and the minimum, but not to nonsense" with test_tabs {
   play(() => {
     chief = signed_in("chief")
-    tab = chief.open_tab("/")
+    tab = chief.open_tab("/brigade")
     tab.type("Sets in a team", "0")
     tab.type("Minimum number of teams", "3")
     tab.click("Save")

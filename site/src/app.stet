@@ -5,6 +5,7 @@ import site
 import ./layout { Entrance }
 import ./account_screen
 import ./brigade_screen
+import ./desk_screen
 import ./people_screen
 import ./report_screen
 import ./reset_screens

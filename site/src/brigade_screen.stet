@@ -6,7 +6,7 @@ import ./policy_form { PolicyForm }
 import ../../src/models
 import ../../src/policy
 
-view BrigadeScreen() at "/" in Shell {
+view BrigadeScreen() at "/brigade" in Shell {
   live models = await Server.models.list()
   live policy = await Server.policy.current()
 

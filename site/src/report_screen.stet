@@ -53,7 +53,7 @@ view SetPicker(sets: List<SetCard>, initial: SetCard?, on.type: Text) {
   var search = ""
   live matches = sets.filter(card => text_search.contains(card.number, @search))
 
-  <div>
+  <div class="picker">
     <label for="set-number">"Set number"</label>
     <combobox.SearchableSelect
       id="set-number"
