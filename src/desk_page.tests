@@ -2,7 +2,8 @@
 import test_tabs { css }
 import server/scenarios { becomes_true }
 import ./account { signed_in }
-import ./brigade { brigade, report, start_work }
+import ./brigade { brigade, report, sign_off, start_work }
+import ./busy_day { busy_day }
 import ./main { play }
 
 with scenarios, test_tabs
@@ -44,5 +45,32 @@ test "an empty desk leads the chief to setting up" {
     tab = signed_in("chief").open_tab("/")
     tab.click("Set up the brigade")
     expect tab.is_visible("Add a model first.")
+  })
+}
+
+test "the desk says what each piece of work would do to the teams" {
+  play(() => {
+    crew = busy_day()
+    tab = crew.rafal.open_tab("/")
+    expect tab.texts(css("h2"))
+      == ["Repairs 4", "Minor jobs 2", "Awaiting sign-off 1", "On the bench 1"]
+    expect tab.texts(css("#repairs h3")) == ["W-07", "W-05", "B-02", "B-05"]
+    expect tab.texts(css("#repairs .effect"))
+      == ["3 → 4 teams", "3 → 4 teams", "Still 3 teams", "Still 3 teams"]
+    expect tab.texts(css("#repairs .note"))[1..3]
+      == ["Completes a team. Already in the workshop: W-11.", "One of 2 needed for another team."]
+    expect tab.texts(css("#minor h3")) == ["W-03", "D-04"]
+    expect tab.texts(css("#minor .effect")) == ["Still 3 teams", "Must wait"]
+    expect tab.texts(css("#minor .note")) == [
+      "Can start. It's a spare.",
+      "It would leave 2 teams, and the minimum is 3. It can start when one more Dräger PSS BG 4 or Faser W-70 is back.",
+    ]
+    expect tab.texts(css("#checks .job p"))
+      == ["Ola: Replaced the whistle. It now sounds at 55 bar."]
+    expect tab.texts(css("#checks .effect, #bench .effect")) == ["Still 3 teams", "3 → 4 teams"]
+
+    sign_off(crew.marek, "D-09")
+    expect becomes_true(5s, () => tab.texts(css("#minor h3")) == ["D-04", "W-03"])
+    expect not tab.is_visible("Must wait") and tab.is_visible("There's nothing to sign in.")
   })
 }

@@ -4,6 +4,7 @@ import ../../src/desk { Desk }
 import ./layout { Shell }
 import ./parts { teams }
 import ./racks { Legend, RackRow, TeamCount, Tile }
+import ./work_lists { WorkLists }
 import ../../src/account
 
 view DeskScreen() at "/" in Shell {
@@ -22,6 +23,7 @@ view DeskScreen() at "/" in Shell {
   </header>
   if not @today.racks.is_empty() {
     <Readiness today={@today}/>
+    <WorkLists today={@today}/>
   } else if @me.role is :chief {
     <div class="empty">
       <p>

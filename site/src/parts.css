@@ -3,3 +3,11 @@
 .defects li.unusable { border-color: var(--destructive) }
 .defects p { margin: 0; overflow-wrap: anywhere; white-space: pre-line }
 .defects small { color: var(--muted-foreground) }
+.defects li.fixed { border-color: var(--success-mark) }
+.defects strong { color: var(--success) }
+
+.effect { font-size: 0.8125rem; white-space: nowrap }
+
+.job { display: grid; gap: 0.25rem; padding: 0.5rem 0.75rem; border-radius: var(--radius); background: var(--secondary) }
+.job p { margin: 0; overflow-wrap: anywhere; white-space: pre-line }
+.job small { color: var(--muted-foreground) }

@@ -1,9 +1,10 @@
 // The small pieces that several screens draw a set with.
 import icons { Icon }
+import locale
 import widgets/relative_time { RelativeTime }
 import ../../share/condition { Status }
 import ../../share/readiness { Effect }
-import ../../src/cards { DefectCard }
+import ../../src/cards { DefectCard, JobCard, SetCard }
 
 pub fn teams(count: Int) -> Text { count.with_noun("team", "teams") }
 
@@ -11,6 +12,19 @@ pub fn teams(count: Int) -> Text { count.with_noun("team", "teams") }
 pub fn effect_text(effect: Effect) -> Text {
   if effect.after == effect.before { return "Still {teams(effect.after)}" }
   "{effect.before} → {teams(effect.after)}"
+}
+
+// What it does to the teams to take this set away, or to get it back.
+pub view EffectBadge(card: SetCard) {
+  live change = card.effect.after - card.effect.before
+
+  if card.must_wait {
+    <span class="badge effect danger"><Icon name={icons.lock}/>"Must wait"</span>
+  } else {
+    <span class="badge effect" class.success={@change > 0} class.warning={@change < 0}>
+      {effect_text(card.effect)}
+    </span>
+  }
 }
 
 // Color alone wouldn't tell the statuses apart for everyone.
@@ -29,9 +43,13 @@ pub view DefectList(defects: List<DefectCard>) {
   if not defects.is_empty() {
     <ul class="defects">
       for defect in defects {
-        <li class={if defect.severity is :unusable { "unusable" } else { "minor" }}>
+        <li
+          class={if defect.severity is :unusable { "unusable" } else { "minor" }}
+          class.fixed={defect.is_fixed}
+        >
           <p>{defect.description}</p>
           <small>
+            if defect.is_fixed { <strong>"Fixed · "</strong> }
             "{defect.severity.label} · {defect.reporter}, "
             <RelativeTime at={defect.reported_at} is_past={true}/>
           </small>
@@ -39,4 +57,21 @@ pub view DefectList(defects: List<DefectCard>) {
       }
     </ul>
   }
+}
+
+pub view JobSummary(job: JobCard) {
+  <div class="job">
+    if job.work is some(work) {
+      <p><strong>"{job.mechanic}: "</strong>{work}</p>
+    } else {
+      <p>
+        <strong>"With {job.mechanic}. "</strong>
+        "It left the rack " <RelativeTime at={job.started_at} is_past={true}/> "."
+      </p>
+    }
+    if job.sent_back_for is some(reason) { <p class="warning">"Sent back: {reason}"</p> }
+    if not job.earlier_mechanics.is_empty() {
+      <small>"Also worked on by {locale.list(job.earlier_mechanics)}"</small>
+    }
+  </div>
 }
