@@ -65,8 +65,9 @@ pub view JobSummary(job: JobCard) {
       <p><strong>"{job.mechanic}: "</strong>{work}</p>
     } else {
       <p>
-        <strong>"With {job.mechanic}. "</strong>
-        "It left the rack " <RelativeTime at={job.started_at} is_past={true}/> "."
+        <strong>"With {job.mechanic}"</strong>
+        " · taken "
+        <RelativeTime at={job.started_at} is_past={true}/>
       </p>
     }
     if job.sent_back_for is some(reason) { <p class="warning">"Sent back: {reason}"</p> }

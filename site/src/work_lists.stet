@@ -3,32 +3,31 @@ import locale
 import ../../src/cards { SetCard }
 import ../../src/desk { Desk }
 import ../../src/queue { MinorJob, WaitingRepair }
+import ./bench_buttons { BenchButtons }
 import ./parts { DefectList, EffectBadge, JobSummary, teams }
 
 pub view WorkLists(today: Desk) {
   <div class="work">
-    <div class="stack">
-      <WorkList
-        id="repairs"
-        title="Repairs"
-        hint="Those that complete a team come first."
-        count={today.repairs.size}
-        empty="No unusable set is waiting."
-      >
-        for repair in today.repairs key repair.card.id { <RepairRow repair={repair}/> }
-      </WorkList>
-      <WorkList
-        id="minor"
-        title="Minor jobs"
-        hint="These sets count until they're taken."
-        count={today.minor_jobs.size}
-        empty="No set is due for attention."
-      >
-        for job in today.minor_jobs key job.card.id {
-          <MinorRow job={job} minimum={today.policy.minimum}/>
-        }
-      </WorkList>
-    </div>
+    <WorkList
+      id="repairs"
+      title="Repairs"
+      hint="Those that complete a team come first."
+      count={today.repairs.size}
+      empty="No unusable set is waiting."
+    >
+      for repair in today.repairs key repair.card.id { <RepairRow repair={repair}/> }
+    </WorkList>
+    <WorkList
+      id="minor"
+      title="Minor jobs"
+      hint="These sets count until they're taken."
+      count={today.minor_jobs.size}
+      empty="No set is due for attention."
+    >
+      for job in today.minor_jobs key job.card.id {
+        <MinorRow job={job} minimum={today.policy.minimum}/>
+      }
+    </WorkList>
     <div class="stack">
       <WorkList
         id="checks"
@@ -37,7 +36,7 @@ pub view WorkLists(today: Desk) {
         count={today.awaiting_check.size}
         empty="There's nothing to sign in."
       >
-        for card in today.awaiting_check { <WorkshopRow card={card}/> }
+        for card in today.awaiting_check { <WorkRow card={card}/> }
       </WorkList>
       <WorkList
         id="bench"
@@ -46,7 +45,7 @@ pub view WorkLists(today: Desk) {
         count={today.on_bench.size}
         empty="The bench is clear."
       >
-        for card in today.on_bench { <WorkshopRow card={card}/> }
+        for card in today.on_bench { <WorkRow card={card}/> }
       </WorkList>
     </div>
   </div>
@@ -99,9 +98,7 @@ fn minor_text(job: MinorJob, minimum: Int) -> Text {
   "{reason} It can start when one more {locale.list(job.freed_by, list_type: :disjunction)} is back."
 }
 
-view WorkshopRow(card: SetCard) { <WorkRow card={card} note=""/> }
-
-view WorkRow(card: SetCard, note: Str, ...li) {
+view WorkRow(card: SetCard, note: Str = "", ...li) {
   <li tabindex="-1" ...>
     <div class="title">
       <h3><a href="/sets/{card.id}">{card.number}</a></h3>
@@ -112,6 +109,7 @@ view WorkRow(card: SetCard, note: Str, ...li) {
     if card.job is some(job) { <JobSummary job={job}/> }
     <div class="foot">
       if not note.is_empty() { <p class="note">{note}</p> }
+      <BenchButtons card={card}/>
     </div>
   </li>
 }

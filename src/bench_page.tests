@@ -1,0 +1,106 @@
+// The mechanics' work, through the page.
+import test_tabs { css }
+import server/scenarios { becomes_true, wait }
+import ./brigade { brigade, card, record_repair, report, start_work, teams }
+import ./main { play }
+
+with scenarios, test_tabs
+
+test "one mechanic repairs a set, and only the other is offered its signing in" {
+  play(() => {
+    crew = brigade(w70: 3, bg4: 0, minimum: 1)
+    report(crew.rafal, "W-1", :unusable, "Torn bag")
+    report(crew.rafal, "W-1", :minor, "Stiff latch")
+    (marek, ola) = (crew.marek.open_tab("/"), crew.ola.open_tab("/"))
+    marek.click("Take to bench: W-1")
+    expect marek.is_visible("W-1 is on your bench. Still 0 teams.")
+    marek.click("Record repair: W-1")
+    marek.click("Torn bag (unusable)")
+    marek.type("What did you do?", "New bag")
+    marek.click("Ready for sign-off")
+    expect marek.texts(css("#checks button")) == ["Reopen"]
+
+    expect becomes_true(5s, () => ola.texts(css("#checks button")) == ["Send back", "Sign back in"])
+    expect ola.texts(css("#checks .fixed p")) == ["Torn bag"]
+    ola.click("Sign back in: W-1")
+    ola.click("I've checked it")
+    expect ola.is_visible("W-1 is signed in. 0 → 1 team.")
+    expect ola.texts(css("#minor .defects p")) == ["Stiff latch"]
+    expect ola.is_visible("Must wait") and ola.count(css(".work button")) == 0
+  })
+}
+
+test "a repair is sent back with its reason, and taken over" {
+  play(() => {
+    crew = brigade(w70: 3, bg4: 0, minimum: 0)
+    start_work(crew.marek, "W-1")
+    record_repair(crew.marek, "W-1")
+    tab = crew.ola.open_tab("/")
+    tab.click("Send back: W-1")
+    tab.type("What still needs doing?", "It fails the leak test")
+    tab.click("Send it back")
+    expect tab.is_visible("Sent back: It fails the leak test")
+    tab.click("Take over: W-1")
+    tab.click("Take it over")
+    expect tab.is_visible("Also worked on by Marek") and tab.is_visible("Record repair: W-1")
+  })
+}
+
+test "a signer is warned if the set will still be unusable" {
+  play(() => {
+    crew = brigade(w70: 3, bg4: 0, minimum: 0)
+    start_work(crew.marek, "W-1")
+    record_repair(crew.marek, "W-1")
+    report(crew.rafal, "W-1", :unusable)
+    tab = crew.ola.open_tab("/")
+    tab.click("Sign back in: W-1")
+    expect tab.has_text(css("dialog"), "It's still unusable, and won't count.")
+  })
+}
+
+test "of two mechanics who both see that a job can start, the slower is told why it can't" {
+  play(() => {
+    crew = brigade(w70: 3, bg4: 3, minimum: 1)
+    report(crew.rafal, "W-1", :minor)
+    report(crew.rafal, "D-1", :minor)
+    (marek, ola) = (crew.marek.open_tab("/"), crew.ola.open_tab("/"))
+    expect ola.texts(css("#minor .effect")) == ["2 → 1 team", "2 → 1 team"]
+    ola.set_network(:late_request(2s))
+    ola.click("Take to bench: D-1")
+    ola.click("Take it")
+    marek.click("Take to bench: W-1")
+    marek.click("Take it")
+    refusal = "D-1 must wait. Taking it would leave 0 teams, and the chief's minimum is 1."
+    expect becomes_true(10s, () => ola.has_text(css("body"), refusal))
+    expect teams(crew.chief) == 1
+  })
+}
+
+test "a report that comes while a repair is being written up stops it once" {
+  play(() => {
+    crew = brigade(w70: 3, bg4: 0, minimum: 0)
+    start_work(crew.marek, "W-1")
+    tab = crew.marek.open_tab("/")
+    tab.click("Record repair: W-1")
+    tab.type("What did you do?", "Yearly service")
+    report(crew.rafal, "W-1", :unusable, "Torn bag")
+    wait(5s)
+    tab.click("Ready for sign-off")
+    expect card(crew.chief, "W-1").status is :on_bench and tab.is_visible("Torn bag (unusable)")
+    tab.click("Ready for sign-off")
+    expect card(crew.chief, "W-1").job?.work == "Yearly service"
+  })
+}
+
+test "a rescuer and the chief are offered no bench work" {
+  play(() => {
+    crew = brigade(w70: 6, bg4: 0, minimum: 0)
+    report(crew.rafal, "W-1", :unusable)
+    for number in ["W-2", "W-3"] { start_work(crew.marek, number) }
+    record_repair(crew.marek, "W-3")
+    for other in [copy crew.rafal, copy crew.chief] {
+      tab = other.open_tab("/")
+      expect tab.count(css(".work h3")) == 3 and tab.count(css(".work button")) == 0
+    }
+  })
+}
