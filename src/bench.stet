@@ -1,6 +1,7 @@
 // A set's way from the rack to a mechanic's bench, and back.
 import calls { Seen }
 import server/backend { Tx, User }
+import ../share/events { Event }
 import ../share/readiness { Effect }
 import ./access
 import ./access { Action }
@@ -17,7 +18,7 @@ export mutation start(user: User, edit db: State, edit tx: Tx, seen: Seen<Sight>
   var set = access.set_to_work_on(db, user, id, :start)
   check_minimum(db, set)
   cards.check_unchanged(db, seen, set)
-  event: logbook.Event = if set.counts() { :minor_work_started } else { :repair_started }
+  event: Event = if set.counts() { :minor_work_started } else { :repair_started }
   spec (before, model_id) = (db, set.model_id)
   set.job = Job { mechanic_id: tx.user_id, started_at: tx.now }
   effect = logbook.save_set(edit db, edit tx, id, set, event)

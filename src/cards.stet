@@ -55,6 +55,10 @@ pub fn all(db: State, user: User) -> List<SetCard> {
 
 export query list(user: User, db: State) -> List<SetCard> { all(db, user) }
 
+export query one(user: User, db: State, id: Text) -> SetCard {
+  card(db, user, db.stock(), id, access.set(db, id))
+}
+
 fn card(db: State, user: User, stock: Stock, id: Str, set: BreathingSet) -> SetCard {
   SetCard {
     id,

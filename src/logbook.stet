@@ -1,20 +1,9 @@
 // Saves each change to a set or to the policy, along with its entry in the log.
 import server/saved_state { Tx }
+import ../share/events { Event }
 import ../share/readiness { Effect, Policy }
 import ./breathing_set { BreathingSet }
 import ./state { State }
-
-pub type Event =
-  | added
-  | reported_unusable
-  | reported_minor
-  | repair_started
-  | minor_work_started
-  | taken_over
-  | repair_recorded
-  | sent_back
-  | signed_in
-  | policy_set
 
 // `minimum` is the chief's minimum once the change was made.
 pub data Entry {

@@ -1,6 +1,7 @@
 // Reporting a defect, which anyone in the brigade may do.
 import server/backend { Tx, User }
 import ../share/condition { Severity }
+import ../share/events { Event }
 import ../share/readiness { Effect }
 import ./access
 import ./breathing_set { Defect, Note }
@@ -26,6 +27,6 @@ export mutation add(
     reported_at: tx.now,
   })
 
-  event: logbook.Event = if severity is :unusable { :reported_unusable } else { :reported_minor }
+  event: Event = if severity is :unusable { :reported_unusable } else { :reported_minor }
   logbook.save_set(edit db, edit tx, set_id, set, event, note: description)
 }

@@ -6,6 +6,7 @@ import ./account_mail
 import ./bench
 import ./cards
 import ./desk
+import ./history
 import ./models
 import ./people
 import ./policy
@@ -27,6 +28,7 @@ pub fn add(edit router: backend.Router) {
   bench.add_routes(edit router)
   cards.add_routes(edit router)
   desk.add_routes(edit router)
+  history.add_routes(edit router)
   models.add_routes(edit router)
   people.add_routes(edit router)
   policy.add_routes(edit router)

@@ -9,6 +9,8 @@ import ./desk_screen
 import ./people_screen
 import ./report_screen
 import ./reset_screens
+import ./set_screen
+import ./sets_screen
 import ./sign_in { SignInForm }
 
 const config = site.Config {}

@@ -43,6 +43,7 @@ pub view Shell(children: view()) in Layout {
       <a class="brand" href="/"><Icon name={icons.hard_hat}/>"Enough Sets"</a>
       <nav>
         <NavLink section=""><Icon name={icons.gauge}/>"Desk"</NavLink>
+        <NavLink section="sets"><Icon name={icons.backpack}/>"Sets"</NavLink>
         if @me.role is :chief {
           <NavLink section="brigade"><Icon name={icons.sliders_horizontal}/>"Brigade"</NavLink>
           <NavLink section="people"><Icon name={icons.users}/>"People"</NavLink>

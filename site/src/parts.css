@@ -6,6 +6,7 @@
 .defects li.fixed { border-color: var(--success-mark) }
 .defects strong { color: var(--success) }
 
+.set-status { background: var(--status-soft); color: var(--status) }
 .effect { font-size: 0.8125rem; white-space: nowrap }
 
 .job { display: grid; gap: 0.25rem; padding: 0.5rem 0.75rem; border-radius: var(--radius); background: var(--secondary) }

@@ -27,6 +27,19 @@ pub view EffectBadge(card: SetCard) {
   }
 }
 
+// What something did to the teams, if it changed them.
+pub view ChangeBadge(effect: Effect) {
+  if effect.after != effect.before {
+    <span class="badge effect {if effect.after > effect.before { "success" } else { "danger" }}">
+      {effect_text(effect)}
+    </span>
+  }
+}
+
+pub view StatusBadge(status: Status) {
+  <span class="badge set-status is-{status.name}"><StatusIcon status={status}/>{status.label}</span>
+}
+
 // Color alone wouldn't tell the statuses apart for everyone.
 pub view StatusIcon(status: Status) {
   match status {

@@ -1,0 +1,14 @@
+// The kinds of entry in the log.
+
+pub table Event      | label: Str {
+  added              | "Added to the register"
+  reported_unusable  | "Reported unusable"
+  reported_minor     | "Reported due for attention"
+  repair_started     | "Taken for repair"
+  minor_work_started | "Taken for minor work"
+  taken_over         | "Taken over"
+  repair_recorded    | "Work recorded"
+  sent_back          | "Sent back to the bench"
+  signed_in          | "Signed back in"
+  policy_set         | "Team size or minimum set"
+}

@@ -1,0 +1,67 @@
+// One set: where it stands, what can be done with it, and all that has happened to it.
+import icons { Icon }
+import locale
+import ../../src/cards { SetCard }
+import ../../src/history { LogRow }
+import ../../src/policy
+import ./bench_buttons { BenchButtons }
+import ./layout { Shell }
+import ./parts { ChangeBadge, DefectList, JobSummary, StatusBadge, teams }
+
+view SetScreen(id: Text) at "/sets/{id}" in Shell {
+  live card = await Server.cards.one(id)
+  live rows = await Server.history.of_set(id)
+  live policy = await Server.policy.current()
+
+  <title>{@card.number}</title>
+  <header>
+    <hgroup>
+      <h1 class="row">{@card.number} <StatusBadge status={@card.status}/></h1>
+      <p>{@card.model}</p>
+    </hgroup>
+    if @card.status is not :retired {
+      <a class="button primary" href="/report?set={id}">
+        <Icon name={icons.triangle_alert}/>"Report a defect"
+      </a>
+    }
+  </header>
+  <div class="columns">
+    <div class="stack">
+      <div class="card stack">
+        <p class="outlook">{outlook(@card, @policy.minimum)}</p>
+        <DefectList defects={@card.defects}/>
+        if @card.job is some(job) { <JobSummary job={job}/> }
+        <div class="row buttons"><BenchButtons card={@card}/></div>
+      </div>
+    </div>
+    <div class="card stack">
+      <h2>"History"</h2>
+      <ol class="history">
+        for row in @rows { <HistoryRow row={row}/> }
+      </ol>
+    </div>
+  </div>
+}
+
+fn outlook(card: SetCard, minimum: Int) -> Text {
+  (now, later) = (card.effect.before, teams(card.effect.after))
+  if card.status is :retired { return "It's retired, and doesn't count." }
+  if card.must_wait {
+    return "Minor work must wait. Taking it would leave {later}, and the minimum is {minimum}."
+  }
+
+  match (card.status.counts, card.effect.after == now) {
+    (true, true) => "It's a spare. Taking it away would still leave {later}."
+    (true, false) => "Taking it away would leave {later} in place of {now}."
+    (false, true) => "It doesn't count now. Getting it back would still leave {later}."
+    (false, false) => "It doesn't count now. Getting it back would make {later} in place of {now}."
+  }
+}
+
+view HistoryRow(row: LogRow) {
+  <li>
+    <p class="what"><strong>{row.event.label}</strong> <ChangeBadge effect={row.effect}/></p>
+    if not row.note.is_empty() { <p class="note">{row.note}</p> }
+    <small class="muted">"{row.author}, {locale.date_time(row.at)}"</small>
+  </li>
+}
