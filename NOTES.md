@@ -56,3 +56,5 @@
   that has been unusable longest.
 - Minor jobs that cost no team are listed first, and those that must wait last. Each is judged as if
   it were the next to start.
+- The minimum doesn't stop the chief from retiring a set or correcting its model. A set is never
+  deleted, and one that returns to service still has its defects and any unfinished job.

@@ -10,5 +10,8 @@ pub table Event      | label: Str {
   repair_recorded    | "Work recorded"
   sent_back          | "Sent back to the bench"
   signed_in          | "Signed back in"
+  corrected          | "Entry corrected"
+  retired            | "Retired"
+  restored           | "Returned to service"
   policy_set         | "Team size or minimum set"
 }

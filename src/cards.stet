@@ -7,12 +7,12 @@ import ../share/readiness { Effect, Stock }
 import ./access
 import ./access { Action }
 import ./account
-import ./breathing_set { BreathingSet, Defect, Job }
+import ./breathing_set { BreathingSet, Defect, Job, SetNumber }
 import ./state { State }
 
 pub data SetCard {
   key id: Text,
-  number: Text,
+  number: SetNumber,
   model_id: Text,
   model: Text,
   status: Status,

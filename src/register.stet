@@ -1,9 +1,12 @@
 // The register of sets, which the chief keeps.
-import calls
+import calls { Edit, Seen }
 import unicode
 import server/backend { Staff, Tx }
+import ../share/readiness { Effect }
 import ./access
-import ./breathing_set { BreathingSet }
+import ./breathing_set { BreathingSet, Note, SetNumber }
+import ./cards
+import ./cards { Sight }
 import ./logbook
 import ./set_numbers
 import ./state { State }
@@ -39,6 +42,56 @@ export mutation add(
   }
 
   ids
+}
+
+pub data Details { number: SetNumber, model_id: Text }
+
+export mutation correct(
+  _chief: Staff,
+  edit db: State,
+  edit tx: Tx,
+  id: Text,
+  change: Edit<Details>,
+) -> Details {
+  set = access.set(db, id)
+  was = Details { number: set.number, model_id: set.model_id }
+  typed = change.over(was)
+  details = Details { ..typed, number: set_numbers.number(typed.number) }
+  if details == was { return details }
+
+  check_unused(db, id, details.number)
+  note = "From {describe(db, was)} to {describe(db, details)}"
+  corrected = BreathingSet { ..set, number: details.number, model_id: details.model_id }
+  _ = logbook.save_set(edit db, edit tx, id, corrected, :corrected, note: note)
+  details
+}
+
+fn describe(db: State, details: Details) -> Text {
+  "{details.number} ({access.model(db, details.model_id).name})"
+}
+
+// A set that's lost or worn out is gone whatever the minimum says.
+export mutation retire(
+  _chief: Staff,
+  edit db: State,
+  edit tx: Tx,
+  seen: Seen<Sight>,
+  reason: Note,
+) -> Effect {
+  var set = access.set(db, seen.value.id)
+  if set.is_retired { fail calls.invalid("{set.number} is already retired.") }
+  cards.check_unchanged(db, seen, set)
+  set.is_retired = true
+  logbook.save_set(edit db, edit tx, seen.value.id, set, :retired, note: reason)
+}
+
+// It comes back with its defects and any unfinished job, so this is no way around a signature.
+export mutation restore(_chief: Staff, edit db: State, edit tx: Tx, seen: Seen<Sight>) -> Effect {
+  var set = access.set(db, seen.value.id)
+  if not set.is_retired { fail calls.invalid("{set.number} is already in service.") }
+  cards.check_unchanged(db, seen, set)
+  set.is_retired = false
+  logbook.save_set(edit db, edit tx, seen.value.id, set, :restored)
 }
 
 // People report a set by its number, so no two may share one.

@@ -1,8 +1,10 @@
 import test_tabs { css }
 import server/scenarios
 import ./account { signed_in }
+import ./brigade { brigade, card, report, seen, start_work, teams }
 import ./main { play }
 import ./models
+import ./desk
 
 with scenarios
 
@@ -34,5 +36,56 @@ test "a set needs a model, which can then no longer be removed" with test_tabs {
     expect chief.send(Server.register.add(bg4, "D-01")) fails e and e.kind is :not_found
     expect chief.send(Server.models.remove(w70)) fails e
       and e.message == "W-70 can't be removed, since there are sets of it."
+  })
+}
+
+test "the chief corrects a set's number and model, and the teams follow" with test_tabs {
+  play(() => {
+    crew = brigade(w70: 4, bg4: 2, minimum: 0)
+    tab = crew.chief.open_tab("/sets/{card(crew.chief, "W-4").id}")
+    tab.click("Correct its entry")
+    tab.type("Number", "d-2")
+    tab.type("Model", "BG4")
+    tab.click("Save")
+    expect tab.has_text(css("dialog"), "Two sets can't both be D-2.")
+    tab.type("Number", " D-3 ")
+    tab.click("Save")
+    expect tab.texts(css(".history .note")) == ["From W-4 (W-70) to D-3 (BG4)"]
+    expect teams(crew.chief) == 2
+  })
+}
+
+test "the chief is warned, but not stopped, when retiring a set costs a team" with test_tabs {
+  play(() => {
+    crew = brigade(w70: 3, bg4: 0, minimum: 1)
+    address = "/sets/{card(crew.chief, "W-1").id}"
+    expect not crew.marek.open_tab(address).is_visible("Retire")
+    tab = crew.chief.open_tab(address)
+    tab.click("Retire")
+    expect tab.is_visible("This leaves 0 teams, and your minimum is 1.")
+    tab.type("Reason", "Crushed by a roof fall")
+    tab.click("Retire it")
+    expect tab.is_visible("It's retired, and doesn't count.")
+    today = crew.rafal.send(Server.desk.today())
+    expect today.teams_if_all_back == 0 and today.racks[0].away.is_empty()
+    expect start_work(crew.marek, "W-1") fails e and e.message == "W-1 has been retired."
+
+    tab.click("Return to service")
+    expect tab.is_visible("W-1 is back in service. 0 → 1 team.")
+  })
+}
+
+test "retiring a set and bringing it back skips no repair and no signature" {
+  play(() => {
+    crew = brigade(w70: 3, bg4: 0, minimum: 0)
+    report(crew.rafal, "W-1", :unusable)
+    start_work(crew.marek, "W-2")
+    for number in ["W-1", "W-2"] {
+      _ = crew.chief.send(Server.register.retire(seen(crew.chief, number), "Worn out"))
+      _ = crew.chief.send(Server.register.restore(seen(crew.chief, number)))
+    }
+
+    expect card(crew.chief, "W-1").status is :unusable
+      and card(crew.chief, "W-2").status is :on_bench
   })
 }

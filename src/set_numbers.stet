@@ -23,7 +23,7 @@ pub fn parse(typed: Str) -> List<SetNumber> {
   numbers
 }
 
-fn number(typed: Str) -> SetNumber {
+pub fn number(typed: Str) -> SetNumber {
   SetNumber.of(unicode.trim(typed)) else fail refusal("A set's number has 1 to 16 characters.")
 }
 

@@ -7,10 +7,13 @@ import ../../src/policy
 import ./bench_buttons { BenchButtons }
 import ./layout { Shell }
 import ./parts { ChangeBadge, DefectList, JobSummary, StatusBadge, teams }
+import ./set_admin { SetAdmin }
+import ../../src/account
 
 view SetScreen(id: Text) at "/sets/{id}" in Shell {
   live card = await Server.cards.one(id)
   live rows = await Server.history.of_set(id)
+  live me = await Server.account.me()
   live policy = await Server.policy.current()
 
   <title>{@card.number}</title>
@@ -33,6 +36,7 @@ view SetScreen(id: Text) at "/sets/{id}" in Shell {
         if @card.job is some(job) { <JobSummary job={job}/> }
         <div class="row buttons"><BenchButtons card={@card}/></div>
       </div>
+      if @me.role is :chief { <SetAdmin card={@card} minimum={@policy.minimum}/> }
     </div>
     <div class="card stack">
       <h2>"History"</h2>
