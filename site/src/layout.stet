@@ -44,6 +44,7 @@ pub view Shell(children: view()) in Layout {
       <nav>
         <NavLink section=""><Icon name={icons.gauge}/>"Desk"</NavLink>
         <NavLink section="sets"><Icon name={icons.backpack}/>"Sets"</NavLink>
+        <NavLink section="log"><Icon name={icons.scroll_text}/>"Log"</NavLink>
         if @me.role is :chief {
           <NavLink section="brigade"><Icon name={icons.sliders_horizontal}/>"Brigade"</NavLink>
           <NavLink section="people"><Icon name={icons.users}/>"People"</NavLink>
