@@ -34,7 +34,7 @@ const open_to_visitors = """
   /_calls/account/sign_in /_calls/account/join /_calls/reset/* /_calls/session /_calls/sign_out
   """
 
-const open_to_brigade = "{open_to_visitors} /_calls/account/* /_calls/models/list /_calls/policy/current /_calls/cards/* /_calls/history/* /_calls/desk/* /_calls/reports/*"
+const open_to_brigade = "{open_to_visitors} /_calls/account/* /_calls/models/list /_calls/policy/current /_calls/cards/* /_calls/trend/* /_calls/history/* /_calls/desk/* /_calls/reports/*"
 
 // This is called twice, on one server.
 fn set_up_users(name: Str) -> Customer {

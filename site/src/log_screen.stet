@@ -5,6 +5,8 @@ import ../../share/events { Event }
 import ../../src/history { LogRow }
 import ./layout { Shell }
 import ./parts { ChangeBadge }
+import ./trend_chart { TrendChart }
+import ../../src/trend
 
 // The search, the filter and the page are in the address, so a link shows the same rows.
 view LogScreen(
@@ -30,6 +32,7 @@ view LogScreen(
     page_size: @page_size,
   }
 
+  live spans = await Server.trend.recent()
   live columns = log_columns()
   live table = data_table.table(
     @found.rows,
@@ -44,6 +47,7 @@ view LogScreen(
 
   <title>"Log"</title>
   <h1>"Log"</h1>
+  <TrendChart spans={@spans}/>
   <DataTable table={@table} label="Log" empty="Nothing has happened yet.">
     view cell(row, field) { <LogCell row={row} field={field}/> }
   </DataTable>
