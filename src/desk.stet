@@ -21,17 +21,11 @@ pub data Desk {
 }
 
 // One model's sets, apart from any that are retired.
-pub data Rack {
-  key model_id: Text,
-  model: Text,
-  sets_short: Int,
-  ready: List<SetCard>,
-  away: List<SetCard>,
-}
+pub data Rack { key model_id: Text, model: Text, ready: List<SetCard>, away: List<SetCard> }
 
 export query today(user: User, db: State) -> Desk {
   (stock, sets) = (db.stock(), cards.all(db, user))
-  racks = models.by_name(db).map(model => rack(stock, sets, model))
+  racks = models.by_name(db).map(model => rack(sets, model))
   owned = Map.of(racks, it => (it.model_id, Size(it.ready.size + it.away.size)))
   Desk {
     teams: stock.teams(),
@@ -45,12 +39,11 @@ export query today(user: User, db: State) -> Desk {
   }
 }
 
-fn rack(stock: Stock, sets: [SetCard], model: Model) -> Rack {
+fn rack(sets: [SetCard], model: Model) -> Rack {
   own = sets.filter(card => card.model_id == model.id)
   Rack {
     model_id: model.id,
     model: model.name,
-    sets_short: stock.sets_short(model.id),
     ready: own.filter(card => card.status.counts),
     away: own.filter(card => card.status.is_away()),
   }

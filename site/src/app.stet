@@ -13,6 +13,7 @@ import ./reset_screens
 import ./set_screen
 import ./sets_screen
 import ./sign_in { SignInForm }
+import ./what_if_screen
 
 const config = site.Config {}
 

@@ -43,6 +43,7 @@ pub view Shell(children: view()) in Layout {
       <a class="brand" href="/"><Icon name={icons.hard_hat}/>"Enough Sets"</a>
       <nav>
         <NavLink section=""><Icon name={icons.gauge}/>"Desk"</NavLink>
+        <NavLink section="what-if"><Icon name={icons.shuffle}/>"What if"</NavLink>
         <NavLink section="sets"><Icon name={icons.backpack}/>"Sets"</NavLink>
         <NavLink section="log"><Icon name={icons.scroll_text}/>"Log"</NavLink>
         if @me.role is :chief {
