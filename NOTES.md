@@ -58,3 +58,4 @@
   it were the next to start.
 - The minimum doesn't stop the chief from retiring a set or correcting its model. A set is never
   deleted, and one that returns to service still has its defects and any unfinished job.
+- Only the chief corrects a name, and the log then shows the new one throughout.

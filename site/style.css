@@ -43,3 +43,5 @@ fieldset[name=code] { display: contents }
 .facts div { display: flex; justify-content: space-between; align-items: baseline; gap: 1rem }
 .facts dt { color: var(--muted-foreground); font-weight: normal }
 .facts dd { margin: 0; font-weight: 600 }
+
+.account-form { max-width: 28rem }

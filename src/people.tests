@@ -1,4 +1,4 @@
-import test_tabs { open_tab }
+import test_tabs { css }
 import server/scenarios { TestClient, anonymous, checkpoint }
 import ./account { mailed_code, signed_in }
 import ./main { play }
@@ -24,6 +24,8 @@ test "the chief invites a mechanic, makes them a rescuer, and disables them"
   play(() => {
     (office, since) = (signed_in("chief").open_tab("/"), checkpoint())
     office.click("People")
+    expect office.has_text(css(".alert"), "needs two mechanics")
+    office.click("Invite someone")
     office.type("Their name", "ann")
     office.type("Their email", "ann@example.com")
     office.type("Their role", "mechanic")
@@ -32,10 +34,24 @@ test "the chief invites a mechanic, makes them a rescuer, and disables them"
 
     ann = signed_in("ann")
     expect ann.send(Server.account.me()).role is :mechanic
-    office.click("Make ann@example.com rescuer")
+    office.click("Change ann@example.com")
+    office.click("Make rescuer")
     expect ann.send(Server.account.me()).role is :rescuer
-    office.click("Disable ann@example.com")
+    office.click("Change ann@example.com")
+    office.click("Disable")
+    expect office.texts(css("tbody .status")) == ["Disabled", "Active"]
     expect ann.send(Server.account.me()) fails e and e.kind is :signed_out
+  })
+}
+
+test "the first chief puts in their real name" with scenarios, test_tabs {
+  play(() => {
+    office = signed_in("chief").open_tab("/people")
+    office.click("Change chief@example.com")
+    office.click("Correct the name")
+    office.type("Their name", "Zofia Górska")
+    office.click("Save")
+    expect office.has_text("Your account", "Zofia Górska")
   })
 }
 

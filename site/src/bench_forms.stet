@@ -4,6 +4,7 @@ import widgets/dialog { Dialog }
 import widgets/toasts
 import ../../src/bench
 import ../../src/cards { SetCard, Sight }
+import ./layout { DialogButtons }
 
 pub view RepairForm(card: SetCard, seen: Seen<Sight>, on.close) {
   <Dialog aria-label="Record the work on {card.number}" on.close={on.close()}>
@@ -30,10 +31,7 @@ pub view RepairForm(card: SetCard, seen: Seen<Sight>, on.close) {
       <div>
         <label>"What did you do?" <textarea name="work" rows="3" required></textarea></label>
       </div>
-      <footer>
-        <button type="button" class="ghost" on.click={on.close()}>"Cancel"</button>
-        <button class="primary">"Ready for sign-off"</button>
-      </footer>
+      <DialogButtons accept="Ready for sign-off" on.cancel={on.close()}/>
     </form>
   </Dialog>
 }
@@ -52,10 +50,7 @@ pub view SendBackForm(card: SetCard, seen: Seen<Sight>, on.close) {
           "What still needs doing?" <textarea name="reason" rows="3" required></textarea>
         </label>
       </div>
-      <footer>
-        <button type="button" class="ghost" on.click={on.close()}>"Cancel"</button>
-        <button class="primary">"Send it back"</button>
-      </footer>
+      <DialogButtons accept="Send it back" on.cancel={on.close()}/>
     </form>
   </Dialog>
 }

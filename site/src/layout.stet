@@ -76,3 +76,13 @@ view NavLink(section: Str, children: view()) {
 // An input and its label. If what's typed is refused, Stet puts the reason after the label, inside
 // the div.
 pub view Field(label: Str, ...input) {<div><label>{label} <input .../></label></div>}
+
+// The foot of a form that's in a dialog.
+pub view DialogButtons(accept: Str, is_destructive: Bool = false, on.cancel) {
+  <footer>
+    <button type="button" class="ghost" on.click={on.cancel()}>"Cancel"</button>
+    <button class={if is_destructive { "danger" } else { "primary" }}>
+      {accept}
+    </button>
+  </footer>
+}

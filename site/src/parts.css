@@ -6,7 +6,7 @@
 .defects li.fixed { border-color: var(--success-mark) }
 .defects strong { color: var(--success) }
 
-.set-status { background: var(--status-soft); color: var(--status) }
+.set-status { background: var(--status-soft); color: var(--status); letter-spacing: normal }
 .effect { font-size: 0.8125rem; white-space: nowrap }
 
 .job { display: grid; gap: 0.25rem; padding: 0.5rem 0.75rem; border-radius: var(--radius); background: var(--secondary) }

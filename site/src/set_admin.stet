@@ -6,7 +6,7 @@ import widgets/toasts
 import ../../src/cards { SetCard, Sight }
 import ../../src/models
 import ../../src/register { Details }
-import ./layout { Field }
+import ./layout { DialogButtons, Field }
 import ./parts { effect_text, teams }
 
 type OpenForm = correct | retire
@@ -57,10 +57,7 @@ view CorrectForm(card: SetCard, on.close) {
           </select>
         </label>
       }
-      <footer>
-        <button type="button" class="ghost" on.click={on.close()}>"Cancel"</button>
-        <button class="primary">"Save"</button>
-      </footer>
+      <DialogButtons accept="Save" on.cancel={on.close()}/>
     </form>
   </Dialog>
 }
@@ -81,10 +78,7 @@ view RetireForm(card: SetCard, minimum: Int, seen: Seen<Sight>, on.close) {
         </p>
       }
       <Field label="Reason" name="reason" required/>
-      <footer>
-        <button type="button" class="ghost" on.click={on.close()}>"Cancel"</button>
-        <button class="danger">"Retire it"</button>
-      </footer>
+      <DialogButtons accept="Retire it" is_destructive={true} on.cancel={on.close()}/>
     </form>
   </Dialog>
 }

@@ -1,4 +1,4 @@
-figure { display: grid; gap: 0.5rem; margin: 0 }
+figure { display: grid; gap: 0.5rem; margin-inline: 0 }
 figcaption { display: flex; flex-wrap: wrap; align-items: baseline; justify-content: space-between; gap: 0.25rem 1rem; color: inherit }
 figcaption > * { margin: 0 }
 
