@@ -8,12 +8,13 @@
 .brand svg { background: var(--lamp); color: #1c1917 }
 .columns > .card { align-content: start }
 
-.entrance { padding-block-start: 10vh }
-.entrance .brand { display: grid; justify-items: center; gap: 0.25rem; text-align: center }
+.entrance { max-width: 28rem; padding-block-start: 10vh }
+.entrance .brand { display: grid; justify-items: center; gap: 0.25rem; padding-block-end: 1rem; text-align: center }
 .entrance .brand svg { box-sizing: border-box; width: 3.5rem; height: 3.5rem; padding: 0.625rem; border-radius: 0.875rem }
 .entrance .brand strong { font-size: 1.5rem }
 
 .sign-in { width: 100%; max-width: 24rem; margin-inline: auto }
+.sign-in h1, .entrance h1 { font-size: 1.25rem }
 .signed-out { visibility: hidden }
 .sign-in-again { width: 26rem; border: 0; background: none; box-shadow: none }
 .sign-in-again[open] { display: grid; gap: 1rem }
@@ -44,4 +45,6 @@ fieldset[name=code] { display: contents }
 .facts dt { color: var(--muted-foreground); font-weight: normal }
 .facts dd { margin: 0; font-weight: 600 }
 
+.problem { justify-items: center; padding: 15vh 1rem; text-align: center }
 .account-form { max-width: 28rem }
+.facts a { color: inherit }

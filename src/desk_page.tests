@@ -18,7 +18,7 @@ test "the desk deals each model's counting sets into teams" {
     tab = crew.rafal.open_tab("/")
     expect tab.texts(css(".figure")) == ["2 teams ready"]
     expect tab.is_visible("1 above the minimum of 1")
-    expect tab.texts(css(".facts dd")) == ["10 of 13", "4 teams"]
+    expect tab.texts(css(".facts dd")) == ["10 of 13", "4 teams", "2", "0 of 1", "0", "1"]
     expect tab.texts(css(".model")) == ["BG4 0 teams, 2 spare", "W-70 2 teams, 2 spare"]
     expect tab.texts(css(".full .tile")) == ["W-1", "W-3", "W-5", "W-6", "W-7", "W-8"]
     expect tab.texts(css(".short .tile")) == ["D-1", "D-2", "W-9", "W-10"]
@@ -54,6 +54,7 @@ test "the desk says what each piece of work would do to the teams" {
     tab = crew.rafal.open_tab("/")
     expect tab.texts(css("h2"))
       == ["Repairs 4", "Minor jobs 2", "Awaiting sign-off 1", "On the bench 1"]
+    expect tab.texts(css(".to-do dd")) == ["4", "1 of 2", "1", "1"]
     expect tab.texts(css("#repairs h3")) == ["W-07", "W-05", "B-02", "B-05"]
     expect tab.texts(css("#repairs .effect"))
       == ["3 → 4 teams", "3 → 4 teams", "Still 3 teams", "Still 3 teams"]

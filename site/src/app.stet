@@ -2,7 +2,7 @@
 // import that file here.
 import calls { CallError }
 import site
-import ./layout { Entrance }
+import ./layout { Entrance, Layout }
 import ./account_screen
 import ./brigade_screen
 import ./desk_screen
@@ -19,12 +19,14 @@ const config = site.Config {}
 
 // This takes a screen's place if there's no such address, or if a query that the screen awaits is
 // refused.
-view ErrorPage(error: CallError) at else in Entrance {
+view ErrorPage(error: CallError) at else in Layout {
   // If a session has just ended, the layout is already offering a sign-in.
   if error.kind is :signed_out and not Server.session_ended {
-    <SignInForm/>
+    <Entrance><SignInForm/></Entrance>
   } else {
-    <h1>{error.message}</h1>
-    <a href="/">"Go to the desk"</a>
+    <div class="stack problem">
+      <h1>{error.message}</h1>
+      <a href="/">"Go to the desk"</a>
+    </div>
   }
 }

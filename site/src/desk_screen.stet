@@ -46,6 +46,17 @@ view Readiness(today: Desk) {
         <div><dt>"Sets that count"</dt><dd>"{@ready} of {@owned}"</dd></div>
         <div><dt>"With every set back"</dt><dd>{teams(today.teams_if_all_back)}</dd></div>
       </dl>
+      <dl class="facts to-do">
+        <div><dt><a href="#repairs">"Repairs"</a></dt><dd>"{today.repairs.size}"</dd></div>
+        <div>
+          <dt><a href="#minor">"Minor jobs that must wait"</a></dt>
+          <dd>"{today.minor_jobs.count(job => job.card.must_wait)} of {today.minor_jobs.size}"</dd>
+        </div>
+        <div>
+          <dt><a href="#checks">"Awaiting sign-off"</a></dt><dd>"{today.awaiting_check.size}"</dd>
+        </div>
+        <div><dt><a href="#bench">"On the bench"</a></dt><dd>"{today.on_bench.size}"</dd></div>
+      </dl>
     </TeamCount>
     <div class="racks">
       for rack in today.racks {

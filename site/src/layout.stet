@@ -19,8 +19,8 @@ pub view Layout(children: view()) {
   if Server.session_ended { <title>"Sign in again"</title> }
 }
 
-// Goes around the screens that a visitor can reach.
-pub view Entrance(children: view()) in Layout {
+// Frames the forms that a visitor can reach.
+pub view Entrance(children: view()) {
   <main class="flow narrow entrance">
     <p class="brand">
       <Icon name={icons.hard_hat}/>

@@ -1,4 +1,5 @@
 .team-count { --tone: var(--success-mark); display: grid; align-content: start; gap: 0.75rem; padding: 1.25rem 1.5rem; background: var(--card); color: var(--foreground) }
+@media (prefers-color-scheme: dark) { .team-count { background: var(--sidebar) } }
 .team-count.level { --tone: var(--warning-mark) }
 .team-count.below { --tone: var(--destructive); background: var(--destructive-soft) }
 .team-count p { margin: 0 }
@@ -13,6 +14,8 @@
 .helmets .required { border-color: var(--tone) }
 .helmets .missing { color: var(--muted-foreground) }
 .helmets .missing :global(svg) { fill: none; stroke-dasharray: 2 3 }
+
+@media (max-width: 30rem) { .group:not(.away) { flex-basis: 100% } .group:not(.away) .slots > :global(*) { flex: 1 } }
 
 .rack { display: grid; gap: 0.375rem }
 .model { margin: 0 }

@@ -78,6 +78,11 @@ view WhatIfScreen() at "/what-if" in Shell {
       <Legend/>
     </div>
   </div>
+
+  // On a phone the big figure scrolls out of sight.
+  <p class="result narrow-only" aria-hidden="true">
+    "This plan: {teams(@stock.teams())}. The minimum is {@today.policy.minimum}."
+  </p>
 }
 
 fn would_count(card: SetCard, plan: Plan) -> Bool { plan.get(card.id) else card.status.counts }

@@ -2,6 +2,7 @@
 .work > .stack { gap: 2rem }
 
 .work-list, ol { display: grid; gap: 0.625rem }
+.work-list { scroll-margin-block-start: 4.5rem }
 ol { margin: 0; padding: 0; list-style: none }
 .nothing { margin: 0; padding: 1rem; border: 1px dashed var(--border); border-radius: var(--radius); color: var(--muted-foreground) }
 
