@@ -1,7 +1,11 @@
+import test_tabs
 import server/access_test { Customer }
-import server/scenarios { anonymous }
+import server/scenarios { TestClient, anonymous }
 import server/two_worlds
 import ./account { signed_in }
+import ../share/condition { Severity }
+import ../share/readiness { Policy }
+import ./brigade { record_repair, report, seen, set_policy, start_work }
 import ./main { play }
 import ./people { invited }
 import ./models
@@ -34,20 +38,26 @@ const open_to_visitors = """
   /_calls/account/sign_in /_calls/account/join /_calls/reset/* /_calls/session /_calls/sign_out
   """
 
-const open_to_brigade = "{open_to_visitors} /_calls/account/* /_calls/models/list /_calls/policy/current /_calls/cards/* /_calls/trend/* /_calls/history/* /_calls/desk/* /_calls/reports/*"
+const shared_by_brigade = """
+  /_calls/account/* /_calls/cards/* /_calls/desk/* /_calls/history/* /_calls/policy/current
+  /_calls/reports/* /_calls/trend/*
+  """
+
+const open_to_brigade = "{open_to_visitors} {shared_by_brigade}"
 
 // This is called twice, on one server.
 fn set_up_users(name: Str) -> Customer {
   chief = signed_in("chief")
   ((rescuer, _), (mechanic, _)) = (invited(name), invited("mechanic-{name}", :mechanic))
   (leaver, leaver_id) = invited("left-{name}", :mechanic)
+  fill_workshop(name, chief, mechanic, leaver)
   chief.send(Server.people.set_disabled(leaver_id, true))
-  model_id = chief.send(Server.models.add("Model {name}"))
-  _ = chief.send(Server.register.add(model_id, "{name}-1..{name}-3"))
   Customer {
     people: [copy mechanic, copy rescuer],
     staff: [copy chief],
-    staff_only: ["/_calls/people/*"],
+    staff_only: [
+      "/_calls/people/*", "/_calls/models/*", "/_calls/register/*", "/_calls/policy/update",
+    ],
     refused: [
       (leaver, "/_calls/* except {open_to_visitors}"),
       (rescuer, "/_calls/* except {open_to_brigade}"),
@@ -55,4 +65,23 @@ fn set_up_users(name: Str) -> Customer {
       (chief, "/_calls/bench/*"),
     ],
   }
+}
+
+// Leaves a set at every stage, so that each route has one to work on.
+fn fill_workshop(name: Str, chief: TestClient, mechanic: TestClient, colleague: TestClient) {
+  set_policy(chief, Policy { team_size: 1, minimum: 1 })
+  model_id = chief.send(Server.models.add("Model {name}"))
+  _ = chief.send(Server.register.add(model_id, "{name}-1..{name}-7"))
+  start_work(mechanic, "{name}-1")
+  for n in 2..=4 { start_work(colleague, "{name}-{n}") }
+  for severity in Severity.all { report(mechanic, "{name}-3", severity) }
+  for n in 3..=4 { record_repair(colleague, "{name}-{n}") }
+  _ = chief.send(Server.register.retire(seen(chief, "{name}-5"), "Worn out"))
+}
+
+test "the chief's screens refuse anyone else" with scenarios, test_tabs {
+  play(() => {
+    tab = invited("ann", :mechanic).0.open_tab(each("/brigade", "/people"))
+    expect tab.is_visible("You don't have permission to do that.") and not tab.is_visible("Brigade")
+  })
 }

@@ -2,7 +2,7 @@
 import calls { Edit }
 import unicode
 import extra/text_order
-import server/backend { Staff, Tx, User }
+import server/backend { Staff, Tx }
 import ./access
 import ./state { State }
 
@@ -20,7 +20,7 @@ pub fn by_name(db: State) -> List<Model> {
   models
 }
 
-export query list(_user: User, db: State) -> List<Model> { by_name(db) }
+export query list(_chief: Staff, db: State) -> List<Model> { by_name(db) }
 
 export mutation add(_chief: Staff, edit db: State, edit tx: Tx, name: ModelName) -> Text {
   id = tx.new_id()
