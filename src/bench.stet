@@ -9,7 +9,7 @@ import ./breathing_set { BreathingSet, Job, Note, Repair }
 import ./cards { Sight }
 import ./logbook
 import ./state { State }
-import ./team_proofs
+import ./team_proofs { cost_of_one, one_set_costs_one_team_at_most, true_teams }
 
 // Changes take effect one at a time. So of two mechanics who act together, the second is judged by
 // what the first has left.
@@ -22,16 +22,13 @@ export mutation start(user: User, edit db: State, edit tx: Tx, seen: Seen<Sight>
   spec (before, model_id) = (db, set.model_id)
   set.job = Job { mechanic_id: tx.user_id, started_at: tx.now }
   effect = logbook.save_set(edit db, edit tx, id, set, event)
-  proof team_proofs.one_set_costs_one_team_at_most(before, db, id, model_id)
+  proof one_set_costs_one_team_at_most(before, db, id, model_id)
   effect
 }
 
 fn check_minimum(db: State, set: BreathingSet) {
-  // The repair of a set that doesn't count never has to wait.
-  claim if not set.counts() { succeeds }
-  claim if succeeds and set.counts() {
-    team_proofs.true_teams(db) - team_proofs.cost_of_one(db, set.model_id) >= db.minimum
-  }
+  // Nothing waits but minor work that would leave too few teams.
+  claim fails == (set.counts() and true_teams(db) - cost_of_one(db, set.model_id) < db.minimum)
 
   stock = db.stock()
   if not set.counts() or stock.can_spare(set.model_id) { return }

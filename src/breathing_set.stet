@@ -47,6 +47,8 @@ pub data BreathingSet {
 
 // Whether it could go underground now, and so counts toward a team.
 pub fn BreathingSet.counts(self) -> Bool {
+  claim if @is_retired or @job is not none { not result }
+
   // One report is enough, however many milder ones there are.
   claim every defect in @defects {
     if defect.severity is :unusable { not result }

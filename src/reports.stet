@@ -18,6 +18,11 @@ export mutation add(
   severity: Severity,
   description: Note,
 ) -> Effect {
+  claim succeeds == (old db).sets.has(set_id)
+  claim if succeeds and severity is :unusable {
+    db.sets.row(set_id) is some(saved) and not saved.counts()
+  }
+
   var set = access.set(db, set_id)
   set.defects.push(Defect {
     id: tx.new_id(),
