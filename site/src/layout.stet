@@ -42,13 +42,13 @@ pub view Shell(children: view()) in Layout {
     <header class="dark">
       <a class="brand" href="/"><Icon name={icons.hard_hat}/>"Enough Sets"</a>
       <nav>
-        <NavLink section=""><Icon name={icons.gauge}/>"Desk"</NavLink>
-        <NavLink section="what-if"><Icon name={icons.shuffle}/>"What if"</NavLink>
-        <NavLink section="sets"><Icon name={icons.backpack}/>"Sets"</NavLink>
-        <NavLink section="log"><Icon name={icons.scroll_text}/>"Log"</NavLink>
+        <NavLink href="/"><Icon name={icons.gauge}/>"Desk"</NavLink>
+        <NavLink href="/what-if"><Icon name={icons.shuffle}/>"What if"</NavLink>
+        <NavLink href="/sets"><Icon name={icons.backpack}/>"Sets"</NavLink>
+        <NavLink href="/log"><Icon name={icons.scroll_text}/>"Log"</NavLink>
         if @me.role is :chief {
-          <NavLink section="brigade"><Icon name={icons.sliders_horizontal}/>"Brigade"</NavLink>
-          <NavLink section="people"><Icon name={icons.users}/>"People"</NavLink>
+          <NavLink href="/brigade"><Icon name={icons.sliders_horizontal}/>"Brigade"</NavLink>
+          <NavLink href="/people"><Icon name={icons.users}/>"People"</NavLink>
         }
       </nav>
       <div class="row">
@@ -65,12 +65,11 @@ pub view Shell(children: view()) in Layout {
   <toasts.ToastList/>
 }
 
-view NavLink(section: Str, children: view()) {
-  live is_current = (router.segments().first() else "") == section
+// It stays marked on the screens below its own, such as one set's.
+view NavLink(href: Href, children: view()) {
+  live section = router.segments().first() else ""
 
-  <a href="/{section}" aria-current={if @is_current { "page" }}>
-    children()
-  </a>
+  <a href={href} aria-current={if "{href}" == "/{@section}" { "page" }}>children()</a>
 }
 
 // An input and its label. If what's typed is refused, Stet puts the reason after the label, inside
