@@ -13,7 +13,7 @@ test "an unusable set stops counting at once, even below the minimum" with test_
     tab.click("Unusable")
     tab.type("What's wrong?", "The bag is torn")
     tab.click("Send report")
-    expect tab.is_visible("Reported. 2 → 1 team.")
+    expect tab.is_visible("W-2 is reported. 2 → 1 team.")
 
     report(crew.marek, "D-1", :unusable)
     expect teams(crew.chief) == 0 and card(crew.chief, "W-2").status is :unusable

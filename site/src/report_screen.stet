@@ -23,8 +23,9 @@ view ReportScreen(set: Text? = none) at "/report" in Shell {
   <form
     class="report"
     on.submit={
+      number = Text(@chosen?.number else "The set")
       effect = await Server.reports.add(form)
-      toasts.show("Reported. {effect_text(effect)}.", kind: :success)
+      toasts.show("{number} is reported. {effect_text(effect)}.", kind: :success)
       router.push("/")
     }
   >
@@ -62,6 +63,7 @@ view SetPicker(sets: List<SetCard>, initial: SetCard?, on.type: Text) {
       initial={initial.map(option)}
       no_options="No set has that number."
       not_an_option="Choose a set from the list."
+      autocapitalize="characters"
       required
       on.search={
         @search = value
