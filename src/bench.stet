@@ -19,6 +19,8 @@ export mutation start(user: User, edit db: State, edit tx: Tx, seen: Seen<Sight>
   check_minimum(db, set)
   cards.check_unchanged(db, seen, set)
   event: Event = if set.counts() { :minor_work_started } else { :repair_started }
+
+  // The `spec` and `proof` lines never run. They show that `check_minimum` was enough.
   spec (before, model_id) = (db, set.model_id)
   set.job = Job { mechanic_id: tx.user_id, started_at: tx.now }
   effect = logbook.save_set(edit db, edit tx, id, set, event)
@@ -60,7 +62,7 @@ export mutation record(
     fail calls.invalid("{set.number} has no such defect.")
   }
 
-  job.repair = Repair { work, fixed_ids, recorded_at: tx.now }
+  job.repair = Repair { work, fixed_ids }
   set.job = job
   _ = logbook.save_set(edit db, edit tx, seen.value.id, set, :repair_recorded, note: work)
 }

@@ -17,7 +17,7 @@ pub data Defect {
 }
 
 // `fixed_ids` names the defects that will close when it's signed in.
-pub data Repair { work: Note, fixed_ids: List<Text>, recorded_at: Moment }
+pub data Repair { work: Note, fixed_ids: List<Text> }
 
 // One visit to the bench. It lasts from when a set leaves the rack until it's signed back in.
 pub data Job {

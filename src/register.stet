@@ -22,6 +22,7 @@ export mutation add(
   _ = access.model(db, model_id)
   var ids = List<Text>()
   for number in set_numbers.parse(numbers) {
+    // For the proofs of `State.rules`: the loop only adds sets on the rack, and their log entries.
     invariant identical(db.models, old db.models) and identical(db.names, old db.names)
     invariant tx.user_id == old tx.user_id and tx.role == old tx.role
     invariant every id: Text {

@@ -128,7 +128,7 @@ fn on_bench(
   earlier_ids: List<Text> = [],
   fixed_ids: List<Text>? = none,
 ) -> BreathingSet {
-  repair = fixed_ids.map(ids => Repair { work: "Done", fixed_ids: ids, recorded_at: long_ago })
+  repair = fixed_ids.map(ids => Repair { work: "Done", fixed_ids: ids })
   BreathingSet { ..leaking, job: Job { mechanic_id, earlier_ids, started_at: long_ago, repair } }
 }
 
