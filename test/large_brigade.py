@@ -1,0 +1,63 @@
+#!/usr/bin/env python3
+"""Runs the built server with far more sets than a brigade has, and kills it to see what lasts."""
+import contextlib
+import json
+import os
+import subprocess
+import time
+import urllib.request
+
+URL = os.environ["URL"]
+CHIEF = {"email": "chief@example.com", "password": "a-password"}
+browser = urllib.request.build_opener(
+    urllib.request.ProxyHandler({}), urllib.request.HTTPCookieProcessor()
+)
+
+
+@contextlib.contextmanager
+def server(**settings):
+    process = subprocess.Popen(
+        [os.environ["PROGRAM"]], env={**os.environ, **settings}, stderr=subprocess.DEVNULL
+    )
+    try:
+        wait_until_up()
+        yield
+    finally:
+        process.kill()
+        process.wait()
+
+
+def wait_until_up():
+    for _ in range(300):
+        with contextlib.suppress(OSError):
+            return browser.open(f"{URL}/healthz")
+        time.sleep(0.1)
+    raise SystemExit("The server didn't start.")
+
+
+def call(export, **arguments):
+    headers = {"content-type": "application/json", "origin": URL}
+    request = urllib.request.Request(
+        f"{URL}/_calls/{export}", json.dumps(arguments).encode(), headers
+    )
+    return json.load(browser.open(request, timeout=30))
+
+
+with server():
+    assert b"Enough Sets for a Team" in browser.open(URL).read(), "it starts with no settings"
+
+with server(ADMIN_EMAIL=CHIEF["email"], ADMIN_PASSWORD=CHIEF["password"]):
+    call("account/sign_in", **CHIEF)
+    for prefix in "ABC":
+        model_id = call("models/add", name=f"Model {prefix}")
+        ids = call("register/add", model_id=model_id, numbers=f"{prefix}-1..{prefix}-200")
+        for i, set_id in enumerate(ids[:102]):
+            severity = "unusable" if i < 51 else "minor"
+            call("reports/add", set_id=set_id, severity=severity, description="ż" * 500)
+
+with server():
+    started = time.monotonic()
+    desk = call("desk/today")
+    print(f"The desk for 600 sets took {time.monotonic() - started:.3f} s.")
+    assert desk["teams"] == 87, "149 sets of each model make 29 teams"
+    assert len(desk["repairs"]) == len(desk["minor_jobs"]) == 153
