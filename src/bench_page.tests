@@ -67,6 +67,7 @@ test "of two mechanics who both see that a job can start, the slower is told why
     expect ola.texts(css("#minor .effect")) == ["2 → 1 team", "2 → 1 team"]
     ola.set_network(:late_request(2s))
     ola.click("Take to bench: D-1")
+    expect ola.is_visible("BG4 has no spare, so this leaves 1 team until it's signed back in.")
     ola.click("Take it")
     marek.click("Take to bench: W-1")
     marek.click("Take it")

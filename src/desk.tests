@@ -1,7 +1,8 @@
 import server/scenarios { TestClient, wait }
 import ../share/condition { Severity }
-import ./brigade { brigade, record_repair, report, start_work }
+import ./brigade { brigade, record_repair, report, seen, start_work }
 import ./main { play }
+import ./register
 
 with scenarios
 
@@ -63,5 +64,38 @@ test "a minor job that must wait goes last, and says what would free it" {
     jobs = crew.ola.send(Server.desk.today()).minor_jobs
     expect jobs.map(it => (it.card.number, it.card.must_wait)) == [("W-1", false), ("D-1", true)]
     expect jobs[0].freed_by.is_empty() and jobs[1].freed_by == ["BG4"]
+  })
+}
+
+test "the model that lacks fewer sets goes first" {
+  play(() => {
+    crew = brigade(w70: 3, bg4: 3, minimum: 0)
+    report_in_turn(crew.rafal, ["W-1", "W-2", "W-3", "D-1", "D-2"], :unusable)
+    expect repair_order(crew.marek).map(it => it.0) == ["D-1", "D-2", "W-1", "W-2", "W-3"]
+  })
+}
+
+test "a retired set isn't counted on for another team" {
+  play(() => {
+    crew = brigade(w70: 3, bg4: 0, minimum: 0)
+    report_in_turn(crew.rafal, ["W-1"], :unusable)
+    _ = crew.chief.send(Server.register.retire(seen(crew.chief, "W-2"), "Lost"))
+    expect repair_order(crew.marek) == [("W-1", :adds_spare)]
+  })
+}
+
+test "a spare's minor job goes before an older one that costs a team" {
+  play(() => {
+    crew = brigade(w70: 4, bg4: 3, minimum: 0)
+    report_in_turn(crew.rafal, ["D-1", "W-1"], :minor)
+    expect crew.ola.send(Server.desk.today()).minor_jobs.map(it => it.card.number) == ["W-1", "D-1"]
+  })
+}
+
+test "on the bench too, a set that completes a team comes first" {
+  play(() => {
+    crew = brigade(w70: 3, bg4: 1, minimum: 0)
+    for number in ["D-1", "W-1"] { start_work(crew.marek, number) }
+    expect crew.ola.send(Server.desk.today()).on_bench.map(it => it.number) == ["W-1", "D-1"]
   })
 }

@@ -40,6 +40,15 @@ test "an open desk follows a report down through the minimum" {
   })
 }
 
+test "a repair that can't lead to a team says so" {
+  play(() => {
+    crew = brigade(w70: 2, bg4: 0, minimum: 0)
+    report(crew.rafal, "W-1", :unusable)
+    expect crew.rafal.open_tab("/").texts(css("#repairs .note"))
+      == ["Adds a spare. There are too few of this model for another team."]
+  })
+}
+
 test "an empty desk leads the chief to setting up" {
   play(() => {
     tab = signed_in("chief").open_tab("/")

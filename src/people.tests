@@ -44,6 +44,18 @@ test "the chief invites a mechanic, makes them a rescuer, and disables them"
   })
 }
 
+test "the chief is warned while there's no second mechanic to sign" with scenarios, test_tabs {
+  play(() => {
+    (_, (_, bo_id)) = (invited("ann", :mechanic), invited("bo", :mechanic))
+    chief = signed_in("chief")
+    office = chief.open_tab("/people")
+    expect office.count(css(".alert")) == 0
+    chief.send(Server.people.set_disabled(bo_id, true))
+    office.reload()
+    expect office.count(css(".alert")) == 1
+  })
+}
+
 test "the first chief puts in their real name" with scenarios, test_tabs {
   play(() => {
     office = signed_in("chief").open_tab("/people")

@@ -45,6 +45,7 @@ test "the chart shows when the brigade was below its minimum" with scenarios, te
     expect tab.is_visible("Below the minimum for 2h in all.")
     dip = css("rect.below[height='1']")
     expect tab.attribute(dip, "x") is some("499" | "500") and tab.attribute(dip, "y") == "2"
+    expect tab.count(css("rect.below[height='1'] + line + .minimum[y1='1'][y2='1']")) == 1
     expect tab.attribute(dip, "width") is some("200" | "201")
   })
 }

@@ -20,6 +20,7 @@ test "a plan adds up several repairs and services, and saves none" {
     expect tab.texts(css(".facts dd")) == ["3 teams", "B-02, B-05, and W-07", "D-01"]
     tab.click("W-07")
     expect tab.is_visible("3 teams in this plan")
+    expect not tab.has_text(css(".team-count"), "wouldn't let")
     tab.click("Start over")
     tab.click("D-01")
     expect tab.is_visible("1 below the minimum of 3")
