@@ -6,6 +6,7 @@
 :root { --radius: 6px; --lamp: #f2b705 }
 
 .brand svg { background: var(--lamp); color: #1c1917 }
+.columns { --column-width: 19rem }
 .columns > .card { align-content: start }
 
 .entrance { max-width: 28rem; padding-block-start: 10vh }
