@@ -47,7 +47,7 @@ pub data BreathingSet {
 
 // Whether it could go underground now, and so counts toward a team.
 pub fn BreathingSet.counts(self) -> Bool {
-  claim if @is_retired or @job is not none { not result }
+  claim result == (not @is_retired and @job is none and @defects.all(it => it.severity is :minor))
 
   // One report is enough, however many milder ones there are.
   claim every defect in @defects {
@@ -73,6 +73,11 @@ pub fn BreathingSet.status(self) -> Status {
 }
 
 pub fn BreathingSet.is_fixed(self, defect: Defect) -> Bool {
+  // A rule and the code both call this, so only this claim would notice a mistake in it.
+  claim if result {
+    any id in @job?.repair?.fixed_ids else [] { id == defect.id }
+  }
+
   @job is some(job) and job.repair is some(repair) and repair.fixed_ids.has(defect.id)
 }
 

@@ -16,3 +16,8 @@ pub fn with_rank(rank: Int) -> Role {
 
 pub fn is_mechanic(rank: Int) -> Bool { rank == Role.mechanic.rank() }
 pub fn is_chief(rank: Int) -> Bool { rank >= Role.chief.rank() }
+
+// The rules and the code both call those two, so only this claim would notice a mistake in them.
+claim every role: Role {
+  is_mechanic(role.rank()) == (role is :mechanic) and is_chief(role.rank()) == (role is :chief)
+}
