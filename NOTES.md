@@ -41,7 +41,8 @@
 ## Other rules
 - Nobody joins by themselves. The chief invites each person.
 - A new brigade starts with five sets to a team and a minimum of two teams.
-- The chief may raise the minimum above what the brigade has. Work that's already on the bench goes on.
+- The chief may raise the minimum above what the brigade has. Work that's already on the bench goes
+  on.
 - A new set counts at once. Up to 200 can be added at a time, and either all are added or none.
 - No two sets share a number, and no two models a name, whatever their case.
 - A model can be removed only if it has no sets.
@@ -52,10 +53,12 @@
 - A set that was taken or reported by mistake goes the same way: a record, and a second signature.
 - Any mechanic may send a recorded repair back, with a reason, to whoever had the set last.
 - Repairs are listed by how few sets their model lacks for its next team, and those that can't lead
-  to a team go last. In a tie, a team that the bench isn't yet seeing to goes first, and then the set
-  that has been unusable longest.
+  to a team go last. In a tie, a team that the bench isn't yet seeing to goes first, and then the
+  set that has been unusable longest.
 - Minor jobs that cost no team are listed first, and those that must wait last. Each is judged as if
   it were the next to start.
 - The minimum doesn't stop the chief from retiring a set or correcting its model. A set is never
   deleted, and one that returns to service still has its defects and any unfinished job.
 - Only the chief corrects a name, and the log then shows the new one throughout.
+- The chart covers the last two weeks, or the time since the first entry if that's less. Setting up
+  counts as time below the minimum.
