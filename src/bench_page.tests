@@ -105,3 +105,16 @@ test "a rescuer and the chief are offered no bench work" {
     }
   })
 }
+
+test "a question about a set is withdrawn if another mechanic takes it meanwhile" {
+  play(() => {
+    crew = brigade(w70: 3, bg4: 0, minimum: 0)
+    report(crew.rafal, "W-1", :minor)
+    tab = crew.ola.open_tab("/")
+    tab.click("Take to bench: W-1")
+    expect tab.is_visible("Take it")
+    start_work(crew.marek, "W-1")
+    expect becomes_true(5s, () => tab.is_visible("With Marek"))
+    expect not tab.is_visible("Take it")
+  })
+}
