@@ -6,10 +6,11 @@ import ../share/readiness { Effect }
 import ./access
 import ./access { Action }
 import ./breathing_set { BreathingSet, Job, Note, Repair }
+import ./brief { must_wait }
 import ./cards { Sight }
 import ./logbook
 import ./state { State }
-import ./team_proofs { cost_of_one, one_set_costs_one_team_at_most, true_teams }
+import ./team_proofs { one_model_changes, one_set_changes }
 
 // Changes take effect one at a time. So of two mechanics who act together, the second is judged by
 // what the first has left.
@@ -20,18 +21,21 @@ export mutation start(user: User, edit db: State, edit tx: Tx, seen: Seen<Sight>
   cards.check_unchanged(db, seen, set)
   event: Event = if set.counts() { :minor_work_started } else { :repair_started }
 
-  // The `spec` and `proof` lines never run. They show that `check_minimum` was enough.
-  spec (before, model_id) = (db, set.model_id)
+  spec was = set
   set.job = Job { mechanic_id: tx.user_id, started_at: tx.now }
+
+  // The `spec` and `proof` lines never run. They show that `check_minimum` was enough.
+  spec (before, taken) = (db, set)
   effect = logbook.save_set(edit db, edit tx, id, set, event)
-  proof one_set_costs_one_team_at_most(before, db, id, model_id)
+  proof one_set_changes(before, db, id, was, taken)
   effect
 }
 
 fn check_minimum(db: State, set: BreathingSet) {
   // Nothing waits but minor work that would leave too few teams.
-  claim fails == (set.counts() and true_teams(db) - cost_of_one(db, set.model_id) < db.minimum)
+  claim fails == must_wait(db, set)
 
+  proof one_model_changes(db, set.model_id, -1)
   stock = db.stock()
   if not set.counts() or stock.can_spare(set.model_id) { return }
   left = stock.with_one_less(set.model_id).teams().with_noun("team", "teams")

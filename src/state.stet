@@ -6,10 +6,11 @@ import server/saved_state
 import server/store
 import ../share/readiness { Minimum, Policy, Stock, TeamSize }
 import ./breathing_set { BreathingSet }
+import ./brief { ready_sets, sets_have_models, true_teams }
 import ./logbook { Entry }
 import ./roles { Role }
 import ./rules
-import ./team_proofs { ready_sets, true_teams }
+import ./team_proofs { index_counts_fit_sets }
 
 // A form shows the message that follows each `where`.
 pub type UserName = Text
@@ -64,7 +65,7 @@ pub fn State.policy(self) -> Policy { Policy { team_size: @team_size, minimum: @
 
 // No total is saved, so none can fall out of step with the sets.
 pub fn State.stock(self) -> Stock {
-  claim result.policy == @policy()
+  claim result.policy == Policy { team_size: @team_size, minimum: @minimum }
   claim result.teams() == true_teams(self)
   claim every id: Text {
     result.ready_of(id) == (if @models.has(id) { ready_sets(self, id) } else { 0 })
@@ -80,10 +81,19 @@ pub fn State.stock(self) -> Stock {
     invariant ready.values().sum(count => count / @team_size)
       == @models.entries()[..done].sum(model => ready_sets(self, model.0) / @team_size)
 
-    ready[model_id] = Size(@sets.count_by(it => it.ready, model_id))
+    ready[model_id] = @count_ready(model_id)
   }
 
   Stock { policy: @policy(), ready }
+}
+
+fn State.count_ready(self, model_id: Text) -> Size {
+  claim result == ready_sets(self, model_id)
+
+  count = @sets.count_by(it => it.ready, model_id)
+  proof index_counts_fit_sets(self, model_id, count)
+  if count == 1 << 50 { panic("the store counts no higher") }
+  Size(count)
 }
 
 pub const database = saved_state.Database<State>.new()
@@ -170,5 +180,8 @@ pub State is saved_state.Stored {
     kept_models =
       checks.keeps_rule("every set has a model", rules.every_set_has_a_model(before, after))
     proved require kept_models
+
+    // That guard reads an index. This shows that it's enough, in terms of the rows alone.
+    proved require if sets_have_models(before) and checks.have_passed() { sets_have_models(after) }
   }
 }

@@ -1,45 +1,66 @@
-// The number of teams as the brief defines it, straight from the saved rows. None of this runs.
-// It's what the proof that minor work leaves the minimum is about.
+// Lemmas that tie the server's way of counting teams to src/brief.stet's. None of this runs.
+import ./breathing_set { BreathingSet }
+import ./brief { is_fit, ready_sets, sets_have_models, teams_if, true_teams }
 import ./state { State }
 
-pub spec fn ready_sets(db: State, model_id: Text) -> Int {
-  min(db.sets.rows_with(it => it.ready, model_id).size(), 1 << 50)  // The store counts no higher.
-}
+pub proof fn new_brigade_is_valid() { claim sets_have_models(State {}) }
 
-pub spec fn true_teams(db: State) -> Int {
-  db.models.entries().sum(model => ready_sets(db, model.0) / db.team_size)
-}
+// The `ready` index has every fit set under its model, and no other.
+pub proof fn index_counts_fit_sets(db: State, model_id: Text, count: Int) {
+  require db.sets.count_by(it => it.ready, model_id) == count
+  claim count == min(ready_sets(db, model_id), 1 << 50)
 
-pub spec fn cost_of_one(db: State, model_id: Text) -> Int {
-  if ready_sets(db, model_id) % db.team_size == 0 { 1 } else { 0 }
-}
-
-// Changing one set lowers its own model's count by one at most, and no other's.
-pub proof fn one_set_costs_one_team_at_most(before: State, after: State, id: Text, model_id: Text) {
-  require identical(after.models, before.models) and after.team_size == before.team_size
-  require after.sets.differs_only_at(before.sets, id)
-  require before.sets.row(id)?.model_id == model_id and after.sets.row(id)?.model_id == model_id
-  claim true_teams(after) >= true_teams(before) - cost_of_one(before, model_id)
-
-  one_less_costs_one_team_at_most(before, after, model_id)
-}
-
-proof fn one_less_costs_one_team_at_most(before: State, after: State, model_id: Text) {
-  require identical(after.models, before.models) and after.team_size == before.team_size
-  require ready_sets(after, model_id) >= ready_sets(before, model_id) - 1
-  require every id: Text {
-    id == model_id or ready_sets(after, id) == ready_sets(before, id)
+  indexed = db.sets.rows_with(it => it.ready, model_id)
+  fit = db.sets.entries().filter(row => row.1.model_id == model_id and is_fit(row.1))
+  prove every id: Text {
+    indexed.has(id) == (db.sets.row(id) is some(set) and set.model_id == model_id and is_fit(set))
   }
 
-  claim true_teams(after) >= true_teams(before) - cost_of_one(before, model_id)
+  prove db.sets.entries().all_distinct(row => row.0)
+  prove fit.all_distinct(row => row.0)
+  prove every row in fit { indexed.keys().has(row.0) }
+  pigeonhole(fit, row => row.0, indexed.keys())
+  prove every id in indexed.keys() { fit.map(row => row.0).has(id) }
+  pigeonhole(indexed.keys(), id => id, fit.map(row => row.0))
+}
 
-  models = before.models.entries()
+// Only one model's share of the teams changes.
+pub proof fn one_model_changes(db: State, model_id: Text, extra: Int) {
+  ready = ready_sets(db, model_id)
+  gain = (ready + extra) / db.team_size - ready / db.team_size
+  claim teams_if(db, model_id, extra)
+    == true_teams(db) + (if db.models.has(model_id) { gain } else { 0 })
+
+  models = db.models.entries()
   if models.find_where(model => model.0 == model_id) is some(at) {
     sum_differs_at(
       models,
       at,
-      model => ready_sets(before, model.0) / before.team_size,
-      model => ready_sets(after, model.0) / after.team_size,
+      model => ready_sets(db, model.0) / db.team_size,
+      model => (ready_sets(db, model.0) + (if model.0 == model_id { extra } else { 0 }))
+        / db.team_size,
     )
+  }
+}
+
+// A change to one set's condition does to the teams just what `teams_if` says.
+pub proof fn one_set_changes(
+  before: State,
+  after: State,
+  id: Text,
+  was: BreathingSet,
+  set: BreathingSet,
+) {
+  require identical(after.models, before.models) and after.team_size == before.team_size
+  require after.sets.differs_only_at(before.sets, id)
+  require identical(before.sets.row(id), some(was)) and identical(after.sets.row(id), some(set))
+  require set.model_id == was.model_id
+
+  extra = Int(is_fit(set)) - Int(is_fit(was))
+  claim true_teams(after) == teams_if(before, set.model_id, extra)
+
+  prove every model_id: Text {
+    ready_sets(after, model_id)
+      == ready_sets(before, model_id) + (if model_id == set.model_id { extra } else { 0 })
   }
 }

@@ -1,0 +1,35 @@
+// The brief's terms, defined straight from the saved rows, for claims to use. None of this runs. It
+// reads no index and calls none of the server's functions, so that one slip can't be in both.
+import ./breathing_set { BreathingSet }
+import ./state { State }
+
+pub spec fn is_fit(set: BreathingSet) -> Bool {
+  not set.is_retired and set.job is none and set.defects.all(defect => defect.severity is :minor)
+}
+
+pub spec fn ready_sets(db: State, model_id: Text) -> Int {
+  db.sets.entries().count(row => row.1.model_id == model_id and is_fit(row.1))
+}
+
+// Teams are added up by model, so a set without one would be left out.
+pub spec fn sets_have_models(db: State) -> Bool {
+  every id: Text {
+    if db.sets.row(id) is some(set) { db.models.row(set.model_id) is not none }
+  }
+}
+
+pub spec fn true_teams(db: State) -> Int {
+  db.models.entries().sum(model => ready_sets(db, model.0) / db.team_size)
+}
+
+// The number of teams if one model had `extra` more sets that count, or fewer if that's negative.
+pub spec fn teams_if(db: State, model_id: Text, extra: Int) -> Int {
+  db.models.entries().sum(model => {
+    (ready_sets(db, model.0) + (if model.0 == model_id { extra } else { 0 })) / db.team_size
+  })
+}
+
+// Work on a set that doesn't count is a repair, which never waits.
+pub spec fn must_wait(db: State, set: BreathingSet) -> Bool {
+  is_fit(set) and teams_if(db, set.model_id, -1) < db.minimum
+}
