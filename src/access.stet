@@ -3,6 +3,7 @@
 import calls
 import server/backend { User }
 import ./breathing_set { BreathingSet }
+import ./brief { may_do }
 import ./roles
 import ./state { Model, State }
 
@@ -18,6 +19,9 @@ pub type Action = start | take_over | record | send_back | sign_in
 
 // Returns the set if `user` may do `action` to it. Otherwise the page shows why they may not.
 pub fn set_to_work_on(db: State, user: User, id: Str, action: Action) -> BreathingSet {
+  claim succeeds == (db.sets.row(id) is some(saved) and may_do(user, action, saved))
+  claim if succeeds { identical(db.sets.row(id), some(result)) }
+
   if not roles.is_mechanic(user.role) { fail calls.forbidden("Only a mechanic can do that.") }
   saved = set(db, id)
   if obstacle(action, place(saved, user.id)) is some(reason) {
@@ -29,6 +33,8 @@ pub fn set_to_work_on(db: State, user: User, id: Str, action: Action) -> Breathi
 
 // The page offers just these, so it never tests a role or a name itself.
 pub fn actions(user: User, saved: BreathingSet) -> List<Action> {
+  claim every action: Action { result.has(action) == may_do(user, action, saved) }
+
   if not roles.is_mechanic(user.role) { return [] }
   Action.all.filter(action => obstacle(action, place(saved, user.id)) is none)
 }

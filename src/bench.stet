@@ -6,15 +6,32 @@ import ../share/readiness { Effect }
 import ./access
 import ./access { Action }
 import ./breathing_set { BreathingSet, Job, Note, Repair }
-import ./brief { must_wait }
+import ./brief { is_fit, is_mended, may_do, must_wait, true_teams }
 import ./cards { Sight }
 import ./logbook
 import ./state { State }
 import ./team_proofs { one_model_changes, one_set_changes }
 
+// The set that `user` is deciding about, if it's their turn and their screen is up to date.
+spec fn allowed(db: State, user: User, seen: Seen<Sight>, action: Action) -> BreathingSet? {
+  set = try db.sets.row(seen.value.id)
+  if may_do(user, action, set) and cards.is_up_to_date(db, seen.value, set) { set } else { none }
+}
+
 // Changes take effect one at a time. So of two mechanics who act together, the second is judged by
 // what the first has left.
 export mutation start(user: User, edit db: State, edit tx: Tx, seen: Seen<Sight>) -> Effect {
+  spec asked = allowed(old db, user, seen, :start)
+  claim succeeds == (asked is some(set) and not must_wait(old db, set))
+
+  // However few teams there are, a repair can start.
+  claim if asked is some(set) and set.defects.any(defect => defect.severity is :unusable) {
+    succeeds
+  }
+
+  claim if succeeds { db.sets.row(seen.value.id)?.job?.mechanic_id == tx.user_id }
+  claim if succeeds and asked is some(set) and is_fit(set) { true_teams(db) >= db.minimum }
+
   id = seen.value.id
   var set = access.set_to_work_on(db, user, id, :start)
   check_minimum(db, set)
@@ -46,6 +63,9 @@ fn check_minimum(db: State, set: BreathingSet) {
 
 // For a job that's left unfinished at the end of a shift.
 export mutation take_over(user: User, edit db: State, edit tx: Tx, seen: Seen<Sight>) {
+  claim succeeds == (allowed(old db, user, seen, :take_over) is not none)
+  claim if succeeds { db.sets.row(seen.value.id)?.job?.mechanic_id == tx.user_id }
+
   var (set, job) = open_job(db, user, seen, :take_over)
   job.hand_to(tx.user_id)
   set.job = job
@@ -61,6 +81,15 @@ export mutation record(
   fixed_ids: List<Text>,
   work: Note,
 ) {
+  claim succeeds
+    == (allowed(old db, user, seen, :record) is some(set) and every id in fixed_ids {
+      any defect in set.defects { defect.id == id }
+    })
+
+  claim if succeeds {
+    db.sets.row(seen.value.id)?.job?.repair == Repair { work, fixed_ids }
+  }
+
   var (set, job) = open_job(db, user, seen, :record)
   if not fixed_ids.all(id => set.defects.any(defect => defect.id == id)) {
     fail calls.invalid("{set.number} has no such defect.")
@@ -79,6 +108,13 @@ export mutation send_back(
   seen: Seen<Sight>,
   reason: Note,
 ) {
+  claim succeeds == (allowed(old db, user, seen, :send_back) is not none)
+  claim if succeeds {
+    db.sets.row(seen.value.id)?.job is some(job)
+      and job.repair is none
+      and job.mechanic_id == (old db).sets.row(seen.value.id)?.job?.mechanic_id
+  }
+
   var (set, job) = open_job(db, user, seen, :send_back)
   job.repair = none
   job.sent_back_for = reason
@@ -87,6 +123,17 @@ export mutation send_back(
 }
 
 export mutation sign_in(user: User, edit db: State, edit tx: Tx, seen: Seen<Sight>) -> Effect {
+  spec asked = allowed(old db, user, seen, :sign_in)
+  claim succeeds == (asked is not none)
+
+  // It's back on the rack, and just the defects that its repair names are closed.
+  claim if succeeds and asked is some(was) {
+    db.sets.row(seen.value.id) is some(set)
+      and set.job is none
+      and not set.is_retired
+      and set.defects == was.defects.filter(defect => not is_mended(was, defect))
+  }
+
   (set, _) = open_job(db, user, seen, :sign_in)
   closed =
     set.defects.filter(defect => set.is_fixed(defect)).map(defect => Text(defect.description))

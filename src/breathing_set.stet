@@ -29,6 +29,9 @@ pub data Job {
 }
 
 pub fn Job.was_worked_on_by(self, user_id: Str) -> Bool {
+  // A rule and the code both call this.
+  claim result == (@mechanic_id == user_id or any id in @earlier_ids { id == user_id })
+
   @mechanic_id == user_id or @earlier_ids.has(user_id)
 }
 
@@ -74,9 +77,7 @@ pub fn BreathingSet.status(self) -> Status {
 
 pub fn BreathingSet.is_fixed(self, defect: Defect) -> Bool {
   // A rule and the code both call this, so only this claim would notice a mistake in it.
-  claim if result {
-    any id in @job?.repair?.fixed_ids else [] { id == defect.id }
-  }
+  claim result == any id in @job?.repair?.fixed_ids else [] { id == defect.id }
 
   @job is some(job) and job.repair is some(repair) and repair.fixed_ids.has(defect.id)
 }

@@ -1,6 +1,9 @@
 // The brief's terms, defined straight from the saved rows, for claims to use. None of this runs. It
 // reads no index and calls none of the server's functions, so that one slip can't be in both.
-import ./breathing_set { BreathingSet }
+import server/backend { User }
+import ./access { Action }
+import ./breathing_set { BreathingSet, Defect }
+import ./roles { Role }
 import ./state { State }
 
 pub spec fn is_fit(set: BreathingSet) -> Bool {
@@ -32,4 +35,23 @@ pub spec fn teams_if(db: State, model_id: Text, extra: Int) -> Int {
 // Work on a set that doesn't count is a repair, which never waits.
 pub spec fn must_wait(db: State, set: BreathingSet) -> Bool {
   is_fit(set) and teams_if(db, set.model_id, -1) < db.minimum
+}
+
+// Whether it's this person's turn to do `action`, leaving the minimum aside.
+pub spec fn may_do(user: User, action: Action, set: BreathingSet) -> Bool {
+  if user.role != Role.mechanic.rank() or set.is_retired { return false }
+  job = set.job else return action is :start
+  match action {
+    :start => false
+    :take_over => job.repair is none and job.mechanic_id != user.id
+    :record => job.repair is none and job.mechanic_id == user.id
+    :send_back => job.repair is not none
+    :sign_in =>
+      job.repair is not none and job.mechanic_id != user.id and not job.earlier_ids.has(user.id)
+  }
+}
+
+// Whether the repair that's recorded for the set says that it fixed this defect.
+pub spec fn is_mended(set: BreathingSet, defect: Defect) -> Bool {
+  set.job?.repair is some(repair) and repair.fixed_ids.has(defect.id)
 }

@@ -8,7 +8,9 @@ import ./access
 import ./access { Action }
 import ./account
 import ./breathing_set { BreathingSet, Defect, Job, SetNumber }
+import ./brief { is_fit, teams_if, true_teams }
 import ./state { State }
+import ./team_proofs { one_model_changes }
 
 pub data SetCard {
   key id: Text,
@@ -119,7 +121,16 @@ fn sight(db: State, stock: Stock, id: Str, set: BreathingSet) -> Sight {
   Sight { id, revision: db.log.count_by(it => it.set, id), costs_a_team: after < before }
 }
 
+// Whether nothing that a decision rests on has changed since the set was shown.
+pub spec fn is_up_to_date(db: State, shown: Sight, set: BreathingSet) -> Bool {
+  shown.revision == db.log.count_by(it => it.set, shown.id)
+    and shown.costs_a_team == (is_fit(set) and teams_if(db, set.model_id, -1) < true_teams(db))
+}
+
 pub fn check_unchanged(db: State, seen: Seen<Sight>, set: BreathingSet) {
+  claim succeeds == is_up_to_date(db, seen.value, set)
+
+  proof one_model_changes(db, set.model_id, -1)
   seen.check_unchanged(
     sight(db, db.stock(), seen.value.id, set),
     message: "Things have changed for {set.number} since you saw it. Have another look first.",
