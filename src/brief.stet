@@ -1,6 +1,8 @@
 // The brief's terms, defined straight from the saved rows, for claims to use. None of this runs. It
 // reads no index and calls none of the server's functions, so that one slip can't be in both.
 import server/backend { User }
+import ../share/condition { Status }
+import ../share/readiness { Stock }
 import ./access { Action }
 import ./breathing_set { BreathingSet, Defect }
 import ./roles { Role }
@@ -23,6 +25,15 @@ pub spec fn sets_have_models(db: State) -> Bool {
 
 pub spec fn true_teams(db: State) -> Int {
   db.models.entries().sum(model => ready_sets(db, model.0) / db.team_size)
+}
+
+pub spec fn is_stock_of(db: State, stock: Stock) -> Bool {
+  stock.policy.team_size == db.team_size
+    and stock.policy.minimum == db.minimum
+    and stock.ready.values().sum(count => count / db.team_size) == true_teams(db)
+    and every id: Text {
+      stock.ready.get(id) == (if db.models.has(id) { ready_sets(db, id) } else { none })
+    }
 }
 
 // The number of teams if one model had `extra` more sets that count, or fewer if that's negative.
@@ -54,4 +65,21 @@ pub spec fn may_do(user: User, action: Action, set: BreathingSet) -> Bool {
 // Whether the repair that's recorded for the set says that it fixed this defect.
 pub spec fn is_mended(set: BreathingSet, defect: Defect) -> Bool {
   set.job?.repair is some(repair) and repair.fixed_ids.has(defect.id)
+}
+
+pub spec fn true_status(set: BreathingSet) -> Status {
+  if set.is_retired { return :retired }
+  if set.job is some(job) {
+    return if job.repair is none { :on_bench } else { :awaiting_check }
+  }
+
+  if not is_fit(set) { return :unusable }
+  if set.defects.is_empty() { :ready } else { :due }
+}
+
+// The number of teams once a set that counts is taken away, or one that doesn't is back.
+pub spec fn teams_once_moved(db: State, set: BreathingSet) -> Int {
+  stays_unusable = true_status(set) is :awaiting_check
+    and set.defects.any(defect => defect.severity is :unusable and not is_mended(set, defect))
+  teams_if(db, set.model_id, if is_fit(set) { -1 } else if stays_unusable { 0 } else { 1 })
 }

@@ -8,7 +8,9 @@ import ./access
 import ./access { Action }
 import ./account
 import ./breathing_set { BreathingSet, Defect, Job, SetNumber }
-import ./brief { is_fit, teams_if, true_teams }
+import ./brief {
+  is_fit, is_stock_of, may_do, must_wait, teams_if, teams_once_moved, true_status, true_teams,
+}
 import ./state { State }
 import ./team_proofs { one_model_changes }
 
@@ -47,21 +49,53 @@ pub data DefectCard {
   is_fixed: Bool,  // by a repair that hasn't been signed in yet
 }
 
+// Whether a card tells the truth about its set. The bench's claims are in the same terms, so what a
+// card offers is what the bench accepts.
+pub spec fn is_true(db: State, user: User, card: SetCard) -> Bool {
+  set = db.sets.row(card.id) else return false
+  card.number == set.number
+    and card.model_id == set.model_id
+    and card.status == true_status(set)
+    and db.models.row(card.model_id)?.name == card.model
+    and card.effect.before == true_teams(db)
+    and card.effect.after == teams_once_moved(db, set)
+    and card.must_wait == must_wait(db, set)
+    and (every action: Action { card.actions.has(action) == may_do(user, action, set) })
+    and card.sight.id == card.id
+    and is_up_to_date(db, card.sight, set)
+}
+
 // In the order of their numbers.
 pub fn all(db: State, user: User) -> List<SetCard> {
+  claim every card in result { is_true(db, user, card) }
+  claim result.all_distinct(card => card.id)
+  claim every (id, _) in db.sets.entries() {
+    any card in result { card.id == id }
+  }
+
   stock = db.stock()
-  var cards = db.sets.all().map(row => card(db, user, stock, row.key(), row.value()))
-  text_order.sort_by(edit cards, it => it.number)
+  var cards = db.sets.all().to_list().map(row => card(db, user, stock, row.0, row.1))
+  prove every i, row in db.sets.entries() { cards[i].id == row.0 }
+  prove cards.all_distinct(card => card.id)
+  cards.sort_by(it => text_order.sort_key(it.number))
   cards
 }
 
 export query list(user: User, db: State) -> List<SetCard> { all(db, user) }
 
 export query one(user: User, db: State, id: Text) -> SetCard {
+  claim if succeeds { result.id == id and is_true(db, user, result) }
+
   card(db, user, db.stock(), id, access.set(db, id))
 }
 
 fn card(db: State, user: User, stock: Stock, id: Str, set: BreathingSet) -> SetCard {
+  proved require is_stock_of(db, stock) and identical(db.sets.row(id), some(set))
+  claim result.id == id and is_true(db, user, result)
+
+  proof one_model_changes(db, set.model_id, -1)
+  proof one_model_changes(db, set.model_id, 0)
+  proof one_model_changes(db, set.model_id, 1)
   SetCard {
     id,
     number: set.number,

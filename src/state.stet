@@ -6,7 +6,7 @@ import server/saved_state
 import server/store
 import ../share/readiness { Minimum, Policy, Stock, TeamSize }
 import ./breathing_set { BreathingSet }
-import ./brief { ready_sets, sets_have_models, true_teams }
+import ./brief { is_stock_of, ready_sets, sets_have_models, true_teams }
 import ./logbook { Entry }
 import ./roles { Role }
 import ./rules
@@ -65,11 +65,8 @@ pub fn State.policy(self) -> Policy { Policy { team_size: @team_size, minimum: @
 
 // No total is saved, so none can fall out of step with the sets.
 pub fn State.stock(self) -> Stock {
-  claim result.policy == Policy { team_size: @team_size, minimum: @minimum }
+  claim is_stock_of(self, result)
   claim result.teams() == true_teams(self)
-  claim every id: Text {
-    result.ready_of(id) == (if @models.has(id) { ready_sets(self, id) } else { 0 })
-  }
 
   model_ids = @models.all().keys()
   var ready = Map<Text, Size>()
