@@ -9,7 +9,8 @@ import ./access { Action }
 import ./account
 import ./breathing_set { BreathingSet, Defect, Job, SetNumber }
 import ./brief {
-  is_fit, is_stock_of, may_do, must_wait, teams_if, teams_once_moved, true_status, true_teams,
+  is_fit, is_stock_of, may_do, must_wait, ready_sets, teams_if, teams_once_moved, true_status,
+  true_teams,
 }
 import ./state { State }
 import ./team_proofs { one_model_changes }
@@ -69,6 +70,11 @@ pub spec fn is_true(db: State, user: User, card: SetCard) -> Bool {
 pub fn all(db: State, user: User) -> List<SetCard> {
   claim every card in result { is_true(db, user, card) }
   claim result.all_distinct(card => card.id)
+  claim every model_id: Text {
+    result.count(card => card.model_id == model_id and card.status.counts)
+      == ready_sets(db, model_id)
+  }
+
   claim every (id, _) in db.sets.entries() {
     any card in result { card.id == id }
   }
@@ -77,8 +83,29 @@ pub fn all(db: State, user: User) -> List<SetCard> {
   var cards = db.sets.all().to_list().map(row => card(db, user, stock, row.0, row.1))
   prove every i, row in db.sets.entries() { cards[i].id == row.0 }
   prove cards.all_distinct(card => card.id)
+  prove every model_id: Text {
+    cards.count(card => card.model_id == model_id and card.status.counts)
+      == ready_sets(db, model_id)
+  } by {
+    cards_count_as_rows(cards, db.sets.entries(), model_id)
+  }
+
   cards.sort_by(it => text_order.sort_key(it.number))
   cards
+}
+
+proof fn cards_count_as_rows(cards: [SetCard], rows: [(Text, BreathingSet)], model_id: Text) {
+  require cards.size == rows.size
+  require every i, row in rows {
+    cards[i].model_id == row.1.model_id and cards[i].status.counts == is_fit(row.1)
+  }
+
+  claim cards.count(card => card.model_id == model_id and card.status.counts)
+    == rows.count(row => row.1.model_id == model_id and is_fit(row.1))
+
+  if rows.size > 0 {
+    cards_count_as_rows(cards[..cards.size - 1], rows[..rows.size - 1], model_id)
+  }
 }
 
 export query list(user: User, db: State) -> List<SetCard> { all(db, user) }

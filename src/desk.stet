@@ -1,6 +1,8 @@
 // The first screen: how many teams there are, and what the workshop should do next.
 import server/backend { User }
+import ../share/condition { Status }
 import ../share/readiness { Policy, Stock }
+import ./brief { ready_sets, teams_if, true_status, true_teams }
 import ./cards
 import ./cards { SetCard }
 import ./models
@@ -8,6 +10,7 @@ import ./models { Model }
 import ./queue
 import ./queue { MinorJob, WaitingRepair }
 import ./state { State }
+import ./team_proofs { last_set_completes_team }
 
 pub data Desk {
   teams: Int,
@@ -23,8 +26,46 @@ pub data Desk {
 // One model's sets, apart from any that are retired.
 pub data Rack { key model_id: Text, model: Text, ready: List<SetCard>, away: List<SetCard> }
 
+// Whether these are the cards of just the sets with that status, each once and each true.
+spec fn lists_just(db: State, user: User, shown: [SetCard], status: Status) -> Bool {
+  shown.all_distinct(card => card.id)
+    and shown.all(card => card.status == status and cards.is_true(db, user, card))
+    and every (id, set) in db.sets.entries() {
+      if true_status(set) == status { shown.any(card => card.id == id) }
+    }
+}
+
+spec fn completes_team(db: State, repair: WaitingRepair) -> Bool {
+  teams_if(db, repair.card.model_id, 1) > true_teams(db)
+}
+
 export query today(user: User, db: State) -> Desk {
+  claim succeeds and result.teams == true_teams(db)
+  claim succeeds and result.policy == Policy { team_size: db.team_size, minimum: db.minimum }
+  claim succeeds and result.racks.all(it => it.ready.size == ready_sets(db, it.model_id))
+  claim succeeds and lists_just(db, user, result.repairs.map(it => it.card), :unusable)
+  claim succeeds and lists_just(db, user, result.minor_jobs.map(it => it.card), :due)
+  claim succeeds and lists_just(db, user, result.on_bench, :on_bench)
+  claim succeeds and lists_just(db, user, result.awaiting_check, :awaiting_check)
+  claim succeeds and every repair in result.repairs {
+    (repair.outlook is :completes_team) == completes_team(db, repair)
+  }
+
+  claim succeeds and every i in 1..result.repairs.size {
+    if completes_team(db, result.repairs[i]) { completes_team(db, result.repairs[i - 1]) }
+  }
+
+  claim succeeds and every i in 1..result.minor_jobs.size {
+    if result.minor_jobs[i - 1].card.must_wait { result.minor_jobs[i].card.must_wait }
+  }
+
   (stock, sets) = (db.stock(), cards.all(db, user))
+  prove every card in sets {
+    (stock.sets_short(card.model_id) == 1) == (teams_if(db, card.model_id, 1) > true_teams(db))
+  } by {
+    last_set_completes_team(db, stock, card.model_id)
+  }
+
   racks = models.by_name(db).map(model => rack(sets, model))
   owned = Map.of(racks, it => (it.model_id, Size(it.ready.size + it.away.size)))
   Desk {

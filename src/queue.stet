@@ -22,8 +22,11 @@ pub fn repairs(stock: Stock, sets: [SetCard]) -> List<WaitingRepair> {
     }
   }
 
-  // No unusable set drops off the list.
-  claim result.size == sets.count(card => card.status is :unusable)
+  // No unusable set drops off the list, or gives its place to another.
+  claim is_permutation(result.map(it => it.card), sets.filter(card => card.status is :unusable))
+  claim every repair in result {
+    (repair.outlook is :completes_team) == (stock.sets_short(repair.card.model_id) == 1)
+  }
 
   var waiting = sets.filter(card => card.status is :unusable).map(card => assess(stock, sets, card))
   waiting.sort_by(
@@ -55,6 +58,11 @@ fn assess(stock: Stock, sets: [SetCard], card: SetCard) -> WaitingRepair {
 
 // Those that cost no team come first, and those that must wait come last.
 pub fn minor_jobs(stock: Stock, sets: [SetCard]) -> List<MinorJob> {
+  claim is_permutation(result.map(it => it.card), sets.filter(card => card.status is :due))
+  claim every i in 1..result.size {
+    if result[i - 1].card.must_wait { result[i].card.must_wait }
+  }
+
   var due = sets.filter(card => card.status is :due)
   due.sort_by(card => (card.must_wait, card.sight.costs_a_team, waiting_since(card)))
   away = Map.of(sets.filter(card => card.status.is_away()), card => (card.model_id, card.model))

@@ -1,6 +1,7 @@
 // Lemmas that tie the server's way of counting teams to src/brief.stet's. None of this runs.
+import ../share/readiness { Stock }
 import ./breathing_set { BreathingSet }
-import ./brief { is_fit, ready_sets, sets_have_models, teams_if, true_teams }
+import ./brief { is_fit, is_stock_of, ready_sets, sets_have_models, teams_if, true_teams }
 import ./state { State }
 
 pub proof fn new_brigade_is_valid() { claim sets_have_models(State {}) }
@@ -63,4 +64,11 @@ pub proof fn one_set_changes(
     ready_sets(after, model_id)
       == ready_sets(before, model_id) + (if model_id == set.model_id { extra } else { 0 })
   }
+}
+
+pub proof fn last_set_completes_team(db: State, stock: Stock, model_id: Text) {
+  require is_stock_of(db, stock) and db.models.has(model_id)
+  claim (stock.sets_short(model_id) == 1) == (teams_if(db, model_id, 1) > true_teams(db))
+
+  one_model_changes(db, model_id, 1)
 }
