@@ -38,6 +38,14 @@ export mutation add(
         or ((old db).log.row(id) is none and db.log.row(id)?.author_id == tx.user_id)
     }
 
+    invariant db.log.has_same_origin(old db.log)
+    invariant db.team_size == old db.team_size and db.minimum == old db.minimum
+    invariant every id: Text {
+      identical(db.sets.row(id), (old db).sets.row(id)) or any key: Text {
+        (old db).log.row(key) is none and db.log.row(key) is some(entry) and entry.set_id == id
+      }
+    }
+
     check_unused(db, none, number, field: "numbers")
     ids.push(logbook.add_set(edit db, edit tx, BreathingSet { number, model_id }))
   }

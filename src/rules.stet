@@ -89,6 +89,33 @@ pub fn every_set_has_a_model(before: State, after: State) -> Bool {
 // ## The log
 
 pub fn changes_are_logged(before: State, after: State) -> Bool {
+  after.sets.all_changes(before.sets, (id, _, _) => has_new_entry(before, after, id))
+}
+
+pub fn policy_is_logged(before: State, after: State) -> Bool {
+  (after.team_size, after.minimum) == (before.team_size, before.minimum)
+    or has_new_entry(before, after, none)
+}
+
+// An entry with no set is about the policy.
+fn has_new_entry(before: State, after: State, set_id: Text?) -> Bool {
+  claim every key: Text {
+    if after.log.has_same_origin(before.log)
+        and before.log.row(key) is none
+        and after.log.row(key) is some(entry)
+        and entry.set_id == set_id {
+      result
+    }
+  }
+
+  not after.log.all_changes(
+    before.log,
+    (_, _, entry) => entry is not some(new) or new.set_id != set_id,
+  )
+}
+
+// A screen is known to be out of date by this count (`cards.Sight`).
+pub fn revisions_go_up(before: State, after: State) -> Bool {
   after.sets.all_changes(before.sets, (id, _, _) => {
     after.log.count_by(it => it.set, id) > before.log.count_by(it => it.set, id)
   })

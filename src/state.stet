@@ -170,7 +170,15 @@ pub State is saved_state.Stored {
     )
     proved require kept_log
 
-    tx.guard_rule("every change to a set is logged", rules.changes_are_logged(before, after))
+    kept_changes =
+      tx.keeps_rule("every change to a set is logged", rules.changes_are_logged(before, after))
+    proved require kept_changes
+
+    kept_policy_log =
+      tx.keeps_rule("every change to the policy is logged", rules.policy_is_logged(before, after))
+    proved require kept_policy_log
+
+    tx.guard_rule("a changed set gets a new revision", rules.revisions_go_up(before, after))
   }
 
   fn invariants(before: State, after: State, edit checks: saved_state.Checks) {

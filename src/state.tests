@@ -30,6 +30,11 @@ fn save(edit db: State, author_id: Str, id: Str, set: BreathingSet) {
   db.log.put("later-{id}", entry(author_id, id))
 }
 
+fn save_minimum(edit db: State, author_id: Str, minimum: Minimum) {
+  db.minimum = minimum
+  db.log.put("later", Entry { ..entry(author_id, ""), set_id: none, event: :policy_set })
+}
+
 // Returns the name of the first rule that this edit to the workshop breaks.
 fn broken_rule(user_id: Str, role: Role, make_edit: fn(edit State)) -> Text? {
   broken_rule_from(workshop(), user_id, role, make_edit)
@@ -83,7 +88,7 @@ test "not even the chief removes a set, or leaves one without a model" {
 }
 
 test "only the chief sets the policy" {
-  expect broken_rule("ann", :chief, db => db.minimum = 9) is none
+  expect broken_rule("ann", :chief, db => save_minimum(edit db, "ann", 9)) is none
   expect broken_rule("ann", :mechanic, db => db.minimum = 9) == "only the chief sets the policy"
   expect broken_rule("ann", :mechanic, db => db.team_size = 9) == "only the chief sets the policy"
 }
@@ -92,6 +97,19 @@ test "every change to a set is logged" {
   set = BreathingSet { number: "W-2", model_id: "w70" }
   expect broken_rule("ann", :chief, db => db.sets.put("1", set))
     == "every change to a set is logged"
+
+  under_another_set = broken_rule("ann", :chief, db => {
+    db.sets.put("1", set)
+    db.log.put("later", entry("ann", "2"))
+  })
+
+  expect under_another_set == "every change to a set is logged"
+}
+
+test "every change to the policy is logged" {
+  rule = "every change to the policy is logged"
+  expect broken_rule("ann", :chief, db => db.minimum = 9) == rule
+  expect broken_rule("ann", :chief, db => db.team_size = 9) == rule
 }
 
 test "the log is only added to, in one's own name" {
