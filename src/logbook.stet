@@ -3,6 +3,7 @@ import server/saved_state { Tx }
 import ../share/events { Event }
 import ../share/readiness { Effect, Policy }
 import ./breathing_set { BreathingSet }
+import ./brief { true_teams }
 import ./state { State }
 
 // `minimum` is the chief's minimum once the change was made.
@@ -18,6 +19,12 @@ pub data Entry {
 }
 
 pub fn add_set(edit db: State, edit tx: Tx, take set: BreathingSet) -> Text {
+  claim every key: Text {
+    if (old db).log.row(key) is none and db.log.row(key) is some(entry) {
+      entry.teams_before == true_teams(old db) and entry.teams_after == true_teams(db)
+    }
+  }
+
   (id, teams_before) = (tx.new_id(), db.stock().teams())
   db.sets.insert(id, set)
   add_entry(edit db, edit tx, id, :added, "", teams_before)
@@ -32,6 +39,8 @@ pub fn save_set(
   event: Event,
   note: Str = "",
 ) -> Effect {
+  claim result.before == true_teams(old db) and result.after == true_teams(db)
+
   teams_before = db.stock().teams()
   db.sets.put(id, set)
   add_entry(edit db, edit tx, id, event, note, teams_before)

@@ -24,7 +24,7 @@ export mutation add(
   for number in set_numbers.parse(numbers) {
     // For the proofs of `State.rules`: the loop only adds sets on the rack, and their log entries.
     invariant identical(db.models, old db.models) and identical(db.names, old db.names)
-    invariant tx.user_id == old tx.user_id and tx.role == old tx.role
+    invariant tx.user_id == old tx.user_id and tx.role == old tx.role and tx.now == old tx.now
     invariant every id: Text {
       identical(db.sets.row(id), (old db).sets.row(id))
         or ((old db).sets.row(id) is none
@@ -35,7 +35,15 @@ export mutation add(
 
     invariant every id: Text {
       identical(db.log.row(id), (old db).log.row(id))
-        or ((old db).log.row(id) is none and db.log.row(id)?.author_id == tx.user_id)
+        or ((old db).log.row(id) is none
+          and db.log.row(id) is some(entry)
+          and entry.author_id == tx.user_id
+          and entry.at == tx.now
+          and entry.minimum == db.minimum
+          and entry.event is :added
+          and entry.set_id is some(set_id)
+          and (old db).sets.row(set_id) is none
+          and db.sets.row(set_id) is not none)
     }
 
     invariant db.log.has_same_origin(old db.log)

@@ -1,7 +1,9 @@
 // The rules in NOTES.md about saved data. Each compares the State before a change with the State
 // after it, and `State.rules` runs them all after every change.
 import server/saved_state { Tx }
-import ./breathing_set { Job }
+import ../share/condition { Severity }
+import ./breathing_set { BreathingSet, Job }
+import ./logbook { Entry }
 import ./roles
 import ./state { State }
 
@@ -124,4 +126,59 @@ pub fn revisions_go_up(before: State, after: State) -> Bool {
 pub fn log_is_honest(before: State, after: State, tx: Tx) -> Bool {
   after.log.all_old_rows(before.log, _ => false)
     and after.log.all_new_values(before.log, entry => entry.author_id, id => id == tx.user_id)
+}
+
+// Sets are added in batches, and each one's entry has the teams partway through. So those figures
+// are claimed of `logbook.add_set` instead.
+pub fn entries_have_true_figures(before: State, after: State, tx: Tx) -> Bool {
+  after.log.all_changes(before.log, (_, _, new_entry) => {
+    entry = new_entry else return true
+    entry.at == tx.now
+      and entry.minimum == after.minimum
+      and (entry.event is :added
+        or (entry.teams_before, entry.teams_after)
+          == (before.stock().teams(), after.stock().teams()))
+  })
+}
+
+pub fn entries_say_what_happened(before: State, after: State) -> Bool {
+  after.log.all_changes(before.log, (_, _, new_entry) => {
+    entry = new_entry else return true
+    id = entry.set_id else return entry.event is :policy_set and after.policy() != before.policy()
+    set = after.sets.get(id) else return false
+    was = before.sets.get(id) else return entry.event is :added
+    describes(entry, was, set)
+  })
+}
+
+fn describes(entry: Entry, was: BreathingSet, set: BreathingSet) -> Bool {
+  (old_job, job) = (was.job, set.job)
+  match entry.event {
+    :added | :policy_set => false
+    :reported_unusable => is_report(entry, was, set, :unusable)
+    :reported_minor => is_report(entry, was, set, :minor)
+    :repair_started => old_job is none and job is not none and not was.counts()
+    :minor_work_started => job is not none and was.counts()
+    :taken_over => old_job is not none
+      and job?.mechanic_id == entry.author_id
+      and old_job?.mechanic_id != entry.author_id
+    :repair_recorded =>
+      old_job?.repair is none and job?.repair is some(repair) and repair.work == entry.note
+    :sent_back => old_job?.repair is not none
+      and job?.repair is none
+      and job?.sent_back_for is some(reason)
+      and reason == entry.note
+    :signed_in => old_job is not none and job is none
+    :corrected => (was.number, was.model_id) != (set.number, set.model_id)
+    :retired => set.is_retired and not was.is_retired
+    :restored => was.is_retired and not set.is_retired
+  }
+}
+
+fn is_report(entry: Entry, was: BreathingSet, set: BreathingSet, severity: Severity) -> Bool {
+  set.defects.size == was.defects.size + 1
+    and set.defects.last() is some(defect)
+    and defect.severity == severity
+    and defect.description == entry.note
+    and defect.reporter_id == entry.author_id
 }

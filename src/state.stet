@@ -178,6 +178,16 @@ pub State is saved_state.Stored {
       tx.keeps_rule("every change to the policy is logged", rules.policy_is_logged(before, after))
     proved require kept_policy_log
 
+    kept_figures = tx.keeps_rule(
+      "an entry's figures are true",
+      rules.entries_have_true_figures(before, after, tx),
+    )
+    proved require kept_figures
+
+    kept_events =
+      tx.keeps_rule("an entry says what happened", rules.entries_say_what_happened(before, after))
+    proved require kept_events
+
     tx.guard_rule("a changed set gets a new revision", rules.revisions_go_up(before, after))
   }
 

@@ -1,5 +1,6 @@
 // These tests break each rule in `State.rules` on purpose. The mutations never do, so nothing else
 // would notice if a rule were weakened or removed.
+import ../share/events { Event }
 import ./breathing_set { Defect, Job, Repair }
 
 // A team takes one set, and the minimum is one team, which W-1 makes up.
@@ -20,19 +21,34 @@ fn entry(author_id: Str, set_id: Str) -> Entry {
     note: "",
     teams_before: 0,
     teams_after: 0,
-    minimum: 0,
+    minimum: 1,
   }
 }
 
 // Saves and logs a set, with none of a mutation's checks.
-fn save(edit db: State, author_id: Str, id: Str, set: BreathingSet) {
+fn save(
+  edit db: State,
+  author_id: Str,
+  id: Str,
+  set: BreathingSet,
+  event: Event = :added,
+  note: Str = "",
+) {
+  teams_before = db.stock().teams()
   db.sets.put(id, set)
-  db.log.put("later-{id}", entry(author_id, id))
+  db.log.put("later", Entry {
+    ..entry(author_id, id),
+    event,
+    note,
+    teams_before,
+    teams_after: db.stock().teams(),
+  })
 }
 
 fn save_minimum(edit db: State, author_id: Str, minimum: Minimum) {
   db.minimum = minimum
-  db.log.put("later", Entry { ..entry(author_id, ""), set_id: none, event: :policy_set })
+  logged = Entry { ..entry(author_id, ""), teams_before: 1, teams_after: 1, minimum }
+  db.log.put("later", Entry { ..logged, set_id: none, event: :policy_set })
 }
 
 // Returns the name of the first rule that this edit to the workshop breaks.
@@ -41,10 +57,22 @@ fn broken_rule(user_id: Str, role: Role, make_edit: fn(edit State)) -> Text? {
 }
 
 // The same for a change to one more set, from `was` to `set`.
-fn broken_by(user_id: Str, role: Role, was: BreathingSet, set: BreathingSet) -> Text? {
+fn broken_by(
+  user_id: Str,
+  role: Role,
+  was: BreathingSet,
+  set: BreathingSet,
+  event: Event = :added,
+  note: Str = "",
+) -> Text? {
   var before = workshop()
   before.sets.insert("2", was)
-  broken_rule_from(before, user_id, role, db => save(edit db, user_id, "2", set))
+  broken_rule_from(
+    before,
+    user_id,
+    role,
+    db => save(edit db, user_id, "2", set, event: event, note: note),
+  )
 }
 
 fn broken_rule_from(before: State, user_id: Str, role: Role, make_edit: fn(edit State)) -> Text? {
@@ -69,13 +97,13 @@ test "only the chief keeps the list of models" {
 }
 
 test "only the chief adds, renumbers or retires a set" {
-  (id, set) = each(
-    ("2", BreathingSet { number: "W-2", model_id: "w70" }),
-    ("1", BreathingSet { number: "W-2", model_id: "w70" }),
-    ("1", BreathingSet { number: "W-1", model_id: "w70", is_retired: true }),
+  (id, set, event) = each(
+    ("2", BreathingSet { number: "W-2", model_id: "w70" }, Event.added),
+    ("1", BreathingSet { number: "W-2", model_id: "w70" }, Event.corrected),
+    ("1", BreathingSet { number: "W-1", model_id: "w70", is_retired: true }, Event.retired),
   )
-  expect broken_rule("ann", :chief, db => save(edit db, "ann", id, set)) is none
-  expect broken_rule("ann", :mechanic, db => save(edit db, "ann", id, set))
+  expect broken_rule("ann", :chief, db => save(edit db, "ann", id, set, event: event)) is none
+  expect broken_rule("ann", :mechanic, db => save(edit db, "ann", id, set, event: event))
     == "only the chief keeps the register"
 }
 
@@ -151,13 +179,17 @@ fn on_bench(
 }
 
 test "only a mechanic does bench work" {
-  (was, set) = each((leaking, on_bench("ann")), (on_bench("bo", fixed_ids: ["leak"]), mended))
-  expect broken_by("ann", :mechanic, was, set) is none
+  (was, set, event) = each(
+    (leaking, on_bench("ann"), Event.repair_started),
+    (on_bench("bo", fixed_ids: ["leak"]), mended, Event.signed_in),
+  )
+  expect broken_by("ann", :mechanic, was, set, event: event) is none
   expect broken_by("ann", each(:rescuer, :chief), was, set) == "only a mechanic does bench work"
 }
 
 test "a job remembers its workers" {
-  expect broken_by("ann", :mechanic, on_bench("bo"), on_bench("ann", earlier_ids: ["bo"])) is none
+  handed_on = on_bench("ann", earlier_ids: ["bo"])
+  expect broken_by("ann", :mechanic, on_bench("bo"), handed_on, event: :taken_over) is none
   (was, set) = each(
     (leaking, on_bench("bo")),
     (on_bench("bo"), on_bench("ann")),
@@ -185,4 +217,105 @@ test "a defect closes only by a sign-in" {
     (repaired, BreathingSet { ..repaired, defects: [] }),
   )
   expect broken_by("ann", :mechanic, was, set) == "a defect closes only by a sign-in"
+}
+
+// ## What an entry says
+
+test "an entry's figures are true" {
+  retired = BreathingSet { number: "W-1", model_id: "w70", is_retired: true }
+  truth = Entry { ..entry("ann", "1"), event: :retired, teams_before: 1, teams_after: 0 }
+  logged = each(
+    copy truth,
+    Entry { ..truth, teams_before: 0 },
+    Entry { ..truth, teams_after: 1 },
+    Entry { ..truth, minimum: 0 },
+    Entry { ..truth, at: truth.at + 1h },
+  )
+  broken = broken_rule("ann", :chief, db => {
+    db.sets.put("1", retired)
+    db.log.put("later", logged)
+  })
+
+  expect if logged == truth { broken is none } else { broken == "an entry's figures are true" }
+}
+
+data Step {
+  was: BreathingSet,
+  set: BreathingSet,
+  event: Event,
+  note: Text = "",
+  role: Role = :mechanic,
+}
+
+// One change of each kind, as Ann would make it.
+fn steps() -> List<Step> {
+  (torn, worn) =
+    (Defect { ..leak, reporter_id: "ann" }, Defect { ..leak, reporter_id: "ann", severity: :minor })
+  returned = Job { mechanic_id: "bo", started_at: long_ago, sent_back_for: "Why" }
+  retired = BreathingSet { ..mended, is_retired: true }
+  [
+    Step {
+      was: mended,
+      set: BreathingSet { ..mended, defects: [torn] },
+      event: :reported_unusable,
+      note: "Leak",
+    },
+    Step {
+      was: mended,
+      set: BreathingSet { ..mended, defects: [worn] },
+      event: :reported_minor,
+      note: "Leak",
+    },
+    Step { was: leaking, set: on_bench("ann"), event: :repair_started },
+    Step {
+      was: mended,
+      set: BreathingSet { ..on_bench("ann"), defects: [] },
+      event: :minor_work_started,
+    },
+    Step { was: on_bench("bo"), set: on_bench("ann", earlier_ids: ["bo"]), event: :taken_over },
+    Step {
+      was: on_bench("ann"),
+      set: on_bench("ann", fixed_ids: []),
+      event: :repair_recorded,
+      note: "Done",
+    },
+    Step {
+      was: on_bench("bo", fixed_ids: []),
+      set: BreathingSet { ..leaking, job: returned },
+      event: :sent_back,
+      note: "Why",
+    },
+    Step { was: on_bench("bo", fixed_ids: ["leak"]), set: mended, event: :signed_in },
+    Step {
+      was: mended,
+      set: BreathingSet { ..mended, number: "W-3" },
+      event: :corrected,
+      role: :chief,
+    },
+    Step { was: mended, set: retired, event: :retired, role: :chief },
+    Step { was: retired, set: mended, event: :restored, role: :chief },
+  ]
+}
+
+test "a change can be logged as what it is, in the words that were saved, and as nothing else" {
+  rule = "an entry says what happened"
+  for Step { was, set, event, note, role } in steps() {
+    expect broken_by("ann", role, was, set, event: event, note: note) is none
+    for other in Event.all.filter(it => it != event) {
+      expect broken_by("ann", role, was, set, event: other, note: note) == rule
+    }
+
+    if not note.is_empty() {
+      expect broken_by("ann", role, was, set, event: event, note: "Other words") == rule
+    }
+  }
+}
+
+test "nothing is logged that didn't happen, and nobody reports in another's name" {
+  rule = "an entry says what happened"
+  expect broken_by("ann", :mechanic, mended, leaking, event: :reported_unusable, note: "Leak")
+    == rule
+  expect broken_by("ann", :chief, mended, mended, event: each(Event.all)) == rule
+  expect broken_rule("ann", :chief, db => save_minimum(edit db, "ann", db.minimum)) == rule
+  expect broken_rule("ann", :chief, db => db.log.put("later", entry("ann", "no such set"))) == rule
 }
