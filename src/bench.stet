@@ -6,7 +6,7 @@ import ../share/readiness { Effect }
 import ./access
 import ./access { Action }
 import ./breathing_set { BreathingSet, Job, Note, Repair }
-import ./brief { is_fit, is_mended, may_do, must_wait, true_teams }
+import ./brief { is_fit, is_mended, may_do, must_wait, teams_once_moved, true_teams }
 import ./cards { Sight }
 import ./logbook
 import ./state { State }
@@ -30,7 +30,13 @@ export mutation start(user: User, edit db: State, edit tx: Tx, seen: Seen<Sight>
   }
 
   claim if succeeds { db.sets.row(seen.value.id)?.job?.mechanic_id == tx.user_id }
-  claim if succeeds and asked is some(set) and is_fit(set) { true_teams(db) >= db.minimum }
+  claim if succeeds and asked is some(set) and is_fit(set) {
+    true_teams(db) >= db.minimum and true_teams(db) == teams_once_moved(old db, set)
+  }
+
+  claim if succeeds {
+    result.before == true_teams(old db) and result.after == true_teams(db)
+  }
 
   id = seen.value.id
   var set = access.set_to_work_on(db, user, id, :start)
@@ -134,11 +140,21 @@ export mutation sign_in(user: User, edit db: State, edit tx: Tx, seen: Seen<Sigh
       and set.defects == was.defects.filter(defect => not is_mended(was, defect))
   }
 
+  // The teams are as its card said that they would be.
+  claim if succeeds and asked is some(was) { true_teams(db) == teams_once_moved(old db, was) }
+  claim if succeeds {
+    result.before == true_teams(old db) and result.after == true_teams(db)
+  }
+
   (set, _) = open_job(db, user, seen, :sign_in)
   closed =
     set.defects.filter(defect => set.is_fixed(defect)).map(defect => Text(defect.description))
   note = if closed.is_empty() { "" } else { "Closed: {closed.join("; ")}" }
-  logbook.save_set(edit db, edit tx, seen.value.id, set.signed_in(), :signed_in, note: note)
+  signed = set.signed_in()
+  spec (before, after_sign_in) = (db, signed)
+  effect = logbook.save_set(edit db, edit tx, seen.value.id, signed, :signed_in, note: note)
+  proof one_set_changes(before, db, seen.value.id, set, after_sign_in)
+  effect
 }
 
 // Returns the set and its job, if `user` may do `action` and has seen them as they are.

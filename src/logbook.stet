@@ -19,6 +19,7 @@ pub data Entry {
 }
 
 pub fn add_set(edit db: State, edit tx: Tx, take set: BreathingSet) -> Text {
+  claim (old db).sets.row(result) is none and db.sets.row(result) == old set
   claim every key: Text {
     if (old db).log.row(key) is none and db.log.row(key) is some(entry) {
       entry.teams_before == true_teams(old db) and entry.teams_after == true_teams(db)

@@ -9,6 +9,10 @@ export query current(_user: User, db: State) -> Policy { db.policy() }
 
 // The minimum may be more than the brigade has. Work that's already on the bench goes on.
 export mutation update(_chief: Staff, edit db: State, edit tx: Tx, change: Edit<Policy>) -> Policy {
+  claim if succeeds {
+    result == Policy { team_size: db.team_size, minimum: db.minimum }
+  }
+
   policy = change.over(db.policy())
   if policy != db.policy() { logbook.save_policy(edit db, edit tx, policy) }
   policy

@@ -5,6 +5,7 @@ import ../share/events { Event }
 import ../share/readiness { Effect }
 import ./access
 import ./breathing_set { Defect, Note }
+import ./brief { is_fit, true_teams }
 import ./logbook
 import ./state { State }
 
@@ -20,7 +21,25 @@ export mutation add(
 ) -> Effect {
   claim succeeds == (old db).sets.has(set_id)
   claim if succeeds and severity is :unusable {
-    db.sets.row(set_id) is some(saved) and not saved.counts()
+    db.sets.row(set_id) is some(saved) and not is_fit(saved)
+  }
+
+  // A set that's merely due for attention counts as it did.
+  claim if succeeds and severity is :minor {
+    db.sets.row(set_id) is some(saved)
+      and (old db).sets.row(set_id) is some(was)
+      and is_fit(saved) == is_fit(was)
+  }
+
+  claim if succeeds {
+    db.sets.row(set_id) is some(saved)
+      and saved.defects.last() is some(defect)
+      and defect.severity == severity
+      and defect.description == description
+  }
+
+  claim if succeeds {
+    result.before == true_teams(old db) and result.after == true_teams(db)
   }
 
   var set = access.set(db, set_id)

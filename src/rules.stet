@@ -110,6 +110,14 @@ fn has_new_entry(before: State, after: State, set_id: Text?) -> Bool {
     }
   }
 
+  claim if result and after.log.has_same_origin(before.log) {
+    any key: Text {
+      after.log.row(key) is some(entry)
+        and entry.set_id == set_id
+        and not identical(before.log.row(key), some(entry))
+    }
+  }
+
   not after.log.all_changes(
     before.log,
     (_, _, entry) => entry is not some(new) or new.set_id != set_id,

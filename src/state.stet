@@ -61,7 +61,12 @@ pub type State {
 
 pub State is store.Tables
 
-pub fn State.policy(self) -> Policy { Policy { team_size: @team_size, minimum: @minimum } }
+pub fn State.policy(self) -> Policy {
+  // The rules and the code both call this.
+  claim result.team_size == @team_size and result.minimum == @minimum
+
+  Policy { team_size: @team_size, minimum: @minimum }
+}
 
 // No total is saved, so none can fall out of step with the sets.
 pub fn State.stock(self) -> Stock {
