@@ -1,4 +1,3 @@
-import tasks
 import server/scenarios
 import ../share/readiness { Policy }
 import ./brigade {
@@ -32,20 +31,6 @@ test "below the minimum a spare must wait too, but a repair never does" {
     expect start_work(crew.marek, "W-2") fails e and e.message.contains("must wait")
     start_work(crew.marek, "W-1")
     expect card(crew.rafal, "W-1").status is :on_bench
-  })
-}
-
-test "of two mechanics who each take the one set that can be spared, one is refused" {
-  play(() => {
-    simulate(only: [], () => {
-      crew = brigade(w70: 3, bg4: 3, minimum: 1)
-      mechanics = [copy crew.marek, copy crew.ola]
-      sights = [seen(crew.marek, "W-1"), seen(crew.ola, "D-1")]
-      replies = tasks.map_index(2, i => mechanics[i].post_call(Server.bench.start(sights[i])))
-      expect replies.count(reply => reply.status() == 200) == 1
-      expect replies.count(reply => reply.contains("must wait")) == 1
-      expect teams(crew.chief) == 1
-    })
   })
 }
 

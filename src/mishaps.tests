@@ -1,5 +1,4 @@
 // What happens when the network, the server or someone's role changes under them.
-import tasks
 import test_tabs { css }
 import server/scenarios { becomes_true, kill, start, wait }
 import ./brigade { brigade, card, record_repair, report, seen, sign_off, start_work, teams }
@@ -8,7 +7,6 @@ import ./main { play }
 import ./people { invited }
 import ./desk
 import ./bench
-import ./reports
 
 with scenarios
 
@@ -67,24 +65,6 @@ test "a signature that arrives late doesn't pass a later repair" {
     crew.marek.send(Server.bench.send_back(seen(crew.marek, "W-1"), "I left a seal out"))
     record_repair(crew.marek, "W-1")
     expect crew.ola.send(late) fails e and e.code == "changed_elsewhere"
-  })
-}
-
-test "a report and a signature that come together leave the set unusable" {
-  play(() => {
-    simulate(only: [], () => {
-      crew = brigade(w70: 3, bg4: 0, minimum: 0)
-      start_work(crew.marek, "W-1")
-      record_repair(crew.marek, "W-1")
-      sight = seen(crew.ola, "W-1")
-      _ = tasks.map_index(2, i => if i == 0 {
-        crew.ola.post_call(Server.bench.sign_in(sight))
-      } else {
-        crew.rafal.post_call(Server.reports.add(sight.value.id, :unusable, "Torn bag"))
-      })
-
-      expect teams(crew.chief) == 0 and card(crew.chief, "W-1").defects.size == 1
-    })
   })
 }
 

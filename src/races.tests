@@ -1,0 +1,144 @@
+// Several people act at the same moment, while the server's tasks run in many orders. The longer a
+// scene is, the fewer orders Stet tries. So these run the real routes, rules and store, but with no
+// page or mail, and with the brigade already there.
+import calls { Seen }
+import cores
+import tasks
+import server/backend
+import server/http
+import server/members
+import server/rules
+import server/saved_state
+import server/scenarios { TestClient }
+import ./account { signed_in }
+import ./bench
+import ./breathing_set { BreathingSet }
+import ./cards { SetCard, Sight }
+import ./logbook
+import ./reports
+import ./roles { Role }
+import ./routes
+import ./state { Model, database }
+
+with scenarios
+
+// A team takes five sets, and the minimum is two teams. The sets are W-1 on and D-1 on, and each
+// one's id is its number. Marek and Ola are mechanics.
+fn add_brigade(w70: Int, bg4: Int) {
+  members.add_admin_from_env_with(
+    "ADMIN_EMAIL",
+    "ADMIN_PASSWORD",
+    database,
+    Role.chief.rank(),
+    (draft, _) => {
+      for (model_id, count) in [("W", w70), ("D", bg4)] {
+        draft.state.models.insert(model_id, Model { name: "Model {model_id}" })
+        for n in 1..=count {
+          set = BreathingSet { number: "{model_id}-{n}", model_id }
+          _ = logbook.save_set(edit draft.state, edit draft.tx, "{model_id}-{n}", set, :added)
+        }
+      }
+    },
+  )
+
+  password = members.hash_password("a-password", database)
+  database.change(rules.no_caller(), (_, tx) => {
+    for email in ["marek@example.com", "ola@example.com"] {
+      id = members.add_account(edit tx, email, password, database).id
+      members.confirm_address(edit tx, id, email, members.allowed_by_app(), database)
+      members.set_role(edit tx, id, Role.mechanic.rank(), members.allowed_by_app(), database)
+    }
+  })
+}
+
+fn serve(w70: Int, bg4: Int) -> u8 {
+  with saved_state.Store = database.open(state.store_options) {
+    add_brigade(w70, bg4)
+    cores.each(2, _ => {
+      http.serve(
+        "127.0.0.1",
+        scenarios.port,
+        routes.config(),
+        routes.identify,
+        backend.error_response,
+        store: database.upkeep(),
+        router => routes.add(edit router),
+      )
+    })
+  }
+
+  0
+}
+
+fn race(w70: Int, bg4: Int, scene: fn()) {
+  settings: [Str] = ["ADMIN_EMAIL=chief@example.com", "ADMIN_PASSWORD=a-password"]
+  scenarios.run(() => serve(w70, bg4) catch _ { 1 }, settings: settings, scene)
+}
+
+fn card(viewer: TestClient, number: Str) -> SetCard { viewer.send(Server.cards.one(number)) }
+fn seen(viewer: TestClient, number: Str) -> Seen<Sight> { Seen.of(card(viewer, number).sight) }
+
+test "of two mechanics who each take the one set that can be spared, one is refused" {
+  race(w70: 10, bg4: 5, () => {
+    mechanics = [signed_in("marek"), signed_in("ola")]
+    sights = [seen(mechanics[0], "W-1"), seen(mechanics[1], "D-1")]
+    replies = simulate(only: [], () => {
+      tasks.map_index(2, i => mechanics[i].post_call(Server.bench.start(sights[i])))
+    })
+
+    expect replies.count(reply => reply.status() == 200) == 1
+    expect replies.count(reply => reply.contains("must wait")) == 1
+    expect card(mechanics[0], "W-1").effect.before == 2
+  })
+}
+
+test "of two mechanics who take the same set, one gets it" {
+  race(w70: 11, bg4: 0, () => {
+    mechanics = [signed_in("marek"), signed_in("ola")]
+    sight = seen(mechanics[0], "W-1")
+    replies = simulate(only: [], () => {
+      tasks.map_index(2, i => mechanics[i].post_call(Server.bench.start(sight)))
+    })
+
+    expect replies.count(reply => reply.contains("already been taken")) == 1
+    for i, mechanic in mechanics {
+      expect card(mechanic, "W-1").actions.has(:record) == (replies[i].status() == 200)
+    }
+  })
+}
+
+test "a report isn't held up by minor work, which starts only if it came first" {
+  race(w70: 11, bg4: 0, () => {
+    marek = signed_in("marek")
+    sight = seen(marek, "W-1")
+    [starting, reporting] = simulate(only: [], () => tasks.map_index(2, i => if i == 0 {
+      marek.post_call(Server.bench.start(sight))
+    } else {
+      marek.post_call(Server.reports.add("W-2", :unusable, "Torn bag"))
+    })) else never
+
+    expect reporting.status() == 200
+    if starting.status() == 200 {
+      expect starting.int_at("after") == 2 and reporting.int_at("after") == 1
+    } else {
+      expect starting.contains("must wait") and reporting.int_at("after") == 2
+    }
+  })
+}
+
+test "a report and a signature that come together leave the set unusable" {
+  race(w70: 10, bg4: 5, () => {
+    (marek, ola) = (signed_in("marek"), signed_in("ola"))
+    _ = marek.send(Server.bench.start(seen(marek, "W-1")))
+    marek.send(Server.bench.record(seen(marek, "W-1"), [], "Serviced"))
+    sight = seen(ola, "W-1")
+    _ = simulate(only: [], () => tasks.map_index(2, i => if i == 0 {
+      ola.post_call(Server.bench.sign_in(sight))
+    } else {
+      marek.post_call(Server.reports.add("W-1", :unusable, "Torn bag"))
+    }))
+
+    after = card(ola, "W-1")
+    expect after.effect.before == 2 and after.defects.size == 1
+  })
+}
