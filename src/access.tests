@@ -1,15 +1,16 @@
 import test_tabs
 import server/access_test { Customer }
-import server/scenarios { TestClient, anonymous }
+import server/scenarios { Reply, TestClient, anonymous, checkpoint }
 import server/two_worlds
-import ./account { signed_in }
+import ./account { mailed_code, signed_in }
 import ../share/condition { Severity }
 import ../share/readiness { Policy }
-import ./brigade { record_repair, report, seen, set_policy, start_work }
+import ./brigade { brigade, record_repair, report, seen, set_policy, start_work }
 import ./main { play }
 import ./people { invited }
 import ./models
 import ./register
+import ./reset
 
 // The brigade shares one workshop, so this is about roles and strangers. It finds each export by
 // itself, and fails if someone can use one that isn't listed for them below.
@@ -30,6 +31,47 @@ test "only the chief can tell what someone's email address is" with scenarios {
       () => chief.post_call(Server.people.invite("Ann", "ann@example.com", :rescuer)),
       () => chief.post_call(Server.people.invite("Ann", "amy@example.com", :rescuer)),
     )
+  })
+}
+
+// Her name is then on defects, on jobs and in the log, and other mechanics are refused because of
+// her.
+test "nor can anyone else tell the address of a mechanic who has been at work" with scenarios {
+  set_time_limit(5m)
+  two_worlds.run(
+    play,
+    worlds => {
+      crew = brigade(w70: 3, bg4: 0, minimum: 0)
+      _ = worlds.secretly_either(
+        owner: crew.chief,
+        outsiders: [copy crew.rafal, copy crew.ola, anonymous()],
+        () => ann_works(crew.chief, mailbox: "ann"),
+        () => ann_works(crew.chief, mailbox: "amy"),
+      )
+    },
+    except: ["POST /_calls/account/sign_in"],
+  )  // The outsiders would try her real password.
+}
+
+fn ann_works(chief: TestClient, mailbox: Str) -> Reply {
+  since = checkpoint()
+  invitation = chief.post_call(Server.people.invite("Ann", "{mailbox}@example.com", :mechanic))
+  anonymous().send(Server.reset.set_password(mailed_code(mailbox, since), "a-password"))
+  ann = signed_in(mailbox)
+  report(ann, "W-1", :unusable)
+  for number in ["W-1", "W-2"] { start_work(ann, number) }
+  record_repair(ann, "W-1")
+  invitation
+}
+
+test "a wrong password doesn't tell a stranger who has an account" with scenarios {
+  play(() => {
+    [known, unknown] = ["chief", "other"].map(name => {
+      anonymous().post_call(Server.account.sign_in("{name}@example.com", "a-wrong-guess"))
+    }) else never
+
+    expect known.status() == 400
+      and (known.status(), known.body) == (unknown.status(), unknown.body)
   })
 }
 
