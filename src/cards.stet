@@ -9,8 +9,8 @@ import ./access { Action }
 import ./account
 import ./breathing_set { BreathingSet, Defect, Job, SetNumber }
 import ./brief {
-  is_fit, is_stock_of, may_do, must_wait, ready_sets, teams_if, teams_once_moved, true_status,
-  true_teams,
+  is_fit, is_mended, is_stock_of, may_do, must_wait, ready_sets, teams_if, teams_once_moved,
+  true_status, true_teams,
 }
 import ./state { State }
 import ./team_proofs { one_model_changes }
@@ -58,12 +58,22 @@ pub spec fn is_true(db: State, user: User, card: SetCard) -> Bool {
     and card.model_id == set.model_id
     and card.status == true_status(set)
     and db.models.row(card.model_id)?.name == card.model
+    and card.defects.size == set.defects.size
+    and (every i, defect in set.defects { shows_defect(db, set, defect, card.defects[i]) })
     and card.effect.before == true_teams(db)
     and card.effect.after == teams_once_moved(db, set)
     and card.must_wait == must_wait(db, set)
     and (every action: Action { card.actions.has(action) == may_do(user, action, set) })
     and card.sight.id == card.id
     and is_up_to_date(db, card.sight, set)
+}
+
+spec fn shows_defect(db: State, set: BreathingSet, defect: Defect, shown: DefectCard) -> Bool {
+  shown.id == defect.id
+    and shown.severity == defect.severity
+    and shown.description == defect.description
+    and shown.reporter == (db.names.row(defect.reporter_id) else "")
+    and shown.is_fixed == is_mended(set, defect)
 }
 
 // In the order of their numbers.

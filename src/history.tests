@@ -1,7 +1,9 @@
 import test_tabs { css }
 import server/scenarios { becomes_true }
-import ./brigade { brigade, report, start_work }
+import ../share/readiness { Policy }
+import ./brigade { brigade, card, record_repair, report, set_policy, sign_off, start_work }
 import ./main { play }
+import ./reports
 
 with scenarios, test_tabs
 
@@ -35,5 +37,32 @@ test "the log is searched, filtered and paged on the server" {
     filtered = Query {}.with_filter("event", "reported_unusable", true)
     expect crew.ola.send(Server.history.search(filtered)).rows.map(row => row.number) == ["W-2"]
     expect crew.ola.send(Server.history.search(Query { sort: "at" })).rows[0].event is :policy_set
+  })
+}
+
+test "the log names just the defects that a signature closed, and the policy that was set" {
+  play(() => {
+    crew = brigade(w70: 1, bg4: 0, minimum: 0)
+    for words in ["Stiff latch", "Frayed strap"] { report(crew.rafal, "W-1", :minor, words) }
+    start_work(crew.marek, "W-1")
+    record_repair(crew.marek, "W-1")
+    report(crew.rafal, "W-1", :unusable, "Torn bag")
+    sign_off(crew.ola, "W-1")
+    set_policy(crew.chief, Policy { team_size: 4, minimum: 7 })
+    expect crew.ola.send(Server.history.search(Query {})).rows[..2].map(row => row.note)
+      == ["4 sets to a team, and a minimum of 7", "Closed: Stiff latch; Frayed strap"]
+  })
+}
+
+test "a set's own history is whole, however long it is" {
+  play(() => {
+    crew = brigade(w70: 2, bg4: 0, minimum: 0)
+    id = card(crew.rafal, "W-1").id
+    for _ in 0..60 {
+      _ = crew.rafal.send(Server.reports.add(id, :minor, "Stiff latch"))
+    }
+
+    rows = crew.ola.send(Server.history.of_set(id))
+    expect rows.size == 61 and rows[60].event is :added
   })
 }

@@ -87,6 +87,12 @@ fn describe(db: State, details: Details) -> Text {
   "{details.number} ({access.model(db, details.model_id).name})"
 }
 
+spec fn is_as_seen(db: State, seen: Seen<Sight>, is_retired: Bool) -> Bool {
+  db.sets.row(seen.value.id) is some(set)
+    and set.is_retired == is_retired
+    and cards.is_up_to_date(db, seen.value, set)
+}
+
 // A set that's lost or worn out is gone whatever the minimum says.
 export mutation retire(
   _chief: Staff,
@@ -95,6 +101,9 @@ export mutation retire(
   seen: Seen<Sight>,
   reason: Note,
 ) -> Effect {
+  claim succeeds == is_as_seen(old db, seen, is_retired: false)
+  claim if succeeds { db.sets.row(seen.value.id)?.is_retired == true }
+
   var set = access.set(db, seen.value.id)
   if set.is_retired { fail calls.invalid("{set.number} is already retired.") }
   cards.check_unchanged(db, seen, set)
@@ -104,6 +113,9 @@ export mutation retire(
 
 // It comes back with its defects and any unfinished job, so this is no way around a signature.
 export mutation restore(_chief: Staff, edit db: State, edit tx: Tx, seen: Seen<Sight>) -> Effect {
+  claim succeeds == is_as_seen(old db, seen, is_retired: true)
+  claim if succeeds { db.sets.row(seen.value.id)?.is_retired == false }
+
   var set = access.set(db, seen.value.id)
   if not set.is_retired { fail calls.invalid("{set.number} is already in service.") }
   cards.check_unchanged(db, seen, set)

@@ -89,3 +89,16 @@ test "retiring a set and bringing it back skips no repair and no signature" {
       and card(crew.chief, "W-2").status is :on_bench
   })
 }
+
+test "a correction that's out of date doesn't undo a newer one" {
+  play(() => {
+    crew = brigade(w70: 1, bg4: 1, minimum: 0)
+    (set, bg4) = (card(crew.chief, "W-1"), card(crew.chief, "D-1").model_id)
+    first = Details { number: "W-1", model_id: set.model_id }
+    moving = Edit.of(first, Details { ..first, model_id: bg4 })
+    _ = crew.chief.send(Server.register.correct(set.id, moving))
+    stale = Edit.of(first, Details { ..first, number: "W-9" })
+    expect crew.chief.send(Server.register.correct(set.id, stale)) fails e
+      and e.code == "changed_elsewhere"
+  })
+}
