@@ -1,9 +1,12 @@
 // Plays generated shifts against the real server and against a slow, plain account of the brief. It
 // shares no code with the server, so that one slip can't be in both.
+import extra/data_table { Query }
 import server/scenarios { TestClient }
 import ../share/readiness { Policy }
 import ./brigade { Brigade, brigade, record_repair, report, seen, set_policy, sign_off, start_work }
 import ./desk
+import ./history { LogRow }
+import ./register
 import ./main { play }
 import ./bench
 
@@ -15,27 +18,33 @@ type Step =
   | wear(Which)
   | push_on(Who, Which)  // Take it, record its repair or sign it in, whichever is next.
   | take_over(Who, Which)
+  | send_back(Who, Which)
+  | retire_or_restore(Which)
   | set_minimum(Which)
+  | set_team_size(Which)
 
 const numbers: [Str] = ["W-1", "W-2", "W-3", "W-4", "D-1", "D-2", "D-3"]
 
 data PlainSet {
   is_broken: Bool = false,
+  is_retired: Bool = false,
   workers: List<Who> = [],  // It's on the rack while this is empty. The last one has it now.
   is_recorded: Bool = false,
   broke_since_record: Bool = false,
 }
 
-data Plain { sets: List<PlainSet>, minimum: Int }
+data Plain { sets: List<PlainSet>, minimum: Int, team_size: Int = 3 }
 
-fn PlainSet.is_fit(self) -> Bool { not @is_broken and @workers.is_empty() }
+fn PlainSet.is_fit(self) -> Bool { not @is_broken and not @is_retired and @workers.is_empty() }
 
 // The number of teams if one set were as given.
 fn Plain.teams_if(self, which: Which, set: PlainSet) -> Int {
   var sets = copy @sets
   sets[which] = set
-  sets[..4].count(it => it.is_fit()) / 3 + sets[4..].count(it => it.is_fit()) / 3
+  sets[..4].count(it => it.is_fit()) / @team_size + sets[4..].count(it => it.is_fit()) / @team_size
 }
+
+fn Plain.teams(self) -> Int { @teams_if(0, @sets[0]) }
 
 fn Plain.must_wait(self, which: Which) -> Bool {
   @sets[which].is_fit() and @teams_if(which, PlainSet { is_broken: true }) < @minimum
@@ -48,7 +57,11 @@ fn client(crew: Brigade, who: Who) -> read TestClient {
 fn push_on(edit plain: Plain, mechanic: TestClient, who: Who, which: Which) {
   (number, must_wait) = (numbers[which], plain.must_wait(which))
   edit set = plain.sets[which]
-  if set.workers.is_empty() {
+  if set.is_retired {
+    expect start_work(mechanic, number) fails _
+    expect record_repair(mechanic, number) fails _
+    expect sign_off(mechanic, number) fails _
+  } else if set.workers.is_empty() {
     expect (start_work(mechanic, number) fails _) == must_wait
     if not must_wait { set.workers.push(who) }
   } else if not set.is_recorded {
@@ -61,9 +74,32 @@ fn push_on(edit plain: Plain, mechanic: TestClient, who: Who, which: Which) {
 }
 
 fn take_over(edit set: PlainSet, mechanic: TestClient, who: Who, number: Str) {
-  may = not set.is_recorded and set.workers.last() is some(holder) and holder != who
+  may = not set.is_retired
+    and not set.is_recorded
+    and set.workers.last() is some(holder)
+    and holder != who
   expect (mechanic.send(Server.bench.take_over(seen(mechanic, number))) fails _) != may
   if may { set.workers.push(who) }
+}
+
+fn send_back(edit set: PlainSet, mechanic: TestClient, number: Str) {
+  may = not set.is_retired and set.is_recorded
+  expect (mechanic.send(Server.bench.send_back(seen(mechanic, number), "No good")) fails _) != may
+  if may {
+    set = PlainSet { ..set, is_recorded: false, broke_since_record: false }
+  }
+}
+
+fn retire_or_restore(edit set: PlainSet, chief: TestClient, number: Str) {
+  _ = chief.send(
+    if set.is_retired {
+      Server.register.restore(seen(chief, number))
+    } else {
+      Server.register.retire(seen(chief, number), "Lost")
+    }
+  )
+
+  set.is_retired = not set.is_retired
 }
 
 fn apply(edit plain: Plain, crew: Brigade, step: Step) {
@@ -77,18 +113,27 @@ fn apply(edit plain: Plain, crew: Brigade, step: Step) {
     :push_on(who, which) => push_on(edit plain, client(crew, who), who, which)
     :take_over(who, which) =>
       take_over(edit plain.sets[which], client(crew, who), who, numbers[which])
-    :set_minimum(n) => {
-      set_policy(crew.chief, Policy { team_size: 3, minimum: n % 4 })
-      plain.minimum = n % 4
-    }
+    :send_back(who, which) => send_back(edit plain.sets[which], client(crew, who), numbers[which])
+    :retire_or_restore(which) =>
+      retire_or_restore(edit plain.sets[which], crew.chief, numbers[which])
+    :set_minimum(n) => plain.minimum = n % 4
+    :set_team_size(n) => plain.team_size = n % 4 + 1
+  }
+
+  if step is :set_minimum(_) | :set_team_size(_) {
+    set_policy(crew.chief, Policy { team_size: plain.team_size, minimum: plain.minimum })
   }
 }
 
 fn compare(plain: Plain, viewer: TestClient) {
-  (today, teams) = (viewer.send(Server.desk.today()), plain.teams_if(0, plain.sets[0]))
+  (today, teams) = (viewer.send(Server.desk.today()), plain.teams())
+  all_back = plain.sets.map(set => PlainSet { is_retired: set.is_retired })
   expect today.teams == teams
+    and today.teams_if_all_back == Plain { ..plain, sets: all_back }.teams()
   shown = today.racks.flat_map(rack => rack.ready + rack.away)
+  expect shown.size == plain.sets.count(set => not set.is_retired)
   for which in 0..7 {
+    if plain.sets[which].is_retired { continue }
     (set, card) =
       (plain.sets[which], shown.first_where(it => it.number == numbers[which]) else never)
     moved = PlainSet { is_broken: set.is_fit() or set.broke_since_record }
@@ -98,16 +143,29 @@ fn compare(plain: Plain, viewer: TestClient) {
 
   gains = today.repairs.map(repair => repair.card.effect.after)
   expect gains == gains.sorted().reversed()
-  expect gains.size == plain.sets.count(set => set.is_broken and set.workers.is_empty())
+  expect gains.size
+    == plain.sets.count(set => set.is_broken and not set.is_retired and set.workers.is_empty())
+}
+
+// A step that changed anything has one entry, which says what it did to the teams.
+fn compare_log(was: Plain, plain: Plain, step: Step, added: [LogRow]) {
+  is_logged = plain != was or step is :break_down(_) | :wear(_)
+  expect added.map(row => (row.effect.before, row.effect.after))
+    == if is_logged { [(was.teams(), plain.teams())] } else { [] }
 }
 
 fn play_shift(steps: [Step]) {
   play(() => {
     crew = brigade(w70: 4, bg4: 3, minimum: 1)
     var plain = Plain { sets: List.filled(7, PlainSet {}), minimum: 1 }
+    var entries = crew.rafal.send(Server.history.search(Query {})).total
     for step in steps {
+      was = copy plain
       apply(edit plain, crew, step)
       compare(plain, crew.rafal)
+      log = crew.rafal.send(Server.history.search(Query {}))
+      compare_log(was, plain, step, log.rows[..log.total - entries])
+      entries = log.total
     }
   })
 }
@@ -125,4 +183,22 @@ test "they agree all through a repair, wherever a new breakdown falls in it" wit
   ]
   steps.insert(each(0..=4), :break_down(4))
   play_shift(steps)
+}
+
+test "they agree when a repair is sent back, whatever befalls the set meanwhile" with scenarios {
+  var steps: List<Step> = [
+    :break_down(0), :push_on(:marek, 0), :push_on(:marek, 0), :send_back(:ola, 0),
+    :push_on(:marek, 0), :push_on(:ola, 0),
+  ]
+  at = each(1..=5)
+  mishap: List<Step> = each(
+    [Step.retire_or_restore(0), :push_on(:ola, 0), :retire_or_restore(0)],
+    [Step.take_over(:ola, 0)],
+    [Step.set_team_size(1)],
+  )
+  play_shift(steps[..at] + mishap + steps[at..])
+}
+
+test "they agree when every set has broken down" with scenarios {
+  play_shift(List.filled_by(7, which => Step.break_down(which)))
 }
