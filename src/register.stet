@@ -46,6 +46,7 @@ export mutation add(
           and db.sets.row(set_id) is not none)
     }
 
+    // Each new set has an entry, and the policy needs none.
     invariant db.log.has_same_origin(old db.log)
     invariant db.team_size == old db.team_size and db.minimum == old db.minimum
     invariant every id: Text {

@@ -101,6 +101,7 @@ pub fn policy_is_logged(before: State, after: State) -> Bool {
 
 // An entry with no set is about the policy.
 fn has_new_entry(before: State, after: State, set_id: Text?) -> Bool {
+  // The first claim carries the proof through a batch of new sets, and the second keeps it honest.
   claim every key: Text {
     if after.log.has_same_origin(before.log)
         and before.log.row(key) is none
