@@ -27,8 +27,11 @@
    signed in.
 9. A repair that would complete another team is never listed below one that wouldn't.
 10. Only the chief sets the minimum and the size of a team, and keeps the list of models and sets.
-11. Every change to a set is logged in the name of whoever made it, and the log is never rewritten.
+11. Every change to a set, to the minimum or to the team size is logged in the name of whoever made
+    it. An entry says what happened and what it did to the teams, and the log is never rewritten.
 12. Nobody outside the brigade sees or changes anything, and only the chief sees email addresses.
+13. The desk lists every set that needs work, and says that a minor job must wait just when the
+    bench would refuse it for the minimum.
 
 | | Rescuer | Mechanic | Chief |
 |-|-|-|-|

@@ -11,33 +11,53 @@ Open http://127.0.0.1:8081 and sign in with those, as the chief. Add models and 
     stet test --scripts     # runs the tests, and then the built server
 
 ## What's proved
+"Counts", "teams" and "must wait" mean what src/brief.stet says. It defines them from the saved sets, without the server's indexes or its arithmetic.
+
 For every change that the server can make, including any that's added later:
 - Minor work never starts if it would leave fewer teams than the minimum.
 - Only a mechanic does bench work. A set leaves the bench only with a recorded repair, signed in by a mechanic who hasn't had it since it left the rack.
 - A defect closes only when a repair that names it is signed in.
-- Only the chief changes the minimum, the team size, the models, or a set's number, model or retirement. No set is ever deleted.
-- The log is only added to, and each entry is in the name of whoever made the change.
+- Only the chief changes the minimum, the team size, the models, or a set's number, model or retirement. No set is ever deleted, or left without a model.
+- Every change to a set, to the minimum or to the team size gets an entry in the log. The log is only added to, and each entry is in the name of whoever made the change.
+- An entry names something that really happened to its set, and has the true time and minimum. It has the true teams before and after, though for a set that's added this is proved only of the function that adds one.
 
-For the functions that decide:
-- The workshop's rules never refuse a report on a set that exists, and after an "unusable" one the set doesn't count.
-- A set counts just when it's on the rack, isn't retired and has no open "unusable" report.
+For what people do today:
+- A report on a set that exists is never refused, and is saved as it was made. After an "unusable" one the set doesn't count, and a milder one doesn't change whether it counts.
+- Each step at the bench goes through just when it's that mechanic's turn and their screen is up to date. The only other refusals are of minor work that must wait, and of a record that names a defect which the set doesn't have. So a repair never waits for the minimum, and a second mechanic can always sign it in, unless the set has been retired.
+- A sign-in closes just the defects that its repair names.
+- The chief can retire a set or bring it back just when their screen is up to date, whatever the minimum.
+
+For what the server sends to the desk, and to a set's own screen:
 - The number of teams is each model's counting sets, divided by the team size and rounded down.
-- The minimum holds up nothing but minor work that would leave too few teams.
-- One set more adds a team just when it's the last that its model lacks, and one less costs a team just when its model has no spare.
-- The list of repairs has as many rows as there are unusable sets waiting, and one that would complete a team is never below one that wouldn't.
+- A set is shown with its true status and all of its open defects. It says "must wait" just when the minimum would refuse it, and offers just the steps that are that person's turn.
+- A set's forecast is the number of teams once it's taken away, or counts again, and allows for a recorded repair that leaves it unusable. When it's taken for minor work or signed in, that's what the teams then are, if nothing else has changed.
+- The desk's four lists have each set that's unusable, due for attention, on the bench or awaiting sign-off, once and in the right list.
+- A repair is said to complete a team just when it would, and is never below one that wouldn't. A minor job that must wait is never above one that needn't.
 
-The proofs take Stet's store on trust, including that it makes changes one at a time.
+### Where the proofs stop
+- They take Stet's store on trust, including that it makes changes one at a time, and its accounts for who is calling.
+- They're about calls that return. "Goes through" and "never refused" are about the workshop's code and rules. A panic or a full disk could still stop a call.
+- They end at the server's reply. The page isn't proved.
+- The rules are about changes, so they say nothing of rows that another release saved. A start does check that those sets have models.
+- Nothing can tell that two accounts are one person, or that a signer really looked at the set.
+
+## What's checked, but not proved
+- A screen is out of date if its set has gained an entry in the log, or has come to cost a team or ceased to. That each change to a set raises its count of entries is checked on every change.
+- The store checks on every change that no two sets share a number, and no two models a name.
+- The compiler checks that no change skips its proof, and that of the app's own code only src/people.stet looks up an account, which is where email addresses are.
 
 ## What's only tested
-- All that the page shows, and the code that carries those functions' answers to it. That includes each set's forecast, the rest of the lists' order, "What if", the log's figures and the chart.
-- That allowed work goes through. Generated shifts are compared with a plain account of the brief.
-- That a stranger sees nothing, and that only the chief sees email addresses and manages accounts.
-- Two people acting at once, screens that are out of date, lost replies and restarts.
+- All that the page shows, "What if" included.
+- The rest of the lists' order, which sets are drawn on each rack, the teams "with every set back", and what would free a minor job.
+- Reading and searching the log, the chart, and the notes that the server words itself.
+- Adding and correcting sets and models, and that the policy which is saved is the one that the chief typed.
+- That a stranger sees nothing, that only the chief manages accounts, and that no reply to anyone else depends on an email address.
+- Two people acting at once, lost replies and restarts. The races run on the real routes and store, in about fifty orders each.
 
-That every change to a set is logged is checked on every change, and isn't proved. Nothing can tell that two accounts are one person, or that a signer really looked at the set.
+Generated shifts are also compared with a plain account of the brief, which shares no code with the server or the proofs.
 
 ## Reading the code
-Start with share/readiness.stet, which is the arithmetic of teams, and src/breathing_set.stet. src/state.stet is what's saved, src/rules.stet what every change has to obey, and src/access.stet who may do what. The screens are in site/src/. No table is private, since the whole brigade may see all of them, and email addresses are kept with the accounts.
+Start with share/readiness.stet, which is the arithmetic of teams, and src/breathing_set.stet. src/state.stet is what's saved, src/rules.stet what every change has to obey, src/brief.stet the terms that the claims use, and src/access.stet who may do what. The screens are in site/src/. No table is private, since the whole brigade may see all of them, and email addresses are kept with the accounts.
 
 The page uses Stet's look, data tables, dialogs, toasts, menus, combobox and icons. It leaves out extra/sortable, since the work is ordered by its effect and not by hand, and tooltips, since a phone has no pointer and each set is a link to its details. The racks and the chart are drawn by hand, as Stet has no part for them.
 
