@@ -25,3 +25,12 @@ test "the chief adds and renames models, but can't list one twice" with test_tab
     expect tab.texts(css(".models strong")) == ["Biopak 240R", "Dräger BG4"]
   })
 }
+
+test "a model can't be listed again with a doubled space" {
+  play(() => {
+    chief = signed_in("chief")
+    _ = chief.send(Server.models.add("Faser W-70"))
+    expect chief.send(Server.models.add("Faser  W-70")) fails e
+      and e.message == "Faser W-70 is already on the list."
+  })
+}

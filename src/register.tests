@@ -102,3 +102,14 @@ test "a correction that's out of date doesn't undo a newer one" {
       and e.code == "changed_elsewhere"
   })
 }
+
+test "a set can't be added again with a no-break space, as when it's pasted from a list" {
+  play(() => {
+    crew = brigade(w70: 1, bg4: 0, minimum: 0)
+    model_id = card(crew.chief, "W-1").model_id
+    _ = crew.chief.send(Server.register.add(model_id, "KW 7"))
+    expect crew.chief.send(Server.register.add(model_id, "KW\u{a0}7")) fails e
+      and e.message == "Two sets can't both be KW 7."
+    expect teams(crew.chief) == 0
+  })
+}

@@ -2,6 +2,8 @@ import test_tabs { css }
 import server/scenarios
 import ./brigade { brigade, card, report, teams }
 import ./main { play }
+import ./cards
+import ./register
 
 with scenarios
 
@@ -57,5 +59,19 @@ test "the form shows what's known of the set that's linked, typed or picked" wit
     tab.type("Set number", "D")
     tab.click(css("[role=option]"))
     expect tab.is_visible("D-1, BG4 · Ready")
+  })
+}
+
+test "a set whose number was pasted with odd spaces is reported by typing it" with test_tabs {
+  play(() => {
+    crew = brigade(w70: 1, bg4: 0, minimum: 0)
+    pasted = each("KW\u{a0}7", "KW  7")
+    [id] = crew.chief.send(Server.register.add(card(crew.chief, "W-1").model_id, pasted)) else never
+    tab = crew.rafal.open_tab("/report")
+    tab.type("Set number", "KW 7")
+    tab.click("Unusable")
+    tab.type("What's wrong?", "The bag is torn")
+    tab.click("Send report")
+    expect crew.rafal.send(Server.cards.one(id)).status is :unusable
   })
 }
