@@ -47,7 +47,8 @@
 - The chief may raise the minimum above what the brigade has. Work that's already on the bench goes
   on.
 - A new set counts at once. Up to 200 can be added at a time, and either all are added or none.
-- No two sets share a number, and no two models a name, whatever their case.
+- A set's number and a model's name are saved with single spaces, plain hyphens and no invisible
+  characters. No two sets then share a number, and no two models a name, whatever their case.
 - A model can be removed only if it has no sets.
 - A mechanic may take over a set from another's bench. Both then count as having worked on it.
 - A decision about a set is refused once if the set has changed since it was shown, or if taking it

@@ -1,9 +1,9 @@
 // The models of breathing set that the brigade owns. The chief keeps the list.
 import calls { Edit }
-import unicode
 import extra/text_order
 import server/backend { Staff, Tx }
 import ./access
+import ./spelling
 import ./state { State }
 
 pub type ModelName = state.ModelName
@@ -50,8 +50,8 @@ export mutation remove(_chief: Staff, edit db: State, id: Text) {
 
 // Two spellings of one model would split its sets, and hide a team.
 fn unused_name(db: State, id: Str, typed: Str) -> ModelName {
-  name = ModelName.of(unicode.trim(typed)) else fail calls.invalid("Enter a name.", field: "name")
-  if db.models.find(it => it.name, unicode.name_key(name)) is some((other_id, other))
+  name = ModelName.of(spelling.tidy(typed)) else fail calls.invalid("Enter a name.", field: "name")
+  if db.models.find(it => it.name, spelling.key(name)) is some((other_id, other))
       and other_id != id {
     fail calls.invalid("{other.name} is already on the list.", field: "name")
   }

@@ -1,6 +1,5 @@
 // The register of sets, which the chief keeps.
 import calls { Edit, Seen }
-import unicode
 import server/backend { Staff, Tx }
 import ../share/readiness { Effect }
 import ./access
@@ -9,6 +8,7 @@ import ./cards
 import ./cards { Sight }
 import ./logbook
 import ./set_numbers
+import ./spelling
 import ./state { State }
 
 // Adds all of the sets or none, and returns their ids.
@@ -126,7 +126,7 @@ export mutation restore(_chief: Staff, edit db: State, edit tx: Tx, seen: Seen<S
 
 // People report a set by its number, so no two may share one.
 fn check_unused(db: State, own_id: Str?, number: Str, field: Str = "number") {
-  (other_id, other) = db.sets.find(it => it.number, unicode.name_key(number)) else return
+  (other_id, other) = db.sets.find(it => it.number, spelling.key(number)) else return
   if other_id != own_id {
     fail calls.invalid("Two sets can't both be {other.number}.", field: field)
   }

@@ -1,7 +1,7 @@
 // Reads the numbers that the chief types to add several sets at once.
 import calls
-import unicode
 import ./breathing_set { SetNumber }
+import ./spelling
 
 const most_at_once = 200
 
@@ -12,7 +12,7 @@ pub fn parse(typed: Str) -> List<SetNumber> {
     (first, last) = part.cut_text("..")
     if last is some(end) {
       numbers.append(run(number(first), number(end)))
-    } else if not unicode.trim(first).is_empty() {
+    } else if not spelling.tidy(first).is_empty() {
       numbers.push(number(first))
     }
 
@@ -24,7 +24,7 @@ pub fn parse(typed: Str) -> List<SetNumber> {
 }
 
 pub fn number(typed: Str) -> SetNumber {
-  SetNumber.of(unicode.trim(typed)) else fail refusal("A set's number has 1 to 16 characters.")
+  SetNumber.of(spelling.tidy(typed)) else fail refusal("A set's number has 1 to 16 characters.")
 }
 
 // The first number says how many digits each has, so "08" goes on to "09".

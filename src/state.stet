@@ -1,6 +1,5 @@
 // What the server saves. Rows are held in memory, and each change is synced to a log on disk before
 // the reply is sent.
-import unicode
 import server/members
 import server/saved_state
 import server/store
@@ -10,6 +9,7 @@ import ./brief { is_stock_of, ready_sets, sets_have_models, true_teams }
 import ./logbook { Entry }
 import ./roles { Role }
 import ./rules
+import ./spelling
 import ./team_proofs { index_counts_fit_sets }
 
 // A form shows the message that follows each `where`.
@@ -23,7 +23,7 @@ pub data Model { name: ModelName }
 pub data ModelIndexes { name: store.Index<Text> }
 
 pub ModelIndexes is store.Indexes<Text, Model> {
-  fn add_keys(edit self, _id: Text, model: Model) { @name.add_unique(unicode.name_key(model.name)) }
+  fn add_keys(edit self, _id: Text, model: Model) { @name.add_unique(spelling.key(model.name)) }
 }
 
 // `ready` has the sets that count, by their model.
@@ -35,7 +35,7 @@ pub data SetIndexes {
 
 pub SetIndexes is store.Indexes<Text, BreathingSet> {
   fn add_keys(edit self, _id: Text, set: BreathingSet) {
-    @number.add_unique(unicode.name_key(set.number))
+    @number.add_unique(spelling.key(set.number))
     @model.add(set.model_id)
     if set.counts() { @ready.add(set.model_id) }
   }
