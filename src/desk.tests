@@ -2,6 +2,7 @@ import server/scenarios { TestClient, wait }
 import ../share/condition { Severity }
 import ./brigade { brigade, record_repair, report, seen, start_work }
 import ./main { play }
+import ./bench
 import ./register
 
 with scenarios
@@ -43,6 +44,18 @@ test "a team that the bench is already seeing to yields to one that it isn't" {
     expect repair_order(crew.marek).map(it => it.0) == ["W-1", "W-2", "D-1"]
     start_work(crew.marek, "W-1")
     expect repair_order(crew.marek) == [("D-1", :completes_team), ("W-2", :completes_team)]
+  })
+}
+
+test "the bench isn't seeing to a team if its repair leaves the set unusable" {
+  play(() => {
+    crew = brigade(w70: 4, bg4: 4, minimum: 0)
+    report_in_turn(crew.rafal, ["D-1", "D-2", "W-1", "W-2"], :unusable)
+    for number in ["D-1", "W-1"] { start_work(crew.marek, number) }
+    crew.marek.send(Server.bench.record(seen(crew.marek, "W-1"), [], "There's no part to be had"))
+    repairs = crew.ola.send(Server.desk.today()).repairs
+    expect repairs.map(it => (it.card.number, it.in_hand.join(", ")))
+      == [("W-2", ""), ("D-2", "D-1")]
   })
 }
 

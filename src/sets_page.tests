@@ -23,6 +23,20 @@ test "the register lists sets in their natural order, and finds one by its defec
   })
 }
 
+test "a set that its repair leaves unusable isn't said to be of no use to a team" {
+  play(() => {
+    crew = brigade(w70: 3, bg4: 0, minimum: 0)
+    start_work(crew.marek, "W-1")
+    record_repair(crew.marek, "W-1")
+    report(crew.rafal, "W-1", :unusable)
+    tab = crew.rafal.open_tab("/sets")
+    expect tab.texts(css("tbody td"))[4] == "It won't count once it's signed in"
+    tab.click("W-1")
+    expect tab.texts(css(".outlook"))
+      == ["Its repair leaves it unusable, so it won't count once it's signed in."]
+  })
+}
+
 test "a set's history has each step, who took it and what it did to the teams" {
   play(() => {
     crew = brigade(w70: 3, bg4: 1, minimum: 0)
