@@ -6,6 +6,7 @@ import ../share/readiness { Policy }
 import ./brigade { Brigade, brigade, record_repair, report, seen, set_policy, sign_off, start_work }
 import ./desk
 import ./history { LogRow }
+import ./queue { WaitingRepair }
 import ./register
 import ./main { play }
 import ./bench
@@ -145,6 +146,31 @@ fn compare(plain: Plain, viewer: TestClient) {
   expect gains == gains.sorted().reversed()
   expect gains.size
     == plain.sets.count(set => set.is_broken and not set.is_retired and set.workers.is_empty())
+  compare_repairs(plain, today.repairs)
+}
+
+// The repairs are in the order that NOTES.md gives, ages aside. Each relies on just those sets in
+// the workshop that will count if the work goes on as it stands.
+fn compare_repairs(plain: Plain, repairs: [WaitingRepair]) {
+  var ranks = List<(Bool, Int, Bool)>()
+  for repair in repairs {
+    (from, to) = if repair.card.number.starts_with("W") { (0, 4) } else { (4, 7) }
+    var fit = 0, owned = 0, coming = List<Text>()
+    for which in from..to {
+      set = plain.sets[which]
+      if set.is_retired { continue }
+      owned += 1
+      if set.is_fit() { fit += 1 }
+      if not set.workers.is_empty() and not set.broke_since_record { coming.push(numbers[which]) }
+    }
+
+    next_team = (fit / plain.team_size + 1) * plain.team_size
+    expect repair.in_hand == coming and repair.sets_short == next_team - fit
+    expect (repair.outlook is :adds_spare) == (owned < next_team)
+    ranks.push((owned < next_team, next_team - fit, fit + coming.size >= next_team))
+  }
+
+  expect ranks == ranks.sorted()
 }
 
 // A step that changed anything has one entry, which says what it did to the teams.
@@ -183,6 +209,12 @@ test "they agree all through a repair, wherever a new breakdown falls in it" wit
   ]
   steps.insert(each(0..=4), :break_down(4))
   play_shift(steps)
+}
+
+test "they agree on the waiting repairs, whatever becomes of one in the workshop" with scenarios {
+  var steps: List<Step> = [:push_on(:marek, 0), :push_on(:marek, 0), :push_on(:ola, 0)]
+  steps.insert(each(0..=3), each(Step.break_down(0), :wear(0), :retire_or_restore(0)))
+  play_shift([Step.set_minimum(0), :break_down(1), :break_down(4)] + steps)
 }
 
 test "they agree when a repair is sent back, whatever befalls the set meanwhile" with scenarios {
