@@ -58,7 +58,8 @@
 - Any mechanic may send a recorded repair back, with a reason, to whoever had the set last.
 - Repairs are listed by how few sets their model lacks for its next team, and those that can't lead
   to a team go last. In a tie, a team that the bench isn't yet seeing to goes first, and then the
-  set that has been unusable longest.
+  set that has been unusable longest. A set whose recorded repair leaves it unusable isn't being
+  seen to.
 - Minor jobs that cost no team are listed first, and those that must wait last. Each is judged as if
   it were the next to start.
 - The minimum doesn't stop the chief from retiring a set or correcting its model. A set is never

@@ -82,6 +82,11 @@ pub fn BreathingSet.is_fixed(self, defect: Defect) -> Bool {
   @job is some(job) and job.repair is some(repair) and repair.fixed_ids.has(defect.id)
 }
 
+// Whether it awaits a signature, and still won't count once it has one.
+pub fn BreathingSet.stays_unusable(self) -> Bool {
+  @status() is :awaiting_check and not @signed_in().counts()
+}
+
 // The set as it's back on the rack. Any defect that its repair doesn't name is still open.
 pub fn BreathingSet.signed_in(self) -> BreathingSet {
   BreathingSet { ..self, job: none, defects: @defects.filter(defect => not @is_fixed(defect)) }

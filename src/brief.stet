@@ -77,9 +77,13 @@ pub spec fn true_status(set: BreathingSet) -> Status {
   if set.defects.is_empty() { :ready } else { :due }
 }
 
+// Whether its recorded repair leaves an "unusable" report open.
+pub spec fn stays_unusable(set: BreathingSet) -> Bool {
+  true_status(set) is :awaiting_check
+    and set.defects.any(defect => defect.severity is :unusable and not is_mended(set, defect))
+}
+
 // The number of teams once a set that counts is taken away, or one that doesn't is back.
 pub spec fn teams_once_moved(db: State, set: BreathingSet) -> Int {
-  stays_unusable = true_status(set) is :awaiting_check
-    and set.defects.any(defect => defect.severity is :unusable and not is_mended(set, defect))
-  teams_if(db, set.model_id, if is_fit(set) { -1 } else if stays_unusable { 0 } else { 1 })
+  teams_if(db, set.model_id, if is_fit(set) { -1 } else if stays_unusable(set) { 0 } else { 1 })
 }

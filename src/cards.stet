@@ -9,8 +9,8 @@ import ./access { Action }
 import ./account
 import ./breathing_set { BreathingSet, Defect, Job, SetNumber }
 import ./brief {
-  is_fit, is_mended, is_stock_of, may_do, must_wait, ready_sets, teams_if, teams_once_moved,
-  true_status, true_teams,
+  is_fit, is_mended, is_stock_of, may_do, must_wait, ready_sets, stays_unusable, teams_if,
+  teams_once_moved, true_status, true_teams,
 }
 import ./state { State }
 import ./team_proofs { one_model_changes }
@@ -22,8 +22,9 @@ pub data SetCard {
   model: Text,
   status: Status,
   defects: List<DefectCard>,
-  effect: Effect,   // of taking it away if it counts, and otherwise of getting it back
-  must_wait: Bool,  // whether the minimum keeps it on the rack
+  effect: Effect,        // of taking it away if it counts, and otherwise of getting it back
+  must_wait: Bool,       // whether the minimum keeps it on the rack
+  stays_unusable: Bool,  // whether its recorded repair leaves it so
   job: JobCard?,
   actions: List<Action>,  // what this user may do, apart from the minimum
   sight: Sight,
@@ -63,6 +64,7 @@ pub spec fn is_true(db: State, user: User, card: SetCard) -> Bool {
     and card.effect.before == true_teams(db)
     and card.effect.after == teams_once_moved(db, set)
     and card.must_wait == must_wait(db, set)
+    and card.stays_unusable == stays_unusable(set)
     and (every action: Action { card.actions.has(action) == may_do(user, action, set) })
     and card.sight.id == card.id
     and is_up_to_date(db, card.sight, set)
@@ -142,6 +144,7 @@ fn card(db: State, user: User, stock: Stock, id: Str, set: BreathingSet) -> SetC
     defects: set.defects.map(defect => defect_card(db, set, defect)),
     effect: effect(stock, set),
     must_wait: set.counts() and not stock.can_spare(set.model_id),
+    stays_unusable: set.stays_unusable(),
     job: set.job.map(job => job_card(db, job)),
     actions: access.actions(user, set),
     sight: sight(db, stock, id, set),
@@ -177,8 +180,8 @@ fn job_card(db: State, job: Job) -> JobCard {
 fn effect(stock: Stock, set: BreathingSet) -> Effect {
   later = if set.counts() {
     stock.with_one_less(set.model_id)
-  } else if set.status() is :awaiting_check and not set.signed_in().counts() {
-    copy stock  // Its repair leaves it unusable.
+  } else if set.stays_unusable() {
+    copy stock
   } else {
     stock.with_one_more(set.model_id)
   }

@@ -8,7 +8,8 @@ pub type Outlook =
   | toward_team  // It takes some more repairs of that model too.
   | adds_spare   // There are too few of that model for another team, even if all are repaired.
 
-// `in_hand` has the numbers of the same model's sets that are already in the workshop.
+// `in_hand` has the numbers of the same model's sets that are already in the workshop, apart from
+// any whose recorded repair leaves it unusable.
 pub data WaitingRepair { card: SetCard, outlook: Outlook, sets_short: Int, in_hand: List<Text> }
 
 // `freed_by` has the models of which one more set would let a job start that must wait now.
@@ -52,7 +53,9 @@ fn assess(stock: Stock, sets: [SetCard], card: SetCard) -> WaitingRepair {
     :adds_spare
   }
 
-  in_hand = away.filter(other => other.job is not none).map(other => other.number)
+  in_hand = away
+    .filter(other => other.job is not none and not other.stays_unusable)
+    .map(other => other.number)
   WaitingRepair { card, outlook, sets_short, in_hand }
 }
 

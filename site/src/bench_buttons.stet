@@ -88,9 +88,7 @@ pub view BenchButtons(card: SetCard) {
 }
 
 fn signing_text(card: SetCard) -> Text {
-  is_still_unusable =
-    card.defects.any(defect => defect.severity is :unusable and not defect.is_fixed)
-  outcome = if is_still_unusable {
+  outcome = if card.stays_unusable {
     "It's still unusable, and won't count."
   } else {
     "It will count again."

@@ -50,6 +50,10 @@ view SetScreen(id: Text) at "/sets/{id}" in Shell {
 fn outlook(card: SetCard, minimum: Int) -> Text {
   (now, later) = (card.effect.before, teams(card.effect.after))
   if card.status is :retired { return "It's retired, and doesn't count." }
+  if card.stays_unusable {
+    return "Its repair leaves it unusable, so it won't count once it's signed in."
+  }
+
   if card.must_wait {
     return "Minor work must wait. Taking it would leave {later}, and the minimum is {minimum}."
   }

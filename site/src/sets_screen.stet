@@ -50,6 +50,8 @@ fn set_row(card: SetCard) -> SetRow {
     defects: card.defects.map(defect => defect.description).join("; "),
     outlook: if card.status is :retired {
       ""
+    } else if card.stays_unusable {
+      "It won't count once it's signed in"
     } else {
       "{change}: {effect_text(card.effect).lower_ascii()}"
     },
