@@ -75,3 +75,17 @@ test "a set whose number was pasted with odd spaces is reported by typing it" wi
     expect crew.rafal.send(Server.cards.one(id)).status is :unusable
   })
 }
+
+test "a number is found whatever its case, and with the space that a phone adds" with test_tabs {
+  play(() => {
+    crew = brigade(w70: 3, bg4: 0, minimum: 0)
+    tab = crew.rafal.open_tab("/report")
+    tab.type("Set number", each("W-2 ", " w-2 "))
+    expect tab.texts(css("[role=option]")) == ["W-2"] and tab.is_visible("W-2, W-70 · Ready")
+    tab.click("Unusable")
+    tab.type("What's wrong?", "The bag is torn")
+    tab.click("Send report")
+    expect tab.is_visible("W-2 is reported. 1 → 0 teams.")
+    expect card(crew.chief, "W-2").status is :unusable
+  })
+}
