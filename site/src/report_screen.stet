@@ -52,7 +52,7 @@ fn option(card: SetCard) -> Option { Option { value: card.id, label: card.number
 
 view SetPicker(sets: List<SetCard>, initial: SetCard?, on.type: Text) {
   var search = ""
-  live matches = sets.filter(card => text_search.contains(card.number, @search))
+  live matches = sets.filter(card => text_search.contains(card.number, @search.trim()))
 
   <div class="picker">
     <label for="set-number">"Set number"</label>
