@@ -1,5 +1,6 @@
 // A breathing set as it's saved, with its open defects and any work on it.
 import ../share/condition { Severity, Status }
+import ./brief
 
 // What's painted on the set's case.
 pub type SetNumber = Text
@@ -84,6 +85,8 @@ pub fn BreathingSet.is_fixed(self, defect: Defect) -> Bool {
 
 // Whether it awaits a signature, and still won't count once it has one.
 pub fn BreathingSet.stays_unusable(self) -> Bool {
+  claim result == brief.stays_unusable(self)
+
   @status() is :awaiting_check and not @signed_in().counts()
 }
 

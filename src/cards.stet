@@ -61,6 +61,7 @@ pub spec fn is_true(db: State, user: User, card: SetCard) -> Bool {
     and db.models.row(card.model_id)?.name == card.model
     and card.defects.size == set.defects.size
     and (every i, defect in set.defects { shows_defect(db, set, defect, card.defects[i]) })
+    and shows_job(db, set.job, card.job)
     and card.effect.before == true_teams(db)
     and card.effect.after == teams_once_moved(db, set)
     and card.must_wait == must_wait(db, set)
@@ -76,6 +77,15 @@ spec fn shows_defect(db: State, set: BreathingSet, defect: Defect, shown: Defect
     and shown.description == defect.description
     and shown.reporter == (db.names.row(defect.reporter_id) else "")
     and shown.is_fixed == is_mended(set, defect)
+}
+
+// A signer checks the set against these words.
+spec fn shows_job(db: State, saved: Job?, shown: JobCard?) -> Bool {
+  job = saved else return shown is none
+  shown is some(card)
+    and card.mechanic == (db.names.row(job.mechanic_id) else "")
+    and card.work == job.repair?.work
+    and card.sent_back_for == job.sent_back_for
 }
 
 // In the order of their numbers.
@@ -145,7 +155,7 @@ fn card(db: State, user: User, stock: Stock, id: Str, set: BreathingSet) -> SetC
     effect: effect(stock, set),
     must_wait: set.counts() and not stock.can_spare(set.model_id),
     stays_unusable: set.stays_unusable(),
-    job: set.job.map(job => job_card(db, job)),
+    job: job_card(db, set.job),
     actions: access.actions(user, set),
     sight: sight(db, stock, id, set),
   }
@@ -162,7 +172,10 @@ fn defect_card(db: State, set: BreathingSet, defect: Defect) -> DefectCard {
   }
 }
 
-fn job_card(db: State, job: Job) -> JobCard {
+fn job_card(db: State, saved: Job?) -> JobCard? {
+  claim shows_job(db, saved, result)
+
+  job = try saved
   var earlier_ids = List<Text>()
   for id in job.earlier_ids {
     if id != job.mechanic_id and not earlier_ids.has(id) { earlier_ids.push(id) }
