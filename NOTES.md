@@ -5,8 +5,20 @@
   costs no team, but it does "leave fewer teams than the minimum". Today it has to wait, which is
   the safer reading: that spare is part of the next team.
 - **May the chief repair a set, or sign one in?** The brief gives both to mechanics, so today the
-  chief may do neither. A workshop needs two mechanics, and a third to sign in a set that both have
-  worked on.
+  chief may do neither. With just two mechanics, one "Take over" leaves a set that nobody can sign
+  in until the chief appoints a third, and no screen says that it's stuck.
+- **Should a mechanic check a set before it returns to service?** Today one press by the chief makes
+  a set count again, even if it was retired as crushed. The page takes no reports on a retired set.
+- **May a mechanic take a set that they've just reported unusable?** Today they may, since a report
+  is always believed. That's a way round the minimum, which only the log would show.
+- **Should reports be limited?** None is refused, and each saves its set's open defects afresh. One
+  account that sent 3,000 on one set used 3 GB of disk within three minutes, and a restart then took
+  12 seconds. A limit would stop that, but could turn away a real report.
+- **Should "Add sets" be stricter?** It starts on the first model, and goes back to it after each
+  batch, so a second batch can land in the wrong one. It also takes "A-1 A-2" or "A-1…A-9" for one
+  set's number. It could ask for the model each time, and show the sets before adding them.
+- **May two people have the same name?** Today they may, and the log doesn't tell them apart. A
+  correction to a person's name or a model's isn't logged either.
 - **Is a team the same size for every model?** Today the chief sets one size for the brigade.
 - **Should the page be in Polish?** It's in English, as the brief is. Polish names and reports are
   kept and searched as they're typed.
@@ -46,6 +58,7 @@
 - A new brigade starts with five sets to a team and a minimum of two teams.
 - The chief may raise the minimum above what the brigade has. Work that's already on the bench goes
   on.
+- A report, a record of work or a reason has up to 500 characters.
 - A new set counts at once. Up to 200 can be added at a time, and either all are added or none.
 - A set's number and a model's name are saved with single spaces, plain hyphens and no invisible
   characters. No two sets then share a number, and no two models a name, whatever their case.
@@ -58,8 +71,8 @@
 - Any mechanic may send a recorded repair back, with a reason, to whoever had the set last.
 - Repairs are listed by how few sets their model lacks for its next team, and those that can't lead
   to a team go last. In a tie, a team that the bench isn't yet seeing to goes first, and then the
-  set that has been unusable longest. A set whose recorded repair leaves it unusable isn't being
-  seen to.
+  set with the oldest open "unusable" report. A set whose recorded repair leaves it unusable isn't
+  being seen to.
 - Minor jobs that cost no team are listed first, and those that must wait last. Each is judged as if
   it were the next to start.
 - The minimum doesn't stop the chief from retiring a set or correcting its model. A set is never

@@ -22,14 +22,14 @@ For every change that the server can make, including any that's added later:
 - An entry names something that really happened to its set, and has the true time and minimum. It has the true teams before and after, though for a set that's added this is proved only of the function that adds one.
 
 For what people do today:
-- A report on a set that exists is never refused, and is saved as it was made. After an "unusable" one the set doesn't count, and a milder one doesn't change whether it counts.
-- Each step at the bench goes through just when it's that mechanic's turn and their screen is up to date. The only other refusals are of minor work that must wait, and of a record that names a defect which the set doesn't have. So a repair never waits for the minimum, and a second mechanic can always sign it in, unless the set has been retired.
+- A report of up to 500 characters on a set that exists is never refused, and is saved as it was made. After an "unusable" one the set doesn't count, and a milder one doesn't change whether it counts.
+- Each step at the bench goes through just when it's that mechanic's turn and their screen is up to date. The only other refusals are of minor work that must wait, and of a record that names a defect which the set doesn't have. So a repair never waits for the minimum, and any mechanic who hasn't had the set can sign it in, unless it has been retired. There may be no such mechanic.
 - A sign-in closes just the defects that its repair names.
 - The chief can retire a set or bring it back just when their screen is up to date, whatever the minimum.
 
 For what the server sends to the desk, and to a set's own screen:
 - The number of teams is each model's counting sets, divided by the team size and rounded down.
-- A set is shown with its true status and all of its open defects. It says "must wait" just when the minimum would refuse it, and offers just the steps that are that person's turn.
+- A set is shown with its true status, all of its open defects, who has it and the work that they recorded. It says "must wait" just when the minimum would refuse it, and offers just the steps that are that person's turn.
 - A set's forecast is the number of teams once it's taken away, or counts again, and allows for a recorded repair that leaves it unusable. When it's taken for minor work or signed in, that's what the teams then are, if nothing else has changed.
 - The desk's four lists have each set that's unusable, due for attention, on the bench or awaiting sign-off, once and in the right list.
 - A repair is said to complete a team just when it would, and is never below one that wouldn't. A minor job that must wait is never above one that needn't.
@@ -39,7 +39,7 @@ For what the server sends to the desk, and to a set's own screen:
 - They're about calls that return. "Goes through" and "never refused" are about the workshop's code and rules. A panic or a full disk could still stop a call.
 - They end at the server's reply. The page isn't proved.
 - The rules are about changes, so they say nothing of rows that another release saved. A start does check that those sets have models.
-- Nothing can tell that two accounts are one person, or that a signer really looked at the set.
+- Nothing can tell that two accounts are one person, that a signer really looked at the set, or that a report is true. Work on a set that's reported unusable is a repair, so it doesn't wait for the minimum.
 
 ## What's checked, but not proved
 - A screen is out of date if its set has gained an entry in the log, or has come to cost a team or ceased to. That each change to a set raises its count of entries is checked on every change.
@@ -48,9 +48,9 @@ For what the server sends to the desk, and to a set's own screen:
 
 ## What's only tested
 - All that the page shows, "What if" included.
-- The rest of the lists' order, which sets are drawn on each rack, the teams "with every set back", and what would free a minor job.
+- The rest of the lists' order, which sets are "already in the workshop", who else has worked on a set, which sets are drawn on each rack, the teams "with every set back", and what would free a minor job.
 - Reading and searching the log, the chart, and the notes that the server words itself.
-- Adding and correcting sets and models, and that the policy which is saved is the one that the chief typed.
+- Adding and correcting sets and models, which numbers and names count as the same, and that the policy which is saved is the one that the chief typed.
 - That a stranger sees nothing, that only the chief manages accounts, and that no reply to anyone else depends on an email address.
 - Two people acting at once, lost replies and restarts. The races run on the real routes and store, in about fifty orders each.
 

@@ -83,7 +83,7 @@ fn freeing_models(stock: Stock, away: Map<Text, Text>, card: SetCard) -> List<Te
   names
 }
 
-// An unusable set has waited since it stopped counting, and not since some milder report.
+// An unusable set has waited since its oldest open report of that, and not since some milder one.
 fn waiting_since(card: SetCard) -> Moment {
   first = card.defects.min_by(defect => (defect.severity is :minor, defect.reported_at))
   first?.reported_at else panic("a waiting set has a defect")
