@@ -27,6 +27,17 @@ pub fn brigade(w70: Int, bg4: Int, minimum: Minimum) -> Brigade {
     }
   }
 
+  with_crew(chief)
+}
+
+// W-01 to W-10 are Faser W-70s. They make two teams of five, which is just the minimum.
+pub fn ten_fasers() -> Brigade {
+  chief = signed_in("chief")
+  _ = chief.send(Server.register.add(chief.send(Server.models.add("Faser W-70")), "W-01..W-10"))
+  with_crew(chief)
+}
+
+fn with_crew(chief: TestClient) -> Brigade {
   Brigade {
     chief,
     rafal: invited("Rafal").0,
@@ -70,4 +81,9 @@ pub fn record_repair(mechanic: TestClient, number: Str, work: Note = "Fitted a n
 
 pub fn sign_off(mechanic: TestClient, number: Str) {
   _ = mechanic.send(Server.bench.sign_in(seen(mechanic, number)))
+}
+
+pub fn retire_and_return(chief: TestClient, number: Str) {
+  _ = chief.send(Server.register.retire(seen(chief, number), "Crushed"))
+  _ = chief.send(Server.register.restore(seen(chief, number)))
 }

@@ -1,7 +1,11 @@
 import test_tabs { css }
 import server/scenarios
 import ./account { signed_in }
-import ./brigade { brigade, card, report, seen, start_work, teams }
+import ./brigade {
+  brigade, card, record_repair, report, retire_and_return, seen, sign_off, start_work, teams,
+  ten_fasers,
+}
+import ./history
 import ./main { play }
 import ./models
 import ./desk
@@ -80,13 +84,50 @@ test "retiring a set and bringing it back skips no repair and no signature" {
     crew = brigade(w70: 3, bg4: 0, minimum: 0)
     report(crew.rafal, "W-1", :unusable)
     start_work(crew.marek, "W-2")
-    for number in ["W-1", "W-2"] {
-      _ = crew.chief.send(Server.register.retire(seen(crew.chief, number), "Worn out"))
-      _ = crew.chief.send(Server.register.restore(seen(crew.chief, number)))
-    }
-
+    for number in ["W-1", "W-2"] { retire_and_return(crew.chief, number) }
     expect card(crew.chief, "W-1").status is :unusable
       and card(crew.chief, "W-2").status is :on_bench
+  })
+}
+
+test "a set that's back from retirement counts only once it's checked and signed in"
+    with test_tabs {
+  play(() => {
+    crew = ten_fasers()
+    _ = crew.chief.send(Server.register.retire(seen(crew.chief, "W-01"), "Crushed"))
+    expect teams(crew.chief) == 1
+    id = card(crew.chief, "W-01").id
+    tab = crew.chief.open_tab("/sets/{id}")
+    tab.click("Return to service")
+    expect teams(crew.chief) == 1
+    entry = copy crew.rafal.send(Server.history.of_set(id))[0]
+    expect entry.event is :restored and entry.effect == Effect { before: 1, after: 1 }
+
+    tab.visit("/")
+    expect tab.is_visible("1 team ready") and tab.texts(css("#repairs h3")) == ["W-01"]
+    expect tab.texts(css("#repairs .defects p")) == ["Back from retirement. Check it before use."]
+    expect tab.has_text(css("#repairs .defects small"), "Unusable · Chief")
+    expect tab.texts(css("#repairs .note")) == ["Completes a team."]
+
+    start_work(crew.marek, "W-01")
+    record_repair(crew.marek, "W-01", "Checked it")
+    expect teams(crew.chief) == 1
+    sign_off(crew.ola, "W-01")
+    expect teams(crew.chief) == 2
+  })
+}
+
+test "a repair that was recorded before a set was retired isn't the check on its return" {
+  play(() => {
+    crew = ten_fasers()
+    report(crew.rafal, "W-01", :unusable)
+    start_work(crew.marek, "W-01")
+    record_repair(crew.marek, "W-01")
+    retire_and_return(crew.chief, "W-01")
+    sign_off(crew.ola, "W-01")
+    expect card(crew.chief, "W-01").defects.map(it => it.description)
+      == ["Back from retirement. Check it before use."]
+    expect teams(crew.chief) == 1
   })
 }
 
