@@ -38,6 +38,11 @@ data Plain { sets: List<PlainSet>, minimum: Int, team_size: Int = 3 }
 
 fn PlainSet.is_fit(self) -> Bool { not @is_broken and not @is_retired and @workers.is_empty() }
 
+fn PlainSet.break_down(edit self) {
+  @is_broken = true
+  @broke_since_record = @is_recorded
+}
+
 // The number of teams if one set were as given.
 fn Plain.teams_if(self, which: Which, set: PlainSet) -> Int {
   var sets = copy @sets
@@ -100,6 +105,7 @@ fn retire_or_restore(edit set: PlainSet, chief: TestClient, number: Str) {
     }
   )
 
+  if set.is_retired { set.break_down() }
   set.is_retired = not set.is_retired
 }
 
@@ -107,8 +113,7 @@ fn apply(edit plain: Plain, crew: Brigade, step: Step) {
   match step {
     :break_down(which) => {
       report(crew.rafal, numbers[which], :unusable)
-      plain.sets[which].is_broken = true
-      plain.sets[which].broke_since_record = plain.sets[which].is_recorded
+      plain.sets[which].break_down()
     }
     :wear(which) => report(crew.rafal, numbers[which], :minor)
     :push_on(who, which) => push_on(edit plain, client(crew, who), who, which)

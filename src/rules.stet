@@ -54,6 +54,24 @@ pub fn defects_close_only_by_sign_in(before: State, after: State) -> Bool {
   })
 }
 
+// With the rules above, it then counts only once one mechanic has recorded a repair that names that
+// defect, and another has signed it in.
+pub fn sets_return_unusable(before: State, after: State) -> Bool {
+  after.sets.all_changes(before.sets, (_, old_set, new_set) => {
+    (some(was), some(set)) = (old_set, new_set) else return true
+    if not was.is_retired or set.is_retired { return true }
+    set.defects.size > was.defects.size and set.defects.last()?.severity is some(:unusable)
+  })
+}
+
+// This holds because a new id is unlike any earlier one, which a proof doesn't know.
+pub fn new_defects_are_unrepaired(before: State, after: State) -> Bool {
+  after.sets.all_changes(before.sets, (_, old_set, new_set) => {
+    (some(was), some(set)) = (old_set, new_set) else return true
+    set.defects.all(defect => not set.is_fixed(defect) or was.defects.has(defect))
+  })
+}
+
 // ## The chief
 
 pub fn only_chief_names_others(before: State, after: State, tx: Tx) -> Bool {
@@ -164,7 +182,7 @@ fn describes(entry: Entry, was: BreathingSet, set: BreathingSet) -> Bool {
   (old_job, job) = (was.job, set.job)
   match entry.event {
     :added | :policy_set => false
-    :reported_unusable => is_report(entry, was, set, :unusable)
+    :reported_unusable => was.is_retired == set.is_retired and is_report(entry, was, set, :unusable)
     :reported_minor => is_report(entry, was, set, :minor)
     :repair_started => old_job is none and job is not none and not was.counts()
     :minor_work_started => job is not none and was.counts()
@@ -180,7 +198,7 @@ fn describes(entry: Entry, was: BreathingSet, set: BreathingSet) -> Bool {
     :signed_in => old_job is not none and job is none
     :corrected => (was.number, was.model_id) != (set.number, set.model_id)
     :retired => set.is_retired and not was.is_retired
-    :restored => was.is_retired and not set.is_retired
+    :restored => was.is_retired and not set.is_retired and is_report(entry, was, set, :unusable)
   }
 }
 

@@ -148,6 +148,10 @@ pub State is saved_state.Stored {
     )
     proved require kept_defects
 
+    kept_returns =
+      tx.keeps_rule("a retired set returns as unusable", rules.sets_return_unusable(before, after))
+    proved require kept_returns
+
     kept_names = tx.keeps_rule(
       "only the chief can set someone else's name",
       rules.only_chief_names_others(before, after, tx),
@@ -193,6 +197,10 @@ pub State is saved_state.Stored {
       tx.keeps_rule("an entry says what happened", rules.entries_say_what_happened(before, after))
     proved require kept_events
 
+    tx.guard_rule(
+      "no earlier repair names a new defect",
+      rules.new_defects_are_unrepaired(before, after),
+    )
     tx.guard_rule("a changed set gets a new revision", rules.revisions_go_up(before, after))
   }
 

@@ -219,6 +219,24 @@ test "a defect closes only by a sign-in" {
   expect broken_by("ann", :mechanic, was, set) == "a defect closes only by a sign-in"
 }
 
+test "a retired set returns as unusable" {
+  worn = Defect { ..leak, id: "wear", severity: :minor }
+  (was, set) = each(
+    (mended, mended),
+    (leaking, leaking),
+    (leaking, BreathingSet { ..leaking, defects: [leak, worn] }),
+  )
+  expect broken_by("ann", :chief, BreathingSet { ..was, is_retired: true }, set, event: :restored)
+    == "a retired set returns as unusable"
+}
+
+test "no earlier repair names a new defect" {
+  repaired = on_bench("bo", fixed_ids: ["leak"])
+  was = BreathingSet { ..repaired, defects: [], is_retired: true }
+  expect broken_by("di", :chief, was, repaired, event: :restored, note: "Leak")
+    == "no earlier repair names a new defect"
+}
+
 // ## What an entry says
 
 test "an entry's figures are true" {
@@ -293,7 +311,13 @@ fn steps() -> List<Step> {
       role: :chief,
     },
     Step { was: mended, set: retired, event: :retired, role: :chief },
-    Step { was: retired, set: mended, event: :restored, role: :chief },
+    Step {
+      was: retired,
+      set: BreathingSet { ..mended, defects: [torn] },
+      event: :restored,
+      note: "Leak",
+      role: :chief,
+    },
   ]
 }
 
