@@ -7,8 +7,6 @@
 - **May the chief repair a set, or sign one in?** The brief gives both to mechanics, so today the
   chief may do neither. With just two mechanics, one "Take over" leaves a set that nobody can sign
   in until the chief appoints a third, and no screen says that it's stuck.
-- **Should a mechanic check a set before it returns to service?** Today one press by the chief makes
-  a set count again, even if it was retired as crushed. The page takes no reports on a retired set.
 - **May a mechanic take a set that they've just reported unusable?** Today they may, since a report
   is always believed. That's a way round the minimum, which only the log would show.
 - **Should reports be limited?** None is refused, and each saves its set's open defects afresh. One
@@ -44,6 +42,8 @@
 12. Nobody outside the brigade sees or changes anything, and only the chief sees email addresses.
 13. The desk lists every set that needs work, and says that a minor job must wait just when the
     bench would refuse it for the minimum.
+14. A set that returns from retirement doesn't count until one mechanic has recorded its check and
+    another has signed it in.
 
 | | Rescuer | Mechanic | Chief |
 |-|-|-|-|
@@ -76,7 +76,10 @@
 - Minor jobs that cost no team are listed first, and those that must wait last. Each is judged as if
   it were the next to start.
 - The minimum doesn't stop the chief from retiring a set or correcting its model. A set is never
-  deleted, and one that returns to service still has its defects and any unfinished job.
+  deleted, and the page takes no reports on one that's retired.
+- A set that returns to service keeps its defects and any unfinished job, and gains an "unusable"
+  defect in the chief's name: "Back from retirement. Check it before use." That closes like any
+  other, so a repair that was recorded earlier doesn't close it.
 - Only the chief corrects a name, and the log then shows the new one throughout.
 - The chart covers the last two weeks, or the time since the first entry if that's less. Setting up
   counts as time below the minimum.

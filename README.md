@@ -17,6 +17,7 @@ For every change that the server can make, including any that's added later:
 - Minor work never starts if it would leave fewer teams than the minimum.
 - Only a mechanic does bench work. A set leaves the bench only with a recorded repair, signed in by a mechanic who hasn't had it since it left the rack.
 - A defect closes only when a repair that names it is signed in.
+- A set that returns from retirement gains an "unusable" defect, so it doesn't count until a repair that names that is signed in.
 - Only the chief changes the minimum, the team size, the models, or a set's number, model or retirement. No set is ever deleted, or left without a model.
 - Every change to a set, to the minimum or to the team size gets an entry in the log. The log is only added to, and each entry is in the name of whoever made the change.
 - An entry names something that really happened to its set, and has the true time and minimum. It has the true teams before and after, though for a set that's added this is proved only of the function that adds one.
@@ -25,7 +26,7 @@ For what people do today:
 - A report of up to 500 characters on a set that exists is never refused, and is saved as it was made. After an "unusable" one the set doesn't count, and a milder one doesn't change whether it counts.
 - Each step at the bench goes through just when it's that mechanic's turn and their screen is up to date. The only other refusals are of minor work that must wait, and of a record that names a defect which the set doesn't have. So a repair never waits for the minimum, and any mechanic who hasn't had the set can sign it in, unless it has been retired. There may be no such mechanic.
 - A sign-in closes just the defects that its repair names.
-- The chief can retire a set or bring it back just when their screen is up to date, whatever the minimum.
+- The chief can retire a set or bring it back just when their screen is up to date, whatever the minimum. One that's brought back keeps its defects and its job, and the teams stay as they were.
 
 For what the server sends to the desk, and to a set's own screen:
 - The number of teams is each model's counting sets, divided by the team size and rounded down.
@@ -43,6 +44,7 @@ For what the server sends to the desk, and to a set's own screen:
 
 ## What's checked, but not proved
 - A screen is out of date if its set has gained an entry in the log, or has come to cost a team or ceased to. That each change to a set raises its count of entries is checked on every change.
+- That no repair recorded earlier names a new defect, such as the one from a set's return, is checked on every change.
 - The store checks on every change that no two sets share a number, and no two models a name.
 - The compiler checks that no change skips its proof, and that of the app's own code only src/people.stet looks up an account, which is where email addresses are.
 

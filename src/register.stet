@@ -4,12 +4,15 @@ import server/backend { Staff, Tx }
 import ../share/readiness { Effect }
 import ./access
 import ./breathing_set { BreathingSet, Note, SetNumber }
+import ./brief { true_teams }
 import ./cards
 import ./cards { Sight }
 import ./logbook
+import ./reports
 import ./set_numbers
 import ./spelling
 import ./state { State }
+import ./team_proofs { one_set_changes }
 
 // Adds all of the sets or none, and returns their ids.
 export mutation add(
@@ -112,16 +115,36 @@ export mutation retire(
   logbook.save_set(edit db, edit tx, seen.value.id, set, :retired, note: reason)
 }
 
-// It comes back with its defects and any unfinished job, so this is no way around a signature.
+const needs_check: Note = "Back from retirement. Check it before use."
+
+// It keeps its defects and any unfinished job, and gains a defect, since no mechanic has seen what
+// became of it meanwhile.
 export mutation restore(_chief: Staff, edit db: State, edit tx: Tx, seen: Seen<Sight>) -> Effect {
   claim succeeds == is_as_seen(old db, seen, is_retired: true)
-  claim if succeeds { db.sets.row(seen.value.id)?.is_retired == false }
+  claim if succeeds {
+    db.sets.row(seen.value.id) is some(set)
+      and (old db).sets.row(seen.value.id) is some(was)
+      and not set.is_retired
+      and set.job == was.job
+      and set.defects.last() is some(added)
+      and set.defects == was.defects + [added]
+  }
+
+  // Bringing a set back never makes a team.
+  claim if succeeds {
+    true_teams(db) == true_teams(old db) and result.after == result.before
+  }
 
   var set = access.set(db, seen.value.id)
   if not set.is_retired { fail calls.invalid("{set.number} is already in service.") }
   cards.check_unchanged(db, seen, set)
+  spec was = set
   set.is_retired = false
-  logbook.save_set(edit db, edit tx, seen.value.id, set, :restored)
+  set.defects.push(reports.new_defect(edit tx, :unusable, needs_check))
+  spec (before, returned) = (db, set)
+  effect = logbook.save_set(edit db, edit tx, seen.value.id, set, :restored, note: needs_check)
+  proof one_set_changes(before, db, seen.value.id, was, returned)
+  effect
 }
 
 // People report a set by its number, so no two may share one.

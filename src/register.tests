@@ -75,7 +75,7 @@ test "the chief is warned, but not stopped, when retiring a set costs a team" wi
     expect start_work(crew.marek, "W-1") fails e and e.message == "W-1 has been retired."
 
     tab.click("Return to service")
-    expect tab.is_visible("W-1 is back in service. 0 → 1 team.")
+    expect tab.is_visible("W-1 is back, and needs a mechanic's check. Still 0 teams.")
   })
 }
 

@@ -43,14 +43,11 @@ export mutation add(
   }
 
   var set = access.set(db, set_id)
-  set.defects.push(Defect {
-    id: tx.new_id(),
-    severity,
-    description,
-    reporter_id: tx.user_id,
-    reported_at: tx.now,
-  })
-
+  set.defects.push(new_defect(edit tx, severity, description))
   event: Event = if severity is :unusable { :reported_unusable } else { :reported_minor }
   logbook.save_set(edit db, edit tx, set_id, set, event, note: description)
+}
+
+pub fn new_defect(edit tx: Tx, severity: Severity, description: Note) -> Defect {
+  Defect { id: tx.new_id(), severity, description, reporter_id: tx.user_id, reported_at: tx.now }
 }

@@ -17,7 +17,7 @@ pub view SetAdmin(card: SetCard, minimum: Int) {
 
   fn restore() {
     effect = await Server.register.restore(@decision.seen)
-    toasts.show("{card.number} is back in service. {effect_text(effect)}.")
+    toasts.show("{card.number} is back, and needs a mechanic's check. {effect_text(effect)}.")
   }
 
   <div class="row">
