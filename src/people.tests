@@ -8,13 +8,23 @@ import ./roles { Role }
 
 // Returns someone whom the chief has invited, and their account's id.
 pub fn invited(name: Str, role: Role = :rescuer) -> (TestClient, Text) {
-  (chief, since) = (signed_in("chief"), checkpoint())
-  chief.send(Server.people.invite(name, "{name.lower_ascii()}@example.com", role))
-  anonymous().send(Server.reset.set_password(mailed_code(name, since), "a-password"))
-  (signed_in(name), id_of(chief, name.lower_ascii()))
+  chief = signed_in("chief")
+  (accept(name, send_invitation(chief, name, role)), id_of(chief, name.lower_ascii()))
 }
 
-fn id_of(chief: TestClient, name: Str) -> Text {
+// Returns the code that they're mailed.
+pub fn send_invitation(chief: TestClient, name: Str, role: Role) -> Text {
+  since = checkpoint()
+  chief.send(Server.people.invite(name, "{name.lower_ascii()}@example.com", role))
+  mailed_code(name, since)
+}
+
+pub fn accept(name: Str, code: Str) -> TestClient {
+  anonymous().send(Server.reset.set_password(code, "a-password"))
+  signed_in(name)
+}
+
+pub fn id_of(chief: TestClient, name: Str) -> Text {
   everyone = chief.send(Server.people.list())
   copy (everyone.first_where(it => it.email == "{name}@example.com") else panic("not listed")).id
 }
