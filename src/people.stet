@@ -8,6 +8,7 @@ import fields
 import server/backend { After, Staff, Tx }
 import server/members
 import server/password_reset
+import server/rules
 import ./account { UserName }
 import ./account_mail
 import ./roles
@@ -24,6 +25,18 @@ pub fn add_first_chief() {
     Role.chief.rank(),
     (draft, chief) => { draft.state.names.insert(chief.id, "Chief") },
   )
+}
+
+// The ids of those who have accepted their invitation, and aren't disabled.
+pub fn active_mechanics(accounts: members.Members) -> List<Text> {
+  accounts.list().items
+    .filter(member => roles.is_mechanic(member.role) and not member.invited and not member.disabled)
+    .map(member => member.id)
+}
+
+// An earlier release may have saved the data, without `State.mechanics`.
+pub fn refresh_mechanics() {
+  database.change(rules.no_caller(), (db, tx) => db.mechanics = active_mechanics(tx.members))
 }
 
 pub data Person {

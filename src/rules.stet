@@ -45,6 +45,15 @@ pub fn second_mechanic_signs_in(before: State, after: State, tx: Tx) -> Bool {
   })
 }
 
+// A change to the accounts may still leave a job with no signer, so they're taken as they were.
+pub fn take_over_leaves_signer(before: State, after: State) -> Bool {
+  after.sets.all_changes(before.sets, (_, old_set, new_set) => {
+    (some(was), some(job)) = (old_set?.job, new_set?.job) else return true
+    before.mechanics.all(id => was.was_worked_on_by(id))
+      or before.mechanics.any(id => not job.was_worked_on_by(id))
+  })
+}
+
 // ## Defects
 
 pub fn defects_close_only_by_sign_in(before: State, after: State) -> Bool {

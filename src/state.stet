@@ -7,6 +7,7 @@ import ../share/readiness { Minimum, Policy, Stock, TeamSize }
 import ./breathing_set { BreathingSet }
 import ./brief { is_stock_of, ready_sets, sets_have_models, true_teams }
 import ./logbook { Entry }
+import ./people
 import ./roles { Role }
 import ./rules
 import ./spelling
@@ -57,6 +58,10 @@ pub type State {
   pub log: store.Table<Text, Entry, store.InMemory, EntryIndexes> = store.Table(),
   pub team_size: TeamSize = 5,  // A Polish rescue team has five members.
   pub minimum: Minimum = 2,
+
+  // The ids of the active mechanics. A query that reads the State can't also read the accounts, so
+  // every change, and each start, copies this from them afresh.
+  pub mechanics: List<Text> = [],
 }
 
 pub State is store.Tables
@@ -114,11 +119,15 @@ pub State is saved_state.Stored {
   keeps_jobs = true
   staff_role = Role.chief.rank()
 
+  fn add_to_change(_before: State, edit after: State, edit tx: saved_state.Tx) {
+    after.mechanics = people.active_mechanics(tx.members)
+  }
+
   // This runs after every change, whichever mutation made it. If a rule is broken, nothing is
   // saved. Each `proved require` has `stet prove` show that no mutation can break that rule.
   fn rules(before: State, after: State, edit tx: saved_state.Tx) {
     // A new table won't compile until it's listed here.
-    State { names: _, models: _, sets: _, log: _, team_size: _, minimum: _ } = after
+    State { names: _, models: _, sets: _, log: _, team_size: _, minimum: _, mechanics: _ } = after
 
     kept_minimum =
       tx.keeps_rule("minor work leaves the minimum", rules.minor_work_leaves_minimum(before, after))
@@ -141,6 +150,10 @@ pub State is saved_state.Stored {
       rules.second_mechanic_signs_in(before, after, tx),
     )
     proved require kept_sign_in
+
+    kept_signer =
+      tx.keeps_rule("a take-over leaves a signer", rules.take_over_leaves_signer(before, after))
+    proved require kept_signer
 
     kept_defects = tx.keeps_rule(
       "a defect closes only by a sign-in",

@@ -208,6 +208,25 @@ test "a second mechanic signs in each repair" {
   expect broken_by("ann", :mechanic, was, leaking) == "a second mechanic signs in each repair"
 }
 
+test "a take-over leaves a signer" {
+  (mechanics, earlier_ids, is_kept): (List<Text>, List<Text>, Bool) = each(
+    (["ann", "bo"], [], false),
+    (["ann", "bo", "cy"], [], true),
+    (["ann", "bo", "cy"], ["cy"], false),
+    (["ann", "bo"], ["ann"], true),
+  )
+  var before = State { ..workshop(), mechanics }
+  before.sets.insert("2", on_bench("bo", earlier_ids: earlier_ids))
+  taken = on_bench("ann", earlier_ids: earlier_ids + ["bo"])
+  broken = broken_rule_from(
+    before,
+    "ann",
+    :mechanic,
+    db => save(edit db, "ann", "2", taken, event: :taken_over),
+  )
+  expect if is_kept { broken is none } else { broken == "a take-over leaves a signer" }
+}
+
 test "a defect closes only by a sign-in" {
   repaired = on_bench("bo", fixed_ids: ["leak"])
   (was, set) = each(
