@@ -5,8 +5,7 @@
   costs no team, but it does "leave fewer teams than the minimum". Today it has to wait, which is
   the safer reading: that spare is part of the next team.
 - **May the chief repair a set, or sign one in?** The brief gives both to mechanics, so today the
-  chief may do neither. With just two mechanics, one "Take over" leaves a set that nobody can sign
-  in until the chief appoints a third, and no screen says that it's stuck.
+  chief may do neither.
 - **May a mechanic take a set that they've just reported unusable?** Today they may, since a report
   is always believed. That's a way round the minimum, which only the log would show.
 - **Should reports be limited?** None is refused, and each saves its set's open defects afresh. One
@@ -44,6 +43,7 @@
     bench would refuse it for the minimum.
 14. A set that returns from retirement doesn't count until one mechanic has recorded its check and
     another has signed it in.
+15. No take-over removes a set's last possible signer.
 
 | | Rescuer | Mechanic | Chief |
 |-|-|-|-|
@@ -63,7 +63,13 @@
 - A set's number and a model's name are saved with single spaces, plain hyphens and no invisible
   characters. No two sets then share a number, and no two models a name, whatever their case.
 - A model can be removed only if it has no sets.
-- A mechanic may take over a set from another's bench. Both then count as having worked on it.
+- A mechanic may take over a set from another's bench. Both then count as having worked on it. It's
+  refused if no active mechanic would be left to sign the set in, and the page gives that reason in
+  place of the button. Active means that they've accepted their invitation and aren't disabled. A
+  mechanic may always take back a set that they've already had during this job.
+- Nothing else is refused for want of a signer. The desk and the set's screen then tell everyone
+  that nobody can sign it in until the chief appoints another mechanic. They say so too if the work
+  is unfinished and the only active mechanic is the one who would have to sign it.
 - A decision about a set is refused once if the set has changed since it was shown, or if taking it
   has since come to cost a team, or ceased to.
 - A repair needn't fix every defect, or any. Those that it leaves stay open after it's signed in.

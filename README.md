@@ -16,6 +16,7 @@ Open http://127.0.0.1:8081 and sign in with those, as the chief. Add models and 
 For every change that the server can make, including any that's added later:
 - Minor work never starts if it would leave fewer teams than the minimum.
 - Only a mechanic does bench work. A set leaves the bench only with a recorded repair, signed in by a mechanic who hasn't had it since it left the rack.
+- No take-over removes the last active mechanic who could sign a set in.
 - A defect closes only when a repair that names it is signed in.
 - A set that returns from retirement gains an "unusable" defect, so it doesn't count until a repair that names that is signed in.
 - Only the chief changes the minimum, the team size, the models, or a set's number, model or retirement. No set is ever deleted, or left without a model.
@@ -24,13 +25,14 @@ For every change that the server can make, including any that's added later:
 
 For what people do today:
 - A report of up to 500 characters on a set that exists is never refused, and is saved as it was made. After an "unusable" one the set doesn't count, and a milder one doesn't change whether it counts.
-- Each step at the bench goes through just when it's that mechanic's turn and their screen is up to date. The only other refusals are of minor work that must wait, and of a record that names a defect which the set doesn't have. So a repair never waits for the minimum, and any mechanic who hasn't had the set can sign it in, unless it has been retired. There may be no such mechanic.
+- Each step at the bench goes through just when it's that mechanic's turn and their screen is up to date. The only other refusals are of minor work that must wait, of a take-over by a set's last possible signer, and of a record that names a defect which the set doesn't have. So a repair never waits for the minimum, and any mechanic who hasn't had the set can sign it in, unless it has been retired. There may be no such mechanic.
 - A sign-in closes just the defects that its repair names.
 - The chief can retire a set or bring it back just when their screen is up to date, whatever the minimum. One that's brought back keeps its defects and its job, and the teams stay as they were.
 
 For what the server sends to the desk, and to a set's own screen:
 - The number of teams is each model's counting sets, divided by the team size and rounded down.
 - A set is shown with its true status, all of its open defects, who has it and the work that they recorded. It says "must wait" just when the minimum would refuse it, and offers just the steps that are that person's turn.
+- It says that nobody can sign a set in just when the active mechanics couldn't get that done, and tells a mechanic just when they're its last possible signer.
 - A set's forecast is the number of teams once it's taken away, or counts again, and allows for a recorded repair that leaves it unusable. When it's taken for minor work or signed in, that's what the teams then are, if nothing else has changed.
 - The desk's four lists have each set that's unusable, due for attention, on the bench or awaiting sign-off, once and in the right list.
 - A repair is said to complete a team just when it would, and is never below one that wouldn't. A minor job that must wait is never above one that needn't.
@@ -39,6 +41,7 @@ For what the server sends to the desk, and to a set's own screen:
 - They take Stet's store on trust, including that it makes changes one at a time, and its accounts for who is calling.
 - They're about calls that return. "Goes through" and "never refused" are about the workshop's code and rules. A panic or a full disk could still stop a call.
 - They end at the server's reply. The page isn't proved.
+- "Active mechanics" means a list that the server copies from the accounts at each change and each start. That it has the right people is only tested.
 - The rules are about changes, so they say nothing of rows that another release saved. A start does check that those sets have models.
 - Nothing can tell that two accounts are one person, that a signer really looked at the set, or that a report is true. Work on a set that's reported unusable is a repair, so it doesn't wait for the minimum.
 
@@ -56,7 +59,7 @@ For what the server sends to the desk, and to a set's own screen:
 - That a stranger sees nothing, that only the chief manages accounts, and that no reply to anyone else depends on an email address.
 - Two people acting at once, lost replies and restarts. The races run on the real routes and store, in about fifty orders each.
 
-Generated shifts are also compared with a plain account of the brief, which shares no code with the server or the proofs.
+Generated shifts are also compared with a plain account of the brief, which shares no code with the server or the proofs. So are generated jobs during which mechanics accept, are disabled or change roles.
 
 ## Reading the code
 Start with share/readiness.stet, which is the arithmetic of teams, and src/breathing_set.stet. src/state.stet is what's saved, src/rules.stet what every change has to obey, src/brief.stet the terms that the claims use, and src/access.stet who may do what. The screens are in site/src/. No table is private, since the whole brigade may see all of them, and email addresses are kept with the accounts.

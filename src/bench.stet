@@ -6,7 +6,7 @@ import ../share/readiness { Effect }
 import ./access
 import ./access { Action }
 import ./breathing_set { BreathingSet, Job, Note, Repair }
-import ./brief { is_fit, is_mended, may_do, must_wait, teams_once_moved, true_teams }
+import ./brief { is_fit, is_mended, is_stranded, may_do, must_wait, teams_once_moved, true_teams }
 import ./cards { Sight }
 import ./logbook
 import ./state { State }
@@ -15,7 +15,11 @@ import ./team_proofs { one_model_changes, one_set_changes }
 // The set that `user` is deciding about, if it's their turn and their screen is up to date.
 spec fn allowed(db: State, user: User, seen: Seen<Sight>, action: Action) -> BreathingSet? {
   set = try db.sets.row(seen.value.id)
-  if may_do(user, action, set) and cards.is_up_to_date(db, seen.value, set) { set } else { none }
+  if may_do(db, user, action, set) and cards.is_up_to_date(db, seen.value, set) {
+    set
+  } else {
+    none
+  }
 }
 
 // Changes take effect one at a time. So of two mechanics who act together, the second is judged by
@@ -71,6 +75,14 @@ fn check_minimum(db: State, set: BreathingSet) {
 export mutation take_over(user: User, edit db: State, edit tx: Tx, seen: Seen<Sight>) {
   claim succeeds == (allowed(old db, user, seen, :take_over) is not none)
   claim if succeeds { db.sets.row(seen.value.id)?.job?.mechanic_id == tx.user_id }
+
+  // A set that could be got back on the rack still can be. The server always passes the same id in
+  // `user` and `tx`, but this function's proof doesn't know that.
+  claim if user.id == old tx.user_id
+      and (old db).sets.row(seen.value.id) is some(was)
+      and not is_stranded(old db, was) {
+    db.sets.row(seen.value.id) is some(set) and not is_stranded(db, set)
+  }
 
   var (set, job) = open_job(db, user, seen, :take_over)
   job.hand_to(tx.user_id)

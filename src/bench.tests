@@ -63,6 +63,7 @@ test "only a mechanic takes a set, and another has to take it over by name" {
     start_work(crew.marek, "W-1")
     expect start_work(crew.ola, "W-1") fails e
       and e.message == "W-1 has already been taken to the bench."
+    _ = invited("Piotr", :mechanic)
     crew.ola.send(Server.bench.take_over(seen(crew.ola, "W-1")))
     expect card(crew.rafal, "W-1").job?.mechanic == "Ola"
   })
@@ -94,6 +95,7 @@ test "a repaired set counts again only once a second mechanic has signed it in" 
 test "handing a job on doesn't let a mechanic sign off their own work" {
   play(() => {
     crew = brigade(w70: 3, bg4: 0, minimum: 0)
+    (piotr, _) = invited("Piotr", :mechanic)
     start_work(crew.marek, "W-1")
     record_repair(crew.marek, "W-1")
     crew.ola.send(Server.bench.send_back(seen(crew.ola, "W-1"), "It still leaks"))
@@ -103,7 +105,7 @@ test "handing a job on doesn't let a mechanic sign off their own work" {
       expect sign_off(worker, "W-1") fails e and e.message.contains("your own repair")
     }
 
-    sign_off(invited("Piotr", :mechanic).0, "W-1")
+    sign_off(piotr, "W-1")
   })
 }
 

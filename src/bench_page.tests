@@ -3,6 +3,7 @@ import test_tabs { css }
 import server/scenarios { becomes_true, wait }
 import ./brigade { brigade, card, record_repair, report, start_work, teams }
 import ./main { play }
+import ./people { invited }
 
 with scenarios, test_tabs
 
@@ -35,6 +36,7 @@ test "a repair is sent back with its reason, and taken over" {
     crew = brigade(w70: 3, bg4: 0, minimum: 0)
     start_work(crew.marek, "W-1")
     record_repair(crew.marek, "W-1")
+    _ = invited("Piotr", :mechanic)
     tab = crew.ola.open_tab("/")
     tab.click("Send back: W-1")
     tab.type("What still needs doing?", "It fails the leak test")

@@ -4,7 +4,7 @@ import server/backend { User }
 import ../share/condition { Status }
 import ../share/readiness { Stock }
 import ./access { Action }
-import ./breathing_set { BreathingSet, Defect }
+import ./breathing_set { BreathingSet, Defect, Job }
 import ./roles { Role }
 import ./state { State }
 
@@ -49,16 +49,38 @@ pub spec fn must_wait(db: State, set: BreathingSet) -> Bool {
 }
 
 // Whether it's this person's turn to do `action`, leaving the minimum aside.
-pub spec fn may_do(user: User, action: Action, set: BreathingSet) -> Bool {
+pub spec fn may_do(db: State, user: User, action: Action, set: BreathingSet) -> Bool {
   if user.role != Role.mechanic.rank() or set.is_retired { return false }
   job = set.job else return action is :start
   match action {
     :start => false
-    :take_over => job.repair is none and job.mechanic_id != user.id
+    :take_over =>
+      job.repair is none and job.mechanic_id != user.id and not is_last_signer(db, user, set)
     :record => job.repair is none and job.mechanic_id == user.id
     :send_back => job.repair is not none
-    :sign_in =>
-      job.repair is not none and job.mechanic_id != user.id and not job.earlier_ids.has(user.id)
+    :sign_in => job.repair is not none and is_outsider(job, user.id)
+  }
+}
+
+spec fn is_outsider(job: Job, id: Text) -> Bool {
+  job.mechanic_id != id and not job.earlier_ids.has(id)
+}
+
+// Whether the set is on another's bench, and no other active mechanic could sign it in.
+pub spec fn is_last_signer(db: State, user: User, set: BreathingSet) -> Bool {
+  user.role == Role.mechanic.rank()
+    and true_status(set) is :on_bench
+    and set.job is some(job)
+    and is_outsider(job, user.id)
+    and every id in db.mechanics { id == user.id or not is_outsider(job, id) }
+}
+
+// Whether the active mechanics can't get it signed in. That takes one who hasn't had it, and
+// another to record the repair if that's still to do.
+pub spec fn is_stranded(db: State, set: BreathingSet) -> Bool {
+  job = set.job else return false
+  not set.is_retired and not any signer in db.mechanics {
+    is_outsider(job, signer) and (job.repair is not none or any id in db.mechanics { id != signer })
   }
 }
 

@@ -9,8 +9,8 @@ import ./access { Action }
 import ./account
 import ./breathing_set { BreathingSet, Defect, Job, SetNumber }
 import ./brief {
-  is_fit, is_mended, is_stock_of, may_do, must_wait, ready_sets, stays_unusable, teams_if,
-  teams_once_moved, true_status, true_teams,
+  is_fit, is_last_signer, is_mended, is_stock_of, is_stranded, may_do, must_wait, ready_sets,
+  stays_unusable, teams_if, teams_once_moved, true_status, true_teams,
 }
 import ./state { State }
 import ./team_proofs { one_model_changes }
@@ -26,7 +26,9 @@ pub data SetCard {
   must_wait: Bool,       // whether the minimum keeps it on the rack
   stays_unusable: Bool,  // whether its recorded repair leaves it so
   job: JobCard?,
+  is_stranded: Bool,      // whether nobody can sign it in
   actions: List<Action>,  // what this user may do, apart from the minimum
+  is_last_signer: Bool,   // whether this user can't take it over, since nobody else could sign
   sight: Sight,
 }
 
@@ -66,7 +68,9 @@ pub spec fn is_true(db: State, user: User, card: SetCard) -> Bool {
     and card.effect.after == teams_once_moved(db, set)
     and card.must_wait == must_wait(db, set)
     and card.stays_unusable == stays_unusable(set)
-    and (every action: Action { card.actions.has(action) == may_do(user, action, set) })
+    and (every action: Action { card.actions.has(action) == may_do(db, user, action, set) })
+    and card.is_stranded == is_stranded(db, set)
+    and card.is_last_signer == is_last_signer(db, user, set)
     and card.sight.id == card.id
     and is_up_to_date(db, card.sight, set)
 }
@@ -156,7 +160,9 @@ fn card(db: State, user: User, stock: Stock, id: Str, set: BreathingSet) -> SetC
     must_wait: set.counts() and not stock.can_spare(set.model_id),
     stays_unusable: set.stays_unusable(),
     job: job_card(db, set.job),
-    actions: access.actions(user, set),
+    is_stranded: access.is_stranded(db, set),
+    actions: access.actions(db, user, set),
+    is_last_signer: access.is_last_signer(db, user, set),
     sight: sight(db, stock, id, set),
   }
 }

@@ -6,13 +6,14 @@ import ../share/readiness { Policy }
 import ./brigade { Brigade, brigade, record_repair, report, seen, set_policy, sign_off, start_work }
 import ./desk
 import ./history { LogRow }
+import ./people { invited }
 import ./queue { WaitingRepair }
 import ./register
 import ./main { play }
 import ./bench
 
 type Which = Int where 0 <= it <= 6
-type Who = marek | ola
+type Who = marek | ola | piotr
 
 type Step =
   | break_down(Which)
@@ -56,10 +57,6 @@ fn Plain.must_wait(self, which: Which) -> Bool {
   @sets[which].is_fit() and @teams_if(which, PlainSet { is_broken: true }) < @minimum
 }
 
-fn client(crew: Brigade, who: Who) -> read TestClient {
-  if who is :marek { crew.marek } else { crew.ola }
-}
-
 fn push_on(edit plain: Plain, mechanic: TestClient, who: Who, which: Which) {
   (number, must_wait) = (numbers[which], plain.must_wait(which))
   edit set = plain.sets[which]
@@ -84,6 +81,7 @@ fn take_over(edit set: PlainSet, mechanic: TestClient, who: Who, number: Str) {
     and not set.is_recorded
     and set.workers.last() is some(holder)
     and holder != who
+    and (set.workers.has(who) or Who.all.any(other => other != who and not set.workers.has(other)))
   expect (mechanic.send(Server.bench.take_over(seen(mechanic, number))) fails _) != may
   if may { set.workers.push(who) }
 }
@@ -109,17 +107,17 @@ fn retire_or_restore(edit set: PlainSet, chief: TestClient, number: Str) {
   set.is_retired = not set.is_retired
 }
 
-fn apply(edit plain: Plain, crew: Brigade, step: Step) {
+fn apply(edit plain: Plain, crew: Brigade, mechanics: [TestClient], step: Step) {
   match step {
     :break_down(which) => {
       report(crew.rafal, numbers[which], :unusable)
       plain.sets[which].break_down()
     }
     :wear(which) => report(crew.rafal, numbers[which], :minor)
-    :push_on(who, which) => push_on(edit plain, client(crew, who), who, which)
+    :push_on(who, which) => push_on(edit plain, mechanics[Int(who)], who, which)
     :take_over(who, which) =>
-      take_over(edit plain.sets[which], client(crew, who), who, numbers[which])
-    :send_back(who, which) => send_back(edit plain.sets[which], client(crew, who), numbers[which])
+      take_over(edit plain.sets[which], mechanics[Int(who)], who, numbers[which])
+    :send_back(who, which) => send_back(edit plain.sets[which], mechanics[Int(who)], numbers[which])
     :retire_or_restore(which) =>
       retire_or_restore(edit plain.sets[which], crew.chief, numbers[which])
     :set_minimum(n) => plain.minimum = n % 4
@@ -188,11 +186,12 @@ fn compare_log(was: Plain, plain: Plain, step: Step, added: [LogRow]) {
 fn play_shift(steps: [Step]) {
   play(() => {
     crew = brigade(w70: 4, bg4: 3, minimum: 1)
+    mechanics = [copy crew.marek, copy crew.ola, invited("Piotr", :mechanic).0]
     var plain = Plain { sets: List.filled(7, PlainSet {}), minimum: 1 }
     var entries = crew.rafal.send(Server.history.search(Query {})).total
     for step in steps {
       was = copy plain
-      apply(edit plain, crew, step)
+      apply(edit plain, crew, mechanics, step)
       compare(plain, crew.rafal)
       log = crew.rafal.send(Server.history.search(Query {}))
       compare_log(was, plain, step, log.rows[..log.total - entries])

@@ -23,7 +23,7 @@ import ./state { Model, database }
 with scenarios
 
 // A team takes five sets, and the minimum is two teams. The sets are W-1 on and D-1 on, and each
-// one's id is its number. Marek and Ola are mechanics.
+// one's id is its number. Marek, Ola and Piotr are mechanics.
 fn add_brigade(w70: Int, bg4: Int) {
   members.add_admin_from_env_with(
     "ADMIN_EMAIL",
@@ -43,7 +43,7 @@ fn add_brigade(w70: Int, bg4: Int) {
 
   password = members.hash_password("a-password", database)
   database.change(rules.no_caller(), (_, tx) => {
-    for email in ["marek@example.com", "ola@example.com"] {
+    for email in ["marek@example.com", "ola@example.com", "piotr@example.com"] {
       id = members.add_account(edit tx, email, password, database).id
       members.confirm_address(edit tx, id, email, members.allowed_by_app(), database)
       members.set_role(edit tx, id, Role.mechanic.rank(), members.allowed_by_app(), database)
@@ -104,6 +104,21 @@ test "of two mechanics who take the same set, one gets it" {
     for i, mechanic in mechanics {
       expect card(mechanic, "W-1").actions.has(:record) == (replies[i].status() == 200)
     }
+  })
+}
+
+test "of two mechanics who take a set over together, one is left to sign it in" {
+  race(w70: 11, bg4: 0, () => {
+    (marek, others) = (signed_in("marek"), [signed_in("ola"), signed_in("piotr")])
+    _ = marek.send(Server.bench.start(seen(marek, "W-1")))
+    sight = seen(marek, "W-1")
+    replies = simulate(only: [], () => {
+      tasks.map_index(2, i => others[i].post_call(Server.bench.take_over(sight)))
+    })
+
+    expect replies.count(reply => reply.status() == 200) == 1
+    expect replies.count(reply => reply.contains("no other mechanic could then sign it in")) == 1
+    expect not card(marek, "W-1").is_stranded
   })
 }
 

@@ -58,6 +58,11 @@ pub view BenchButtons(card: SetCard) {
   if card.actions.has(:take_over) {
     <Button card={card} label="Take over" on.click={await take_over()}/>
   }
+  if card.is_last_signer {
+    <small class="muted">
+      "You can't take it over, since no other mechanic could then sign it in."
+    </small>
+  }
   if card.actions.has(:record) {
     <Button card={card} label="Record repair" on.click={@open_form = :repair}/>
   }

@@ -11,7 +11,7 @@ pub view RepairForm(card: SetCard, seen: Seen<Sight>, on.close) {
     <form
       on.submit={
         await Server.bench.record(seen, form)
-        toasts.show("Recorded. Another mechanic can now sign {card.number} in.", kind: :success)
+        toasts.show("Recorded. Another mechanic has to sign {card.number} in.", kind: :success)
         await on.close()
       }
     >

@@ -72,7 +72,7 @@ pub view DefectList(defects: List<DefectCard>) {
   }
 }
 
-pub view JobSummary(job: JobCard) {
+pub view JobSummary(job: JobCard, is_stranded: Bool) {
   <div class="job">
     if job.work is some(work) {
       <p><strong>"{job.mechanic}: "</strong>{work}</p>
@@ -88,4 +88,7 @@ pub view JobSummary(job: JobCard) {
       <small>"Also worked on by {locale.list(job.earlier_mechanics)}"</small>
     }
   </div>
+  if is_stranded {
+    <p class="alert warning">"Nobody can sign it in until the chief appoints another mechanic."</p>
+  }
 }

@@ -33,7 +33,7 @@ view SetScreen(id: Text) at "/sets/{id}" in Shell {
       <div class="card stack">
         <p class="outlook">{outlook(@card, @policy.minimum)}</p>
         <DefectList defects={@card.defects}/>
-        if @card.job is some(job) { <JobSummary job={job}/> }
+        if @card.job is some(job) { <JobSummary job={job} is_stranded={@card.is_stranded}/> }
         <div class="row buttons"><BenchButtons card={@card}/></div>
       </div>
       if @me.role is :chief { <SetAdmin card={@card} minimum={@policy.minimum}/> }

@@ -106,7 +106,7 @@ view WorkRow(card: SetCard, note: Str = "", ...li) {
       <EffectBadge card={card}/>
     </div>
     <DefectList defects={card.defects}/>
-    if card.job is some(job) { <JobSummary job={job}/> }
+    if card.job is some(job) { <JobSummary job={job} is_stranded={card.is_stranded}/> }
     <div class="foot">
       if not note.is_empty() { <p class="note">{note}</p> }
       <BenchButtons card={card}/>
