@@ -2,8 +2,10 @@
 import test_tabs { css }
 import extra/data_table { Query }
 import server/scenarios { TestClient }
+import ./account { signed_in }
 import ./brigade { ten_fasers, teams }
 import ./main { play }
+import ./cards
 import ./history
 import ./models
 import ./register
@@ -52,4 +54,74 @@ test "the chief sees each number before it's saved, and can go back to correct t
     expect set_counts(chief) == [10] and chief.send(Server.history.search(Query {})).total == logged
     expect tab.count(css("dialog")) == 0 and tab.value("Numbers") == "A-1 A-2, KW 7"
   })
+}
+
+// ## Any run of batches
+
+table Brand | title: Str {
+  biopak    | "BioPak"
+  draeger   | "Dräger"
+  faser     | "Faser"
+}
+
+// `#` stands for the batch's position, so that no number comes twice.
+table Typing | text: Str                | numbers: [Str] {
+  one        | " A-# "                  | ["A-#"]
+  spaced     | "A-# B-#"                | ["A-# B-#"]
+  lines      | "A\u{2013}#\nKW\u{a0}#," | ["A-#", "KW #"]
+  run        | "R#-09..R#-11"           | ["R#-09", "R#-10", "R#-11"]
+}
+
+data Batch { new_model: Brand?, pick: Brand?, typing: Typing, is_confirmed: Bool }
+type Batches = List<Batch> where it.size <= 5
+
+fn play_batches(batches: [Batch]) {
+  play(() => {
+    chief = signed_in("chief")
+    _ = chief.send(Server.models.add("Faser"))
+    tab = chief.open_tab("/brigade")
+    var brands: List<Brand> = [:faser], picked: Brand? = none, saved = List<Text>()
+    for i, batch in batches {
+      if batch.new_model is some(brand) and not brands.has(brand) {
+        tab.type("New model", brand.title)
+        tab.click("Add model")
+        brands.push(brand)
+      }
+
+      if batch.pick is some(brand) and brands.has(brand) and brands.size > 1 {
+        tab.type("Model", brand.title)
+        picked = brand
+      }
+
+      tab.type("Numbers", batch.typing.text.replace("#", "{i}"))
+      tab.click("Add sets")
+      if (if brands.size == 1 { brands.first() } else { picked }) is some(brand) {
+        numbers = batch.typing.numbers.map(number => number.replace("#", "{i}"))
+        expect tab.texts(css("dialog h2"))
+          == ["Add {numbers.size.with_noun("set", "sets")} of {brand.title}?"]
+        expect tab.texts(css("dialog li")) == numbers
+        tab.click(if batch.is_confirmed { "Confirm" } else { "Go back" })
+        if batch.is_confirmed {
+          saved.append(numbers.map(number => "{brand.title} {number}"))
+          picked = none
+        }
+      }
+
+      listed = chief.send(Server.cards.list()).map(card => "{card.model} {card.number}")
+      expect tab.count(css("dialog")) == 0 and listed.sorted() == saved.sorted()
+    }
+  })
+}
+
+test "the register has just what the chief picked, was shown and confirmed" (batches: Batches) {
+  set_time_limit(5m)
+  play_batches(batches)
+}
+
+test "the only model isn't left chosen once there's a second" {
+  first = Batch { new_model: none, pick: none, typing: :one, is_confirmed: each(true, false) }
+  play_batches([
+    first,
+    Batch { ..first, new_model: each(Brand.biopak, :draeger), is_confirmed: true },
+  ])
 }
