@@ -11,9 +11,6 @@
 - **Should reports be limited?** None is refused, and each saves its set's open defects afresh. One
   account that sent 3,000 on one set used 3 GB of disk within three minutes, and a restart then took
   12 seconds. A limit would stop that, but could turn away a real report.
-- **Should "Add sets" be stricter?** It starts on the first model, and goes back to it after each
-  batch, so a second batch can land in the wrong one. It also takes "A-1 A-2" or "A-1…A-9" for one
-  set's number. It could ask for the model each time, and show the sets before adding them.
 - **May two people have the same name?** Today they may, and the log doesn't tell them apart. A
   correction to a person's name or a model's isn't logged either.
 - **Is a team the same size for every model?** Today the chief sets one size for the brigade.
@@ -60,6 +57,9 @@
   on.
 - A report, a record of work or a reason has up to 500 characters.
 - A new set counts at once. Up to 200 can be added at a time, and either all are added or none.
+- With several models, none is chosen until the chief picks one, for each batch. Before anything is
+  saved, the chief is shown the model, how many sets and every number as it will be saved, and
+  confirms or goes back to what they typed.
 - A set's number and a model's name are saved with single spaces, plain hyphens and no invisible
   characters. No two sets then share a number, and no two models a name, whatever their case.
 - A model can be removed only if it has no sets.

@@ -7,6 +7,8 @@ The defect desk of a mine rescue workshop, written in Stet. Rescuers report defe
 
 Open http://127.0.0.1:8081 and sign in with those, as the chief. Add models and sets under Brigade, and then invite rescuers and at least two mechanics under People. `stet run` prints each invitation's link in place of mailing it. Chiefs can demote or disable each other. `--watch` and the tests need Node 22.15 or later.
 
+When you add sets, only commas and new lines separate their numbers. A space doesn't, so "KW 7" is one set, and so is "A-1 A-2". "W-01..W-12" stands for all twelve.
+
     stet prove              # proves the claims
     stet test --scripts     # runs the tests, and then the built server
 
@@ -55,7 +57,7 @@ For what the server sends to the desk, and to a set's own screen:
 - All that the page shows, "What if" included.
 - The rest of the lists' order, which sets are "already in the workshop", who else has worked on a set, which sets are drawn on each rack, the teams "with every set back", and what would free a minor job.
 - Reading and searching the log, the chart, and the notes that the server words itself.
-- Adding and correcting sets and models, which numbers and names count as the same, and that the policy which is saved is the one that the chief typed.
+- Adding and correcting sets and models, that the sets which are added are those that the chief was shown, which numbers and names count as the same, and that the policy which is saved is the one that the chief typed.
 - That a stranger sees nothing, that only the chief manages accounts, and that no reply to anyone else depends on an email address.
 - Two people acting at once, lost replies and restarts. The races run on the real routes and store, in about fifty orders each.
 

@@ -56,6 +56,20 @@ test "the chief sees each number before it's saved, and can go back to correct t
   })
 }
 
+test "a number that's taken while the question is open stops the whole batch" {
+  play(() => {
+    chief = ten_fasers().chief
+    tab = chief.open_tab("/brigade")
+    tab.type("Numbers", "W-11, W-12")
+    tab.click("Add sets")
+    _ = chief.send(Server.register.add(chief.send(Server.models.list())[0].id, "W-12"))
+    tab.click("Confirm")
+    expect tab.has_text(css("dialog"), "Two sets can't both be W-12.") and set_counts(chief) == [11]
+    tab.click("Go back")
+    expect tab.value("Numbers") == "W-11, W-12"
+  })
+}
+
 // ## Any run of batches
 
 table Brand | title: Str {

@@ -14,6 +14,14 @@ import ./spelling
 import ./state { State }
 import ./team_proofs { one_set_changes }
 
+// What `add` would save, if it's given this `model_id` and `typed`.
+pub data Batch { model_id: Text, model: Text, typed: Text, numbers: List<SetNumber> }
+
+export query preview(_chief: Staff, db: State, model_id: Text, numbers: Text) -> Batch {
+  model = access.model(db, model_id).name
+  Batch { model_id, model, typed: numbers, numbers: new_numbers(db, numbers) }
+}
+
 // Adds all of the sets or none, and returns their ids.
 export mutation add(
   _chief: Staff,
@@ -24,7 +32,7 @@ export mutation add(
 ) -> List<Text> {
   _ = access.model(db, model_id)
   var ids = List<Text>()
-  for number in set_numbers.parse(numbers) {
+  for number in new_numbers(db, numbers) {
     // For the proofs of `State.rules`: the loop only adds sets on the rack, and their log entries.
     invariant identical(db.models, old db.models) and identical(db.names, old db.names)
     invariant tx.user_id == old tx.user_id and tx.role == old tx.role and tx.now == old tx.now
@@ -58,11 +66,22 @@ export mutation add(
       }
     }
 
-    check_unused(db, none, number, field: "numbers")
     ids.push(logbook.add_set(edit db, edit tx, BreathingSet { number, model_id }))
   }
 
   ids
+}
+
+fn new_numbers(db: State, typed: Str) -> List<SetNumber> {
+  var by_key = Map<Text, SetNumber>()
+  for number in set_numbers.parse(typed) {
+    check_unused(db, none, number, field: "numbers")
+    key = spelling.key(number)
+    if by_key.get(key) is some(earlier) { fail already_used(earlier, "numbers") }
+    by_key[key] = number
+  }
+
+  by_key.values()
 }
 
 pub data Details { number: SetNumber, model_id: Text }
@@ -150,7 +169,9 @@ export mutation restore(_chief: Staff, edit db: State, edit tx: Tx, seen: Seen<S
 // People report a set by its number, so no two may share one.
 fn check_unused(db: State, own_id: Str?, number: Str, field: Str = "number") {
   (other_id, other) = db.sets.find(it => it.number, spelling.key(number)) else return
-  if other_id != own_id {
-    fail calls.invalid("Two sets can't both be {other.number}.", field: field)
-  }
+  if other_id != own_id { fail already_used(other.number, field) }
+}
+
+fn already_used(number: Str, field: Str) -> calls.CallError {
+  calls.invalid("Two sets can't both be {number}.", field: field)
 }

@@ -20,12 +20,27 @@ test "the chief adds sets by the run, and none if a number is taken" with test_t
     tab.type("Model", "W-70")
     tab.type("Numbers", "W-01..W-06, W-09")
     tab.click("Add sets")
+    tab.click("Confirm")
     expect tab.is_visible("Added 7 sets.")
 
+    tab.type("Model", "W-70")
     tab.type("Numbers", "W-08, w-09")
     tab.click("Add sets")
     expect tab.is_visible("Two sets can't both be W-09.")
     expect tab.texts(css(".models small")) == ["0 sets", "7 sets"]
+  })
+}
+
+test "a number that comes twice in a batch is refused, before the question and after it" {
+  play(() => {
+    chief = signed_in("chief")
+    model_id = chief.send(Server.models.add("W-70"))
+    refusal = "Two sets can't both be W-2."
+    expect chief.send(Server.register.preview(model_id, "W-1..W-3, w-2")) fails e
+      and e.message == refusal
+    expect chief.send(Server.register.add(model_id, "W-1..W-3, w-2")) fails e
+      and e.message == refusal
+    expect chief.send(Server.models.list())[0].set_count == 0
   })
 }
 
