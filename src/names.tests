@@ -1,0 +1,79 @@
+// The log shows who did what by name, so no two people get the same one, and none changes unseen.
+import calls { Edit }
+import test_tabs { css }
+import extra/data_table { Query }
+import server/scenarios { TestClient }
+import ./account { UserName }
+import ./brigade { ten_fasers }
+import ./main { play }
+import ./people { id_of }
+import ./history
+
+with scenarios
+
+fn name_at(chief: TestClient, mailbox: Str) -> UserName? {
+  chief.send(Server.people.list()).first_where(it => it.email == "{mailbox}@example.com")?.name
+}
+
+fn rename(chief: TestClient, mailbox: Str, name: UserName) {
+  change = Edit.of(name_at(chief, mailbox) else panic("not listed"), name)
+  _ = chief.send(Server.people.rename(id_of(chief, mailbox), change))
+}
+
+fn invite(chief: TestClient, mailbox: Str, name: UserName) {
+  chief.send(Server.people.invite(name, "{mailbox}@example.com", :rescuer))
+}
+
+// The newest come first.
+fn logged_notes(viewer: TestClient) -> List<Text> {
+  viewer.send(Server.history.search(Query {})).rows.map(row => row.note)
+}
+
+test "nobody is given another person's name, even a disabled one's" {
+  play(() => {
+    chief = ten_fasers().chief
+    if each(false, true) {
+      chief.send(Server.people.set_disabled(id_of(chief, "marek"), true))
+    }
+
+    refusal = "Someone else is already called Marek."
+    expect rename(chief, "ola", "marek") fails e and e.message == refusal
+    expect invite(chief, "new", "Marek") fails e and e.message == refusal
+    expect name_at(chief, "ola") == "Ola" and name_at(chief, "new") is none
+  })
+}
+
+test "the log shows each renaming of a person or a model, with both names" with test_tabs {
+  play(() => {
+    crew = ten_fasers()
+    tab = crew.chief.open_tab("/people")
+    tab.click("Change ola@example.com")
+    tab.click("Correct the name")
+    tab.type("Their name", "marek")
+    tab.click("Save")
+    expect tab.has_text(css("dialog"), "Someone else is already called Marek.")
+    tab.type("Their name", "Ola Nowak")
+    tab.click("Save")
+    tab.visit("/brigade")
+    tab.click("Rename Faser W-70")
+    tab.type("Model's name", "Faser W-70M")
+    tab.click("Save name")
+
+    log = crew.rafal.open_tab("/log")
+    expect log.texts(css("tbody tr:nth-child(1) td"))[..5]
+      == ["Model renamed", "", "From “Faser W-70” to “Faser W-70M”", "2", "Chief"]
+    expect log.texts(css("tbody tr:nth-child(2) td"))[..5]
+      == ["Person renamed", "", "From “Ola” to “Ola Nowak”", "2", "Chief"]
+  })
+}
+
+test "inviting an address again works, and is logged if it changes the name" {
+  play(() => {
+    chief = ten_fasers().chief
+    logged = logged_notes(chief)
+    for _ in 0..2 { invite(chief, "piotr", "Piotr") }
+    expect logged_notes(chief) == logged
+    invite(chief, "piotr", "Piotr Wrona")
+    expect logged_notes(chief) == [Text("From “Piotr” to “Piotr Wrona”")] + logged
+  })
+}
