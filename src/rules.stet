@@ -2,9 +2,11 @@
 // after it, and `State.rules` runs them all after every change.
 import server/saved_state { Tx }
 import ../share/condition { Severity }
+import ../share/events { Event }
 import ./breathing_set { BreathingSet, Job }
 import ./logbook { Entry }
 import ./roles
+import ./spelling
 import ./state { State }
 
 // ## The bench
@@ -87,6 +89,14 @@ pub fn only_chief_names_others(before: State, after: State, tx: Tx) -> Bool {
   roles.is_chief(tx.role) or after.names.all_changes(before.names, (id, _, _) => id == tx.user_id)
 }
 
+// Older data may have a shared name, so this isn't a unique index, and tests only the new names.
+pub fn new_names_are_unused(before: State, after: State) -> Bool {
+  after.names.all_changes(before.names, (id, _, new_name) => {
+    name = new_name else return true
+    after.names.all().to_list().all(row => row.0 == id or spelling.key(row.1) != spelling.key(name))
+  })
+}
+
 pub fn only_chief_keeps_register(before: State, after: State, tx: Tx) -> Bool {
   same_models = after.models.all_changes(before.models, (_, _, _) => false)
   same_entries = after.sets.all_new_values(
@@ -123,11 +133,27 @@ pub fn changes_are_logged(before: State, after: State) -> Bool {
 
 pub fn policy_is_logged(before: State, after: State) -> Bool {
   (after.team_size, after.minimum) == (before.team_size, before.minimum)
-    or has_new_entry(before, after, none)
+    or not after.log.all_changes(before.log, (_, _, entry) => entry?.event is not some(:policy_set))
 }
 
-// An entry with no set is about the policy.
-fn has_new_entry(before: State, after: State, set_id: Text?) -> Bool {
+pub fn renamings_are_logged(before: State, after: State) -> Bool {
+  after.names.all_changes(before.names, (_, was, name) => is_logged(before, after, :person_renamed, was, name))
+    and after.models.all_changes(before.models, (_, was, model) => is_logged(before, after, :model_renamed, was?.name, model?.name))
+}
+
+// A name that's added or removed needs no entry.
+fn is_logged(before: State, after: State, event: Event, was: Str?, name: Str?) -> Bool {
+  was is none or name is none or was == name or not after.log.all_changes(before.log, (_, _, entry) => {
+    not (entry is some(new) and new.event == event and is_renaming(new, was, name))
+  })
+}
+
+fn is_renaming(entry: Entry, old_name: Str?, new_name: Str?) -> Bool {
+  (some(was), some(name)) = (old_name, new_name) else return false
+  was != name and entry.note == "From “{was}” to “{name}”"
+}
+
+fn has_new_entry(before: State, after: State, set_id: Text) -> Bool {
   // The first claim carries the proof through a batch of new sets, and the second keeps it honest.
   claim every key: Text {
     if after.log.has_same_origin(before.log)
@@ -180,17 +206,27 @@ pub fn entries_have_true_figures(before: State, after: State, tx: Tx) -> Bool {
 pub fn entries_say_what_happened(before: State, after: State) -> Bool {
   after.log.all_changes(before.log, (_, _, new_entry) => {
     entry = new_entry else return true
-    id = entry.set_id else return entry.event is :policy_set and after.policy() != before.policy()
+    id = entry.set_id else return describes_brigade(entry, before, after)
     set = after.sets.get(id) else return false
     was = before.sets.get(id) else return entry.event is :added
     describes(entry, was, set)
   })
 }
 
+// For an entry that isn't about a set.
+fn describes_brigade(entry: Entry, before: State, after: State) -> Bool {
+  match entry.event {
+    :policy_set => after.policy() != before.policy()
+    :person_renamed => not after.names.all_changes(before.names, (_, was, name) => not is_renaming(entry, was, name))
+    :model_renamed => not after.models.all_changes(before.models, (_, was, model) => not is_renaming(entry, was?.name, model?.name))
+    else => false
+  }
+}
+
 fn describes(entry: Entry, was: BreathingSet, set: BreathingSet) -> Bool {
   (old_job, job) = (was.job, set.job)
   match entry.event {
-    :added | :policy_set => false
+    :added | :policy_set | :person_renamed | :model_renamed => false
     :reported_unusable => was.is_retired == set.is_retired and is_report(entry, was, set, :unusable)
     :reported_minor => is_report(entry, was, set, :minor)
     :repair_started => old_job is none and job is not none and not was.counts()

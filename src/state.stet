@@ -171,6 +171,10 @@ pub State is saved_state.Stored {
     )
     proved require kept_names
 
+    kept_unused =
+      tx.keeps_rule("nobody is given another's name", rules.new_names_are_unused(before, after))
+    proved require kept_unused
+
     kept_register = tx.keeps_rule(
       "only the chief keeps the register",
       rules.only_chief_keeps_register(before, after, tx),
@@ -199,6 +203,10 @@ pub State is saved_state.Stored {
     kept_policy_log =
       tx.keeps_rule("every change to the policy is logged", rules.policy_is_logged(before, after))
     proved require kept_policy_log
+
+    kept_renamings =
+      tx.keeps_rule("every renaming is logged", rules.renamings_are_logged(before, after))
+    proved require kept_renamings
 
     kept_figures = tx.keeps_rule(
       "an entry's figures are true",

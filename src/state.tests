@@ -89,10 +89,64 @@ test "only the chief can set someone else's name" {
     == "only the chief can set someone else's name"
 }
 
+test "nobody is given another's name, though older data may share one" {
+  var before = workshop()
+  for id in ["bo", "cy"] { before.names.insert(id, "Jan Nowak-Lis") }
+  expect broken_rule_from(before, "ann", :chief, db => db.names.put("di", "Jan Nowak")) is none
+  expect broken_rule_from(
+    before,
+    "ann",
+    :chief,
+    db => db.names.put(each("cy", "di"), "jan  nowak\u{2013}lis"),
+  ) == "nobody is given another's name"
+}
+
+// Adds an entry that isn't about a set.
+fn log_event(edit db: State, event: Event, note: Str) {
+  db.log.put("later", Entry {
+    ..entry("ann", ""),
+    set_id: none,
+    event,
+    note,
+    teams_before: 1,
+    teams_after: 1,
+  })
+}
+
+test "every renaming is logged as what it is, with both names" {
+  var before = workshop()
+  before.names.insert("bo", "W-70")
+  (truth, both_names) = (each(Event.person_renamed, :model_renamed), "From “W-70” to “New”")
+  (event, note) = (
+    each(Event.person_renamed, :model_renamed),
+    each(both_names, "From “Old” to “New”", "From “W-70” to “Old”"),
+  )
+  is_logged = each(true, false)
+  broken = broken_rule_from(before, "ann", :chief, db => {
+    if truth is :person_renamed {
+      db.names.put("bo", "New")
+    } else {
+      db.models.put("w70", Model { name: "New" })
+    }
+
+    if is_logged { log_event(edit db, event, note) }
+  })
+
+  is_true = is_logged and event == truth and note == both_names
+  expect if is_true { broken is none } else { broken == "every renaming is logged" }
+  expect broken_rule_from(before, "ann", :chief, db => log_event(edit db, event, note))
+    == "an entry says what happened"
+}
+
+fn save_model(edit db: State, id: Str) {
+  if db.models.has(id) { log_event(edit db, :model_renamed, "From “W-70” to “BG4”") }
+  db.models.put(id, Model { name: "BG4" })
+}
+
 test "only the chief keeps the list of models" {
-  (id, model) = (each("w70", "bg4"), Model { name: "BG4" })
-  expect broken_rule("ann", :chief, db => db.models.put(id, model)) is none
-  expect broken_rule("ann", :mechanic, db => db.models.put(id, model))
+  id = each("w70", "bg4")
+  expect broken_rule("ann", :chief, db => save_model(edit db, id)) is none
+  expect broken_rule("ann", :mechanic, db => save_model(edit db, id))
     == "only the chief keeps the register"
 }
 
@@ -138,6 +192,13 @@ test "every change to the policy is logged" {
   rule = "every change to the policy is logged"
   expect broken_rule("ann", :chief, db => db.minimum = 9) == rule
   expect broken_rule("ann", :chief, db => db.team_size = 9) == rule
+
+  under_a_renaming = broken_rule("ann", :chief, db => {
+    db.minimum = 9
+    save_model(edit db, "w70")
+  })
+
+  expect under_a_renaming == rule
 }
 
 test "the log is only added to, in one's own name" {
