@@ -11,8 +11,6 @@
 - **Should reports be limited?** None is refused, and each saves its set's open defects afresh. One
   account that sent 3,000 on one set used 3 GB of disk within three minutes, and a restart then took
   12 seconds. A limit would stop that, but could turn away a real report.
-- **May two people have the same name?** Today they may, and the log doesn't tell them apart. A
-  correction to a person's name or a model's isn't logged either.
 - **Is a team the same size for every model?** Today the chief sets one size for the brigade.
 - **Should the page be in Polish?** It's in English, as the brief is. Polish names and reports are
   kept and searched as they're typed.
@@ -41,6 +39,7 @@
 14. A set that returns from retirement doesn't count until one mechanic has recorded its check and
     another has signed it in.
 15. No take-over removes a set's last possible signer.
+16. Nobody's name changes without an entry in the log.
 
 | | Rescuer | Mechanic | Chief |
 |-|-|-|-|
@@ -86,6 +85,11 @@
 - A set that returns to service keeps its defects and any unfinished job, and gains an "unusable"
   defect in the chief's name: "Back from retirement. Check it before use." That closes like any
   other, so a repair that was recorded earlier doesn't close it.
-- Only the chief corrects a name, and the log then shows the new one throughout.
+- An invitation or a renaming is refused if it gives someone another person's name, compared as set
+  numbers are. Invited and disabled people count. People who share a name in older data may keep it.
+- Only the chief renames a person or a model. That's logged with the old name and the new, and the
+  log then shows the person's new name on their earlier entries too. Inviting an address again under
+  another name is a renaming.
+- A chief who is added by ADMIN_EMAIL is called "Chief", or "Chief 2" and so on if that's taken.
 - The chart covers the last two weeks, or the time since the first entry if that's less. Setting up
   counts as time below the minimum.

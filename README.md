@@ -22,8 +22,9 @@ For every change that the server can make, including any that's added later:
 - A defect closes only when a repair that names it is signed in.
 - A set that returns from retirement gains an "unusable" defect, so it doesn't count until a repair that names that is signed in.
 - Only the chief changes the minimum, the team size, the models, or a set's number, model or retirement. No set is ever deleted, or left without a model.
-- Every change to a set, to the minimum or to the team size gets an entry in the log. The log is only added to, and each entry is in the name of whoever made the change.
-- An entry names something that really happened to its set, and has the true time and minimum. It has the true teams before and after, though for a set that's added this is proved only of the function that adds one.
+- Nobody is given a name that someone else has.
+- Every change to a set, to the minimum or to the team size gets an entry in the log, and so does every renaming of a person or a model. The log is only added to, and each entry is in the name of whoever made the change.
+- An entry names something that really happened, and has the true time and minimum. It has the true teams before and after, though for a set that's added this is proved only of the function that adds one.
 
 For what people do today:
 - A report of up to 500 characters on a set that exists is never refused, and is saved as it was made. After an "unusable" one the set doesn't count, and a milder one doesn't change whether it counts.

@@ -14,6 +14,6 @@ pub table Event      | label: Str {
   retired            | "Retired"
   restored           | "Returned to service"
   policy_set         | "Team size or minimum set"
-  person_renamed | "Person renamed"
-  model_renamed | "Model renamed"
+  person_renamed     | "Person renamed"
+  model_renamed      | "Model renamed"
 }

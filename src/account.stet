@@ -1,8 +1,10 @@
 // Joining, signing in, and a user's own account.
 import calls
+import error
 import server/backend { Password, Session, User }
 import ../share/joining { anyone_may_join }
 import ./account_mail
+import ./names
 import ./roles
 import ./roles { Role }
 import ./state { database, State }
@@ -33,6 +35,10 @@ export mutation join(
   if not anyone_may_join { fail calls.forbidden("You need an invitation to join.") }
   account_mail.check_can_send()
   backend.sign_up_with_code(edit session, email, password, code, database, (draft, user) => {
+    if names.namesake(draft.state, user.id, name) is not none {
+      fail error.conflict("Someone else already has that name.")
+    }
+
     draft.state.names.insert(user.id, name)
   })
 }

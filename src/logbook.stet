@@ -1,4 +1,4 @@
-// Saves each change to a set or to the policy, along with its entry in the log.
+// Saves each change to a set or to the policy, along with its entry in the log, and logs renamings.
 import server/saved_state { Tx }
 import ../share/events { Event }
 import ../share/readiness { Effect, Policy }
@@ -55,6 +55,13 @@ pub fn save_policy(edit db: State, edit tx: Tx, policy: Policy) {
   note = "{policy.team_size.with_noun("set", "sets")} to a team, and a minimum of {policy.minimum}"
   add_entry(edit db, edit tx, none, :policy_set, note, teams_before)
 }
+
+pub fn add_renaming(edit db: State, edit tx: Tx, event: Event, was: Str, name: Str) {
+  teams = db.stock().teams()
+  add_entry(edit db, edit tx, none, event, renaming_note(was, name), teams)
+}
+
+pub fn renaming_note(was: Str, name: Str) -> Text { "From “{was}” to “{name}”" }
 
 fn add_entry(
   edit db: State,

@@ -3,6 +3,7 @@ import calls { Edit }
 import extra/text_order
 import server/backend { Staff, Tx }
 import ./access
+import ./logbook
 import ./spelling
 import ./state { State }
 
@@ -31,11 +32,15 @@ export mutation add(_chief: Staff, edit db: State, edit tx: Tx, name: ModelName)
 export mutation rename(
   _chief: Staff,
   edit db: State,
+  edit tx: Tx,
   id: Text,
   name: Edit<ModelName>,
 ) -> ModelName {
-  new_name = unused_name(db, id, name.over(access.model(db, id).name))
+  was = access.model(db, id).name
+  new_name = unused_name(db, id, name.over(was))
+  if new_name == was { return new_name }
   db.models.put(id, state.Model { name: new_name })
+  logbook.add_renaming(edit db, edit tx, :model_renamed, was, new_name)
   new_name
 }
 

@@ -2,11 +2,11 @@
 import calls { Edit }
 import test_tabs { css }
 import extra/data_table { Query }
-import server/scenarios { TestClient }
-import ./account { UserName }
+import server/scenarios { TestClient, start }
+import ./account { Profile, signed_in }
 import ./brigade { ten_fasers }
 import ./main { play }
-import ./people { id_of }
+import ./people { accept, id_of, send_invitation }
 import ./history
 
 with scenarios
@@ -75,5 +75,35 @@ test "inviting an address again works, and is logged if it changes the name" {
     expect logged_notes(chief) == logged
     invite(chief, "piotr", "Piotr Wrona")
     expect logged_notes(chief) == [Text("From “Piotr” to “Piotr Wrona”")] + logged
+  })
+}
+
+test "an invited person's name is taken too, and a refused invitation leaves their link working" {
+  play(() => {
+    chief = ten_fasers().chief
+    code = send_invitation(chief, "Piotr", :mechanic)
+    expect rename(chief, "ola", " PIO\u{200b}TR") fails e
+      and e.message.contains("already called Piotr")
+    expect invite(chief, "piotr", "Ola") fails e and e.message.contains("already called Ola")
+    expect accept("Piotr", code).send(Server.account.me())
+      == Profile { name: "Piotr", role: :mechanic }
+  })
+}
+
+test "someone who shares a name in older data can keep it, or be given a free one" {
+  var db = State {}, tx = saved_state.fake_tx("chief", Moment.epoch())
+  for id in ["marek", "ola"] { db.names.insert(id, "Marek") }
+  save(edit db, edit tx, "ola", "Marek")
+  expect db.log.size() == 0
+  save(edit db, edit tx, "ola", "Ola")
+  expect db.log.all().values().map(entry => entry.note) == ["From “Marek” to “Ola”"]
+}
+
+test "a new ADMIN_EMAIL adds a chief, with a name of their own" {
+  play(() => {
+    invite(signed_in("chief"), "deputy", "chief 2")
+    expect signed_in("chief").send(Server.account.me()).name == "Chief"
+    start(["ADMIN_EMAIL=next@example.com"])
+    expect signed_in("next").send(Server.account.me()) == Profile { name: "Chief 3", role: :chief }
   })
 }

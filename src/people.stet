@@ -11,6 +11,7 @@ import server/password_reset
 import server/rules
 import ./account { UserName }
 import ./account_mail
+import ./names
 import ./roles
 import ./roles { Role }
 import ./state { database, State }
@@ -23,7 +24,10 @@ pub fn add_first_chief() {
     "ADMIN_PASSWORD",
     database,
     Role.chief.rank(),
-    (draft, chief) => { draft.state.names.insert(chief.id, "Chief") },
+    (draft, chief) => {
+      name = names.for_new_chief(draft.state, chief.id)
+      draft.state.names.insert(chief.id, name)
+    },
   )
 }
 
@@ -77,7 +81,7 @@ Invitation is backend.Change {
   fn save(self, staff: Staff, edit db: State, edit tx: Tx) {
     member = password_reset.invite(edit tx, @email, members.as_staff(staff), database)
     members.set_role(edit tx, member.id, @role.rank(), members.as_staff(staff), database)
-    db.names.put(member.id, @name)
+    names.save(edit db, edit tx, member.id, @name)
   }
 }
 
@@ -88,9 +92,15 @@ export mutation withdraw(staff: Staff, edit db: State, edit tx: Tx, id: Text) {
 }
 
 // People can't rename themselves, since the log shows who did what by name.
-export mutation rename(_: Staff, edit db: State, id: Text, name: Edit<UserName>) -> UserName {
+export mutation rename(
+  _: Staff,
+  edit db: State,
+  edit tx: Tx,
+  id: Text,
+  name: Edit<UserName>,
+) -> UserName {
   new_name = name.over(db.names.get(id) else fail calls.not_found("There's no such person."))
-  db.names.put(id, new_name)
+  names.save(edit db, edit tx, id, new_name)
   new_name
 }
 

@@ -1,7 +1,7 @@
 // Several people act at the same moment, while the server's tasks run in many orders. The longer a
 // scene is, the fewer orders Stet tries. So these run the real routes, rules and store, but with no
 // page or mail, and with the brigade already there.
-import calls { Seen }
+import calls { Edit, Seen }
 import cores
 import tasks
 import server/backend
@@ -15,12 +15,16 @@ import ./bench
 import ./breathing_set { BreathingSet }
 import ./cards { SetCard, Sight }
 import ./logbook
+import ./people
 import ./reports
 import ./roles { Role }
 import ./routes
-import ./state { Model, database }
+import ./state { Model, UserName, database }
 
 with scenarios
+
+// They have just their names, which are their ids too.
+const rescuers: List<UserName> = ["Rafal", "Zofia"]
 
 // A team takes five sets, and the minimum is two teams. The sets are W-1 on and D-1 on, and each
 // one's id is its number. Marek, Ola and Piotr are mechanics.
@@ -31,6 +35,7 @@ fn add_brigade(w70: Int, bg4: Int) {
     database,
     Role.chief.rank(),
     (draft, _) => {
+      for name in rescuers { draft.state.names.insert(name, name) }
       for (model_id, count) in [("W", w70), ("D", bg4)] {
         draft.state.models.insert(model_id, Model { name: "Model {model_id}" })
         for n in 1..=count {
@@ -155,5 +160,17 @@ test "a report and a signature that come together leave the set unusable" {
 
     after = card(ola, "W-1")
     expect after.effect.before == 2 and after.defects.size == 1
+  })
+}
+
+test "of two people who are given one name together, one gets it" {
+  race(w70: 1, bg4: 0, () => {
+    chief = signed_in("chief")
+    replies = simulate(only: [], () => tasks.map_index(2, i => {
+      chief.post_call(Server.people.rename(rescuers[i], Edit.of(rescuers[i], "Jan")))
+    }))
+
+    expect replies.count(reply => reply.status() == 200) == 1
+    expect replies.count(reply => reply.contains("already called Jan")) == 1
   })
 }

@@ -4,7 +4,7 @@ import server/saved_state { Tx }
 import ../share/condition { Severity }
 import ../share/events { Event }
 import ./breathing_set { BreathingSet, Job }
-import ./logbook { Entry }
+import ./logbook { Entry, renaming_note }
 import ./roles
 import ./spelling
 import ./state { State }
@@ -136,21 +136,35 @@ pub fn policy_is_logged(before: State, after: State) -> Bool {
     or not after.log.all_changes(before.log, (_, _, entry) => entry?.event is not some(:policy_set))
 }
 
-pub fn renamings_are_logged(before: State, after: State) -> Bool {
-  after.names.all_changes(before.names, (_, was, name) => is_logged(before, after, :person_renamed, was, name))
-    and after.models.all_changes(before.models, (_, was, model) => is_logged(before, after, :model_renamed, was?.name, model?.name))
-}
-
 // A name that's added or removed needs no entry.
-fn is_logged(before: State, after: State, event: Event, was: Str?, name: Str?) -> Bool {
-  was is none or name is none or was == name or not after.log.all_changes(before.log, (_, _, entry) => {
-    not (entry is some(new) and new.event == event and is_renaming(new, was, name))
+pub fn renamings_are_logged(before: State, after: State) -> Bool {
+  people_logged = after.names.all_changes(before.names, (_, old_name, new_name) => {
+    (some(was), some(name)) = (old_name, new_name) else return true
+    has_new_note(before, after, :person_renamed, renaming_note(was, name))
+  })
+
+  people_logged and after.models.all_changes(before.models, (_, old_model, new_model) => {
+    (some(was), some(model)) = (old_model, new_model) else return true
+    has_new_note(before, after, :model_renamed, renaming_note(was.name, model.name))
   })
 }
 
-fn is_renaming(entry: Entry, old_name: Str?, new_name: Str?) -> Bool {
-  (some(was), some(name)) = (old_name, new_name) else return false
-  was != name and entry.note == "From “{was}” to “{name}”"
+fn has_new_note(before: State, after: State, event: Event, note: Text) -> Bool {
+  // This shows a proof which entry to look at.
+  claim every key: Text {
+    if after.log.has_same_origin(before.log)
+        and before.log.row(key) is none
+        and after.log.row(key) is some(entry)
+        and entry.event == event
+        and entry.note == note {
+      result
+    }
+  }
+
+  not after.log.all_changes(
+    before.log,
+    (_, _, entry) => entry is not some(new) or new.event != event or new.note != note,
+  )
 }
 
 fn has_new_entry(before: State, after: State, set_id: Text) -> Bool {
@@ -217,10 +231,18 @@ pub fn entries_say_what_happened(before: State, after: State) -> Bool {
 fn describes_brigade(entry: Entry, before: State, after: State) -> Bool {
   match entry.event {
     :policy_set => after.policy() != before.policy()
-    :person_renamed => not after.names.all_changes(before.names, (_, was, name) => not is_renaming(entry, was, name))
-    :model_renamed => not after.models.all_changes(before.models, (_, was, model) => not is_renaming(entry, was?.name, model?.name))
+    :person_renamed => after.names.all().to_list().any(((id, name)) => {
+      before.names.get(id) is some(was) and is_renaming(entry, was, name)
+    })
+    :model_renamed => after.models.all().to_list().any(((id, model)) => {
+      before.models.get(id) is some(was) and is_renaming(entry, was.name, model.name)
+    })
     else => false
   }
+}
+
+fn is_renaming(entry: Entry, was: Str, name: Str) -> Bool {
+  was != name and entry.note == renaming_note(was, name)
 }
 
 fn describes(entry: Entry, was: BreathingSet, set: BreathingSet) -> Bool {

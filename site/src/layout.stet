@@ -79,7 +79,12 @@ view NavLink(href: Href, children: view()) {
 pub view Field(label: Str, ...input) {<div><label>{label} <input .../></label></div>}
 
 // The foot of a form that's in a dialog.
-pub view DialogButtons(accept: Str, decline: Str = "Cancel", is_destructive: Bool = false, on.cancel) {
+pub view DialogButtons(
+  accept: Str,
+  decline: Str = "Cancel",
+  is_destructive: Bool = false,
+  on.cancel,
+) {
   <footer>
     <button type="button" class="ghost" on.click={on.cancel()}>{decline}</button>
     <button class={if is_destructive { "danger" } else { "primary" }}>

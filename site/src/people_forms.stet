@@ -44,7 +44,9 @@ pub view NameForm(person: Person, on.close) {
     >
       <h2>"Correct the name"</h2>
       <Field label="Their name" value={edit @draft} required/>
-      <p class="muted">"The log will show the new name on their earlier entries too."</p>
+      <p class="muted">
+        "The log will record this, and show the new name on their earlier entries too."
+      </p>
       <DialogButtons accept="Save" on.cancel={on.close()}/>
     </form>
   </Dialog>
