@@ -1,6 +1,6 @@
 import test_tabs { css }
-import server/scenarios { becomes_true }
-import ./brigade { sign_off, teams }
+import server/scenarios { becomes_true, wait }
+import ./brigade { record_repair, report, sign_off, start_work, teams, ten_fasers }
 import ./busy_day { busy_day }
 import ./main { play }
 
@@ -38,5 +38,26 @@ test "a plan stays right when a part of it comes true" {
     sign_off(crew.marek, "D-09")
     expect becomes_true(5s, () => tab.texts(css(".facts dd")) == ["3 teams", "None", "D-04"])
     expect tab.is_visible("3 teams in this plan")
+  })
+}
+
+test "a step that has come true leaves the plan for good, even if the page didn't see it" {
+  play(() => {
+    crew = ten_fasers()
+    report(crew.rafal, "W-01", :unusable)
+    start_work(crew.marek, "W-01")
+    record_repair(crew.marek, "W-01")
+    tab = crew.chief.open_tab("/what-if")
+    tab.click("W-01")
+    expect tab.is_visible("2 teams in this plan")
+
+    tab.set_network(each(:ok, :offline))
+    sign_off(crew.ola, "W-01")
+    wait(5s)
+    report(crew.rafal, "W-01", :unusable)
+    tab.set_network(:ok)
+    wait(1m)
+    expect tab.texts(css(".facts dd")) == ["1 team", "None", "None"]
+    expect tab.is_visible("1 team in this plan")
   })
 }
