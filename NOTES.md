@@ -91,5 +91,7 @@
   log then shows the person's new name on their earlier entries too. Inviting an address again under
   another name is a renaming.
 - A chief who is added by ADMIN_EMAIL is called "Chief", or "Chief 2" and so on if that's taken.
+- A "What if" step leaves the plan for good once it has come true, which is when its set counts
+  again, or stops counting. A sign-in that leaves the set unusable doesn't make "Get back" true.
 - The chart covers the last two weeks, or the time since the first entry if that's less. Setting up
   counts as time below the minimum.

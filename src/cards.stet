@@ -21,6 +21,7 @@ pub data SetCard {
   model_id: Text,
   model: Text,
   status: Status,
+  moves: Int,  // goes up each time that it begins or ceases to count
   defects: List<DefectCard>,
   effect: Effect,        // of taking it away if it counts, and otherwise of getting it back
   must_wait: Bool,       // whether the minimum keeps it on the rack
@@ -155,6 +156,7 @@ fn card(db: State, user: User, stock: Stock, id: Str, set: BreathingSet) -> SetC
     model_id: set.model_id,
     model: db.models.get(set.model_id)?.name else panic("every set has a model"),
     status: set.status(),
+    moves: db.log.count_by(it => it.moved_set, id),
     defects: set.defects.map(defect => defect_card(db, set, defect)),
     effect: effect(stock, set),
     must_wait: set.counts() and not stock.can_spare(set.model_id),

@@ -16,6 +16,8 @@ pub data Entry {
   teams_before: Int,
   teams_after: Int,
   minimum: Int,
+  // whether its set began or ceased to count, though older entries don't say
+  is_move: Bool = false,
 }
 
 pub fn add_set(edit db: State, edit tx: Tx, take set: BreathingSet) -> Text {
@@ -43,8 +45,9 @@ pub fn save_set(
   claim result.before == true_teams(old db) and result.after == true_teams(db)
 
   teams_before = db.stock().teams()
+  is_move = db.sets.get(id) is some(was) and was.counts() != set.counts()
   db.sets.put(id, set)
-  add_entry(edit db, edit tx, id, event, note, teams_before)
+  add_entry(edit db, edit tx, id, event, note, teams_before, is_move: is_move)
   Effect { before: teams_before, after: db.stock().teams() }
 }
 
@@ -70,6 +73,7 @@ fn add_entry(
   event: Event,
   note: Str,
   teams_before: Int,
+  is_move: Bool = false,
 ) {
   entry = Entry {
     at: tx.now,
@@ -80,6 +84,7 @@ fn add_entry(
     teams_before,
     teams_after: db.stock().teams(),
     minimum: db.minimum,
+    is_move,
   }
 
   db.log.insert(tx.new_id(), entry)

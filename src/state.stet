@@ -42,11 +42,13 @@ pub SetIndexes is store.Indexes<Text, BreathingSet> {
   }
 }
 
-pub data EntryIndexes { set: store.Index<Text> }
+pub data EntryIndexes { set: store.Index<Text>, moved_set: store.Index<Text> }
 
 pub EntryIndexes is store.Indexes<Text, Entry> {
   fn add_keys(edit self, _id: Text, entry: Entry) {
-    if entry.set_id is some(set_id) { @set.add(set_id) }
+    set_id = entry.set_id else return
+    @set.add(set_id)
+    if entry.is_move { @moved_set.add(set_id) }
   }
 }
 

@@ -7,9 +7,9 @@ import ./layout { Shell }
 import ./parts { teams }
 import ./racks { Legend, RackRow, TeamCount, Tile }
 
-// Whether each set that has been pressed is supposed to count, by its id. It says where the set
-// ends up, and not that it moves, so a plan stays right when someone carries out a part of it.
-type Plan = Map<Text, Bool>
+// Each pressed set's `moves` when it was pressed, by its id. Once the set really moves, its step
+// has come true and never applies again, even if the page was asleep until the set had moved back.
+type Plan = Map<Text, Int>
 
 view WhatIfScreen() at "/what-if" in Shell {
   live today = await Server.desk.today()
@@ -24,11 +24,7 @@ view WhatIfScreen() at "/what-if" in Shell {
   live taken = @today.racks.flat_map(rack => rack.ready.filter(card => is_moved(card, @plan)))
 
   fn press(card: SetCard) {
-    if is_moved(card, @plan) {
-      _ = @plan.swap_remove(card.id)
-    } else {
-      @plan[card.id] = not card.status.counts
-    }
+    if is_moved(card, @plan) { _ = @plan.swap_remove(card.id) } else { @plan[card.id] = card.moves }
 
     Window.focus("set-{card.id}")  // Its button is drawn afresh in another group.
   }
@@ -85,8 +81,8 @@ view WhatIfScreen() at "/what-if" in Shell {
   </p>
 }
 
-fn would_count(card: SetCard, plan: Plan) -> Bool { plan.get(card.id) else card.status.counts }
-fn is_moved(card: SetCard, plan: Plan) -> Bool { would_count(card, plan) != card.status.counts }
+fn is_moved(card: SetCard, plan: Plan) -> Bool { plan.get(card.id) == card.moves }
+fn would_count(card: SetCard, plan: Plan) -> Bool { card.status.counts != is_moved(card, plan) }
 
 fn as_planned(rack: Rack, plan: Plan) -> Rack {
   sets = rack.ready + rack.away
