@@ -1,19 +1,7 @@
 # Notes
 
 ## Open questions
-- **May a spare set go for minor work while the brigade is already below the minimum?** Taking it
-  costs no team, but it does "leave fewer teams than the minimum". Today it has to wait, which is
-  the safer reading: that spare is part of the next team.
-- **May the chief repair a set, or sign one in?** The brief gives both to mechanics, so today the
-  chief may do neither.
-- **May a mechanic take a set that they've just reported unusable?** Today they may, since a report
-  is always believed. That's a way round the minimum, which only the log would show.
-- **Should reports be limited?** None is refused, and each saves its set's open defects afresh. One
-  account that sent 3,000 on one set used 3 GB of disk within three minutes, and a restart then took
-  12 seconds. A limit would stop that, but could turn away a real report.
-- **Is a team the same size for every model?** Today the chief sets one size for the brigade.
-- **Should the page be in Polish?** It's in English, as the brief is. Polish names and reports are
-  kept and searched as they're typed.
+None.
 
 ## Rules that always hold
 1. A set counts only while it's on the rack, isn't retired, and has no open "unusable" report.
@@ -51,9 +39,15 @@
 
 ## Other rules
 - Nobody joins by themselves. The chief invites each person.
+- The chief does no bench work.
+- There's one team size, for every model.
+- The page is in English. Polish names and reports are kept and searched as they're typed.
 - A new brigade starts with five sets to a team and a minimum of two teams.
 - The chief may raise the minimum above what the brigade has. Work that's already on the bench goes
   on.
+- While the brigade is below the minimum, a spare's minor work waits too.
+- A report is always believed, even if its author then takes the set.
+- Reports aren't limited in number.
 - A report, a record of work or a reason has up to 500 characters.
 - A new set counts at once. Up to 200 can be added at a time, and either all are added or none.
 - With several models, none is chosen until the chief picks one, for each batch. Before anything is

@@ -1,6 +1,6 @@
 # Enough Sets for a Team
 
-The defect desk of a mine rescue workshop, written in Stet. Rescuers report defects in their breathing sets, mechanics repair them, and a second mechanic signs each one back in. The desk counts the complete teams, puts first the repairs that would complete another, and says which minor jobs must wait. "What if" tries several repairs and services together, and the log shows what each change did to the teams. NOTES.md has the rules, and the open questions.
+The defect desk of a mine rescue workshop, written in Stet. Rescuers report defects in their breathing sets, mechanics repair them, and a second mechanic signs each one back in. The desk counts the complete teams, puts first the repairs that would complete another, and says which minor jobs must wait. "What if" tries several repairs and services together, and the log shows what each change did to the teams. NOTES.md has the rules.
 
 ## Starting it
     ADMIN_EMAIL=chief@example.com ADMIN_PASSWORD=a-password stet run --watch
@@ -8,6 +8,8 @@ The defect desk of a mine rescue workshop, written in Stet. Rescuers report defe
 Open http://127.0.0.1:8081 and sign in with those, as the chief. Add models and sets under Brigade, and then invite rescuers and at least two mechanics under People. `stet run` prints each invitation's link in place of mailing it. Chiefs can demote or disable each other. `--watch` and the tests need Node 22.15 or later.
 
 When you add sets, only commas and new lines separate their numbers. A space doesn't, so "KW 7" is one set, and so is "A-1 A-2". "W-01..W-12" stands for all twelve.
+
+Reports aren't limited, and thousands on one set can fill the disk. If an account floods them, the chief can disable it under People.
 
     stet prove              # proves the claims
     stet test --scripts     # runs the tests, and then the built server
