@@ -81,6 +81,9 @@ export query today(user: User, db: State) -> Desk {
 }
 
 fn rack(sets: [SetCard], model: Model) -> Rack {
+  claim result.ready.size
+    == sets.count(card => card.model_id == result.model_id and card.status.counts)
+
   own = sets.filter(card => card.model_id == model.id)
   Rack {
     model_id: model.id,

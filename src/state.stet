@@ -232,7 +232,14 @@ pub State is saved_state.Stored {
       checks.keeps_rule("every set has a model", rules.every_set_has_a_model(before, after))
     proved require kept_models
 
-    // That guard reads an index. This shows that it's enough, in terms of the rows alone.
+    // That guard reads an index. These show that it's enough, in terms of the rows alone. The first
+    // is a step for a start, where every set is new.
+    proved require every id: Text {
+      if checks.have_passed() and before.sets.row(id) is none and after.sets.row(id) is some(set) {
+        after.models.row(set.model_id) is not none
+      }
+    }
+
     proved require if sets_have_models(before) and checks.have_passed() { sets_have_models(after) }
   }
 }
