@@ -56,6 +56,28 @@ test "the chief sees each number before it's saved, and can go back to correct t
   })
 }
 
+test "a batch that's been added isn't offered again after a reload or Back" {
+  play(() => {
+    chief = ten_fasers().chief
+    _ = chief.send(Server.models.add("BioPak 240R"))
+    tab = chief.open_tab("/brigade")
+    tab.type("Model", "Faser W-70")
+    tab.type("Numbers", "W-11..W-210")
+    tab.click("Add sets")
+    expect tab.is_focused(css("dialog h2")) and tab.count(css("dialog li")) == 200
+    tab.click("Confirm")
+    if each(true, false) {
+      tab.reload()
+    } else {
+      tab.click("Log")
+      tab.back()
+    }
+
+    expect tab.value("Model") == "" and tab.value("Numbers") == ""
+    expect not tab.has_text(css("body"), "W-11..W-210")
+  })
+}
+
 test "a number that's taken while the question is open stops the whole batch" {
   play(() => {
     chief = ten_fasers().chief

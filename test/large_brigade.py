@@ -50,7 +50,9 @@ with server(ADMIN_EMAIL=CHIEF["email"], ADMIN_PASSWORD=CHIEF["password"]):
     call("account/sign_in", **CHIEF)
     for prefix in "ABC":
         model_id = call("models/add", name=f"Model {prefix}")
-        ids = call("register/add", model_id=model_id, numbers=f"{prefix}-1..{prefix}-200")
+        batch = {"model_id": model_id, "numbers": f"{prefix}-1..{prefix}-200"}
+        assert call("register/preview", **batch)["numbers"][199] == f"{prefix}-200"
+        ids = call("register/add", **batch)
         for i, set_id in enumerate(ids[:102]):
             severity = "unusable" if i < 51 else "minor"
             call("reports/add", set_id=set_id, severity=severity, description="ż" * 500)

@@ -53,7 +53,8 @@ view ConfirmBatch(batch: Batch, on.add, on.close) {
         await on.close()
       }
     >
-      <h2>"Add {@sets} of {batch.model}?"</h2>
+      // If a button had the focus, a long list would open at its end, with the model out of sight.
+      <h2 tabindex="-1" autofocus>"Add {@sets} of {batch.model}?"</h2>
       <p class="muted">"Each box is one set, with its number as it will be saved."</p>
       <ul class="numbers">
         for number in batch.numbers { <li>{number}</li> }
