@@ -57,10 +57,11 @@ For what the server sends to the desk, and to a set's own screen:
 - The compiler checks that no change skips its proof, and that of the app's own code only src/people.stet looks up an account, which is where email addresses are.
 
 ## What's only tested
-- All that the page shows, "What if" included.
+- All that the page shows, "What if" included, and how it knows that a step has come true.
 - The rest of the lists' order, which sets are "already in the workshop", who else has worked on a set, which sets are drawn on each rack, the teams "with every set back", and what would free a minor job.
 - Reading and searching the log, the chart, and the notes that the server words itself.
 - Adding and correcting sets and models, that the sets which are added are those that the chief was shown, which numbers and names count as the same, and that the policy which is saved is the one that the chief typed.
+- That an invitation or a renaming with a free name goes through, and the name that a new chief gets.
 - That a stranger sees nothing, that only the chief manages accounts, and that no reply to anyone else depends on an email address.
 - Two people acting at once, lost replies and restarts. The races run on the real routes and store, in about fifty orders each.
 
@@ -80,5 +81,7 @@ For a hosting service, run `stet release --verify --target x86_64-linux-gnu` and
 - DATA is the folder that it saves in, which has to be on a disk that lasts. After the first start, set DATA_THERE=1, so that it won't start empty if that disk is missing. Back it up with `out/backup --from FOLDER --to NEW_FOLDER`, and never with cp.
 - ADMIN_EMAIL and ADMIN_PASSWORD add the chief. Use an address that's yours, since its mail can reset the password. If no chief can sign in, a new address adds another.
 - SMTP is the mail relay's HOST:PORT, and SMTP_LOGIN is user:password@HOST if it needs a login. MAIL_FROM is the sender's address, and SITE_URL is where a mail's links lead.
+
+Back up before an upgrade, since an earlier release may refuse data that a later one has opened.
 
 It won't start on data from an earlier release in which two sets or two models differ only in their spaces, dashes or invisible characters. Its log has their ids, and the chief can correct one of each pair in that release.
