@@ -1,26 +1,33 @@
 # Notes
 
 ## Open questions
-None.
+- Should the desk warn of a further fall while the brigade is already below the minimum? It doesn't
+  now. It says how far below we are, and the outlook has the days to come.
+- Whose name goes on an overdue entry that midnight didn't cause? By rule 11 it's now whoever made
+  the change: the chief for an interval, a date, a model or a return, and the signer of a service
+  that was already too old.
 
 ## Rules that always hold
-1. A set counts only while it's on the rack, isn't retired, and has no open "unusable" report.
+1. A set counts only while it's on the rack, isn't retired, isn't overdue, and has no open
+   "unusable" report.
 2. A team is a full number of counting sets of one model. Sets of different models never add up to
    a team.
 3. A set that's reported unusable stops counting at once. No report is refused or held back because
    of what it does to the number of teams.
 4. Minor work never starts if it would leave fewer teams than the chief's minimum, even when two
    mechanics act together. Minor work is any work on a set that still counts, routine service too.
-5. The repair of an unusable set never has to wait for the minimum.
+5. Work on an unusable or overdue set never has to wait for the minimum.
 6. A set leaves the bench only when a mechanic signs in its recorded repair.
 7. Nobody signs off their own repair. That goes for everyone who has had the set on their bench
    since it left the rack.
 8. A reported defect is never changed or withdrawn. It closes only when a repair that names it is
    signed in.
 9. A repair that would complete another team is never listed below one that wouldn't.
-10. Only the chief sets the minimum and the size of a team, and keeps the list of models and sets.
-11. Every change to a set, to the minimum or to the team size is logged in the name of whoever made
-    it. An entry says what happened and what it did to the teams, and the log is never rewritten.
+10. Only the chief sets the minimum and the size of a team, and keeps the list of models and sets,
+    with their intervals and the dates of services that weren't signed in here.
+11. Every change to a set, an interval, the minimum or the team size is logged in the name of
+    whoever made it, and what midnight does in no person's. An entry says what happened and what it
+    did to the teams, and the log is never rewritten.
 12. Nobody outside the brigade sees or changes anything, and only the chief sees email addresses.
 13. The desk lists every set that needs work, and says that a minor job must wait just when the
     bench would refuse it for the minimum.
@@ -28,13 +35,18 @@ None.
     another has signed it in.
 15. No take-over removes a set's last possible signer.
 16. Nobody's name changes without an entry in the log.
+17. A set never counts once its due date has passed.
+18. An overdue set counts again only when one mechanic has recorded its service and another has
+    signed it in.
+19. If nobody does anything, each day's teams are what the outlook said they would be.
 
 | | Rescuer | Mechanic | Chief |
 |-|-|-|-|
-| See the desk, the sets and the log | yes | yes | yes |
+| See the desk, the outlook, the sets and the log | yes | yes | yes |
 | Report a defect | yes | yes | yes |
 | Take a set to the bench, record a repair, sign one in or send it back | | yes | |
 | Set the minimum and the team size; add, correct and retire sets | | | yes |
+| Set service intervals, and enter last services | | | yes |
 | Invite people, give roles and disable accounts | | | yes |
 
 ## Other rules
@@ -70,10 +82,11 @@ None.
 - Any mechanic may send a recorded repair back, with a reason, to whoever had the set last.
 - Repairs are listed by how few sets their model lacks for its next team, and those that can't lead
   to a team go last. In a tie, a team that the bench isn't yet seeing to goes first, and then the
-  set with the oldest open "unusable" report. A set whose recorded repair leaves it unusable isn't
+  set with the oldest open "unusable" report. An overdue set is listed as if it had been reported
+  unusable when it became overdue. A set whose recorded work leaves it unusable or overdue isn't
   being seen to.
 - Minor jobs that cost no team are listed first, and those that must wait last. Each is judged as if
-  it were the next to start.
+  it were the next to start. In each group, sets that are due soon come first, earliest date first.
 - The minimum doesn't stop the chief from retiring a set or correcting its model. A set is never
   deleted, and the page takes no reports on one that's retired.
 - A set that returns to service keeps its defects and any unfinished job, and gains an "unusable"
@@ -86,6 +99,33 @@ None.
   another name is a renaming.
 - A chief who is added by ADMIN_EMAIL is called "Chief", or "Chief 2" and so on if that's taken.
 - A "What if" step leaves the plan for good once it has come true, which is when its set counts
-  again, or stops counting. A sign-in that leaves the set unusable doesn't make "Get back" true.
+  again, or stops counting. A sign-in that leaves the set unusable or overdue doesn't make "Get back"
+  true.
 - The chart covers the last two weeks, or the time since the first entry if that's less. Setting up
   counts as time below the minimum.
+
+## The service calendar
+- A model may have a service interval of 14 to 730 days. A set's due date is its last service plus
+  that interval. Days are Polish time, whatever the server's or the reader's zone.
+- The chief enters or corrects a last service, for one set or many, until that set has had a service
+  signed in here. A date can't be in the future, and can't be removed. If one set in a batch is
+  refused, none changes. Dates and intervals are logged with the old value and the new.
+- A set without a date counts. If its model has an interval, the desk lists it under "No service
+  date".
+- From seven days before its date, a set that counts is a minor job, and waits like any other.
+- A set counts through the end of its due date. At midnight it's overdue, whatever the minimum, even
+  on the bench. The log gets one entry, with the missed date and the teams before and after. Sets
+  that run out together are logged one after another, so a lost team shows on just one of them.
+- A server that was off catches up before it serves, and dates each entry at the midnight that it
+  missed. Until a new day has been saved, screens already show it, but nothing that depends on a
+  date is decided. Reports are still taken.
+- A retired set doesn't become overdue until it returns. One that was overdue already stays so.
+- A record of work says whether it included the periodic service, which is never assumed. Any job
+  may, early too. Once it's signed in, the last service is the day of the record. That ends being
+  overdue, unless the new date has passed too, and closes no defect that the record doesn't name.
+- If a new interval, date or model would make sets overdue, the chief is first shown which, and the
+  teams before and after, and confirms or goes back. It's refused if those have changed since. No
+  such change makes an overdue set count again.
+- The outlook has today and the next 30 days, if no more work is done, so a set that's in the
+  workshop never comes back in it. The desk warns of the first day that takes the teams below the
+  minimum, and names the sets that run out by then.
