@@ -16,4 +16,6 @@ pub table Event      | label: Str {
   policy_set         | "Team size or minimum set"
   person_renamed     | "Person renamed"
   model_renamed      | "Model renamed"
+  interval_set       | "Service interval set"
+  last_service_set   | "Last service entered"
 }

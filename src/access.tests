@@ -5,7 +5,7 @@ import server/two_worlds
 import ./account { mailed_code, signed_in }
 import ../share/condition { Severity }
 import ../share/readiness { Policy }
-import ./brigade { brigade, record_repair, report, seen, set_policy, start_work }
+import ./brigade { brigade, date_sets, march, record_repair, report, seen, set_policy, start_work }
 import ./main { play }
 import ./people { invited }
 import ./models
@@ -99,6 +99,7 @@ fn set_up_users(name: Str) -> Customer {
     staff: [copy chief],
     staff_only: [
       "/_calls/people/*", "/_calls/models/*", "/_calls/register/*", "/_calls/policy/update",
+      "/_calls/schedule/*",
     ],
     refused: [
       (leaver, "/_calls/* except {open_to_visitors}"),
@@ -114,6 +115,7 @@ fn fill_workshop(name: Str, chief: TestClient, mechanic: TestClient, colleague: 
   set_policy(chief, Policy { team_size: 1, minimum: 1 })
   model_id = chief.send(Server.models.add("Model {name}"))
   _ = chief.send(Server.register.add(model_id, "{name}-1..{name}-7"))
+  for day in 0..=1 { date_sets(chief, ["{name}-6", "{name}-7"], march(day)) }
   start_work(mechanic, "{name}-1")
   for n in 2..=4 { start_work(colleague, "{name}-{n}") }
   for severity in Severity.all { report(mechanic, "{name}-3", severity) }

@@ -1,4 +1,5 @@
 // A breathing set as it's saved, with its open defects and any work on it.
+import time { Date }
 import ../share/condition { Severity, Status }
 import ./brief
 
@@ -47,6 +48,7 @@ pub data BreathingSet {
   is_retired: Bool = false,
   defects: List<Defect> = [],  // Closed ones are only in the log.
   job: Job? = none,
+  last_service: Date? = none,
 }
 
 // Whether it could go underground now, and so counts toward a team.

@@ -1,17 +1,22 @@
 // A small brigade for scenes to start from.
 import calls { Edit, Seen }
-import server/scenarios { TestClient }
+import time { Date }
+import extra/data_table { Query }
+import server/scenarios { TestClient, checkpoint, wait }
 import ../share/condition { Severity }
 import ../share/readiness { Minimum, Policy }
+import ../share/service { Interval }
 import ./account { signed_in }
 import ./bench
 import ./breathing_set { Note }
 import ./cards { SetCard, Sight }
+import ./history
 import ./models { ModelName }
 import ./people { invited }
 import ./policy
 import ./register
 import ./reports
+import ./schedule { Dated }
 
 // Rafal is a rescuer, and Marek and Ola are mechanics.
 pub data Brigade { chief: TestClient, rafal: TestClient, marek: TestClient, ola: TestClient }
@@ -35,6 +40,19 @@ pub fn ten_fasers() -> Brigade {
   chief = signed_in("chief")
   _ = chief.send(Server.register.add(chief.send(Server.models.add("Faser W-70")), "W-01..W-10"))
   with_crew(chief)
+}
+
+// Those sets, with an interval of 30 days. W-01 is due on 5 March, and the others on 22 March.
+pub fn serviced_fasers() -> Brigade {
+  crew = ten_fasers()
+  interval_is(crew.chief, 30)
+  date_sets(crew.chief, fasers(1, 1), march(-25))
+  date_sets(crew.chief, fasers(2, 10), march(-8))
+  crew
+}
+
+pub fn fasers(first: Int, last: Int) -> List<Text> {
+  List.filled_by(last - first + 1, i => "W-{(first + i).zero_pad(2)}")
 }
 
 fn with_crew(chief: TestClient) -> Brigade {
@@ -86,4 +104,36 @@ pub fn sign_off(mechanic: TestClient, number: Str) {
 pub fn retire_and_return(chief: TestClient, number: Str) {
   _ = chief.send(Server.register.retire(seen(chief, number), "Crushed"))
   _ = chief.send(Server.register.restore(seen(chief, number)))
+}
+
+// ## The service calendar
+
+// Scenes start on 1 March 2027. This counts on into April, and back into February.
+pub fn march(day: Int) -> Date {
+  Date { year: 2027, month: 3, day: 1 }.plus_days(day - 1) else never
+}
+
+pub fn wait_until(moment: Str) { wait(time_until(moment)) }
+
+pub fn time_until(moment: Str) -> Duration {
+  Duration.from_ms((time.parse(moment) else never).ms() - checkpoint().at)
+}
+
+pub fn interval_is(chief: TestClient, interval: Interval?, model: Str = "Faser W-70") {
+  saved = chief.send(Server.models.list()).first_where(it => it.name == model) else never
+  _ = chief.send(Server.schedule.set_interval(saved.id, Edit.of(saved.interval, interval)))
+}
+
+pub fn date_sets(chief: TestClient, numbers: [Text], day: Date) {
+  sets = chief.send(Server.cards.list())
+    .filter(it => numbers.has(it.number))
+    .map(it => Dated { id: it.id, last_service: it.last_service })
+  chief.send(Server.schedule.set_last_service(sets, day))
+}
+
+// The end of the log, in the order that it was written.
+pub fn newest_entries(viewer: TestClient, count: Int) -> List<Text> {
+  viewer.send(Server.history.search(Query {})).rows[..count].reversed().map(row => {
+    "{row.event.label}|{row.number}|{row.note}|{row.author}|{row.effect.before}>{row.effect.after}"
+  })
 }

@@ -1,5 +1,6 @@
 // What the page is told about a set. Every screen draws from the same card.
 import calls { Seen }
+import time { Date }
 import extra/text_order
 import server/backend { User }
 import ../share/condition { Severity, Status }
@@ -23,6 +24,8 @@ pub data SetCard {
   status: Status,
   moves: Int,  // goes up each time that it begins or ceases to count
   defects: List<DefectCard>,
+  last_service: Date?,
+  due_on: Date?,
   effect: Effect,        // of taking it away if it counts, and otherwise of getting it back
   must_wait: Bool,       // whether the minimum keeps it on the rack
   stays_unusable: Bool,  // whether its recorded repair leaves it so
@@ -158,6 +161,8 @@ fn card(db: State, user: User, stock: Stock, id: Str, set: BreathingSet) -> SetC
     status: set.status(),
     moves: db.log.count_by(it => it.moved_set, id),
     defects: set.defects.map(defect => defect_card(db, set, defect)),
+    last_service: set.last_service,
+    due_on: db.due_on(set),
     effect: effect(stock, set),
     must_wait: set.counts() and not stock.can_spare(set.model_id),
     stays_unusable: set.stays_unusable(),

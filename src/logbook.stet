@@ -1,10 +1,14 @@
-// Saves each change to a set or to the policy, along with its entry in the log, and logs renamings.
+// Saves each change to a set, an interval or the policy, along with its entry in the log, and logs
+// renamings.
+import time { Date }
 import server/saved_state { Tx }
 import ../share/events { Event }
 import ../share/readiness { Effect, Policy }
+import ../share/service { Interval }
 import ./breathing_set { BreathingSet }
 import ./brief { true_teams }
-import ./state { State }
+import ./calendar
+import ./state { Model, State }
 
 // `minimum` is the chief's minimum once the change was made.
 pub data Entry {
@@ -59,12 +63,33 @@ pub fn save_policy(edit db: State, edit tx: Tx, policy: Policy) {
   add_entry(edit db, edit tx, none, :policy_set, note, teams_before)
 }
 
+pub fn save_interval(edit db: State, edit tx: Tx, id: Str, was: Model, interval: Interval?) {
+  teams_before = db.stock().teams()
+  model = Model { ..was, interval }
+  db.models.put(id, model)
+  add_entry(edit db, edit tx, none, :interval_set, interval_note(was, model), teams_before)
+}
+
 pub fn add_renaming(edit db: State, edit tx: Tx, event: Event, was: Str, name: Str) {
   teams = db.stock().teams()
   add_entry(edit db, edit tx, none, event, renaming_note(was, name), teams)
 }
 
 pub fn renaming_note(was: Str, name: Str) -> Text { "From “{was}” to “{name}”" }
+
+pub fn interval_note(was: Model, model: Model) -> Text {
+  "{model.name}, from {interval_text(was.interval)} to {interval_text(model.interval)}"
+}
+
+fn interval_text(interval: Interval?) -> Text {
+  if interval is some(days) { "{days} days" } else { "no interval" }
+}
+
+pub fn date_note(was: Date?, day: Date?) -> Text { "From {date_text(was)} to {date_text(day)}" }
+
+fn date_text(date: Date?) -> Text {
+  if date is some(day) { calendar.in_words(day) } else { "no date" }
+}
 
 fn add_entry(
   edit db: State,

@@ -2,18 +2,20 @@
 import calls { Edit }
 import extra/text_order
 import server/backend { Staff, Tx }
+import ../share/service { Interval }
 import ./access
 import ./logbook
 import ./spelling
 import ./state { State }
 
 pub type ModelName = state.ModelName
-pub data Model { key id: Text, name: ModelName, set_count: Int }
+pub data Model { key id: Text, name: ModelName, interval: Interval?, set_count: Int }
 
 pub fn by_name(db: State) -> List<Model> {
   var models = db.models.all().map(row => Model {
     id: row.key(),
     name: row.value().name,
+    interval: row.value().interval,
     set_count: db.sets.count_by(it => it.model, row.key()),
   })
 
@@ -36,10 +38,11 @@ export mutation rename(
   id: Text,
   name: Edit<ModelName>,
 ) -> ModelName {
-  was = access.model(db, id).name
+  model = access.model(db, id)
+  was = model.name
   new_name = unused_name(db, id, name.over(was))
   if new_name == was { return new_name }
-  db.models.put(id, state.Model { name: new_name })
+  db.models.put(id, state.Model { ..model, name: new_name })
   logbook.add_renaming(edit db, edit tx, :model_renamed, was, new_name)
   new_name
 }

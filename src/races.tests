@@ -13,6 +13,7 @@ import server/scenarios { TestClient }
 import ./account { signed_in }
 import ./bench
 import ./breathing_set { BreathingSet }
+import ./calendar
 import ./cards { SetCard, Sight }
 import ./logbook
 import ./people
@@ -59,6 +60,7 @@ fn add_brigade(w70: Int, bg4: Int) {
 fn serve(w70: Int, bg4: Int) -> u8 {
   with saved_state.Store = database.open(state.store_options) {
     add_brigade(w70, bg4)
+    calendar.catch_up()
     cores.each(2, _ => {
       http.serve(
         "127.0.0.1",

@@ -4,6 +4,7 @@ import server/http
 import ./account
 import ./account_mail
 import ./bench
+import ./calendar
 import ./cards
 import ./desk
 import ./history
@@ -13,6 +14,7 @@ import ./policy
 import ./register
 import ./reports
 import ./reset
+import ./schedule
 import ./state { database }
 import ./trend
 
@@ -36,8 +38,10 @@ pub fn add(edit router: backend.Router) {
   register.add_routes(edit router)
   reports.add_routes(edit router)
   reset.add_routes(edit router)
+  schedule.add_routes(edit router)
   trend.add_routes(edit router)
   backend.add_sign_out(edit router, database)
+  router.background(() => calendar.turn_each_midnight())
   router.background(() => account_mail.send_codes(database))
   router.background(() => account_mail.send_links(database))
 }

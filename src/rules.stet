@@ -1,10 +1,12 @@
 // The rules in NOTES.md about saved data. Each compares the State before a change with the State
 // after it, and `State.rules` runs them all after every change.
+import time
 import server/saved_state { Tx }
 import ../share/condition { Severity }
 import ../share/events { Event }
 import ./breathing_set { BreathingSet, Job }
-import ./logbook { Entry, renaming_note }
+import ./calendar
+import ./logbook { Entry, date_note, interval_note, renaming_note }
 import ./roles
 import ./spelling
 import ./state { State }
@@ -83,6 +85,17 @@ pub fn new_defects_are_unrepaired(before: State, after: State) -> Bool {
   })
 }
 
+// ## The service calendar
+
+pub fn last_services_are_vouched_for(before: State, after: State, tx: Tx) -> Bool {
+  after.sets.all_changes(before.sets, (_, old_set, new_set) => {
+    set = new_set else return true
+    if set.last_service == old_set?.last_service { return true }
+    day = set.last_service else return false
+    roles.is_chief(tx.role) and time.days_between(day, calendar.day_of(tx.now)) >= 0
+  })
+}
+
 // ## The chief
 
 pub fn only_chief_names_others(before: State, after: State, tx: Tx) -> Bool {
@@ -145,7 +158,16 @@ pub fn renamings_are_logged(before: State, after: State) -> Bool {
 
   people_logged and after.models.all_changes(before.models, (_, old_model, new_model) => {
     (some(was), some(model)) = (old_model, new_model) else return true
-    has_new_note(before, after, :model_renamed, renaming_note(was.name, model.name))
+    was.name == model.name
+      or has_new_note(before, after, :model_renamed, renaming_note(was.name, model.name))
+  })
+}
+
+pub fn intervals_are_logged(before: State, after: State) -> Bool {
+  after.models.all_changes(before.models, (_, old_model, new_model) => {
+    (some(was), some(model)) = (old_model, new_model) else return true
+    was.interval == model.interval
+      or has_new_note(before, after, :interval_set, interval_note(was, model))
   })
 }
 
@@ -237,6 +259,11 @@ fn describes_brigade(entry: Entry, before: State, after: State) -> Bool {
     :model_renamed => after.models.all().to_list().any(((id, model)) => {
       before.models.get(id) is some(was) and is_renaming(entry, was.name, model.name)
     })
+    :interval_set => after.models.all().to_list().any(((id, model)) => {
+      before.models.get(id) is some(was)
+        and was.interval != model.interval
+        and entry.note == interval_note(was, model)
+    })
     else => false
   }
 }
@@ -248,7 +275,7 @@ fn is_renaming(entry: Entry, was: Str, name: Str) -> Bool {
 fn describes(entry: Entry, was: BreathingSet, set: BreathingSet) -> Bool {
   (old_job, job) = (was.job, set.job)
   match entry.event {
-    :added | :policy_set | :person_renamed | :model_renamed => false
+    :added | :policy_set | :person_renamed | :model_renamed | :interval_set => false
     :reported_unusable => was.is_retired == set.is_retired and is_report(entry, was, set, :unusable)
     :reported_minor => is_report(entry, was, set, :minor)
     :repair_started => old_job is none and job is not none and not was.counts()
@@ -264,6 +291,9 @@ fn describes(entry: Entry, was: BreathingSet, set: BreathingSet) -> Bool {
       and reason == entry.note
     :signed_in => old_job is not none and job is none
     :corrected => (was.number, was.model_id) != (set.number, set.model_id)
+    :last_service_set => was.last_service != set.last_service
+      and entry.note == date_note(was.last_service, set.last_service)
+      and was.job == set.job
     :retired => set.is_retired and not was.is_retired
     :restored => was.is_retired and not set.is_retired and is_report(entry, was, set, :unusable)
   }

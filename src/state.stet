@@ -1,9 +1,11 @@
 // What the server saves. Rows are held in memory, and each change is synced to a log on disk before
 // the reply is sent.
+import time { Date }
 import server/members
 import server/saved_state
 import server/store
 import ../share/readiness { Minimum, Policy, Stock, TeamSize }
+import ../share/service { Interval }
 import ./breathing_set { BreathingSet }
 import ./brief { is_stock_of, ready_sets, sets_have_models, true_teams }
 import ./logbook { Entry }
@@ -20,7 +22,7 @@ pub type UserName = Text
 pub type ModelName = Text
   where not it.is_blank() and it.char_count() <= 60, "Enter a name of up to 60 characters."
 
-pub data Model { name: ModelName }
+pub data Model { name: ModelName, interval: Interval? = none }
 pub data ModelIndexes { name: store.Index<Text> }
 
 pub ModelIndexes is store.Indexes<Text, Model> {
@@ -64,6 +66,9 @@ pub type State {
   // The ids of the active mechanics. A query that reads the State can't also read the accounts, so
   // every change, and each start, copies this from them afresh.
   pub mechanics: List<Text> = [],
+
+  // The day in Poland, which src/calendar.stet turns at each midnight and each start.
+  pub today: Date = Date { year: 1970, month: 1, day: 1 },
 }
 
 pub State is store.Tables
@@ -73,6 +78,12 @@ pub fn State.policy(self) -> Policy {
   claim result.team_size == @team_size and result.minimum == @minimum
 
   Policy { team_size: @team_size, minimum: @minimum }
+}
+
+// The last day on which the set counts, if it has a last service and its model an interval.
+pub fn State.due_on(self, set: BreathingSet) -> Date? {
+  (last, interval) = (try set.last_service, try @models.get(set.model_id)?.interval)
+  last.plus_days(interval) else panic("no service is dated in the future")
 }
 
 // No total is saved, so none can fall out of step with the sets.
@@ -129,7 +140,16 @@ pub State is saved_state.Stored {
   // saved. Each `proved require` has `stet prove` show that no mutation can break that rule.
   fn rules(before: State, after: State, edit tx: saved_state.Tx) {
     // A new table won't compile until it's listed here.
-    State { names: _, models: _, sets: _, log: _, team_size: _, minimum: _, mechanics: _ } = after
+    State {
+      names: _,
+      models: _,
+      sets: _,
+      log: _,
+      team_size: _,
+      minimum: _,
+      mechanics: _,
+      today: _,
+    } = after
 
     kept_minimum =
       tx.keeps_rule("minor work leaves the minimum", rules.minor_work_leaves_minimum(before, after))
@@ -209,6 +229,18 @@ pub State is saved_state.Stored {
     kept_renamings =
       tx.keeps_rule("every renaming is logged", rules.renamings_are_logged(before, after))
     proved require kept_renamings
+
+    kept_intervals = tx.keeps_rule(
+      "every change to an interval is logged",
+      rules.intervals_are_logged(before, after),
+    )
+    proved require kept_intervals
+
+    kept_dates = tx.keeps_rule(
+      "a last service changes only as it may",
+      rules.last_services_are_vouched_for(before, after, tx),
+    )
+    proved require kept_dates
 
     kept_figures = tx.keeps_rule(
       "an entry's figures are true",

@@ -317,6 +317,39 @@ test "no earlier repair names a new defect" {
     == "no earlier repair names a new defect"
 }
 
+// ## The service calendar
+
+// Each of these changes is made on day 0.
+fn day(number: time.DayNumber) -> Date { Date.from_day_number(number) }
+
+fn dated(set: BreathingSet, number: time.DayNumber) -> BreathingSet {
+  BreathingSet { ..set, last_service: day(number) }
+}
+
+test "every change to an interval is logged, with the old and the new" {
+  truth = "W-70, from no interval to 30 days"
+  note = each(truth, "W-70, from no interval to 31 days")
+  broken = broken_rule("ann", :chief, db => {
+    db.models.put("w70", Model { name: "W-70", interval: 30 })
+    log_event(edit db, :interval_set, note)
+  })
+
+  expect if note == truth {
+    broken is none
+  } else {
+    broken == "every change to an interval is logged"
+  }
+
+  expect broken_rule("ann", :chief, db => log_event(edit db, :interval_set, note))
+    == "an entry says what happened"
+}
+
+test "only the chief enters a last service, which isn't in the future and isn't removed" {
+  (role, set) =
+    each((Role.mechanic, dated(mended, 0)), (Role.chief, dated(mended, 1)), (Role.chief, mended))
+  expect broken_by("ann", role, dated(mended, -1), set) == "a last service changes only as it may"
+}
+
 // ## What an entry says
 
 test "an entry's figures are true" {
@@ -388,6 +421,13 @@ fn steps() -> List<Step> {
       was: mended,
       set: BreathingSet { ..mended, number: "W-3" },
       event: :corrected,
+      role: :chief,
+    },
+    Step {
+      was: mended,
+      set: dated(mended, 0),
+      event: :last_service_set,
+      note: "From no date to 1 January 1970",
       role: :chief,
     },
     Step { was: mended, set: retired, event: :retired, role: :chief },

@@ -1,0 +1,60 @@
+// The chief's part in the service calendar: each model's interval, and services done on paper.
+import calls { Edit }
+import time { Date }
+import server/backend { Staff, Tx }
+import ../share/service { Interval }
+import ./access
+import ./breathing_set { BreathingSet }
+import ./calendar
+import ./logbook
+import ./state { State }
+
+export mutation set_interval(
+  _chief: Staff,
+  edit db: State,
+  edit tx: Tx,
+  model_id: Text,
+  change: Edit<Interval?>,
+) -> Interval? {
+  calendar.check_current(db, tx.now)
+  model = access.model(db, model_id)
+  interval = change.over(model.interval)
+  if interval != model.interval {
+    logbook.save_interval(edit db, edit tx, model_id, model, interval)
+  }
+
+  interval
+}
+
+// A set, with its last service as the chief saw it.
+pub data Dated { key id: Text, last_service: Date? }
+
+// Changes all of the sets or none.
+export mutation set_last_service(
+  _chief: Staff,
+  edit db: State,
+  edit tx: Tx,
+  sets: List<Dated>,
+  day: Date,
+) {
+  calendar.check_current(db, tx.now)
+  for dated in sets {
+    set = with_date(db, dated, day)
+    if set.last_service == dated.last_service { continue }
+    note = logbook.date_note(dated.last_service, set.last_service)
+    _ = logbook.save_set(edit db, edit tx, dated.id, set, :last_service_set, note: note)
+  }
+}
+
+fn with_date(db: State, dated: Dated, day: Date) -> BreathingSet {
+  if time.days_between(db.today, day) > 0 {
+    fail calls.invalid("A last service can't be in the future.", field: "day")
+  }
+
+  set = access.set(db, dated.id)
+  if set.last_service != dated.last_service {
+    fail calls.invalid("{set.number}'s last service has changed since you saw it.")
+  }
+
+  BreathingSet { ..set, last_service: day }
+}

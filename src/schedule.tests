@@ -1,0 +1,87 @@
+import server/scenarios
+import ./brigade {
+  card, date_sets, interval_is, march, newest_entries, serviced_fasers, ten_fasers, wait_until,
+}
+import ./main { play }
+import ./models
+
+with scenarios
+
+test "a set is due an interval after its last service, and both are logged, old and new" {
+  play(() => {
+    crew = ten_fasers()
+    date_sets(crew.chief, ["W-01", "W-02"], march(-8))
+    expect card(crew.rafal, "W-01").due_on is none
+    interval_is(crew.chief, 30)
+    date_sets(crew.chief, ["W-01", "W-02"], march(-8))
+    interval_is(crew.chief, 30)
+    date_sets(crew.chief, ["W-01"], march(-25))
+    expect ["W-01", "W-02", "W-03"].map(it => card(crew.rafal, it).due_on)
+      == [some(march(5)), march(22), none]
+
+    interval_is(crew.chief, none)
+    expect newest_entries(crew.rafal, 5) == [
+      "Last service entered|W-01|From no date to 20 February 2027|Chief|2>2",
+      "Last service entered|W-02|From no date to 20 February 2027|Chief|2>2",
+      "Service interval set||Faser W-70, from no interval to 30 days|Chief|2>2",
+      "Last service entered|W-01|From 20 February 2027 to 3 February 2027|Chief|2>2",
+      "Service interval set||Faser W-70, from 30 days to no interval|Chief|2>2",
+    ]
+  })
+}
+
+test "an interval is from 14 to 730 days" {
+  play(() => {
+    chief = ten_fasers().chief
+    model_id = card(chief, "W-01").model_id
+    (days, is_taken) = each((13, false), (14, true), (730, true), (731, false))
+    body = `{"model_id": "ID", "change": {"was": null, "now": DAYS}}`
+      .replace("ID", model_id)
+      .replace("DAYS", "{days}")
+    expect (chief.post("/_calls/schedule/set_interval", body).status() == 200) == is_taken
+    expect chief.send(Server.models.list())[0].interval == if is_taken { days } else { none }
+  })
+}
+
+test "a last service can be today in Poland, and no later" {
+  play(() => {
+    crew = serviced_fasers()
+    wait_until("2027-03-01T22:59:00Z")
+    expect date_sets(crew.chief, ["W-01"], march(2)) fails e
+      and e.message == "A last service can't be in the future."
+    wait_until("2027-03-01T23:00:01Z")
+    date_sets(crew.chief, ["W-01"], march(2))
+  })
+}
+
+test "a mechanic can set neither an interval nor a date" {
+  play(() => {
+    crew = serviced_fasers()
+    model_id = card(crew.marek, "W-01").model_id
+    change = Edit<Interval?>.of(30, 90)
+    expect crew.marek.send(Server.schedule.set_interval(model_id, change)) fails e
+      and e.kind is :forbidden
+    expect crew.marek.send(Server.schedule.set_last_service([], march(1))) fails e
+      and e.kind is :forbidden
+  })
+}
+
+test "a batch that's out of date for one set changes none" {
+  play(() => {
+    chief = serviced_fasers().chief
+    sets = ["W-02", "W-01"].map(it => Dated { id: card(chief, it).id, last_service: march(-8) })
+    expect chief.send(Server.schedule.set_last_service(sets, march(1))) fails e
+      and e.message == "W-01's last service has changed since you saw it."
+    expect card(chief, "W-02").last_service == march(-8)
+  })
+}
+
+test "a model that's renamed keeps its interval" {
+  play(() => {
+    chief = serviced_fasers().chief
+    _ = chief.send(
+      Server.models.rename(card(chief, "W-01").model_id, Edit.of("Faser W-70", "W-70"))
+    )
+    expect card(chief, "W-01").due_on == march(5)
+  })
+}
