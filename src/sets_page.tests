@@ -12,9 +12,9 @@ test "the register lists sets in their natural order, and finds one by its defec
     report(crew.rafal, "W-2", :unusable, "Pęknięty wąż")
     tab = crew.rafal.open_tab("/sets")
     expect tab.texts(css(".row-link"))[8..] == ["W-9", "W-10"]
-    expect tab.texts(css("tbody td"))[..10] == [
-      "W-1", "Ready", "W-70", "", "Without it: 3 → 2 teams",
-      "W-2", "Unusable", "W-70", "Pęknięty wąż", "Once it's back: still 3 teams",
+    expect tab.texts(css("tbody td"))[..12] == [
+      "W-1", "Ready", "W-70", "", "", "Without it: 3 → 2 teams",
+      "W-2", "Unusable", "W-70", "", "Pęknięty wąż", "Once it's back: still 3 teams",
     ]
     tab.type(css("input[type=search]"), "waz")
     expect becomes_true(2s, () => tab.texts(css(".row-link")) == ["W-2"])
@@ -30,7 +30,7 @@ test "a set that its repair leaves unusable isn't said to be of no use to a team
     record_repair(crew.marek, "W-1")
     report(crew.rafal, "W-1", :unusable)
     tab = crew.rafal.open_tab("/sets")
-    expect tab.texts(css("tbody td"))[4] == "It won't count once it's signed in"
+    expect tab.texts(css("tbody td"))[5] == "It won't count once it's signed in"
     tab.click("W-1")
     expect tab.texts(css(".outlook"))
       == ["Its repair leaves it unusable, so it won't count once it's signed in."]

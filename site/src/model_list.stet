@@ -1,6 +1,7 @@
-// The chief's list of models, with forms to add, rename and remove one.
+// The chief's list of models, with forms to add, rename and remove one, and to set its interval.
 import editing { Draft }
 import ../../src/models { Model }
+import ./schedule_forms { IntervalForm }
 
 pub view ModelList(models: List<Model>) {
   <div class="card stack">
@@ -30,13 +31,14 @@ pub view ModelList(models: List<Model>) {
 
 view ModelRow(model: Model) {
   var is_renaming = false
+  var is_setting_interval = false
 
   <li tabindex="-1">
     if @is_renaming {
       <RenameForm model={model} on.close={@is_renaming = false}/>
     } else {
       <div>
-        <strong>{model.name}</strong><small>{model.set_count.with_noun("set", "sets")}</small>
+        <strong>{model.name}</strong><small>{summary(model)}</small>
       </div>
       if model.set_count == 0 {
         <button
@@ -50,8 +52,17 @@ view ModelRow(model: Model) {
       <button class="ghost small" aria-label="Rename {model.name}" on.click={@is_renaming = true}>
         "Rename"
       </button>
+      <button class="ghost small" aria-label="Service interval of {model.name}" on.click={@is_setting_interval = true}>
+        "Interval"
+      </button>
     }
+    if @is_setting_interval { <IntervalForm model={model} on.close={@is_setting_interval = false}/> }
   </li>
+}
+
+fn summary(model: Model) -> Text {
+  sets = model.set_count.with_noun("set", "sets")
+  if model.interval is some(days) { "{sets}, serviced every {days} days" } else { sets }
 }
 
 view RenameForm(model: Model, on.close) {

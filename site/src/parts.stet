@@ -1,6 +1,7 @@
 // The small pieces that several screens draw a set with.
 import icons { Icon }
 import locale
+import time { Date }
 import widgets/relative_time { RelativeTime }
 import ../../share/condition { Status }
 import ../../share/readiness { Effect }
@@ -35,6 +36,8 @@ pub view ChangeBadge(effect: Effect) {
     </span>
   }
 }
+
+pub view Day(day: Date) {<time datetime="{day}">{locale.date(day)}</time>}
 
 pub view StatusBadge(status: Status) {
   <span class="badge set-status is-{status.name}"><StatusIcon status={status}/>{status.label}</span>

@@ -1,4 +1,4 @@
-// What the chief can do to one set: correct its entry, retire it or bring it back.
+// What the chief can do to one set: correct its entry or its date, retire it or bring it back.
 import calls { Seen }
 import editing { Draft }
 import widgets/dialog { Dialog }
@@ -6,10 +6,12 @@ import widgets/toasts
 import ../../src/cards { SetCard, Sight }
 import ../../src/models
 import ../../src/register { Details }
+import ../../src/schedule { Dated }
 import ./layout { DialogButtons, Field }
 import ./parts { effect_text, teams }
+import ./schedule_forms { LastServiceForm }
 
-type OpenForm = correct | retire
+type OpenForm = correct | last_service | retire
 
 pub view SetAdmin(card: SetCard, minimum: Int) {
   live decision = calls.deciding_on(card.sight)
@@ -22,6 +24,7 @@ pub view SetAdmin(card: SetCard, minimum: Int) {
 
   <div class="row">
     <button on.click={@open_form = :correct}>"Correct its entry"</button>
+    <button on.click={@open_form = :last_service}>"Enter last service"</button>
     if card.status is :retired {
       <button on.click={await restore()}>"Return to service"</button>
     } else {
@@ -29,6 +32,9 @@ pub view SetAdmin(card: SetCard, minimum: Int) {
     }
   </div>
   if @open_form is some(:correct) { <CorrectForm card={card} on.close={@open_form = none}/> }
+  if @open_form is some(:last_service) {
+    <LastServiceForm sets={[Dated { id: card.id, last_service: card.last_service }]} subject={card.number} on.close={@open_form = none}/>
+  }
   if @open_form is some(:retire) {
     <RetireForm card={card} minimum={minimum} seen={@decision.seen} on.close={@open_form = none}/>
   }

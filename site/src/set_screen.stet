@@ -1,12 +1,13 @@
 // One set: where it stands, what can be done with it, and all that has happened to it.
 import icons { Icon }
 import locale
+import time { Date }
 import ../../src/cards { SetCard }
 import ../../src/history { LogRow }
 import ../../src/policy
 import ./bench_buttons { BenchButtons }
 import ./layout { Shell }
-import ./parts { ChangeBadge, DefectList, JobSummary, StatusBadge, teams }
+import ./parts { ChangeBadge, Day, DefectList, JobSummary, StatusBadge, teams }
 import ./set_admin { SetAdmin }
 import ../../src/account
 
@@ -34,6 +35,10 @@ view SetScreen(id: Text) at "/sets/{id}" in Shell {
         <p class="outlook">{outlook(@card, @policy.minimum)}</p>
         <DefectList defects={@card.defects}/>
         if @card.job is some(job) { <JobSummary job={job} is_stranded={@card.is_stranded}/> }
+        <dl class="facts">
+          <DateFact label="Last service" date={@card.last_service}/>
+          <DateFact label="Service due" date={@card.due_on}/>
+        </dl>
         <div class="row buttons"><BenchButtons card={@card}/></div>
       </div>
       if @me.role is :chief { <SetAdmin card={@card} minimum={@policy.minimum}/> }
@@ -64,6 +69,13 @@ fn outlook(card: SetCard, minimum: Int) -> Text {
     (false, true) => "It doesn't count now. Getting it back would still leave {later}."
     (false, false) => "It doesn't count now. Getting it back would make {later} in place of {now}."
   }
+}
+
+view DateFact(label: Str, date: Date?) {
+  <div>
+    <dt>{label}</dt>
+    <dd>if date is some(day) { <Day day={day}/> } else { "No date" }</dd>
+  </div>
 }
 
 view HistoryRow(row: LogRow) {

@@ -1,26 +1,34 @@
 // The register: every set, to search, filter and sort.
 import fields
+import time { Date }
 import extra/data_table { DataTable, FilterOption }
 import ../../share/condition { Status }
+import ../../src/account
 import ../../src/cards { SetCard }
+import ../../src/schedule { Dated }
 import ./layout { Shell }
-import ./parts { StatusBadge, effect_text }
+import ./parts { Day, StatusBadge, effect_text }
+import ./schedule_forms { LastServiceForm }
 
-data SetRow { id: Text, number: Text, model: Text, status: Status, defects: Text, outlook: Text }
+data SetRow { id: Text, number: Text, model: Text, status: Status, last_service: Date?, due_on: Date?, defects: Text, outlook: Text }
 
 SetRow is fields.Fields
 
 view SetsScreen() at "/sets" in Shell {
   live all_sets = await Server.cards.list()
+  live me = await Server.account.me()
   live statuses = Status.all.map(status => FilterOption { value: status.name, label: status.label })
   live columns = [
     data_table.column("number", "Set"),
     data_table.column("status", "Status", options: @statuses, cell_class: "card-top"),
     data_table.column("model", "Model", filter: true),
+    data_table.column("due_on", "Service due", searchable: false),
     data_table.column("defects", "Open defects", sortable: false, cell_class: "wrap"),
     data_table.column("outlook", "Effect on teams", sortable: false, searchable: false),
   ]
-  live table = data_table.table(@all_sets.map(set_row), row => row.id, @columns)
+  live table = data_table.table(@all_sets.map(set_row), row => row.id, @columns, selectable: @me.role is :chief)
+  live chosen = @table.selected_rows()
+  var is_dating = false
 
   <title>"Sets"</title>
   <header>
@@ -34,10 +42,24 @@ view SetsScreen() at "/sets" in Shell {
       match field {
         "number" => <a class="row-link" href="/sets/{row.id}">{row.number}</a>
         "status" => <StatusBadge status={row.status}/>
+        "due_on" => if row.due_on is some(day) { <Day day={day}/> }
         else => "{@table.cell_text(row, field)}"
       }
     }
+    view buttons() {
+      if @me.role is :chief {
+        <button disabled={@chosen.is_empty()} on.click={@is_dating = true}>"Enter last service"</button>
+      }
+    }
   </DataTable>
+  if @is_dating {
+    <LastServiceForm
+      sets={@chosen.map(row => Dated { id: row.id, last_service: row.last_service })}
+      subject={if @chosen is [only] { only.number } else { "{@chosen.size} sets" }}
+      on.save={@table.clear_selection()}
+      on.close={@is_dating = false}
+    />
+  }
 }
 
 fn set_row(card: SetCard) -> SetRow {
@@ -47,6 +69,8 @@ fn set_row(card: SetCard) -> SetRow {
     number: card.number,
     model: card.model,
     status: card.status,
+    last_service: card.last_service,
+    due_on: card.due_on,
     defects: card.defects.map(defect => defect.description).join("; "),
     outlook: if card.status is :retired {
       ""

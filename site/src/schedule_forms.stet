@@ -1,0 +1,46 @@
+// The dialogs in which the chief sets a model's service interval, or enters sets' last service.
+import editing { Draft }
+import time { Date }
+import widgets/dialog { Dialog }
+import widgets/toasts
+import ../../src/models { Model }
+import ../../src/schedule { Dated }
+import ./layout { DialogButtons, Field }
+
+pub view IntervalForm(model: Model, on.close) {
+  var draft = Draft.of(model.interval)
+
+  <Dialog aria-label="Service interval" on.close={on.close()}>
+    <form
+      edits={edit @draft}
+      key={model.id}
+      on.submit={
+        await Server.schedule.set_interval(model.id, form)
+        await on.close()
+      }
+    >
+      <h2>"How often is {model.name} serviced?"</h2>
+      <Field label="Days between services" inputmode="numeric" value={edit @draft}/>
+      <small class="muted">"From 14 to 730. Leave it blank, and no set of this model falls due."</small>
+      <DialogButtons accept="Save interval" on.cancel={on.close()}/>
+    </form>
+  </Dialog>
+}
+
+// `subject` says which sets they are.
+pub view LastServiceForm(sets: List<Dated>, subject: Str, on.save, on.close) {
+  fn save(day: Date) {
+    await Server.schedule.set_last_service(sets, day)
+    toasts.show("Saved the last service of {subject}.", kind: :success)
+    await on.save()
+    await on.close()
+  }
+
+  <Dialog aria-label="Enter the last service" on.close={on.close()}>
+    <form on.submit={await save(form)}>
+      <h2>"Enter the last service of {subject}"</h2>
+      <Field label="Last service" name="day" type="date" required/>
+      <DialogButtons accept="Save date" on.cancel={on.close()}/>
+    </form>
+  </Dialog>
+}
