@@ -18,4 +18,6 @@ pub table Event      | label: Str {
   model_renamed      | "Model renamed"
   interval_set       | "Service interval set"
   last_service_set   | "Last service entered"
+  service_recorded   | "Periodic service recorded"
+  service_signed_in  | "Periodic service signed in"
 }

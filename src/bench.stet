@@ -7,13 +7,22 @@ import ./access
 import ./access { Action }
 import ./breathing_set { BreathingSet, Job, Note, Repair }
 import ./brief { is_fit, is_mended, is_stranded, may_do, must_wait, teams_once_moved, true_teams }
+import ./calendar
 import ./cards { Sight }
 import ./logbook
 import ./state { State }
 import ./team_proofs { one_model_changes, one_set_changes }
 
-// The set that `user` is deciding about, if it's their turn and their screen is up to date.
-spec fn allowed(db: State, user: User, seen: Seen<Sight>, action: Action) -> BreathingSet? {
+// The set that `user` is deciding about, if it's their turn, and their screen and the calendar are
+// up to date.
+spec fn allowed(
+  db: State,
+  now: Moment,
+  user: User,
+  seen: Seen<Sight>,
+  action: Action,
+) -> BreathingSet? {
+  if db.today != calendar.day_of(now) { return none }
   set = try db.sets.row(seen.value.id)
   if may_do(db, user, action, set) and cards.is_up_to_date(db, seen.value, set) {
     set
@@ -25,7 +34,7 @@ spec fn allowed(db: State, user: User, seen: Seen<Sight>, action: Action) -> Bre
 // Changes take effect one at a time. So of two mechanics who act together, the second is judged by
 // what the first has left.
 export mutation start(user: User, edit db: State, edit tx: Tx, seen: Seen<Sight>) -> Effect {
-  spec asked = allowed(old db, user, seen, :start)
+  spec asked = allowed(old db, old tx.now, user, seen, :start)
   claim succeeds == (asked is some(set) and not must_wait(old db, set))
 
   // However few teams there are, a repair can start.
@@ -42,6 +51,7 @@ export mutation start(user: User, edit db: State, edit tx: Tx, seen: Seen<Sight>
     result.before == true_teams(old db) and result.after == true_teams(db)
   }
 
+  calendar.check_current(db, tx.now)
   id = seen.value.id
   var set = access.set_to_work_on(db, user, id, :start)
   check_minimum(db, set)
@@ -73,7 +83,7 @@ fn check_minimum(db: State, set: BreathingSet) {
 
 // For a job that's left unfinished at the end of a shift.
 export mutation take_over(user: User, edit db: State, edit tx: Tx, seen: Seen<Sight>) {
-  claim succeeds == (allowed(old db, user, seen, :take_over) is not none)
+  claim succeeds == (allowed(old db, old tx.now, user, seen, :take_over) is not none)
   claim if succeeds { db.sets.row(seen.value.id)?.job?.mechanic_id == tx.user_id }
 
   // A set that could be got back on the rack still can be. The server always passes the same id in
@@ -84,7 +94,7 @@ export mutation take_over(user: User, edit db: State, edit tx: Tx, seen: Seen<Si
     db.sets.row(seen.value.id) is some(set) and not is_stranded(db, set)
   }
 
-  var (set, job) = open_job(db, user, seen, :take_over)
+  var (set, job) = open_job(db, tx.now, user, seen, :take_over)
   job.hand_to(tx.user_id)
   set.job = job
   _ = logbook.save_set(edit db, edit tx, seen.value.id, set, :taken_over)
@@ -98,24 +108,30 @@ export mutation record(
   seen: Seen<Sight>,
   fixed_ids: List<Text>,
   work: Note,
+  is_service: Bool,
 ) {
   claim succeeds
-    == (allowed(old db, user, seen, :record) is some(set) and every id in fixed_ids {
+    == (allowed(old db, old tx.now, user, seen, :record) is some(set) and every id in fixed_ids {
       any defect in set.defects { defect.id == id }
     })
 
   claim if succeeds {
-    db.sets.row(seen.value.id)?.job?.repair == Repair { work, fixed_ids }
+    db.sets.row(seen.value.id)?.job?.repair == Repair {
+      work,
+      fixed_ids,
+      serviced_on: if is_service { calendar.day_of(tx.now) } else { none },
+    }
   }
 
-  var (set, job) = open_job(db, user, seen, :record)
+  var (set, job) = open_job(db, tx.now, user, seen, :record)
   if not fixed_ids.all(id => set.defects.any(defect => defect.id == id)) {
     fail calls.invalid("{set.number} has no such defect.")
   }
 
-  job.repair = Repair { work, fixed_ids }
+  job.repair = Repair { work, fixed_ids, serviced_on: if is_service { db.today } else { none } }
   set.job = job
-  _ = logbook.save_set(edit db, edit tx, seen.value.id, set, :repair_recorded, note: work)
+  event: Event = if is_service { :service_recorded } else { :repair_recorded }
+  _ = logbook.save_set(edit db, edit tx, seen.value.id, set, event, note: work)
 }
 
 // The set goes back to the mechanic who had it last, who may also do this to correct a record.
@@ -126,14 +142,14 @@ export mutation send_back(
   seen: Seen<Sight>,
   reason: Note,
 ) {
-  claim succeeds == (allowed(old db, user, seen, :send_back) is not none)
+  claim succeeds == (allowed(old db, old tx.now, user, seen, :send_back) is not none)
   claim if succeeds {
     db.sets.row(seen.value.id)?.job is some(job)
       and job.repair is none
       and job.mechanic_id == (old db).sets.row(seen.value.id)?.job?.mechanic_id
   }
 
-  var (set, job) = open_job(db, user, seen, :send_back)
+  var (set, job) = open_job(db, tx.now, user, seen, :send_back)
   job.repair = none
   job.sent_back_for = reason
   set.job = job
@@ -141,7 +157,7 @@ export mutation send_back(
 }
 
 export mutation sign_in(user: User, edit db: State, edit tx: Tx, seen: Seen<Sight>) -> Effect {
-  spec asked = allowed(old db, user, seen, :sign_in)
+  spec asked = allowed(old db, old tx.now, user, seen, :sign_in)
   claim succeeds == (asked is not none)
 
   // It's back on the rack, and just the defects that its repair names are closed.
@@ -158,19 +174,33 @@ export mutation sign_in(user: User, edit db: State, edit tx: Tx, seen: Seen<Sigh
     result.before == true_teams(old db) and result.after == true_teams(db)
   }
 
-  (set, _) = open_job(db, user, seen, :sign_in)
-  closed =
-    set.defects.filter(defect => set.is_fixed(defect)).map(defect => Text(defect.description))
-  note = if closed.is_empty() { "" } else { "Closed: {closed.join("; ")}" }
+  (set, _) = open_job(db, tx.now, user, seen, :sign_in)
+  event: Event = if set.recorded_service() is none { :signed_in } else { :service_signed_in }
   signed = set.signed_in()
   spec (before, after_sign_in) = (db, signed)
-  effect = logbook.save_set(edit db, edit tx, seen.value.id, signed, :signed_in, note: note)
+  effect = logbook.save_set(edit db, edit tx, seen.value.id, signed, event, note: signing_note(set))
   proof one_set_changes(before, db, seen.value.id, set, after_sign_in)
   effect
 }
 
+fn signing_note(set: BreathingSet) -> Text {
+  closed =
+    set.defects.filter(defect => set.is_fixed(defect)).map(defect => Text(defect.description))
+  var parts = List<Text>()
+  if set.recorded_service() is some(day) { parts.push("Serviced on {calendar.in_words(day)}") }
+  if not closed.is_empty() { parts.push("Closed: {closed.join("; ")}") }
+  parts.join(". ")
+}
+
 // Returns the set and its job, if `user` may do `action` and has seen them as they are.
-fn open_job(db: State, user: User, seen: Seen<Sight>, action: Action) -> (BreathingSet, Job) {
+fn open_job(
+  db: State,
+  now: Moment,
+  user: User,
+  seen: Seen<Sight>,
+  action: Action,
+) -> (BreathingSet, Job) {
+  calendar.check_current(db, now)
   set = access.set_to_work_on(db, user, seen.value.id, action)
   cards.check_unchanged(db, seen, set)
   job = copy (set.job else panic("only `start` is allowed on the rack"))

@@ -134,7 +134,8 @@ test "a repair can't name another set's defect" {
     report(crew.rafal, "W-2", :unusable)
     start_work(crew.marek, "W-1")
     others = card(crew.marek, "W-2").defects.map(it => it.id)
-    expect crew.marek.send(Server.bench.record(seen(crew.marek, "W-1"), others, "Done")) fails e
-      and e.message == "W-1 has no such defect."
+    expect crew.marek.send(
+      Server.bench.record(seen(crew.marek, "W-1"), others, "Done", false)
+    ) fails e and e.message == "W-1 has no such defect."
   })
 }

@@ -120,3 +120,25 @@ test "a question about a set is withdrawn if another mechanic takes it meanwhile
     expect not tab.is_visible("Take it")
   })
 }
+
+test "a record includes the periodic service only if it's ticked, and the signer is shown that" {
+  play(() => {
+    crew = brigade(w70: 3, bg4: 0, minimum: 0)
+    start_work(crew.marek, "W-1")
+    (marek, is_service) = (crew.marek.open_tab("/"), each(true, false))
+    marek.click("Record repair: W-1")
+    if is_service { marek.click("This included the periodic service") }
+    marek.type("What did you do?", "New filter")
+    marek.click("Ready for sign-off")
+
+    ola = crew.ola.open_tab("/")
+    expect ola.is_visible("Includes the periodic service · Mar 1, 2027") == is_service
+    ola.click("Sign back in: W-1")
+    expect ola.has_text(css("dialog"), "checked the periodic service of Mar 1, 2027.") == is_service
+    ola.click("I've checked it")
+
+    chief = crew.chief.open_tab("/sets/{card(crew.chief, "W-1").id}")
+    expect chief.is_visible("Periodic service signed in") == is_service
+    expect chief.is_visible("Enter last service") != is_service
+  })
+}

@@ -18,8 +18,9 @@ pub data Defect {
   reported_at: Moment,
 }
 
-// `fixed_ids` names the defects that will close when it's signed in.
-pub data Repair { work: Note, fixed_ids: List<Text> }
+// `fixed_ids` names the defects that will close when it's signed in. `serviced_on` is the day of
+// the record, if the work included the periodic service.
+pub data Repair { work: Note, fixed_ids: List<Text>, serviced_on: Date? = none }
 
 // One visit to the bench. It lasts from when a set leaves the rack until it's signed back in.
 pub data Job {
@@ -49,6 +50,7 @@ pub data BreathingSet {
   defects: List<Defect> = [],  // Closed ones are only in the log.
   job: Job? = none,
   last_service: Date? = none,
+  is_serviced_here: Bool = false,  // Once a service is signed in, the chief can't change the date.
 }
 
 // Whether it could go underground now, and so counts toward a team.
@@ -94,5 +96,20 @@ pub fn BreathingSet.stays_unusable(self) -> Bool {
 
 // The set as it's back on the rack. Any defect that its repair doesn't name is still open.
 pub fn BreathingSet.signed_in(self) -> BreathingSet {
-  BreathingSet { ..self, job: none, defects: @defects.filter(defect => not @is_fixed(defect)) }
+  back = BreathingSet {
+    ..self,
+    job: none,
+    defects: @defects.filter(defect => not @is_fixed(defect)),
+  }
+
+  day = @recorded_service() else return back
+  BreathingSet { ..back, last_service: day, is_serviced_here: true }
+}
+
+// The day of a service that awaits its signature.
+pub fn BreathingSet.recorded_service(self) -> Date? {
+  // A rule and the code both call this.
+  claim result == @job?.repair?.serviced_on
+
+  @job?.repair?.serviced_on
 }

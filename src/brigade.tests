@@ -94,7 +94,12 @@ pub fn start_work(mechanic: TestClient, number: Str) {
 // Records a repair of all the set's open defects.
 pub fn record_repair(mechanic: TestClient, number: Str, work: Note = "Fitted a new seal") {
   fixed_ids = card(mechanic, number).defects.map(defect => defect.id)
-  mechanic.send(Server.bench.record(seen(mechanic, number), fixed_ids, work))
+  mechanic.send(Server.bench.record(seen(mechanic, number), fixed_ids, work, is_service: false))
+}
+
+// Records the periodic service, and no defect as fixed.
+pub fn record_service(mechanic: TestClient, number: Str) {
+  mechanic.send(Server.bench.record(seen(mechanic, number), [], "Serviced", is_service: true))
 }
 
 pub fn sign_off(mechanic: TestClient, number: Str) {

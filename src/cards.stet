@@ -25,6 +25,7 @@ pub data SetCard {
   moves: Int,  // goes up each time that it begins or ceases to count
   defects: List<DefectCard>,
   last_service: Date?,
+  is_serviced_here: Bool,  // If so, the chief can't change that date.
   due_on: Date?,
   effect: Effect,        // of taking it away if it counts, and otherwise of getting it back
   must_wait: Bool,       // whether the minimum keeps it on the rack
@@ -40,7 +41,8 @@ pub data JobCard {
   mechanic: Text,
   earlier_mechanics: List<Text>,
   started_at: Moment,
-  work: Text?,  // none until a repair is recorded
+  work: Text?,         // none until a repair is recorded
+  serviced_on: Date?,  // the day of that record, if it includes the periodic service
   sent_back_for: Text?,
 }
 
@@ -93,6 +95,7 @@ spec fn shows_job(db: State, saved: Job?, shown: JobCard?) -> Bool {
   shown is some(card)
     and card.mechanic == (db.names.row(job.mechanic_id) else "")
     and card.work == job.repair?.work
+    and card.serviced_on == job.repair?.serviced_on
     and card.sent_back_for == job.sent_back_for
 }
 
@@ -162,6 +165,7 @@ fn card(db: State, user: User, stock: Stock, id: Str, set: BreathingSet) -> SetC
     moves: db.log.count_by(it => it.moved_set, id),
     defects: set.defects.map(defect => defect_card(db, set, defect)),
     last_service: set.last_service,
+    is_serviced_here: set.is_serviced_here,
     due_on: db.due_on(set),
     effect: effect(stock, set),
     must_wait: set.counts() and not stock.can_spare(set.model_id),
@@ -199,6 +203,7 @@ fn job_card(db: State, saved: Job?) -> JobCard? {
     earlier_mechanics: earlier_ids.map(id => account.name_of(db, id)),
     started_at: job.started_at,
     work: job.repair?.work,
+    serviced_on: job.repair?.serviced_on,
     sent_back_for: job.sent_back_for,
   }
 }

@@ -52,7 +52,9 @@ test "the bench isn't seeing to a team if its repair leaves the set unusable" {
     crew = brigade(w70: 4, bg4: 4, minimum: 0)
     report_in_turn(crew.rafal, ["D-1", "D-2", "W-1", "W-2"], :unusable)
     for number in ["D-1", "W-1"] { start_work(crew.marek, number) }
-    crew.marek.send(Server.bench.record(seen(crew.marek, "W-1"), [], "There's no part to be had"))
+    crew.marek.send(
+      Server.bench.record(seen(crew.marek, "W-1"), [], "There's no part to be had", false)
+    )
     repairs = crew.ola.send(Server.desk.today()).repairs
     expect repairs.map(it => (it.card.number, it.in_hand.join(", ")))
       == [("W-2", ""), ("D-2", "D-1")]

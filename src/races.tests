@@ -152,7 +152,7 @@ test "a report and a signature that come together leave the set unusable" {
   race(w70: 10, bg4: 5, () => {
     (marek, ola) = (signed_in("marek"), signed_in("ola"))
     _ = marek.send(Server.bench.start(seen(marek, "W-1")))
-    marek.send(Server.bench.record(seen(marek, "W-1"), [], "Serviced"))
+    marek.send(Server.bench.record(seen(marek, "W-1"), [], "Serviced", true))
     sight = seen(ola, "W-1")
     _ = simulate(only: [], () => tasks.map_index(2, i => if i == 0 {
       ola.post_call(Server.bench.sign_in(sight))

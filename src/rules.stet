@@ -1,6 +1,6 @@
 // The rules in NOTES.md about saved data. Each compares the State before a change with the State
 // after it, and `State.rules` runs them all after every change.
-import time
+import time { Date }
 import server/saved_state { Tx }
 import ../share/condition { Severity }
 import ../share/events { Event }
@@ -87,12 +87,34 @@ pub fn new_defects_are_unrepaired(before: State, after: State) -> Bool {
 
 // ## The service calendar
 
+// It's that of a service which is being signed in. Until there has been one, the chief may enter
+// it.
 pub fn last_services_are_vouched_for(before: State, after: State, tx: Tx) -> Bool {
   after.sets.all_changes(before.sets, (_, old_set, new_set) => {
     set = new_set else return true
-    if set.last_service == old_set?.last_service { return true }
-    day = set.last_service else return false
-    roles.is_chief(tx.role) and time.days_between(day, calendar.day_of(tx.now)) >= 0
+    was = old_set else return set.last_service is none and not set.is_serviced_here
+    if signed_service(was, set) is some(day) {
+      return set.last_service == day and set.is_serviced_here
+    }
+
+    if set.is_serviced_here != was.is_serviced_here { return false }
+    set.last_service == was.last_service
+      or (roles.is_chief(tx.role)
+        and not was.is_serviced_here
+        and set.last_service is some(day)
+        and time.days_between(day, calendar.day_of(tx.now)) >= 0)
+  })
+}
+
+// The day of the service that this change signs in, if it signs one in.
+fn signed_service(was: BreathingSet, set: BreathingSet) -> Date? {
+  if set.job is none { was.recorded_service() } else { none }
+}
+
+pub fn services_are_dated_when_recorded(before: State, after: State, tx: Tx) -> Bool {
+  after.sets.all_changes(before.sets, (_, old_set, new_set) => {
+    day = new_set?.job?.repair?.serviced_on else return true
+    day == old_set?.job?.repair?.serviced_on or day == calendar.day_of(tx.now)
   })
 }
 
@@ -283,13 +305,16 @@ fn describes(entry: Entry, was: BreathingSet, set: BreathingSet) -> Bool {
     :taken_over => old_job is not none
       and job?.mechanic_id == entry.author_id
       and old_job?.mechanic_id != entry.author_id
-    :repair_recorded =>
-      old_job?.repair is none and job?.repair is some(repair) and repair.work == entry.note
+    :repair_recorded | :service_recorded => old_job?.repair is none
+      and job?.repair is some(repair)
+      and repair.work == entry.note
+      and (repair.serviced_on is not none) == (entry.event is :service_recorded)
     :sent_back => old_job?.repair is not none
       and job?.repair is none
       and job?.sent_back_for is some(reason)
       and reason == entry.note
-    :signed_in => old_job is not none and job is none
+    :signed_in => old_job is not none and job is none and was.recorded_service() is none
+    :service_signed_in => signed_service(was, set) is not none
     :corrected => (was.number, was.model_id) != (set.number, set.model_id)
     :last_service_set => was.last_service != set.last_service
       and entry.note == date_note(was.last_service, set.last_service)

@@ -52,6 +52,12 @@ fn with_date(db: State, dated: Dated, day: Date) -> BreathingSet {
   }
 
   set = access.set(db, dated.id)
+  if set.is_serviced_here {
+    fail calls.invalid(
+      "{set.number} has had a service signed in here, so its date can't be changed."
+    )
+  }
+
   if set.last_service != dated.last_service {
     fail calls.invalid("{set.number}'s last service has changed since you saw it.")
   }

@@ -1,6 +1,9 @@
 import server/scenarios
+import ../share/readiness { Policy }
+import ./bench
 import ./brigade {
   card, date_sets, interval_is, march, newest_entries, serviced_fasers, ten_fasers, wait_until,
+  record_repair, record_service, report, seen, sign_off, start_work, set_policy,
 }
 import ./main { play }
 import ./models
@@ -83,5 +86,42 @@ test "a model that's renamed keeps its interval" {
       Server.models.rename(card(chief, "W-01").model_id, Edit.of("Faser W-70", "W-70"))
     )
     expect card(chief, "W-01").due_on == march(5)
+  })
+}
+
+test "an early service counts from the day of its record, once it's signed in" {
+  play(() => {
+    crew = serviced_fasers()
+    report(crew.rafal, "W-02", :unusable)
+    start_work(crew.marek, "W-02")
+    wait_until("2027-03-01T23:30:00Z")
+    record_service(crew.marek, "W-02")
+    wait_until("2027-03-04T09:00:00Z")
+    expect card(crew.rafal, "W-02").last_service == march(-8)
+    sign_off(crew.ola, "W-02")
+    set = card(crew.rafal, "W-02")
+    expect set.last_service == march(2) and set.due_on == march(32) and set.status is :unusable
+    expect newest_entries(crew.rafal, 2) == [
+      "Periodic service recorded|W-02|Serviced|Marek|1>1",
+      "Periodic service signed in|W-02|Serviced on 2 March 2027|Ola|1>1",
+    ]
+
+    expect date_sets(crew.chief, ["W-01", "W-02"], march(1)) fails e
+      and e.message == "W-02 has had a service signed in here, so its date can't be changed."
+    expect card(crew.rafal, "W-01").last_service == march(-25)
+  })
+}
+
+test "a service that was sent back isn't assumed of the next record" {
+  play(() => {
+    crew = serviced_fasers()
+    set_policy(crew.chief, Policy { team_size: 5, minimum: 1 })
+    start_work(crew.marek, "W-01")
+    record_service(crew.marek, "W-01")
+    crew.ola.send(Server.bench.send_back(seen(crew.ola, "W-01"), "The filter is the old one"))
+    record_repair(crew.marek, "W-01")
+    sign_off(crew.ola, "W-01")
+    expect card(crew.rafal, "W-01").last_service == march(-25)
+    date_sets(crew.chief, ["W-01"], march(1))
   })
 }

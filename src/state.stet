@@ -242,6 +242,12 @@ pub State is saved_state.Stored {
     )
     proved require kept_dates
 
+    kept_records = tx.keeps_rule(
+      "a service has the day of its record",
+      rules.services_are_dated_when_recorded(before, after, tx),
+    )
+    proved require kept_records
+
     kept_figures = tx.keeps_rule(
       "an entry's figures are true",
       rules.entries_have_true_figures(before, after, tx),

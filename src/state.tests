@@ -326,6 +326,16 @@ fn dated(set: BreathingSet, number: time.DayNumber) -> BreathingSet {
   BreathingSet { ..set, last_service: day(number) }
 }
 
+// It awaits the signature of a service that was recorded on that day.
+fn serviced_by(mechanic_id: Str, number: time.DayNumber) -> BreathingSet {
+  repair = Repair { work: "Done", fixed_ids: [], serviced_on: day(number) }
+  BreathingSet { ..leaking, job: Job { mechanic_id, started_at: long_ago, repair } }
+}
+
+fn signed_for(number: time.DayNumber) -> BreathingSet {
+  BreathingSet { ..dated(leaking, number), is_serviced_here: true }
+}
+
 test "every change to an interval is logged, with the old and the new" {
   truth = "W-70, from no interval to 30 days"
   note = each(truth, "W-70, from no interval to 31 days")
@@ -348,6 +358,22 @@ test "only the chief enters a last service, which isn't in the future and isn't 
   (role, set) =
     each((Role.mechanic, dated(mended, 0)), (Role.chief, dated(mended, 1)), (Role.chief, mended))
   expect broken_by("ann", role, dated(mended, -1), set) == "a last service changes only as it may"
+}
+
+test "a signed service sets the date, and nothing else changes it afterward" {
+  (role, was, set) = each(
+    (Role.mechanic, serviced_by("bo", -2), signed_for(0)),
+    (Role.mechanic, serviced_by("bo", -2), dated(leaking, -2)),
+    (Role.mechanic, on_bench("bo", fixed_ids: []), signed_for(0)),
+    (Role.chief, signed_for(-2), signed_for(-1)),
+    (Role.chief, signed_for(-2), dated(leaking, -2)),
+  )
+  expect broken_by("ann", role, was, set) == "a last service changes only as it may"
+}
+
+test "a service has the day of its record" {
+  expect broken_by("ann", :mechanic, on_bench("ann"), serviced_by("ann", each(-1, 1)))
+    == "a service has the day of its record"
 }
 
 // ## What an entry says
@@ -430,6 +456,13 @@ fn steps() -> List<Step> {
       note: "From no date to 1 January 1970",
       role: :chief,
     },
+    Step {
+      was: on_bench("ann"),
+      set: serviced_by("ann", 0),
+      event: :service_recorded,
+      note: "Done",
+    },
+    Step { was: serviced_by("bo", -2), set: signed_for(-2), event: :service_signed_in },
     Step { was: mended, set: retired, event: :retired, role: :chief },
     Step {
       was: retired,

@@ -1,5 +1,6 @@
 // What a mechanic can do with a set. The server says which of these to offer.
 import calls
+import locale
 import widgets/dialog
 import widgets/toasts
 import ../../src/bench
@@ -99,7 +100,13 @@ fn signing_text(card: SetCard) -> Text {
     "It will count again."
   }
 
-  "You're signing that you've checked the work. {outcome}"
+  work = if card.job?.serviced_on is some(day) {
+    "the periodic service of {locale.date(day)}"
+  } else {
+    "the work"
+  }
+
+  "You're signing that you've checked {work}. {outcome}"
 }
 
 // A list has many of each button, so its full name has the set's number too.

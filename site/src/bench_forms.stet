@@ -28,6 +28,7 @@ pub view RepairForm(card: SetCard, seen: Seen<Sight>, on.close) {
           }
         </fieldset>
       }
+      <label><input type="checkbox" name="is_service"/>"This included the periodic service"</label>
       <div>
         <label>"What did you do?" <textarea name="work" rows="3" required></textarea></label>
       </div>

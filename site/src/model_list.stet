@@ -52,11 +52,17 @@ view ModelRow(model: Model) {
       <button class="ghost small" aria-label="Rename {model.name}" on.click={@is_renaming = true}>
         "Rename"
       </button>
-      <button class="ghost small" aria-label="Service interval of {model.name}" on.click={@is_setting_interval = true}>
+      <button
+        class="ghost small"
+        aria-label="Service interval of {model.name}"
+        on.click={@is_setting_interval = true}
+      >
         "Interval"
       </button>
     }
-    if @is_setting_interval { <IntervalForm model={model} on.close={@is_setting_interval = false}/> }
+    if @is_setting_interval {
+      <IntervalForm model={model} on.close={@is_setting_interval = false}/>
+    }
   </li>
 }
 

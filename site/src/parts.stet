@@ -37,7 +37,7 @@ pub view ChangeBadge(effect: Effect) {
   }
 }
 
-pub view Day(day: Date) {<time datetime="{day}">{locale.date(day)}</time>}
+pub view Day(day: Date) { <time datetime="{day}">{locale.date(day)}</time> }
 
 pub view StatusBadge(status: Status) {
   <span class="badge set-status is-{status.name}"><StatusIcon status={status}/>{status.label}</span>
@@ -85,6 +85,9 @@ pub view JobSummary(job: JobCard, is_stranded: Bool) {
         " · taken "
         <RelativeTime at={job.started_at} is_past={true}/>
       </p>
+    }
+    if job.serviced_on is some(day) {
+      <p><strong>"Includes the periodic service"</strong>" · "<Day day={day}/></p>
     }
     if job.sent_back_for is some(reason) { <p class="warning">"Sent back: {reason}"</p> }
     if not job.earlier_mechanics.is_empty() {

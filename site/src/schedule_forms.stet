@@ -21,7 +21,9 @@ pub view IntervalForm(model: Model, on.close) {
     >
       <h2>"How often is {model.name} serviced?"</h2>
       <Field label="Days between services" inputmode="numeric" value={edit @draft}/>
-      <small class="muted">"From 14 to 730. Leave it blank, and no set of this model falls due."</small>
+      <small class="muted">
+        "From 14 to 730. Leave it blank, and no set of this model falls due."
+      </small>
       <DialogButtons accept="Save interval" on.cancel={on.close()}/>
     </form>
   </Dialog>

@@ -24,7 +24,9 @@ pub view SetAdmin(card: SetCard, minimum: Int) {
 
   <div class="row">
     <button on.click={@open_form = :correct}>"Correct its entry"</button>
-    <button on.click={@open_form = :last_service}>"Enter last service"</button>
+    if not card.is_serviced_here {
+      <button on.click={@open_form = :last_service}>"Enter last service"</button>
+    }
     if card.status is :retired {
       <button on.click={await restore()}>"Return to service"</button>
     } else {
@@ -33,7 +35,11 @@ pub view SetAdmin(card: SetCard, minimum: Int) {
   </div>
   if @open_form is some(:correct) { <CorrectForm card={card} on.close={@open_form = none}/> }
   if @open_form is some(:last_service) {
-    <LastServiceForm sets={[Dated { id: card.id, last_service: card.last_service }]} subject={card.number} on.close={@open_form = none}/>
+    <LastServiceForm
+      sets={[Dated { id: card.id, last_service: card.last_service }]}
+      subject={card.number}
+      on.close={@open_form = none}
+    />
   }
   if @open_form is some(:retire) {
     <RetireForm card={card} minimum={minimum} seen={@decision.seen} on.close={@open_form = none}/>

@@ -74,7 +74,9 @@ fn outlook(card: SetCard, minimum: Int) -> Text {
 view DateFact(label: Str, date: Date?) {
   <div>
     <dt>{label}</dt>
-    <dd>if date is some(day) { <Day day={day}/> } else { "No date" }</dd>
+    <dd>
+      if date is some(day) { <Day day={day}/> } else { "No date" }
+    </dd>
   </div>
 }
 

@@ -10,7 +10,16 @@ import ./layout { Shell }
 import ./parts { Day, StatusBadge, effect_text }
 import ./schedule_forms { LastServiceForm }
 
-data SetRow { id: Text, number: Text, model: Text, status: Status, last_service: Date?, due_on: Date?, defects: Text, outlook: Text }
+data SetRow {
+  id: Text,
+  number: Text,
+  model: Text,
+  status: Status,
+  last_service: Date?,
+  due_on: Date?,
+  defects: Text,
+  outlook: Text,
+}
 
 SetRow is fields.Fields
 
@@ -26,7 +35,12 @@ view SetsScreen() at "/sets" in Shell {
     data_table.column("defects", "Open defects", sortable: false, cell_class: "wrap"),
     data_table.column("outlook", "Effect on teams", sortable: false, searchable: false),
   ]
-  live table = data_table.table(@all_sets.map(set_row), row => row.id, @columns, selectable: @me.role is :chief)
+  live table = data_table.table(
+    @all_sets.map(set_row),
+    row => row.id,
+    @columns,
+    selectable: @me.role is :chief,
+  )
   live chosen = @table.selected_rows()
   var is_dating = false
 
@@ -48,7 +62,9 @@ view SetsScreen() at "/sets" in Shell {
     }
     view buttons() {
       if @me.role is :chief {
-        <button disabled={@chosen.is_empty()} on.click={@is_dating = true}>"Enter last service"</button>
+        <button disabled={@chosen.is_empty()} on.click={@is_dating = true}>
+          "Enter last service"
+        </button>
       }
     }
   </DataTable>
