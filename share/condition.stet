@@ -9,6 +9,7 @@ pub table Status | label: Str          | counts: Bool {
   ready          | "Ready"             | true
   due            | "Due for attention" | true
   unusable       | "Unusable"          | false
+  overdue        | "Service overdue"   | false
   on_bench       | "On the bench"      | false
   awaiting_check | "Awaiting sign-off" | false
   retired        | "Retired"           | false

@@ -20,4 +20,5 @@ pub table Event      | label: Str {
   last_service_set   | "Last service entered"
   service_recorded   | "Periodic service recorded"
   service_signed_in  | "Periodic service signed in"
+  overdue            | "Service overdue"
 }

@@ -26,7 +26,7 @@ fieldset[name=code] { display: contents }
 /* Each status has one color, wherever it's drawn. */
 .is-ready { --status: var(--success); --status-soft: var(--success-soft) }
 .is-due { --status: var(--warning); --status-soft: var(--warning-soft) }
-.is-unusable { --status: var(--destructive); --status-soft: var(--destructive-soft) }
+.is-unusable, .is-overdue { --status: var(--destructive); --status-soft: var(--destructive-soft) }
 .is-on_bench { --status: light-dark(#1d5fae, #8fbcf5); --status-soft: light-dark(#e6f0fc, #1b2c44) }
 .is-awaiting_check { --status: light-dark(#6c3fb5, #c3a8f5); --status-soft: light-dark(#f1eafc, #2e2345) }
 .is-retired { --status: var(--muted-foreground); --status-soft: var(--secondary) }

@@ -178,7 +178,8 @@ export mutation sign_in(user: User, edit db: State, edit tx: Tx, seen: Seen<Sigh
   event: Event = if set.recorded_service() is none { :signed_in } else { :service_signed_in }
   signed = set.signed_in()
   spec (before, after_sign_in) = (db, signed)
-  effect = logbook.save_set(edit db, edit tx, seen.value.id, signed, event, note: signing_note(set))
+  effect =
+    logbook.save_with_date_check(edit db, edit tx, seen.value.id, signed, event, signing_note(set))
   proof one_set_changes(before, db, seen.value.id, set, after_sign_in)
   effect
 }

@@ -43,6 +43,9 @@ pub fn Job.hand_to(edit self, mechanic_id: Str) {
   @mechanic_id = mechanic_id
 }
 
+// How a set came to be overdue. It's saved, so that no later date or interval can undo it.
+pub data Lapse { missed: Date, since: Moment }
+
 pub data BreathingSet {
   number: SetNumber,
   model_id: Text,
@@ -51,18 +54,23 @@ pub data BreathingSet {
   job: Job? = none,
   last_service: Date? = none,
   is_serviced_here: Bool = false,  // Once a service is signed in, the chief can't change the date.
+  overdue: Lapse? = none,
 }
 
 // Whether it could go underground now, and so counts toward a team.
 pub fn BreathingSet.counts(self) -> Bool {
-  claim result == (not @is_retired and @job is none and @defects.all(it => it.severity is :minor))
+  claim result
+    == (not @is_retired
+      and @job is none
+      and @overdue is none
+      and @defects.all(it => it.severity is :minor))
 
   // One report is enough, however many milder ones there are.
   claim every defect in @defects {
     if defect.severity is :unusable { not result }
   }
 
-  not @is_retired and @job is none and not @is_unusable()
+  not @is_retired and @job is none and @overdue is none and not @is_unusable()
 }
 
 fn BreathingSet.is_unusable(self) -> Bool { @defects.any(defect => defect.severity is :unusable) }
@@ -77,6 +85,7 @@ pub fn BreathingSet.status(self) -> Status {
   }
 
   if @is_unusable() { return :unusable }
+  if @overdue is not none { return :overdue }
   if @defects.is_empty() { :ready } else { :due }
 }
 
@@ -87,14 +96,15 @@ pub fn BreathingSet.is_fixed(self, defect: Defect) -> Bool {
   @job is some(job) and job.repair is some(repair) and repair.fixed_ids.has(defect.id)
 }
 
-// Whether it awaits a signature, and still won't count once it has one.
+// Whether it awaits a signature, and will still be unusable once it has one.
 pub fn BreathingSet.stays_unusable(self) -> Bool {
   claim result == brief.stays_unusable(self)
 
-  @status() is :awaiting_check and not @signed_in().counts()
+  @status() is :awaiting_check and @signed_in().is_unusable()
 }
 
-// The set as it's back on the rack. Any defect that its repair doesn't name is still open.
+// The set as it's back on the rack. Any defect that its repair doesn't name is still open. After a
+// service, `logbook.save_with_date_check` sees whether the new date has passed too.
 pub fn BreathingSet.signed_in(self) -> BreathingSet {
   back = BreathingSet {
     ..self,
@@ -103,7 +113,7 @@ pub fn BreathingSet.signed_in(self) -> BreathingSet {
   }
 
   day = @recorded_service() else return back
-  BreathingSet { ..back, last_service: day, is_serviced_here: true }
+  BreathingSet { ..back, last_service: day, is_serviced_here: true, overdue: none }
 }
 
 // The day of a service that awaits its signature.

@@ -1,5 +1,6 @@
 // The brief's terms, defined straight from the saved rows, for claims to use. None of this runs. It
 // reads no index and calls none of the server's functions, so that one slip can't be in both.
+import time { Date }
 import server/backend { User }
 import ../share/condition { Status }
 import ../share/readiness { Stock }
@@ -9,7 +10,10 @@ import ./roles { Role }
 import ./state { State }
 
 pub spec fn is_fit(set: BreathingSet) -> Bool {
-  not set.is_retired and set.job is none and set.defects.all(defect => defect.severity is :minor)
+  not set.is_retired
+    and set.job is none
+    and set.overdue is none
+    and set.defects.all(defect => defect.severity is :minor)
 }
 
 pub spec fn ready_sets(db: State, model_id: Text) -> Int {
@@ -95,7 +99,8 @@ pub spec fn true_status(set: BreathingSet) -> Status {
     return if job.repair is none { :on_bench } else { :awaiting_check }
   }
 
-  if not is_fit(set) { return :unusable }
+  if set.defects.any(defect => defect.severity is :unusable) { return :unusable }
+  if set.overdue is not none { return :overdue }
   if set.defects.is_empty() { :ready } else { :due }
 }
 
@@ -107,5 +112,26 @@ pub spec fn stays_unusable(set: BreathingSet) -> Bool {
 
 // The number of teams once a set that counts is taken away, or one that doesn't is back.
 pub spec fn teams_once_moved(db: State, set: BreathingSet) -> Int {
-  teams_if(db, set.model_id, if is_fit(set) { -1 } else if stays_unusable(set) { 0 } else { 1 })
+  stays_out = stays_unusable(set) or stays_overdue(db, set)
+  teams_if(db, set.model_id, if is_fit(set) { -1 } else if stays_out { 0 } else { 1 })
+}
+
+// ## The service calendar
+
+// Whether a set of this model that was last serviced then is past its due date on `day`.
+pub spec fn is_past_due(db: State, model_id: Text, last_service: Date?, day: Date) -> Bool {
+  last_service is some(last)
+    and db.models.row(model_id)?.interval is some(interval)
+    and time.days_between(last, day) > interval
+}
+
+// Whether it will be overdue once its recorded work is signed in.
+pub spec fn stays_overdue(db: State, set: BreathingSet) -> Bool {
+  repair = set.job?.repair else return false
+  if set.is_retired { return false }
+  if repair.serviced_on is not none {
+    return is_past_due(db, set.model_id, repair.serviced_on, db.today)
+  }
+
+  set.overdue is not none or is_past_due(db, set.model_id, set.last_service, db.today)
 }

@@ -51,6 +51,10 @@ pub fn serviced_fasers() -> Brigade {
   crew
 }
 
+pub fn minimum_is(chief: TestClient, minimum: Minimum) {
+  set_policy(chief, Policy { team_size: 5, minimum })
+}
+
 pub fn fasers(first: Int, last: Int) -> List<Text> {
   List.filled_by(last - first + 1, i => "W-{(first + i).zero_pad(2)}")
 }

@@ -2,17 +2,18 @@
 import calls { Seen }
 import time { Date }
 import extra/text_order
-import server/backend { User }
+import server/backend { Now, User }
 import ../share/condition { Severity, Status }
 import ../share/readiness { Effect, Stock }
 import ./access
 import ./access { Action }
 import ./account
-import ./breathing_set { BreathingSet, Defect, Job, SetNumber }
+import ./breathing_set { BreathingSet, Defect, Job, Lapse, SetNumber }
 import ./brief {
   is_fit, is_last_signer, is_mended, is_stock_of, is_stranded, may_do, must_wait, ready_sets,
-  stays_unusable, teams_if, teams_once_moved, true_status, true_teams,
+  stays_overdue, stays_unusable, teams_if, teams_once_moved, true_status, true_teams,
 }
+import ./calendar
 import ./state { State }
 import ./team_proofs { one_model_changes }
 
@@ -27,9 +28,11 @@ pub data SetCard {
   last_service: Date?,
   is_serviced_here: Bool,  // If so, the chief can't change that date.
   due_on: Date?,
+  overdue: Lapse?,       // It may be unusable or on the bench too, which its status then says.
   effect: Effect,        // of taking it away if it counts, and otherwise of getting it back
   must_wait: Bool,       // whether the minimum keeps it on the rack
   stays_unusable: Bool,  // whether its recorded repair leaves it so
+  stays_overdue: Bool,   // the same
   job: JobCard?,
   is_stranded: Bool,      // whether nobody can sign it in
   actions: List<Action>,  // what this user may do, apart from the minimum
@@ -74,6 +77,8 @@ pub spec fn is_true(db: State, user: User, card: SetCard) -> Bool {
     and card.effect.after == teams_once_moved(db, set)
     and card.must_wait == must_wait(db, set)
     and card.stays_unusable == stays_unusable(set)
+    and card.stays_overdue == stays_overdue(db, set)
+    and card.overdue == set.overdue
     and (every action: Action { card.actions.has(action) == may_do(db, user, action, set) })
     and card.is_stranded == is_stranded(db, set)
     and card.is_last_signer == is_last_signer(db, user, set)
@@ -141,12 +146,17 @@ proof fn cards_count_as_rows(cards: [SetCard], rows: [(Text, BreathingSet)], mod
   }
 }
 
-export query list(user: User, db: State) -> List<SetCard> { all(db, user) }
+export query list(user: User, db: State, now: Now) -> List<SetCard> {
+  all(calendar.as_of(db, now), user)
+}
 
-export query one(user: User, db: State, id: Text) -> SetCard {
-  claim if succeeds { result.id == id and is_true(db, user, result) }
+export query one(user: User, db: State, now: Now, id: Text) -> SetCard {
+  claim if succeeds {
+    result.id == id and is_true(calendar.as_of(db, now), user, result)
+  }
 
-  card(db, user, db.stock(), id, access.set(db, id))
+  current = calendar.as_of(db, now)
+  card(current, user, current.stock(), id, access.set(current, id))
 }
 
 fn card(db: State, user: User, stock: Stock, id: Str, set: BreathingSet) -> SetCard {
@@ -167,9 +177,11 @@ fn card(db: State, user: User, stock: Stock, id: Str, set: BreathingSet) -> SetC
     last_service: set.last_service,
     is_serviced_here: set.is_serviced_here,
     due_on: db.due_on(set),
-    effect: effect(stock, set),
+    overdue: set.overdue,
+    effect: effect(db, stock, set),
     must_wait: set.counts() and not stock.can_spare(set.model_id),
     stays_unusable: set.stays_unusable(),
+    stays_overdue: db.stays_overdue(set),
     job: job_card(db, set.job),
     is_stranded: access.is_stranded(db, set),
     actions: access.actions(db, user, set),
@@ -208,10 +220,10 @@ fn job_card(db: State, saved: Job?) -> JobCard? {
   }
 }
 
-fn effect(stock: Stock, set: BreathingSet) -> Effect {
+fn effect(db: State, stock: Stock, set: BreathingSet) -> Effect {
   later = if set.counts() {
     stock.with_one_less(set.model_id)
-  } else if set.stays_unusable() {
+  } else if set.stays_unusable() or db.stays_overdue(set) {
     copy stock
   } else {
     stock.with_one_more(set.model_id)
@@ -222,7 +234,7 @@ fn effect(stock: Stock, set: BreathingSet) -> Effect {
 
 // Every change to a set is logged, so its number of entries serves as a revision.
 fn sight(db: State, stock: Stock, id: Str, set: BreathingSet) -> Sight {
-  Effect { before, after } = effect(stock, set)
+  Effect { before, after } = effect(db, stock, set)
   Sight { id, revision: db.log.count_by(it => it.set, id), costs_a_team: after < before }
 }
 

@@ -1,8 +1,9 @@
 // The first screen: how many teams there are, and what the workshop should do next.
-import server/backend { User }
+import server/backend { Now, User }
 import ../share/condition { Status }
 import ../share/readiness { Policy, Stock }
 import ./brief { ready_sets, teams_if, true_status, true_teams }
+import ./calendar
 import ./cards
 import ./cards { SetCard }
 import ./models
@@ -26,12 +27,12 @@ pub data Desk {
 // One model's sets, apart from any that are retired.
 pub data Rack { key model_id: Text, model: Text, ready: List<SetCard>, away: List<SetCard> }
 
-// Whether these are the cards of just the sets with that status, each once and each true.
-spec fn lists_just(db: State, user: User, shown: [SetCard], status: Status) -> Bool {
+// Whether these are the cards of just the sets with those statuses, each once and each true.
+spec fn lists_just(db: State, user: User, shown: [SetCard], statuses: [Status]) -> Bool {
   shown.all_distinct(card => card.id)
-    and shown.all(card => card.status == status and cards.is_true(db, user, card))
+    and shown.all(card => statuses.has(card.status) and cards.is_true(db, user, card))
     and every (id, set) in db.sets.entries() {
-      if true_status(set) == status { shown.any(card => card.id == id) }
+      if statuses.has(true_status(set)) { shown.any(card => card.id == id) }
     }
 }
 
@@ -39,23 +40,25 @@ spec fn completes_team(db: State, repair: WaitingRepair) -> Bool {
   teams_if(db, repair.card.model_id, 1) > true_teams(db)
 }
 
-export query today(user: User, db: State) -> Desk {
-  claim succeeds and result.teams == true_teams(db)
-  claim succeeds and result.policy == Policy { team_size: db.team_size, minimum: db.minimum }
-  claim succeeds and result.racks.all(it => it.ready.size == ready_sets(db, it.model_id))
-  claim succeeds and lists_just(db, user, result.repairs.map(it => it.card), :unusable)
-  claim succeeds and lists_just(db, user, result.minor_jobs.map(it => it.card), :due)
-  claim succeeds and lists_just(db, user, result.on_bench, :on_bench)
-  claim succeeds and lists_just(db, user, result.awaiting_check, :awaiting_check)
-  claim succeeds and every repair in result.repairs {
+export query today(user: User, db: State, now: Now) -> Desk { desk(user, calendar.as_of(db, now)) }
+
+fn desk(user: User, db: State) -> Desk {
+  claim result.teams == true_teams(db)
+  claim result.policy == Policy { team_size: db.team_size, minimum: db.minimum }
+  claim result.racks.all(it => it.ready.size == ready_sets(db, it.model_id))
+  claim lists_just(db, user, result.repairs.map(it => it.card), [:unusable, :overdue])
+  claim lists_just(db, user, result.minor_jobs.map(it => it.card), [:due])
+  claim lists_just(db, user, result.on_bench, [:on_bench])
+  claim lists_just(db, user, result.awaiting_check, [:awaiting_check])
+  claim every repair in result.repairs {
     (repair.outlook is :completes_team) == completes_team(db, repair)
   }
 
-  claim succeeds and every i in 1..result.repairs.size {
+  claim every i in 1..result.repairs.size {
     if completes_team(db, result.repairs[i]) { completes_team(db, result.repairs[i - 1]) }
   }
 
-  claim succeeds and every i in 1..result.minor_jobs.size {
+  claim every i in 1..result.minor_jobs.size {
     if result.minor_jobs[i - 1].card.must_wait { result.minor_jobs[i].card.must_wait }
   }
 

@@ -5,7 +5,7 @@ import server/saved_state { Tx }
 import ../share/events { Event }
 import ../share/readiness { Effect, Policy }
 import ../share/service { Interval }
-import ./breathing_set { BreathingSet }
+import ./breathing_set { BreathingSet, Lapse }
 import ./brief { true_teams }
 import ./calendar
 import ./state { Model, State }
@@ -13,7 +13,7 @@ import ./state { Model, State }
 // `minimum` is the chief's minimum once the change was made.
 pub data Entry {
   at: Moment,
-  author_id: Text,
+  author_id: Text,  // This is "" for what midnight does.
   set_id: Text?,
   event: Event,
   note: Text,
@@ -55,6 +55,44 @@ pub fn save_set(
   Effect { before: teams_before, after: db.stock().teams() }
 }
 
+// For a change that may leave the set past its date. It then doesn't count, even between entries.
+pub fn save_with_date_check(
+  edit db: State,
+  edit tx: Tx,
+  id: Str,
+  take set: BreathingSet,
+  event: Event,
+  note: Str,
+) -> Effect {
+  claim result.before == true_teams(old db) and result.after == true_teams(db)
+
+  earlier = db.sets.get(id)?.overdue
+  lapse = db.newly_missed(set).map(missed => Lapse { missed, since: earlier?.since else tx.now })
+  if lapse is not none { set.overdue = lapse }
+  effect = save_set(edit db, edit tx, id, set, event, note: note)
+  if earlier is none and lapse is some(new) {
+    add_entry(edit db, edit tx, id, :overdue, lapse_note(new), effect.after)
+  }
+
+  effect
+}
+
+pub fn save_lapse(edit db: State, edit tx: Tx, id: Str, was: BreathingSet, lapse: Lapse) {
+  teams_before = db.stock().teams()
+  db.sets.put(id, BreathingSet { ..was, overdue: lapse })
+  note = lapse_note(lapse)
+  add_entry(
+    edit db,
+    edit tx,
+    id,
+    :overdue,
+    note,
+    teams_before,
+    is_move: was.counts(),
+    at: lapse.since,
+  )
+}
+
 pub fn save_policy(edit db: State, edit tx: Tx, policy: Policy) {
   teams_before = db.stock().teams()
   db.team_size = policy.team_size
@@ -85,6 +123,8 @@ fn interval_text(interval: Interval?) -> Text {
   if interval is some(days) { "{days} days" } else { "no interval" }
 }
 
+pub fn lapse_note(lapse: Lapse) -> Text { "It was due on {calendar.in_words(lapse.missed)}" }
+
 pub fn date_note(was: Date?, day: Date?) -> Text { "From {date_text(was)} to {date_text(day)}" }
 
 fn date_text(date: Date?) -> Text {
@@ -99,9 +139,10 @@ fn add_entry(
   note: Str,
   teams_before: Int,
   is_move: Bool = false,
+  at: Moment? = none,
 ) {
   entry = Entry {
-    at: tx.now,
+    at: at else tx.now,
     author_id: tx.user_id,
     set_id,
     event,

@@ -27,7 +27,7 @@ fn main() {
     earlier_pages.remember(edit page, database.upload_folder().path)
     people.add_first_chief()
     people.refresh_mechanics()
-    calendar.catch_up()
+    calendar.catch_up()  // It may have been off at midnight.
 
     // Up to four cores serve requests. They share what's provided above, and each has its own
     // copy of anything that's created inside this call (stet doc SERVICE.cores).

@@ -9,7 +9,7 @@ pub type Outlook =
   | adds_spare   // There are too few of that model for another team, even if all are repaired.
 
 // `in_hand` has the numbers of the same model's sets that are already in the workshop, apart from
-// any whose recorded repair leaves it unusable.
+// any whose recorded repair leaves it unusable or overdue.
 pub data WaitingRepair { card: SetCard, outlook: Outlook, sets_short: Int, in_hand: List<Text> }
 
 // `freed_by` has the models of which one more set would let a job start that must wait now.
@@ -23,13 +23,17 @@ pub fn repairs(stock: Stock, sets: [SetCard]) -> List<WaitingRepair> {
     }
   }
 
-  // No unusable set drops off the list, or gives its place to another.
-  claim is_permutation(result.map(it => it.card), sets.filter(card => card.status is :unusable))
+  // No unusable or overdue set drops off the list, or gives its place to another.
+  claim is_permutation(
+    result.map(it => it.card),
+    sets.filter(card => card.status is :unusable | :overdue),
+  )
   claim every repair in result {
     (repair.outlook is :completes_team) == (stock.sets_short(repair.card.model_id) == 1)
   }
 
-  var waiting = sets.filter(card => card.status is :unusable).map(card => assess(stock, sets, card))
+  var waiting =
+    sets.filter(card => card.status is :unusable | :overdue).map(card => assess(stock, sets, card))
   waiting.sort_by(
     repair => (
       Int(repair.outlook),
@@ -54,7 +58,7 @@ fn assess(stock: Stock, sets: [SetCard], card: SetCard) -> WaitingRepair {
   }
 
   in_hand = away
-    .filter(other => other.job is not none and not other.stays_unusable)
+    .filter(other => other.job is not none and not other.stays_unusable and not other.stays_overdue)
     .map(other => other.number)
   WaitingRepair { card, outlook, sets_short, in_hand }
 }
@@ -84,7 +88,9 @@ fn freeing_models(stock: Stock, away: Map<Text, Text>, card: SetCard) -> List<Te
 }
 
 // An unusable set has waited since its oldest open report of that, and not since some milder one.
+// Becoming overdue is as such a report.
 fn waiting_since(card: SetCard) -> Moment {
-  first = card.defects.min_by(defect => (defect.severity is :minor, defect.reported_at))
-  first?.reported_at else panic("a waiting set has a defect")
+  var reports = card.defects.map(defect => (defect.severity is :minor, defect.reported_at))
+  if card.overdue is some(lapse) { reports.push((false, lapse.since)) }
+  reports.min()?.1 else panic("a waiting set has a defect, or is overdue")
 }

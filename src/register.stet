@@ -5,6 +5,7 @@ import ../share/readiness { Effect }
 import ./access
 import ./breathing_set { BreathingSet, Note, SetNumber }
 import ./brief { true_teams }
+import ./calendar
 import ./cards
 import ./cards { Sight }
 import ./logbook
@@ -93,6 +94,7 @@ export mutation correct(
   id: Text,
   change: Edit<Details>,
 ) -> Details {
+  calendar.check_current(db, tx.now)
   set = access.set(db, id)
   was = Details { number: set.number, model_id: set.model_id }
   typed = change.over(was)
@@ -102,7 +104,7 @@ export mutation correct(
   check_unused(db, id, details.number)
   note = "From {describe(db, was)} to {describe(db, details)}"
   corrected = BreathingSet { ..set, number: details.number, model_id: details.model_id }
-  _ = logbook.save_set(edit db, edit tx, id, corrected, :corrected, note: note)
+  _ = logbook.save_with_date_check(edit db, edit tx, id, corrected, :corrected, note)
   details
 }
 
@@ -110,8 +112,9 @@ fn describe(db: State, details: Details) -> Text {
   "{details.number} ({access.model(db, details.model_id).name})"
 }
 
-spec fn is_as_seen(db: State, seen: Seen<Sight>, is_retired: Bool) -> Bool {
-  db.sets.row(seen.value.id) is some(set)
+spec fn is_as_seen(db: State, now: Moment, seen: Seen<Sight>, is_retired: Bool) -> Bool {
+  db.today == calendar.day_of(now)
+    and db.sets.row(seen.value.id) is some(set)
     and set.is_retired == is_retired
     and cards.is_up_to_date(db, seen.value, set)
 }
@@ -124,9 +127,10 @@ export mutation retire(
   seen: Seen<Sight>,
   reason: Note,
 ) -> Effect {
-  claim succeeds == is_as_seen(old db, seen, is_retired: false)
+  claim succeeds == is_as_seen(old db, old tx.now, seen, is_retired: false)
   claim if succeeds { db.sets.row(seen.value.id)?.is_retired == true }
 
+  calendar.check_current(db, tx.now)
   var set = access.set(db, seen.value.id)
   if set.is_retired { fail calls.invalid("{set.number} is already retired.") }
   cards.check_unchanged(db, seen, set)
@@ -139,7 +143,7 @@ const needs_check: Note = "Back from retirement. Check it before use."
 // It keeps its defects and any unfinished job, and gains a defect, since no mechanic has seen what
 // became of it meanwhile.
 export mutation restore(_chief: Staff, edit db: State, edit tx: Tx, seen: Seen<Sight>) -> Effect {
-  claim succeeds == is_as_seen(old db, seen, is_retired: true)
+  claim succeeds == is_as_seen(old db, old tx.now, seen, is_retired: true)
   claim if succeeds {
     db.sets.row(seen.value.id) is some(set)
       and (old db).sets.row(seen.value.id) is some(was)
@@ -154,6 +158,7 @@ export mutation restore(_chief: Staff, edit db: State, edit tx: Tx, seen: Seen<S
     true_teams(db) == true_teams(old db) and result.after == result.before
   }
 
+  calendar.check_current(db, tx.now)
   var set = access.set(db, seen.value.id)
   if not set.is_retired { fail calls.invalid("{set.number} is already in service.") }
   cards.check_unchanged(db, seen, set)
@@ -161,7 +166,8 @@ export mutation restore(_chief: Staff, edit db: State, edit tx: Tx, seen: Seen<S
   set.is_retired = false
   set.defects.push(reports.new_defect(edit tx, :unusable, needs_check))
   spec (before, returned) = (db, set)
-  effect = logbook.save_set(edit db, edit tx, seen.value.id, set, :restored, note: needs_check)
+  effect =
+    logbook.save_with_date_check(edit db, edit tx, seen.value.id, set, :restored, needs_check)
   proof one_set_changes(before, db, seen.value.id, was, returned)
   effect
 }

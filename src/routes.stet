@@ -41,7 +41,7 @@ pub fn add(edit router: backend.Router) {
   schedule.add_routes(edit router)
   trend.add_routes(edit router)
   backend.add_sign_out(edit router, database)
-  router.background(() => calendar.turn_each_midnight())
+  router.background(() => calendar.follow_clock())
   router.background(() => account_mail.send_codes(database))
   router.background(() => account_mail.send_links(database))
 }

@@ -6,7 +6,7 @@ import ../share/condition { Severity }
 import ../share/events { Event }
 import ./breathing_set { BreathingSet, Job }
 import ./calendar
-import ./logbook { Entry, date_note, interval_note, renaming_note }
+import ./logbook { Entry, date_note, interval_note, lapse_note, renaming_note }
 import ./roles
 import ./spelling
 import ./state { State }
@@ -86,6 +86,42 @@ pub fn new_defects_are_unrepaired(before: State, after: State) -> Bool {
 }
 
 // ## The service calendar
+
+pub fn day_is_true(before: State, after: State, tx: Tx) -> Bool {
+  after.today == before.today or after.today == calendar.day_of(tx.now)
+}
+
+// A new day or a change to a model can make any set late. Otherwise only one that changed can be.
+pub fn late_sets_are_overdue(before: State, after: State) -> Bool {
+  same_intervals =
+    after.models.all_changes(before.models, (_, was, model) => was?.interval == model?.interval)
+  if after.today != before.today or not same_intervals {
+    return after.sets.all().to_list().all(row => after.newly_missed(row.1) is none)
+  }
+
+  after.sets.all_changes(before.sets, (_, old_set, new_set) => {
+    set = new_set else return true
+    after.newly_missed(set) is none
+      or (old_set is some(was) and before.newly_missed(was) is not none)
+  })
+}
+
+pub fn only_late_sets_become_overdue(before: State, after: State) -> Bool {
+  after.sets.all_changes(before.sets, (_, old_set, new_set) => {
+    set = new_set else return true
+    lapse = set.overdue else return true
+    old_set?.overdue == lapse
+      or after.newly_missed(BreathingSet { ..set, overdue: none }) == lapse.missed
+  })
+}
+
+// With the bench's rules, that takes one mechanic's record and another's signature.
+pub fn only_service_ends_overdue(before: State, after: State) -> Bool {
+  after.sets.all_changes(before.sets, (_, old_set, new_set) => {
+    (some(was), some(set)) = (old_set, new_set) else return true
+    was.overdue is none or set.overdue is not none or signed_service(was, set) is not none
+  })
+}
 
 // It's that of a service which is being signed in. Until there has been one, the chief may enter
 // it.
@@ -248,17 +284,33 @@ pub fn log_is_honest(before: State, after: State, tx: Tx) -> Bool {
     and after.log.all_new_values(before.log, entry => entry.author_id, id => id == tx.user_id)
 }
 
-// Sets are added in batches, and each one's entry has the teams partway through. So those figures
-// are claimed of `logbook.add_set` instead.
+// Sets are added, dated and made overdue in batches, and each entry has the teams partway through.
+// So those figures are claimed of the functions in src/logbook.stet instead.
 pub fn entries_have_true_figures(before: State, after: State, tx: Tx) -> Bool {
   after.log.all_changes(before.log, (_, _, new_entry) => {
     entry = new_entry else return true
-    entry.at == tx.now
+    has_true_time(entry, after, tx)
       and entry.minimum == after.minimum
-      and (entry.event is :added
+      and (entry.event is :added | :interval_set | :last_service_set | :overdue
         or (entry.teams_before, entry.teams_after)
           == (before.stock().teams(), after.stock().teams()))
   })
+}
+
+// A server that was off logs a lapse at the midnight when it happened.
+fn has_true_time(entry: Entry, after: State, tx: Tx) -> Bool {
+  if entry.at == tx.now { return true }
+  entry.event is :overdue
+    and entry.set_id is some(id)
+    and after.sets.get(id)?.overdue is some(lapse)
+    and entry.at == calendar.end_of(lapse.missed)
+}
+
+// However many entries a change has, no team that it loses or gains is left out or told twice.
+pub fn entries_add_up(before: State, after: State) -> Bool {
+  if after.log.size() == before.log.size() { return true }
+  after.log.total_change(before.log, entry => entry.teams_after - entry.teams_before)
+    == i128(after.stock().teams() - before.stock().teams())
 }
 
 pub fn entries_say_what_happened(before: State, after: State) -> Bool {
@@ -319,6 +371,8 @@ fn describes(entry: Entry, was: BreathingSet, set: BreathingSet) -> Bool {
     :last_service_set => was.last_service != set.last_service
       and entry.note == date_note(was.last_service, set.last_service)
       and was.job == set.job
+    :overdue =>
+      was.overdue is none and set.overdue is some(lapse) and entry.note == lapse_note(lapse)
     :retired => set.is_retired and not was.is_retired
     :restored => was.is_retired and not set.is_retired and is_report(entry, was, set, :unusable)
   }

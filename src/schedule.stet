@@ -21,6 +21,7 @@ export mutation set_interval(
   interval = change.over(model.interval)
   if interval != model.interval {
     logbook.save_interval(edit db, edit tx, model_id, model, interval)
+    calendar.mark_overdue(edit db, edit tx, :at_once)
   }
 
   interval
@@ -44,6 +45,8 @@ export mutation set_last_service(
     note = logbook.date_note(dated.last_service, set.last_service)
     _ = logbook.save_set(edit db, edit tx, dated.id, set, :last_service_set, note: note)
   }
+
+  calendar.mark_overdue(edit db, edit tx, :at_once)
 }
 
 fn with_date(db: State, dated: Dated, day: Date) -> BreathingSet {

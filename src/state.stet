@@ -86,6 +86,20 @@ pub fn State.due_on(self, set: BreathingSet) -> Date? {
   last.plus_days(interval) else panic("no service is dated in the future")
 }
 
+// The date that the set has missed, if it has to be marked overdue and isn't yet.
+pub fn State.newly_missed(self, set: BreathingSet) -> Date? {
+  if set.is_retired or set.overdue is not none { return none }
+  due = try @due_on(set)
+  if time.days_between(due, @today) > 0 { due } else { none }
+}
+
+// Whether it awaits a signature, and will be overdue once it has one.
+pub fn State.stays_overdue(self, set: BreathingSet) -> Bool {
+  if set.is_retired or set.job?.repair is none { return false }
+  back = set.signed_in()
+  back.overdue is not none or @newly_missed(back) is not none
+}
+
 // No total is saved, so none can fall out of step with the sets.
 pub fn State.stock(self) -> Stock {
   claim is_stock_of(self, result)
@@ -248,6 +262,28 @@ pub State is saved_state.Stored {
     )
     proved require kept_records
 
+    kept_day =
+      tx.keeps_rule("the day turns only to the true one", rules.day_is_true(before, after, tx))
+    proved require kept_day
+
+    kept_lapses = tx.keeps_rule(
+      "a set that's past its date is overdue",
+      rules.late_sets_are_overdue(before, after),
+    )
+    proved require kept_lapses
+
+    kept_marks = tx.keeps_rule(
+      "only a set that's past its date becomes overdue",
+      rules.only_late_sets_become_overdue(before, after),
+    )
+    proved require kept_marks
+
+    kept_overdue = tx.keeps_rule(
+      "only a signed service ends being overdue",
+      rules.only_service_ends_overdue(before, after),
+    )
+    proved require kept_overdue
+
     kept_figures = tx.keeps_rule(
       "an entry's figures are true",
       rules.entries_have_true_figures(before, after, tx),
@@ -262,6 +298,7 @@ pub State is saved_state.Stored {
       "no earlier repair names a new defect",
       rules.new_defects_are_unrepaired(before, after),
     )
+    tx.guard_rule("a change's entries add up", rules.entries_add_up(before, after))
     tx.guard_rule("a changed set gets a new revision", rules.revisions_go_up(before, after))
   }
 

@@ -1,12 +1,13 @@
 // These tests break each rule in `State.rules` on purpose. The mutations never do, so nothing else
 // would notice if a rule were weakened or removed.
 import ../share/events { Event }
-import ./breathing_set { Defect, Job, Repair }
+import ./breathing_set { Defect, Job, Lapse, Repair }
 
 // A team takes one set, and the minimum is one team, which W-1 makes up.
 fn workshop() -> State {
   var db = State { team_size: 1, minimum: 1 }
   db.models.insert("w70", Model { name: "W-70" })
+  db.models.insert("timed", Model { name: "Timed", interval: 14 })
   db.sets.insert("1", BreathingSet { number: "W-1", model_id: "w70" })
   db.log.insert("earlier", entry("ann", "1"))
   db
@@ -376,6 +377,76 @@ test "a service has the day of its record" {
     == "a service has the day of its record"
 }
 
+// Its model has an interval of 14 days, so it was due on day -1.
+fn late() -> BreathingSet { BreathingSet { ..dated(mended, -15), model_id: "timed" } }
+
+fn overdue(set: BreathingSet, missed: time.DayNumber = -1) -> BreathingSet {
+  BreathingSet { ..set, overdue: Lapse { missed: day(missed), since: long_ago } }
+}
+
+test "the day turns only to the true one" {
+  expect broken_rule("", :rescuer, db => db.today = day(each(-1, 1)))
+    == "the day turns only to the true one"
+}
+
+test "a set that's past its date is overdue, however it came to be" {
+  rule = "a set that's past its date is overdue"
+  was = each(dated(late(), -14), dated(mended, -15))
+  expect broken_by("ann", :chief, was, late()) == rule
+
+  var before = State { ..workshop(), today: day(-1) }
+  before.sets.insert("2", late())
+  expect broken_rule_from(before, "", :rescuer, db => db.today = day(0)) == rule
+
+  before.sets.put("2", dated(mended, -16))
+  shortened = broken_rule_from(before, "ann", :chief, db => {
+    db.models.put("w70", Model { name: "W-70", interval: 14 })
+    log_event(edit db, :interval_set, "W-70, from no interval to 14 days")
+  })
+
+  expect shortened == rule
+}
+
+test "only a set that's past its date becomes overdue" {
+  (was, missed) =
+    each((dated(late(), -14), 0), (BreathingSet { ..late(), is_retired: true }, -1), (late(), -2))
+  expect broken_by("", :rescuer, was, overdue(was, missed: missed))
+    == "only a set that's past its date becomes overdue"
+}
+
+test "only a signed service ends being overdue" {
+  (role, was, set) = each(
+    (Role.chief, mended, dated(mended, 0)),
+    (Role.mechanic, on_bench("bo", fixed_ids: ["leak"]), mended),
+    (Role.mechanic, on_bench("ann"), serviced_by("ann", 0)),
+  )
+  expect broken_by("ann", role, overdue(was), set) == "only a signed service ends being overdue"
+}
+
+test "a lapse has the time of its change or of its midnight, and the teams that it cost" {
+  var before = workshop()
+  before.sets.insert("2", late())
+  truth = Entry {
+    ..entry("", "2"),
+    event: :overdue,
+    note: "It was due on 31 December 1969",
+    teams_before: 2,
+    teams_after: 1,
+  }
+
+  (logged, rule): (Entry, Text?) = each(
+    (Entry { ..truth, at: long_ago - 1h }, none),
+    (Entry { ..truth, at: long_ago - 2h }, "an entry's figures are true"),
+    (Entry { ..truth, teams_after: 2 }, "a change's entries add up"),
+  )
+  broken = broken_rule_from(before, "", :rescuer, db => {
+    db.sets.put("2", overdue(late()))
+    db.log.put("later", logged)
+  })
+
+  expect broken == rule
+}
+
 // ## What an entry says
 
 test "an entry's figures are true" {
@@ -463,6 +534,12 @@ fn steps() -> List<Step> {
       note: "Done",
     },
     Step { was: serviced_by("bo", -2), set: signed_for(-2), event: :service_signed_in },
+    Step {
+      was: late(),
+      set: overdue(late()),
+      event: :overdue,
+      note: "It was due on 31 December 1969",
+    },
     Step { was: mended, set: retired, event: :retired, role: :chief },
     Step {
       was: retired,

@@ -49,6 +49,7 @@ pub view StatusIcon(status: Status) {
     :ready => <Icon name={icons.check}/>
     :due => <Icon name={icons.clock}/>
     :unusable => <Icon name={icons.ban}/>
+    :overdue => <Icon name={icons.calendar_x}/>
     :on_bench => <Icon name={icons.wrench}/>
     :awaiting_check => <Icon name={icons.clipboard_check}/>
     :retired => <Icon name={icons.archive}/>
