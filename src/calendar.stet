@@ -1,6 +1,6 @@
 // The brigade's days, which are Polish, and the sets that run out as they pass. `State.today` is
 // the day that the saved sets are right for.
-import calls
+import error
 import tasks
 import time { Date }
 import tzdata
@@ -81,6 +81,6 @@ pub fn as_of(db: State, now: Moment) -> State {
 // A call can come between midnight and the change that turns the day. The page sends it again.
 pub fn check_current(db: State, now: Moment) {
   if db.today != day_of(now) {
-    fail calls.unreachable("The calendar is being brought up to date. Try again in a moment.")
+    fail error.unavailable("The calendar is being brought up to date. Try again in a moment.")
   }
 }

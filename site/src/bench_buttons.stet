@@ -96,6 +96,8 @@ pub view BenchButtons(card: SetCard) {
 fn signing_text(card: SetCard) -> Text {
   outcome = if card.stays_unusable {
     "It's still unusable, and won't count."
+  } else if card.stays_overdue {
+    "Its service will be overdue, so it won't count."
   } else {
     "It will count again."
   }

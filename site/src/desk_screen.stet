@@ -2,7 +2,7 @@
 import icons { Icon }
 import ../../src/desk { Desk }
 import ./layout { Shell }
-import ./parts { teams }
+import ./parts { statuses, teams }
 import ./racks { Legend, RackRow, TeamCount, Tile }
 import ./work_lists { WorkLists }
 import ../../src/account
@@ -67,7 +67,7 @@ view Readiness(today: Desk) {
           away={rack.away}
         >
           view tile(card) {
-            <a href="/sets/{card.id}" aria-label="{card.number}: {card.status.label}">
+            <a href="/sets/{card.id}" aria-label="{card.number}: {statuses(card).map(it => it.label).join(", ")}">
               <Tile card={card}/>
             </a>
           }

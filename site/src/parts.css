@@ -6,6 +6,9 @@
 .defects li.fixed { border-color: var(--success-mark) }
 .defects strong { color: var(--success) }
 
+.service { margin: 0; padding-inline-start: 0.625rem; border-inline-start: 3px solid var(--status) }
+.service strong { color: var(--status) }
+
 .set-status { background: var(--status-soft); color: var(--status); letter-spacing: normal }
 .effect { font-size: 0.8125rem; white-space: nowrap }
 

@@ -43,6 +43,11 @@ pub view StatusBadge(status: Status) {
   <span class="badge set-status is-{status.name}"><StatusIcon status={status}/>{status.label}</span>
 }
 
+// A set that's unusable or in the workshop may be overdue as well.
+pub fn statuses(card: SetCard) -> List<Status> {
+  if card.overdue is none or card.status is :overdue { [card.status] } else { [card.status, :overdue] }
+}
+
 // Color alone wouldn't tell the statuses apart for everyone.
 pub view StatusIcon(status: Status) {
   match status {
@@ -53,6 +58,14 @@ pub view StatusIcon(status: Status) {
     :on_bench => <Icon name={icons.wrench}/>
     :awaiting_check => <Icon name={icons.clipboard_check}/>
     :retired => <Icon name={icons.archive}/>
+  }
+}
+
+pub view ServiceNotice(card: SetCard) {
+  if card.overdue is some(lapse) {
+    <p class="service is-overdue">
+      <strong>"Service overdue"</strong>" · It was due on "<Day day={lapse.missed}/>
+    </p>
   }
 }
 

@@ -31,6 +31,7 @@
 .tile, .slot { box-sizing: border-box; min-width: 2.875rem; height: 3rem; border-radius: 0.75rem 0.75rem 0.3rem 0.3rem }
 .slot { border: 1px dashed var(--input) }
 .tile { display: grid; place-content: center; justify-items: center; gap: 0.125rem; padding-inline: 0.2rem; border: 1px solid var(--status); background: var(--status-soft); color: var(--foreground); font-size: 0.75rem; font-weight: 600; line-height: 1.1; white-space: nowrap }
+.tile small, .group.full .tile small { color: var(--destructive); font-size: 0.625rem }
 .tile.is-ready { border-color: var(--border); background: var(--card) }
 .tile :global(svg), .legend :global(svg) { width: 0.9rem; height: 0.9rem; color: var(--status) }
 

@@ -71,7 +71,10 @@ pub view RackRow(
 }
 
 pub view Tile(card: SetCard) {
-  <span class="tile is-{card.status.name}"><StatusIcon status={card.status}/>{card.number}</span>
+  <span class="tile is-{card.status.name}">
+    <StatusIcon status={card.status}/>{card.number}
+    if card.overdue is not none { <small>"Service overdue"</small> }
+  </span>
 }
 
 pub view Legend() {

@@ -7,7 +7,7 @@ import ../../src/history { LogRow }
 import ../../src/policy
 import ./bench_buttons { BenchButtons }
 import ./layout { Shell }
-import ./parts { ChangeBadge, Day, DefectList, JobSummary, StatusBadge, teams }
+import ./parts { ChangeBadge, Day, DefectList, JobSummary, ServiceNotice, StatusBadge, statuses, teams }
 import ./set_admin { SetAdmin }
 import ../../src/account
 
@@ -20,7 +20,10 @@ view SetScreen(id: Text) at "/sets/{id}" in Shell {
   <title>{@card.number}</title>
   <header>
     <hgroup>
-      <h1 class="row">{@card.number} <StatusBadge status={@card.status}/></h1>
+      <h1 class="row">
+        {@card.number}
+        for status in statuses(@card) { <StatusBadge status={status}/> }
+      </h1>
       <p>{@card.model}</p>
     </hgroup>
     if @card.status is not :retired {
@@ -33,6 +36,7 @@ view SetScreen(id: Text) at "/sets/{id}" in Shell {
     <div class="stack">
       <div class="card stack">
         <p class="outlook">{outlook(@card, @policy.minimum)}</p>
+        <ServiceNotice card={@card}/>
         <DefectList defects={@card.defects}/>
         if @card.job is some(job) { <JobSummary job={job} is_stranded={@card.is_stranded}/> }
         <dl class="facts">
@@ -57,6 +61,10 @@ fn outlook(card: SetCard, minimum: Int) -> Text {
   if card.status is :retired { return "It's retired, and doesn't count." }
   if card.stays_unusable {
     return "Its repair leaves it unusable, so it won't count once it's signed in."
+  }
+
+  if card.stays_overdue {
+    return "This work leaves its service overdue, so it won't count once it's signed in."
   }
 
   if card.must_wait {
@@ -84,6 +92,9 @@ view HistoryRow(row: LogRow) {
   <li>
     <p class="what"><strong>{row.event.label}</strong> <ChangeBadge effect={row.effect}/></p>
     if not row.note.is_empty() { <p class="note">{row.note}</p> }
-    <small class="muted">"{row.author}, {locale.date_time(row.at)}"</small>
+    <small class="muted">
+      if not row.author.is_empty() { "{row.author}, " }
+      "{locale.date_time(row.at)}"
+    </small>
   </li>
 }

@@ -15,6 +15,7 @@ data SetRow {
   number: Text,
   model: Text,
   status: Status,
+  is_overdue: Bool,
   last_service: Date?,
   due_on: Date?,
   defects: Text,
@@ -55,7 +56,10 @@ view SetsScreen() at "/sets" in Shell {
     view cell(row, field) {
       match field {
         "number" => <a class="row-link" href="/sets/{row.id}">{row.number}</a>
-        "status" => <StatusBadge status={row.status}/>
+        "status" => {
+          <StatusBadge status={row.status}/>
+          if row.is_overdue and row.status is not :overdue { " " <StatusBadge status={:overdue}/> }
+        }
         "due_on" => if row.due_on is some(day) { <Day day={day}/> }
         else => "{@table.cell_text(row, field)}"
       }
@@ -85,12 +89,13 @@ fn set_row(card: SetCard) -> SetRow {
     number: card.number,
     model: card.model,
     status: card.status,
+    is_overdue: card.overdue is not none,
     last_service: card.last_service,
     due_on: card.due_on,
     defects: card.defects.map(defect => defect.description).join("; "),
     outlook: if card.status is :retired {
       ""
-    } else if card.stays_unusable {
+    } else if card.stays_unusable or card.stays_overdue {
       "It won't count once it's signed in"
     } else {
       "{change}: {effect_text(card.effect).lower_ascii()}"

@@ -4,7 +4,7 @@ import ../../src/cards { SetCard }
 import ../../src/desk { Desk }
 import ../../src/queue { MinorJob, WaitingRepair }
 import ./bench_buttons { BenchButtons }
-import ./parts { DefectList, EffectBadge, JobSummary, teams }
+import ./parts { DefectList, EffectBadge, JobSummary, ServiceNotice, teams }
 
 pub view WorkLists(today: Desk) {
   <div class="work">
@@ -105,6 +105,7 @@ view WorkRow(card: SetCard, note: Str = "", ...li) {
       <span class="muted">{card.model}</span>
       <EffectBadge card={card}/>
     </div>
+    <ServiceNotice card={card}/>
     <DefectList defects={card.defects}/>
     if card.job is some(job) { <JobSummary job={job} is_stranded={card.is_stranded}/> }
     <div class="foot">

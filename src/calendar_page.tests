@@ -1,0 +1,78 @@
+// What the page shows of sets that are overdue.
+import test_tabs { css }
+import server/scenarios { becomes_true, move_clock, wait }
+import ./brigade {
+  card, march, minimum_is, record_repair, record_service, serviced_fasers, sign_off, start_work,
+  time_until, wait_until,
+}
+import ./main { play }
+
+with scenarios, test_tabs
+
+test "an open desk follows a set into being overdue" {
+  play(() => {
+    crew = serviced_fasers()
+    wait_until("2027-03-05T22:59:00Z")
+    tab = crew.rafal.open_tab("/")
+    expect tab.is_visible("2 teams ready")
+    wait_until("2027-03-05T23:00:00Z")
+    expect becomes_true(1s, () => tab.is_visible("1 team ready"))
+    expect tab.texts(css(".away .tile small")) == ["Service overdue"]
+    expect tab.texts(css("#repairs .service")) == ["Service overdue · It was due on Mar 5, 2027"]
+    expect tab.texts(css("#repairs .note")) == ["Completes a team."]
+    tab.click("W-01: Service overdue")
+    expect tab.texts(css("h1 .badge")) == ["Service overdue"]
+    expect tab.texts(css(".history small"))[0].starts_with("Mar ")
+  })
+}
+
+test "a set on the bench is marked overdue too, and work that isn't a service leaves it so" {
+  play(() => {
+    crew = serviced_fasers()
+    minimum_is(crew.chief, 1)
+    start_work(crew.marek, "W-01")
+    wait_until("2027-03-06T09:00:00Z")
+    record_repair(crew.marek, "W-01")
+    tab = crew.ola.open_tab("/")
+    expect tab.is_visible("W-01: Awaiting sign-off, Service overdue")
+    expect tab.texts(css("#checks .effect")) == ["Still 1 team"]
+    tab.click("Sign back in: W-01")
+    expect tab.has_text(css("dialog"), "Its service will be overdue, so it won't count.")
+    tab.visit("/sets")
+    expect tab.texts(css("tbody tr:first-child .badge")) == ["Awaiting sign-off", "Service overdue"]
+    expect tab.texts(css("tbody td"))[5] == "It won't count once it's signed in"
+    tab.click("W-01")
+    expect tab.texts(css(".outlook"))
+      == ["This work leaves its service overdue, so it won't count once it's signed in."]
+  })
+}
+
+test "a plan can get an overdue set back, until its service is signed in" {
+  play(() => {
+    crew = serviced_fasers()
+    wait_until("2027-03-06T09:00:00Z")
+    tab = crew.rafal.open_tab("/what-if")
+    tab.click(css(".away button"))
+    expect tab.is_visible("2 teams in this plan")
+    start_work(crew.marek, "W-01")
+    record_service(crew.marek, "W-01")
+    sign_off(crew.ola, "W-01")
+    expect becomes_true(5s, () => tab.texts(css(".facts dd")) == ["2 teams", "None", "None"])
+  })
+}
+
+test "a press that comes before the saved day has turned still goes through" {
+  play(() => {
+    crew = serviced_fasers()
+    minimum_is(crew.chief, 1)
+    start_work(crew.marek, "W-02")
+    tab = crew.marek.open_tab("/")
+    tab.click("Record repair: W-02")
+    tab.click("This included the periodic service")
+    tab.type("What did you do?", "New filter")
+    move_clock(time_until("2027-03-01T23:00:00Z"))
+    tab.click("Ready for sign-off")
+    wait(10s)
+    expect card(crew.ola, "W-02").job?.serviced_on == march(2)
+  })
+}
