@@ -1,3 +1,4 @@
+import calls { Edit }
 import test_tabs
 import server/access_test { Customer }
 import server/scenarios { Reply, TestClient, anonymous, checkpoint }
@@ -5,11 +6,15 @@ import server/two_worlds
 import ./account { mailed_code, signed_in }
 import ../share/condition { Severity }
 import ../share/readiness { Policy }
-import ./brigade { brigade, date_sets, march, record_repair, report, seen, set_policy, start_work }
+import ./bench
+import ./brigade {
+  brigade, card, date_sets, interval_is, march, record_repair, report, seen, set_policy, sign_off,
+  start_work,
+}
 import ./main { play }
 import ./people { invited }
 import ./models
-import ./register
+import ./register { Details }
 import ./reset
 
 // The brigade shares one workshop, so this is about roles and strangers. It finds each export by
@@ -48,6 +53,11 @@ test "nor can anyone else tell the address of a mechanic who has been at work" w
         () => ann_works(crew.chief, mailbox: "ann"),
         () => ann_works(crew.chief, mailbox: "amy"),
       )
+
+      sign_off(crew.ola, "W-1")
+      crew.ola.send(Server.bench.take_over(seen(crew.ola, "W-2")))
+      record_repair(crew.ola, "W-2")
+      crew.ola.send(Server.bench.send_back(seen(crew.ola, "W-2"), "It leaks"))
     },
     except: ["POST /_calls/account/sign_in"],
   )  // The outsiders would try her real password.
@@ -121,6 +131,21 @@ fn fill_workshop(name: Str, chief: TestClient, mechanic: TestClient, colleague: 
   for severity in Severity.all { report(mechanic, "{name}-3", severity) }
   for n in 3..=4 { record_repair(colleague, "{name}-{n}") }
   _ = chief.send(Server.register.retire(seen(chief, "{name}-5"), "Worn out"))
+  make_sets_overdue(name, chief, model_id)
+}
+
+// These changes only go through with what the chief was shown.
+fn make_sets_overdue(name: Str, chief: TestClient, model_id: Str) {
+  timed_id = chief.send(Server.models.add("Timed {name}"))
+  _ = chief.send(Server.register.add(timed_id, "{name}-8..{name}-9"))
+  date_sets(chief, ["{name}-7", "{name}-8"], march(-99))
+  interval_is(chief, 14, model: "Timed {name}")
+  date_sets(chief, ["{name}-9"], march(-99))
+  set = card(chief, "{name}-7")
+  (was, moved) =
+    (Details { number: set.number, model_id }, Details { number: set.number, model_id: timed_id })
+  shown = chief.send(Server.register.preview_correction(set.id, moved))
+  _ = chief.send(Server.register.correct(set.id, shown, Edit.of(was, moved)))
 }
 
 test "the chief's screens refuse anyone else" with scenarios, test_tabs {

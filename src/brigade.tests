@@ -130,14 +130,16 @@ pub fn time_until(moment: Str) -> Duration {
 
 pub fn interval_is(chief: TestClient, interval: Interval?, model: Str = "Faser W-70") {
   saved = chief.send(Server.models.list()).first_where(it => it.name == model) else never
-  _ = chief.send(Server.schedule.set_interval(saved.id, Edit.of(saved.interval, interval)))
+  shown = chief.send(Server.schedule.preview_interval(saved.id, interval))
+  _ = chief.send(Server.schedule.set_interval(saved.id, shown, Edit.of(saved.interval, interval)))
 }
 
 pub fn date_sets(chief: TestClient, numbers: [Text], day: Date) {
   sets = chief.send(Server.cards.list())
     .filter(it => numbers.has(it.number))
     .map(it => Dated { id: it.id, last_service: it.last_service })
-  chief.send(Server.schedule.set_last_service(sets, day))
+  shown = chief.send(Server.schedule.preview_last_service(sets, day))
+  chief.send(Server.schedule.set_last_service(sets, day, shown))
 }
 
 // The end of the log, in the order that it was written.

@@ -70,12 +70,16 @@ pub fn late_sets(db: State) -> List<Late> {
 pub fn as_of(db: State, now: Moment) -> State {
   var current = copy db
   current.today = day_of(now)
-  if current.today == db.today { return current }
-  for Late { id, set, missed } in late_sets(current) {
-    current.sets.put(id, BreathingSet { ..set, overdue: Lapse { missed, since: end_of(missed) } })
+  if current.today == db.today { current } else { with_lapses(current) }
+}
+
+// The State as it would be with its late sets overdue, and nothing logged.
+pub fn with_lapses(take db: State) -> State {
+  for Late { id, set, missed } in late_sets(db) {
+    db.sets.put(id, BreathingSet { ..set, overdue: Lapse { missed, since: end_of(missed) } })
   }
 
-  current
+  db
 }
 
 // A call can come between midnight and the change that turns the day. The page sends it again.

@@ -1,6 +1,6 @@
 // The register of sets, which the chief keeps.
 import calls { Edit, Seen }
-import server/backend { Staff, Tx }
+import server/backend { Now, Staff, Tx }
 import ../share/readiness { Effect }
 import ./access
 import ./breathing_set { BreathingSet, Note, SetNumber }
@@ -8,6 +8,7 @@ import ./brief { true_teams }
 import ./calendar
 import ./cards
 import ./cards { Sight }
+import ./impact { Impact }
 import ./logbook
 import ./reports
 import ./set_numbers
@@ -87,11 +88,29 @@ fn new_numbers(db: State, typed: Str) -> List<SetNumber> {
 
 pub data Details { number: SetNumber, model_id: Text }
 
+// Another model may have a shorter interval.
+export query preview_correction(
+  _chief: Staff,
+  db: State,
+  now: Now,
+  id: Text,
+  typed: Details,
+) -> Impact? {
+  correction_impact(calendar.as_of(db, now), id, typed.model_id)
+}
+
+fn correction_impact(db: State, id: Str, model_id: Str) -> Impact? {
+  var changed = copy db
+  changed.sets.put(id, BreathingSet { ..access.set(db, id), model_id })
+  impact.of(db, changed)
+}
+
 export mutation correct(
   _chief: Staff,
   edit db: State,
   edit tx: Tx,
   id: Text,
+  shown: Impact?,
   change: Edit<Details>,
 ) -> Details {
   calendar.check_current(db, tx.now)
@@ -102,6 +121,7 @@ export mutation correct(
   if details == was { return details }
 
   check_unused(db, id, details.number)
+  impact.check_shown(shown, correction_impact(db, id, details.model_id))
   note = "From {describe(db, was)} to {describe(db, details)}"
   corrected = BreathingSet { ..set, number: details.number, model_id: details.model_id }
   _ = logbook.save_with_date_check(edit db, edit tx, id, corrected, :corrected, note)

@@ -152,9 +152,9 @@ test "a correction that's out of date doesn't undo a newer one" {
     (set, bg4) = (card(crew.chief, "W-1"), card(crew.chief, "D-1").model_id)
     first = Details { number: "W-1", model_id: set.model_id }
     moving = Edit.of(first, Details { ..first, model_id: bg4 })
-    _ = crew.chief.send(Server.register.correct(set.id, moving))
+    _ = crew.chief.send(Server.register.correct(set.id, none, moving))
     stale = Edit.of(first, Details { ..first, number: "W-9" })
-    expect crew.chief.send(Server.register.correct(set.id, stale)) fails e
+    expect crew.chief.send(Server.register.correct(set.id, none, stale)) fails e
       and e.code == "changed_elsewhere"
   })
 }

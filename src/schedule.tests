@@ -38,7 +38,7 @@ test "an interval is from 14 to 730 days" {
     chief = ten_fasers().chief
     model_id = card(chief, "W-01").model_id
     (days, is_taken) = each((13, false), (14, true), (730, true), (731, false))
-    body = `{"model_id": "ID", "change": {"was": null, "now": DAYS}}`
+    body = `{"model_id": "ID", "shown": null, "change": {"was": null, "now": DAYS}}`
       .replace("ID", model_id)
       .replace("DAYS", "{days}")
     expect (chief.post("/_calls/schedule/set_interval", body).status() == 200) == is_taken
@@ -62,9 +62,9 @@ test "a mechanic can set neither an interval nor a date" {
     crew = serviced_fasers()
     model_id = card(crew.marek, "W-01").model_id
     change = Edit<Interval?>.of(30, 90)
-    expect crew.marek.send(Server.schedule.set_interval(model_id, change)) fails e
+    expect crew.marek.send(Server.schedule.set_interval(model_id, none, change)) fails e
       and e.kind is :forbidden
-    expect crew.marek.send(Server.schedule.set_last_service([], march(1))) fails e
+    expect crew.marek.send(Server.schedule.set_last_service([], march(1), none)) fails e
       and e.kind is :forbidden
   })
 }
@@ -73,7 +73,7 @@ test "a batch that's out of date for one set changes none" {
   play(() => {
     chief = serviced_fasers().chief
     sets = ["W-02", "W-01"].map(it => Dated { id: card(chief, it).id, last_service: march(-8) })
-    expect chief.send(Server.schedule.set_last_service(sets, march(1))) fails e
+    expect chief.send(Server.schedule.set_last_service(sets, march(1), none)) fails e
       and e.message == "W-01's last service has changed since you saw it."
     expect card(chief, "W-02").last_service == march(-8)
   })
@@ -123,5 +123,23 @@ test "a service that was sent back isn't assumed of the next record" {
     sign_off(crew.ola, "W-01")
     expect card(crew.rafal, "W-01").last_service == march(-25)
     date_sets(crew.chief, ["W-01"], march(1))
+  })
+}
+
+test "nothing becomes overdue that the chief wasn't shown, with the teams as they are" {
+  play(() => {
+    crew = serviced_fasers()
+    model_id = card(crew.chief, "W-01").model_id
+    var shown = crew.chief.send(Server.schedule.preview_interval(model_id, 20))
+    match each(0..3) {
+      0 => shown = none
+      1 => date_sets(crew.chief, ["W-02"], march(-25))
+      else => report(crew.rafal, "W-02", :unusable)
+    }
+
+    change = Edit<Interval?>.of(30, 20)
+    expect crew.chief.send(Server.schedule.set_interval(model_id, shown, change)) fails e
+      and e.message.contains("has changed since you saw it")
+    expect card(crew.rafal, "W-01").due_on == march(5)
   })
 }

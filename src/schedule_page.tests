@@ -1,8 +1,11 @@
 // The chief's intervals and dates, through the page.
 import test_tabs { css }
 import server/scenarios
-import ./brigade { card, date_sets, interval_is, march, serviced_fasers, ten_fasers }
+import ./brigade {
+  card, date_sets, interval_is, march, newest_entries, serviced_fasers, teams, ten_fasers,
+}
 import ./main { play }
+import ./models
 
 with scenarios, test_tabs
 
@@ -72,5 +75,68 @@ test "the list sorts by due date" {
     tab.click(css("th button", text: "Service due"))
     expect tab.texts(css(".row-link"))[..4] == ["W-09", "W-05", "W-02", "W-01"]
     expect tab.texts(css("td time")) == ["Mar 5, 2027", "Mar 22, 2027", "Mar 31, 2027"]
+  })
+}
+
+test "the chief is shown what a shorter interval would do, and goes back or confirms" {
+  play(() => {
+    crew = serviced_fasers()
+    logged = newest_entries(crew.rafal, 2)
+    tab = crew.chief.open_tab("/brigade")
+    tab.click("Service interval of Faser W-70")
+    tab.type("Days between services", "20")
+    tab.click("Save interval")
+    expect tab.has_text(css("dialog.confirm"), "W-01 would be overdue at once. 2 → 1 team.")
+    tab.click("Go back")
+    expect newest_entries(crew.rafal, 2) == logged and card(crew.rafal, "W-02").due_on == march(22)
+    expect tab.value("Days between services") == "20"
+
+    tab.click("Save interval")
+    tab.click("Confirm")
+    expect teams(crew.rafal) == 1 and card(crew.rafal, "W-02").due_on == march(12)
+    expect newest_entries(crew.rafal, 2) == [
+      "Service interval set||Faser W-70, from 30 days to 20 days|Chief|2>2",
+      "Service overdue|W-01|It was due on 23 February 2027|Chief|2>1",
+    ]
+  })
+}
+
+test "so too for an early date" {
+  play(() => {
+    crew = serviced_fasers()
+    tab = crew.chief.open_tab("/sets")
+    for row in [2, 3] { tab.click(css("tbody tr:nth-child({row}) input")) }
+    tab.click("Enter last service")
+    tab.type(css("[name=day]"), "2027-01-29")
+    tab.click("Save date")
+    expect tab.has_text(
+      css("dialog.confirm"),
+      "W-02 and W-03 would be overdue at once. 2 → 1 team.",
+    )
+    is_sure = each(true, false)
+    tab.click(if is_sure { "Confirm" } else { "Go back" })
+    expect (card(crew.rafal, "W-03").status is :overdue) == is_sure
+  })
+}
+
+test "so too for another model, and moving the set back doesn't undo it" {
+  play(() => {
+    crew = serviced_fasers()
+    _ = crew.chief.send(Server.models.add("BG4"))
+    interval_is(crew.chief, 14, model: "BG4")
+    tab = crew.chief.open_tab("/sets/{card(crew.chief, "W-01").id}")
+    tab.click("Correct its entry")
+    tab.type("Model", "BG4")
+    tab.click("Save")
+    expect tab.has_text(css("dialog.confirm"), "W-01 would be overdue at once. 2 → 1 team.")
+    tab.click("Confirm")
+    tab.click("Correct its entry")
+    tab.type("Model", "Faser W-70")
+    tab.click("Save")
+    expect newest_entries(crew.rafal, 3) == [
+      "Entry corrected|W-01|From W-01 (Faser W-70) to W-01 (BG4)|Chief|2>1",
+      "Service overdue|W-01|It was due on 17 February 2027|Chief|1>1",
+      "Entry corrected|W-01|From W-01 (BG4) to W-01 (Faser W-70)|Chief|1>1",
+    ]
   })
 }

@@ -67,7 +67,10 @@ view Readiness(today: Desk) {
           away={rack.away}
         >
           view tile(card) {
-            <a href="/sets/{card.id}" aria-label="{card.number}: {statuses(card).map(it => it.label).join(", ")}">
+            <a
+              href="/sets/{card.id}"
+              aria-label="{card.number}: {statuses(card).map(it => it.label).join(", ")}"
+            >
               <Tile card={card}/>
             </a>
           }

@@ -45,7 +45,11 @@ pub view StatusBadge(status: Status) {
 
 // A set that's unusable or in the workshop may be overdue as well.
 pub fn statuses(card: SetCard) -> List<Status> {
-  if card.overdue is none or card.status is :overdue { [card.status] } else { [card.status, :overdue] }
+  if card.overdue is none or card.status is :overdue {
+    [card.status]
+  } else {
+    [card.status, :overdue]
+  }
 }
 
 // Color alone wouldn't tell the statuses apart for everyone.

@@ -1,11 +1,26 @@
 // The dialogs in which the chief sets a model's service interval, or enters sets' last service.
 import editing { Draft }
+import locale
 import time { Date }
 import widgets/dialog { Dialog }
 import widgets/toasts
+import ../../src/impact { Impact }
 import ../../src/models { Model }
 import ../../src/schedule { Dated }
 import ./layout { DialogButtons, Field }
+import ./parts { effect_text }
+
+// Asks first, if a change would make sets overdue.
+pub fn is_confirmed(impact: Impact?) -> Bool {
+  Impact { numbers, effect } = impact else return true
+  await dialog.confirm(
+    "Make {numbers.size.with_noun("set", "sets")} overdue?",
+    detail: "{locale.list(numbers)} would be overdue at once. {effect_text(effect)}. Only a service and a second signature can undo that.",
+    accept: "Confirm",
+    decline: "Go back",
+    is_destructive: true,
+  )
+}
 
 pub view IntervalForm(model: Model, on.close) {
   var draft = Draft.of(model.interval)
@@ -15,8 +30,11 @@ pub view IntervalForm(model: Model, on.close) {
       edits={edit @draft}
       key={model.id}
       on.submit={
-        await Server.schedule.set_interval(model.id, form)
-        await on.close()
+        shown = await Server.schedule.preview_interval(model.id, form)
+        if await is_confirmed(shown) {
+          await Server.schedule.set_interval(model.id, shown, form)
+          await on.close()
+        }
       }
     >
       <h2>"How often is {model.name} serviced?"</h2>
@@ -32,7 +50,9 @@ pub view IntervalForm(model: Model, on.close) {
 // `subject` says which sets they are.
 pub view LastServiceForm(sets: List<Dated>, subject: Str, on.save, on.close) {
   fn save(day: Date) {
-    await Server.schedule.set_last_service(sets, day)
+    shown = await Server.schedule.preview_last_service(sets, day)
+    if not await is_confirmed(shown) { return }
+    await Server.schedule.set_last_service(sets, day, shown)
     toasts.show("Saved the last service of {subject}.", kind: :success)
     await on.save()
     await on.close()

@@ -9,7 +9,7 @@ import ../../src/register { Details }
 import ../../src/schedule { Dated }
 import ./layout { DialogButtons, Field }
 import ./parts { effect_text, teams }
-import ./schedule_forms { LastServiceForm }
+import ./schedule_forms { LastServiceForm, is_confirmed }
 
 type OpenForm = correct | last_service | retire
 
@@ -55,8 +55,11 @@ view CorrectForm(card: SetCard, on.close) {
       edits={edit @draft}
       key={card.id}
       on.submit={
-        await Server.register.correct(card.id, form)
-        await on.close()
+        shown = await Server.register.preview_correction(card.id, form)
+        if await is_confirmed(shown) {
+          await Server.register.correct(card.id, shown, form)
+          await on.close()
+        }
       }
     >
       <h2>"Correct the entry"</h2>

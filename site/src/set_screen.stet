@@ -7,7 +7,9 @@ import ../../src/history { LogRow }
 import ../../src/policy
 import ./bench_buttons { BenchButtons }
 import ./layout { Shell }
-import ./parts { ChangeBadge, Day, DefectList, JobSummary, ServiceNotice, StatusBadge, statuses, teams }
+import ./parts {
+  ChangeBadge, Day, DefectList, JobSummary, ServiceNotice, StatusBadge, statuses, teams,
+}
 import ./set_admin { SetAdmin }
 import ../../src/account
 
