@@ -75,7 +75,7 @@ pub fn BreathingSet.counts(self) -> Bool {
 
 fn BreathingSet.is_unusable(self) -> Bool { @defects.any(defect => defect.severity is :unusable) }
 
-pub fn BreathingSet.status(self) -> Status {
+pub fn BreathingSet.status(self, is_due_soon: Bool) -> Status {
   // A screen never shows a set as fit for use unless it counts.
   claim result.counts == @counts()
 
@@ -86,7 +86,7 @@ pub fn BreathingSet.status(self) -> Status {
 
   if @is_unusable() { return :unusable }
   if @overdue is not none { return :overdue }
-  if @defects.is_empty() { :ready } else { :due }
+  if @defects.is_empty() and not is_due_soon { :ready } else { :due }
 }
 
 pub fn BreathingSet.is_fixed(self, defect: Defect) -> Bool {
@@ -100,7 +100,7 @@ pub fn BreathingSet.is_fixed(self, defect: Defect) -> Bool {
 pub fn BreathingSet.stays_unusable(self) -> Bool {
   claim result == brief.stays_unusable(self)
 
-  @status() is :awaiting_check and @signed_in().is_unusable()
+  not @is_retired and @job?.repair is not none and @signed_in().is_unusable()
 }
 
 // The set as it's back on the rack. Any defect that its repair doesn't name is still open. After a

@@ -73,7 +73,7 @@ spec fn is_outsider(job: Job, id: Text) -> Bool {
 // Whether the set is on another's bench, and no other active mechanic could sign it in.
 pub spec fn is_last_signer(db: State, user: User, set: BreathingSet) -> Bool {
   user.role == Role.mechanic.rank()
-    and true_status(set) is :on_bench
+    and true_status(db, set) is :on_bench
     and set.job is some(job)
     and is_outsider(job, user.id)
     and every id in db.mechanics { id == user.id or not is_outsider(job, id) }
@@ -93,7 +93,7 @@ pub spec fn is_mended(set: BreathingSet, defect: Defect) -> Bool {
   set.job?.repair is some(repair) and repair.fixed_ids.has(defect.id)
 }
 
-pub spec fn true_status(set: BreathingSet) -> Status {
+pub spec fn true_status(db: State, set: BreathingSet) -> Status {
   if set.is_retired { return :retired }
   if set.job is some(job) {
     return if job.repair is none { :on_bench } else { :awaiting_check }
@@ -101,12 +101,13 @@ pub spec fn true_status(set: BreathingSet) -> Status {
 
   if set.defects.any(defect => defect.severity is :unusable) { return :unusable }
   if set.overdue is not none { return :overdue }
-  if set.defects.is_empty() { :ready } else { :due }
+  if set.defects.is_empty() and not is_due_soon(db, set) { :ready } else { :due }
 }
 
 // Whether its recorded repair leaves an "unusable" report open.
 pub spec fn stays_unusable(set: BreathingSet) -> Bool {
-  true_status(set) is :awaiting_check
+  not set.is_retired
+    and set.job?.repair is not none
     and set.defects.any(defect => defect.severity is :unusable and not is_mended(set, defect))
 }
 
@@ -123,6 +124,20 @@ pub spec fn is_past_due(db: State, model_id: Text, last_service: Date?, day: Dat
   last_service is some(last)
     and db.models.row(model_id)?.interval is some(interval)
     and time.days_between(last, day) > interval
+}
+
+pub spec fn is_due_soon(db: State, set: BreathingSet) -> Bool {
+  is_fit(set)
+    and set.last_service is some(last)
+    and db.models.row(set.model_id)?.interval is some(interval)
+    and time.days_between(last, db.today) >= interval - 7
+}
+
+// Whether it belongs under "No service date".
+pub spec fn lacks_date(db: State, set: BreathingSet) -> Bool {
+  not set.is_retired
+    and set.last_service is none
+    and db.models.row(set.model_id)?.interval is not none
 }
 
 // Whether it will be overdue once its recorded work is signed in.

@@ -1,13 +1,60 @@
-// What the page shows of sets that are overdue.
+// What the page shows of sets that are due soon, overdue or without a date.
 import test_tabs { css }
 import server/scenarios { becomes_true, move_clock, wait }
 import ./brigade {
-  card, march, minimum_is, record_repair, record_service, serviced_fasers, sign_off, start_work,
-  time_until, wait_until,
+  brigade, card, date_sets, interval_is, report, seen, march, minimum_is, record_repair,
+  record_service, serviced_fasers, sign_off, start_work, time_until, wait_until,
 }
 import ./main { play }
+import ./register
 
 with scenarios, test_tabs
+
+test "a set is a minor job from seven days before its date, and waits like any other" {
+  play(() => {
+    crew = serviced_fasers()
+    var tab = crew.marek.open_tab("/")
+    expect tab.texts(css("#minor h3")) == ["W-01"] and tab.is_visible("Must wait")
+    expect tab.texts(css("#minor .service")) == ["Service due · It counts through Mar 5, 2027"]
+    expect start_work(crew.marek, "W-01") fails e and e.message.contains("must wait")
+
+    _ = crew.chief.send(Server.register.add(card(crew.chief, "W-01").model_id, "W-11"))
+    expect becomes_true(1s, () => tab.is_visible("Take to bench: W-01"))
+    expect tab.texts(css("#undated a")) == ["W-11"] and tab.is_visible("W-11: Ready")
+    tab.close()
+
+    wait_until("2027-03-14T22:59:00Z")
+    tab = crew.marek.open_tab("/")
+    expect tab.count(css("#minor h3")) == 0
+    wait_until("2027-03-14T23:00:00Z")
+    expect becomes_true(1s, () => tab.texts(css("#minor h3")).first() == "W-02")
+  })
+}
+
+test "only a set in service whose model has an interval is listed for having no date" {
+  play(() => {
+    crew = brigade(w70: 3, bg4: 1, minimum: 0)
+    expect not crew.rafal.open_tab("/").has_text(css("main"), "No service date")
+    interval_is(crew.chief, 30, model: "W-70")
+    date_sets(crew.chief, ["W-1"], march(1))
+    _ = crew.chief.send(Server.register.retire(seen(crew.chief, "W-2"), "Lost"))
+    expect crew.rafal.open_tab("/").texts(css("#undated a")) == ["W-3"]
+  })
+}
+
+test "in each group of minor jobs, those that are due soon come first, earliest date first" {
+  play(() => {
+    crew = brigade(w70: 4, bg4: 3, minimum: each(0, 2))
+    for model in ["W-70", "BG4"] { interval_is(crew.chief, 30, model: model) }
+    for number in ["D-1", "W-1", "W-2"] { report(crew.rafal, number, :minor) }
+    for (number, due) in [("W-1", 9), ("W-2", 8), ("W-3", 3), ("D-2", 2), ("D-3", 1)] {
+      date_sets(crew.chief, [number], march(due - 30))
+    }
+
+    expect crew.rafal.open_tab("/").texts(css("#minor h3"))
+      == ["W-3", "W-2", "W-1", "D-3", "D-2", "D-1"]
+  })
+}
 
 test "an open desk follows a set into being overdue" {
   play(() => {

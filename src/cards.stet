@@ -10,8 +10,9 @@ import ./access { Action }
 import ./account
 import ./breathing_set { BreathingSet, Defect, Job, Lapse, SetNumber }
 import ./brief {
-  is_fit, is_last_signer, is_mended, is_stock_of, is_stranded, may_do, must_wait, ready_sets,
-  stays_overdue, stays_unusable, teams_if, teams_once_moved, true_status, true_teams,
+  is_due_soon, is_fit, lacks_date, is_last_signer, is_mended, is_stock_of, is_stranded, may_do,
+  must_wait, ready_sets, stays_overdue, stays_unusable, teams_if, teams_once_moved, true_status,
+  true_teams,
 }
 import ./calendar
 import ./state { State }
@@ -28,6 +29,8 @@ pub data SetCard {
   last_service: Date?,
   is_serviced_here: Bool,  // If so, the chief can't change that date.
   due_on: Date?,
+  is_due_soon: Bool,
+  lacks_date: Bool,      // though it's in service, and its model has an interval
   overdue: Lapse?,       // It may be unusable or on the bench too, which its status then says.
   effect: Effect,        // of taking it away if it counts, and otherwise of getting it back
   must_wait: Bool,       // whether the minimum keeps it on the rack
@@ -68,7 +71,7 @@ pub spec fn is_true(db: State, user: User, card: SetCard) -> Bool {
   set = db.sets.row(card.id) else return false
   card.number == set.number
     and card.model_id == set.model_id
-    and card.status == true_status(set)
+    and card.status == true_status(db, set)
     and db.models.row(card.model_id)?.name == card.model
     and card.defects.size == set.defects.size
     and (every i, defect in set.defects { shows_defect(db, set, defect, card.defects[i]) })
@@ -79,6 +82,8 @@ pub spec fn is_true(db: State, user: User, card: SetCard) -> Bool {
     and card.stays_unusable == stays_unusable(set)
     and card.stays_overdue == stays_overdue(db, set)
     and card.overdue == set.overdue
+    and card.is_due_soon == is_due_soon(db, set)
+    and card.lacks_date == lacks_date(db, set)
     and (every action: Action { card.actions.has(action) == may_do(db, user, action, set) })
     and card.is_stranded == is_stranded(db, set)
     and card.is_last_signer == is_last_signer(db, user, set)
@@ -166,17 +171,20 @@ fn card(db: State, user: User, stock: Stock, id: Str, set: BreathingSet) -> SetC
   proof one_model_changes(db, set.model_id, -1)
   proof one_model_changes(db, set.model_id, 0)
   proof one_model_changes(db, set.model_id, 1)
+  model = db.models.get(set.model_id) else panic("every set has a model")
   SetCard {
     id,
     number: set.number,
     model_id: set.model_id,
-    model: db.models.get(set.model_id)?.name else panic("every set has a model"),
-    status: set.status(),
+    model: model.name,
+    status: set.status(db.is_due_soon(set)),
     moves: db.log.count_by(it => it.moved_set, id),
     defects: set.defects.map(defect => defect_card(db, set, defect)),
     last_service: set.last_service,
     is_serviced_here: set.is_serviced_here,
     due_on: db.due_on(set),
+    is_due_soon: db.is_due_soon(set),
+    lacks_date: not set.is_retired and set.last_service is none and model.interval is not none,
     overdue: set.overdue,
     effect: effect(db, stock, set),
     must_wait: set.counts() and not stock.can_spare(set.model_id),

@@ -22,6 +22,7 @@ pub data Desk {
   minor_jobs: List<MinorJob>,
   on_bench: List<SetCard>,
   awaiting_check: List<SetCard>,
+  undated: List<SetCard>,
 }
 
 // One model's sets, apart from any that are retired.
@@ -32,7 +33,7 @@ spec fn lists_just(db: State, user: User, shown: [SetCard], statuses: [Status]) 
   shown.all_distinct(card => card.id)
     and shown.all(card => statuses.has(card.status) and cards.is_true(db, user, card))
     and every (id, set) in db.sets.entries() {
-      if statuses.has(true_status(set)) { shown.any(card => card.id == id) }
+      if statuses.has(true_status(db, set)) { shown.any(card => card.id == id) }
     }
 }
 
@@ -80,6 +81,7 @@ fn desk(user: User, db: State) -> Desk {
     minor_jobs: queue.minor_jobs(stock, sets),
     on_bench: most_useful_first(sets.filter(card => card.status is :on_bench)),
     awaiting_check: most_useful_first(sets.filter(card => card.status is :awaiting_check)),
+    undated: sets.filter(card => card.lacks_date),
   }
 }
 

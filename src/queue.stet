@@ -63,7 +63,8 @@ fn assess(stock: Stock, sets: [SetCard], card: SetCard) -> WaitingRepair {
   WaitingRepair { card, outlook, sets_short, in_hand }
 }
 
-// Those that cost no team come first, and those that must wait come last.
+// Those that cost no team come first, and those that must wait come last. In each group, the sets
+// that are due soon lead, earliest date first.
 pub fn minor_jobs(stock: Stock, sets: [SetCard]) -> List<MinorJob> {
   claim is_permutation(result.map(it => it.card), sets.filter(card => card.status is :due))
   claim every i in 1..result.size {
@@ -71,9 +72,17 @@ pub fn minor_jobs(stock: Stock, sets: [SetCard]) -> List<MinorJob> {
   }
 
   var due = sets.filter(card => card.status is :due)
-  due.sort_by(card => (card.must_wait, card.sight.costs_a_team, waiting_since(card)))
+  due.sort_by(card => (card.must_wait, card.sight.costs_a_team, urgency(card)))
   away = Map.of(sets.filter(card => card.status.is_away()), card => (card.model_id, card.model))
   due.map(card => MinorJob { card, freed_by: freeing_models(stock, away, card) })
+}
+
+fn urgency(card: SetCard) -> (Int, Moment) {
+  if card.is_due_soon and card.due_on is some(day) {
+    (0, day.start_of_day())
+  } else {
+    (1, waiting_since(card))
+  }
 }
 
 fn freeing_models(stock: Stock, away: Map<Text, Text>, card: SetCard) -> List<Text> {

@@ -86,6 +86,11 @@ pub fn State.due_on(self, set: BreathingSet) -> Date? {
   last.plus_days(interval) else panic("no service is dated in the future")
 }
 
+// Whether it's a minor job for its service, as it is from seven days before its date.
+pub fn State.is_due_soon(self, set: BreathingSet) -> Bool {
+  set.counts() and @due_on(set) is some(due) and time.days_between(@today, due) <= 7
+}
+
 // The date that the set has missed, if it has to be marked overdue and isn't yet.
 pub fn State.newly_missed(self, set: BreathingSet) -> Date? {
   if set.is_retired or set.overdue is not none { return none }

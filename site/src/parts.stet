@@ -70,6 +70,10 @@ pub view ServiceNotice(card: SetCard) {
     <p class="service is-overdue">
       <strong>"Service overdue"</strong>" · It was due on "<Day day={lapse.missed}/>
     </p>
+  } else if card.is_due_soon and card.due_on is some(day) {
+    <p class="service is-due">
+      <strong>"Service due"</strong>" · It counts through "<Day day={day}/>
+    </p>
   }
 }
 

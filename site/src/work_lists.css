@@ -8,6 +8,7 @@ ol { margin: 0; padding: 0; list-style: none }
 
 li { display: grid; gap: 0.625rem; padding: 0.875rem 1rem; border: 1px solid var(--border); border-radius: calc(var(--radius) + 3px); background: var(--card) }
 li.first { border-color: var(--success-mark); box-shadow: 0 0 0 1px var(--success-mark) }
+li.undated { display: flex; flex-wrap: wrap; gap: 0.5rem 1rem; font-weight: 600 }
 li.waiting { border: 1px dashed var(--input); background: none }
 
 .title { display: flex; flex-wrap: wrap; align-items: baseline; gap: 0.25rem 0.5rem }

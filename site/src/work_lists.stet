@@ -1,4 +1,4 @@
-// The desk's four lists of work.
+// The desk's four lists of work, and the sets that lack a service date.
 import locale
 import ../../src/cards { SetCard }
 import ../../src/desk { Desk }
@@ -47,6 +47,7 @@ pub view WorkLists(today: Desk) {
       >
         for card in today.on_bench { <WorkRow card={card}/> }
       </WorkList>
+      if not today.undated.is_empty() { <Undated sets={today.undated}/> }
     </div>
   </div>
 }
@@ -59,6 +60,20 @@ view WorkList(id: HtmlName, title: Str, hint: Str, count: Int, empty: Str, child
     </hgroup>
     if count == 0 { <p class="nothing">{empty}</p> } else { <ol>children()</ol> }
   </div>
+}
+
+view Undated(sets: List<SetCard>) {
+  <WorkList
+    id="undated"
+    title="No service date"
+    hint="These can't fall due until they have a last service."
+    count={sets.size}
+    empty=""
+  >
+    <li class="undated">
+      for card in sets { <a href="/sets/{card.id}">{card.number}</a> }
+    </li>
+  </WorkList>
 }
 
 view RepairRow(repair: WaitingRepair) {
