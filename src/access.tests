@@ -92,7 +92,7 @@ const open_to_visitors = """
 
 const shared_by_brigade = """
   /_calls/account/* /_calls/cards/* /_calls/desk/* /_calls/history/* /_calls/policy/current
-  /_calls/reports/* /_calls/trend/*
+  /_calls/outlook/* /_calls/reports/* /_calls/trend/*
   """
 
 const open_to_brigade = "{open_to_visitors} {shared_by_brigade}"

@@ -8,6 +8,7 @@ import ./cards
 import ./cards { SetCard }
 import ./models
 import ./models { Model }
+import ./outlook { Shortfall }
 import ./queue
 import ./queue { MinorJob, WaitingRepair }
 import ./state { State }
@@ -17,6 +18,7 @@ pub data Desk {
   teams: Int,
   teams_if_all_back: Int,
   policy: Policy,
+  shortfall: Shortfall?,
   racks: List<Rack>,
   repairs: List<WaitingRepair>,
   minor_jobs: List<MinorJob>,
@@ -76,6 +78,7 @@ fn desk(user: User, db: State) -> Desk {
     teams: stock.teams(),
     teams_if_all_back: Stock { ..stock, ready: owned }.teams(),
     policy: stock.policy,
+    shortfall: outlook.forecast(db).shortfall,
     racks: racks.filter(it => not (it.ready.is_empty() and it.away.is_empty())),
     repairs: queue.repairs(stock, sets),
     minor_jobs: queue.minor_jobs(stock, sets),

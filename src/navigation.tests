@@ -10,8 +10,8 @@ test "each link in the bar opens its screen, and is marked there" {
   play(() => {
     tab = busy_day().chief.open_tab("/account")
     for (link, heading) in [
-      ("Desk", "Defect desk"), ("What if", "What if…"), ("Sets", "Sets"), ("Log", "Log"),
-      ("Brigade", "Brigade"), ("People", "People"),
+      ("Desk", "Defect desk"), ("Outlook", "Outlook"), ("What if", "What if…"), ("Sets", "Sets"),
+      ("Log", "Log"), ("Brigade", "Brigade"), ("People", "People"),
     ] {
       tab.click(css("header nav a", text: link))
       expect tab.texts(css("h1")) == [heading]

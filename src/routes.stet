@@ -9,6 +9,7 @@ import ./cards
 import ./desk
 import ./history
 import ./models
+import ./outlook
 import ./people
 import ./policy
 import ./register
@@ -33,6 +34,7 @@ pub fn add(edit router: backend.Router) {
   desk.add_routes(edit router)
   history.add_routes(edit router)
   models.add_routes(edit router)
+  outlook.add_routes(edit router)
   people.add_routes(edit router)
   policy.add_routes(edit router)
   register.add_routes(edit router)

@@ -21,7 +21,7 @@ test "the chief sets an interval within its limits, and removes it" {
 
     tab.type("Days between services", "30")
     tab.click("Save interval")
-    expect tab.texts(css(".models small")) == ["10 sets, serviced every 30 days"]
+    expect tab.texts(css(".models small")) == ["10 sets", "Service every 30 days"]
     tab.click("Service interval of Faser W-70")
     tab.type("Days between services", "")
     tab.click("Save interval")

@@ -7,6 +7,7 @@ import ./account_screen
 import ./brigade_screen
 import ./desk_screen
 import ./log_screen
+import ./outlook_screen
 import ./people_screen
 import ./report_screen
 import ./reset_screens

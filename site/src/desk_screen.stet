@@ -2,6 +2,7 @@
 import icons { Icon }
 import ../../src/desk { Desk }
 import ./layout { Shell }
+import ./outlook_screen { ShortfallWarning }
 import ./parts { statuses, teams }
 import ./racks { Legend, RackRow, TeamCount, Tile }
 import ./work_lists { WorkLists }
@@ -22,6 +23,11 @@ view DeskScreen() at "/" in Shell {
     </a>
   </header>
   if not @today.racks.is_empty() {
+    if @today.shortfall is some(shortfall) {
+      <ShortfallWarning shortfall={shortfall} minimum={@today.policy.minimum}>
+        " " <a href="/outlook">"See the outlook"</a>
+      </ShortfallWarning>
+    }
     <Readiness today={@today}/>
     <WorkLists today={@today}/>
   } else if @me.role is :chief {

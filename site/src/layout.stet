@@ -43,6 +43,7 @@ pub view Shell(children: view()) in Layout {
       <a class="brand" href="/"><Icon name={icons.hard_hat}/>"Enough Sets"</a>
       <nav>
         <NavLink href="/"><Icon name={icons.gauge}/>"Desk"</NavLink>
+        <NavLink href="/outlook"><Icon name={icons.calendar_days}/>"Outlook"</NavLink>
         <NavLink href="/what-if"><Icon name={icons.shuffle}/>"What if"</NavLink>
         <NavLink href="/sets"><Icon name={icons.backpack}/>"Sets"</NavLink>
         <NavLink href="/log"><Icon name={icons.scroll_text}/>"Log"</NavLink>

@@ -38,7 +38,8 @@ view ModelRow(model: Model) {
       <RenameForm model={model} on.close={@is_renaming = false}/>
     } else {
       <div>
-        <strong>{model.name}</strong><small>{summary(model)}</small>
+        <strong>{model.name}</strong><small>{model.set_count.with_noun("set", "sets")}</small>
+        if model.interval is some(days) { <small>"Service every {days} days"</small> }
       </div>
       if model.set_count == 0 {
         <button
@@ -64,11 +65,6 @@ view ModelRow(model: Model) {
       <IntervalForm model={model} on.close={@is_setting_interval = false}/>
     }
   </li>
-}
-
-fn summary(model: Model) -> Text {
-  sets = model.set_count.with_noun("set", "sets")
-  if model.interval is some(days) { "{sets}, serviced every {days} days" } else { sets }
 }
 
 view RenameForm(model: Model, on.close) {

@@ -49,7 +49,10 @@ view SetsScreen() at "/sets" in Shell {
   <header>
     <hgroup>
       <h1>"Sets"</h1>
-      <p>"Open one to see its history, or to take it for a routine service."</p>
+      <p>
+        "Open one to see its history, or to take it for a routine service."
+        if @me.role is :chief { " Tick several to enter their last service." }
+      </p>
     </hgroup>
   </header>
   <DataTable table={@table} label="Sets" empty="The chief hasn't added any sets yet.">
