@@ -31,7 +31,7 @@ test "the desk warns of the first day below the minimum, and names the sets" wit
     tab = crew.rafal.open_tab("/")
     expect tab.texts(css(".shortfall p")) == [
       "Below the minimum from Mar 6, 2027. If no more work is done we'll have 1 team, and the minimum is 2. See the outlook",
-      "Overdue by then: W-01",
+      "Running out by then: W-01",
     ]
 
     _ = crew.chief.send(Server.register.add(card(crew.chief, "W-01").model_id, "W-11"))

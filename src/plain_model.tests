@@ -1,9 +1,14 @@
 // Plays generated shifts against the real server and against a slow, plain account of the brief. It
 // shares no code with the server, so that one slip can't be in both.
 import extra/data_table { Query }
-import server/scenarios { TestClient }
+import server/scenarios { TestClient, wait }
 import ../share/readiness { Policy }
-import ./brigade { Brigade, brigade, record_repair, report, seen, set_policy, sign_off, start_work }
+import ./brigade {
+  Brigade, brigade, card, date_sets, interval_is, march, record_repair, report, seen, set_policy,
+  sign_off, start_work,
+}
+import ../share/service { Interval }
+import ./outlook
 import ./desk
 import ./history { LogRow }
 import ./people { invited }
@@ -24,6 +29,10 @@ type Step =
   | retire_or_restore(Which)
   | set_minimum(Which)
   | set_team_size(Which)
+  | service(Who, Which)  // As `push_on`, but a record includes the periodic service.
+  | pass_days(Which)
+  | set_interval(Which, Which)  // of that set's model, to none or from 14 days to 19
+  | set_date(Which, Which)      // to so many times three days ago
 
 const numbers: [Str] = ["W-1", "W-2", "W-3", "W-4", "D-1", "D-2", "D-3"]
 
@@ -33,11 +42,46 @@ data PlainSet {
   workers: List<Who> = [],  // It's on the rack while this is empty. The last one has it now.
   is_recorded: Bool = false,
   broke_since_record: Bool = false,
+  interval: Int? = none,
+  last_service: Int? = none,  // Days are those of March.
+  recorded_service: Int? = none,
+  is_serviced_here: Bool = false,
+  is_overdue: Bool = false,
 }
 
-data Plain { sets: List<PlainSet>, minimum: Int, team_size: Int = 3 }
+data Plain { sets: List<PlainSet>, minimum: Int, team_size: Int = 3, today: Int = 1 }
 
-fn PlainSet.is_fit(self) -> Bool { not @is_broken and not @is_retired and @workers.is_empty() }
+fn PlainSet.is_fit(self) -> Bool {
+  not @is_broken and not @is_overdue and not @is_retired and @workers.is_empty()
+}
+
+fn PlainSet.due(self) -> Int? { (try @last_service) + (try @interval) }
+
+fn PlainSet.on_day(self, day: Int) -> PlainSet {
+  PlainSet {
+    ..self,
+    is_overdue: @is_overdue or (not @is_retired and @due() is some(due) and due < day),
+  }
+}
+
+fn Plain.on_day(self, day: Int) -> Plain {
+  Plain { ..self, today: day, sets: @sets.map(set => set.on_day(day)) }
+}
+
+fn PlainSet.signed_in(self, today: Int) -> PlainSet {
+  back = PlainSet {
+    is_broken: @broke_since_record,
+    interval: @interval,
+    last_service: if @recorded_service is none { @last_service } else { @recorded_service },
+    is_serviced_here: @is_serviced_here or @recorded_service is not none,
+    is_overdue: @is_overdue and @recorded_service is none,
+  }
+
+  back.on_day(today)
+}
+
+// Whether it will count if the work goes on as it stands.
+fn PlainSet.comes_back(self, today: Int) -> Bool { not @is_recorded or @signed_in(today).is_fit() }
 
 fn PlainSet.break_down(edit self) {
   @is_broken = true
@@ -57,8 +101,14 @@ fn Plain.must_wait(self, which: Which) -> Bool {
   @sets[which].is_fit() and @teams_if(which, PlainSet { is_broken: true }) < @minimum
 }
 
-fn push_on(edit plain: Plain, mechanic: TestClient, who: Who, which: Which) {
-  (number, must_wait) = (numbers[which], plain.must_wait(which))
+fn push_on(
+  edit plain: Plain,
+  mechanic: TestClient,
+  who: Who,
+  which: Which,
+  is_service: Bool = false,
+) {
+  (number, must_wait, today) = (numbers[which], plain.must_wait(which), copy plain.today)
   edit set = plain.sets[which]
   if set.is_retired {
     expect start_work(mechanic, number) fails _
@@ -69,10 +119,13 @@ fn push_on(edit plain: Plain, mechanic: TestClient, who: Who, which: Which) {
     if not must_wait { set.workers.push(who) }
   } else if not set.is_recorded {
     set.is_recorded = set.workers.last() == who
-    expect (record_repair(mechanic, number) fails _) != set.is_recorded
+    fixed_ids = card(mechanic, number).defects.map(defect => defect.id)
+    recording = Server.bench.record(seen(mechanic, number), fixed_ids, "Done", is_service)
+    expect (mechanic.send(recording) fails _) != set.is_recorded
+    if set.is_recorded and is_service { set.recorded_service = today }
   } else {
     expect (sign_off(mechanic, number) fails _) == set.workers.has(who)
-    if not set.workers.has(who) { set = PlainSet { is_broken: set.broke_since_record } }
+    if not set.workers.has(who) { set = set.signed_in(today) }
   }
 }
 
@@ -90,7 +143,7 @@ fn send_back(edit set: PlainSet, mechanic: TestClient, number: Str) {
   may = not set.is_retired and set.is_recorded
   expect (mechanic.send(Server.bench.send_back(seen(mechanic, number), "No good")) fails _) != may
   if may {
-    set = PlainSet { ..set, is_recorded: false, broke_since_record: false }
+    set = PlainSet { ..set, is_recorded: false, broke_since_record: false, recorded_service: none }
   }
 }
 
@@ -120,10 +173,30 @@ fn apply(edit plain: Plain, crew: Brigade, mechanics: [TestClient], step: Step) 
     :send_back(who, which) => send_back(edit plain.sets[which], mechanics[Int(who)], numbers[which])
     :retire_or_restore(which) =>
       retire_or_restore(edit plain.sets[which], crew.chief, numbers[which])
+    :service(who, which) => push_on(edit plain, mechanics[Int(who)], who, which, is_service: true)
+    :pass_days(n) => {
+      days = min(n, 30 - plain.today)  // A session lasts 30 days.
+      wait(24h * days, jumps: 1)
+      wait(2s)
+      plain.today += days
+    }
+    :set_interval(which, n) => {
+      interval = Interval.of(13 + n)
+      interval_is(crew.chief, interval, model: if which < 4 { "W-70" } else { "BG4" })
+      for i in 0..7 {
+        if (i < 4) == (which < 4) { plain.sets[i].interval = interval }
+      }
+    }
+    :set_date(which, n) => {
+      (day, is_locked) = (plain.today - 3 * n, plain.sets[which].is_serviced_here)
+      expect (date_sets(crew.chief, [numbers[which]], march(day)) fails _) == is_locked
+      if not is_locked { plain.sets[which].last_service = day }
+    }
     :set_minimum(n) => plain.minimum = n % 4
     :set_team_size(n) => plain.team_size = n % 4 + 1
   }
 
+  plain = plain.on_day(plain.today)
   if step is :set_minimum(_) | :set_team_size(_) {
     set_policy(crew.chief, Policy { team_size: plain.team_size, minimum: plain.minimum })
   }
@@ -140,16 +213,42 @@ fn compare(plain: Plain, viewer: TestClient) {
     if plain.sets[which].is_retired { continue }
     (set, card) =
       (plain.sets[which], shown.first_where(it => it.number == numbers[which]) else never)
-    moved = PlainSet { is_broken: set.is_fit() or set.broke_since_record }
+    moved = PlainSet { is_broken: set.is_fit() or not set.comes_back(plain.today) }
     expect card.status.counts == set.is_fit() and card.must_wait == plain.must_wait(which)
     expect (card.effect.before, card.effect.after) == (teams, plain.teams_if(which, moved))
+    expect card.due_on == set.due().map(due => march(due))
+      and (card.overdue is not none) == set.is_overdue
+    is_soon = set.is_fit() and set.due() is some(due) and due - 7 <= plain.today
+    expect today.minor_jobs.any(job => job.card.id == card.id and job.card.is_due_soon) == is_soon
+    expect today.undated.has(card) == (set.interval is not none and set.last_service is none)
   }
 
   gains = today.repairs.map(repair => repair.card.effect.after)
   expect gains == gains.sorted().reversed()
-  expect gains.size
-    == plain.sets.count(set => set.is_broken and not set.is_retired and set.workers.is_empty())
+  expect gains.size == plain.sets.count(
+    set => (set.is_broken or set.is_overdue) and not set.is_retired and set.workers.is_empty()
+  )
   compare_repairs(plain, today.repairs)
+  compare_outlook(plain, viewer)
+}
+
+fn compare_outlook(plain: Plain, viewer: TestClient) {
+  forecast = viewer.send(Server.outlook.ahead())
+  expect forecast.days.size == 31
+  var eve = copy plain, warned: Int? = none
+  for n, shown in forecast.days {
+    later = plain.on_day(plain.today + n)
+    expect shown.day == march(later.today) and shown.teams == later.teams()
+    for which, number in numbers {
+      expect shown.stopping.any(it => it.number == number)
+        == (eve.sets[which].is_fit() and not later.sets[which].is_fit())
+    }
+
+    if eve.teams() >= plain.minimum and later.teams() < plain.minimum { warned = later.today }
+    eve = later
+  }
+
+  expect forecast.shortfall?.day == warned.map(day => march(day))
 }
 
 // The repairs are in the order that NOTES.md gives, ages aside. Each relies on just those sets in
@@ -164,7 +263,7 @@ fn compare_repairs(plain: Plain, repairs: [WaitingRepair]) {
       if set.is_retired { continue }
       owned += 1
       if set.is_fit() { fit += 1 }
-      if not set.workers.is_empty() and not set.broke_since_record { coming.push(numbers[which]) }
+      if not set.workers.is_empty() and set.comes_back(plain.today) { coming.push(numbers[which]) }
     }
 
     next_team = (fit / plain.team_size + 1) * plain.team_size
@@ -176,11 +275,28 @@ fn compare_repairs(plain: Plain, repairs: [WaitingRepair]) {
   expect ranks == ranks.sorted()
 }
 
-// A step that changed anything has one entry, which says what it did to the teams.
+// A step that changed anything but the day has one entry, and then each set that became overdue has
+// one. Each says what it did to the teams.
 fn compare_log(was: Plain, plain: Plain, step: Step, added: [LogRow]) {
-  is_logged = plain != was or step is :break_down(_) | :wear(_)
-  expect added.map(row => (row.effect.before, row.effect.after))
-    == if is_logged { [(was.teams(), plain.teams())] } else { [] }
+  var lapsed =
+    List.filled_by(7, i => i).filter(i => plain.sets[i].is_overdue and not was.sets[i].is_overdue)
+  lapsed.sort_by(i => plain.sets[i].due() else never)
+  var so_far = copy plain, expected = List<(Int, Int)>()
+  if step is not :push_on(_, _) | :service(_, _) {
+    for i in lapsed { so_far.sets[i].is_overdue = false }
+  }
+
+  is_logged = step is not :pass_days(_) and (plain != was or step is :break_down(_) | :wear(_))
+  if is_logged { expected.push((was.teams(), so_far.teams())) }
+  for i in lapsed {
+    teams_before = so_far.teams()
+    so_far.sets[i].is_overdue = true
+    expected.push((teams_before, so_far.teams()))
+  }
+
+  expect added.reversed().map(row => (row.effect.before, row.effect.after)) == expected
+  expect added.reversed().filter(row => row.event is :overdue).map(row => row.number)
+    == lapsed.map(i => Text(numbers[i]))
 }
 
 fn play_shift(steps: [Step]) {
@@ -237,4 +353,32 @@ test "they agree when a repair is sent back, whatever befalls the set meanwhile"
 
 test "they agree when every set has broken down" with scenarios {
   play_shift(List.filled_by(7, which => Step.break_down(which)))
+}
+
+// Every set has a date, and they run out from 3 March on.
+fn with_dates(steps: [Step]) -> List<Step> {
+  [Step.set_interval(0, 6), :set_interval(4, 4)]
+    + List.filled_by(7, which => Step.set_date(which, 6 - which))
+    + steps
+}
+
+test "they agree while sets are running out" (steps: List<Step>) with scenarios {
+  set_time_limit(5m)
+  play_shift(with_dates(steps))
+}
+
+test "they agree all through a service, wherever the calendar moves in it" with scenarios {
+  set_time_limit(5m)
+  var steps: List<Step> = [
+    :service(:marek, 0),
+    each(Step.service(:marek, 0), :push_on(:marek, 0)),
+    :push_on(:ola, 0),
+  ]
+  mishap: List<Step> = each(
+    [Step.pass_days(2)],
+    [Step.pass_days(6), :set_date(0, 0), :pass_days(6), :pass_days(6), :set_interval(0, 1)],
+    [Step.retire_or_restore(0), :pass_days(6), :retire_or_restore(0)],
+  )
+  at = each(0..=3)
+  play_shift(with_dates(steps[..at] + mishap + steps[at..]))
 }

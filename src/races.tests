@@ -4,6 +4,7 @@
 import calls { Edit, Seen }
 import cores
 import tasks
+import time { Date }
 import server/backend
 import server/http
 import server/members
@@ -20,6 +21,7 @@ import ./people
 import ./reports
 import ./roles { Role }
 import ./routes
+import ./schedule { Dated }
 import ./state { Model, UserName, database }
 
 with scenarios
@@ -174,5 +176,40 @@ test "of two people who are given one name together, one gets it" {
 
     expect replies.count(reply => reply.status() == 200) == 1
     expect replies.count(reply => reply.contains("already called Jan")) == 1
+  })
+}
+
+test "a date that the chief enters as a service is signed in never replaces that service's" {
+  race(w70: 11, bg4: 0, () => {
+    (chief, marek, ola) = (signed_in("chief"), signed_in("marek"), signed_in("ola"))
+    _ = marek.send(Server.bench.start(seen(marek, "W-1")))
+    marek.send(Server.bench.record(seen(marek, "W-1"), [], "Serviced", true))
+    (sight, on_paper) = (seen(ola, "W-1"), Date { year: 2027, month: 2, day: 3 })
+    replies = simulate(only: [], () => tasks.map_index(2, i => if i == 0 {
+      ola.post_call(Server.bench.sign_in(sight))
+    } else {
+      chief.post_call(
+        Server.schedule.set_last_service([Dated { id: "W-1", last_service: none }], on_paper, none)
+      )
+    }))
+
+    expect replies.count(reply => reply.status() == 200) == 1
+    expect (card(ola, "W-1").last_service == on_paper) == (replies[1].status() == 200)
+  })
+}
+
+test "of an interval and a date that together make a set overdue, the second is refused" {
+  race(w70: 10, bg4: 0, () => {
+    chief = signed_in("chief")
+    (sets, long_ago) =
+      ([Dated { id: "W-1", last_service: none }], Date { year: 2026, month: 1, day: 1 })
+    replies = simulate(only: [], () => tasks.map_index(2, i => if i == 0 {
+      chief.post_call(Server.schedule.set_interval("W", none, Edit.of(none, 30)))
+    } else {
+      chief.post_call(Server.schedule.set_last_service(sets, long_ago, none))
+    }))
+
+    expect replies.count(reply => reply.contains("has changed since you saw it")) == 1
+    expect card(chief, "W-1").status is :ready
   })
 }

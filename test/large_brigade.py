@@ -1,6 +1,7 @@
 #!/usr/bin/env python3
 """Runs the built server with far more sets than a brigade has, and kills it to see what lasts."""
 import contextlib
+import datetime
 import json
 import os
 import subprocess
@@ -63,3 +64,24 @@ with server():
     print(f"The desk for 600 sets took {time.monotonic() - started:.3f} s.")
     assert desk["teams"] == 87, "149 sets of each model make 29 teams"
     assert len(desk["repairs"]) == len(desk["minor_jobs"]) == 153
+
+    # Every set gets a date in one call, and then a model's 200 become overdue in another.
+    started = time.monotonic()
+    sets = [{"id": card["id"], "last_service": None} for card in call("cards/list")]
+    today = datetime.date.fromisoformat(call("outlook/ahead")["days"][0]["day"])
+    dates = {"sets": sets, "day": str(today - datetime.timedelta(days=20))}
+    assert call("schedule/preview_last_service", **dates) is None
+    call("schedule/set_last_service", **dates, shown=None)
+    for model, interval in zip(call("models/list"), [14, 25, 730]):
+        shown = call("schedule/preview_interval", model_id=model["id"], interval=interval)
+        assert len(shown["numbers"]) == 200 if interval == 14 else shown is None
+        change = {"was": None, "now": interval}
+        call("schedule/set_interval", model_id=model["id"], shown=shown, change=change)
+    print(f"Dating them and setting the intervals took {time.monotonic() - started:.3f} s.")
+
+with server(TZ="Pacific/Kiritimati"):
+    desk = call("desk/today")
+    assert desk["teams"] == 58 and len(desk["repairs"]) == 302
+    last_day = today + datetime.timedelta(days=5)
+    for ahead in call("outlook/ahead")["days"]:
+        assert ahead["teams"] == (58 if ahead["day"] <= str(last_day) else 29)

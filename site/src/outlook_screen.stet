@@ -60,7 +60,7 @@ pub view ShortfallWarning(shortfall: Shortfall, minimum: Int, children: view()) 
       children()
     </p>
     <p>
-      "Overdue by then:"
+      "Running out by then:"
       for number in shortfall.numbers { " " <b>{number}</b> }
     </p>
   </div>

@@ -55,6 +55,7 @@ view CorrectForm(card: SetCard, on.close) {
       edits={edit @draft}
       key={card.id}
       on.submit={
+        // allow(unchecked-edit): A preview saves nothing.
         shown = await Server.register.preview_correction(card.id, form)
         if await is_confirmed(shown) {
           await Server.register.correct(card.id, shown, form)
