@@ -6,7 +6,9 @@ import ../share/readiness { Effect }
 import ./access
 import ./access { Action }
 import ./breathing_set { BreathingSet, Job, Note, Repair }
-import ./brief { is_fit, is_mended, is_stranded, may_do, must_wait, teams_once_moved, true_teams }
+import ./brief {
+  is_fit, is_mended, is_stranded, may_do, must_wait, stays_overdue, teams_once_moved, true_teams,
+}
 import ./calendar
 import ./cards { Sight }
 import ./logbook
@@ -41,6 +43,8 @@ export mutation start(user: User, edit db: State, edit tx: Tx, seen: Seen<Sight>
   claim if asked is some(set) and set.defects.any(defect => defect.severity is :unusable) {
     succeeds
   }
+
+  claim if asked?.overdue is not none { succeeds }
 
   claim if succeeds { db.sets.row(seen.value.id)?.job?.mechanic_id == tx.user_id }
   claim if succeeds and asked is some(set) and is_fit(set) {
@@ -168,6 +172,14 @@ export mutation sign_in(user: User, edit db: State, edit tx: Tx, seen: Seen<Sigh
       and set.defects == was.defects.filter(defect => not is_mended(was, defect))
   }
 
+  // Only a service changes the date. It ends being overdue, unless its own date has passed too.
+  claim if succeeds and asked is some(was) {
+    db.sets.row(seen.value.id) is some(set)
+      and set.last_service
+        == (if was.job?.repair?.serviced_on is some(day) { day } else { was.last_service })
+      and (set.overdue is not none) == stays_overdue(old db, was)
+  }
+
   // The teams are as its card said that they would be.
   claim if succeeds and asked is some(was) { true_teams(db) == teams_once_moved(old db, was) }
   claim if succeeds {
@@ -177,10 +189,10 @@ export mutation sign_in(user: User, edit db: State, edit tx: Tx, seen: Seen<Sigh
   (set, _) = open_job(db, tx.now, user, seen, :sign_in)
   event: Event = if set.recorded_service() is none { :signed_in } else { :service_signed_in }
   signed = set.signed_in()
-  spec (before, after_sign_in) = (db, signed)
+  spec before = db
   effect =
     logbook.save_with_date_check(edit db, edit tx, seen.value.id, signed, event, signing_note(set))
-  proof one_set_changes(before, db, seen.value.id, set, after_sign_in)
+  proof one_set_changes(before, db, seen.value.id, set, db.sets.row(seen.value.id) else set)
   effect
 }
 

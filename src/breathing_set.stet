@@ -117,9 +117,4 @@ pub fn BreathingSet.signed_in(self) -> BreathingSet {
 }
 
 // The day of a service that awaits its signature.
-pub fn BreathingSet.recorded_service(self) -> Date? {
-  // A rule and the code both call this.
-  claim result == @job?.repair?.serviced_on
-
-  @job?.repair?.serviced_on
-}
+pub fn BreathingSet.recorded_service(self) -> Date? { @job?.repair?.serviced_on }

@@ -126,6 +126,52 @@ pub spec fn is_past_due(db: State, model_id: Text, last_service: Date?, day: Dat
     and time.days_between(last, day) > interval
 }
 
+// Whether it's in service and past its date, and isn't marked overdue.
+pub spec fn is_late(db: State, set: BreathingSet) -> Bool {
+  not set.is_retired
+    and set.overdue is none
+    and is_past_due(db, set.model_id, set.last_service, db.today)
+}
+
+// An overdue set isn't fit, so then no set counts once its due date has passed.
+pub spec fn dates_are_kept(db: State) -> Bool {
+  every id: Text {
+    if db.sets.row(id) is some(set) { not is_late(db, set) }
+  }
+}
+
+// Whether the set still counts on that day, if nobody does anything.
+pub spec fn lasts(db: State, set: BreathingSet, day: Date) -> Bool {
+  is_fit(set) and not is_past_due(db, set.model_id, set.last_service, day)
+}
+
+pub spec fn lasting_sets(db: State, model_id: Text, day: Date) -> Int {
+  db.sets.entries().count(row => row.1.model_id == model_id and lasts(db, row.1, day))
+}
+
+pub spec fn teams_on(db: State, day: Date) -> Int {
+  db.models.entries().sum(model => lasting_sets(db, model.0, day) / db.team_size)
+}
+
+// Whether the late sets have been marked overdue, and nothing else that the teams rest on differs.
+pub spec fn has_marked_late_sets(before: State, after: State) -> Bool {
+  identical(after.models, before.models)
+    and after.team_size == before.team_size
+    and after.today == before.today
+    and dates_are_kept(after)
+    and every id: Text {
+      identical(after.sets.row(id), before.sets.row(id)) or is_marked(before, after, id)
+    }
+}
+
+pub spec fn is_marked(before: State, after: State, id: Text) -> Bool {
+  before.sets.row(id) is some(was)
+    and is_late(before, was)
+    and after.sets.row(id) is some(set)
+    and set.overdue is not none
+    and identical(set, BreathingSet { ..was, overdue: set.overdue })
+}
+
 pub spec fn is_due_soon(db: State, set: BreathingSet) -> Bool {
   is_fit(set)
     and set.last_service is some(last)

@@ -8,8 +8,10 @@ import zone
 import server/rules
 import server/saved_state { Tx }
 import ./breathing_set { BreathingSet, Lapse }
+import ./brief { dates_are_kept, has_marked_late_sets, is_late, is_marked, teams_on, true_teams }
 import ./logbook
 import ./state { database, State }
+import ./team_proofs { marking_changes_no_later_day, today_is_as_foreseen }
 
 const poland: zone.Zone = tzdata.load("Europe/Warsaw") else panic("tzdata has Poland")
 
@@ -41,17 +43,68 @@ pub fn follow_clock() {
 }
 
 fn turn_day(edit db: State, edit tx: Tx) {
+  claim db.today == day_of(tx.now) and true_teams(db) == teams_on(old db, db.today)
+
+  // So an outlook stays true through any number of midnights.
+  claim every day: Date {
+    if time.days_between(db.today, day) >= 0 { teams_on(db, day) == teams_on(old db, day) }
+  }
+
   db.today = day_of(tx.now)
+  spec before = db
   mark_overdue(edit db, edit tx, :at_midnight)
+  proof today_is_as_foreseen(db)
+  prove every day: Date {
+    if time.days_between(db.today, day) >= 0 { teams_on(db, day) == teams_on(before, day) }
+  } by {
+    marking_changes_no_later_day(before, db, day)
+  }
 }
 
 // When a set stopped counting. A change by the chief can put its date far in the past.
 pub type Onset = at_midnight | at_once
 
 pub fn mark_overdue(edit db: State, edit tx: Tx, onset: Onset) {
-  for Late { id, set, missed } in late_sets(db) {
-    since: Moment = if onset is :at_once { tx.now } else { end_of(missed) }
-    logbook.save_lapse(edit db, edit tx, id, set, Lapse { missed, since })
+  claim has_marked_late_sets(old db, db)
+
+  late = late_sets(db)
+  for done, it in late {
+    // For the proofs of `State.rules`: the loop only marks late sets, and logs each.
+    invariant identical(db.models, old db.models) and identical(db.names, old db.names)
+    invariant db.team_size == old db.team_size and db.minimum == old db.minimum
+    invariant db.today == old db.today
+    invariant tx.user_id == old tx.user_id and tx.role == old tx.role and tx.now == old tx.now
+    invariant db.sets.has_same_origin(old db.sets) and db.log.has_same_origin(old db.log)
+    invariant every i in 0..done { db.sets.row(late[i].id)?.overdue is not none }
+    invariant every id: Text {
+      identical(db.sets.row(id), (old db).sets.row(id))
+        or (is_marked(old db, db, id)
+          and (old db).sets.row(id) is some(was)
+          and db.sets.row(id)?.overdue?.missed == (old db).newly_missed(was))
+    }
+
+    invariant every id: Text {
+      identical(db.sets.row(id), (old db).sets.row(id)) or any key: Text {
+        (old db).log.row(key) is none and db.log.row(key) is some(entry) and entry.set_id == id
+      }
+    }
+
+    invariant every key: Text {
+      identical(db.log.row(key), (old db).log.row(key))
+        or ((old db).log.row(key) is none
+          and db.log.row(key) is some(entry)
+          and entry.author_id == tx.user_id
+          and entry.minimum == db.minimum
+          and entry.event is :overdue
+          and entry.set_id is some(id)
+          and is_marked(old db, db, id)
+          and db.sets.row(id)?.overdue is some(lapse)
+          and entry.note == logbook.lapse_note(lapse.missed)
+          and (entry.at == tx.now or entry.at == end_of(lapse.missed)))
+    }
+
+    since: Moment = if onset is :at_once { tx.now } else { end_of(it.missed) }
+    logbook.save_lapse(edit db, edit tx, it.id, it.set, Lapse { missed: it.missed, since })
   }
 }
 
@@ -59,24 +112,66 @@ pub data Late { id: Text, set: BreathingSet, missed: Date }
 
 // The sets that have yet to be marked overdue, earliest date first.
 pub fn late_sets(db: State) -> List<Late> {
-  var late = db.sets.all()
-    .to_list()
-    .filter_map(((id, set)) => db.newly_missed(set).map(missed => Late { id, set, missed }))
+  claim every it in result {
+    identical(db.sets.row(it.id), some(it.set)) and db.newly_missed(it.set) == it.missed
+  }
+
+  claim every id: Text {
+    if db.sets.row(id) is some(set) and is_late(db, set) { result.any(it => it.id == id) }
+  }
+
+  var late = List<Late>()
+  for (id, set) in db.sets.all().to_list() {
+    if db.newly_missed(set) is some(missed) { late.push(Late { id, set, missed }) }
+  }
+
   late.sort_by(it => it.missed.day_number())
   late
 }
 
 // What a query shows. It doesn't wait for the day to turn, which a full disk could hold up.
 pub fn as_of(db: State, now: Moment) -> State {
+  claim result.today == day_of(now)
+  claim if db.today == day_of(now) { identical(result, db) }
+  claim if dates_are_kept(db) {
+    dates_are_kept(result) and true_teams(result) == teams_on(db, result.today)
+  }
+
+  claim every day: Date {
+    if time.days_between(result.today, day) >= 0 { teams_on(result, day) == teams_on(db, day) }
+  }
+
   var current = copy db
   current.today = day_of(now)
-  if current.today == db.today { current } else { with_lapses(current) }
+  if current.today != db.today { current = with_lapses(current) }
+  proof if dates_are_kept(current) { today_is_as_foreseen(current) }
+  current
 }
 
 // The State as it would be with its late sets overdue, and nothing logged.
 pub fn with_lapses(take db: State) -> State {
-  for Late { id, set, missed } in late_sets(db) {
-    db.sets.put(id, BreathingSet { ..set, overdue: Lapse { missed, since: end_of(missed) } })
+  claim has_marked_late_sets(old db, result)
+  claim every day: Date {
+    if time.days_between(result.today, day) >= 0 { teams_on(result, day) == teams_on(old db, day) }
+  }
+
+  late = late_sets(db)
+  for done, it in late {
+    invariant identical(db.models, old db.models)
+    invariant db.team_size == old db.team_size and db.today == old db.today
+    invariant every i in 0..done { db.sets.row(late[i].id)?.overdue is not none }
+    invariant every id: Text {
+      identical(db.sets.row(id), (old db).sets.row(id)) or is_marked(old db, db, id)
+    }
+
+    lapse = Lapse { missed: it.missed, since: end_of(it.missed) }
+    db.sets.put(it.id, BreathingSet { ..it.set, overdue: lapse })
+  }
+
+  prove every day: Date {
+    if time.days_between(db.today, day) >= 0 { teams_on(db, day) == teams_on(old db, day) }
+  } by {
+    marking_changes_no_later_day(old db, db, day)
   }
 
   db

@@ -82,6 +82,8 @@ pub spec fn is_true(db: State, user: User, card: SetCard) -> Bool {
     and card.stays_unusable == stays_unusable(set)
     and card.stays_overdue == stays_overdue(db, set)
     and card.overdue == set.overdue
+    and card.last_service == set.last_service
+    and card.due_on == db.due_on(set)
     and card.is_due_soon == is_due_soon(db, set)
     and card.lacks_date == lacks_date(db, set)
     and (every action: Action { card.actions.has(action) == may_do(db, user, action, set) })

@@ -2,7 +2,7 @@
 import server/backend { Now, User }
 import ../share/condition { Status }
 import ../share/readiness { Policy, Stock }
-import ./brief { ready_sets, teams_if, true_status, true_teams }
+import ./brief { dates_are_kept, ready_sets, teams_on, teams_if, true_status, true_teams }
 import ./calendar
 import ./cards
 import ./cards { SetCard }
@@ -30,29 +30,39 @@ pub data Desk {
 // One model's sets, apart from any that are retired.
 pub data Rack { key model_id: Text, model: Text, ready: List<SetCard>, away: List<SetCard> }
 
-// Whether these are the cards of just the sets with those statuses, each once and each true.
-spec fn lists_just(db: State, user: User, shown: [SetCard], statuses: [Status]) -> Bool {
+// Whether these are the cards of just the sets in that list, each once and each true.
+spec fn lists_just(db: State, user: User, shown: [SetCard], status: Status) -> Bool {
   shown.all_distinct(card => card.id)
-    and shown.all(card => statuses.has(card.status) and cards.is_true(db, user, card))
+    and shown.all(card => list_for(card.status) == status and cards.is_true(db, user, card))
     and every (id, set) in db.sets.entries() {
-      if statuses.has(true_status(db, set)) { shown.any(card => card.id == id) }
+      if list_for(true_status(db, set)) == status { shown.any(card => card.id == id) }
     }
+}
+
+// Overdue sets are among the repairs.
+spec fn list_for(status: Status) -> Status {
+  if status is :overdue { :unusable } else { status }
 }
 
 spec fn completes_team(db: State, repair: WaitingRepair) -> Bool {
   teams_if(db, repair.card.model_id, 1) > true_teams(db)
 }
 
-export query today(user: User, db: State, now: Now) -> Desk { desk(user, calendar.as_of(db, now)) }
+export query today(user: User, db: State, now: Now) -> Desk {
+  claim succeeds and identical(result, desk(user, calendar.as_of(db, now)))
+  claim succeeds and if dates_are_kept(db) { result.teams == teams_on(db, calendar.day_of(now)) }
+
+  desk(user, calendar.as_of(db, now))
+}
 
 fn desk(user: User, db: State) -> Desk {
   claim result.teams == true_teams(db)
   claim result.policy == Policy { team_size: db.team_size, minimum: db.minimum }
   claim result.racks.all(it => it.ready.size == ready_sets(db, it.model_id))
-  claim lists_just(db, user, result.repairs.map(it => it.card), [:unusable, :overdue])
-  claim lists_just(db, user, result.minor_jobs.map(it => it.card), [:due])
-  claim lists_just(db, user, result.on_bench, [:on_bench])
-  claim lists_just(db, user, result.awaiting_check, [:awaiting_check])
+  claim lists_just(db, user, result.repairs.map(it => it.card), :unusable)
+  claim lists_just(db, user, result.minor_jobs.map(it => it.card), :due)
+  claim lists_just(db, user, result.on_bench, :on_bench)
+  claim lists_just(db, user, result.awaiting_check, :awaiting_check)
   claim every repair in result.repairs {
     (repair.outlook is :completes_team) == completes_team(db, repair)
   }

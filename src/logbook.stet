@@ -24,13 +24,18 @@ pub data Entry {
   is_move: Bool = false,
 }
 
-pub fn add_set(edit db: State, edit tx: Tx, take set: BreathingSet) -> Text {
-  claim (old db).sets.row(result) is none and db.sets.row(result) == old set
-  claim every key: Text {
-    if (old db).log.row(key) is none and db.log.row(key) is some(entry) {
-      entry.teams_before == true_teams(old db) and entry.teams_after == true_teams(db)
+// Whether each entry that has been added has the teams as they were before, and as they are after.
+spec fn has_true_teams(before: State, after: State) -> Bool {
+  every key: Text {
+    if before.log.row(key) is none and after.log.row(key) is some(entry) {
+      entry.teams_before == true_teams(before) and entry.teams_after == true_teams(after)
     }
   }
+}
+
+pub fn add_set(edit db: State, edit tx: Tx, take set: BreathingSet) -> Text {
+  claim (old db).sets.row(result) is none and db.sets.row(result) == old set
+  claim has_true_teams(old db, db)
 
   (id, teams_before) = (tx.new_id(), db.stock().teams())
   db.sets.insert(id, set)
@@ -47,6 +52,7 @@ pub fn save_set(
   note: Str = "",
 ) -> Effect {
   claim result.before == true_teams(old db) and result.after == true_teams(db)
+  claim has_true_teams(old db, db)
 
   teams_before = db.stock().teams()
   is_move = db.sets.get(id) is some(was) and was.counts() != set.counts()
@@ -71,16 +77,18 @@ pub fn save_with_date_check(
   if lapse is not none { set.overdue = lapse }
   effect = save_set(edit db, edit tx, id, set, event, note: note)
   if earlier is none and lapse is some(new) {
-    add_entry(edit db, edit tx, id, :overdue, lapse_note(new), effect.after)
+    add_entry(edit db, edit tx, id, :overdue, lapse_note(new.missed), effect.after)
   }
 
   effect
 }
 
 pub fn save_lapse(edit db: State, edit tx: Tx, id: Str, was: BreathingSet, lapse: Lapse) {
+  claim has_true_teams(old db, db)
+
   teams_before = db.stock().teams()
   db.sets.put(id, BreathingSet { ..was, overdue: lapse })
-  note = lapse_note(lapse)
+  note = lapse_note(lapse.missed)
   add_entry(
     edit db,
     edit tx,
@@ -102,6 +110,8 @@ pub fn save_policy(edit db: State, edit tx: Tx, policy: Policy) {
 }
 
 pub fn save_interval(edit db: State, edit tx: Tx, id: Str, was: Model, interval: Interval?) {
+  claim has_true_teams(old db, db)
+
   teams_before = db.stock().teams()
   model = Model { ..was, interval }
   db.models.put(id, model)
@@ -123,7 +133,7 @@ fn interval_text(interval: Interval?) -> Text {
   if interval is some(days) { "{days} days" } else { "no interval" }
 }
 
-pub fn lapse_note(lapse: Lapse) -> Text { "It was due on {calendar.in_words(lapse.missed)}" }
+pub fn lapse_note(missed: Date) -> Text { "It was due on {calendar.in_words(missed)}" }
 
 pub fn date_note(was: Date?, day: Date?) -> Text { "From {date_text(was)} to {date_text(day)}" }
 

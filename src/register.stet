@@ -185,10 +185,10 @@ export mutation restore(_chief: Staff, edit db: State, edit tx: Tx, seen: Seen<S
   spec was = set
   set.is_retired = false
   set.defects.push(reports.new_defect(edit tx, :unusable, needs_check))
-  spec (before, returned) = (db, set)
+  spec before = db
   effect =
     logbook.save_with_date_check(edit db, edit tx, seen.value.id, set, :restored, needs_check)
-  proof one_set_changes(before, db, seen.value.id, was, returned)
+  proof one_set_changes(before, db, seen.value.id, was, db.sets.row(seen.value.id) else was)
   effect
 }
 

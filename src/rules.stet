@@ -91,19 +91,22 @@ pub fn day_is_true(before: State, after: State, tx: Tx) -> Bool {
   after.today == before.today or after.today == calendar.day_of(tx.now)
 }
 
-// A new day or a change to a model can make any set late. Otherwise only one that changed can be.
+// A new day or interval can make any set late. Otherwise only one that changed can be.
 pub fn late_sets_are_overdue(before: State, after: State) -> Bool {
   same_intervals =
     after.models.all_changes(before.models, (_, was, model) => was?.interval == model?.interval)
   if after.today != before.today or not same_intervals {
-    return after.sets.all().to_list().all(row => after.newly_missed(row.1) is none)
+    return after.sets.all().to_list().all(row => not is_newly_late(before, after, row.0, row.1))
   }
 
-  after.sets.all_changes(before.sets, (_, old_set, new_set) => {
-    set = new_set else return true
-    after.newly_missed(set) is none
-      or (old_set is some(was) and before.newly_missed(was) is not none)
+  after.sets.all_changes(before.sets, (id, _, new_set) => {
+    new_set is not some(set) or not is_newly_late(before, after, id, set)
   })
+}
+
+fn is_newly_late(before: State, after: State, id: Text, set: BreathingSet) -> Bool {
+  after.newly_missed(set) is not none
+    and not (before.sets.get(id) is some(was) and before.newly_missed(was) is not none)
 }
 
 pub fn only_late_sets_become_overdue(before: State, after: State) -> Bool {
@@ -144,7 +147,7 @@ pub fn last_services_are_vouched_for(before: State, after: State, tx: Tx) -> Boo
 
 // The day of the service that this change signs in, if it signs one in.
 fn signed_service(was: BreathingSet, set: BreathingSet) -> Date? {
-  if set.job is none { was.recorded_service() } else { none }
+  if set.job is none { was.job?.repair?.serviced_on } else { none }
 }
 
 pub fn services_are_dated_when_recorded(before: State, after: State, tx: Tx) -> Bool {
@@ -365,14 +368,14 @@ fn describes(entry: Entry, was: BreathingSet, set: BreathingSet) -> Bool {
       and job?.repair is none
       and job?.sent_back_for is some(reason)
       and reason == entry.note
-    :signed_in => old_job is not none and job is none and was.recorded_service() is none
+    :signed_in => old_job is not none and job is none and was.job?.repair?.serviced_on is none
     :service_signed_in => signed_service(was, set) is not none
     :corrected => (was.number, was.model_id) != (set.number, set.model_id)
     :last_service_set => was.last_service != set.last_service
       and entry.note == date_note(was.last_service, set.last_service)
       and was.job == set.job
     :overdue =>
-      was.overdue is none and set.overdue is some(lapse) and entry.note == lapse_note(lapse)
+      was.overdue is none and set.overdue is some(lapse) and entry.note == lapse_note(lapse.missed)
     :retired => set.is_retired and not was.is_retired
     :restored => was.is_retired and not set.is_retired and is_report(entry, was, set, :unusable)
   }

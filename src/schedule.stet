@@ -77,6 +77,35 @@ export mutation set_last_service(
   calendar.check_current(db, tx.now)
   impact.check_shown(shown, date_impact(db, sets, day))
   for dated in sets {
+    // For the proofs of `State.rules`: the loop only dates sets that it may, and logs each.
+    invariant identical(db.models, old db.models) and identical(db.names, old db.names)
+    invariant db.team_size == old db.team_size and db.minimum == old db.minimum
+    invariant db.today == old db.today
+    invariant tx.user_id == old tx.user_id and tx.role == old tx.role and tx.now == old tx.now
+    invariant db.sets.has_same_origin(old db.sets) and db.log.has_same_origin(old db.log)
+    invariant every id: Text {
+      identical(db.sets.row(id), (old db).sets.row(id)) or is_dated(old db, db, id, day)
+    }
+
+    invariant every id: Text {
+      identical(db.sets.row(id), (old db).sets.row(id)) or any key: Text {
+        (old db).log.row(key) is none and db.log.row(key) is some(entry) and entry.set_id == id
+      }
+    }
+
+    invariant every key: Text {
+      identical(db.log.row(key), (old db).log.row(key))
+        or ((old db).log.row(key) is none
+          and db.log.row(key) is some(entry)
+          and entry.author_id == tx.user_id
+          and entry.at == tx.now
+          and entry.minimum == db.minimum
+          and entry.event is :last_service_set
+          and entry.set_id is some(id)
+          and is_dated(old db, db, id, day)
+          and entry.note == logbook.date_note((old db).sets.row(id)?.last_service, day))
+    }
+
     set = with_date(db, dated, day)
     if set.last_service == dated.last_service { continue }
     note = logbook.date_note(dated.last_service, set.last_service)
@@ -84,6 +113,14 @@ export mutation set_last_service(
   }
 
   calendar.mark_overdue(edit db, edit tx, :at_once)
+}
+
+spec fn is_dated(before: State, after: State, id: Text, day: Date) -> Bool {
+  before.sets.row(id) is some(was)
+    and not was.is_serviced_here
+    and was.last_service != day
+    and time.days_between(before.today, day) <= 0
+    and identical(after.sets.row(id), some(BreathingSet { ..was, last_service: day }))
 }
 
 fn with_date(db: State, dated: Dated, day: Date) -> BreathingSet {

@@ -7,7 +7,7 @@ import server/store
 import ../share/readiness { Minimum, Policy, Stock, TeamSize }
 import ../share/service { Interval }
 import ./breathing_set { BreathingSet }
-import ./brief { is_stock_of, ready_sets, sets_have_models, true_teams }
+import ./brief { dates_are_kept, is_late, is_stock_of, ready_sets, sets_have_models, true_teams }
 import ./logbook { Entry }
 import ./people
 import ./roles { Role }
@@ -82,17 +82,30 @@ pub fn State.policy(self) -> Policy {
 
 // The last day on which the set counts, if it has a last service and its model an interval.
 pub fn State.due_on(self, set: BreathingSet) -> Date? {
+  claim if set.last_service is some(last)
+      and @models.row(set.model_id)?.interval is some(interval) {
+    result is some(due) and time.days_between(last, due) == interval
+  } else {
+    result is none
+  }
+
   (last, interval) = (try set.last_service, try @models.get(set.model_id)?.interval)
   last.plus_days(interval) else panic("no service is dated in the future")
 }
 
 // Whether it's a minor job for its service, as it is from seven days before its date.
 pub fn State.is_due_soon(self, set: BreathingSet) -> Bool {
+  claim result == brief.is_due_soon(self, set)
+
   set.counts() and @due_on(set) is some(due) and time.days_between(@today, due) <= 7
 }
 
 // The date that the set has missed, if it has to be marked overdue and isn't yet.
 pub fn State.newly_missed(self, set: BreathingSet) -> Date? {
+  // The rules and the code both call this.
+  claim (result is not none) == is_late(self, set)
+  claim if result is not none { result == @due_on(set) }
+
   if set.is_retired or set.overdue is not none { return none }
   due = try @due_on(set)
   if time.days_between(due, @today) > 0 { due } else { none }
@@ -100,6 +113,8 @@ pub fn State.newly_missed(self, set: BreathingSet) -> Date? {
 
 // Whether it awaits a signature, and will be overdue once it has one.
 pub fn State.stays_overdue(self, set: BreathingSet) -> Bool {
+  claim result == brief.stays_overdue(self, set)
+
   if set.is_retired or set.job?.repair is none { return false }
   back = set.signed_in()
   back.overdue is not none or @newly_missed(back) is not none
@@ -276,6 +291,9 @@ pub State is saved_state.Stored {
       rules.late_sets_are_overdue(before, after),
     )
     proved require kept_lapses
+    if not tx.skips_proof {
+      proved require if dates_are_kept(before) { dates_are_kept(after) }
+    }
 
     kept_marks = tx.keeps_rule(
       "only a set that's past its date becomes overdue",

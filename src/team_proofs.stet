@@ -1,10 +1,16 @@
 // Lemmas that tie the server's way of counting teams to src/brief.stet's. None of this runs.
+import time { Date }
 import ../share/readiness { Stock }
 import ./breathing_set { BreathingSet }
-import ./brief { is_fit, is_stock_of, ready_sets, sets_have_models, teams_if, true_teams }
+import ./brief {
+  dates_are_kept, has_marked_late_sets, lasting_sets, lasts, teams_on, is_fit, is_stock_of,
+  ready_sets, sets_have_models, teams_if, true_teams,
+}
 import ./state { State }
 
-pub proof fn new_brigade_is_valid() { claim sets_have_models(State {}) }
+pub proof fn new_brigade_is_valid() {
+  claim sets_have_models(State {}) and dates_are_kept(State {})
+}
 
 // The `ready` index has every fit set under its model, and no other. It takes the count, since only
 // after `count_by` does a proof know that every row was indexed.
@@ -68,4 +74,45 @@ pub proof fn one_set_changes(
 pub proof fn last_set_completes_team(db: State, stock: Stock, model_id: Text) {
   require is_stock_of(db, stock) and db.models.has(model_id)
   claim (stock.sets_short(model_id) == 1) == (teams_if(db, model_id, 1) > true_teams(db))
+}
+
+// Once no set is late, those that count are those that last through today.
+pub proof fn today_is_as_foreseen(db: State) {
+  require dates_are_kept(db)
+  claim true_teams(db) == teams_on(db, db.today)
+
+  prove every row in db.sets.entries() { is_fit(row.1) == lasts(db, row.1, db.today) }
+  prove every model_id: Text {
+    ready_sets(db, model_id) == lasting_sets(db, model_id, db.today)
+  }
+}
+
+// A late set wouldn't have lasted to that day anyway.
+pub proof fn marking_changes_no_later_day(before: State, after: State, day: Date) {
+  require has_marked_late_sets(before, after) and time.days_between(before.today, day) >= 0
+  claim teams_on(after, day) == teams_on(before, day)
+
+  prove every model_id: Text {
+    lasting_sets(after, model_id, day) == lasting_sets(before, model_id, day)
+  } by {
+    no_more_sets_last(before, after, model_id, day)
+    no_more_sets_last(after, before, model_id, day)
+  }
+}
+
+pub proof fn no_more_sets_last(db: State, other: State, model_id: Text, day: Date) {
+  require every id: Text {
+    if db.sets.row(id) is some(set) and lasts(db, set, day) {
+      identical(other.sets.row(id), some(set)) and lasts(other, set, day)
+    }
+  }
+
+  claim lasting_sets(db, model_id, day) <= lasting_sets(other, model_id, day)
+
+  own = db.sets.entries().filter(row => row.1.model_id == model_id and lasts(db, row.1, day))
+  others =
+    other.sets.entries().filter(row => row.1.model_id == model_id and lasts(other, row.1, day))
+  prove db.sets.entries().all_distinct(row => row.0)
+  prove every row in own { others.has(row) }
+  pigeonhole(own, row => row.0, others.map(row => row.0))
 }
