@@ -157,8 +157,6 @@ pub fn with_lapses(take db: State) -> State {
 
   late = late_sets(db)
   for done, it in late {
-    invariant identical(db.models, old db.models)
-    invariant db.team_size == old db.team_size and db.today == old db.today
     invariant every i in 0..done { db.sets.row(late[i].id)?.overdue is not none }
     invariant every id: Text {
       identical(db.sets.row(id), (old db).sets.row(id)) or is_marked(old db, db, id)

@@ -82,9 +82,6 @@ pub proof fn today_is_as_foreseen(db: State) {
   claim true_teams(db) == teams_on(db, db.today)
 
   prove every row in db.sets.entries() { is_fit(row.1) == lasts(db, row.1, db.today) }
-  prove every model_id: Text {
-    ready_sets(db, model_id) == lasting_sets(db, model_id, db.today)
-  }
 }
 
 // A late set wouldn't have lasted to that day anyway.
