@@ -119,6 +119,8 @@
 - A server that was off catches up before it serves, and dates each entry at the midnight that it
   missed. Until a new day has been saved, screens already show it, but nothing that depends on a
   date is decided. Reports are still taken.
+- An overdue set that's also unusable or in the workshop has that as its status, which the list of
+  sets filters by, and is marked "Service overdue" beside it.
 - A retired set doesn't become overdue until it returns. One that was overdue already stays so.
 - A record of work says whether it included the periodic service, which is never assumed. Any job
   may, early too. Once it's signed in, the last service is the day of the record. That ends being
