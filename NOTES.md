@@ -1,11 +1,10 @@
 # Notes
 
 ## Open questions
-- Should the desk warn of a further fall while the brigade is already below the minimum? It doesn't
-  now. It says how far below we are, and the outlook has the days to come.
-- Whose name goes on an overdue entry that midnight didn't cause? By rule 11 it's now whoever made
-  the change: the chief for an interval, a date, a model or a return, and the signer of a service
-  that was already too old.
+- What should "Take due sets" do when taking them all would leave fewer teams than the minimum? The
+  ticket doesn't say, and rules 4 and 5 outrank it. For now it takes those that can go, earliest
+  date first, and shows the rest as "Must wait" before the mechanic confirms. The other choice would
+  be to take none, and leave the mechanic to take them one at a time.
 
 ## Rules that always hold
 1. A set counts only while it's on the rack, isn't retired, isn't overdue, and has no open
@@ -39,6 +38,8 @@
 18. An overdue set counts again only when one mechanic has recorded its service and another has
     signed it in.
 19. If nobody does anything, each day's teams are what the outlook said they would be.
+20. No set is taken that the mechanic wasn't shown.
+21. Each set that's taken has its own entry in the log, with the true teams before and after it.
 
 | | Rescuer | Mechanic | Chief |
 |-|-|-|-|
@@ -116,6 +117,8 @@
 - A set counts through the end of its due date. At midnight it's overdue, whatever the minimum, even
   on the bench. The log gets one entry, with the missed date and the teams before and after. Sets
   that run out together are logged one after another, so a lost team shows on just one of them.
+- An overdue entry that midnight didn't cause has the name of whoever made the change: the chief for
+  an interval, a date, a model or a return, and the signer of a service that was already too old.
 - A server that was off catches up before it serves, and dates each entry at the midnight that it
   missed. Until a new day has been saved, screens already show it, but nothing that depends on a
   date is decided. Reports are still taken.
@@ -130,4 +133,20 @@
   such change makes an overdue set count again.
 - The outlook has today and the next 30 days, if no more work is done, so a set that's in the
   workshop never comes back in it. The desk warns of the first day that takes the teams below the
-  minimum, and names the sets that run out by then.
+  minimum, and names the sets that run out by then. It gives no such warning while the brigade is
+  already below the minimum.
+
+## Taking due sets together
+- A due set isn't retired or in the workshop, and is overdue, or due for service today or in the
+  next seven days, whatever its defects. An overdue set's date is the one that it missed.
+- A mechanic has "Take due sets" at the rack of each model with two or more. It shows them with
+  their dates, earliest first and ties by number, and the teams before and after. Nothing is saved
+  until the mechanic confirms.
+- They go to that mechanic's bench in that order, each as a job of its own. The mechanic is told
+  which were taken, and how many teams there are now.
+- A set that counts is shown as "Must wait", and stays on the rack, if taking it after those above
+  it would leave fewer teams than the minimum. An unusable or overdue one always goes. If all must
+  wait, there's nothing to confirm.
+- None is taken, and they're shown afresh, if there's any change in which sets are due, their dates,
+  which must wait, or the teams before or after, or if one of them has gained an entry in the log.
+  If only one is due by then, it can still be confirmed.
