@@ -15,6 +15,10 @@ pub fn set(db: State, id: Str) -> BreathingSet {
   db.sets.get(id) else fail calls.not_found("The brigade has no such set.")
 }
 
+pub fn check_mechanic(user: User) {
+  if not roles.is_mechanic(user.role) { fail calls.forbidden("Only a mechanic can do that.") }
+}
+
 pub type Action = start | take_over | record | send_back | sign_in
 
 // Returns the set if `user` may do `action` to it. Otherwise the page shows why they may not.
@@ -22,7 +26,7 @@ pub fn set_to_work_on(db: State, user: User, id: Str, action: Action) -> Breathi
   claim succeeds == (db.sets.row(id) is some(saved) and may_do(db, user, action, saved))
   claim if succeeds { identical(db.sets.row(id), some(result)) }
 
-  if not roles.is_mechanic(user.role) { fail calls.forbidden("Only a mechanic can do that.") }
+  check_mechanic(user)
   saved = set(db, id)
   if obstacle(action, place(db, saved, user.id)) is some(reason) {
     fail calls.invalid("{saved.number} {reason}.")

@@ -96,6 +96,7 @@ const shared_by_brigade = """
   """
 
 const open_to_brigade = "{open_to_visitors} {shared_by_brigade}"
+const bench_work = "/_calls/bench/* /_calls/trolley/*"
 
 // This is called twice, on one server.
 fn set_up_users(name: Str) -> Customer {
@@ -114,8 +115,8 @@ fn set_up_users(name: Str) -> Customer {
     refused: [
       (leaver, "/_calls/* except {open_to_visitors}"),
       (rescuer, "/_calls/* except {open_to_brigade}"),
-      (mechanic, "/_calls/* except {open_to_brigade} /_calls/bench/*"),
-      (chief, "/_calls/bench/*"),
+      (mechanic, "/_calls/* except {open_to_brigade} {bench_work}"),
+      (chief, bench_work),
     ],
   }
 }

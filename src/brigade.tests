@@ -51,6 +51,21 @@ pub fn serviced_fasers() -> Brigade {
   crew
 }
 
+// Five BG 4s with no interval, and thirteen Faser W-70s with one of 30 days, which make three teams.
+// W-02 is due on 5 March, W-01 and W-03 on 8 March, W-04 on 9 March, and the others on 22 March.
+pub fn due_fasers() -> Brigade {
+  crew = ten_fasers()
+  chief = crew.chief
+  _ = chief.send(Server.register.add(card(chief, "W-01").model_id, "W-11..W-13"))
+  _ = chief.send(Server.register.add(chief.send(Server.models.add("BG 4")), "D-01..D-05"))
+  interval_is(chief, 30)
+  date_sets(chief, ["W-02"], march(5 - 30))
+  date_sets(chief, ["W-01", "W-03"], march(8 - 30))
+  date_sets(chief, ["W-04"], march(9 - 30))
+  date_sets(chief, fasers(5, 13), march(22 - 30))
+  crew
+}
+
 pub fn minimum_is(chief: TestClient, minimum: Minimum) {
   set_policy(chief, Policy { team_size: 5, minimum })
 }

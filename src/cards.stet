@@ -243,9 +243,11 @@ fn effect(db: State, stock: Stock, set: BreathingSet) -> Effect {
 }
 
 // Every change to a set is logged, so its number of entries serves as a revision.
+pub fn revision(db: State, id: Str) -> Int { db.log.count_by(it => it.set, id) }
+
 fn sight(db: State, stock: Stock, id: Str, set: BreathingSet) -> Sight {
   Effect { before, after } = effect(db, stock, set)
-  Sight { id, revision: db.log.count_by(it => it.set, id), costs_a_team: after < before }
+  Sight { id, revision: revision(db, id), costs_a_team: after < before }
 }
 
 // Whether nothing that a decision rests on has changed since the set was shown.

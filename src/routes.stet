@@ -18,6 +18,7 @@ import ./reset
 import ./schedule
 import ./state { database }
 import ./trend
+import ./trolley
 
 // To keep one user from filling the server, add `calls_per_tenant` (`stet doc OVERLOAD`).
 pub fn config() -> http.Config {
@@ -42,6 +43,7 @@ pub fn add(edit router: backend.Router) {
   reset.add_routes(edit router)
   schedule.add_routes(edit router)
   trend.add_routes(edit router)
+  trolley.add_routes(edit router)
   backend.add_sign_out(edit router, database)
   router.background(() => calendar.follow_clock())
   router.background(() => account_mail.send_codes(database))

@@ -100,6 +100,14 @@ pub fn State.is_due_soon(self, set: BreathingSet) -> Bool {
   set.counts() and @due_on(set) is some(due) and time.days_between(@today, due) <= 7
 }
 
+// The set's date, if it's a due set. Unlike one that's due soon, it needn't count.
+pub fn State.due_set_date(self, set: BreathingSet) -> Date? {
+  if set.is_retired or set.job is not none { return none }
+  if set.overdue is some(lapse) { return lapse.missed }
+  due = try @due_on(set)
+  if time.days_between(@today, due) <= 7 { due } else { none }
+}
+
 // The date that the set has missed, if it has to be marked overdue and isn't yet.
 pub fn State.newly_missed(self, set: BreathingSet) -> Date? {
   // The rules and the code both call this.
