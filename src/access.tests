@@ -1,4 +1,4 @@
-import calls { Edit }
+import calls { Edit, Seen }
 import test_tabs
 import server/access_test { Customer }
 import server/scenarios { Reply, TestClient, anonymous, checkpoint }
@@ -16,6 +16,7 @@ import ./people { invited }
 import ./models
 import ./register { Details }
 import ./reset
+import ./trolley
 
 // The brigade shares one workshop, so this is about roles and strangers. It finds each export by
 // itself, and fails if someone can use one that isn't listed for them below.
@@ -58,6 +59,9 @@ test "nor can anyone else tell the address of a mechanic who has been at work" w
       crew.ola.send(Server.bench.take_over(seen(crew.ola, "W-2")))
       record_repair(crew.ola, "W-2")
       crew.ola.send(Server.bench.send_back(seen(crew.ola, "W-2"), "It leaks"))
+      interval_is(crew.chief, 14, model: "W-70")
+      date_sets(crew.chief, ["W-1", "W-3"], march(-10))
+      take_due_sets(crew.ola, "W-1")
     },
     except: ["POST /_calls/account/sign_in"],
   )  // The outsiders would try her real password.
@@ -133,6 +137,7 @@ fn fill_workshop(name: Str, chief: TestClient, mechanic: TestClient, colleague: 
   for n in 3..=4 { record_repair(colleague, "{name}-{n}") }
   _ = chief.send(Server.register.retire(seen(chief, "{name}-5"), "Worn out"))
   make_sets_overdue(name, chief, model_id)
+  take_due_sets(mechanic, "{name}-8")
 }
 
 // These changes only go through with what the chief was shown.
@@ -147,6 +152,12 @@ fn make_sets_overdue(name: Str, chief: TestClient, model_id: Str) {
     (Details { number: set.number, model_id }, Details { number: set.number, model_id: timed_id })
   shown = chief.send(Server.register.preview_correction(set.id, moved))
   _ = chief.send(Server.register.correct(set.id, shown, Edit.of(was, moved)))
+}
+
+// Takes those of that set's model. It only goes through with what the mechanic was shown.
+fn take_due_sets(mechanic: TestClient, number: Str) {
+  shown = mechanic.send(Server.trolley.preview(card(mechanic, number).model_id))
+  _ = mechanic.send(Server.trolley.start(Seen.of(shown)))
 }
 
 test "the chief's screens refuse anyone else" with scenarios, test_tabs {

@@ -57,19 +57,22 @@ export mutation start(user: User, edit db: State, edit tx: Tx, seen: Seen<Sight>
 
   calendar.check_current(db, tx.now)
   id = seen.value.id
-  var set = access.set_to_work_on(db, user, id, :start)
+  set = access.set_to_work_on(db, user, id, :start)
   check_minimum(db, set)
   cards.check_unchanged(db, seen, set)
-  event: Event = if set.counts() { :minor_work_started } else { :repair_started }
-
-  spec was = set
-  set.job = Job { mechanic_id: tx.user_id, started_at: tx.now }
 
   // The `spec` and `proof` lines never run. They show that `check_minimum` was enough.
-  spec (before, taken) = (db, set)
-  effect = logbook.save_set(edit db, edit tx, id, set, event)
-  proof one_set_changes(before, db, id, was, taken)
+  spec before = db
+  effect = put_on_bench(edit db, edit tx, id, set)
+  proof one_set_changes(before, db, id, set, db.sets.row(id) else set)
   effect
+}
+
+// The caller has to see to the minimum.
+pub fn put_on_bench(edit db: State, edit tx: Tx, id: Str, set: BreathingSet) -> Effect {
+  event: Event = if set.counts() { :minor_work_started } else { :repair_started }
+  job = Job { mechanic_id: tx.user_id, started_at: tx.now }
+  logbook.save_set(edit db, edit tx, id, BreathingSet { ..set, job }, event)
 }
 
 fn check_minimum(db: State, set: BreathingSet) {

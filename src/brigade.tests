@@ -51,8 +51,9 @@ pub fn serviced_fasers() -> Brigade {
   crew
 }
 
-// Five BG 4s with no interval, and thirteen Faser W-70s with one of 30 days, which make three teams.
-// W-02 is due on 5 March, W-01 and W-03 on 8 March, W-04 on 9 March, and the others on 22 March.
+// Five BG 4s with no interval, and thirteen Faser W-70s with one of 30 days, which make three
+// teams. W-02 is due on 5 March, W-01 and W-03 on 8 March, W-04 on 9 March, and the others on 22
+// March.
 pub fn due_fasers() -> Brigade {
   crew = ten_fasers()
   chief = crew.chief

@@ -288,16 +288,48 @@ pub fn log_is_honest(before: State, after: State, tx: Tx) -> Bool {
 }
 
 // Sets are added, dated and made overdue in batches, and each entry has the teams partway through.
-// So those figures are claimed of the functions in src/logbook.stet instead.
+// So those figures are claimed of the functions in src/logbook.stet instead. Sets that are taken
+// together have a rule of their own, below.
 pub fn entries_have_true_figures(before: State, after: State, tx: Tx) -> Bool {
   after.log.all_changes(before.log, (_, _, new_entry) => {
     entry = new_entry else return true
     has_true_time(entry, after, tx)
       and entry.minimum == after.minimum
       and (entry.event is :added | :interval_set | :last_service_set | :overdue
+        or is_taken_with_others(entry, before, after)
         or (entry.teams_before, entry.teams_after)
           == (before.stock().teams(), after.stock().teams()))
   })
+}
+
+fn is_taken_with_others(entry: Entry, before: State, after: State) -> Bool {
+  entry.event is :repair_started | :minor_work_started
+    and not after.sets.all_changes(before.sets, (id, _, _) => entry.set_id == id)
+}
+
+// Takes the sets again in the order of their entries. Those are the last in the log, since a new id
+// sorts after earlier ones, which a proof doesn't know.
+pub fn sets_are_taken_in_turn(before: State, after: State) -> Bool {
+  added = after.log.size() - before.log.size()
+  if added <= 0 { return true }
+  taken = after.log.all()
+    .reversed()
+    .limit(added)
+    .values()
+    .filter(entry => entry.event is :repair_started | :minor_work_started)
+  if taken.is_empty() { return true }
+
+  var stock = before.stock(), gone = Set<Text>()
+  for _, entry in reverse taken {
+    id = entry.set_id else return false
+    was = before.sets.get(id) else return false
+    if gone.has(id) or entry.teams_before != stock.teams() { return false }
+    gone.add(id)
+    if was.counts() { stock = stock.with_one_less(was.model_id) }
+    if entry.teams_after != stock.teams() { return false }
+  }
+
+  true
 }
 
 // A server that was off logs a lapse at the midnight when it happened.

@@ -329,6 +329,7 @@ pub State is saved_state.Stored {
       "no earlier repair names a new defect",
       rules.new_defects_are_unrepaired(before, after),
     )
+    tx.guard_rule("sets are taken in turn", rules.sets_are_taken_in_turn(before, after))
     tx.guard_rule("a change's entries add up", rules.entries_add_up(before, after))
     tx.guard_rule("a changed set gets a new revision", rules.revisions_go_up(before, after))
   }

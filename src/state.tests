@@ -467,6 +467,43 @@ test "an entry's figures are true" {
   expect if logged == truth { broken is none } else { broken == "an entry's figures are true" }
 }
 
+test "a set that's taken alone has the teams before and after the whole change" {
+  taken = BreathingSet { ..on_bench("ann"), defects: [] }
+  var before = workshop()
+  before.sets.insert("2", mended)
+  broken = broken_rule_from(before, "ann", :mechanic, db => {
+    db.sets.put("2", taken)
+    db.log.put("later", Entry { ..entry("ann", "2"), event: :minor_work_started, teams_before: 1 })
+  })
+
+  expect broken == "an entry's figures are true"
+}
+
+// Sets 2 and 3 count, and set 4 is unusable. Each line is an entry's set, and its teams.
+test "sets that are taken together have an entry each, with the teams at its turn" {
+  var before = workshop()
+  for (id, set) in [("2", mended), ("3", mended), ("4", leaking)] {
+    before.sets.insert(id, BreathingSet { ..set, number: "W-{id}" })
+  }
+
+  (logged, is_true): (List<(Text, Int, Int)>, Bool) = each(
+    ([("2", 3, 2), ("4", 2, 2), ("3", 2, 1)], true),
+    ([("2", 3, 2), ("4", 3, 3), ("3", 3, 2)], false),
+    ([("2", 3, 2), ("4", 2, 1), ("3", 1, 1)], false),
+    ([("2", 2, 1), ("4", 2, 2), ("3", 3, 2)], false),
+    ([("2", 3, 2), ("4", 2, 2), ("4", 2, 2), ("3", 2, 1)], false),
+  )
+  broken = broken_rule_from(before, "ann", :mechanic, db => {
+    for i, (id, teams_before, teams_after) in logged {
+      _ = db.sets.update(id, set => { set.job = on_bench("ann").job })
+      event: Event = if id == "4" { :repair_started } else { :minor_work_started }
+      db.log.put("later {i}", Entry { ..entry("ann", id), event, teams_before, teams_after })
+    }
+  })
+
+  expect if is_true { broken is none } else { broken == "sets are taken in turn" }
+}
+
 data Step {
   was: BreathingSet,
   set: BreathingSet,

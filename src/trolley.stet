@@ -1,10 +1,12 @@
 // Takes a model's due sets to the bench in one go.
+import calls { Seen }
 import time { Date }
 import extra/text_order
-import server/backend { Now, User }
+import server/backend { Now, Tx, User }
 import ../share/condition { Status }
 import ../share/readiness { Effect }
 import ./access
+import ./bench
 import ./breathing_set { SetNumber }
 import ./calendar
 import ./cards
@@ -28,6 +30,22 @@ export query preview(user: User, db: State, now: Now, model_id: Text) -> Trolley
   access.check_mechanic(user)
   _ = access.model(db, model_id)
   plan(calendar.as_of(db, now), model_id)
+}
+
+// Takes all the sets that were shown, apart from any that must wait, or else none.
+export mutation start(user: User, edit db: State, edit tx: Tx, seen: Seen<Trolley>) -> Effect {
+  calendar.check_current(db, tx.now)
+  access.check_mechanic(user)
+  trolley = plan(db, seen.value.model_id)
+  seen.check_unchanged(trolley, message: "Things have changed since you saw these sets.")
+  if trolley.sets.all(due => due.must_wait) { fail calls.invalid("No due set can be taken now.") }
+
+  for due in trolley.sets {
+    if due.must_wait { continue }
+    _ = bench.put_on_bench(edit db, edit tx, due.id, access.set(db, due.id))
+  }
+
+  trolley.effect
 }
 
 // Each set is judged as its own button would judge it, if they were pressed in turn.
