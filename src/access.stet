@@ -15,8 +15,10 @@ pub fn set(db: State, id: Str) -> BreathingSet {
   db.sets.get(id) else fail calls.not_found("The brigade has no such set.")
 }
 
+pub fn does_bench_work(user: User) -> Bool { roles.is_mechanic(user.role) }
+
 pub fn check_mechanic(user: User) {
-  if not roles.is_mechanic(user.role) { fail calls.forbidden("Only a mechanic can do that.") }
+  if not does_bench_work(user) { fail calls.forbidden("Only a mechanic can do that.") }
 }
 
 pub type Action = start | take_over | record | send_back | sign_in

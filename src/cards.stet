@@ -30,6 +30,7 @@ pub data SetCard {
   is_serviced_here: Bool,  // If so, the chief can't change that date.
   due_on: Date?,
   is_due_soon: Bool,
+  is_due_set: Bool,      // whether "Take due sets" would show it
   lacks_date: Bool,      // though it's in service, and its model has an interval
   overdue: Lapse?,       // It may be unusable or on the bench too, which its status then says.
   effect: Effect,        // of taking it away if it counts, and otherwise of getting it back
@@ -186,6 +187,7 @@ fn card(db: State, user: User, stock: Stock, id: Str, set: BreathingSet) -> SetC
     is_serviced_here: set.is_serviced_here,
     due_on: db.due_on(set),
     is_due_soon: db.is_due_soon(set),
+    is_due_set: db.due_set_date(set) is not none,
     lacks_date: not set.is_retired and set.last_service is none and model.interval is not none,
     overdue: set.overdue,
     effect: effect(db, stock, set),

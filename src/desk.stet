@@ -2,6 +2,7 @@
 import server/backend { Now, User }
 import ../share/condition { Status }
 import ../share/readiness { Policy, Stock }
+import ./access
 import ./brief { dates_are_kept, ready_sets, teams_on, teams_if, true_status, true_teams }
 import ./calendar
 import ./cards
@@ -28,7 +29,7 @@ pub data Desk {
 }
 
 // One model's sets, apart from any that are retired.
-pub data Rack { key model_id: Text, model: Text, ready: List<SetCard>, away: List<SetCard> }
+pub data Rack { key model_id: Text, model: Text, ready: List<SetCard>, away: List<SetCard>, offers_due_sets: Bool }
 
 // Whether these are the cards of just the sets in that list, each once and each true.
 spec fn lists_just(db: State, user: User, shown: [SetCard], status: Status) -> Bool {
@@ -82,7 +83,7 @@ fn desk(user: User, db: State) -> Desk {
     last_set_completes_team(db, stock, card.model_id)
   }
 
-  racks = models.by_name(db).map(model => rack(sets, model))
+  racks = models.by_name(db).map(model => rack(user, sets, model))
   owned = Map.of(racks, it => (it.model_id, Size(it.ready.size + it.away.size)))
   Desk {
     teams: stock.teams(),
@@ -98,7 +99,7 @@ fn desk(user: User, db: State) -> Desk {
   }
 }
 
-fn rack(sets: [SetCard], model: Model) -> Rack {
+fn rack(user: User, sets: [SetCard], model: Model) -> Rack {
   claim result.ready.size
     == sets.count(card => card.model_id == result.model_id and card.status.counts)
 
@@ -108,6 +109,7 @@ fn rack(sets: [SetCard], model: Model) -> Rack {
     model: model.name,
     ready: own.filter(card => card.status.counts),
     away: own.filter(card => card.status.is_away()),
+    offers_due_sets: access.does_bench_work(user) and own.count(card => card.is_due_set) >= 2,
   }
 }
 

@@ -1,6 +1,7 @@
 // The first screen, for everyone: the teams that are ready, and the work that would change that.
 import icons { Icon }
 import ../../src/desk { Desk }
+import ./due_sets { TakeDueSets }
 import ./layout { Shell }
 import ./outlook_screen { ShortfallWarning }
 import ./parts { statuses, teams }
@@ -80,6 +81,7 @@ view Readiness(today: Desk) {
               <Tile card={card}/>
             </a>
           }
+          <TakeDueSets rack={rack} minimum={today.policy.minimum}/>
         </RackRow>
       }
       <Legend/>

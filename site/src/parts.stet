@@ -20,13 +20,15 @@ pub view EffectBadge(card: SetCard) {
   live change = card.effect.after - card.effect.before
 
   if card.must_wait {
-    <span class="badge effect danger"><Icon name={icons.lock}/>"Must wait"</span>
+    <MustWait/>
   } else {
     <span class="badge effect" class.success={@change > 0} class.warning={@change < 0}>
       {effect_text(card.effect)}
     </span>
   }
 }
+
+pub view MustWait() { <span class="badge effect danger"><Icon name={icons.lock}/>"Must wait"</span> }
 
 // What something did to the teams, if it changed them.
 pub view ChangeBadge(effect: Effect) {

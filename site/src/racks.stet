@@ -36,6 +36,7 @@ pub view RackRow(
   ready: List<SetCard>,
   away: List<SetCard>,
   tile: view(SetCard),
+  children: view(),
 ) {
   live full_teams = ready.size / team_size
   live spares = ready.size % team_size
@@ -67,6 +68,7 @@ pub view RackRow(
         </div>
       }
     </div>
+    children()
   </div>
 }
 
