@@ -1,5 +1,6 @@
 // Plays generated shifts against the real server and against a slow, plain account of the brief. It
 // shares no code with the server, so that one slip can't be in both.
+import calls { Seen }
 import extra/data_table { Query }
 import server/scenarios { TestClient, wait }
 import ../share/readiness { Policy }
@@ -16,6 +17,7 @@ import ./queue { WaitingRepair }
 import ./register
 import ./main { play }
 import ./bench
+import ./trolley
 
 type Which = Int where 0 <= it <= 6
 type Who = marek | ola | piotr
@@ -33,6 +35,7 @@ type Step =
   | pass_days(Which)
   | set_interval(Which, Which)  // of that set's model, to none or from 14 days to 19
   | set_date(Which, Which)      // to so many times three days ago
+  | take_due_sets(Who, Which)   // of that set's model
 
 const numbers: [Str] = ["W-1", "W-2", "W-3", "W-4", "D-1", "D-2", "D-3"]
 
@@ -47,6 +50,7 @@ data PlainSet {
   recorded_service: Int? = none,
   is_serviced_here: Bool = false,
   is_overdue: Bool = false,
+  missed: Int? = none,
 }
 
 data Plain { sets: List<PlainSet>, minimum: Int, team_size: Int = 3, today: Int = 1 }
@@ -58,10 +62,8 @@ fn PlainSet.is_fit(self) -> Bool {
 fn PlainSet.due(self) -> Int? { (try @last_service) + (try @interval) }
 
 fn PlainSet.on_day(self, day: Int) -> PlainSet {
-  PlainSet {
-    ..self,
-    is_overdue: @is_overdue or (not @is_retired and @due() is some(due) and due < day),
-  }
+  is_late = not @is_overdue and not @is_retired and @due() is some(due) and due < day
+  if is_late { PlainSet { ..self, is_overdue: true, missed: @due() } } else { copy self }
 }
 
 fn Plain.on_day(self, day: Int) -> Plain {
@@ -75,6 +77,7 @@ fn PlainSet.signed_in(self, today: Int) -> PlainSet {
     last_service: if @recorded_service is none { @last_service } else { @recorded_service },
     is_serviced_here: @is_serviced_here or @recorded_service is not none,
     is_overdue: @is_overdue and @recorded_service is none,
+    missed: if @recorded_service is none { @missed } else { none },
   }
 
   back.on_day(today)
@@ -99,6 +102,39 @@ fn Plain.teams(self) -> Int { @teams_if(0, @sets[0]) }
 
 fn Plain.must_wait(self, which: Which) -> Bool {
   @sets[which].is_fit() and @teams_if(which, PlainSet { is_broken: true }) < @minimum
+}
+
+// The due sets of that set's model, each as its date and its index, in the order that they go.
+fn Plain.due_sets(self, which: Which) -> List<(Int, Which)> {
+  var found = List<(Int, Which)>()
+  for i in 0..7 {
+    set = @sets[i]
+    if (i < 4) != (which < 4) or set.is_retired or not set.workers.is_empty() { continue }
+    date = (if set.is_overdue { set.missed } else { set.due() }) else continue
+    if set.is_overdue or @today <= date <= @today + 7 { found.push((date, i)) }
+  }
+
+  found.sorted()
+}
+
+// It's as if the mechanic pressed each due set's own button in turn.
+fn take_due_sets(edit plain: Plain, mechanic: TestClient, who: Who, which: Which) {
+  (due, teams_before) = (plain.due_sets(which), plain.teams())
+  model_id = card(mechanic, numbers[which]).model_id
+  racks = mechanic.send(Server.desk.today()).racks
+  expect racks.any(it => it.model_id == model_id and it.offers_due_sets) == (due.size >= 2)
+  shown = mechanic.send(Server.trolley.preview(model_id))
+  expect shown.sets.size == due.size
+  for n, (date, i) in due {
+    row = shown.sets[n]
+    expect row.number == numbers[i] and row.due_on == march(date)
+    expect row.is_overdue == plain.sets[i].is_overdue and row.must_wait == plain.must_wait(i)
+    if not plain.must_wait(i) { plain.sets[i].workers.push(who) }
+  }
+
+  expect (shown.effect.before, shown.effect.after) == (teams_before, plain.teams())
+  expect (mechanic.send(Server.trolley.start(Seen.of(shown))) fails _)
+    == due.all(it => plain.sets[it.1].workers.is_empty())
 }
 
 fn push_on(
@@ -174,6 +210,7 @@ fn apply(edit plain: Plain, crew: Brigade, mechanics: [TestClient], step: Step) 
     :retire_or_restore(which) =>
       retire_or_restore(edit plain.sets[which], crew.chief, numbers[which])
     :service(who, which) => push_on(edit plain, mechanics[Int(who)], who, which, is_service: true)
+    :take_due_sets(who, which) => take_due_sets(edit plain, mechanics[Int(who)], who, which)
     :pass_days(n) => {
       days = min(n, 30 - plain.today)  // A session lasts 30 days.
       wait(24h * days, jumps: 1)
@@ -299,6 +336,21 @@ fn compare_log(was: Plain, plain: Plain, step: Step, added: [LogRow]) {
     == lapsed.map(i => Text(numbers[i]))
 }
 
+// Each set that was taken has an entry of its own, with the teams at its turn.
+fn compare_taken(was: Plain, plain: Plain, which: Which, added: [LogRow]) {
+  var so_far = copy was, expected = List<(Text, Bool, Int, Int)>()
+  for (_, i) in was.due_sets(which) {
+    if plain.sets[i].workers.is_empty() { continue }
+    teams_before = so_far.teams()
+    so_far.sets[i] = plain.sets[i]
+    expected.push((numbers[i], was.sets[i].is_fit(), teams_before, so_far.teams()))
+  }
+
+  expect expected == added.reversed().map(row => {
+    (row.number, row.event is :minor_work_started, row.effect.before, row.effect.after)
+  })
+}
+
 fn play_shift(steps: [Step]) {
   play(() => {
     crew = brigade(w70: 4, bg4: 3, minimum: 1)
@@ -310,7 +362,13 @@ fn play_shift(steps: [Step]) {
       apply(edit plain, crew, mechanics, step)
       compare(plain, crew.rafal)
       log = crew.rafal.send(Server.history.search(Query {}))
-      compare_log(was, plain, step, log.rows[..log.total - entries])
+      added = log.rows[..log.total - entries]
+      if step is :take_due_sets(_, which) {
+        compare_taken(was, plain, which, added)
+      } else {
+        compare_log(was, plain, step, added)
+      }
+
       entries = log.total
     }
   })
@@ -381,4 +439,14 @@ test "they agree all through a service, wherever the calendar moves in it" with 
   )
   at = each(0..=3)
   play_shift(with_dates(steps[..at] + mishap + steps[at..]))
+}
+
+// W-1 is overdue, W-2 and W-3 are due soon, and W-4 falls due with one more day.
+test "they agree on taking due sets, at each minimum and whatever has befallen one" with scenarios {
+  set_time_limit(5m)
+  mishap = each(Step.break_down(2), :push_on(:ola, 1), :retire_or_restore(0), :pass_days(1))
+  play_shift(with_dates([
+    Step.pass_days(2), :set_team_size(each(1, 2)), :set_minimum(each(1, 2, 3)), mishap,
+    :take_due_sets(:marek, 0), :take_due_sets(:ola, 4), :service(:marek, 0), :service(:ola, 0),
+  ]))
 }

@@ -22,6 +22,7 @@ import ./reports
 import ./roles { Role }
 import ./routes
 import ./schedule { Dated }
+import ./trolley { Trolley }
 import ./state { Model, UserName, database }
 
 with scenarios
@@ -211,5 +212,58 @@ test "of an interval and a date that together make a set overdue, the second is 
 
     expect replies.count(reply => reply.contains("has changed since you saw it")) == 1
     expect card(chief, "W-1").status is :ready
+  })
+}
+
+// The first three sets of each model are due on 5 March.
+fn make_sets_due(chief: TestClient) {
+  for model_id in ["W", "D"] {
+    sets = List.filled_by(3, i => Dated { id: "{model_id}-{i + 1}", last_service: none })
+    _ = chief.send(Server.schedule.set_interval(model_id, none, Edit.of(none, 30)))
+    chief.send(Server.schedule.set_last_service(sets, Date { year: 2027, month: 2, day: 3 }, none))
+  }
+}
+
+fn due_sets(mechanic: TestClient, model_id: Str) -> Seen<Trolley> {
+  Seen.of(mechanic.send(Server.trolley.preview(model_id)))
+}
+
+fn on_own_bench(mechanic: TestClient) -> List<Text> {
+  mechanic.send(Server.cards.list()).filter(it => it.actions.has(:record)).map(it => it.id)
+}
+
+test "of two mechanics who take due sets together, with one team to spare, one gets all of theirs" {
+  race(w70: 10, bg4: 5, () => {
+    make_sets_due(signed_in("chief"))
+    (mechanics, models) = ([signed_in("marek"), signed_in("ola")], ["W", each("W", "D")])
+    shown = List.filled_by(2, i => due_sets(mechanics[i], models[i]))
+    replies = simulate(only: [], () => {
+      tasks.map_index(2, i => mechanics[i].post_call(Server.trolley.start(shown[i])))
+    })
+
+    expect replies.count(reply => reply.status() == 200) == 1
+    expect replies.count(reply => reply.contains("changed since you saw")) == 1
+    expect card(mechanics[0], "W-1").effect.before == 2
+    for i, mechanic in mechanics {
+      taken = if replies[i].status() == 200 { 3 } else { 0 }
+      expect on_own_bench(mechanic) == List.filled_by(taken, n => "{models[i]}-{n + 1}")
+    }
+  })
+}
+
+test "of a mechanic who takes the due sets and one who takes a single set, one is refused" {
+  race(w70: 10, bg4: 5, () => {
+    make_sets_due(signed_in("chief"))
+    (marek, ola, number) = (signed_in("marek"), signed_in("ola"), each("W-2", "D-5"))
+    (shown, sight) = (due_sets(marek, "W"), seen(ola, number))
+    replies = simulate(only: [], () => tasks.map_index(2, i => if i == 0 {
+      marek.post_call(Server.trolley.start(shown))
+    } else {
+      ola.post_call(Server.bench.start(sight))
+    }))
+
+    expect (on_own_bench(marek).size, on_own_bench(ola).size)
+      == (if replies[0].status() == 200 { (3, 0) } else { (0, 1) })
+    expect card(ola, "W-1").effect.before == 2
   })
 }

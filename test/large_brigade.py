@@ -4,12 +4,15 @@ import contextlib
 import datetime
 import json
 import os
+import pathlib
+import re
 import subprocess
 import time
 import urllib.request
 
 URL = os.environ["URL"]
 CHIEF = {"email": "chief@example.com", "password": "a-password"}
+LOG = pathlib.Path("server.log")
 browser = urllib.request.build_opener(
     urllib.request.ProxyHandler({}), urllib.request.HTTPCookieProcessor()
 )
@@ -18,7 +21,7 @@ browser = urllib.request.build_opener(
 @contextlib.contextmanager
 def server(**settings):
     process = subprocess.Popen(
-        [os.environ["PROGRAM"]], env={**os.environ, **settings}, stderr=subprocess.DEVNULL
+        [os.environ["PROGRAM"]], env={**os.environ, **settings}, stderr=LOG.open("w")
     )
     try:
         wait_until_up()
@@ -42,6 +45,16 @@ def call(export, **arguments):
         f"{URL}/_calls/{export}", json.dumps(arguments).encode(), headers
     )
     return json.load(browser.open(request, timeout=30))
+
+
+def become_mechanic():
+    call("people/invite", name="Marek", email="marek@example.com", role="mechanic")
+    for _ in range(300):
+        if link := re.search(r"/reset#([\w.-]+)", LOG.read_text()):
+            call("reset/set_password", code=link[1], password="a-password")
+            return call("account/sign_in", email="marek@example.com", password="a-password")
+        time.sleep(0.1)
+    raise SystemExit("No invitation was printed.")
 
 
 with server():
@@ -85,3 +98,21 @@ with server(TZ="Pacific/Kiritimati"):
     last_day = today + datetime.timedelta(days=5)
     for ahead in call("outlook/ahead")["days"]:
         assert ahead["teams"] == (58 if ahead["day"] <= str(last_day) else 29)
+
+# All of A's sets are overdue, and all of B's are due soon. The minimum lets just 99 of B's 149
+# counting sets go, with its 51 unusable ones.
+with server(SMTP="log"):
+    policy = call("policy/current")
+    call("policy/update", change={"was": policy, "now": {**policy, "minimum": 39}})
+    become_mechanic()
+    started = time.monotonic()
+    racks = [rack for rack in call("desk/today")["racks"] if rack["offers_due_sets"]]
+    for rack, effect in zip(racks, [(58, 58), (58, 39)], strict=True):
+        shown = call("trolley/preview", model_id=rack["model_id"])
+        assert len(shown["sets"]) == 200
+        assert tuple(call("trolley/start", seen=shown).values()) == effect
+    print(f"Taking two models' due sets took {time.monotonic() - started:.3f} s.")
+
+with server():
+    desk = call("desk/today")
+    assert desk["teams"] == 39 and len(desk["on_bench"]) == 200 + 99 + 51
