@@ -1,4 +1,4 @@
-import calls { Edit, Seen }
+import calls { Edit }
 import test_tabs
 import server/access_test { Customer }
 import server/scenarios { Reply, TestClient, anonymous, checkpoint }
@@ -157,7 +157,7 @@ fn make_sets_overdue(name: Str, chief: TestClient, model_id: Str) {
 // Takes those of that set's model. It only goes through with what the mechanic was shown.
 fn take_due_sets(mechanic: TestClient, number: Str) {
   shown = mechanic.send(Server.trolley.preview(card(mechanic, number).model_id))
-  _ = mechanic.send(Server.trolley.start(Seen.of(shown)))
+  _ = mechanic.send(Server.trolley.start(shown))
 }
 
 test "the chief's screens refuse anyone else" with scenarios, test_tabs {

@@ -29,7 +29,13 @@ pub data Desk {
 }
 
 // One model's sets, apart from any that are retired.
-pub data Rack { key model_id: Text, model: Text, ready: List<SetCard>, away: List<SetCard>, offers_due_sets: Bool }
+pub data Rack {
+  key model_id: Text,
+  model: Text,
+  ready: List<SetCard>,
+  away: List<SetCard>,
+  offers_due_sets: Bool,
+}
 
 // Whether these are the cards of just the sets in that list, each once and each true.
 spec fn lists_just(db: State, user: User, shown: [SetCard], status: Status) -> Bool {

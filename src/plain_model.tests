@@ -1,6 +1,5 @@
 // Plays generated shifts against the real server and against a slow, plain account of the brief. It
 // shares no code with the server, so that one slip can't be in both.
-import calls { Seen }
 import extra/data_table { Query }
 import server/scenarios { TestClient, wait }
 import ../share/readiness { Policy }
@@ -133,7 +132,7 @@ fn take_due_sets(edit plain: Plain, mechanic: TestClient, who: Who, which: Which
   }
 
   expect (shown.effect.before, shown.effect.after) == (teams_before, plain.teams())
-  expect (mechanic.send(Server.trolley.start(Seen.of(shown))) fails _)
+  expect (mechanic.send(Server.trolley.start(shown)) fails _)
     == due.all(it => plain.sets[it.1].workers.is_empty())
 }
 

@@ -224,8 +224,8 @@ fn make_sets_due(chief: TestClient) {
   }
 }
 
-fn due_sets(mechanic: TestClient, model_id: Str) -> Seen<Trolley> {
-  Seen.of(mechanic.send(Server.trolley.preview(model_id)))
+fn due_sets(mechanic: TestClient, model_id: Str) -> Trolley {
+  mechanic.send(Server.trolley.preview(model_id))
 }
 
 fn on_own_bench(mechanic: TestClient) -> List<Text> {

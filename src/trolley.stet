@@ -1,5 +1,5 @@
 // Takes a model's due sets to the bench in one go.
-import calls { Seen }
+import calls
 import time { Date }
 import extra/text_order
 import server/backend { Now, Tx, User }
@@ -33,19 +33,21 @@ export query preview(user: User, db: State, now: Now, model_id: Text) -> Trolley
 }
 
 // Takes all the sets that were shown, apart from any that must wait, or else none.
-export mutation start(user: User, edit db: State, edit tx: Tx, seen: Seen<Trolley>) -> Effect {
+export mutation start(user: User, edit db: State, edit tx: Tx, shown: Trolley) -> Effect {
   calendar.check_current(db, tx.now)
   access.check_mechanic(user)
-  trolley = plan(db, seen.value.model_id)
-  seen.check_unchanged(trolley, message: "Things have changed since you saw these sets.")
-  if trolley.sets.all(due => due.must_wait) { fail calls.invalid("No due set can be taken now.") }
+  if shown != plan(db, shown.model_id) {
+    fail calls.invalid("Things have changed since you saw these sets.").with_code("sets_changed")
+  }
 
-  for due in trolley.sets {
+  if shown.sets.all(due => due.must_wait) { fail calls.invalid("No due set can be taken now.") }
+
+  for due in shown.sets {
     if due.must_wait { continue }
     _ = bench.put_on_bench(edit db, edit tx, due.id, access.set(db, due.id))
   }
 
-  trolley.effect
+  shown.effect
 }
 
 // Each set is judged as its own button would judge it, if they were pressed in turn.

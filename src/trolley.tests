@@ -95,7 +95,7 @@ test "only a mechanic is shown the due sets" {
 // ## Confirming
 
 fn confirm(mechanic: TestClient, shown: Trolley) -> Effect {
-  mechanic.send(Server.trolley.start(Seen.of(shown)))
+  mechanic.send(Server.trolley.start(shown))
 }
 
 fn benches(viewer: TestClient) -> List<Text> {
@@ -198,7 +198,7 @@ test "none is taken if the sets, or what taking them does to the teams, have cha
     }
 
     as_it_was = crew.rafal.send(Server.desk.today())
-    expect confirm(crew.marek, shown) fails e and e.code == "changed_elsewhere"
+    expect confirm(crew.marek, shown) fails e and e.code == "sets_changed"
     expect crew.rafal.send(Server.desk.today()) == as_it_was
   })
 }
@@ -229,7 +229,7 @@ test "a page can't choose its own sets, or say that one needn't wait" {
       else => forged.sets.truncate(1)
     }
 
-    expect confirm(crew.marek, forged) fails e and e.code == "changed_elsewhere"
+    expect confirm(crew.marek, forged) fails e and e.code == "sets_changed"
     expect benches(crew.rafal).is_empty()
   })
 }

@@ -110,7 +110,7 @@ with server(SMTP="log"):
     for rack, effect in zip(racks, [(58, 58), (58, 39)], strict=True):
         shown = call("trolley/preview", model_id=rack["model_id"])
         assert len(shown["sets"]) == 200
-        assert tuple(call("trolley/start", seen=shown).values()) == effect
+        assert tuple(call("trolley/start", shown=shown).values()) == effect
     print(f"Taking two models' due sets took {time.monotonic() - started:.3f} s.")
 
 with server():

@@ -1,5 +1,4 @@
 // The button with which a mechanic takes a model's due sets, and the dialog that shows them first.
-import calls { Seen }
 import locale
 import widgets/dialog { Dialog }
 import widgets/toasts
@@ -19,8 +18,8 @@ pub view TakeDueSets(rack: Rack, minimum: Int) {
   }
 
   fn confirm(trolley: Trolley) {
-    effect = (await Server.trolley.start(Seen.of(trolley))) catch e {
-      if e.code != "changed_elsewhere" { fail e }
+    effect = (await Server.trolley.start(trolley)) catch e {
+      if e.code != "sets_changed" { fail e }
       @shown = await Server.trolley.preview(rack.model_id)
       @refusals += 1
       return

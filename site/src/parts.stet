@@ -28,7 +28,9 @@ pub view EffectBadge(card: SetCard) {
   }
 }
 
-pub view MustWait() { <span class="badge effect danger"><Icon name={icons.lock}/>"Must wait"</span> }
+pub view MustWait() {
+  <span class="badge effect danger"><Icon name={icons.lock}/>"Must wait"</span>
+}
 
 // What something did to the teams, if it changed them.
 pub view ChangeBadge(effect: Effect) {
