@@ -7,7 +7,8 @@ import ./access
 import ./access { Action }
 import ./breathing_set { BreathingSet, Job, Note, Repair }
 import ./brief {
-  is_fit, is_mended, is_stranded, may_do, must_wait, stays_overdue, teams_once_moved, true_teams,
+  is_fit, is_mended, is_stranded, may_do, must_wait, ready_sets, stays_overdue, teams_once_moved,
+  true_teams,
 }
 import ./calendar
 import ./cards { Sight }
@@ -70,6 +71,12 @@ export mutation start(user: User, edit db: State, edit tx: Tx, seen: Seen<Sight>
 
 // The caller has to see to the minimum.
 pub fn put_on_bench(edit db: State, edit tx: Tx, id: Str, set: BreathingSet) -> Effect {
+  proved require identical(db.sets.row(id), some(set))
+  claim every model_id: Text {
+    ready_sets(db, model_id)
+      == ready_sets(old db, model_id) - Int(model_id == set.model_id and is_fit(set))
+  }
+
   event: Event = if set.counts() { :minor_work_started } else { :repair_started }
   job = Job { mechanic_id: tx.user_id, started_at: tx.now }
   logbook.save_set(edit db, edit tx, id, BreathingSet { ..set, job }, event)

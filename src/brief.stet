@@ -179,6 +179,15 @@ pub spec fn is_due_soon(db: State, set: BreathingSet) -> Bool {
     and time.days_between(last, db.today) >= interval - 7
 }
 
+// Whether "Take due sets" is for this set.
+pub spec fn is_due_set(db: State, set: BreathingSet) -> Bool {
+  if set.is_retired or set.job is not none { return false }
+  set.overdue is not none
+    or (set.last_service is some(last)
+      and db.models.row(set.model_id)?.interval is some(interval)
+      and time.days_between(last, db.today) >= interval - 7)
+}
+
 // Whether it belongs under "No service date".
 pub spec fn lacks_date(db: State, set: BreathingSet) -> Bool {
   not set.is_retired

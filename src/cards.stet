@@ -10,9 +10,9 @@ import ./access { Action }
 import ./account
 import ./breathing_set { BreathingSet, Defect, Job, Lapse, SetNumber }
 import ./brief {
-  is_due_soon, is_fit, lacks_date, is_last_signer, is_mended, is_stock_of, is_stranded, may_do,
-  must_wait, ready_sets, stays_overdue, stays_unusable, teams_if, teams_once_moved, true_status,
-  true_teams,
+  is_due_set, is_due_soon, is_fit, lacks_date, is_last_signer, is_mended, is_stock_of, is_stranded,
+  may_do, must_wait, ready_sets, stays_overdue, stays_unusable, teams_if, teams_once_moved,
+  true_status, true_teams,
 }
 import ./calendar
 import ./state { State }
@@ -86,6 +86,7 @@ pub spec fn is_true(db: State, user: User, card: SetCard) -> Bool {
     and card.last_service == set.last_service
     and card.due_on == db.due_on(set)
     and card.is_due_soon == is_due_soon(db, set)
+    and card.is_due_set == is_due_set(db, set)
     and card.lacks_date == lacks_date(db, set)
     and (every action: Action { card.actions.has(action) == may_do(db, user, action, set) })
     and card.is_stranded == is_stranded(db, set)

@@ -102,6 +102,8 @@ pub fn State.is_due_soon(self, set: BreathingSet) -> Bool {
 
 // The set's date, if it's a due set. Unlike one that's due soon, it needn't count.
 pub fn State.due_set_date(self, set: BreathingSet) -> Date? {
+  claim (result is not none) == brief.is_due_set(self, set)
+
   if set.is_retired or set.job is not none { return none }
   if set.overdue is some(lapse) { return lapse.missed }
   due = try @due_on(set)

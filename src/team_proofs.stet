@@ -49,6 +49,27 @@ pub proof fn one_model_changes(db: State, model_id: Text, extra: Int) {
   }
 }
 
+// Once `gone` of a model's sets have been taken, the next costs a team just when it has no spare.
+pub proof fn cost_of_next_set(db: State, model_id: Text, gone: Int) {
+  left = ready_sets(db, model_id) - gone
+  claim if db.models.has(model_id) and left > 0 {
+    teams_if(db, model_id, -gone - 1)
+      == teams_if(db, model_id, -gone) - Int(left % db.team_size == 0)
+  }
+
+  one_model_changes(db, model_id, -gone)
+  one_model_changes(db, model_id, -gone - 1)
+}
+
+pub proof fn fewer_sets_count(before: State, after: State, model_id: Text, gone: Int) {
+  require identical(after.models, before.models) and after.team_size == before.team_size
+  require every id: Text {
+    ready_sets(after, id) == ready_sets(before, id) - (if id == model_id { gone } else { 0 })
+  }
+
+  claim true_teams(after) == teams_if(before, model_id, -gone)
+}
+
 // A change to one set's condition does to the teams just what `teams_if` says.
 pub proof fn one_set_changes(
   before: State,
