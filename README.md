@@ -1,6 +1,6 @@
 # Enough Sets for a Team
 
-The defect desk of a mine rescue workshop, written in Stet. Rescuers report defects in their breathing sets, mechanics repair them, and a second mechanic signs each one back in. The desk counts the complete teams, puts first the repairs that would complete another, and says which minor jobs must wait. It keeps the calendar of periodic services too: a set that's past its date doesn't count, and the outlook has the teams for the next 30 days. "What if" tries several repairs and services together, and the log shows what each change did to the teams. NOTES.md has the rules.
+The defect desk of a mine rescue workshop, written in Stet. Rescuers report defects in their breathing sets, mechanics repair them, and a second mechanic signs each one back in. The desk counts the complete teams, puts first the repairs that would complete another, and says which minor jobs must wait. It keeps the calendar of periodic services too: a set that's past its date doesn't count, and the outlook has the teams for the next 30 days. A mechanic can take a model's due sets to the bench in one go. "What if" tries several repairs and services together, and the log shows what each change did to the teams. NOTES.md has the rules.
 
 ## Starting it
     ADMIN_EMAIL=chief@example.com ADMIN_PASSWORD=a-password stet run --watch
@@ -31,13 +31,20 @@ For every change that the server can make, including any that's added later:
 - Only the chief changes the minimum, the team size, the models and their intervals, or a set's number, model or retirement. No set is ever deleted, or left without a model.
 - Nobody is given a name that someone else has.
 - Every change to a set, an interval, the minimum or the team size gets an entry in the log, and so does every renaming of a person or a model. The log is only added to, and each entry is in the name of whoever made the change, if anyone did.
-- An entry names something that really happened, and has the true minimum. Its time is that of the change, or for an overdue set the midnight after its date. It has the true teams before and after. For an added set, an interval, a date or an overdue set, which can come several to a change, that's proved only of the functions that save one.
+- An entry names something that really happened, and has the true minimum. Its time is that of the change, or for an overdue set the midnight after its date. It has the true teams before and after. For an added set, an interval, a date or an overdue set, which can come several to a change, that's proved only of the functions that save one. For sets that are taken together, it's proved only of "Take due sets", below.
 
 For what people do today:
 - A report of up to 500 characters on a set that exists is never refused, and is saved as it was made. After an "unusable" one the set doesn't count, and a milder one doesn't change whether it counts.
 - Each step at the bench goes through just when it's that mechanic's turn and their screen and the saved day are up to date. The only other refusals are of minor work that must wait, of a take-over by a set's last possible signer, and of a record that names a defect which the set doesn't have. So work on an unusable or overdue set never waits for the minimum, and any mechanic who hasn't had the set can sign it in, unless it has been retired. There may be no such mechanic.
 - A sign-in closes just the defects that its repair names. It changes the last service just when the record includes one, and then leaves the set overdue just when the new date has passed too.
 - The chief can retire a set or bring it back just when their screen and the saved day are up to date, whatever the minimum. One that's brought back keeps its defects and its job, and the teams stay as they were.
+
+For "Take due sets":
+- Only a mechanic is shown them or takes them. They're shown just that model's due sets, each once, with its true date and earliest first, and the true teams before and after.
+- A set is shown as having to wait just when it counts, and taking it after those above it would leave fewer teams than the minimum. So no unusable or overdue one is left behind.
+- Confirming goes through just when the saved day is up to date, the server would show the same again, and some set needn't wait.
+- Then each set that was shown and needn't wait is on that mechanic's bench, as a job of its own. No other set changes.
+- The log gains one entry for each of those, in that mechanic's name, and no others. Each has the true teams before and after its turn in the order shown, and the reply has the true teams before and after them all.
 
 For the days to come:
 - The outlook has today and the next 30 days. Each day's teams are made of the sets that count now and won't be past their date.
@@ -65,6 +72,7 @@ For what the server sends to the desk, and to a set's own screen, as of the day 
 - A screen is out of date if its set has gained an entry in the log, or has come to cost a team or ceased to. That each change to a set raises its count of entries is checked on every change.
 - That no repair recorded earlier names a new defect, such as the one from a set's return, is checked on every change.
 - That a change's entries add up to what it did to the teams is checked on every change. Nothing else covers the teams on an overdue entry that follows a sign-in, a return or a corrected model.
+- That sets which are taken together have one such entry each, whose teams follow on from the one before it in the log, is checked on every change.
 - That the chief was shown just the sets that a change makes overdue, and the teams, is checked on every such call, by working them out again. That they're worked out rightly is only tested.
 - The store checks on every change that no two sets share a number, and no two models a name.
 - The compiler checks that no change skips its proof, and that of the app's own code only src/people.stet looks up an account, which is where email addresses are.
@@ -72,6 +80,7 @@ For what the server sends to the desk, and to a set's own screen, as of the day 
 ## What's only tested
 - All that the page shows, "What if" included, and how it knows that a step has come true.
 - Which sets the outlook and the desk's warning name, that the desk is sent that warning and the "No service date" list, and that the interval or date which is saved is the one that the chief typed.
+- Which racks have "Take due sets", that due sets with one date go by number, and that their entries stand in the log in the order shown.
 - The rest of the lists' order, sets that are due soon included, which sets are "already in the workshop", who else has worked on a set, which sets are drawn on each rack, the teams "with every set back", and what would free a minor job.
 - Reading and searching the log, the chart, and the notes that the server words itself.
 - Adding and correcting sets and models, that the sets which are added are those that the chief was shown, which numbers and names count as the same, and that the policy which is saved is the one that the chief typed.
@@ -84,7 +93,7 @@ Generated shifts, in which days pass and sets run out, are also compared with a 
 ## Reading the code
 Start with share/readiness.stet, which is the arithmetic of teams, and src/breathing_set.stet. src/calendar.stet turns the days, src/state.stet is what's saved, src/rules.stet what every change has to obey, src/brief.stet the terms that the claims use, and src/access.stet who may do what. The screens are in site/src/. No table is private, since the whole brigade may see all of them, and email addresses are kept with the accounts.
 
-The page uses Stet's look, data tables, dialogs, toasts, menus, combobox and icons. It leaves out extra/sortable, since the work is ordered by its effect and not by hand, and tooltips, since a phone has no pointer and each set is a link to its details. The racks and the chart are drawn by hand, as Stet has no part for them. The outlook is a plain list and not a data table, which would make each of its 31 days a card on a phone.
+The page uses Stet's look, data tables, dialogs, toasts, menus, combobox and icons. It leaves out extra/sortable, since the work is ordered by its effect and not by hand, and tooltips, since a phone has no pointer and each set is a link to its details. The racks and the chart are drawn by hand, as Stet has no part for them. The outlook is a plain list and not a data table, which would make each of its 31 days a card on a phone. So is the list of due sets, whose order is the one they go in and mustn't be sorted or paged.
 
 ## Putting it online
 Stet's pages are experimental.
