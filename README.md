@@ -40,7 +40,7 @@ For what people do today:
 - The chief can retire a set or bring it back just when their screen and the saved day are up to date, whatever the minimum. One that's brought back keeps its defects and its job, and the teams stay as they were.
 
 For "Take due sets":
-- Only a mechanic is shown them or takes them. They're shown just that model's due sets, each once, with its true date and earliest first, and the true teams before and after.
+- Only a mechanic can use it. The mechanic is shown just that model's due sets, each once, with its true date and earliest first, and the true teams before and after.
 - A set is shown as having to wait just when it counts, and taking it after those above it would leave fewer teams than the minimum. So no unusable or overdue one is left behind.
 - Confirming goes through just when the saved day is up to date, the server would show the same again, and some set needn't wait.
 - Then each set that was shown and needn't wait is on that mechanic's bench, as a job of its own. No other set changes.

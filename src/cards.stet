@@ -176,12 +176,15 @@ fn card(db: State, user: User, stock: Stock, id: Str, set: BreathingSet) -> SetC
   proof one_model_changes(db, set.model_id, 0)
   proof one_model_changes(db, set.model_id, 1)
   model = db.models.get(set.model_id) else panic("every set has a model")
+  (status, forecast) = (set.status(db.is_due_soon(set)), effect(db, stock, set))
+  prove status == true_status(db, set)
+  prove forecast.after == teams_once_moved(db, set)
   SetCard {
     id,
     number: set.number,
     model_id: set.model_id,
     model: model.name,
-    status: set.status(db.is_due_soon(set)),
+    status,
     moves: db.log.count_by(it => it.moved_set, id),
     defects: set.defects.map(defect => defect_card(db, set, defect)),
     last_service: set.last_service,
@@ -191,7 +194,7 @@ fn card(db: State, user: User, stock: Stock, id: Str, set: BreathingSet) -> SetC
     is_due_set: db.due_set_date(set) is not none,
     lacks_date: not set.is_retired and set.last_service is none and model.interval is not none,
     overdue: set.overdue,
-    effect: effect(db, stock, set),
+    effect: forecast,
     must_wait: set.counts() and not stock.can_spare(set.model_id),
     stays_unusable: set.stays_unusable(),
     stays_overdue: db.stays_overdue(set),
