@@ -17,65 +17,71 @@ Reports aren't limited, and thousands on one set can fill the disk. If an accoun
     stet test --scripts     # runs the tests, and then the built server
 
 ## What's proved
-"Counts", "teams" and "must wait" mean what src/brief.stet says. It defines them from the saved sets, without the server's indexes or its arithmetic.
+A set "counts" while it's on the rack, isn't retired or overdue, and has no open "unusable" report. "Minor work" is any work on a set that counts. src/brief.stet defines such terms for the proofs, apart from the server's own arithmetic.
 
 For every change that the server can make, including any that's added later:
 - Minor work never starts if it would leave fewer teams than the minimum.
 - Only a mechanic does bench work. A set leaves the bench only with a recorded repair, signed in by a mechanic who hasn't had it since it left the rack.
 - No take-over removes the last active mechanic who could sign a set in.
 - A defect closes only when a repair that names it is signed in.
-- A set that returns from retirement gains an "unusable" defect, so it doesn't count until a repair that names that is signed in.
-- No set is left counting once its due date is before the saved day, and none becomes overdue unless it's in service and past its date.
-- A set stops being overdue only when a recorded service is signed in, which takes a second mechanic.
-- A last service changes only to the day on which a service that's being signed in was recorded, or by the chief, to a day that isn't in the future, before any has been signed in.
+- A set that returns from retirement gains an "unusable" defect, so it doesn't count until a repair of that is signed in.
+- No set counts after its due date. None becomes overdue before then, or while it's retired.
+- A set stops being overdue only when a second mechanic signs in its recorded service.
+- Signing in a service makes the day of its record the set's last service. Until the first of those, the chief may enter a date that isn't in the future. Nothing else changes that date.
 - Only the chief changes the minimum, the team size, the models and their intervals, or a set's number, model or retirement. No set is ever deleted, or left without a model.
-- Nobody is given a name that someone else has.
-- Every change to a set, an interval, the minimum or the team size gets an entry in the log, and so does every renaming of a person or a model. The log is only added to, and each entry is in the name of whoever made the change, if anyone did.
-- An entry names something that really happened, and has the true minimum. Its time is that of the change, or for an overdue set the midnight after its date. It has the true teams before and after. For an added set, an interval, a date or an overdue set, which can come several to a change, that's proved only of the functions that save one. For sets that are taken together, it's proved only of "Take due sets", below.
+- Nobody is given a name that someone else has. Which spellings count as the same name is only tested, and letters that merely look alike count as different.
+- Every change to a set, an interval, the minimum or the team size is logged, and so is every renaming of a person or a model.
+- The log is only added to, and each entry is in the name of whoever made the change, if anyone did.
+- An entry names something that really happened, and has the true minimum. Its time is that of the change, or for an overdue set the midnight after its date.
+- An entry has the true teams before and after. If it's for a new set, an interval, a date, an overdue set or sets taken together, that's proved only of today's code, and with one exception, under "What's checked".
 
 For what people do today:
 - A report of up to 500 characters on a set that exists is never refused, and is saved as it was made. After an "unusable" one the set doesn't count, and a milder one doesn't change whether it counts.
-- Each step at the bench goes through just when it's that mechanic's turn and their screen and the saved day are up to date. The only other refusals are of minor work that must wait, of a take-over by a set's last possible signer, and of a record that names a defect which the set doesn't have. So work on an unusable or overdue set never waits for the minimum, and any mechanic who hasn't had the set can sign it in, unless it has been retired. There may be no such mechanic.
-- A sign-in closes just the defects that its repair names. It changes the last service just when the record includes one, and then leaves the set overdue just when the new date has passed too.
-- The chief can retire a set or bring it back just when their screen and the saved day are up to date, whatever the minimum. One that's brought back keeps its defects and its job, and the teams stay as they were.
+- A step at the bench goes through just when it's that mechanic's turn and their screen is up to date, with three exceptions. Minor work may have to wait, a set's last possible signer can't take it over, and a record can't name a defect that the set doesn't have.
+- So work on an unusable or overdue set never waits for the minimum. Any mechanic who hasn't had the set can sign it in, unless it has been retired, though there may be no such mechanic.
+- A sign-in closes just the defects that its repair names. After a service, the set is overdue just when its new due date has passed too.
+- The chief can retire a set or bring it back just when their screen is up to date, whatever the minimum. One that's brought back keeps its defects and its job, and the teams stay as they were.
 
 For "Take due sets":
 - Only a mechanic can use it. The mechanic is shown just that model's due sets, each once, with its true date and earliest first, and the true teams before and after.
 - A set is shown as having to wait just when it counts, and taking it after those above it would leave fewer teams than the minimum. So no unusable or overdue one is left behind.
-- Confirming goes through just when the saved day is up to date, the server would show the same again, and some set needn't wait.
+- Confirming goes through just when what was shown is still true, and some set needn't wait.
 - Then each set that was shown and needn't wait is on that mechanic's bench, as a job of its own. No other set changes.
 - The log gains one entry for each of those, in that mechanic's name, and no others. Each has the true teams before and after its turn in the order shown, and the reply has the true teams before and after them all.
 
 For the days to come:
 - The outlook has today and the next 30 days. Each day's teams are made of the sets that count now and won't be past their date.
-- If nobody does anything, those are the teams that the desk has on that day, and that are saved when the day turns. That holds after any number of midnights, with the server on or off.
+- If nobody does anything, the desk has just those teams when that day comes, even if the server was off meanwhile.
 
-For what the server sends to the desk, and to a set's own screen, as of the day that its clock gives:
-- The number of teams is each model's counting sets, divided by the team size and rounded down.
-- A set is shown with its true status and dates, whether it's due soon, overdue or without a date, all of its open defects, who has it and the work that they recorded, with any service. It says "must wait" just when the minimum would refuse it, and offers just the steps that are that person's turn.
-- It says that nobody can sign a set in just when the active mechanics couldn't get that done, and tells a mechanic just when they're its last possible signer.
-- A set's forecast is the number of teams once it's taken away, or counts again, and allows for a recorded repair that leaves it unusable or overdue. When it's taken for minor work or signed in, that's what the teams then are, if nothing else has changed.
-- The desk's four lists have each set that's unusable or overdue, due for attention or soon for service, on the bench or awaiting sign-off, once and in the right list.
-- A repair is said to complete a team just when it would, and is never below one that wouldn't. A minor job that must wait is never above one that needn't.
+For what the server sends to the desk, and to a set's own screen:
+- The number of teams is right: each model's sets that count are divided by the team size and rounded down, and those are added up.
+- A set is shown with its true status and dates, all of its open defects, who has it, and the work and any service that they recorded. So is whether it's due soon, overdue or without a date.
+- It says "must wait" just when the minimum would refuse it, and offers just the steps that are that person's turn.
+- It says that nobody can sign it in just when the active mechanics couldn't get that done, and tells a mechanic just when they're its last possible signer.
+- It has the true number of teams that there would be once it's taken away, or is back. That allows for a recorded repair that leaves it unusable or overdue. When it's taken for minor work or signed in, those are the teams, if nothing else has changed.
+- Each set that needs work or is in the workshop is in just one of the desk's four lists, and the right one: repairs, minor jobs, on the bench or awaiting sign-off.
+- A repair is said to complete a team just when its set would, by counting again. It's never listed below one that wouldn't. A minor job that must wait is never above one that needn't. The rest of the order isn't proved.
 
 ### Where the proofs stop
+- They end at the server. The page isn't proved, so "shown" means what the server sent, and "their screen" what the page sends back. It isn't proved that those are what the person saw.
 - They take Stet's store on trust, including that it makes changes one at a time, and its accounts for who is calling.
-- They're about calls that return. "Goes through" and "never refused" are about the workshop's code and rules. A panic or a full disk could still stop a call.
-- They end at the server's reply. The page isn't proved.
-- They trust the server's clock. That a moment is given its Polish day, and that the saved day is turned at midnight and at each start, are only tested.
-- The saved day turns a few milliseconds after midnight, within two seconds if the clock is set, and later if the disk is full. Meanwhile the desk, the sets and the outlook show the new day, and bench work and changes to the register's dates, models and retirements wait. A report, new sets, a new policy or a renaming is still saved, and logged with the earlier day's teams.
+- "Goes through" and "never refused" are about the workshop's code and rules. A panic or a full disk could still stop a call.
+- They trust the server's clock. That it's read in Polish time, and that the server starts each new day at midnight or when it's next on, are only tested.
+- Saving a new day takes a few milliseconds after midnight, up to two seconds if the clock is set, and longer if the disk is full. Meanwhile the desk, the sets and the outlook already show the new day. Bench work, "Take due sets" and changes to a set's details, dates or retirement or to an interval wait. Other changes, such as a report, are still saved, and logged with the earlier day's teams.
 - "Active mechanics" means a list that the server copies from the accounts at each change and each start. That it has the right people is only tested.
-- The rules are about changes, so they say nothing of rows that another release saved. A start does check that those sets have models.
-- Nothing can tell that two accounts are one person, that a signer really looked at the set, or that a report is true. Work on a set that's reported unusable is a repair, so it doesn't wait for the minimum.
+- The rules are about changes, so they say nothing of data that another release saved. A start does check that those sets have models.
+- Nothing can tell that two accounts are one person, that a signer really looked at the set, or that a report is true. So a mechanic who reports a set unusable can then take it, whatever the minimum.
 
 ## What's checked, but not proved
-- A screen is out of date if its set has gained an entry in the log, or has come to cost a team or ceased to. That each change to a set raises its count of entries is checked on every change.
-- That no repair recorded earlier names a new defect, such as the one from a set's return, is checked on every change.
-- That a change's entries add up to what it did to the teams is checked on every change. Nothing else covers the teams on an overdue entry that follows a sign-in, a return or a corrected model.
-- That sets which are taken together have one such entry each, whose teams follow on from the one before it in the log, is checked on every change.
-- That the chief was shown just the sets that a change makes overdue, and the teams, is checked on every such call, by working them out again. That they're worked out rightly is only tested.
-- The store checks on every change that no two sets share a number, and no two models a name.
-- The compiler checks that no change skips its proof, and that of the app's own code only src/people.stet looks up an account, which is where email addresses are.
+These are checked while the server runs, and a change that fails a check isn't saved:
+- Each change to a set raises its count of entries in the log. A screen is out of date if that count has changed, or if taking the set has come to cost a team or ceased to.
+- No repair that was recorded earlier names a new defect, such as the one from a set's return.
+- A change's entries add up to what it did to the teams. That's all that covers the teams on an overdue entry which follows a sign-in, a return or a corrected model.
+- Sets that are taken together have one entry each, whose teams follow on from the one before it in the log.
+- When the chief's change makes sets overdue, those sets and the teams are the ones that the chief confirmed. That they're worked out rightly is only tested.
+- No two sets share a number, and no two models a name.
+
+The compiler checks that no change skips its proof, and that of the app's own code only src/people.stet looks up an account, which is where email addresses are.
 
 ## What's only tested
 - All that the page shows, "What if" included, and how it knows that a step has come true.
