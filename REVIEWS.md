@@ -66,3 +66,73 @@ Each of these looks deliberate, or is named in README.md or NOTES.md, but could 
 - **Look-alikes count as different.** The chief can invite a second "Marek" spelt with a Cyrillic
   letter, or followed by the blank U+2800, and can add "W-01" again with a full-width digit. The log
   can't then be read for who signed what.
+
+## 9 January 2027, a second review, at 4b4491c
+
+The code is as it was for the review above, so its three bugs stand. I looked where it didn't, and
+found two more, both of which need a full disk. I too saw no way to break the rules on the minimum,
+the second signature or overdue sets.
+
+Tried, with no fault:
+- Data from three earlier builds (729e7b8, aad65f6 and 8764543), with a repair awaiting sign-off and
+  a retired set, and going back to those builds.
+- Each saved file that has data in it cut short, removed or with a bit changed. The server loses
+  nothing, refuses to start, or says in its log what it dropped.
+- A Polish browser in Los Angeles and in Kiritimati, Polish letters in numbers and searches, and odd
+  intervals, years and addresses of screens.
+- Two chiefs demoting each other at once, 60 times, or editing one policy, interval or set.
+- A set retired or renumbered while it's being reported, and a repair recorded afresh under a
+  signer's open dialog.
+- A session that ends under a dialog, another person signing in on that browser, a role changed
+  under an open desk, ADMIN_EMAIL naming an existing account, and mail that's down for 30 hours.
+- A server that's off for 25 days, and a log of 100,000 entries (a search takes 0.04 s).
+- Each of the workshop's screens on a phone. The only flaws were from long unbroken text: a link in
+  a report runs off the side of "Record repair", for one.
+
+Not tried: out/backup, which this toolchain lacks the tool to make.
+
+### Bugs, worst first
+Both were seen in scenes, with `set_disk_fault(:full)` and the brigades of src/brigade.tests.
+
+**1. Once a full disk has refused a report, a restart takes the desk away altogether.**
+- Input: `ten_fasers`, with W-01 reported unusable. The disk fills, and a report on W-03 is refused.
+  The desk still says "1 team ready". Stop the server, by SIGTERM or a kill, and start it.
+- Right answer: it starts, shows the desk and refuses changes, as it did a moment before. Nothing
+  needs saving, and a restart is the first thing that someone would try. README.md has the desk
+  being shown while the disk is full. Nor is this the library's way of starting, since its store
+  opens read-only there and can serve the desk.
+- It exited with code 1 and "error: it's read-only until the copy at startup has been made: full",
+  and did so again at the next start. Nobody could see which sets were usable until space was freed.
+  Nothing that had been saved was lost.
+
+**2. While a full disk holds up the new day, the chart says "Never below the minimum." and the desk
+says that the brigade is below it.**
+- Input: `serviced_fasers`, in which W-01 is due on 5 March. The disk fills at 23:00 that day,
+  Polish time. At 10:00 on 6 March, open the desk and the log.
+- Right answer: "Below the minimum for 10h in all." NOTES.md has "Until a new day has been saved,
+  screens already show it".
+- The desk said "1 team ready" and "1 below the minimum of 2". The chart said "Never below the
+  minimum.", with no warning. It came right once there was space. Unlike the first bug of the
+  review above, this needs no change of clock.
+
+### For the owner to decide
+Each of these looks deliberate, or is named in README.md or NOTES.md, but could hurt a user.
+- **A service that's signed in by mistake can't be put right.** With "This included the periodic
+  service" ticked in error and signed, the set counts for a whole new interval, and the chief is
+  refused its true date. The same goes for a service that was recorded while the clock was 30 days
+  fast, and signed once it was right. On 1 March that set's last service was 31 March, and it was
+  due on 30 April, 60 days off with an interval of 30.
+- **Sending work back loses the day of its service.** W-01 is serviced and recorded on 1 March, and
+  sent back on 11 March for a loose strap. If the new record ticks the service, the set is due on
+  10 April, ten days late. If it doesn't, the set is overdue. Nothing gives 31 March.
+- **A sign-in beats an objection that's being typed.** While Ola writes "Fails leak test" under
+  "Send back" on the desk, Piotr signs the set in, and it counts. She's told only that the page has
+  changed and her text may not have been saved, and has to think of reporting the set herself.
+- **A data file that's cut short brings unusable sets back.** With the last 1,500 bytes of its
+  journal gone, the server started without three "unusable" reports, and the desk had 2 teams in
+  place of 1. The store says so in the server's log, but no screen does.
+- **People counts an invitation as a mechanic, even an expired one.** With one active mechanic and
+  one who was invited eight days ago, it has no "needs two mechanics" warning, while the desk says
+  that nobody can sign a set in until the chief appoints another.
+- **A desk in a background tab keeps an old count in its title.** It said "2 teams ready" two hours
+  after they had fallen to 1. It catches up when it's shown.
