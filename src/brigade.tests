@@ -122,6 +122,10 @@ pub fn record_service(mechanic: TestClient, number: Str) {
   mechanic.send(Server.bench.record(seen(mechanic, number), [], "Serviced", is_service: true))
 }
 
+pub fn send_back(mechanic: TestClient, number: Str) {
+  mechanic.send(Server.bench.send_back(seen(mechanic, number), "A strap is loose"))
+}
+
 pub fn sign_off(mechanic: TestClient, number: Str) {
   _ = mechanic.send(Server.bench.sign_in(seen(mechanic, number)))
 }
