@@ -195,6 +195,18 @@ pub spec fn lacks_date(db: State, set: BreathingSet) -> Bool {
     and db.models.row(set.model_id)?.interval is not none
 }
 
+// Whether that entry of the log records the set's service, since the set last left the rack.
+pub spec fn is_service_record(db: State, id: Text, key: Text) -> Bool {
+  db.log.row(key) is some(entry)
+    and entry.set_id == id
+    and entry.event is :service_recorded
+    and every later: Text {
+      if later > key and db.log.row(later) is some(other) and other.set_id == id {
+        other.event is not :repair_started | :minor_work_started
+      }
+    }
+}
+
 // Whether it will be overdue once its recorded work is signed in.
 pub spec fn stays_overdue(db: State, set: BreathingSet) -> Bool {
   repair = set.job?.repair else return false

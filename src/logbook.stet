@@ -6,7 +6,7 @@ import ../share/events { Event }
 import ../share/readiness { Effect, Policy }
 import ../share/service { Interval }
 import ./breathing_set { BreathingSet, Lapse }
-import ./brief { true_teams }
+import ./brief { is_service_record, true_teams }
 import ./calendar
 import ./state { Model, State }
 
@@ -121,6 +121,40 @@ pub fn save_interval(edit db: State, edit tx: Tx, id: Str, was: Model, interval:
 pub fn add_renaming(edit db: State, edit tx: Tx, event: Event, was: Str, name: Str) {
   teams = db.stock().teams()
   add_entry(edit db, edit tx, none, event, renaming_note(was, name), teams)
+}
+
+// The days on which a record has included the set's service, since it last left the rack. A record
+// that's sent back is only in the log.
+pub fn service_days(db: State, id: Text) -> List<Date> {
+  // The rules and the code both call this.
+  claim every day: Date {
+    result.has(day) == any key: Text {
+      is_service_record(db, id, key)
+        and db.log.row(key) is some(entry)
+        and calendar.day_of(entry.at) == day
+    }
+  }
+
+  keys = db.log.all_with_key(it => it.set, id).keys()
+  prove every key: Text { keys.has(key) == (db.log.row(key)?.set_id == id) }
+  prove every i in 0..keys.size {
+    every j in 0..keys.size { (keys[i] < keys[j]) == (i < j) }
+  }
+
+  start = keys.find_last_where(
+    key => entry_at(db, key).event is :repair_started | :minor_work_started
+  ) else 0
+  prove every i, key in keys {
+    is_service_record(db, id, key) == (i >= start and entry_at(db, key).event is :service_recorded)
+  }
+
+  records = keys[start..].filter(key => entry_at(db, key).event is :service_recorded)
+  prove every key: Text { records.has(key) == is_service_record(db, id, key) }
+  records.map(key => calendar.day_of(entry_at(db, key).at))
+}
+
+fn entry_at(db: State, key: Str) -> Entry {
+  db.log.get(key) else panic("the key came from the log")
 }
 
 pub fn renaming_note(was: Str, name: Str) -> Text { "From “{was}” to “{name}”" }

@@ -6,7 +6,7 @@ import ../share/condition { Severity }
 import ../share/events { Event }
 import ./breathing_set { BreathingSet, Job }
 import ./calendar
-import ./logbook { Entry, date_note, interval_note, lapse_note, renaming_note }
+import ./logbook { Entry, date_note, interval_note, lapse_note, renaming_note, service_days }
 import ./roles
 import ./spelling
 import ./state { State }
@@ -154,6 +154,15 @@ pub fn services_are_dated_when_recorded(before: State, after: State, tx: Tx) -> 
   after.sets.all_changes(before.sets, (_, old_set, new_set) => {
     day = new_set?.job?.repair?.serviced_on else return true
     day == old_set?.job?.repair?.serviced_on or day == calendar.day_of(tx.now)
+  })
+}
+
+// Otherwise sending work back would let a set count for longer than its service is good for.
+pub fn services_never_get_later(before: State, after: State) -> Bool {
+  after.sets.all_changes(before.sets, (id, old_set, new_set) => {
+    day = new_set?.job?.repair?.serviced_on else return true
+    day == old_set?.job?.repair?.serviced_on
+      or service_days(before, id).all(recorded => time.days_between(day, recorded) >= 0)
   })
 }
 

@@ -292,6 +292,12 @@ pub State is saved_state.Stored {
     )
     proved require kept_records
 
+    kept_first_day = tx.keeps_rule(
+      "recording work again never makes its service later",
+      rules.services_never_get_later(before, after),
+    )
+    proved require kept_first_day
+
     kept_day =
       tx.keeps_rule("the day turns only to the true one", rules.day_is_true(before, after, tx))
     proved require kept_day

@@ -377,6 +377,34 @@ test "a service has the day of its record" {
     == "a service has the day of its record"
 }
 
+// Ann records a service as of that day. It was recorded on days -2 and -1 too, and in an earlier
+// visit on day -9.
+fn broken_by_recording_again(number: time.DayNumber) -> Text? {
+  var before = workshop()
+  before.sets.insert("2", on_bench("ann"))
+  for i, (event, days_ago) in [
+    (Event.service_recorded, 9),
+    (:repair_started, 3),
+    (:service_recorded, 2),
+    (:service_recorded, 1),
+  ] {
+    before.log.insert("earlier {i}", Entry {
+      ..entry("ann", "2"),
+      event,
+      at: long_ago - 24h * days_ago,
+    })
+  }
+
+  set = serviced_by("ann", number)
+  broken_rule_from(before, "ann", :mechanic, db => {
+    save(edit db, "ann", "2", set, event: :service_recorded, note: "Done")
+  })
+}
+
+test "recording work again never makes its service later" {
+  expect broken_by_recording_again(0) == "recording work again never makes its service later"
+}
+
 // Its model has an interval of 14 days, so it was due on day -1.
 fn late() -> BreathingSet { BreathingSet { ..dated(mended, -15), model_id: "timed" } }
 
