@@ -40,6 +40,7 @@
 19. If nobody does anything, each day's teams are what the outlook said they would be.
 20. No set is taken that the mechanic wasn't shown.
 21. Each set that's taken has its own entry in the log, with the true teams before and after it.
+22. Recording work again never makes its service later.
 
 | | Rescuer | Mechanic | Chief |
 |-|-|-|-|
@@ -126,8 +127,12 @@
   sets filters by, and is marked "Service overdue" beside it.
 - A retired set doesn't become overdue until it returns. One that was overdue already stays so.
 - A record of work says whether it included the periodic service, which is never assumed. Any job
-  may, early too. Once it's signed in, the last service is the day of the record. That ends being
+  may, early too. Once it's signed in, the service's day is the last service. That ends being
   overdue, unless the new date has passed too, and closes no defect that the record doesn't name.
+- A service's day is the earliest day on which a record included it, since the set left the rack.
+  That outlasts sending back, reopening and a take-over. The form for a new record shows that day,
+  and starts unticked. With the tick, the signer is shown the day too. Without it, no service is
+  signed in.
 - If a new interval, date or model would make sets overdue, the chief is first shown which, and the
   teams before and after, and confirms or goes back. It's refused if those have changed since. No
   such change makes an overdue set count again.

@@ -11,6 +11,8 @@ When you add sets, only commas and new lines separate their numbers. A space doe
 
 To start the service calendar, give a model its interval under Brigade. Then tick sets under Sets and enter their last service. Keep the server's clock right: a set that a fast clock makes overdue needs a service like any other.
 
+A service has the earliest day on which a record included it, since the set left the rack. So one that's really done again in the same visit keeps the earlier day, and the set falls due sooner than it need. A record from an earlier release that still awaits its signature keeps the day that it shows, unless it's sent back and recorded again.
+
 Reports aren't limited, and thousands on one set can fill the disk. If an account floods them, the chief can disable it under People.
 
     stet prove              # proves the claims
@@ -27,7 +29,8 @@ For every change that the server can make, including any that's added later:
 - A set that returns from retirement gains an "unusable" defect, so it doesn't count until a repair of that is signed in.
 - No set counts after its due date. None becomes overdue before then, or while it's retired.
 - A set stops being overdue only when a second mechanic signs in its recorded service.
-- Signing in a service makes the day of its record the set's last service. Until the first of those, the chief may enter a date that isn't in the future. Nothing else changes that date.
+- Recording work again never makes its service later. A record that includes the service is given the earliest day on which one did since the set left the rack, as the log has them.
+- Signing in a service makes that day the set's last service. Until the first of those, the chief may enter a date that isn't in the future. Nothing else changes that date.
 - Only the chief changes the minimum, the team size, the models and their intervals, or a set's number, model or retirement. No set is ever deleted, or left without a model.
 - Nobody is given a name that someone else has. Which spellings count as the same name is only tested, and letters that merely look alike count as different.
 - Every change to a set, an interval, the minimum or the team size is logged, and so is every renaming of a person or a model.
@@ -55,7 +58,7 @@ For the days to come:
 
 For what the server sends to the desk, and to a set's own screen:
 - The number of teams is right: each model's sets that count are divided by the team size and rounded down, and those are added up.
-- A set is shown with its true status and dates, all of its open defects, who has it, and the work and any service that they recorded. So is whether it's due soon, overdue or without a date.
+- A set is shown with its true status and dates, all of its open defects, who has it, the work and any service that they recorded, and the day that a new record of the service would keep. So is whether it's due soon, overdue or without a date.
 - It says "must wait" just when the minimum would refuse it, and offers just the steps that are that person's turn.
 - It says that nobody can sign it in just when the active mechanics couldn't get that done, and tells a mechanic just when they're its last possible signer.
 - It has the true number of teams that there would be once it's taken away, or is back. That allows for a recorded repair that leaves it unusable or overdue. When it's taken for minor work or signed in, those are the teams, if nothing else has changed.

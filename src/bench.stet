@@ -133,7 +133,9 @@ export mutation record(
     db.sets.row(seen.value.id)?.job?.repair == Repair {
       work,
       fixed_ids,
-      serviced_on: if is_service { calendar.day_of(tx.now) } else { none },
+      serviced_on: if is_service {
+        logbook.first_service_day(old db, seen.value.id) else calendar.day_of(tx.now)
+      } else { none },
     }
   }
 
@@ -142,7 +144,8 @@ export mutation record(
     fail calls.invalid("{set.number} has no such defect.")
   }
 
-  job.repair = Repair { work, fixed_ids, serviced_on: if is_service { db.today } else { none } }
+  day = logbook.first_service_day(db, seen.value.id) else db.today
+  job.repair = Repair { work, fixed_ids, serviced_on: if is_service { day } else { none } }
   set.job = job
   event: Event = if is_service { :service_recorded } else { :repair_recorded }
   _ = logbook.save_set(edit db, edit tx, seen.value.id, set, event, note: work)

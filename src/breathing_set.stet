@@ -18,8 +18,8 @@ pub data Defect {
   reported_at: Moment,
 }
 
-// `fixed_ids` names the defects that will close when it's signed in. `serviced_on` is the day of
-// the record, if the work included the periodic service.
+// `fixed_ids` names the defects that will close when it's signed in. If the work included the
+// periodic service, `serviced_on` is the earliest day on which a record of this job did.
 pub data Repair { work: Note, fixed_ids: List<Text>, serviced_on: Date? = none }
 
 // One visit to the bench. It lasts from when a set leaves the rack until it's signed back in.

@@ -15,6 +15,7 @@ import ./brief {
   true_status, true_teams,
 }
 import ./calendar
+import ./logbook
 import ./state { State }
 import ./team_proofs { one_model_changes }
 
@@ -49,7 +50,8 @@ pub data JobCard {
   earlier_mechanics: List<Text>,
   started_at: Moment,
   work: Text?,         // none until a repair is recorded
-  serviced_on: Date?,  // the day of that record, if it includes the periodic service
+  serviced_on: Date?,  // the day of the periodic service, if that record includes it
+  first_serviced_on: Date?,  // the day that a new record of the service would keep
   sent_back_for: Text?,
 }
 
@@ -76,7 +78,7 @@ pub spec fn is_true(db: State, user: User, card: SetCard) -> Bool {
     and db.models.row(card.model_id)?.name == card.model
     and card.defects.size == set.defects.size
     and (every i, defect in set.defects { shows_defect(db, set, defect, card.defects[i]) })
-    and shows_job(db, set.job, card.job)
+    and shows_job(db, card.id, set.job, card.job)
     and card.effect.before == true_teams(db)
     and card.effect.after == teams_once_moved(db, set)
     and card.must_wait == must_wait(db, set)
@@ -104,12 +106,13 @@ spec fn shows_defect(db: State, set: BreathingSet, defect: Defect, shown: Defect
 }
 
 // A signer checks the set against these words.
-spec fn shows_job(db: State, saved: Job?, shown: JobCard?) -> Bool {
+spec fn shows_job(db: State, set_id: Text, saved: Job?, shown: JobCard?) -> Bool {
   job = saved else return shown is none
   shown is some(card)
     and card.mechanic == (db.names.row(job.mechanic_id) else "")
     and card.work == job.repair?.work
     and card.serviced_on == job.repair?.serviced_on
+    and card.first_serviced_on == logbook.first_service_day(db, set_id)
     and card.sent_back_for == job.sent_back_for
 }
 
@@ -198,7 +201,7 @@ fn card(db: State, user: User, stock: Stock, id: Str, set: BreathingSet) -> SetC
     must_wait: set.counts() and not stock.can_spare(set.model_id),
     stays_unusable: set.stays_unusable(),
     stays_overdue: db.stays_overdue(set),
-    job: job_card(db, set.job),
+    job: job_card(db, id, set.job),
     is_stranded: access.is_stranded(db, set),
     actions: access.actions(db, user, set),
     is_last_signer: access.is_last_signer(db, user, set),
@@ -217,8 +220,8 @@ fn defect_card(db: State, set: BreathingSet, defect: Defect) -> DefectCard {
   }
 }
 
-fn job_card(db: State, saved: Job?) -> JobCard? {
-  claim shows_job(db, saved, result)
+fn job_card(db: State, set_id: Text, saved: Job?) -> JobCard? {
+  claim shows_job(db, set_id, saved, result)
 
   job = try saved
   var earlier_ids = List<Text>()
@@ -232,6 +235,7 @@ fn job_card(db: State, saved: Job?) -> JobCard? {
     started_at: job.started_at,
     work: job.repair?.work,
     serviced_on: job.repair?.serviced_on,
+    first_serviced_on: logbook.first_service_day(db, set_id),
     sent_back_for: job.sent_back_for,
   }
 }

@@ -153,6 +153,18 @@ pub fn service_days(db: State, id: Text) -> List<Date> {
   records.map(key => calendar.day_of(entry_at(db, key).at))
 }
 
+// The day that a new record of the service would keep, if there's one. A record that a fast clock
+// dated after today is passed over.
+pub fn first_service_day(db: State, id: Text) -> Date? {
+  claim if result is some(first) {
+    service_days(db, id).has(first) and time.days_between(first, db.today) >= 0
+  }
+
+  claim every day in service_days(db, id) { time.days_between(result else db.today, day) >= 0 }
+
+  service_days(db, id).filter(day => time.days_between(day, db.today) >= 0).min_by(day => day.day_number())
+}
+
 fn entry_at(db: State, key: Str) -> Entry {
   db.log.get(key) else panic("the key came from the log")
 }

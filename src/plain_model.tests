@@ -47,6 +47,7 @@ data PlainSet {
   interval: Int? = none,
   last_service: Int? = none,  // Days are those of March.
   recorded_service: Int? = none,
+  service_days: List<Int> = [],  // of each record that included it, since the set left the rack
   is_serviced_here: Bool = false,
   is_overdue: Bool = false,
   missed: Int? = none,
@@ -157,7 +158,10 @@ fn push_on(
     fixed_ids = card(mechanic, number).defects.map(defect => defect.id)
     recording = Server.bench.record(seen(mechanic, number), fixed_ids, "Done", is_service)
     expect (mechanic.send(recording) fails _) != set.is_recorded
-    if set.is_recorded and is_service { set.recorded_service = today }
+    if set.is_recorded and is_service {
+      set.service_days.push(today)
+      set.recorded_service = set.service_days.min()
+    }
   } else {
     expect (sign_off(mechanic, number) fails _) == set.workers.has(who)
     if not set.workers.has(who) { set = set.signed_in(today) }
@@ -254,6 +258,7 @@ fn compare(plain: Plain, viewer: TestClient) {
     expect (card.effect.before, card.effect.after) == (teams, plain.teams_if(which, moved))
     expect card.due_on == set.due().map(due => march(due))
       and (card.overdue is not none) == set.is_overdue
+    expect card.job?.first_serviced_on == set.service_days.min().map(day => march(day))
     is_soon = set.is_fit() and set.due() is some(due) and due - 7 <= plain.today
     expect today.minor_jobs.any(job => job.card.id == card.id and job.card.is_due_soon) == is_soon
     expect today.undated.has(card) == (set.interval is not none and set.last_service is none)
@@ -438,6 +443,21 @@ test "they agree all through a service, wherever the calendar moves in it" with 
   )
   at = each(0..=3)
   play_shift(with_dates(steps[..at] + mishap + steps[at..]))
+}
+
+test "they agree on a service that's recorded again, whatever happens in between" with scenarios {
+  set_time_limit(5m)
+  between: List<Step> = each(
+    [Step.push_on(:marek, 0), :send_back(:marek, 0)],
+    [Step.service(:marek, 0), :pass_days(6), :send_back(:ola, 0)],
+    [Step.take_over(:piotr, 0), :take_over(:marek, 0)],
+    [Step.retire_or_restore(0), :pass_days(6), :pass_days(6), :pass_days(6), :retire_or_restore(0)],
+  )
+  first: List<Step> = [:service(:marek, 0), :service(:marek, 0), :pass_days(2), :send_back(:ola, 0)]
+  again: List<Step> = [
+    :service(:marek, 0), :push_on(:ola, 0), :service(:marek, 0), :service(:marek, 0),
+  ]
+  play_shift(with_dates(first + between + again))
 }
 
 // W-1 is overdue, W-2 and W-3 are due soon, and W-4 falls due with one more day.

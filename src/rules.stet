@@ -151,9 +151,12 @@ fn signed_service(was: BreathingSet, set: BreathingSet) -> Date? {
 }
 
 pub fn services_are_dated_when_recorded(before: State, after: State, tx: Tx) -> Bool {
-  after.sets.all_changes(before.sets, (_, old_set, new_set) => {
+  after.sets.all_changes(before.sets, (id, old_set, new_set) => {
     day = new_set?.job?.repair?.serviced_on else return true
-    day == old_set?.job?.repair?.serviced_on or day == calendar.day_of(tx.now)
+    today = calendar.day_of(tx.now)
+    day == old_set?.job?.repair?.serviced_on
+      or day == today
+      or (time.days_between(day, today) >= 0 and service_days(before, id).has(day))
   })
 }
 

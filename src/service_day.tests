@@ -1,6 +1,6 @@
 // Which day a service has, when its work is recorded more than once.
 import test_tabs { css }
-import server/scenarios
+import server/scenarios { move_clock, wait }
 import ./account { signed_in }
 import ./bench
 import ./brigade {
@@ -90,5 +90,22 @@ test "the day outlasts a reopening, a record without the tick and a take-over" {
     record_service(piotr, "W-01")
     sign_off(crew.ola, "W-01")
     expect card(crew.rafal, "W-01").due_on == march(31)
+  })
+}
+
+test "a record that a fast clock dated gives way to one on the true day" {
+  play(() => {
+    crew = serviced_fasers()
+    minimum_is(crew.chief, 1)
+    start_work(crew.marek, "W-02")
+    move_clock(48h)
+    wait(5s)
+    record_service(crew.marek, "W-02")
+    move_clock(-48h)
+    wait(5s)
+    send_back(crew.ola, "W-02")
+    expect card(crew.marek, "W-02").job?.first_serviced_on is none
+    record_service(crew.marek, "W-02")
+    expect card(crew.ola, "W-02").job?.serviced_on == march(1)
   })
 }

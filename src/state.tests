@@ -402,7 +402,13 @@ fn broken_by_recording_again(number: time.DayNumber) -> Text? {
 }
 
 test "recording work again never makes its service later" {
-  expect broken_by_recording_again(0) == "recording work again never makes its service later"
+  expect broken_by_recording_again(-2) is none
+  expect broken_by_recording_again(each(-1, 0))
+    == "recording work again never makes its service later"
+}
+
+test "a service is no earlier than the first record of its visit" {
+  expect broken_by_recording_again(each(-9, -3)) == "a service has the day of its record"
 }
 
 // Its model has an interval of 14 days, so it was due on day -1.

@@ -5,6 +5,7 @@ import widgets/toasts
 import ../../src/bench
 import ../../src/cards { SetCard, Sight }
 import ./layout { DialogButtons }
+import ./parts { Day }
 
 pub view RepairForm(card: SetCard, seen: Seen<Sight>, on.close) {
   <Dialog aria-label="Record the work on {card.number}" on.close={on.close()}>
@@ -29,6 +30,11 @@ pub view RepairForm(card: SetCard, seen: Seen<Sight>, on.close) {
         </fieldset>
       }
       <label><input type="checkbox" name="is_service"/>"This included the periodic service"</label>
+      if card.job?.first_serviced_on is some(day) {
+        <small class="muted">
+          "The service was recorded on "<Day day={day}/>". It keeps that day if you tick it again."
+        </small>
+      }
       <div>
         <label>"What did you do?" <textarea name="work" rows="3" required></textarea></label>
       </div>
