@@ -1,7 +1,10 @@
 // "Enter last service", while other people change the sets behind it.
 import test_tabs { BrowserTab, css }
 import server/scenarios { TestClient, wait }
-import ./brigade { card, date_sets, fasers, march, newest_entries, report, serviced_fasers }
+import ./brigade {
+  card, date_sets, fasers, march, newest_entries, report, retire_and_return, serviced_fasers,
+}
+import ./calendar { in_words }
 import ./main { play }
 import ./people { invited }
 
@@ -12,20 +15,14 @@ fn open_dialog(tab: BrowserTab, day: Str) {
   tab.type(css("[name=day]"), day)
 }
 
-// It's for W-02, from the list of sets or from its own screen.
-fn dialog_for_one(chief: TestClient, is_from_list: Bool) -> BrowserTab {
-  tab = chief.open_tab(if is_from_list { "/sets" } else { "/sets/{card(chief, "W-02").id}" })
-  if is_from_list { tab.click(css("tbody tr:nth-child(2) input")) }
-  open_dialog(tab, "2027-03-01")
-  tab
-}
+fn set_screen(chief: TestClient) -> BrowserTab { chief.open_tab("/sets/{card(chief, "W-02").id}") }
 
-// W-01 is due soon, so that leaves nine.
-fn tick_ready_sets(chief: TestClient) -> BrowserTab {
+// W-01 is due soon, so they're from W-02 on.
+fn tick_ready_sets(chief: TestClient, count: Int) -> BrowserTab {
   tab = chief.open_tab("/sets")
   tab.type(css("[type=search]"), "Ready")
   wait(1s)
-  tab.click(css("thead input"))
+  for row in 1..=count { tab.click(css("tbody tr:nth-child({row}) input")) }
   tab
 }
 
@@ -33,7 +30,8 @@ test "a date that another chief saves meanwhile is only replaced once it has bee
   play(() => {
     crew = serviced_fasers()
     other = invited("Ewa", :chief).0
-    tab = dialog_for_one(crew.chief, each(true, false))
+    tab = if each(true, false) { tick_ready_sets(crew.chief, 1) } else { set_screen(crew.chief) }
+    open_dialog(tab, "2027-03-01")
     date_sets(other, ["W-02"], march(-20))
     wait(each(1m, 0s))
     tab.click("Save date")
@@ -52,7 +50,7 @@ test "a date that another chief saves meanwhile is only replaced once it has bee
 test "the dialog keeps its sets when a report takes one off the list behind it" {
   play(() => {
     crew = serviced_fasers()
-    tab = tick_ready_sets(crew.chief)
+    tab = tick_ready_sets(crew.chief, 9)
     open_dialog(tab, "2027-03-01")
     report(crew.rafal, "W-05", :minor)
     wait(1m)
@@ -62,4 +60,78 @@ test "the dialog keeps its sets when a report takes one off the list behind it" 
     expect fasers(2, 10).all(number => card(crew.rafal, number).due_on == march(31))
     expect card(crew.rafal, "W-01").due_on == march(5)
   })
+}
+
+// ## Whatever happens while it's open
+
+type Which = Int where 0 <= it <= 3
+type DaysAgo = Int where 0 <= it <= 2
+
+type Step =
+  | enter_date(Which, DaysAgo)  // by another chief, from 20 February, which is the date at first
+  | wear(Which)
+  | retire_and_return(Which)
+  | pass_a_minute
+  | press_save
+
+type Steps = List<Step> where it.size <= 10
+
+// The dialog is for W-02, and from the list for W-03 and W-04 too, but never for W-05.
+fn play_dialog(is_from_list: Bool, steps: [Step]) {
+  play(() => {
+    (crew, numbers) = (serviced_fasers(), fasers(2, 5))
+    other = invited("Ewa", :chief).0
+    ticked = if is_from_list { 3 } else { 1 }
+    tab = if is_from_list { tick_ready_sets(crew.chief, ticked) } else { set_screen(crew.chief) }
+    open_dialog(tab, "2027-03-01")
+
+    var dates = List.filled(4, march(-8)), untold = Set<Text>()
+    for step in steps + [Step.press_save, :press_save] {
+      match step {
+        :enter_date(which, days_ago) => {
+          day = march(-8 - days_ago)
+          date_sets(other, [numbers[which]], day)
+          if which < ticked and day != dates[which] { untold.add(numbers[which]) }
+          dates[which] = day
+        }
+        :wear(which) => report(crew.rafal, numbers[which], :minor)
+        :retire_and_return(which) => retire_and_return(other, numbers[which])
+        :pass_a_minute => wait(1m)
+        :press_save => {
+          tab.click("Save date")
+          if untold.is_empty() { dates[..ticked].fill(march(1)) }
+          expect numbers.map(it => card(other, it).last_service) == dates.map(day => some(day))
+          if untold.is_empty() { return }
+
+          message = tab.texts(css(".form-error")).join("")
+          for which, number in numbers {
+            after_number = message.cut_text(number).1
+            expect (after_number is not none) == untold.has(number)
+            if after_number is some(rest) {
+              expect rest.cut('.').0.contains(in_words(dates[which]))
+            }
+          }
+
+          untold.clear()
+        }
+      }
+    }
+  })
+}
+
+test "just the dialog's sets are dated, and never over a change that the chief wasn't told of" (
+  is_from_list: Bool,
+  steps: Steps,
+) {
+  set_time_limit(5m)
+  play_dialog(is_from_list, steps)
+}
+
+test "that holds for several changes, for one that's undone, and for one after the refusal" {
+  steps: List<Step> = each(
+    [Step.enter_date(0, 1), :enter_date(1, 2), :enter_date(2, 1), :enter_date(3, 1)],
+    [Step.enter_date(0, 1), :enter_date(0, 0), :pass_a_minute],
+    [Step.enter_date(0, 1), :press_save, :enter_date(0, 2), :pass_a_minute],
+  )
+  play_dialog(each(true, false), steps)
 }
