@@ -41,6 +41,8 @@
 20. No set is taken that the mechanic wasn't shown.
 21. Each set that's taken has its own entry in the log, with the true teams before and after it.
 22. Recording work again never makes its service later.
+23. No chief replaces a last service that changed after their dialog opened, without being told
+    first.
 
 | | Rescuer | Mechanic | Chief |
 |-|-|-|-|
@@ -112,6 +114,11 @@
 - The chief enters or corrects a last service, for one set or many, until that set has had a service
   signed in here. A date can't be in the future, and can't be removed. If one set in a batch is
   refused, none changes. Dates and intervals are logged with the old value and the new.
+- "Enter last service" is about the sets that it opened with, whatever happens to the list behind
+  it. If any of their last services has changed since, even if it was changed back, saving is
+  refused once. The chief is told each such set and its new date, and keeps what they typed. A
+  report doesn't stop it. If the change was a service that was signed in, later saves are refused
+  too.
 - A set without a date counts. If its model has an interval, the desk lists it under "No service
   date".
 - From seven days before its date, a set that counts is a minor job, and waits like any other.

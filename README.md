@@ -44,6 +44,7 @@ For what people do today:
 - So work on an unusable or overdue set never waits for the minimum. Any mechanic who hasn't had the set can sign it in, unless it has been retired, though there may be no such mechanic.
 - A sign-in closes just the defects that its repair names. After a service, the set is overdue just when its new due date has passed too.
 - The chief can retire a set or bring it back just when their screen is up to date, whatever the minimum. One that's brought back keeps its defects and its job, and the teams stay as they were.
+- A last service is saved only if each set's date is still as the page says that the chief saw it. Then each of those sets has the date that was sent, and no other set's changes.
 
 For "Take due sets":
 - Only a mechanic can use it. The mechanic is shown just that model's due sets, each once, with its true date and earliest first, and the true teams before and after.
@@ -89,6 +90,7 @@ The compiler checks that no change skips its proof, and that of the app's own co
 ## What's only tested
 - All that the page shows, "What if" included, and how it knows that a step has come true.
 - Which sets the outlook and the desk's warning name, that the desk is sent that warning and the "No service date" list, and that the interval or date which is saved is the one that the chief typed.
+- That "Enter last service" keeps to the sets and dates that it opened with, tells the chief of each change, and then lets the save through.
 - Which racks have "Take due sets", that due sets with one date go by number, and that their entries stand in the log in the order shown.
 - The rest of the lists' order, sets that are due soon included, which sets are "already in the workshop", who else has worked on a set, which sets are drawn on each rack, the teams "with every set back", and what would free a minor job.
 - Reading and searching the log, the chart, and the notes that the server words itself.

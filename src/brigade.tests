@@ -157,7 +157,7 @@ pub fn interval_is(chief: TestClient, interval: Interval?, model: Str = "Faser W
 pub fn date_sets(chief: TestClient, numbers: [Text], day: Date) {
   sets = chief.send(Server.cards.list())
     .filter(it => numbers.has(it.number))
-    .map(it => Dated { id: it.id, last_service: it.last_service })
+    .map(it => Dated { id: it.id, last_service: it.last_service, times_dated: it.times_dated })
   shown = chief.send(Server.schedule.preview_last_service(sets, day))
   chief.send(Server.schedule.set_last_service(sets, day, shown))
 }

@@ -28,6 +28,7 @@ pub data SetCard {
   moves: Int,  // goes up each time that it begins or ceases to count
   defects: List<DefectCard>,
   last_service: Date?,
+  times_dated: Int,  // how often a chief has entered that
   is_serviced_here: Bool,  // If so, the chief can't change that date.
   due_on: Date?,
   is_due_soon: Bool,
@@ -191,6 +192,7 @@ fn card(db: State, user: User, stock: Stock, id: Str, set: BreathingSet) -> SetC
     moves: db.log.count_by(it => it.moved_set, id),
     defects: set.defects.map(defect => defect_card(db, set, defect)),
     last_service: set.last_service,
+    times_dated: times_dated(db, id),
     is_serviced_here: set.is_serviced_here,
     due_on: db.due_on(set),
     is_due_soon: db.is_due_soon(set),
@@ -254,6 +256,8 @@ fn effect(db: State, stock: Stock, set: BreathingSet) -> Effect {
 
 // Every change to a set is logged, so its number of entries serves as a revision.
 pub fn revision(db: State, id: Str) -> Int { db.log.count_by(it => it.set, id) }
+
+pub fn times_dated(db: State, id: Str) -> Int { db.log.count_by(it => it.dated_set, id) }
 
 fn sight(db: State, stock: Stock, id: Str, set: BreathingSet) -> Sight {
   Effect { before, after } = effect(db, stock, set)

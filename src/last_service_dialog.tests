@@ -3,6 +3,7 @@ import test_tabs { BrowserTab, css }
 import server/scenarios { TestClient, wait }
 import ./brigade {
   card, date_sets, fasers, march, newest_entries, report, retire_and_return, serviced_fasers,
+  minimum_is, record_service, sign_off, start_work,
 }
 import ./calendar { in_words }
 import ./main { play }
@@ -36,8 +37,9 @@ test "a date that another chief saves meanwhile is only replaced once it has bee
     wait(each(1m, 0s))
     tab.click("Save date")
     expect card(crew.rafal, "W-02").due_on == march(10)
-    expect tab.texts(css(".form-error"))
-      == ["The last service of W-02 has changed to 8 February 2027 since you saw it."]
+    expect tab.texts(css(".form-error")) == [
+      "Nothing was saved. The last service of W-02 has changed to 8 February 2027 since you saw it.",
+    ]
     expect tab.value(css("[name=day]")) == "2027-03-01"
 
     tab.click("Save date")
@@ -59,6 +61,43 @@ test "the dialog keeps its sets when a report takes one off the list behind it" 
     expect tab.is_visible("Saved the last service of 9 sets.")
     expect fasers(2, 10).all(number => card(crew.rafal, number).due_on == march(31))
     expect card(crew.rafal, "W-01").due_on == march(5)
+  })
+}
+
+test "a date that changes while the chief is confirming stops just that save" {
+  play(() => {
+    crew = serviced_fasers()
+    other = invited("Ewa", :chief).0
+    tab = set_screen(crew.chief)
+    open_dialog(tab, "2027-01-20")
+    tab.click("Save date")
+    date_sets(other, ["W-02"], march(-20))
+    tab.click("Confirm")
+    expect tab.has_text(css(".form-error"), "W-02 has changed to 8 February 2027")
+    expect card(crew.rafal, "W-02").last_service == march(-20)
+    tab.click("Save date")
+    tab.click("Confirm")
+    expect card(crew.rafal, "W-02").last_service == march(-39)
+  })
+}
+
+test "a service that's signed in meanwhile is told of, and is never replaced" {
+  play(() => {
+    crew = serviced_fasers()
+    minimum_is(crew.chief, 1)
+    tab = if each(true, false) { tick_ready_sets(crew.chief, 2) } else { set_screen(crew.chief) }
+    open_dialog(tab, "2027-02-25")
+    start_work(crew.marek, "W-02")
+    record_service(crew.marek, "W-02")
+    sign_off(crew.ola, "W-02")
+    wait(1m)
+    for told in ["W-02 has changed to 1 March 2027", "W-02 has had a service signed in here"] {
+      tab.click("Save date")
+      expect tab.has_text(css(".form-error"), told)
+    }
+
+    expect ["W-02", "W-03"].map(it => card(crew.rafal, it).last_service)
+      == [some(march(1)), march(-8)]
   })
 }
 

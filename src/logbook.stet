@@ -183,7 +183,7 @@ pub fn lapse_note(missed: Date) -> Text { "It was due on {calendar.in_words(miss
 
 pub fn date_note(was: Date?, day: Date?) -> Text { "From {date_text(was)} to {date_text(day)}" }
 
-fn date_text(date: Date?) -> Text {
+pub fn date_text(date: Date?) -> Text {
   if date is some(day) { calendar.in_words(day) } else { "no date" }
 }
 

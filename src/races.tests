@@ -190,7 +190,11 @@ test "a date that the chief enters as a service is signed in never replaces that
       ola.post_call(Server.bench.sign_in(sight))
     } else {
       chief.post_call(
-        Server.schedule.set_last_service([Dated { id: "W-1", last_service: none }], on_paper, none)
+        Server.schedule.set_last_service(
+          [Dated { id: "W-1", last_service: none, times_dated: 0 }],
+          on_paper,
+          none,
+        )
       )
     }))
 
@@ -199,11 +203,30 @@ test "a date that the chief enters as a service is signed in never replaces that
   })
 }
 
+test "of two dates that are entered for a set together, the second is refused, and told the first" {
+  race(w70: 10, bg4: 0, () => {
+    (chief, sets) = (signed_in("chief"), [Dated { id: "W-1", last_service: none, times_dated: 0 }])
+    days = [Date { year: 2027, month: 2, day: 8 }, Date { year: 2027, month: 2, day: 9 }]
+    replies = simulate(only: [], () => {
+      tasks.map_index(
+        2,
+        i => chief.post_call(Server.schedule.set_last_service(sets, days[i], none)),
+      )
+    })
+
+    first = replies.find_where(reply => reply.status() == 200) else panic("neither was saved")
+    expect card(chief, "W-1").last_service == days[first]
+    expect replies[1 - first].contains("W-1 has changed to {calendar.in_words(days[first])}")
+  })
+}
+
 test "of an interval and a date that together make a set overdue, the second is refused" {
   race(w70: 10, bg4: 0, () => {
     chief = signed_in("chief")
-    (sets, long_ago) =
-      ([Dated { id: "W-1", last_service: none }], Date { year: 2026, month: 1, day: 1 })
+    (sets, long_ago) = (
+      [Dated { id: "W-1", last_service: none, times_dated: 0 }],
+      Date { year: 2026, month: 1, day: 1 },
+    )
     replies = simulate(only: [], () => tasks.map_index(2, i => if i == 0 {
       chief.post_call(Server.schedule.set_interval("W", none, Edit.of(none, 30)))
     } else {
@@ -218,7 +241,8 @@ test "of an interval and a date that together make a set overdue, the second is 
 // The first three sets of each model are due on 5 March.
 fn make_sets_due(chief: TestClient) {
   for model_id in ["W", "D"] {
-    sets = List.filled_by(3, i => Dated { id: "{model_id}-{i + 1}", last_service: none })
+    sets =
+      List.filled_by(3, i => Dated { id: "{model_id}-{i + 1}", last_service: none, times_dated: 0 })
     _ = chief.send(Server.schedule.set_interval(model_id, none, Edit.of(none, 30)))
     chief.send(Server.schedule.set_last_service(sets, Date { year: 2027, month: 2, day: 3 }, none))
   }

@@ -6,6 +6,7 @@ import ../share/service { Interval }
 import ./access
 import ./breathing_set { BreathingSet }
 import ./calendar
+import ./cards
 import ./impact { Impact }
 import ./logbook
 import ./state { Model, State }
@@ -46,8 +47,46 @@ export mutation set_interval(
   interval
 }
 
-// A set, with its last service as the chief saw it.
-pub data Dated { key id: Text, last_service: Date? }
+// A set, with its last service as the chief saw it. `times_dated` shows a change that was undone.
+pub data Dated { key id: Text, last_service: Date?, times_dated: Int }
+
+fn as_saved(db: State, id: Text) -> Dated {
+  Dated {
+    id,
+    last_service: access.set(db, id).last_service,
+    times_dated: cards.times_dated(db, id),
+  }
+}
+
+// The sets as they are now, and the words that tell the chief what has changed. They come in one
+// reply, so that the page never goes by a date that the chief wasn't told.
+pub data Redated { sets: List<Dated>, message: Text }
+
+export query redated(_chief: Staff, db: State, sets: List<Dated>) -> Redated {
+  Redated { sets: sets.map(dated => as_saved(db, dated.id)), message: refusal(db, sets) }
+}
+
+fn refusal(db: State, sets: [Dated]) -> Text {
+  var numbers_by_date = Map<Text, List<Text>>()
+  for dated in sets {
+    if as_saved(db, dated.id) == dated { continue }
+    set = access.set(db, dated.id)
+    numbers_by_date.get_or_insert(logbook.date_text(set.last_service), []).push(set.number)
+  }
+
+  var message = "Nothing was saved."
+  for date, numbers in numbers_by_date {
+    message.add(" The last service of {numbers.join(", ")} has changed to {date} since you saw it.")
+  }
+
+  message
+}
+
+fn check_unchanged(db: State, sets: [Dated]) {
+  if sets.any(dated => as_saved(db, dated.id) != dated) {
+    fail calls.invalid(refusal(db, sets)).with_code("dates_changed")
+  }
+}
 
 export query preview_last_service(
   _chief: Staff,
@@ -56,12 +95,13 @@ export query preview_last_service(
   sets: List<Dated>,
   day: Date,
 ) -> Impact? {
+  check_unchanged(db, sets)
   date_impact(calendar.as_of(db, now), sets, day)
 }
 
 fn date_impact(db: State, sets: [Dated], day: Date) -> Impact? {
   var changed = copy db
-  for dated in sets { changed.sets.put(dated.id, with_date(db, dated, day)) }
+  for dated in sets { changed.sets.put(dated.id, with_date(db, dated.id, day)) }
   impact.of(db, changed)
 }
 
@@ -74,9 +114,40 @@ export mutation set_last_service(
   day: Date,
   shown: Impact?,
 ) {
+  // No date is replaced but the one that the chief saw.
+  claim if succeeds {
+    every dated in sets {
+      (old db).sets.row(dated.id) is some(was)
+        and was.last_service == dated.last_service
+        and (old db).log.count_by(it => it.dated_set, dated.id) == dated.times_dated
+    }
+  }
+
+  // Each of those sets has the date, and no other's changes.
+  claim if succeeds {
+    every id: Text {
+      db.sets.row(id)?.last_service
+        == (if sets.any(dated => dated.id == id) {
+          day
+        } else {
+          (old db).sets.row(id)?.last_service
+        })
+    }
+  }
+
   calendar.check_current(db, tx.now)
+  check_unchanged(db, sets)
   impact.check_shown(shown, date_impact(db, sets, day))
-  for dated in sets {
+  for done, dated in sets {
+    invariant every id: Text {
+      db.sets.row(id)?.last_service
+        == (if sets[..done].any(it => it.id == id) {
+          day
+        } else {
+          (old db).sets.row(id)?.last_service
+        })
+    }
+
     // For the proofs of `State.rules`: the loop only dates sets that it may, and logs each.
     invariant identical(db.models, old db.models) and identical(db.names, old db.names)
     invariant db.team_size == old db.team_size and db.minimum == old db.minimum
@@ -106,9 +177,9 @@ export mutation set_last_service(
           and entry.note == logbook.date_note((old db).sets.row(id)?.last_service, day))
     }
 
-    set = with_date(db, dated, day)
-    if set.last_service == dated.last_service { continue }
-    note = logbook.date_note(dated.last_service, set.last_service)
+    (was, set) = (access.set(db, dated.id).last_service, with_date(db, dated.id, day))
+    if set.last_service == was { continue }
+    note = logbook.date_note(was, set.last_service)
     _ = logbook.save_set(edit db, edit tx, dated.id, set, :last_service_set, note: note)
   }
 
@@ -123,20 +194,16 @@ spec fn is_dated(before: State, after: State, id: Text, day: Date) -> Bool {
     and identical(after.sets.row(id), some(BreathingSet { ..was, last_service: day }))
 }
 
-fn with_date(db: State, dated: Dated, day: Date) -> BreathingSet {
+fn with_date(db: State, id: Str, day: Date) -> BreathingSet {
   if time.days_between(db.today, day) > 0 {
     fail calls.invalid("A last service can't be in the future.", field: "day")
   }
 
-  set = access.set(db, dated.id)
+  set = access.set(db, id)
   if set.is_serviced_here {
     fail calls.invalid(
       "{set.number} has had a service signed in here, so its date can't be changed."
     )
-  }
-
-  if set.last_service != dated.last_service {
-    fail calls.invalid("{set.number}'s last service has changed since you saw it.")
   }
 
   BreathingSet { ..set, last_service: day }

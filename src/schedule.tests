@@ -72,9 +72,15 @@ test "a mechanic can set neither an interval nor a date" {
 test "a batch that's out of date for one set changes none" {
   play(() => {
     chief = serviced_fasers().chief
-    sets = ["W-02", "W-01"].map(it => Dated { id: card(chief, it).id, last_service: march(-8) })
+    sets = ["W-02", "W-01"].map(it => Dated {
+      id: card(chief, it).id,
+      last_service: march(-8),
+      times_dated: 1,
+    })
+
     expect chief.send(Server.schedule.set_last_service(sets, march(1), none)) fails e
-      and e.message == "W-01's last service has changed since you saw it."
+      and e.message
+        == "Nothing was saved. The last service of W-01 has changed to 3 February 2027 since you saw it."
     expect card(chief, "W-02").last_service == march(-8)
   })
 }

@@ -44,13 +44,14 @@ pub SetIndexes is store.Indexes<Text, BreathingSet> {
   }
 }
 
-pub data EntryIndexes { set: store.Index<Text>, moved_set: store.Index<Text> }
+pub data EntryIndexes { set: store.Index<Text>, moved_set: store.Index<Text>, dated_set: store.Index<Text> }
 
 pub EntryIndexes is store.Indexes<Text, Entry> {
   fn add_keys(edit self, _id: Text, entry: Entry) {
     set_id = entry.set_id else return
     @set.add(set_id)
     if entry.is_move { @moved_set.add(set_id) }
+    if entry.event is :last_service_set { @dated_set.add(set_id) }
   }
 }
 

@@ -80,11 +80,13 @@ with server():
 
     # Every set gets a date in one call, and then a model's 200 become overdue in another.
     started = time.monotonic()
-    sets = [{"id": card["id"], "last_service": None} for card in call("cards/list")]
+    sets = [{"id": it["id"], "last_service": None, "times_dated": 0} for it in call("cards/list")]
     today = datetime.date.fromisoformat(call("outlook/ahead")["days"][0]["day"])
     dates = {"sets": sets, "day": str(today - datetime.timedelta(days=20))}
     assert call("schedule/preview_last_service", **dates) is None
     call("schedule/set_last_service", **dates, shown=None)
+    told = call("schedule/redated", sets=sets)["message"]
+    assert len(re.findall(r"[ABC]-\d+", told)) == 600, "a second chief would be told of each"
     for model, interval in zip(call("models/list"), [14, 25, 730]):
         shown = call("schedule/preview_interval", model_id=model["id"], interval=interval)
         assert len(shown["numbers"]) == 200 if interval == 14 else shown is None

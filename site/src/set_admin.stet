@@ -6,7 +6,6 @@ import widgets/toasts
 import ../../src/cards { SetCard, Sight }
 import ../../src/models
 import ../../src/register { Details }
-import ../../src/schedule { Dated }
 import ./layout { DialogButtons, Field }
 import ./parts { effect_text, teams }
 import ./schedule_forms { LastServiceForm, is_confirmed }
@@ -36,8 +35,7 @@ pub view SetAdmin(card: SetCard, minimum: Int) {
   if @open_form is some(:correct) { <CorrectForm card={card} on.close={@open_form = none}/> }
   if @open_form is some(:last_service) {
     <LastServiceForm
-      sets={[Dated { id: card.id, last_service: card.last_service }]}
-      subject={card.number}
+      chosen={[card]}
       on.close={@open_form = none}
     />
   }

@@ -5,7 +5,6 @@ import extra/data_table { DataTable, FilterOption }
 import ../../share/condition { Status }
 import ../../src/account
 import ../../src/cards { SetCard }
-import ../../src/schedule { Dated }
 import ./layout { Shell }
 import ./parts { Day, StatusBadge, effect_text }
 import ./schedule_forms { LastServiceForm }
@@ -16,10 +15,10 @@ data SetRow {
   model: Text,
   status: Status,
   is_overdue: Bool,
-  last_service: Date?,
   due_on: Date?,
   defects: Text,
   outlook: Text,
+  card: SetCard,
 }
 
 SetRow is fields.Fields
@@ -77,8 +76,7 @@ view SetsScreen() at "/sets" in Shell {
   </DataTable>
   if @is_dating {
     <LastServiceForm
-      sets={@chosen.map(row => Dated { id: row.id, last_service: row.last_service })}
-      subject={if @chosen is [only] { only.number } else { "{@chosen.size} sets" }}
+      chosen={@chosen.map(row => row.card)}
       on.save={@table.clear_selection()}
       on.close={@is_dating = false}
     />
@@ -93,7 +91,6 @@ fn set_row(card: SetCard) -> SetRow {
     model: card.model,
     status: card.status,
     is_overdue: card.overdue is not none,
-    last_service: card.last_service,
     due_on: card.due_on,
     defects: card.defects.map(defect => defect.description).join("; "),
     outlook: if card.status is :retired {
@@ -103,5 +100,6 @@ fn set_row(card: SetCard) -> SetRow {
     } else {
       "{change}: {effect_text(card.effect).lower_ascii()}"
     },
+    card,
   }
 }
