@@ -105,6 +105,8 @@
 - A "What if" step leaves the plan for good once it has come true, which is when its set counts
   again, or stops counting. A sign-in that leaves the set unusable or overdue doesn't make "Get back"
   true.
+- With a full disk, the server still starts, and shows the desk to those who are signed in. It
+  refuses what it can't save, and takes changes again once there's space, with no restart.
 - The chart covers the last two weeks, or the time since the first entry if that's less. Setting up
   counts as time below the minimum.
 

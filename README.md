@@ -72,7 +72,7 @@ For what the server sends to the desk, and to a set's own screen:
 - "Goes through" and "never refused" are about the workshop's code and rules. A panic or a full disk could still stop a call.
 - They trust the server's clock. That it's read in Polish time, and that the server starts each new day at midnight or when it's next on, are only tested.
 - Saving a new day takes a few milliseconds after midnight, up to two seconds if the clock is set, and longer if the disk is full. Meanwhile the desk, the sets and the outlook already show the new day. Bench work, "Take due sets" and changes to a set's details, dates or retirement or to an interval wait. Other changes, such as a report, are still saved, and logged with the earlier day's teams.
-- "Active mechanics" means a list that the server copies from the accounts at each change and each start. That it has the right people is only tested.
+- "Active mechanics" means a list that the server copies from the accounts at each change, and at each start unless the disk is full. That it has the right people is only tested.
 - The rules are about changes, so they say nothing of data that another release saved. A start does check that those sets have models.
 - Nothing can tell that two accounts are one person, that a signer really looked at the set, or that a report is true. So a mechanic who reports a set unusable can then take it, whatever the minimum.
 
@@ -97,7 +97,7 @@ The compiler checks that no change skips its proof, and that of the app's own co
 - Adding and correcting sets and models, that the sets which are added are those that the chief was shown, which numbers and names count as the same, and that the policy which is saved is the one that the chief typed.
 - That an invitation or a renaming with a free name goes through, and the name that a new chief gets.
 - That a stranger sees nothing, that only the chief manages accounts, and that no reply to anyone else depends on an email address.
-- Two people acting at once, lost replies, restarts, a full disk at midnight and a clock that's set. The races run on the real routes and store, in about fifty orders each.
+- Two people acting at once, lost replies, restarts, a full disk at midnight or at a start, and a clock that's set. The races run on the real routes and store, in about fifty orders each.
 
 Generated shifts, in which days pass and sets run out, are also compared with a plain account of the brief, which shares no code with the server or the proofs. So are generated jobs during which mechanics accept, are disabled or change roles.
 
