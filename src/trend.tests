@@ -1,6 +1,10 @@
 import test_tabs { css }
-import server/scenarios { wait }
-import ./brigade { brigade, record_repair, report, sign_off, start_work }
+import server/scenarios { TestClient, move_clock, set_disk_fault, wait }
+import ./account { signed_in }
+import ./cards
+import ./brigade {
+  brigade, record_repair, report, serviced_fasers, sign_off, start_work, wait_until,
+}
 import ./main { play }
 
 fn hour(count: Int) -> Moment { Moment.epoch() + 1h * count }
@@ -56,5 +60,61 @@ test "a quiet fortnight is one span" with scenarios {
     wait(400h)
     [span] = crew.chief.send(Server.trend.recent()) else panic("there's more than one")
     expect span.teams == 2 and span.to - span.from == 336h
+  })
+}
+
+fn caption(viewer: TestClient) -> Text {
+  viewer.open_tab("/log").texts(css("figcaption p")).join("")
+}
+
+test "sets that are added together are one change, which needn't leave a shortfall"
+    with scenarios, test_tabs {
+  play(() => {
+    crew = serviced_fasers()
+    wait(1h)
+    expect caption(crew.rafal) == "Never below the minimum."
+  })
+}
+
+test "an entry from a fast clock doesn't hide the shortfall that follows it"
+    with scenarios, test_tabs {
+  play(() => {
+    crew = serviced_fasers()
+    move_clock(2h)
+    report(crew.rafal, "W-09", :minor)
+    move_clock(-2h)
+    wait(10m)
+    report(crew.rafal, "W-01", :unusable)
+    wait(1h)
+    expect caption(crew.rafal) == "Below the minimum for 1h in all."
+  })
+}
+
+test "a shortfall that a fast clock dated in the future is less than a minute"
+    with scenarios, test_tabs {
+  play(() => {
+    crew = serviced_fasers()
+    move_clock(720h)
+    wait(5s)
+    move_clock(-720h)
+    wait(1h)
+    rafal = signed_in("Rafal")  // A session lasts 30 days.
+    expect rafal.send(Server.cards.list()).all(it => it.status is :overdue)
+    expect rafal.open_tab("/").is_visible("0 teams ready")
+    expect caption(rafal) == "Below the minimum for less than a minute."
+  })
+}
+
+test "the chart shows a new day that a full disk keeps from being saved" with scenarios, test_tabs {
+  play(() => {
+    crew = serviced_fasers()
+    wait_until("2027-03-05T22:00:00Z")
+    set_disk_fault(:full)
+    wait_until("2027-03-06T09:00:00Z")
+    expect crew.rafal.open_tab("/").is_visible("1 team ready")
+    expect caption(crew.rafal) == "Below the minimum for 10h in all."
+    set_disk_fault(:ok)
+    wait(5m)
+    expect caption(crew.rafal) == "Below the minimum for 10h 5m in all."
   })
 }
