@@ -1,5 +1,7 @@
 // How the number of teams has gone up and down lately.
 import server/backend { Now, User }
+import ./brief { true_teams }
+import ./calendar
 import ./logbook { Entry }
 import ./state { State }
 
@@ -9,6 +11,17 @@ const window = 336h  // two weeks
 pub data Span { key from: Moment, to: Moment, teams: Int, minimum: Int }
 
 export query recent(_user: User, db: State, now: Now) -> List<Span> {
+  // The chart has a shortfall whenever the desk says that there's one, whatever the log's times.
+  spec desk = calendar.as_of(db, now)
+  claim succeeds
+    and if db.log.size() > 0 and true_teams(desk) < desk.minimum {
+      result.any(span => span.teams < span.minimum)
+    }
+
+  chart(db, now)
+}
+
+fn chart(db: State, now: Moment) -> List<Span> {
   var entries = List<Entry>()
   for row in db.log.all().reversed() {
     entries.push(row.value())

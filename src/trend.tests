@@ -5,7 +5,9 @@ import ./cards
 import ./brigade {
   brigade, record_repair, report, serviced_fasers, sign_off, start_work, wait_until,
 }
+import ./breathing_set { BreathingSet }
 import ./main { play }
+import ./state { Model }
 
 fn hour(count: Int) -> Moment { Moment.epoch() + 1h * count }
 
@@ -117,4 +119,65 @@ test "the chart shows a new day that a full disk keeps from being saved" with sc
     wait(5m)
     expect caption(crew.rafal) == "Below the minimum for 10h 5m in all."
   })
+}
+
+// ## Whatever the clock has done
+
+type Teams = Int where 0 <= it <= 3
+type Day = Int where 0 <= it <= 20
+
+data Change { day: Day, teams: Teams, minimum: Teams }
+
+fn day(number: Int) -> Moment { hour(24 * number) }
+
+// The changes are in the order that they were written. The sets are as the last one left them.
+fn chart_of(changes: [Change], today: Day) -> List<Span> {
+  var db = State { team_size: 1, minimum: changes.last()?.minimum else 2 }
+  db.models.insert("w70", Model { name: "W-70" })
+  for n in 0..(changes.last()?.teams else 0) {
+    db.sets.insert("{n}", BreathingSet { number: "W-{n}", model_id: "w70" })
+  }
+
+  for i, change in changes {
+    db.log.insert(i.zero_pad(9), Entry {
+      at: day(change.day),
+      author_id: "",
+      set_id: none,
+      event: :policy_set,
+      note: "",
+      teams_before: 0,
+      teams_after: change.teams,
+      minimum: change.minimum,
+    })
+  }
+
+  chart(db, day(today))
+}
+
+test "the chart agrees with a plain account of the log, in whatever order its times are" (
+  changes: List<Change>,
+  today: Day,
+) {
+  shown = chart_of(changes, today)
+  expect shown.all(span => day(today - 14) <= span.from <= span.to <= day(today))
+  for i in 1..shown.size { expect shown[i].from == shown[i - 1].to }
+
+  // Each day has the teams of the last change that was written, of those that are dated by then.
+  var was_below = false
+  for number in today - 14..today {
+    change = changes.last_where(it => it.day <= number)
+    drawn = shown.first_where(span => span.from <= day(number) < span.to)
+    expect (drawn?.teams, drawn?.minimum)
+      == (change.map(it => Int(it.teams)), change.map(it => Int(it.minimum)))
+    if change is some(it) and it.teams < it.minimum { was_below = true }
+  }
+
+  // A change that's undone at once was a shortfall too.
+  for i, change in changes {
+    if change.teams < change.minimum and changes[i..].all(it => it.day > today - 14) {
+      was_below = true
+    }
+  }
+
+  expect shown.any(span => span.teams < span.minimum) == was_below
 }
