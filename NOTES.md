@@ -43,6 +43,7 @@
 22. Recording work again never makes its service later.
 23. No chief replaces a last service that changed after their dialog opened, without being told
     first.
+24. The chart never says "Never below the minimum." while the desk says that we're below it.
 
 | | Rescuer | Mechanic | Chief |
 |-|-|-|-|
@@ -108,7 +109,11 @@
 - With a full disk, the server still starts, and shows the desk to those who are signed in. It
   refuses what it can't save, and takes changes again once there's space, with no restart.
 - The chart covers the last two weeks, or the time since the first entry if that's less. Setting up
-  counts as time below the minimum.
+  counts as time below the minimum, but sets that are added together are one change.
+- On the chart, no entry stands later than one that was written after it, or later than now. The
+  log keeps its own times. "Never below the minimum." is said only if no change that stands in the
+  chart's time left us below it, and we aren't below it now. A shortfall with no length is "less
+  than a minute". Like the desk, the chart shows a new day before it has been saved.
 
 ## The service calendar
 - A model may have a service interval of 14 to 730 days. A set's due date is its last service plus

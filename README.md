@@ -13,6 +13,8 @@ To start the service calendar, give a model its interval under Brigade. Then tic
 
 A service has the earliest day on which a record included it, since the set left the rack. So one that's really done again in the same visit keeps the earlier day, and the set falls due sooner than it need. A record from an earlier release that still awaits its signature keeps the day that it shows, unless it's sent back and recorded again.
 
+On the log's chart, times near a change of clock are approximate, since no entry stands later than one that was written after it, or later than now. So a shortfall may look shorter or longer than it was, and an entry from a clock that's over two weeks slow moves all the earlier ones off the chart.
+
 Reports aren't limited, and thousands on one set can fill the disk. If an account floods them, the chief can disable it under People.
 
     stet prove              # proves the claims
@@ -66,6 +68,9 @@ For what the server sends to the desk, and to a set's own screen:
 - Each set that needs work or is in the workshop is in just one of the desk's four lists, and the right one: repairs, minor jobs, on the bench or awaiting sign-off.
 - A repair is said to complete a team just when its set would, by counting again. It's never listed below one that wouldn't. A minor job that must wait is never above one that needn't. The rest of the order isn't proved.
 
+For the chart:
+- Once the log has an entry, the chart is sent a shortfall whenever the desk is below the minimum, whatever the clock has done, and even if the new day hasn't been saved.
+
 ### Where the proofs stop
 - They end at the server. The page isn't proved, so "shown" means what the server sent, and "their screen" what the page sends back. It isn't proved that those are what the person saw.
 - They take Stet's store on trust, including that it makes changes one at a time, and its accounts for who is calling.
@@ -93,7 +98,7 @@ The compiler checks that no change skips its proof, and that of the app's own co
 - That "Enter last service" keeps to the sets and dates that it opened with, tells the chief of each change, and then lets the save through.
 - Which racks have "Take due sets", that due sets with one date go by number, and that their entries stand in the log in the order shown.
 - The rest of the lists' order, sets that are due soon included, which sets are "already in the workshop", who else has worked on a set, which sets are drawn on each rack, the teams "with every set back", and what would free a minor job.
-- Reading and searching the log, the chart, and the notes that the server words itself.
+- Reading and searching the log, the chart's times, its earlier shortfalls and its words, and the notes that the server words itself.
 - Adding and correcting sets and models, that the sets which are added are those that the chief was shown, which numbers and names count as the same, and that the policy which is saved is the one that the chief typed.
 - That an invitation or a renaming with a free name goes through, and the name that a new chief gets.
 - That a stranger sees nothing, that only the chief manages accounts, and that no reply to anyone else depends on an email address.

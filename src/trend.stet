@@ -7,8 +7,12 @@ import ./state { State }
 
 const window = 336h  // two weeks
 
-// A stretch of time in which neither the teams nor the minimum changed.
-pub data Span { key from: Moment, to: Moment, teams: Int, minimum: Int }
+// A stretch of time in which neither the teams nor the minimum changed. One that's below the
+// minimum may have no length.
+pub data Span { from: Moment, to: Moment, teams: Int, minimum: Int }
+
+// How a change left things, and its time by the clock.
+data Level { at: Moment, teams: Int, minimum: Int }
 
 export query recent(_user: User, db: State, now: Now) -> List<Span> {
   // The chart has a shortfall whenever the desk says that there's one, whatever the log's times.
@@ -22,30 +26,72 @@ export query recent(_user: User, db: State, now: Now) -> List<Span> {
 }
 
 fn chart(db: State, now: Moment) -> List<Span> {
-  var entries = List<Entry>()
-  for row in db.log.all().reversed() {
-    entries.push(row.value())
-    if row.value().at <= now - window { break }  // This one says how the window began.
-  }
-
-  spans(entries.reversed(), now - window, now)
+  if db.log.size() == 0 { return [] }
+  desk = calendar.as_of(db, now)
+  present = Level { at: now, teams: desk.stock().teams(), minimum: desk.minimum }
+  spans(logged(db, now - window) + unsaved_lapses(db, now) + [present], now - window, now)
 }
 
-// The entries are oldest first. The spans start at `from`, or at the first entry if that's later.
-fn spans(entries: [Entry], from: Moment, now: Moment) -> List<Span> {
-  var found = List<Span>()
-  for i, entry in entries {
-    start = found.last()?.to else max(entry.at, from)
-    end = min(entries.get(i + 1)?.at else now, now)
-    if end <= start { continue }
+// The changes since `from`, in the order that they were written.
+fn logged(db: State, from: Moment) -> List<Level> {
+  var levels = List<Level>(), next: Entry? = none
+  for row in db.log.all().reversed() {
+    entry = row.value()
 
-    span = Span { from: start, to: end, teams: entry.teams_after, minimum: entry.minimum }
-    if found.last() is some(last) and (last.teams, last.minimum) == (span.teams, span.minimum) {
-      found[found.size - 1].to = end
-    } else {
-      found.push(span)
+    // Sets that are added together are one change, so the teams partway are no shortfall.
+    is_partway = entry.event is :added and next?.event is some(:added) and next?.at == entry.at
+    if not is_partway {
+      levels.push(Level { at: entry.at, teams: entry.teams_after, minimum: entry.minimum })
     }
+
+    if entry.at <= from { break }  // This one says how the window began.
+    next = entry
   }
 
-  found
+  levels.reversed()
+}
+
+// What the log will gain once the new day is saved, which a full disk can hold up.
+fn unsaved_lapses(db: State, now: Moment) -> List<Level> {
+  var turned = copy db
+  turned.today = calendar.day_of(now)
+  if turned.today == db.today { return [] }
+  var levels = List<Level>(), stock = db.stock()
+  for late in calendar.late_sets(turned) {
+    if late.set.counts() { stock = stock.with_one_less(late.set.model_id) }
+    levels.push(Level {
+      at: calendar.end_of(late.missed),
+      teams: stock.teams(),
+      minimum: db.minimum,
+    })
+  }
+
+  levels
+}
+
+// The spans start at `from`, or at the first level if that's later. The clock may have been set, so
+// no level stands later than one that follows it, or later than now.
+fn spans(levels: [Level], from: Moment, now: Moment) -> List<Span> {
+  claim if levels.last() is some(last) and last.teams < last.minimum {
+    result.any(span => span.teams < span.minimum)
+  }
+
+  var found = List<Span>(), end = now
+  for i, level in reverse levels {
+    invariant if i + 1 < levels.size and levels.last() is some(last) and last.teams < last.minimum {
+      found.first() is some(span) and span.teams < span.minimum
+    }
+
+    start = max(min(level.at, end), from)
+    if found.last() is some(last) and (last.teams, last.minimum) == (level.teams, level.minimum) {
+      found[found.size - 1].from = start
+    } else if start < end or level.teams < level.minimum {
+      found.push(Span { from: start, to: end, teams: level.teams, minimum: level.minimum })
+    }
+
+    if start == from { break }
+    end = start
+  }
+
+  found.reversed()
 }

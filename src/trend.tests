@@ -13,28 +13,19 @@ fn hour(count: Int) -> Moment { Moment.epoch() + 1h * count }
 
 // Each is (hour, teams), and each span that's returned is (from, to, teams).
 fn spans_in_hours(changes: [(Int, Int)], from: Int, now: Int) -> List<(Int, Int, Int)> {
-  entries = changes.map(((at, teams)) => Entry {
-    at: hour(at),
-    author_id: "",
-    set_id: none,
-    event: :added,
-    note: "",
-    teams_before: 0,
-    teams_after: teams,
-    minimum: 2,
-  })
-
-  spans(entries, hour(from), hour(now)).map(
+  levels = changes.map(((at, teams)) => Level { at: hour(at), teams, minimum: 2 })
+  spans(levels, hour(from), hour(now)).map(
     span => ((span.from - hour(0)).ms() / 1h.ms(), (span.to - hour(0)).ms() / 1h.ms(), span.teams)
   )
 }
 
 expect spans_in_hours([], 0, 9).is_empty()
 expect spans_in_hours([(1, 3)], 5, 9) == [(5, 9, 3)]
-expect spans_in_hours([(2, 1), (2, 3), (4, 3), (6, 2)], 0, 9) == [(2, 6, 3), (6, 9, 2)]
+expect spans_in_hours([(2, 2), (2, 3), (4, 3), (6, 2)], 0, 9) == [(2, 6, 3), (6, 9, 2)]
+expect spans_in_hours([(2, 1), (2, 3), (4, 3), (6, 2)], 0, 9) == [(2, 2, 1), (2, 6, 3), (6, 9, 2)]
 
 test "a clock that was set back gives no span that overlaps another or is in the future" {
-  expect spans_in_hours([(1, 3), (6, 2), (4, 1), (20, 5)], 0, 9) == [(1, 6, 3), (6, 9, 1)]
+  expect spans_in_hours([(1, 3), (6, 2), (4, 1), (20, 5)], 0, 9) == [(1, 4, 3), (4, 9, 1)]
 }
 
 test "the chart shows when the brigade was below its minimum" with scenarios, test_tabs {
@@ -104,6 +95,16 @@ test "a shortfall that a fast clock dated in the future is less than a minute"
     expect rafal.send(Server.cards.list()).all(it => it.status is :overdue)
     expect rafal.open_tab("/").is_visible("0 teams ready")
     expect caption(rafal) == "Below the minimum for less than a minute."
+  })
+}
+
+test "so is one that's all there is, with the clock set back to before the first entry"
+    with scenarios, test_tabs {
+  play(() => {
+    crew = serviced_fasers()
+    report(crew.rafal, "W-01", :unusable)
+    move_clock(-1h)
+    expect caption(crew.rafal) == "Below the minimum for less than a minute."
   })
 }
 

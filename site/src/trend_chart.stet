@@ -23,7 +23,7 @@ pub view TrendChart(spans: List<Span>) {
         role="img"
         aria-label="Teams over time"
       >
-        for span in spans {
+        for i, span in spans key i {
           (left, right) = (position(span.from, from, to), position(span.to, from, to))
           <rect
             class.below={span.teams < span.minimum}
@@ -64,6 +64,7 @@ pub view TrendChart(spans: List<Span>) {
 }
 
 fn position(at: Moment, from: Moment, to: Moment) -> Int {
+  if to == from { return 0 }  // The clock has been set back to before the first entry.
   (at - from).ms() * width / (to - from).ms()
 }
 
