@@ -6,6 +6,7 @@ import ./brigade {
   record_service, serviced_fasers, sign_off, start_work, time_until, wait_until,
 }
 import ./main { play }
+import ./models
 import ./register
 
 with scenarios, test_tabs
@@ -53,6 +54,29 @@ test "in each group of minor jobs, those that are due soon come first, earliest 
 
     expect crew.rafal.open_tab("/").texts(css("#minor h3"))
       == ["W-3", "W-2", "W-1", "D-3", "D-2", "D-1"]
+  })
+}
+
+test "minor jobs that must wait are one group, whether or not they'd cost a team" {
+  play(() => {
+    crew = serviced_fasers()
+    _ = crew.chief.send(Server.register.add(card(crew.chief, "W-01").model_id, "W-11"))
+    _ = crew.chief.send(
+      Server.register.add(crew.chief.send(Server.models.add("BG 4")), "D-01..D-05")
+    )
+    interval_is(crew.chief, 30, model: "BG 4")
+    date_sets(crew.chief, ["D-01"], march(1 - 30))
+    report(crew.rafal, "W-09", :minor)
+    for (minimum, listed, waiting) in [
+      (4, "D-01 W-01 W-09", "D-01 W-01 W-09"),
+      (3, "W-01 W-09 D-01", "D-01"),
+      (2, "W-01 W-09 D-01", ""),
+    ] {
+      minimum_is(crew.chief, minimum)
+      tab = crew.marek.open_tab("/")
+      expect tab.is_visible("3 teams ready") and tab.texts(css("#minor h3")).join(" ") == listed
+      expect tab.texts(css("#minor .waiting h3")).join(" ") == waiting
+    }
   })
 }
 
