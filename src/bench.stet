@@ -135,7 +135,9 @@ export mutation record(
       fixed_ids,
       serviced_on: if is_service {
         logbook.first_service_day(old db, seen.value.id) else calendar.day_of(tx.now)
-      } else { none },
+      } else {
+        none
+      },
     }
   }
 

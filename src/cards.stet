@@ -28,7 +28,7 @@ pub data SetCard {
   moves: Int,  // goes up each time that it begins or ceases to count
   defects: List<DefectCard>,
   last_service: Date?,
-  times_dated: Int,  // how often a chief has entered that
+  times_dated: Int,        // how often a chief has entered that
   is_serviced_here: Bool,  // If so, the chief can't change that date.
   due_on: Date?,
   is_due_soon: Bool,
@@ -50,8 +50,8 @@ pub data JobCard {
   mechanic: Text,
   earlier_mechanics: List<Text>,
   started_at: Moment,
-  work: Text?,         // none until a repair is recorded
-  serviced_on: Date?,  // the day of the periodic service, if that record includes it
+  work: Text?,               // none until a repair is recorded
+  serviced_on: Date?,        // the day of the periodic service, if that record includes it
   first_serviced_on: Date?,  // the day that a new record of the service would keep
   sent_back_for: Text?,
 }

@@ -162,7 +162,9 @@ pub fn first_service_day(db: State, id: Text) -> Date? {
 
   claim every day in service_days(db, id) { time.days_between(result else db.today, day) >= 0 }
 
-  service_days(db, id).filter(day => time.days_between(day, db.today) >= 0).min_by(day => day.day_number())
+  service_days(db, id)
+    .filter(day => time.days_between(day, db.today) >= 0)
+    .min_by(day => day.day_number())
 }
 
 fn entry_at(db: State, key: Str) -> Entry {

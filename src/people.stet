@@ -41,7 +41,10 @@ pub fn active_mechanics(accounts: members.Members) -> List<Text> {
 // An earlier release may have saved the data, without `State.mechanics`. A full disk mustn't keep
 // the desk from being shown, and the next change that's saved copies them too.
 pub fn refresh_mechanics() {
-  database.change(rules.no_caller(), (db, tx) => db.mechanics = active_mechanics(tx.members)) catch e {
+  database.change(
+    rules.no_caller(),
+    (db, tx) => db.mechanics = active_mechanics(tx.members),
+  ) catch e {
     Log.line("couldn't refresh the list of mechanics: {e}")
   }
 }

@@ -44,7 +44,11 @@ pub SetIndexes is store.Indexes<Text, BreathingSet> {
   }
 }
 
-pub data EntryIndexes { set: store.Index<Text>, moved_set: store.Index<Text>, dated_set: store.Index<Text> }
+pub data EntryIndexes {
+  set: store.Index<Text>,
+  moved_set: store.Index<Text>,
+  dated_set: store.Index<Text>,
+}
 
 pub EntryIndexes is store.Indexes<Text, Entry> {
   fn add_keys(edit self, _id: Text, entry: Entry) {

@@ -51,7 +51,12 @@ pub view IntervalForm(model: Model, on.close) {
 
 pub view LastServiceForm(chosen: List<SetCard>, on.save, on.close) {
   // These don't follow `chosen`, so the dialog is about the sets and the dates that it opened with.
-  var sets = chosen.map(card => Dated { id: card.id, last_service: card.last_service, times_dated: card.times_dated })
+  var sets = chosen.map(card => Dated {
+    id: card.id,
+    last_service: card.last_service,
+    times_dated: card.times_dated,
+  })
+
   var subject: Text = if chosen is [only] { only.number } else { "{chosen.size} sets" }
 
   // A date that has changed refuses one save, and the next may replace it.

@@ -34,10 +34,7 @@ pub view SetAdmin(card: SetCard, minimum: Int) {
   </div>
   if @open_form is some(:correct) { <CorrectForm card={card} on.close={@open_form = none}/> }
   if @open_form is some(:last_service) {
-    <LastServiceForm
-      chosen={[card]}
-      on.close={@open_form = none}
-    />
+    <LastServiceForm chosen={[card]} on.close={@open_form = none}/>
   }
   if @open_form is some(:retire) {
     <RetireForm card={card} minimum={minimum} seen={@decision.seen} on.close={@open_form = none}/>
