@@ -82,6 +82,10 @@ fn desk(user: User, db: State) -> Desk {
     if result.minor_jobs[i - 1].card.must_wait { result.minor_jobs[i].card.must_wait }
   }
 
+  claim every i in 1..result.minor_jobs.size {
+    queue.may_precede(result.minor_jobs[i - 1].card, result.minor_jobs[i].card)
+  }
+
   (stock, sets) = (db.stock(), cards.all(db, user))
   prove every card in sets {
     (stock.sets_short(card.model_id) == 1) == (teams_if(db, card.model_id, 1) > true_teams(db))

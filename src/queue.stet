@@ -1,4 +1,5 @@
 // The order in which the waiting sets should go to the bench.
+import time
 import ../share/readiness { Stock }
 import ./cards { SetCard }
 
@@ -63,13 +64,28 @@ fn assess(stock: Stock, sets: [SetCard], card: SetCard) -> WaitingRepair {
   WaitingRepair { card, outlook, sets_short, in_hand }
 }
 
-// Those that cost no team come first, and those that must wait come last. In each group, the sets
-// that are due soon lead, earliest date first.
+// Those that cost no team come first, and those that must wait come last, whatever they'd cost.
+spec fn group(card: SetCard) -> Int {
+  if card.must_wait { 2 } else if card.sight.costs_a_team { 1 } else { 0 }
+}
+
+// In each group of minor jobs, the sets that are due soon lead, earliest date first.
+pub spec fn may_precede(first: SetCard, second: SetCard) -> Bool {
+  if group(first) != group(second) { return group(first) < group(second) }
+  if second.is_due_soon and second.due_on is some(later) {
+    first.is_due_soon and first.due_on is some(day) and time.days_between(day, later) >= 0
+  } else {
+    true
+  }
+}
+
 pub fn minor_jobs(stock: Stock, sets: [SetCard]) -> List<MinorJob> {
   claim is_permutation(result.map(it => it.card), sets.filter(card => card.status is :due))
   claim every i in 1..result.size {
     if result[i - 1].card.must_wait { result[i].card.must_wait }
   }
+
+  claim every i in 1..result.size { may_precede(result[i - 1].card, result[i].card) }
 
   var due = sets.filter(card => card.status is :due)
   due.sort_by(card => (card.must_wait, card.sight.costs_a_team, urgency(card)))
