@@ -90,8 +90,9 @@
   set with the oldest open "unusable" report. An overdue set is listed as if it had been reported
   unusable when it became overdue. A set whose recorded work leaves it unusable or overdue isn't
   being seen to.
-- Minor jobs that cost no team are listed first, and those that must wait last. Each is judged as if
-  it were the next to start. In each group, sets that are due soon come first, earliest date first.
+- Minor jobs that cost no team are listed first, and those that must wait last, as one group,
+  whether or not they'd cost a team. Each is judged as if it were the next to start. In each group,
+  sets that are due soon come first, earliest date first.
 - The minimum doesn't stop the chief from retiring a set or correcting its model. A set is never
   deleted, and the page takes no reports on one that's retired.
 - A set that returns to service keeps its defects and any unfinished job, and gains an "unusable"

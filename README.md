@@ -66,7 +66,8 @@ For what the server sends to the desk, and to a set's own screen:
 - It says that nobody can sign it in just when the active mechanics couldn't get that done, and tells a mechanic just when they're its last possible signer.
 - It has the true number of teams that there would be once it's taken away, or is back. That allows for a recorded repair that leaves it unusable or overdue. When it's taken for minor work or signed in, those are the teams, if nothing else has changed.
 - Each set that needs work or is in the workshop is in just one of the desk's four lists, and the right one: repairs, minor jobs, on the bench or awaiting sign-off.
-- A repair is said to complete a team just when its set would, by counting again. It's never listed below one that wouldn't. A minor job that must wait is never above one that needn't. The rest of the order isn't proved.
+- A repair is said to complete a team just when its set would, by counting again. It's never listed below one that wouldn't. The rest of the repairs' order isn't proved.
+- Minor jobs are in three groups: those that cost no team, those that cost one, and those that must wait, whatever they'd cost. In each, the sets that are due soon come first, earliest date first.
 
 For the chart:
 - Once the log has an entry, the chart is sent a shortfall whenever the desk is below the minimum, whatever the clock has done, and even if the new day hasn't been saved.
@@ -97,7 +98,7 @@ The compiler checks that no change skips its proof, and that of the app's own co
 - Which sets the outlook and the desk's warning name, that the desk is sent that warning and the "No service date" list, and that the interval or date which is saved is the one that the chief typed.
 - That "Enter last service" keeps to the sets and dates that it opened with, tells the chief of each change, and then lets the save through.
 - Which racks have "Take due sets", that due sets with one date go by number, and that their entries stand in the log in the order shown.
-- The rest of the lists' order, sets that are due soon included, which sets are "already in the workshop", who else has worked on a set, which sets are drawn on each rack, the teams "with every set back", and what would free a minor job.
+- The rest of the lists' order, which sets are "already in the workshop", who else has worked on a set, which sets are drawn on each rack, the teams "with every set back", and what would free a minor job.
 - Reading and searching the log, the chart's times, its earlier shortfalls and its words, and the notes that the server words itself.
 - Adding and correcting sets and models, that the sets which are added are those that the chief was shown, which numbers and names count as the same, and that the policy which is saved is the one that the chief typed.
 - That an invitation or a renaming with a free name goes through, and the name that a new chief gets.

@@ -88,7 +88,7 @@ pub fn minor_jobs(stock: Stock, sets: [SetCard]) -> List<MinorJob> {
   claim every i in 1..result.size { may_precede(result[i - 1].card, result[i].card) }
 
   var due = sets.filter(card => card.status is :due)
-  due.sort_by(card => (card.must_wait, card.sight.costs_a_team, urgency(card)))
+  due.sort_by(card => (card.must_wait, card.must_wait or card.sight.costs_a_team, urgency(card)))
   away = Map.of(sets.filter(card => card.status.is_away()), card => (card.model_id, card.model))
   due.map(card => MinorJob { card, freed_by: freeing_models(stock, away, card) })
 }
