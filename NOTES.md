@@ -1,11 +1,5 @@
 # Notes
 
-## Open questions
-- What should "Take due sets" do when taking them all would leave fewer teams than the minimum? The
-  ticket doesn't say, and rules 4 and 5 outrank it. For now it takes those that can go, earliest
-  date first, and shows the rest as "Must wait" before the mechanic confirms. The other choice would
-  be to take none, and leave the mechanic to take them one at a time.
-
 ## Rules that always hold
 1. A set counts only while it's on the rack, isn't retired, isn't overdue, and has no open
    "unusable" report.
@@ -165,8 +159,8 @@
 - They go to that mechanic's bench in that order, each as a job of its own. The mechanic is told
   which were taken, and how many teams there are now.
 - A set that counts is shown as "Must wait", and stays on the rack, if taking it after those above
-  it would leave fewer teams than the minimum. An unusable or overdue one always goes. If all must
-  wait, there's nothing to confirm.
+  it would leave fewer teams than the minimum. The rest still go, and an unusable or overdue one
+  always does. If all must wait, there's nothing to confirm.
 - None is taken, and they're shown afresh, if there's any change in which sets are due, their dates,
   which must wait, or the teams before or after, or if one of them has gained an entry in the log.
   If only one is due by then, it can still be confirmed.
