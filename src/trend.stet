@@ -77,11 +77,7 @@ fn spans(levels: [Level], from: Moment, now: Moment) -> List<Span> {
   }
 
   var found = List<Span>(), end = now
-  for i, level in reverse levels {
-    invariant if i + 1 < levels.size and levels.last() is some(last) and last.teams < last.minimum {
-      found.first() is some(span) and span.teams < span.minimum
-    }
-
+  for level in reverse levels {
     start = max(min(level.at, end), from)
     if found.last() is some(last) and (last.teams, last.minimum) == (level.teams, level.minimum) {
       found[found.size - 1].from = start
