@@ -6,7 +6,7 @@ import server/backend { User }
 import ../share/events { Event }
 import ../share/readiness { Effect }
 import ./account
-import ./logbook { Entry }
+import ./logbook { Entry, entry_at }
 import ./state { State }
 
 pub data LogRow {
@@ -40,8 +40,6 @@ export query search(_user: User, db: State, query: Query) -> ServerPage<LogRow> 
   rows = page.rows.map(id => log_row(db, id, entry_at(db, id)))
   ServerPage { rows, total: page.total, query: page.query }
 }
-
-fn entry_at(db: State, id: Str) -> Entry { db.log.get(id) else panic("the id came from the log") }
 
 fn LogRow.has_all(self, words: [Text]) -> Bool {
   text = text_search.fold("{@number} {@author} {@note} {@event.label}")

@@ -167,7 +167,7 @@ pub fn first_service_day(db: State, id: Text) -> Date? {
     .min_by(day => day.day_number())
 }
 
-fn entry_at(db: State, key: Str) -> Entry {
+pub fn entry_at(db: State, key: Str) -> Entry {
   db.log.get(key) else panic("the key came from the log")
 }
 
