@@ -47,6 +47,10 @@ def call(export, **arguments):
     return json.load(browser.open(request, timeout=30))
 
 
+def seen(set_id):
+    return call("cards/one", id=set_id)["sight"]
+
+
 def become_mechanic():
     call("people/invite", name="Marek", email="marek@example.com", role="mechanic")
     for _ in range(300):
@@ -118,3 +122,13 @@ with server(SMTP="log"):
 with server():
     desk = call("desk/today")
     assert desk["teams"] == 39 and len(desk["on_bench"]) == 200 + 99 + 51
+
+    # A service is recorded and reopened many times, and the chart has every change of the day.
+    started = time.monotonic()
+    set_id = desk["on_bench"][0]["id"]
+    for _ in range(100):
+        call("bench/record", seen=seen(set_id), fixed_ids=[], work="Serviced", is_service=True)
+        call("bench/send_back", seen=seen(set_id), reason="A strap is loose")
+    assert call("cards/one", id=set_id)["job"]["first_serviced_on"] >= str(today)
+    assert call("trend/recent")[-1]["teams"] == call("desk/today")["teams"] == 39
+    print(f"Recording a service 100 times, and the chart, took {time.monotonic() - started:.3f} s.")
