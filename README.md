@@ -46,7 +46,7 @@ For what people do today:
 - So work on an unusable or overdue set never waits for the minimum. Any mechanic who hasn't had the set can sign it in, unless it has been retired, though there may be no such mechanic.
 - A sign-in closes just the defects that its repair names. After a service, the set is overdue just when its new due date has passed too.
 - The chief can retire a set or bring it back just when their screen is up to date, whatever the minimum. One that's brought back keeps its defects and its job, and the teams stay as they were.
-- A last service is saved only if each set's date is still as the page says that the chief saw it. Then each of those sets has the date that was sent, and no other set's changes.
+- A last service that the chief enters is saved only if each set's date is still as the page says that the chief saw it. Then each of those sets has the date that was sent, and no other set's changes.
 
 For "Take due sets":
 - Only a mechanic can use it. The mechanic is shown just that model's due sets, each once, with its true date and earliest first, and the true teams before and after.
@@ -74,7 +74,7 @@ For the chart:
 
 ### Where the proofs stop
 - They end at the server. The page isn't proved, so "shown" means what the server sent, and "their screen" what the page sends back. It isn't proved that those are what the person saw.
-- They take Stet's store on trust, including that it makes changes one at a time, and its accounts for who is calling.
+- They take Stet's store on trust, including that it makes changes one at a time and keeps the log in the order that it was written, and its accounts for who is calling.
 - "Goes through" and "never refused" are about the workshop's code and rules. A panic or a full disk could still stop a call.
 - They trust the server's clock. That it's read in Polish time, and that the server starts each new day at midnight or when it's next on, are only tested.
 - Saving a new day takes a few milliseconds after midnight, up to two seconds if the clock is set, and longer if the disk is full. Meanwhile the desk, the sets and the outlook already show the new day. Bench work, "Take due sets" and changes to a set's details, dates or retirement or to an interval wait. Other changes, such as a report, are still saved, and logged with the earlier day's teams.
