@@ -93,6 +93,9 @@ fn desk(user: User, db: State) -> Desk {
     last_set_completes_team(db, stock, card.model_id)
   }
 
+  // Without this step, that list's proof needs a long search.
+  prove lists_just(db, user, sets.filter(card => card.status is :awaiting_check), :awaiting_check)
+
   racks = models.by_name(db).map(model => rack(user, sets, model))
   owned = Map.of(racks, it => (it.model_id, Size(it.ready.size + it.away.size)))
   Desk {
