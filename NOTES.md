@@ -1,65 +1,62 @@
 # Notes
 
 ## Rules that always hold
-1. A set counts only while it's on the rack, isn't retired, isn't overdue, and has no open
-   "unusable" report.
+1. A set counts only while it's on the rack, isn't retired or overdue, and has no open "unusable"
+   report. It never counts once its due date has passed.
 2. A team is a full number of counting sets of one model. Sets of different models never add up to
    a team.
 3. A set that's reported unusable stops counting at once. No report is refused or held back because
    of what it does to the number of teams.
 4. Minor work never starts if it would leave fewer teams than the chief's minimum, even when two
-   mechanics act together. Minor work is any work on a set that still counts, routine service too.
-5. Work on an unusable or overdue set never has to wait for the minimum.
-6. A set leaves the bench only when a mechanic signs in its recorded repair.
-7. Nobody signs off their own repair. That goes for everyone who has had the set on their bench
-   since it left the rack.
-8. A reported defect is never changed or withdrawn. It closes only when a repair that names it is
+   mechanics act together. That's any work on a set that still counts, routine service too. Work on
+   an unusable or overdue set never has to wait.
+5. A set leaves the bench only when a mechanic signs in its recorded work. Nobody who has had the
+   set on their bench since it left the rack may do that.
+6. No take-over removes a set's last possible signer, and the page gives that reason in place of the
+   button. A possible signer is a mechanic who has accepted their invitation, isn't disabled, and
+   hasn't had the set during this job.
+7. A reported defect is never changed or withdrawn. It closes only when a repair that names it is
    signed in.
-9. A repair that would complete another team is never listed below one that wouldn't.
-10. Only the chief sets the minimum and the size of a team, and keeps the list of models and sets,
-    with their intervals and the dates of services that weren't signed in here.
-11. Every change to a set, an interval, the minimum or the team size is logged in the name of
-    whoever made it, and what midnight does in no person's. An entry says what happened and what it
-    did to the teams, and the log is never rewritten.
-12. Nobody outside the brigade sees or changes anything, and only the chief sees email addresses.
-13. The desk lists every set that needs work, and says that a minor job must wait just when the
-    bench would refuse it for the minimum.
-14. A set that returns from retirement doesn't count until one mechanic has recorded its check and
-    another has signed it in.
-15. No take-over removes a set's last possible signer.
-16. Nobody's name changes without an entry in the log.
-17. A set never counts once its due date has passed.
-18. An overdue set counts again only when one mechanic has recorded its service and another has
-    signed it in.
-19. If nobody does anything, each day's teams are what the outlook said they would be.
-20. No set is taken that the mechanic wasn't shown.
-21. Each set that's taken has its own entry in the log, with the true teams before and after it.
-22. Recording work again never makes its service later.
-23. No chief replaces a last service that changed after their dialog opened, without being told
-    first.
-24. The chart never says "Never below the minimum." while the desk says that we're below it.
+8. A set that returns from retirement keeps its defects and any unfinished job, and gains an
+   "unusable" defect in the chief's name: "Back from retirement. Check it before use." So it doesn't
+   count until a later repair of that has been recorded and signed in.
+9. An overdue set counts again only when one mechanic has recorded its service and another has
+   signed it in. No new interval, date or model makes it count.
+10. Recording work again never makes its service later. A service's day is the earliest on which a
+    record included it since the set left the rack, whatever was sent back, reopened or taken over.
+11. Every change to a set, an interval, the minimum, the team size or a name has its own entry in
+    the log, even in a batch. It says what happened, and has the true teams before and after. It's
+    in the name of whoever made the change, and what midnight does is in no person's. The log is
+    never rewritten.
+12. The desk lists every set that needs work. A repair that would complete another team is never
+    below one that wouldn't, and a minor job is said to wait just when the bench would refuse it for
+    the minimum.
+13. If nobody does anything, each day's teams are what the outlook said they would be.
+14. No set is taken that the mechanic wasn't shown.
+15. No chief replaces a last service that changed after their dialog opened, even if it was changed
+    back, without first being told each such set and its new date.
+16. The chart says "Never below the minimum." only if no change that stands in its time left us
+    below it, and the desk doesn't say that we're below it now.
+17. Nobody outside the brigade sees or changes anything, and those in it do only what this table
+    gives their role.
 
 | | Rescuer | Mechanic | Chief |
 |-|-|-|-|
 | See the desk, the outlook, the sets and the log | yes | yes | yes |
 | Report a defect | yes | yes | yes |
 | Take a set to the bench, record a repair, sign one in or send it back | | yes | |
-| Set the minimum and the team size; add, correct and retire sets | | | yes |
+| Set the minimum and the team size, and keep the list of models and sets | | | yes |
 | Set service intervals, and enter last services | | | yes |
-| Invite people, give roles and disable accounts | | | yes |
+| Invite and rename people, give roles, disable accounts and see email addresses | | | yes |
 
 ## Other rules
-- Nobody joins by themselves. The chief invites each person.
-- The chief does no bench work.
-- There's one team size, for every model.
-- The page is in English. Polish names and reports are kept and searched as they're typed.
-- A new brigade starts with five sets to a team and a minimum of two teams.
+
+### Teams and the register
+- A new brigade starts with five sets to a team, for every model, and a minimum of two teams.
 - The chief may raise the minimum above what the brigade has. Work that's already on the bench goes
-  on.
-- While the brigade is below the minimum, a spare's minor work waits too.
-- A report is always believed, even if its author then takes the set.
-- Reports aren't limited in number.
-- A report, a record of work or a reason has up to 500 characters.
+  on. While the brigade is below the minimum, a spare's minor work waits too.
+- The minimum doesn't stop the chief from retiring a set or correcting its model. A set is never
+  deleted, and the page takes no reports on one that's retired.
 - A new set counts at once. Up to 200 can be added at a time, and either all are added or none.
 - With several models, none is chosen until the chief picks one, for each batch. Before anything is
   saved, the chief is shown the model, how many sets and every number as it will be saved, and
@@ -67,18 +64,33 @@
 - A set's number and a model's name are saved with single spaces, plain hyphens and no invisible
   characters. No two sets then share a number, and no two models a name, whatever their case.
 - A model can be removed only if it has no sets.
-- A mechanic may take over a set from another's bench. Both then count as having worked on it. It's
-  refused if no active mechanic would be left to sign the set in, and the page gives that reason in
-  place of the button. Active means that they've accepted their invitation and aren't disabled. A
-  mechanic may always take back a set that they've already had during this job.
-- Nothing else is refused for want of a signer. The desk and the set's screen then tell everyone
-  that nobody can sign it in until the chief appoints another mechanic. They say so too if the work
-  is unfinished and the only active mechanic is the one who would have to sign it.
+
+### People
+- Nobody joins by themselves. The chief invites each person.
+- An invitation or a renaming is refused if it gives someone another person's name, compared as set
+  numbers are. Invited and disabled people count. People who share a name in older data may keep it.
+- The renaming of a person or a model is logged with the old name and the new, and the log then
+  shows the person's new name on their earlier entries too. Inviting an address again under another
+  name is a renaming.
+- A chief who is added by ADMIN_EMAIL is called "Chief", or "Chief 2" and so on if that's taken.
+
+### Reports and the bench
+- A report is always believed, even if its author then takes the set.
+- Reports aren't limited in number.
+- A report, a record of work or a reason has up to 500 characters.
+- A mechanic may take over a set from another's bench, and may always take back one that they've
+  already had during this job.
+- Only a take-over is refused for want of a signer. If a set is left without one, the desk and the
+  set's screen tell everyone that nobody can sign it in until the chief appoints another mechanic.
+  They say so too if the work is unfinished and the only mechanic left would have to sign it.
 - A decision about a set is refused once if the set has changed since it was shown, or if taking it
   has since come to cost a team, or ceased to.
-- A repair needn't fix every defect, or any. Those that it leaves stay open after it's signed in.
-- A set that was taken or reported by mistake goes the same way: a record, and a second signature.
+- A repair needn't fix every defect, or any. A set that was taken or reported by mistake goes the
+  same way: a record, and a second signature.
 - Any mechanic may send a recorded repair back, with a reason, to whoever had the set last.
+
+### The screens
+- The page is in English. Polish names and reports are kept and searched as they're typed.
 - Repairs are listed by how few sets their model lacks for its next team, and those that can't lead
   to a team go last. In a tie, a team that the bench isn't yet seeing to goes first, and then the
   set with the oldest open "unusable" report. An overdue set is listed as if it had been reported
@@ -87,70 +99,53 @@
 - Minor jobs that cost no team are listed first, and those that must wait last, as one group,
   whether or not they'd cost a team. Each is judged as if it were the next to start. In each group,
   sets that are due soon come first, earliest date first.
-- The minimum doesn't stop the chief from retiring a set or correcting its model. A set is never
-  deleted, and the page takes no reports on one that's retired.
-- A set that returns to service keeps its defects and any unfinished job, and gains an "unusable"
-  defect in the chief's name: "Back from retirement. Check it before use." That closes like any
-  other, so a repair that was recorded earlier doesn't close it.
-- An invitation or a renaming is refused if it gives someone another person's name, compared as set
-  numbers are. Invited and disabled people count. People who share a name in older data may keep it.
-- Only the chief renames a person or a model. That's logged with the old name and the new, and the
-  log then shows the person's new name on their earlier entries too. Inviting an address again under
-  another name is a renaming.
-- A chief who is added by ADMIN_EMAIL is called "Chief", or "Chief 2" and so on if that's taken.
 - A "What if" step leaves the plan for good once it has come true, which is when its set counts
   again, or stops counting. A sign-in that leaves the set unusable or overdue doesn't make "Get back"
   true.
+- The chart covers the last two weeks, or the time since the first entry if that's less. Setting up
+  counts as time below the minimum, but sets that are added together are one change. A shortfall
+  with no length is "less than a minute".
+- On the chart, no entry stands later than one that was written after it, or later than now. The
+  log keeps its own times.
 - With a full disk, the server still starts, and shows the desk to those who are signed in. It
   refuses what it can't save, and takes changes again once there's space, with no restart.
-- The chart covers the last two weeks, or the time since the first entry if that's less. Setting up
-  counts as time below the minimum, but sets that are added together are one change.
-- On the chart, no entry stands later than one that was written after it, or later than now. The
-  log keeps its own times. "Never below the minimum." is said only if no change that stands in the
-  chart's time left us below it, and we aren't below it now. A shortfall with no length is "less
-  than a minute". Like the desk, the chart shows a new day before it has been saved.
 
-## The service calendar
+### The service calendar
 - A model may have a service interval of 14 to 730 days. A set's due date is its last service plus
   that interval. Days are Polish time, whatever the server's or the reader's zone.
 - The chief enters or corrects a last service, for one set or many, until that set has had a service
   signed in here. A date can't be in the future, and can't be removed. If one set in a batch is
   refused, none changes. Dates and intervals are logged with the old value and the new.
 - "Enter last service" is about the sets that it opened with, whatever happens to the list behind
-  it. If any of their last services has changed since, even if it was changed back, saving is
-  refused once. The chief is told each such set and its new date, and keeps what they typed. A
-  report doesn't stop it. If the change was a service that was signed in, later saves are refused
-  too.
+  it. A date that has changed refuses just one save, and the chief keeps what they typed. A report
+  refuses none.
 - A set without a date counts. If its model has an interval, the desk lists it under "No service
   date".
 - From seven days before its date, a set that counts is a minor job, and waits like any other.
 - A set counts through the end of its due date. At midnight it's overdue, whatever the minimum, even
-  on the bench. The log gets one entry, with the missed date and the teams before and after. Sets
-  that run out together are logged one after another, so a lost team shows on just one of them.
-- An overdue entry that midnight didn't cause has the name of whoever made the change: the chief for
-  an interval, a date, a model or a return, and the signer of a service that was already too old.
+  on the bench. Its entry has the missed date. Sets that run out together are logged one after
+  another, so a lost team shows on just one of them.
+- An overdue entry that midnight didn't cause has the name of the chief, for an interval, a date, a
+  model or a return, or of the signer of a service that was already too old.
 - A server that was off catches up before it serves, and dates each entry at the midnight that it
-  missed. Until a new day has been saved, screens already show it, but nothing that depends on a
-  date is decided. Reports are still taken.
+  missed. Until a new day has been saved, the screens and the chart already show it, but nothing
+  that depends on a date is decided. Reports are still taken.
 - An overdue set that's also unusable or in the workshop has that as its status, which the list of
   sets filters by, and is marked "Service overdue" beside it.
 - A retired set doesn't become overdue until it returns. One that was overdue already stays so.
-- A record of work says whether it included the periodic service, which is never assumed. Any job
-  may, early too. Once it's signed in, the service's day is the last service. That ends being
-  overdue, unless the new date has passed too, and closes no defect that the record doesn't name.
-- A service's day is the earliest day on which a record included it, since the set left the rack.
-  That outlasts sending back, reopening and a take-over. The form for a new record shows that day,
-  and starts unticked. With the tick, the signer is shown the day too. Without it, no service is
-  signed in.
+- A record of work says whether it included the periodic service. Any job may, early too. The form
+  always starts unticked, and shows the day that the service would keep from an earlier record.
+  With the tick, the signer is shown the service's day.
+- Once a service is signed in, its day is the last service. That ends being overdue, unless the new
+  date has passed too.
 - If a new interval, date or model would make sets overdue, the chief is first shown which, and the
-  teams before and after, and confirms or goes back. It's refused if those have changed since. No
-  such change makes an overdue set count again.
+  teams before and after, and confirms or goes back. It's refused if those have changed since.
 - The outlook has today and the next 30 days, if no more work is done, so a set that's in the
   workshop never comes back in it. The desk warns of the first day that takes the teams below the
   minimum, and names the sets that run out by then. It gives no such warning while the brigade is
   already below the minimum.
 
-## Taking due sets together
+### Taking due sets together
 - A due set isn't retired or in the workshop, and is overdue, or due for service today or in the
   next seven days, whatever its defects. An overdue set's date is the one that it missed.
 - A mechanic has "Take due sets" at the rack of each model with two or more. It shows them with
@@ -159,8 +154,8 @@
 - They go to that mechanic's bench in that order, each as a job of its own. The mechanic is told
   which were taken, and how many teams there are now.
 - A set that counts is shown as "Must wait", and stays on the rack, if taking it after those above
-  it would leave fewer teams than the minimum. The rest still go, and an unusable or overdue one
-  always does. If all must wait, there's nothing to confirm.
+  it would leave fewer teams than the minimum. The rest still go. If all must wait, there's nothing
+  to confirm.
 - None is taken, and they're shown afresh, if there's any change in which sets are due, their dates,
   which must wait, or the teams before or after, or if one of them has gained an entry in the log.
   If only one is due by then, it can still be confirmed.
