@@ -6,10 +6,9 @@ import server/two_worlds
 import ./account { mailed_code, signed_in }
 import ../share/condition { Severity }
 import ../share/readiness { Policy }
-import ./bench
 import ./brigade {
-  brigade, card, date_sets, interval_is, march, record_repair, report, seen, set_policy, sign_off,
-  start_work,
+  Brigade, brigade, card, date_sets, interval_is, march, record_repair, report, retire, send_back,
+  set_policy, sign_off, start_work, take_over,
 }
 import ./main { play }
 import ./people { invited }
@@ -56,9 +55,9 @@ test "nor can anyone else tell the address of a mechanic who has been at work" w
       )
 
       sign_off(crew.ola, "W-1")
-      crew.ola.send(Server.bench.take_over(seen(crew.ola, "W-2")))
+      take_over(crew.ola, "W-2")
       record_repair(crew.ola, "W-2")
-      crew.ola.send(Server.bench.send_back(seen(crew.ola, "W-2"), "It leaks"))
+      send_back(crew.ola, "W-2")
       interval_is(crew.chief, 14, model: "W-70")
       date_sets(crew.chief, ["W-1", "W-3"], march(-10))
       take_due_sets(crew.ola, "W-1")
@@ -135,7 +134,7 @@ fn fill_workshop(name: Str, chief: TestClient, mechanic: TestClient, colleague: 
   for n in 2..=4 { start_work(colleague, "{name}-{n}") }
   for severity in Severity.all { report(mechanic, "{name}-3", severity) }
   for n in 3..=4 { record_repair(colleague, "{name}-{n}") }
-  _ = chief.send(Server.register.retire(seen(chief, "{name}-5"), "Worn out"))
+  retire(chief, "{name}-5")
   make_sets_overdue(name, chief, model_id)
   take_due_sets(mechanic, "{name}-8")
 }

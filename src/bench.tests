@@ -1,7 +1,8 @@
 import server/scenarios
 import ../share/readiness { Policy }
 import ./brigade {
-  brigade, card, record_repair, report, seen, set_policy, sign_off, start_work, teams,
+  brigade, card, record_repair, report, seen, send_back, set_policy, sign_off, start_work,
+  take_over, teams,
 }
 import ./main { play }
 import ./people { invited }
@@ -64,7 +65,7 @@ test "only a mechanic takes a set, and another has to take it over by name" {
     expect start_work(crew.ola, "W-1") fails e
       and e.message == "W-1 has already been taken to the bench."
     _ = invited("Piotr", :mechanic)
-    crew.ola.send(Server.bench.take_over(seen(crew.ola, "W-1")))
+    take_over(crew.ola, "W-1")
     expect card(crew.rafal, "W-1").job?.mechanic == "Ola"
   })
 }
@@ -98,8 +99,8 @@ test "handing a job on doesn't let a mechanic sign off their own work" {
     (piotr, _) = invited("Piotr", :mechanic)
     start_work(crew.marek, "W-1")
     record_repair(crew.marek, "W-1")
-    crew.ola.send(Server.bench.send_back(seen(crew.ola, "W-1"), "It still leaks"))
-    crew.ola.send(Server.bench.take_over(seen(crew.ola, "W-1")))
+    send_back(crew.ola, "W-1")
+    take_over(crew.ola, "W-1")
     record_repair(crew.ola, "W-1")
     for worker in [copy crew.marek, copy crew.ola] {
       expect sign_off(worker, "W-1") fails e and e.message.contains("your own repair")

@@ -1,7 +1,7 @@
 // The mechanics' work, through the page.
 import test_tabs { css }
 import server/scenarios { becomes_true, wait }
-import ./brigade { brigade, card, record_repair, report, start_work, teams }
+import ./brigade { brigade, card, record_repair, report, set_address, start_work, teams }
 import ./main { play }
 import ./people { invited }
 
@@ -137,7 +137,7 @@ test "a record includes the periodic service only if it's ticked, and the signer
     expect ola.has_text(css("dialog"), "checked the periodic service of Mar 1, 2027.") == is_service
     ola.click("I've checked it")
 
-    chief = crew.chief.open_tab("/sets/{card(crew.chief, "W-1").id}")
+    chief = crew.chief.open_tab(set_address(crew.chief, "W-1"))
     expect chief.is_visible("Periodic service signed in") == is_service
     expect chief.is_visible("Enter last service") != is_service
   })

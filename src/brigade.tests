@@ -10,6 +10,7 @@ import ./account { signed_in }
 import ./bench
 import ./breathing_set { Note }
 import ./cards { SetCard, Sight }
+import ./desk
 import ./history
 import ./models { ModelName }
 import ./people { invited }
@@ -93,6 +94,9 @@ pub fn card(viewer: TestClient, number: Str) -> SetCard {
   copy (all_sets.first_where(it => it.number == number) else panic("there's no such set"))
 }
 
+// The address of the set's own screen.
+pub fn set_address(viewer: TestClient, number: Str) -> Text { "/sets/{card(viewer, number).id}" }
+
 pub fn report(
   reporter: TestClient,
   number: Str,
@@ -102,13 +106,22 @@ pub fn report(
   _ = reporter.send(Server.reports.add(card(reporter, number).id, severity, description))
 }
 
-pub fn teams(viewer: TestClient) -> Int { viewer.send(Server.cards.list())[0].effect.before }
+// The desk's figure. Each set's effect on the teams has to start from it too.
+pub fn teams(viewer: TestClient) -> Int {
+  count = viewer.send(Server.desk.today()).teams
+  expect viewer.send(Server.cards.list()).all(it => it.effect.before == count)
+  count
+}
 
 // What the page would send with a decision about this set.
 pub fn seen(viewer: TestClient, number: Str) -> Seen<Sight> { Seen.of(card(viewer, number).sight) }
 
 pub fn start_work(mechanic: TestClient, number: Str) {
   _ = mechanic.send(Server.bench.start(seen(mechanic, number)))
+}
+
+pub fn take_over(mechanic: TestClient, number: Str) {
+  mechanic.send(Server.bench.take_over(seen(mechanic, number)))
 }
 
 // Records a repair of all the set's open defects.
@@ -130,9 +143,17 @@ pub fn sign_off(mechanic: TestClient, number: Str) {
   _ = mechanic.send(Server.bench.sign_in(seen(mechanic, number)))
 }
 
-pub fn retire_and_return(chief: TestClient, number: Str) {
+pub fn retire(chief: TestClient, number: Str) {
   _ = chief.send(Server.register.retire(seen(chief, number), "Crushed"))
+}
+
+pub fn restore(chief: TestClient, number: Str) {
   _ = chief.send(Server.register.restore(seen(chief, number)))
+}
+
+pub fn retire_and_return(chief: TestClient, number: Str) {
+  retire(chief, number)
+  restore(chief, number)
 }
 
 // ## The service calendar

@@ -2,16 +2,14 @@
 import extra/data_table { Query }
 import server/scenarios { TestClient, kill, move_clock, set_disk_fault, start, wait }
 import ./account { signed_in }
-import ./bench
 import ./brigade {
   card, date_sets, fasers, interval_is, march, minimum_is, newest_entries, record_repair,
-  record_service, report, seen, serviced_fasers, sign_off, start_work, teams, time_until,
-  wait_until,
+  record_service, report, restore, retire, send_back, serviced_fasers, sign_off, start_work, teams,
+  time_until, wait_until,
 }
 import ./desk
 import ./history { LogRow }
 import ./main { play }
-import ./register
 import ./trend
 
 with scenarios
@@ -79,7 +77,7 @@ test "a set becomes overdue on the bench too" {
       sign_off(crew.ola, "W-01")
       expect teams(crew.rafal) == 2 and card(crew.rafal, "W-01").due_on == march(35)
     } else {
-      crew.ola.send(Server.bench.send_back(seen(crew.ola, "W-01"), "It leaks"))
+      send_back(crew.ola, "W-01")
       expect card(crew.rafal, "W-01").last_service == march(-25)
     }
   })
@@ -146,10 +144,10 @@ test "midnight comes an hour sooner in summer time" {
 test "a retired set becomes overdue when it returns, and needs its service as well as its check" {
   play(() => {
     crew = serviced_fasers()
-    _ = crew.chief.send(Server.register.retire(seen(crew.chief, "W-01"), "Lent out"))
+    retire(crew.chief, "W-01")
     wait_until("2027-03-10T09:00:00Z")
     expect lapses(crew.rafal).is_empty() and card(crew.rafal, "W-01").overdue is none
-    _ = crew.chief.send(Server.register.restore(seen(crew.chief, "W-01")))
+    restore(crew.chief, "W-01")
     expect newest_entries(crew.rafal, 2) == [
       "Returned to service|W-01|Back from retirement. Check it before use.|Chief|1>1",
       "Service overdue|W-01|It was due on 5 March 2027|Chief|1>1",

@@ -2,8 +2,8 @@
 import test_tabs { css }
 import server/scenarios { becomes_true, move_clock, wait }
 import ./brigade {
-  brigade, card, date_sets, interval_is, report, seen, march, minimum_is, record_repair,
-  record_service, serviced_fasers, sign_off, start_work, time_until, wait_until,
+  brigade, card, date_sets, interval_is, march, minimum_is, record_repair, record_service, report,
+  retire, serviced_fasers, sign_off, start_work, time_until, wait_until,
 }
 import ./main { play }
 import ./models
@@ -38,7 +38,7 @@ test "only a set in service whose model has an interval is listed for having no 
     expect not crew.rafal.open_tab("/").has_text(css("main"), "No service date")
     interval_is(crew.chief, 30, model: "W-70")
     date_sets(crew.chief, ["W-1"], march(1))
-    _ = crew.chief.send(Server.register.retire(seen(crew.chief, "W-2"), "Lost"))
+    retire(crew.chief, "W-2")
     expect crew.rafal.open_tab("/").texts(css("#undated a")) == ["W-3"]
   })
 }

@@ -1,9 +1,8 @@
 import server/scenarios { TestClient, wait }
 import ../share/condition { Severity }
-import ./brigade { brigade, record_repair, report, seen, start_work }
+import ./brigade { brigade, record_repair, report, retire, seen, start_work }
 import ./main { play }
 import ./bench
-import ./register
 
 with scenarios
 
@@ -94,7 +93,7 @@ test "a retired set isn't counted on for another team" {
   play(() => {
     crew = brigade(w70: 3, bg4: 0, minimum: 0)
     report_in_turn(crew.rafal, ["W-1"], :unusable)
-    _ = crew.chief.send(Server.register.retire(seen(crew.chief, "W-2"), "Lost"))
+    retire(crew.chief, "W-2")
     expect repair_order(crew.marek) == [("W-1", :adds_spare)]
   })
 }

@@ -2,8 +2,8 @@
 import test_tabs { BrowserTab, css }
 import server/scenarios { TestClient, wait }
 import ./brigade {
-  card, date_sets, fasers, march, newest_entries, report, retire_and_return, serviced_fasers,
-  minimum_is, record_service, sign_off, start_work,
+  card, date_sets, fasers, march, minimum_is, newest_entries, record_service, report,
+  retire_and_return, serviced_fasers, set_address, sign_off, start_work,
 }
 import ./calendar { in_words }
 import ./main { play }
@@ -16,7 +16,7 @@ fn open_dialog(tab: BrowserTab, day: Str) {
   tab.type(css("[name=day]"), day)
 }
 
-fn set_screen(chief: TestClient) -> BrowserTab { chief.open_tab("/sets/{card(chief, "W-02").id}") }
+fn set_screen(chief: TestClient) -> BrowserTab { chief.open_tab(set_address(chief, "W-02")) }
 
 // W-01 is due soon, so they're from W-02 on.
 fn tick_ready_sets(chief: TestClient, count: Int) -> BrowserTab {

@@ -1,7 +1,9 @@
 // What happens when the network, the server or someone's role changes under them.
 import test_tabs { css }
 import server/scenarios { becomes_true, kill, start, wait }
-import ./brigade { brigade, card, record_repair, report, seen, sign_off, start_work, teams }
+import ./brigade {
+  brigade, card, record_repair, seen, send_back, sign_off, start_work, take_over, teams,
+}
 import ./busy_day { busy_day }
 import ./main { play }
 import ./people { invited }
@@ -62,7 +64,7 @@ test "a signature that arrives late doesn't pass a later repair" {
     start_work(crew.marek, "W-1")
     record_repair(crew.marek, "W-1")
     late = Server.bench.sign_in(seen(crew.ola, "W-1"))
-    crew.marek.send(Server.bench.send_back(seen(crew.marek, "W-1"), "I left a seal out"))
+    send_back(crew.marek, "W-1")
     record_repair(crew.marek, "W-1")
     expect crew.ola.send(late) fails e and e.code == "changed_elsewhere"
   })
@@ -75,7 +77,7 @@ test "a mechanic who is made a rescuer can't finish, and another takes over" {
     start_work(piotr, "W-1")
     crew.chief.send(Server.people.set_role(piotr_id, :rescuer))
     expect record_repair(piotr, "W-1") fails e and e.kind is :forbidden
-    crew.marek.send(Server.bench.take_over(seen(crew.marek, "W-1")))
+    take_over(crew.marek, "W-1")
     record_repair(crew.marek, "W-1")
     sign_off(crew.ola, "W-1")
   })

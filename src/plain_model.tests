@@ -4,8 +4,8 @@ import extra/data_table { Query }
 import server/scenarios { TestClient, wait }
 import ../share/readiness { Policy }
 import ./brigade {
-  Brigade, brigade, card, date_sets, interval_is, march, record_repair, report, seen, set_policy,
-  sign_off, start_work,
+  Brigade, brigade, card, date_sets, interval_is, march, record_repair, report, restore, retire,
+  seen, send_back, set_policy, sign_off, start_work, take_over,
 }
 import ../share/service { Interval }
 import ./outlook
@@ -13,7 +13,6 @@ import ./desk
 import ./history { LogRow }
 import ./people { invited }
 import ./queue { WaitingRepair }
-import ./register
 import ./main { play }
 import ./bench
 import ./trolley
@@ -168,34 +167,32 @@ fn push_on(
   }
 }
 
-fn take_over(edit set: PlainSet, mechanic: TestClient, who: Who, number: Str) {
+fn try_take_over(edit set: PlainSet, mechanic: TestClient, who: Who, number: Str) {
   may = not set.is_retired
     and not set.is_recorded
     and set.workers.last() is some(holder)
     and holder != who
     and (set.workers.has(who) or Who.all.any(other => other != who and not set.workers.has(other)))
-  expect (mechanic.send(Server.bench.take_over(seen(mechanic, number))) fails _) != may
+  expect (take_over(mechanic, number) fails _) != may
   if may { set.workers.push(who) }
 }
 
-fn send_back(edit set: PlainSet, mechanic: TestClient, number: Str) {
+fn try_send_back(edit set: PlainSet, mechanic: TestClient, number: Str) {
   may = not set.is_retired and set.is_recorded
-  expect (mechanic.send(Server.bench.send_back(seen(mechanic, number), "No good")) fails _) != may
+  expect (send_back(mechanic, number) fails _) != may
   if may {
     set = PlainSet { ..set, is_recorded: false, broke_since_record: false, recorded_service: none }
   }
 }
 
 fn retire_or_restore(edit set: PlainSet, chief: TestClient, number: Str) {
-  _ = chief.send(
-    if set.is_retired {
-      Server.register.restore(seen(chief, number))
-    } else {
-      Server.register.retire(seen(chief, number), "Lost")
-    }
-  )
+  if set.is_retired {
+    restore(chief, number)
+    set.break_down()
+  } else {
+    retire(chief, number)
+  }
 
-  if set.is_retired { set.break_down() }
   set.is_retired = not set.is_retired
 }
 
@@ -208,8 +205,9 @@ fn apply(edit plain: Plain, crew: Brigade, mechanics: [TestClient], step: Step) 
     :wear(which) => report(crew.rafal, numbers[which], :minor)
     :push_on(who, which) => push_on(edit plain, mechanics[Int(who)], who, which)
     :take_over(who, which) =>
-      take_over(edit plain.sets[which], mechanics[Int(who)], who, numbers[which])
-    :send_back(who, which) => send_back(edit plain.sets[which], mechanics[Int(who)], numbers[which])
+      try_take_over(edit plain.sets[which], mechanics[Int(who)], who, numbers[which])
+    :send_back(who, which) =>
+      try_send_back(edit plain.sets[which], mechanics[Int(who)], numbers[which])
     :retire_or_restore(which) =>
       retire_or_restore(edit plain.sets[which], crew.chief, numbers[which])
     :service(who, which) => push_on(edit plain, mechanics[Int(who)], who, which, is_service: true)

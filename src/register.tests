@@ -2,8 +2,8 @@ import test_tabs { css }
 import server/scenarios
 import ./account { signed_in }
 import ./brigade {
-  brigade, card, record_repair, report, retire_and_return, seen, sign_off, start_work, teams,
-  ten_fasers,
+  brigade, card, record_repair, report, retire, retire_and_return, set_address, sign_off,
+  start_work, teams, ten_fasers,
 }
 import ./history
 import ./main { play }
@@ -61,7 +61,7 @@ test "a set needs a model, which can then no longer be removed" with test_tabs {
 test "the chief corrects a set's number and model, and the teams follow" with test_tabs {
   play(() => {
     crew = brigade(w70: 4, bg4: 2, minimum: 0)
-    tab = crew.chief.open_tab("/sets/{card(crew.chief, "W-4").id}")
+    tab = crew.chief.open_tab(set_address(crew.chief, "W-4"))
     tab.click("Correct its entry")
     tab.type("Number", "d-2")
     tab.type("Model", "BG4")
@@ -77,7 +77,7 @@ test "the chief corrects a set's number and model, and the teams follow" with te
 test "the chief is warned, but not stopped, when retiring a set costs a team" with test_tabs {
   play(() => {
     crew = brigade(w70: 3, bg4: 0, minimum: 1)
-    address = "/sets/{card(crew.chief, "W-1").id}"
+    address = set_address(crew.chief, "W-1")
     expect not crew.marek.open_tab(address).is_visible("Retire")
     tab = crew.chief.open_tab(address)
     tab.click("Retire")
@@ -109,13 +109,12 @@ test "a set that's back from retirement counts only once it's checked and signed
     with test_tabs {
   play(() => {
     crew = ten_fasers()
-    _ = crew.chief.send(Server.register.retire(seen(crew.chief, "W-01"), "Crushed"))
+    retire(crew.chief, "W-01")
     expect teams(crew.chief) == 1
-    id = card(crew.chief, "W-01").id
-    tab = crew.chief.open_tab("/sets/{id}")
+    tab = crew.chief.open_tab(set_address(crew.chief, "W-01"))
     tab.click("Return to service")
     expect teams(crew.chief) == 1
-    entry = copy crew.rafal.send(Server.history.of_set(id))[0]
+    entry = copy crew.rafal.send(Server.history.of_set(card(crew.rafal, "W-01").id))[0]
     expect entry.event is :restored and entry.effect == Effect { before: 1, after: 1 }
 
     tab.visit("/")

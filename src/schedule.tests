@@ -1,9 +1,8 @@
 import server/scenarios
 import ../share/readiness { Policy }
-import ./bench
 import ./brigade {
-  card, date_sets, interval_is, march, newest_entries, serviced_fasers, ten_fasers, wait_until,
-  record_repair, record_service, report, seen, sign_off, start_work, set_policy,
+  card, date_sets, interval_is, march, newest_entries, record_repair, record_service, report,
+  send_back, serviced_fasers, set_policy, sign_off, start_work, ten_fasers, wait_until,
 }
 import ./main { play }
 import ./models
@@ -124,7 +123,7 @@ test "a service that was sent back isn't assumed of the next record" {
     set_policy(crew.chief, Policy { team_size: 5, minimum: 1 })
     start_work(crew.marek, "W-01")
     record_service(crew.marek, "W-01")
-    crew.ola.send(Server.bench.send_back(seen(crew.ola, "W-01"), "The filter is the old one"))
+    send_back(crew.ola, "W-01")
     record_repair(crew.marek, "W-01")
     sign_off(crew.ola, "W-01")
     expect card(crew.rafal, "W-01").last_service == march(-25)

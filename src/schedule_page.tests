@@ -2,7 +2,8 @@
 import test_tabs { css }
 import server/scenarios
 import ./brigade {
-  card, date_sets, interval_is, march, newest_entries, serviced_fasers, teams, ten_fasers,
+  card, date_sets, interval_is, march, newest_entries, serviced_fasers, set_address, teams,
+  ten_fasers,
 }
 import ./main { play }
 import ./models
@@ -32,7 +33,7 @@ test "the chief sets an interval within its limits, and removes it" {
 test "a set's screen shows both dates, and only the chief can enter one" {
   play(() => {
     crew = ten_fasers()
-    address = "/sets/{card(crew.chief, "W-01").id}"
+    address = set_address(crew.chief, "W-01")
     expect not crew.marek.open_tab(address).is_visible("Enter last service")
     interval_is(crew.chief, 30)
     tab = crew.chief.open_tab(address)
@@ -124,7 +125,7 @@ test "so too for another model, and moving the set back doesn't undo it" {
     crew = serviced_fasers()
     _ = crew.chief.send(Server.models.add("BG4"))
     interval_is(crew.chief, 14, model: "BG4")
-    tab = crew.chief.open_tab("/sets/{card(crew.chief, "W-01").id}")
+    tab = crew.chief.open_tab(set_address(crew.chief, "W-01"))
     tab.click("Correct its entry")
     tab.type("Model", "BG4")
     tab.click("Save")

@@ -2,10 +2,9 @@
 import test_tabs { css }
 import server/scenarios { move_clock, wait }
 import ./account { signed_in }
-import ./bench
 import ./brigade {
-  Brigade, card, march, minimum_is, record_repair, record_service, seen, send_back, serviced_fasers,
-  sign_off, start_work, wait_until,
+  Brigade, card, march, minimum_is, record_repair, record_service, send_back, serviced_fasers,
+  sign_off, start_work, take_over, wait_until,
 }
 import ./main { play }
 import ./people { invited }
@@ -86,7 +85,7 @@ test "the day outlasts a reopening, a record without the tick and a take-over" {
     send_back(crew.marek, "W-01")
     record_repair(crew.marek, "W-01")
     send_back(crew.ola, "W-01")
-    piotr.send(Server.bench.take_over(seen(piotr, "W-01")))
+    take_over(piotr, "W-01")
     record_service(piotr, "W-01")
     sign_off(crew.ola, "W-01")
     expect card(crew.rafal, "W-01").due_on == march(31)

@@ -1,7 +1,7 @@
 // The register and a set's own screen, read back from the page.
 import test_tabs { css }
 import server/scenarios { becomes_true }
-import ./brigade { brigade, card, record_repair, report, sign_off, start_work }
+import ./brigade { brigade, record_repair, report, set_address, sign_off, start_work }
 import ./main { play }
 
 with scenarios, test_tabs
@@ -45,7 +45,7 @@ test "a set's history has each step, who took it and what it did to the teams" {
     start_work(crew.marek, "W-1")
     record_repair(crew.marek, "W-1", "New bag")
     sign_off(crew.ola, "W-1")
-    tab = crew.rafal.open_tab("/sets/{card(crew.rafal, "W-1").id}")
+    tab = crew.rafal.open_tab(set_address(crew.rafal, "W-1"))
     expect tab.texts(css(".history strong")) == [
       "Signed back in",
       "Work recorded",
@@ -63,10 +63,10 @@ test "a set's history has each step, who took it and what it did to the teams" {
 test "a routine service starts from the set's screen, unless it must wait" {
   play(() => {
     crew = brigade(w70: 7, bg4: 0, minimum: 1)
-    tab = crew.marek.open_tab("/sets/{card(crew.marek, "W-1").id}")
+    tab = crew.marek.open_tab(set_address(crew.marek, "W-1"))
     expect tab.is_visible("It's a spare. Taking it away would still leave 2 teams.")
     tab.click("Take for service: W-1")
-    tab.visit("/sets/{card(crew.marek, "W-2").id}")
+    tab.visit(set_address(crew.marek, "W-2"))
     expect tab.is_visible("Taking it away would leave 1 team in place of 2.")
     for number in ["W-3", "W-4", "W-5"] { start_work(crew.ola, number) }
     tab.reload()

@@ -2,21 +2,18 @@
 import test_tabs { css }
 import server/scenarios { TestClient, becomes_true, kill, start }
 import ./account { signed_in }
-import ./brigade { card, record_repair, report, seen, sign_off, start_work, teams, ten_fasers }
+import ./brigade {
+  card, record_repair, report, set_address, sign_off, start_work, take_over, teams, ten_fasers,
+}
 import ./main { play }
 import ./people { accept, id_of, send_invitation }
 import ./roles { Role }
-import ./bench
 import ./history
 
 with scenarios
 
 const last_signer = "You can't take it over, since no other mechanic could then sign it in."
 const stranded = "Nobody can sign it in until the chief appoints another mechanic."
-
-fn take_over(mechanic: TestClient) {
-  mechanic.send(Server.bench.take_over(seen(mechanic, "W-01")))
-}
 
 test "a take-over has to leave a signer, but a mechanic may take their own job back" {
   play(() => {
@@ -26,15 +23,15 @@ test "a take-over has to leave a signer, but a mechanic may take their own job b
     refusal = "W-01 can't be taken over, since no other mechanic could then sign it in."
     history = Server.history.of_set(card(crew.rafal, "W-01").id)
     logged = crew.rafal.send(history)
-    expect take_over(crew.ola) fails e and e.message == refusal
+    expect take_over(crew.ola, "W-01") fails e and e.message == refusal
     code = send_invitation(crew.chief, "Piotr", :mechanic)
-    expect take_over(crew.ola) fails e and e.message == refusal
+    expect take_over(crew.ola, "W-01") fails e and e.message == refusal
     expect crew.rafal.send(history) == logged
 
     piotr = accept("Piotr", code)
-    take_over(crew.ola)
-    expect take_over(piotr) fails e and e.message == refusal
-    take_over(crew.marek)
+    take_over(crew.ola, "W-01")
+    expect take_over(piotr, "W-01") fails e and e.message == refusal
+    take_over(crew.marek, "W-01")
     record_repair(crew.marek, "W-01")
     sign_off(piotr, "W-01")
     expect teams(crew.chief) == 2
@@ -46,7 +43,7 @@ test "the last possible signer is told why, in place of the button" with test_ta
     crew = ten_fasers()
     report(crew.rafal, "W-01", :unusable)
     start_work(crew.marek, "W-01")
-    address = each("/", "/sets/{card(crew.ola, "W-01").id}")
+    address = each("/", set_address(crew.ola, "W-01"))
     tab = crew.ola.open_tab(address)
     expect tab.is_visible(last_signer) and not tab.is_visible("Take over: W-01")
     expect not tab.is_visible(stranded) and not crew.rafal.open_tab(address).is_visible(last_signer)
@@ -62,7 +59,7 @@ test "everyone is told while nobody can sign a set in" with test_tabs {
     report(crew.rafal, "W-01", :unusable)
     start_work(crew.marek, "W-01")
     record_repair(crew.marek, "W-01")
-    tab = crew.rafal.open_tab(each("/", "/sets/{card(crew.rafal, "W-01").id}"))
+    tab = crew.rafal.open_tab(each("/", set_address(crew.rafal, "W-01")))
     expect not tab.is_visible(stranded)
     crew.chief.send(Server.people.set_disabled(id_of(crew.chief, "ola"), true))
     expect becomes_true(1s, () => tab.is_visible(stranded))
@@ -116,7 +113,7 @@ fn pick_up(edit plain: Plain, who: Who) {
     and who != holder
     and (plain.workers.has(who) or not taken.signers().is_empty())
   expect card(mechanic, "W-01").actions.has(:take_over) == may
-  expect (take_over(mechanic) fails _) != may
+  expect (take_over(mechanic, "W-01") fails _) != may
   if may {
     expect plain.is_stuck() or not taken.is_stuck()
     plain = taken

@@ -3,7 +3,7 @@ import server/scenarios { TestClient, move_clock, wait }
 import ../share/readiness { Minimum }
 import ./brigade {
   card, date_sets, due_fasers, fasers, interval_is, march, minimum_is, newest_entries,
-  record_service, report, seen, sign_off, start_work, teams, time_until, wait_until,
+  record_service, report, retire, sign_off, start_work, teams, time_until, wait_until,
 }
 import ./desk
 import ./main { play }
@@ -47,7 +47,7 @@ test "defects make no difference, but a set that's retired or in the workshop is
     crew = due_fasers()
     for number in ["W-03", "W-09"] { report(crew.rafal, number, each(:unusable, :minor)) }
     expect shown_to(crew.marek).sets.map(it => Text(it.number)) == ["W-02", "W-01", "W-03"]
-    _ = crew.chief.send(Server.register.retire(seen(crew.chief, "W-01"), "Lost"))
+    retire(crew.chief, "W-01")
     start_work(crew.ola, "W-02")
     wait_until("2027-03-09T09:00:00Z")
     expect shown_to(crew.marek).sets.map(it => Text(it.number)) == ["W-03", "W-04"]
@@ -183,8 +183,7 @@ test "none is taken if the sets, or what taking them does to the teams, have cha
     shown = shown_to(crew.marek)
     match each(Change.all) {
       :one_is_taken => start_work(crew.ola, "W-01")
-      :one_is_retired =>
-        _ = crew.chief.send(Server.register.retire(seen(crew.chief, "W-01"), "Lost"))
+      :one_is_retired => retire(crew.chief, "W-01")
       :one_is_reported => report(crew.rafal, "W-01", :minor)
       :one_falls_due => date_sets(crew.chief, ["W-09"], march(8 - 30))
       :a_day_passes => wait_until("2027-03-02T09:00:00Z")

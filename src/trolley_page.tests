@@ -3,11 +3,10 @@ import test_tabs { BrowserTab, css }
 import extra/data_table { Query }
 import server/scenarios { TestClient, becomes_true, wait }
 import ./brigade {
-  card, due_fasers, minimum_is, newest_entries, report, seen, start_work, wait_until,
+  card, due_fasers, minimum_is, newest_entries, report, retire, start_work, wait_until,
 }
 import ./history
 import ./main { play }
-import ./register
 
 with scenarios, test_tabs
 
@@ -90,7 +89,7 @@ test "if another mechanic takes one meanwhile, none is taken and the rest are sh
 test "the button goes when one due set is left, which can still be taken by its own" {
   play(() => {
     crew = due_fasers()
-    _ = crew.chief.send(Server.register.retire(seen(crew.chief, "W-01"), "Lost"))
+    retire(crew.chief, "W-01")
     tab = crew.marek.open_tab("/")
     tab.click(button)
     expect numbers(tab) == ["W-02", "W-03"]
