@@ -7,12 +7,11 @@ import ./account { mailed_code, signed_in }
 import ../share/condition { Severity }
 import ../share/readiness { Policy }
 import ./brigade {
-  Brigade, brigade, card, date_sets, interval_is, march, record_repair, report, retire, send_back,
-  set_policy, sign_off, start_work, take_over,
+  Brigade, add_model, add_sets, brigade, card, date_sets, interval_is, march, model_named,
+  record_repair, report, retire, send_back, set_policy, sign_off, start_work, take_over,
 }
 import ./main { play }
 import ./people { invited }
-import ./models
 import ./register { Details }
 import ./reset
 import ./trolley
@@ -127,28 +126,28 @@ fn set_up_users(name: Str) -> Customer {
 // Leaves a set at every stage, so that each route has one to work on.
 fn fill_workshop(name: Str, chief: TestClient, mechanic: TestClient, colleague: TestClient) {
   set_policy(chief, Policy { team_size: 1, minimum: 1 })
-  model_id = chief.send(Server.models.add("Model {name}"))
-  _ = chief.send(Server.register.add(model_id, "{name}-1..{name}-7"))
+  add_model(chief, "Model {name}")
+  add_sets(chief, "{name}-1..{name}-7", model: "Model {name}")
   for day in 0..=1 { date_sets(chief, ["{name}-6", "{name}-7"], march(day)) }
   start_work(mechanic, "{name}-1")
   for n in 2..=4 { start_work(colleague, "{name}-{n}") }
   for severity in Severity.all { report(mechanic, "{name}-3", severity) }
   for n in 3..=4 { record_repair(colleague, "{name}-{n}") }
   retire(chief, "{name}-5")
-  make_sets_overdue(name, chief, model_id)
+  make_sets_overdue(name, chief)
   take_due_sets(mechanic, "{name}-8")
 }
 
 // These changes only go through with what the chief was shown.
-fn make_sets_overdue(name: Str, chief: TestClient, model_id: Str) {
-  timed_id = chief.send(Server.models.add("Timed {name}"))
-  _ = chief.send(Server.register.add(timed_id, "{name}-8..{name}-9"))
+fn make_sets_overdue(name: Str, chief: TestClient) {
+  add_model(chief, "Timed {name}")
+  add_sets(chief, "{name}-8..{name}-9", model: "Timed {name}")
   date_sets(chief, ["{name}-7", "{name}-8"], march(-99))
   interval_is(chief, 14, model: "Timed {name}")
   date_sets(chief, ["{name}-9"], march(-99))
   set = card(chief, "{name}-7")
-  (was, moved) =
-    (Details { number: set.number, model_id }, Details { number: set.number, model_id: timed_id })
+  was = Details { number: set.number, model_id: set.model_id }
+  moved = Details { ..was, model_id: model_named(chief, "Timed {name}").id }
   shown = chief.send(Server.register.preview_correction(set.id, moved))
   _ = chief.send(Server.register.correct(set.id, shown, Edit.of(was, moved)))
 }

@@ -3,12 +3,11 @@ import test_tabs { css }
 import extra/data_table { Query }
 import server/scenarios { TestClient }
 import ./account { signed_in }
-import ./brigade { ten_fasers, teams }
+import ./brigade { add_model, add_sets, teams, ten_fasers }
 import ./main { play }
 import ./cards
 import ./history
 import ./models
-import ./register
 
 with scenarios, test_tabs
 
@@ -19,7 +18,8 @@ fn set_counts(chief: TestClient) -> List<Int> {
 test "with several models, the chief picks one for each batch" {
   play(() => {
     chief = ten_fasers().chief
-    _ = chief.send(Server.register.add(chief.send(Server.models.add("BioPak 240R")), "B-1..B-3"))
+    add_model(chief, "BioPak 240R")
+    add_sets(chief, "B-1..B-3", model: "BioPak 240R")
     tab = chief.open_tab("/brigade")
     expect tab.value("Model") == ""
     tab.type("Model", "Faser W-70")
@@ -59,7 +59,7 @@ test "the chief sees each number before it's saved, and can go back to correct t
 test "a batch that's been added isn't offered again after a reload or Back" {
   play(() => {
     chief = ten_fasers().chief
-    _ = chief.send(Server.models.add("BioPak 240R"))
+    add_model(chief, "BioPak 240R")
     tab = chief.open_tab("/brigade")
     tab.type("Model", "Faser W-70")
     tab.type("Numbers", "W-11..W-210")
@@ -84,7 +84,7 @@ test "a number that's taken while the question is open stops the whole batch" {
     tab = chief.open_tab("/brigade")
     tab.type("Numbers", "W-11, W-12")
     tab.click("Add sets")
-    _ = chief.send(Server.register.add(chief.send(Server.models.list())[0].id, "W-12"))
+    add_sets(chief, "W-12")
     tab.click("Confirm")
     expect tab.has_text(css("dialog"), "Two sets can't both be W-12.") and set_counts(chief) == [11]
     tab.click("Go back")
@@ -114,7 +114,7 @@ type Batches = List<Batch> where it.size <= 5
 fn play_batches(batches: [Batch]) {
   play(() => {
     chief = signed_in("chief")
-    _ = chief.send(Server.models.add("Faser"))
+    add_model(chief, "Faser")
     tab = chief.open_tab("/brigade")
     var brands: List<Brand> = [:faser], picked: Brand? = none, saved = List<Text>()
     for i, batch in batches {

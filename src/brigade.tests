@@ -12,7 +12,7 @@ import ./breathing_set { Note }
 import ./cards { SetCard, Sight }
 import ./desk
 import ./history
-import ./models { ModelName }
+import ./models { Model, ModelName }
 import ./people { invited }
 import ./policy
 import ./register
@@ -27,10 +27,8 @@ pub fn brigade(w70: Int, bg4: Int, minimum: Minimum) -> Brigade {
   chief = signed_in("chief")
   set_policy(chief, Policy { team_size: 3, minimum })
   for (name, prefix, count) in [("W-70", "W", w70), ("BG4", "D", bg4)] {
-    model_id = chief.send(Server.models.add(ModelName.of(name) else never))
-    if count > 0 {
-      _ = chief.send(Server.register.add(model_id, "{prefix}-1..{prefix}-{count}"))
-    }
+    add_model(chief, name)
+    if count > 0 { add_sets(chief, "{prefix}-1..{prefix}-{count}", model: name) }
   }
 
   with_crew(chief)
@@ -39,7 +37,8 @@ pub fn brigade(w70: Int, bg4: Int, minimum: Minimum) -> Brigade {
 // W-01 to W-10 are Faser W-70s. They make two teams of five, which is just the minimum.
 pub fn ten_fasers() -> Brigade {
   chief = signed_in("chief")
-  _ = chief.send(Server.register.add(chief.send(Server.models.add("Faser W-70")), "W-01..W-10"))
+  add_model(chief, "Faser W-70")
+  add_sets(chief, "W-01..W-10")
   with_crew(chief)
 }
 
@@ -58,8 +57,9 @@ pub fn serviced_fasers() -> Brigade {
 pub fn due_fasers() -> Brigade {
   crew = ten_fasers()
   chief = crew.chief
-  _ = chief.send(Server.register.add(card(chief, "W-01").model_id, "W-11..W-13"))
-  _ = chief.send(Server.register.add(chief.send(Server.models.add("BG 4")), "D-01..D-05"))
+  add_sets(chief, "W-11..W-13")
+  add_model(chief, "BG 4")
+  add_sets(chief, "D-01..D-05", model: "BG 4")
   interval_is(chief, 30)
   date_sets(chief, ["W-02"], march(5 - 30))
   date_sets(chief, ["W-01", "W-03"], march(8 - 30))
@@ -76,13 +76,26 @@ pub fn fasers(first: Int, last: Int) -> List<Text> {
   List.filled_by(last - first + 1, i => "W-{(first + i).zero_pad(2)}")
 }
 
-fn with_crew(chief: TestClient) -> Brigade {
+pub fn with_crew(chief: TestClient) -> Brigade {
   Brigade {
     chief,
     rafal: invited("Rafal").0,
     marek: invited("Marek", :mechanic).0,
     ola: invited("Ola", :mechanic).0,
   }
+}
+
+pub fn add_model(chief: TestClient, name: Str) {
+  _ = chief.send(Server.models.add(ModelName.of(name) else never))
+}
+
+pub fn model_named(chief: TestClient, name: Str) -> Model {
+  all_models = chief.send(Server.models.list())
+  copy (all_models.first_where(it => it.name == name) else panic("there's no such model"))
+}
+
+pub fn add_sets(chief: TestClient, numbers: Str, model: Str = "Faser W-70") {
+  _ = chief.send(Server.register.add(model_named(chief, model).id, numbers))
 }
 
 pub fn set_policy(chief: TestClient, new: Policy) {
@@ -170,7 +183,7 @@ pub fn time_until(moment: Str) -> Duration {
 }
 
 pub fn interval_is(chief: TestClient, interval: Interval?, model: Str = "Faser W-70") {
-  saved = chief.send(Server.models.list()).first_where(it => it.name == model) else never
+  saved = model_named(chief, model)
   shown = chief.send(Server.schedule.preview_interval(saved.id, interval))
   _ = chief.send(Server.schedule.set_interval(saved.id, shown, Edit.of(saved.interval, interval)))
 }

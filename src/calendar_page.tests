@@ -2,12 +2,10 @@
 import test_tabs { css }
 import server/scenarios { becomes_true, move_clock, wait }
 import ./brigade {
-  brigade, card, date_sets, interval_is, march, minimum_is, record_repair, record_service, report,
-  retire, serviced_fasers, sign_off, start_work, time_until, wait_until,
+  add_model, add_sets, brigade, card, date_sets, interval_is, march, minimum_is, record_repair,
+  record_service, report, retire, serviced_fasers, sign_off, start_work, time_until, wait_until,
 }
 import ./main { play }
-import ./models
-import ./register
 
 with scenarios, test_tabs
 
@@ -19,7 +17,7 @@ test "a set is a minor job from seven days before its date, and waits like any o
     expect tab.texts(css("#minor .service")) == ["Service due · It counts through Mar 5, 2027"]
     expect start_work(crew.marek, "W-01") fails e and e.message.contains("must wait")
 
-    _ = crew.chief.send(Server.register.add(card(crew.chief, "W-01").model_id, "W-11"))
+    add_sets(crew.chief, "W-11")
     expect becomes_true(1s, () => tab.is_visible("Take to bench: W-01"))
     expect tab.texts(css("#undated a")) == ["W-11"] and tab.is_visible("W-11: Ready")
     tab.close()
@@ -60,10 +58,9 @@ test "in each group of minor jobs, those that are due soon come first, earliest 
 test "minor jobs that must wait are one group, whether or not they'd cost a team" {
   play(() => {
     crew = serviced_fasers()
-    _ = crew.chief.send(Server.register.add(card(crew.chief, "W-01").model_id, "W-11"))
-    _ = crew.chief.send(
-      Server.register.add(crew.chief.send(Server.models.add("BG 4")), "D-01..D-05")
-    )
+    add_sets(crew.chief, "W-11")
+    add_model(crew.chief, "BG 4")
+    add_sets(crew.chief, "D-01..D-05", model: "BG 4")
     interval_is(crew.chief, 30, model: "BG 4")
     date_sets(crew.chief, ["D-01"], march(1 - 30))
     report(crew.rafal, "W-09", :minor)

@@ -2,11 +2,10 @@ import test_tabs { css }
 import server/scenarios { becomes_true }
 import ./account { signed_in }
 import ./brigade {
-  card, date_sets, fasers, march, minimum_is, record_service, report, serviced_fasers, start_work,
-  wait_until,
+  add_sets, date_sets, fasers, march, minimum_is, record_service, report, serviced_fasers,
+  start_work, wait_until,
 }
 import ./main { play }
-import ./register
 
 with scenarios
 
@@ -34,7 +33,7 @@ test "the desk warns of the first day below the minimum, and names the sets" wit
       "Running out by then: W-01",
     ]
 
-    _ = crew.chief.send(Server.register.add(card(crew.chief, "W-01").model_id, "W-11"))
+    add_sets(crew.chief, "W-11")
     expect becomes_true(1s, () => tab.has_text(css(".shortfall"), "from Mar 23, 2027."))
     expect tab.texts(css(".shortfall b")) == fasers(1, 10)
     minimum_is(crew.chief, each(0, 3))

@@ -2,8 +2,8 @@ import test_tabs { css }
 import server/scenarios
 import ./account { signed_in }
 import ./brigade {
-  brigade, card, record_repair, report, retire, retire_and_return, set_address, sign_off,
-  start_work, teams, ten_fasers,
+  add_model, add_sets, brigade, card, record_repair, report, retire, retire_and_return, set_address,
+  sign_off, start_work, teams, ten_fasers,
 }
 import ./history
 import ./main { play }
@@ -15,7 +15,7 @@ with scenarios
 test "the chief adds sets by the run, and none if a number is taken" with test_tabs {
   play(() => {
     chief = signed_in("chief")
-    _ = (chief.send(Server.models.add("BG4")), chief.send(Server.models.add("W-70")))
+    for name in ["BG4", "W-70"] { add_model(chief, name) }
     tab = chief.open_tab("/brigade")
     tab.type("Model", "W-70")
     tab.type("Numbers", "W-01..W-06, W-09")
@@ -48,7 +48,7 @@ test "a set needs a model, which can then no longer be removed" with test_tabs {
   play(() => {
     chief = signed_in("chief")
     (bg4, w70) = (chief.send(Server.models.add("BG4")), chief.send(Server.models.add("W-70")))
-    _ = chief.send(Server.register.add(w70, "W-01"))
+    add_sets(chief, "W-01", model: "W-70")
     tab = chief.open_tab("/brigade")
     tab.click("Remove BG4")
     expect tab.texts(css(".models strong")) == ["W-70"] and not tab.is_visible("Remove W-70")
@@ -161,9 +161,8 @@ test "a correction that's out of date doesn't undo a newer one" {
 test "a set can't be added again with a no-break space, as when it's pasted from a list" {
   play(() => {
     crew = brigade(w70: 1, bg4: 0, minimum: 0)
-    model_id = card(crew.chief, "W-1").model_id
-    _ = crew.chief.send(Server.register.add(model_id, "KW 7"))
-    expect crew.chief.send(Server.register.add(model_id, "KW\u{a0}7")) fails e
+    add_sets(crew.chief, "KW 7", model: "W-70")
+    expect add_sets(crew.chief, "KW\u{a0}7", model: "W-70") fails e
       and e.message == "Two sets can't both be KW 7."
     expect teams(crew.chief) == 0
   })

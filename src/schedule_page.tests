@@ -2,11 +2,10 @@
 import test_tabs { css }
 import server/scenarios
 import ./brigade {
-  card, date_sets, interval_is, march, newest_entries, serviced_fasers, set_address, teams,
-  ten_fasers,
+  add_model, card, date_sets, interval_is, march, newest_entries, serviced_fasers, set_address,
+  teams, ten_fasers,
 }
 import ./main { play }
-import ./models
 
 with scenarios, test_tabs
 
@@ -123,7 +122,7 @@ test "so too for an early date" {
 test "so too for another model, and moving the set back doesn't undo it" {
   play(() => {
     crew = serviced_fasers()
-    _ = crew.chief.send(Server.models.add("BG4"))
+    add_model(crew.chief, "BG4")
     interval_is(crew.chief, 14, model: "BG4")
     tab = crew.chief.open_tab(set_address(crew.chief, "W-01"))
     tab.click("Correct its entry")

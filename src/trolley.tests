@@ -2,12 +2,11 @@
 import server/scenarios { TestClient, move_clock, wait }
 import ../share/readiness { Minimum }
 import ./brigade {
-  card, date_sets, due_fasers, fasers, interval_is, march, minimum_is, newest_entries,
+  add_sets, card, date_sets, due_fasers, fasers, interval_is, march, minimum_is, newest_entries,
   record_service, report, retire, sign_off, start_work, teams, time_until, wait_until,
 }
 import ./desk
 import ./main { play }
-import ./register
 
 with scenarios
 
@@ -35,7 +34,7 @@ test "a set is due from seven days before its date in Poland, and the earliest c
 test "ties go by number, as people count, and another model's sets aren't shown" {
   play(() => {
     crew = due_fasers()
-    _ = crew.chief.send(Server.register.add(card(crew.chief, "W-01").model_id, "A-10, A-9"))
+    add_sets(crew.chief, "A-10, A-9")
     interval_is(crew.chief, 30, model: "BG 4")
     date_sets(crew.chief, ["A-10", "A-9", "D-01"], march(8 - 30))
     expect shown_to(crew.marek).summary() == "W-02 A-9 A-10 W-01 W-03 4>3"
