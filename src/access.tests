@@ -1,5 +1,6 @@
 import calls { Edit }
 import test_tabs
+import time { Date }
 import server/access_test { Customer }
 import server/scenarios { Reply, TestClient, anonymous, checkpoint }
 import server/two_worlds
@@ -7,7 +8,7 @@ import ./account { mailed_code, signed_in }
 import ../share/condition { Severity }
 import ../share/readiness { Policy }
 import ./brigade {
-  Brigade, add_model, add_sets, brigade, card, date_sets, interval_is, march, model_named,
+  Brigade, add_model, add_sets, brigade, card, date_sets, february, interval_is, march, model_named,
   record_repair, report, retire, send_back, set_policy, sign_off, start_work, take_over,
 }
 import ./main { play }
@@ -58,7 +59,7 @@ test "nor can anyone else tell the address of a mechanic who has been at work" w
       record_repair(crew.ola, "W-2")
       send_back(crew.ola, "W-2")
       interval_is(crew.chief, 14, model: "W-70")
-      date_sets(crew.chief, ["W-1", "W-3"], march(-10))
+      date_sets(crew.chief, ["W-1", "W-3"], february(18))
       take_due_sets(crew.ola, "W-1")
     },
     except: ["POST /_calls/account/sign_in"],
@@ -128,7 +129,7 @@ fn fill_workshop(name: Str, chief: TestClient, mechanic: TestClient, colleague: 
   set_policy(chief, Policy { team_size: 1, minimum: 1 })
   add_model(chief, "Model {name}")
   add_sets(chief, "{name}-1..{name}-7", model: "Model {name}")
-  for day in 0..=1 { date_sets(chief, ["{name}-6", "{name}-7"], march(day)) }
+  for day in [february(28), march(1)] { date_sets(chief, ["{name}-6", "{name}-7"], day) }
   start_work(mechanic, "{name}-1")
   for n in 2..=4 { start_work(colleague, "{name}-{n}") }
   for severity in Severity.all { report(mechanic, "{name}-3", severity) }
@@ -140,11 +141,12 @@ fn fill_workshop(name: Str, chief: TestClient, mechanic: TestClient, colleague: 
 
 // These changes only go through with what the chief was shown.
 fn make_sets_overdue(name: Str, chief: TestClient) {
+  long_ago = Date { year: 2026, month: 11, day: 21 }
   add_model(chief, "Timed {name}")
   add_sets(chief, "{name}-8..{name}-9", model: "Timed {name}")
-  date_sets(chief, ["{name}-7", "{name}-8"], march(-99))
+  date_sets(chief, ["{name}-7", "{name}-8"], long_ago)
   interval_is(chief, 14, model: "Timed {name}")
-  date_sets(chief, ["{name}-9"], march(-99))
+  date_sets(chief, ["{name}-9"], long_ago)
   set = card(chief, "{name}-7")
   was = Details { number: set.number, model_id: set.model_id }
   moved = Details { ..was, model_id: model_named(chief, "Timed {name}").id }

@@ -46,8 +46,8 @@ pub fn ten_fasers() -> Brigade {
 pub fn serviced_fasers() -> Brigade {
   crew = ten_fasers()
   interval_is(crew.chief, 30)
-  date_sets(crew.chief, fasers(1, 1), march(-25))
-  date_sets(crew.chief, fasers(2, 10), march(-8))
+  date_sets(crew.chief, fasers(1, 1), february(3))
+  date_sets(crew.chief, fasers(2, 10), february(20))
   crew
 }
 
@@ -61,10 +61,10 @@ pub fn due_fasers() -> Brigade {
   add_model(chief, "BG 4")
   add_sets(chief, "D-01..D-05", model: "BG 4")
   interval_is(chief, 30)
-  date_sets(chief, ["W-02"], march(5 - 30))
-  date_sets(chief, ["W-01", "W-03"], march(8 - 30))
-  date_sets(chief, ["W-04"], march(9 - 30))
-  date_sets(chief, fasers(5, 13), march(22 - 30))
+  make_due(chief, ["W-02"], march(5))
+  make_due(chief, ["W-01", "W-03"], march(8))
+  make_due(chief, ["W-04"], march(9))
+  make_due(chief, fasers(5, 13), march(22))
   crew
 }
 
@@ -171,10 +171,11 @@ pub fn retire_and_return(chief: TestClient, number: Str) {
 
 // ## The service calendar
 
-// Scenes start on 1 March 2027. This counts on into April, and back into February.
-pub fn march(day: Int) -> Date {
-  Date { year: 2027, month: 3, day: 1 }.plus_days(day - 1) else never
-}
+// Scenes start on 1 March 2027.
+pub fn january(day: Int) -> Date { Date { year: 2027, month: 1, day } }
+pub fn february(day: Int) -> Date { Date { year: 2027, month: 2, day } }
+pub fn march(day: Int) -> Date { Date { year: 2027, month: 3, day } }
+pub fn april(day: Int) -> Date { Date { year: 2027, month: 4, day } }
 
 pub fn wait_until(moment: Str) { wait(time_until(moment)) }
 
@@ -194,6 +195,11 @@ pub fn date_sets(chief: TestClient, numbers: [Text], day: Date) {
     .map(it => Dated { id: it.id, last_service: it.last_service, times_dated: it.times_dated })
   shown = chief.send(Server.schedule.preview_last_service(sets, day))
   chief.send(Server.schedule.set_last_service(sets, day, shown))
+}
+
+// Enters the last service that makes them due on that day, with an interval of 30 days.
+pub fn make_due(chief: TestClient, numbers: [Text], day: Date) {
+  date_sets(chief, numbers, day.plus_days(-30) else never)
 }
 
 // The end of the log, in the order that it was written.

@@ -3,9 +3,9 @@ import extra/data_table { Query }
 import server/scenarios { TestClient, kill, move_clock, set_disk_fault, start, wait }
 import ./account { signed_in }
 import ./brigade {
-  card, date_sets, fasers, interval_is, march, minimum_is, newest_entries, record_repair,
-  record_service, report, restore, retire, send_back, serviced_fasers, sign_off, start_work, teams,
-  time_until, wait_until,
+  april, card, date_sets, fasers, february, interval_is, march, minimum_is, newest_entries,
+  record_repair, record_service, report, restore, retire, send_back, serviced_fasers, sign_off,
+  start_work, teams, time_until, wait_until,
 }
 import ./desk
 import ./history { LogRow }
@@ -36,7 +36,7 @@ test "a set is overdue at Polish midnight, until its service has a second signat
     wait_until("2027-03-07T09:00:00Z")
     expect teams(crew.rafal) == 1
     sign_off(crew.ola, "W-01")
-    expect teams(crew.rafal) == 2 and card(crew.rafal, "W-01").due_on == march(36)
+    expect teams(crew.rafal) == 2 and card(crew.rafal, "W-01").due_on == april(5)
     expect date_sets(crew.chief, ["W-01"], march(1)) fails e and e.kind is :invalid
     expect lapses(crew.rafal).size == 1
   })
@@ -75,10 +75,10 @@ test "a set becomes overdue on the bench too" {
     expect newest_entries(crew.rafal, 1) == ["Service overdue|W-01|It was due on 5 March 2027||1>1"]
     if each(true, false) {
       sign_off(crew.ola, "W-01")
-      expect teams(crew.rafal) == 2 and card(crew.rafal, "W-01").due_on == march(35)
+      expect teams(crew.rafal) == 2 and card(crew.rafal, "W-01").due_on == april(4)
     } else {
       send_back(crew.ola, "W-01")
-      expect card(crew.rafal, "W-01").last_service == march(-25)
+      expect card(crew.rafal, "W-01").last_service == february(3)
     }
   })
 }

@@ -2,8 +2,9 @@
 import test_tabs { css }
 import server/scenarios { becomes_true, move_clock, wait }
 import ./brigade {
-  add_model, add_sets, brigade, card, date_sets, interval_is, march, minimum_is, record_repair,
-  record_service, report, retire, serviced_fasers, sign_off, start_work, time_until, wait_until,
+  add_model, add_sets, brigade, card, date_sets, interval_is, make_due, march, minimum_is,
+  record_repair, record_service, report, retire, serviced_fasers, sign_off, start_work, time_until,
+  wait_until,
 }
 import ./main { play }
 
@@ -47,7 +48,7 @@ test "in each group of minor jobs, those that are due soon come first, earliest 
     for model in ["W-70", "BG4"] { interval_is(crew.chief, 30, model: model) }
     for number in ["D-1", "W-1", "W-2"] { report(crew.rafal, number, :minor) }
     for (number, due) in [("W-1", 9), ("W-2", 8), ("W-3", 3), ("D-2", 2), ("D-3", 1)] {
-      date_sets(crew.chief, [number], march(due - 30))
+      make_due(crew.chief, [number], march(due))
     }
 
     expect crew.rafal.open_tab("/").texts(css("#minor h3"))
@@ -62,7 +63,7 @@ test "minor jobs that must wait are one group, whether or not they'd cost a team
     add_model(crew.chief, "BG 4")
     add_sets(crew.chief, "D-01..D-05", model: "BG 4")
     interval_is(crew.chief, 30, model: "BG 4")
-    date_sets(crew.chief, ["D-01"], march(1 - 30))
+    make_due(crew.chief, ["D-01"], march(1))
     report(crew.rafal, "W-09", :minor)
     for (minimum, listed, waiting) in [
       (4, "D-01 W-01 W-09", "D-01 W-01 W-09"),

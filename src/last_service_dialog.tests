@@ -2,8 +2,8 @@
 import test_tabs { BrowserTab, css }
 import server/scenarios { TestClient, wait }
 import ./brigade {
-  card, date_sets, fasers, march, minimum_is, newest_entries, record_service, report,
-  retire_and_return, serviced_fasers, set_address, sign_off, start_work,
+  card, date_sets, fasers, february, january, march, minimum_is, newest_entries, record_service,
+  report, retire_and_return, serviced_fasers, set_address, sign_off, start_work,
 }
 import ./calendar { in_words }
 import ./main { play }
@@ -33,7 +33,7 @@ test "a date that another chief saves meanwhile is only replaced once it has bee
     other = invited("Ewa", :chief).0
     tab = if each(true, false) { tick_ready_sets(crew.chief, 1) } else { set_screen(crew.chief) }
     open_dialog(tab, "2027-03-01")
-    date_sets(other, ["W-02"], march(-20))
+    date_sets(other, ["W-02"], february(8))
     wait(each(1m, 0s))
     tab.click("Save date")
     expect card(crew.rafal, "W-02").due_on == march(10)
@@ -71,13 +71,13 @@ test "a date that changes while the chief is confirming stops just that save" {
     tab = set_screen(crew.chief)
     open_dialog(tab, "2027-01-20")
     tab.click("Save date")
-    date_sets(other, ["W-02"], march(-20))
+    date_sets(other, ["W-02"], february(8))
     tab.click("Confirm")
     expect tab.has_text(css(".form-error"), "W-02 has changed to 8 February 2027")
-    expect card(crew.rafal, "W-02").last_service == march(-20)
+    expect card(crew.rafal, "W-02").last_service == february(8)
     tab.click("Save date")
     tab.click("Confirm")
-    expect card(crew.rafal, "W-02").last_service == march(-39)
+    expect card(crew.rafal, "W-02").last_service == january(20)
   })
 }
 
@@ -97,7 +97,7 @@ test "a service that's signed in meanwhile is told of, and is never replaced" {
     }
 
     expect ["W-02", "W-03"].map(it => card(crew.rafal, it).last_service)
-      == [some(march(1)), march(-8)]
+      == [some(march(1)), february(20)]
   })
 }
 
@@ -124,11 +124,11 @@ fn play_dialog(is_from_list: Bool, steps: [Step]) {
     tab = if is_from_list { tick_ready_sets(crew.chief, ticked) } else { set_screen(crew.chief) }
     open_dialog(tab, "2027-03-01")
 
-    var dates = List.filled(4, march(-8)), untold = Set<Text>()
+    var dates = List.filled(4, february(20)), untold = Set<Text>()
     for step in steps + [Step.press_save, :press_save] {
       match step {
         :enter_date(which, days_ago) => {
-          day = march(-8 - days_ago)
+          day = february(20 - days_ago)
           date_sets(other, [numbers[which]], day)
           if which < ticked and day != dates[which] { untold.add(numbers[which]) }
           dates[which] = day

@@ -2,7 +2,7 @@ import test_tabs { css }
 import server/scenarios { becomes_true }
 import ./account { signed_in }
 import ./brigade {
-  add_sets, date_sets, fasers, march, minimum_is, record_service, report, serviced_fasers,
+  add_sets, april, date_sets, fasers, march, minimum_is, record_service, report, serviced_fasers,
   start_work, wait_until,
 }
 import ./main { play }
@@ -60,7 +60,7 @@ test "it reaches the thirtieth day, and no further" {
     date_sets(crew.chief, fasers(1, 10), march(1))
     expect crew.rafal.send(Server.outlook.ahead()).shortfall is none
     wait_until("2027-03-01T23:00:00Z")
-    expect crew.rafal.send(Server.outlook.ahead()).shortfall?.day == march(32)
+    expect crew.rafal.send(Server.outlook.ahead()).shortfall?.day == april(1)
   })
 }
 

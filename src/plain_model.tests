@@ -1,5 +1,6 @@
 // Plays generated shifts against the real server and against a slow, plain account of the brief. It
 // shares no code with the server, so that one slip can't be in both.
+import time { Date }
 import extra/data_table { Query }
 import server/scenarios { TestClient, wait }
 import ../share/readiness { Policy }
@@ -37,6 +38,9 @@ type Step =
 
 const numbers: [Str] = ["W-1", "W-2", "W-3", "W-4", "D-1", "D-2", "D-3"]
 
+// The plain account numbers its days from 1 March, which is day 1.
+fn date_of(day: Int) -> Date { march(1).plus_days(day - 1) else never }
+
 data PlainSet {
   is_broken: Bool = false,
   is_retired: Bool = false,
@@ -44,7 +48,7 @@ data PlainSet {
   is_recorded: Bool = false,
   broke_since_record: Bool = false,
   interval: Int? = none,
-  last_service: Int? = none,  // Days are those of March.
+  last_service: Int? = none,
   recorded_service: Int? = none,
   service_days: List<Int> = [],  // of each record that included it, since the set left the rack
   is_serviced_here: Bool = false,
@@ -126,7 +130,7 @@ fn take_due_sets(edit plain: Plain, mechanic: TestClient, who: Who, which: Which
   expect shown.sets.size == due.size
   for n, (date, i) in due {
     row = shown.sets[n]
-    expect row.number == numbers[i] and row.due_on == march(date)
+    expect row.number == numbers[i] and row.due_on == date_of(date)
     expect row.is_overdue == plain.sets[i].is_overdue and row.must_wait == plain.must_wait(i)
     if not plain.must_wait(i) { plain.sets[i].workers.push(who) }
   }
@@ -227,7 +231,7 @@ fn apply(edit plain: Plain, crew: Brigade, mechanics: [TestClient], step: Step) 
     }
     :set_date(which, n) => {
       (day, is_locked) = (plain.today - 3 * n, plain.sets[which].is_serviced_here)
-      expect (date_sets(crew.chief, [numbers[which]], march(day)) fails _) == is_locked
+      expect (date_sets(crew.chief, [numbers[which]], date_of(day)) fails _) == is_locked
       if not is_locked { plain.sets[which].last_service = day }
     }
     :set_minimum(n) => plain.minimum = n % 4
@@ -254,9 +258,9 @@ fn compare(plain: Plain, viewer: TestClient) {
     moved = PlainSet { is_broken: set.is_fit() or not set.comes_back(plain.today) }
     expect card.status.counts == set.is_fit() and card.must_wait == plain.must_wait(which)
     expect (card.effect.before, card.effect.after) == (teams, plain.teams_if(which, moved))
-    expect card.due_on == set.due().map(due => march(due))
+    expect card.due_on == set.due().map(due => date_of(due))
       and (card.overdue is not none) == set.is_overdue
-    expect card.job?.first_serviced_on == set.service_days.min().map(day => march(day))
+    expect card.job?.first_serviced_on == set.service_days.min().map(day => date_of(day))
     is_soon = set.is_fit() and set.due() is some(due) and due - 7 <= plain.today
     expect today.minor_jobs.any(job => job.card.id == card.id and job.card.is_due_soon) == is_soon
     expect today.undated.has(card) == (set.interval is not none and set.last_service is none)
@@ -277,7 +281,7 @@ fn compare_outlook(plain: Plain, viewer: TestClient) {
   var eve = copy plain, warned: Int? = none
   for n, shown in forecast.days {
     later = plain.on_day(plain.today + n)
-    expect shown.day == march(later.today) and shown.teams == later.teams()
+    expect shown.day == date_of(later.today) and shown.teams == later.teams()
     for which, number in numbers {
       expect shown.stopping.any(it => it.number == number)
         == (eve.sets[which].is_fit() and not later.sets[which].is_fit())
@@ -287,7 +291,7 @@ fn compare_outlook(plain: Plain, viewer: TestClient) {
     eve = later
   }
 
-  expect forecast.shortfall?.day == warned.map(day => march(day))
+  expect forecast.shortfall?.day == warned.map(day => date_of(day))
 }
 
 // The repairs are in the order that NOTES.md gives, ages aside. Each relies on just those sets in

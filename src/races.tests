@@ -14,6 +14,7 @@ import server/scenarios { TestClient }
 import ./account { signed_in }
 import ./bench
 import ./breathing_set { BreathingSet }
+import ./brigade { february }
 import ./calendar
 import ./cards { SetCard, Sight }
 import ./logbook
@@ -185,7 +186,7 @@ test "a date that the chief enters as a service is signed in never replaces that
     (chief, marek, ola) = (signed_in("chief"), signed_in("marek"), signed_in("ola"))
     _ = marek.send(Server.bench.start(seen(marek, "W-1")))
     marek.send(Server.bench.record(seen(marek, "W-1"), [], "Serviced", true))
-    (sight, on_paper) = (seen(ola, "W-1"), Date { year: 2027, month: 2, day: 3 })
+    (sight, on_paper) = (seen(ola, "W-1"), february(3))
     replies = simulate(only: [], () => tasks.map_index(2, i => if i == 0 {
       ola.post_call(Server.bench.sign_in(sight))
     } else {
@@ -206,7 +207,7 @@ test "a date that the chief enters as a service is signed in never replaces that
 test "of two dates that are entered for a set together, the second is refused, and told the first" {
   race(w70: 10, bg4: 0, () => {
     (chief, sets) = (signed_in("chief"), [Dated { id: "W-1", last_service: none, times_dated: 0 }])
-    days = [Date { year: 2027, month: 2, day: 8 }, Date { year: 2027, month: 2, day: 9 }]
+    days = [february(8), february(9)]
     replies = simulate(only: [], () => {
       tasks.map_index(
         2,
@@ -244,7 +245,7 @@ fn make_sets_due(chief: TestClient) {
     sets =
       List.filled_by(3, i => Dated { id: "{model_id}-{i + 1}", last_service: none, times_dated: 0 })
     _ = chief.send(Server.schedule.set_interval(model_id, none, Edit.of(none, 30)))
-    chief.send(Server.schedule.set_last_service(sets, Date { year: 2027, month: 2, day: 3 }, none))
+    chief.send(Server.schedule.set_last_service(sets, february(3), none))
   }
 }
 

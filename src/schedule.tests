@@ -1,8 +1,9 @@
 import server/scenarios
 import ../share/readiness { Policy }
 import ./brigade {
-  card, date_sets, interval_is, march, newest_entries, record_repair, record_service, report,
-  send_back, serviced_fasers, set_policy, sign_off, start_work, ten_fasers, wait_until,
+  april, card, date_sets, february, interval_is, march, newest_entries, record_repair,
+  record_service, report, send_back, serviced_fasers, set_policy, sign_off, start_work, ten_fasers,
+  wait_until,
 }
 import ./main { play }
 import ./models
@@ -12,12 +13,12 @@ with scenarios
 test "a set is due an interval after its last service, and both are logged, old and new" {
   play(() => {
     crew = ten_fasers()
-    date_sets(crew.chief, ["W-01", "W-02"], march(-8))
+    date_sets(crew.chief, ["W-01", "W-02"], february(20))
     expect card(crew.rafal, "W-01").due_on is none
     interval_is(crew.chief, 30)
-    date_sets(crew.chief, ["W-01", "W-02"], march(-8))
+    date_sets(crew.chief, ["W-01", "W-02"], february(20))
     interval_is(crew.chief, 30)
-    date_sets(crew.chief, ["W-01"], march(-25))
+    date_sets(crew.chief, ["W-01"], february(3))
     expect ["W-01", "W-02", "W-03"].map(it => card(crew.rafal, it).due_on)
       == [some(march(5)), march(22), none]
 
@@ -73,14 +74,14 @@ test "a batch that's out of date for one set changes none" {
     chief = serviced_fasers().chief
     sets = ["W-02", "W-01"].map(it => Dated {
       id: card(chief, it).id,
-      last_service: march(-8),
+      last_service: february(20),
       times_dated: 1,
     })
 
     expect chief.send(Server.schedule.set_last_service(sets, march(1), none)) fails e
       and e.message
         == "Nothing was saved. The last service of W-01 has changed to 3 February 2027 since you saw it."
-    expect card(chief, "W-02").last_service == march(-8)
+    expect card(chief, "W-02").last_service == february(20)
   })
 }
 
@@ -102,10 +103,10 @@ test "an early service counts from the day of its record, once it's signed in" {
     wait_until("2027-03-01T23:30:00Z")
     record_service(crew.marek, "W-02")
     wait_until("2027-03-04T09:00:00Z")
-    expect card(crew.rafal, "W-02").last_service == march(-8)
+    expect card(crew.rafal, "W-02").last_service == february(20)
     sign_off(crew.ola, "W-02")
     set = card(crew.rafal, "W-02")
-    expect set.last_service == march(2) and set.due_on == march(32) and set.status is :unusable
+    expect set.last_service == march(2) and set.due_on == april(1) and set.status is :unusable
     expect newest_entries(crew.rafal, 2) == [
       "Periodic service recorded|W-02|Serviced|Marek|1>1",
       "Periodic service signed in|W-02|Serviced on 2 March 2027|Ola|1>1",
@@ -113,7 +114,7 @@ test "an early service counts from the day of its record, once it's signed in" {
 
     expect date_sets(crew.chief, ["W-01", "W-02"], march(1)) fails e
       and e.message == "W-02 has had a service signed in here, so its date can't be changed."
-    expect card(crew.rafal, "W-01").last_service == march(-25)
+    expect card(crew.rafal, "W-01").last_service == february(3)
   })
 }
 
@@ -126,7 +127,7 @@ test "a service that was sent back isn't assumed of the next record" {
     send_back(crew.ola, "W-01")
     record_repair(crew.marek, "W-01")
     sign_off(crew.ola, "W-01")
-    expect card(crew.rafal, "W-01").last_service == march(-25)
+    expect card(crew.rafal, "W-01").last_service == february(3)
     date_sets(crew.chief, ["W-01"], march(1))
   })
 }
@@ -138,7 +139,7 @@ test "nothing becomes overdue that the chief wasn't shown, with the teams as the
     var shown = crew.chief.send(Server.schedule.preview_interval(model_id, 20))
     match each(0..3) {
       0 => shown = none
-      1 => date_sets(crew.chief, ["W-02"], march(-25))
+      1 => date_sets(crew.chief, ["W-02"], february(3))
       else => report(crew.rafal, "W-02", :unusable)
     }
 

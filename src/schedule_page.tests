@@ -2,8 +2,8 @@
 import test_tabs { css }
 import server/scenarios
 import ./brigade {
-  add_model, card, date_sets, interval_is, march, newest_entries, serviced_fasers, set_address,
-  teams, ten_fasers,
+  add_model, card, date_sets, february, interval_is, march, newest_entries, serviced_fasers,
+  set_address, teams, ten_fasers,
 }
 import ./main { play }
 
@@ -67,8 +67,8 @@ test "the list sorts by due date" {
   play(() => {
     crew = ten_fasers()
     interval_is(crew.chief, 30)
-    for (number, day) in [("W-02", 1), ("W-05", -8), ("W-09", -25)] {
-      date_sets(crew.chief, [number], march(day))
+    for (number, day) in [("W-02", march(1)), ("W-05", february(20)), ("W-09", february(3))] {
+      date_sets(crew.chief, [number], day)
     }
 
     tab = crew.rafal.open_tab("/sets")

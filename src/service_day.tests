@@ -3,8 +3,8 @@ import test_tabs { css }
 import server/scenarios { move_clock, wait }
 import ./account { signed_in }
 import ./brigade {
-  Brigade, card, march, minimum_is, record_repair, record_service, send_back, serviced_fasers,
-  sign_off, start_work, take_over, wait_until,
+  Brigade, april, card, february, march, minimum_is, record_repair, record_service, send_back,
+  serviced_fasers, sign_off, start_work, take_over, wait_until,
 }
 import ./main { play }
 import ./people { invited }
@@ -48,7 +48,7 @@ test "a service that's sent back keeps its day, and the next visit has its own" 
     expect not marek.has_text(css("dialog"), "The service was recorded")
     record_service(crew.marek, "W-01")
     sign_off(crew.ola, "W-01")
-    expect card(crew.rafal, "W-01").due_on == march(31 + 11)
+    expect card(crew.rafal, "W-01").due_on == april(11)
   })
 }
 
@@ -60,7 +60,7 @@ test "a new record without the tick signs in no service" {
     record_repair(crew.marek, "W-01")
     sign_off(crew.ola, "W-01")
     set = card(crew.rafal, "W-01")
-    expect set.status is :overdue and set.last_service == march(-25)
+    expect set.status is :overdue and set.last_service == february(3)
   })
 }
 

@@ -2,8 +2,9 @@
 import server/scenarios { TestClient, move_clock, wait }
 import ../share/readiness { Minimum }
 import ./brigade {
-  add_sets, card, date_sets, due_fasers, fasers, interval_is, march, minimum_is, newest_entries,
-  record_service, report, retire, sign_off, start_work, teams, time_until, wait_until,
+  add_sets, card, date_sets, due_fasers, fasers, interval_is, make_due, march, minimum_is,
+  newest_entries, record_service, report, retire, sign_off, start_work, teams, time_until,
+  wait_until,
 }
 import ./desk
 import ./main { play }
@@ -36,7 +37,7 @@ test "ties go by number, as people count, and another model's sets aren't shown"
     crew = due_fasers()
     add_sets(crew.chief, "A-10, A-9")
     interval_is(crew.chief, 30, model: "BG 4")
-    date_sets(crew.chief, ["A-10", "A-9", "D-01"], march(8 - 30))
+    make_due(crew.chief, ["A-10", "A-9", "D-01"], march(8))
     expect shown_to(crew.marek).summary() == "W-02 A-9 A-10 W-01 W-03 4>3"
   })
 }
@@ -67,7 +68,7 @@ test "an overdue set keeps the date that it missed, whatever the chief has chang
 test "a set that would take the teams below the minimum must wait, but a repair never does" {
   play(() => {
     crew = due_fasers()
-    date_sets(crew.chief, fasers(4, 6), march(8 - 30))
+    make_due(crew.chief, fasers(4, 6), march(8))
     report(crew.rafal, "W-06", :unusable)
     for (minimum, expected) in [
       (2, "W-02 W-01 W-03 W-04 W-05 W-06 3>2"),
@@ -184,7 +185,7 @@ test "none is taken if the sets, or what taking them does to the teams, have cha
       :one_is_taken => start_work(crew.ola, "W-01")
       :one_is_retired => retire(crew.chief, "W-01")
       :one_is_reported => report(crew.rafal, "W-01", :minor)
-      :one_falls_due => date_sets(crew.chief, ["W-09"], march(8 - 30))
+      :one_falls_due => make_due(crew.chief, ["W-09"], march(8))
       :a_day_passes => wait_until("2027-03-02T09:00:00Z")
       :dates_move => {
         date_sets(crew.chief, ["W-04"], march(1))
