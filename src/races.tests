@@ -1,7 +1,7 @@
 // Several people act at the same moment, while the server's tasks run in many orders. The longer a
 // scene is, the fewer orders Stet tries. So these run the real routes, rules and store, but with no
 // page or mail, and with the brigade already there.
-import calls { Edit, Seen }
+import calls { Edit, ExportCall, Seen }
 import cores
 import tasks
 import time { Date }
@@ -10,7 +10,7 @@ import server/http
 import server/members
 import server/rules
 import server/saved_state
-import server/scenarios { TestClient }
+import server/scenarios { Reply, TestClient }
 import ./account { signed_in }
 import ./bench
 import ./breathing_set { BreathingSet }
@@ -88,29 +88,36 @@ fn race(w70: Int, bg4: Int, scene: fn()) {
 
 fn card(viewer: TestClient, number: Str) -> SetCard { viewer.send(Server.cards.one(number)) }
 fn seen(viewer: TestClient, number: Str) -> Seen<Sight> { Seen.of(card(viewer, number).sight) }
+fn undated(id: Str) -> Dated { Dated { id, last_service: none, times_dated: 0 } }
+
+// Each of two people makes a call at the same moment. The replies are in that order.
+fn at_once<A: Owned, B: Owned>(
+  first: TestClient,
+  first_call: ExportCall<A>,
+  second: TestClient,
+  second_call: ExportCall<B>,
+) -> List<Reply> {
+  simulate(only: [], () => tasks.map_index(2, i => {
+    if i == 0 { first.post_call(first_call) } else { second.post_call(second_call) }
+  }))
+}
 
 test "of two mechanics who each take the one set that can be spared, one is refused" {
   race(w70: 10, bg4: 5, () => {
-    mechanics = [signed_in("marek"), signed_in("ola")]
-    sights = [seen(mechanics[0], "W-1"), seen(mechanics[1], "D-1")]
-    replies = simulate(only: [], () => {
-      tasks.map_index(2, i => mechanics[i].post_call(Server.bench.start(sights[i])))
-    })
-
+    (marek, ola) = (signed_in("marek"), signed_in("ola"))
+    (his, hers) = (Server.bench.start(seen(marek, "W-1")), Server.bench.start(seen(ola, "D-1")))
+    replies = at_once(marek, his, ola, hers)
     expect replies.count(reply => reply.status() == 200) == 1
     expect replies.count(reply => reply.contains("must wait")) == 1
-    expect card(mechanics[0], "W-1").effect.before == 2
+    expect card(marek, "W-1").effect.before == 2
   })
 }
 
 test "of two mechanics who take the same set, one gets it" {
   race(w70: 11, bg4: 0, () => {
     mechanics = [signed_in("marek"), signed_in("ola")]
-    sight = seen(mechanics[0], "W-1")
-    replies = simulate(only: [], () => {
-      tasks.map_index(2, i => mechanics[i].post_call(Server.bench.start(sight)))
-    })
-
+    taking = Server.bench.start(seen(mechanics[0], "W-1"))
+    replies = at_once(mechanics[0], taking, mechanics[1], taking)
     expect replies.count(reply => reply.contains("already been taken")) == 1
     for i, mechanic in mechanics {
       expect card(mechanic, "W-1").actions.has(:record) == (replies[i].status() == 200)
@@ -120,13 +127,10 @@ test "of two mechanics who take the same set, one gets it" {
 
 test "of two mechanics who take a set over together, one is left to sign it in" {
   race(w70: 11, bg4: 0, () => {
-    (marek, others) = (signed_in("marek"), [signed_in("ola"), signed_in("piotr")])
+    (marek, ola, piotr) = (signed_in("marek"), signed_in("ola"), signed_in("piotr"))
     _ = marek.send(Server.bench.start(seen(marek, "W-1")))
-    sight = seen(marek, "W-1")
-    replies = simulate(only: [], () => {
-      tasks.map_index(2, i => others[i].post_call(Server.bench.take_over(sight)))
-    })
-
+    taking_over = Server.bench.take_over(seen(marek, "W-1"))
+    replies = at_once(ola, taking_over, piotr, taking_over)
     expect replies.count(reply => reply.status() == 200) == 1
     expect replies.count(reply => reply.contains("no other mechanic could then sign it in")) == 1
     expect not card(marek, "W-1").is_stranded
@@ -136,13 +140,9 @@ test "of two mechanics who take a set over together, one is left to sign it in" 
 test "a report isn't held up by minor work, which starts only if it came first" {
   race(w70: 11, bg4: 0, () => {
     marek = signed_in("marek")
-    sight = seen(marek, "W-1")
-    [starting, reporting] = simulate(only: [], () => tasks.map_index(2, i => if i == 0 {
-      marek.post_call(Server.bench.start(sight))
-    } else {
-      marek.post_call(Server.reports.add("W-2", :unusable, "Torn bag"))
-    })) else never
-
+    taking = Server.bench.start(seen(marek, "W-1"))
+    report = Server.reports.add("W-2", :unusable, "Torn bag")
+    [starting, reporting] = at_once(marek, taking, marek, report) else never
     expect reporting.status() == 200
     if starting.status() == 200 {
       expect starting.int_at("after") == 2 and reporting.int_at("after") == 1
@@ -157,13 +157,8 @@ test "a report and a signature that come together leave the set unusable" {
     (marek, ola) = (signed_in("marek"), signed_in("ola"))
     _ = marek.send(Server.bench.start(seen(marek, "W-1")))
     marek.send(Server.bench.record(seen(marek, "W-1"), [], "Serviced", true))
-    sight = seen(ola, "W-1")
-    _ = simulate(only: [], () => tasks.map_index(2, i => if i == 0 {
-      ola.post_call(Server.bench.sign_in(sight))
-    } else {
-      marek.post_call(Server.reports.add("W-1", :unusable, "Torn bag"))
-    }))
-
+    signing = Server.bench.sign_in(seen(ola, "W-1"))
+    _ = at_once(ola, signing, marek, Server.reports.add("W-1", :unusable, "Torn bag"))
     after = card(ola, "W-1")
     expect after.effect.before == 2 and after.defects.size == 1
   })
@@ -172,10 +167,8 @@ test "a report and a signature that come together leave the set unusable" {
 test "of two people who are given one name together, one gets it" {
   race(w70: 1, bg4: 0, () => {
     chief = signed_in("chief")
-    replies = simulate(only: [], () => tasks.map_index(2, i => {
-      chief.post_call(Server.people.rename(rescuers[i], Edit.of(rescuers[i], "Jan")))
-    }))
-
+    renamings = rescuers.map(name => Server.people.rename(name, Edit.of(name, "Jan")))
+    replies = at_once(chief, renamings[0], chief, renamings[1])
     expect replies.count(reply => reply.status() == 200) == 1
     expect replies.count(reply => reply.contains("already called Jan")) == 1
   })
@@ -186,19 +179,9 @@ test "a date that the chief enters as a service is signed in never replaces that
     (chief, marek, ola) = (signed_in("chief"), signed_in("marek"), signed_in("ola"))
     _ = marek.send(Server.bench.start(seen(marek, "W-1")))
     marek.send(Server.bench.record(seen(marek, "W-1"), [], "Serviced", true))
-    (sight, on_paper) = (seen(ola, "W-1"), february(3))
-    replies = simulate(only: [], () => tasks.map_index(2, i => if i == 0 {
-      ola.post_call(Server.bench.sign_in(sight))
-    } else {
-      chief.post_call(
-        Server.schedule.set_last_service(
-          [Dated { id: "W-1", last_service: none, times_dated: 0 }],
-          on_paper,
-          none,
-        )
-      )
-    }))
-
+    (signing, on_paper) = (Server.bench.sign_in(seen(ola, "W-1")), february(3))
+    dating = Server.schedule.set_last_service([undated("W-1")], on_paper, none)
+    replies = at_once(ola, signing, chief, dating)
     expect replies.count(reply => reply.status() == 200) == 1
     expect (card(ola, "W-1").last_service == on_paper) == (replies[1].status() == 200)
   })
@@ -206,15 +189,9 @@ test "a date that the chief enters as a service is signed in never replaces that
 
 test "of two dates that are entered for a set together, the second is refused, and told the first" {
   race(w70: 10, bg4: 0, () => {
-    (chief, sets) = (signed_in("chief"), [Dated { id: "W-1", last_service: none, times_dated: 0 }])
-    days = [february(8), february(9)]
-    replies = simulate(only: [], () => {
-      tasks.map_index(
-        2,
-        i => chief.post_call(Server.schedule.set_last_service(sets, days[i], none)),
-      )
-    })
-
+    (chief, days) = (signed_in("chief"), [february(8), february(9)])
+    datings = days.map(day => Server.schedule.set_last_service([undated("W-1")], day, none))
+    replies = at_once(chief, datings[0], chief, datings[1])
     first = replies.find_where(reply => reply.status() == 200) else panic("neither was saved")
     expect card(chief, "W-1").last_service == days[first]
     expect replies[1 - first].contains("W-1 has changed to {calendar.in_words(days[first])}")
@@ -223,17 +200,10 @@ test "of two dates that are entered for a set together, the second is refused, a
 
 test "of an interval and a date that together make a set overdue, the second is refused" {
   race(w70: 10, bg4: 0, () => {
-    chief = signed_in("chief")
-    (sets, long_ago) = (
-      [Dated { id: "W-1", last_service: none, times_dated: 0 }],
-      Date { year: 2026, month: 1, day: 1 },
-    )
-    replies = simulate(only: [], () => tasks.map_index(2, i => if i == 0 {
-      chief.post_call(Server.schedule.set_interval("W", none, Edit.of(none, 30)))
-    } else {
-      chief.post_call(Server.schedule.set_last_service(sets, long_ago, none))
-    }))
-
+    (chief, long_ago) = (signed_in("chief"), Date { year: 2026, month: 1, day: 1 })
+    timing = Server.schedule.set_interval("W", none, Edit.of(none, 30))
+    dating = Server.schedule.set_last_service([undated("W-1")], long_ago, none)
+    replies = at_once(chief, timing, chief, dating)
     expect replies.count(reply => reply.contains("has changed since you saw it")) == 1
     expect card(chief, "W-1").status is :ready
   })
@@ -242,8 +212,7 @@ test "of an interval and a date that together make a set overdue, the second is 
 // The first three sets of each model are due on 5 March.
 fn make_sets_due(chief: TestClient) {
   for model_id in ["W", "D"] {
-    sets =
-      List.filled_by(3, i => Dated { id: "{model_id}-{i + 1}", last_service: none, times_dated: 0 })
+    sets = List.filled_by(3, i => undated("{model_id}-{i + 1}"))
     _ = chief.send(Server.schedule.set_interval(model_id, none, Edit.of(none, 30)))
     chief.send(Server.schedule.set_last_service(sets, february(3), none))
   }
@@ -261,11 +230,8 @@ test "of two mechanics who take due sets together, with one team to spare, one g
   race(w70: 10, bg4: 5, () => {
     make_sets_due(signed_in("chief"))
     (mechanics, models) = ([signed_in("marek"), signed_in("ola")], ["W", each("W", "D")])
-    shown = List.filled_by(2, i => due_sets(mechanics[i], models[i]))
-    replies = simulate(only: [], () => {
-      tasks.map_index(2, i => mechanics[i].post_call(Server.trolley.start(shown[i])))
-    })
-
+    takings = List.filled_by(2, i => Server.trolley.start(due_sets(mechanics[i], models[i])))
+    replies = at_once(mechanics[0], takings[0], mechanics[1], takings[1])
     expect replies.count(reply => reply.status() == 200) == 1
     expect replies.count(reply => reply.contains("changed since you saw")) == 1
     expect card(mechanics[0], "W-1").effect.before == 2
@@ -281,12 +247,7 @@ test "of a mechanic who takes the due sets and one who takes a single set, one i
     make_sets_due(signed_in("chief"))
     (marek, ola, number) = (signed_in("marek"), signed_in("ola"), each("W-2", "D-5"))
     (shown, sight) = (due_sets(marek, "W"), seen(ola, number))
-    replies = simulate(only: [], () => tasks.map_index(2, i => if i == 0 {
-      marek.post_call(Server.trolley.start(shown))
-    } else {
-      ola.post_call(Server.bench.start(sight))
-    }))
-
+    replies = at_once(marek, Server.trolley.start(shown), ola, Server.bench.start(sight))
     expect (on_own_bench(marek).size, on_own_bench(ola).size)
       == (if replies[0].status() == 200 { (3, 0) } else { (0, 1) })
     expect card(ola, "W-1").effect.before == 2
