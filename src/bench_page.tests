@@ -1,7 +1,10 @@
 // The mechanics' work, through the page.
 import test_tabs { css }
 import server/scenarios { becomes_true, wait }
-import ./brigade { brigade, card, record_repair, report, set_address, start_work, teams }
+import ./brigade {
+  brigade, card, minimum_is, newest_entries, record_repair, report, serviced_fasers, set_address,
+  sign_off, start_work, take_over, teams,
+}
 import ./main { play }
 import ./people { invited }
 
@@ -45,6 +48,19 @@ test "a repair is sent back with its reason, and taken over" {
     tab.click("Take over: W-1")
     tab.click("Take it over")
     expect tab.is_visible("Also worked on by Marek") and tab.is_visible("Record repair: W-1")
+  })
+}
+
+test "a job that's handed to and fro names each earlier mechanic once, but not its holder" {
+  play(() => {
+    crew = serviced_fasers()
+    minimum_is(crew.chief, 1)
+    _ = invited("Piotr", :mechanic)
+    start_work(crew.marek, "W-01")
+    for mechanic in [copy crew.ola, copy crew.marek, copy crew.ola] { take_over(mechanic, "W-01") }
+    tab = crew.rafal.open_tab("/")
+    expect tab.texts(css("#bench .job strong")) == ["With Ola"]
+    expect tab.texts(css("#bench .job > small")) == ["Also worked on by Marek"]
   })
 }
 
@@ -140,5 +156,26 @@ test "a record includes the periodic service only if it's ticked, and the signer
     chief = crew.chief.open_tab(set_address(crew.chief, "W-1"))
     expect chief.is_visible("Periodic service signed in") == is_service
     expect chief.is_visible("Enter last service") != is_service
+  })
+}
+
+test "one record can hold a repair and the periodic service, and its entry names both" {
+  play(() => {
+    crew = serviced_fasers()
+    minimum_is(crew.chief, 1)
+    report(crew.rafal, "W-01", :minor, "Stiff latch")
+    start_work(crew.marek, "W-01")
+    tab = crew.marek.open_tab(set_address(crew.marek, "W-01"))
+    tab.click("Record repair: W-01")
+    tab.click("Stiff latch (due for attention)")
+    tab.click("This included the periodic service")
+    tab.type("What did you do?", "New latch and filter")
+    tab.click("Ready for sign-off")
+    sign_off(crew.ola, "W-01")
+    expect newest_entries(crew.rafal, 1)
+      == ["Periodic service signed in|W-01|Serviced on 1 March 2027. Closed: Stiff latch|Ola|1>2"]
+    tab.reload()
+    expect tab.texts(css("h1 .badge")) == ["Ready"]
+    expect tab.texts(css(".facts dd")) == ["Mar 1, 2027", "Mar 31, 2027"]
   })
 }

@@ -3,8 +3,8 @@ import test_tabs { css }
 import server/scenarios { becomes_true, move_clock, wait }
 import ./brigade {
   add_model, add_sets, brigade, card, date_sets, interval_is, make_due, march, minimum_is,
-  record_repair, record_service, report, retire, serviced_fasers, sign_off, start_work, time_until,
-  wait_until,
+  record_repair, record_service, report, restore, retire, serviced_fasers, sign_off, start_work,
+  time_until, wait_until,
 }
 import ./main { play }
 
@@ -113,6 +113,39 @@ test "a set on the bench is marked overdue too, and work that isn't a service le
     tab.click("W-01")
     expect tab.texts(css(".outlook"))
       == ["This work leaves its service overdue, so it won't count once it's signed in."]
+  })
+}
+
+test "an overdue set that's reported unusable has both badges, on each screen" {
+  play(() => {
+    crew = serviced_fasers()
+    wait_until("2027-03-06T09:00:00Z")
+    report(crew.rafal, "W-01", :unusable)
+    tab = crew.rafal.open_tab("/")
+    expect tab.is_visible("W-01: Unusable, Service overdue")
+    tab.visit("/sets")
+    expect tab.texts(css("tbody tr:first-child .badge")) == ["Unusable", "Service overdue"]
+    expect tab.texts(css("tbody td"))[1] == "Unusable Service overdue"
+    expect tab.texts(css("tbody td"))[5] == "Once it's back: 1 → 2 teams"
+    tab.click("W-01")
+    expect tab.texts(css("h1 .badge")) == ["Unusable", "Service overdue"]
+  })
+}
+
+test "an overdue set stays so while it's retired, and isn't logged as overdue again" {
+  play(() => {
+    crew = serviced_fasers()
+    wait_until("2027-03-06T09:00:00Z")
+    retire(crew.chief, "W-01")
+    tab = crew.rafal.open_tab("/sets")
+    expect tab.texts(css("tbody tr:first-child .badge")) == ["Retired", "Service overdue"]
+    expect tab.texts(css("tbody td"))[5] == ""
+    tab.click("W-01")
+    expect tab.texts(css("h1 .badge")) == ["Retired", "Service overdue"]
+    restore(crew.chief, "W-01")
+    tab.reload()
+    expect tab.texts(css(".history strong"))[..4]
+      == ["Returned to service", "Retired", "Service overdue", "Last service entered"]
   })
 }
 

@@ -49,6 +49,25 @@ test "a date that another chief saves meanwhile is only replaced once it has bee
   })
 }
 
+test "sets that were changed to the same date are named together" {
+  play(() => {
+    crew = serviced_fasers()
+    other = invited("Ewa", :chief).0
+    tab = crew.chief.open_tab("/sets")
+    tab.click(css("thead input"))
+    open_dialog(tab, "2027-03-01")
+    date_sets(other, ["W-02", "W-04"], february(8))
+    date_sets(other, ["W-03"], february(10))
+    tab.click("Save date")
+    expect tab.texts(css(".form-error")) == [
+      "Nothing was saved. The last service of W-02, W-04 has changed to 8 February 2027 since you saw it. The last service of W-03 has changed to 10 February 2027 since you saw it.",
+    ]
+
+    tab.click("Save date")
+    expect fasers(1, 10).all(number => card(crew.rafal, number).due_on == march(31))
+  })
+}
+
 test "the dialog keeps its sets when a report takes one off the list behind it" {
   play(() => {
     crew = serviced_fasers()

@@ -4,7 +4,7 @@ import test_tabs { css }
 import extra/data_table { Query }
 import server/scenarios { TestClient, start }
 import ./account { Profile, signed_in }
-import ./brigade { ten_fasers }
+import ./brigade { serviced_fasers, ten_fasers }
 import ./main { play }
 import ./people { accept, id_of, send_invitation }
 import ./history
@@ -87,6 +87,21 @@ test "an invited person's name is taken too, and a refused invitation leaves the
     expect invite(chief, "piotr", "Ola") fails e and e.message.contains("already called Ola")
     expect accept("Piotr", code).send(Server.account.me())
       == Profile { name: "Piotr", role: :mechanic }
+  })
+}
+
+test "withdrawing an invitation ends its link and frees its name, and isn't logged" with test_tabs {
+  play(() => {
+    chief = serviced_fasers().chief
+    logged = logged_notes(chief)
+    code = send_invitation(chief, "Piotr", :mechanic)
+    tab = chief.open_tab("/people")
+    tab.click("Change piotr@example.com")
+    tab.click("Withdraw the invitation")
+    expect not tab.has_text(css("tbody"), "Piotr") and tab.has_text(css("tbody"), "Marek")
+    expect accept("Piotr", code) fails e and e.message == "This link has been used or has expired."
+    invite(chief, "wrona", "Piotr")
+    expect name_at(chief, "wrona") == "Piotr" and logged_notes(chief) == logged
   })
 }
 

@@ -3,7 +3,8 @@ import server/scenarios { TestClient, move_clock, set_disk_fault, wait }
 import ./account { signed_in }
 import ./cards
 import ./brigade {
-  brigade, record_repair, report, serviced_fasers, sign_off, start_work, wait_until,
+  brigade, fasers, minimum_is, newest_entries, record_repair, report, serviced_fasers, sign_off,
+  start_work, teams, wait_until,
 }
 import ./breathing_set { BreathingSet }
 import ./main { play }
@@ -119,6 +120,28 @@ test "the chart shows a new day that a full disk keeps from being saved" with sc
     set_disk_fault(:ok)
     wait(5m)
     expect caption(crew.rafal) == "Below the minimum for 10h 5m in all."
+  })
+}
+
+test "so too when many days go unsaved, whose lapses are then logged in turn"
+    with scenarios, test_tabs {
+  play(() => {
+    crew = serviced_fasers()
+    minimum_is(crew.chief, 1)
+    wait_until("2027-03-05T22:00:00Z")
+    set_disk_fault(:full)
+    wait_until("2027-03-23T09:00:00Z")
+    expect teams(crew.rafal) == 0 and caption(crew.rafal) == "Below the minimum for 10h in all."
+    set_disk_fault(:ok)
+    wait(5m)
+    expect caption(crew.rafal) == "Below the minimum for 10h 5m in all."
+
+    lapses = newest_entries(crew.rafal, 10)
+    expect newest_entries(crew.rafal, 11)[0].starts_with("Team size or minimum set")
+    for i, change in ["2>1", "1>1", "1>1", "1>1", "1>1", "1>0", "0>0", "0>0", "0>0", "0>0"] {
+      (number, due) = (fasers(1, 10)[i], if i == 0 { 5 } else { 22 })
+      expect lapses[i] == "Service overdue|{number}|It was due on {due} March 2027||{change}"
+    }
   })
 }
 
