@@ -21,7 +21,6 @@
 .sign-in-again[open] { display: grid; gap: 1rem }
 .sign-in-again > .row { order: -1 }
 .sign-in-again::backdrop { background: var(--background) }
-fieldset[name=code] { display: contents }
 
 /* Each status has one color, wherever it's drawn. */
 .is-ready { --status: var(--success); --status-soft: var(--success-soft) }

@@ -1,10 +1,6 @@
-// Joining, signing in, and a user's own account.
+// Signing in, and a user's own account.
 import calls
-import error
 import server/backend { Password, Session, User }
-import ../share/joining { anyone_may_join }
-import ./account_mail
-import ./names
 import ./roles
 import ./roles { Role }
 import ./state { database, State }
@@ -19,12 +15,10 @@ export query me(user: User, db: State) -> Profile {
   Profile { name: name_of(db, user.id), role: roles.with_rank(user.role) }
 }
 
-// The page calls this twice: the first call mails a code, and the second brings it. Without that, a
-// stranger could take someone's address, and be given their records by staff who go by it. The
-// function that's passed last runs in the transaction that adds the user. It can refuse them or
-// save rows.
+// Any account can take a set out of the count, so the chief invites each person. The page never
+// calls this, and it's only here to tell a script so.
 export mutation join(
-  edit session: Session,
+  edit _session: Session,
   name: UserName,
   email: Text,
   password: Password,
@@ -32,15 +26,8 @@ export mutation join(
 ) by anyone {
   safe to repeat
 
-  if not anyone_may_join { fail calls.forbidden("You need an invitation to join.") }
-  account_mail.check_can_send()
-  backend.sign_up_with_code(edit session, email, password, code, database, (draft, user) => {
-    if names.namesake(draft.state, user.id, name) is not none {
-      fail error.conflict("Someone else already has that name.")
-    }
-
-    draft.state.names.insert(user.id, name)
-  })
+  _ = (name, email, password, code)  // Without these, a caller would only be told of a wrong field.
+  fail calls.forbidden("You need an invitation to join.")
 }
 
 export mutation sign_in(edit session: Session, email: Text, password: Password) by anyone {

@@ -31,7 +31,7 @@ pub fn for_new_chief(db: State, id: Str) -> UserName {
 }
 
 // Anyone else's name that would be taken for this one. Invited and disabled people count.
-pub fn namesake(db: State, id: Str, name: Str) -> Text? {
+fn namesake(db: State, id: Str, name: Str) -> Text? {
   key = spelling.key(name)
   db.names.all().to_list().first_where(row => row.0 != id and spelling.key(row.1) == key)?.1
 }

@@ -46,7 +46,6 @@ pub fn add(edit router: backend.Router) {
   trolley.add_routes(edit router)
   backend.add_sign_out(edit router, database)
   router.background(() => calendar.follow_clock())
-  router.background(() => account_mail.send_codes(database))
   router.background(() => account_mail.send_links(database))
 }
 
