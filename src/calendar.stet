@@ -1,5 +1,5 @@
-// The brigade's days, which are Polish, and the sets that run out as they pass. `State.today` is
-// the day that the saved sets are right for.
+// The brigade's days, which are Polish, each set's dates, and the sets that run out as the days
+// pass. `State.today` is the day that the saved sets are right for.
 import error
 import tasks
 import time { Date }
@@ -24,6 +24,65 @@ pub fn end_of(day: Date) -> Moment {
 
 // Such as "5 March 2027".
 pub fn in_words(day: Date) -> Text { zone.format("%-d %B %Y", day.start_of_day()) }
+
+// ## A set's dates
+
+// A set is wanted for its service from this many days before its date.
+const days_of_notice = 7
+
+// The last day on which the set counts, if it has a last service and its model an interval.
+pub fn due_on(db: State, set: BreathingSet) -> Date? {
+  claim if set.last_service is some(last)
+      and db.models.row(set.model_id)?.interval is some(interval) {
+    result is some(due) and time.days_between(last, due) == interval
+  } else {
+    result is none
+  }
+
+  (last, interval) = (try set.last_service, try db.models.get(set.model_id)?.interval)
+  last.plus_days(interval) else panic("no service is dated in the future")
+}
+
+fn is_near(db: State, due: Date) -> Bool { time.days_between(db.today, due) <= days_of_notice }
+
+// Whether it's a minor job for its service, as a set that counts is once its date is near.
+pub fn is_due_soon(db: State, set: BreathingSet) -> Bool {
+  claim result == brief.is_due_soon(db, set)
+
+  set.counts() and due_on(db, set) is some(due) and is_near(db, due)
+}
+
+// The set's date, if it's a due set. Unlike one that's due soon, it needn't count.
+pub fn due_set_date(db: State, set: BreathingSet) -> Date? {
+  claim (result is not none) == brief.is_due_set(db, set)
+
+  if set.is_retired or set.job is not none { return none }
+  if set.overdue is some(lapse) { return lapse.missed }
+  due = try due_on(db, set)
+  if is_near(db, due) { due } else { none }
+}
+
+// The date that the set has missed, if it has to be marked overdue and isn't yet.
+pub fn newly_missed(db: State, set: BreathingSet) -> Date? {
+  // The rules and the code both call this.
+  claim (result is not none) == is_late(db, set)
+  claim if result is not none { result == due_on(db, set) }
+
+  if set.is_retired or set.overdue is not none { return none }
+  due = try due_on(db, set)
+  if time.days_between(due, db.today) > 0 { due } else { none }
+}
+
+// Whether it awaits a signature, and will be overdue once it has one.
+pub fn stays_overdue(db: State, set: BreathingSet) -> Bool {
+  claim result == brief.stays_overdue(db, set)
+
+  if set.is_retired or set.job?.repair is none { return false }
+  back = set.signed_in()
+  back.overdue is not none or newly_missed(db, back) is not none
+}
+
+// ## Turning the saved day
 
 // If that can't be saved, the server can still show the true day, by `as_of`.
 pub fn catch_up() {
@@ -80,7 +139,7 @@ pub fn mark_overdue(edit db: State, edit tx: Tx, onset: Onset) {
       identical(db.sets.row(id), (old db).sets.row(id))
         or (is_marked(old db, db, id)
           and (old db).sets.row(id) is some(was)
-          and db.sets.row(id)?.overdue?.missed == (old db).newly_missed(was))
+          and db.sets.row(id)?.overdue?.missed == newly_missed(old db, was))
     }
 
     invariant every id: Text {
@@ -113,7 +172,7 @@ pub data Late { id: Text, set: BreathingSet, missed: Date }
 // The sets that have yet to be marked overdue, earliest date first.
 pub fn late_sets(db: State) -> List<Late> {
   claim every it in result {
-    identical(db.sets.row(it.id), some(it.set)) and db.newly_missed(it.set) == it.missed
+    identical(db.sets.row(it.id), some(it.set)) and newly_missed(db, it.set) == it.missed
   }
 
   claim every id: Text {
@@ -122,11 +181,20 @@ pub fn late_sets(db: State) -> List<Late> {
 
   var late = List<Late>()
   for (id, set) in db.sets.all().to_list() {
-    if db.newly_missed(set) is some(missed) { late.push(Late { id, set, missed }) }
+    if newly_missed(db, set) is some(missed) { late.push(Late { id, set, missed }) }
   }
 
   late.sort_by(it => it.missed.day_number())
   late
+}
+
+// ## Until the new day is saved
+
+// A call can come between midnight and the change that turns the day. The page sends it again.
+pub fn check_current(db: State, now: Moment) {
+  if db.today != day_of(now) {
+    fail error.unavailable("The calendar is being brought up to date. Try again in a moment.")
+  }
 }
 
 // What a query shows. It doesn't wait for the day to turn, which a full disk could hold up.
@@ -141,11 +209,21 @@ pub fn as_of(db: State, now: Moment) -> State {
     if time.days_between(result.today, day) >= 0 { teams_on(result, day) == teams_on(db, day) }
   }
 
-  var current = copy db
-  current.today = day_of(now)
+  var current = with_day_of(db, now)
   if current.today != db.today { current = with_lapses(current) }
   proof if dates_are_kept(current) { today_is_as_foreseen(current) }
   current
+}
+
+// The sets that will be marked overdue once the day is turned.
+pub fn unsaved_lapses(db: State, now: Moment) -> List<Late> {
+  if db.today == day_of(now) { [] } else { late_sets(with_day_of(db, now)) }
+}
+
+fn with_day_of(db: State, now: Moment) -> State {
+  var turned = copy db
+  turned.today = day_of(now)
+  turned
 }
 
 // The State as it would be with its late sets overdue, and nothing logged.
@@ -173,11 +251,4 @@ pub fn with_lapses(take db: State) -> State {
   }
 
   db
-}
-
-// A call can come between midnight and the change that turns the day. The page sends it again.
-pub fn check_current(db: State, now: Moment) {
-  if db.today != day_of(now) {
-    fail error.unavailable("The calendar is being brought up to date. Try again in a moment.")
-  }
 }

@@ -87,7 +87,7 @@ pub spec fn is_true(db: State, user: User, card: SetCard) -> Bool {
     and card.stays_overdue == stays_overdue(db, set)
     and card.overdue == set.overdue
     and card.last_service == set.last_service
-    and card.due_on == db.due_on(set)
+    and card.due_on == calendar.due_on(db, set)
     and card.is_due_soon == is_due_soon(db, set)
     and card.is_due_set == is_due_set(db, set)
     and card.lacks_date == lacks_date(db, set)
@@ -180,7 +180,7 @@ fn card(db: State, user: User, stock: Stock, id: Str, set: BreathingSet) -> SetC
   proof one_model_changes(db, set.model_id, 0)
   proof one_model_changes(db, set.model_id, 1)
   model = db.models.get(set.model_id) else panic("every set has a model")
-  (status, forecast) = (set.status(db.is_due_soon(set)), effect(db, stock, set))
+  (status, forecast) = (set.status(calendar.is_due_soon(db, set)), effect(db, stock, set))
   prove status == true_status(db, set)
   prove forecast.after == teams_once_moved(db, set)
   SetCard {
@@ -194,15 +194,15 @@ fn card(db: State, user: User, stock: Stock, id: Str, set: BreathingSet) -> SetC
     last_service: set.last_service,
     times_dated: times_dated(db, id),
     is_serviced_here: set.is_serviced_here,
-    due_on: db.due_on(set),
-    is_due_soon: db.is_due_soon(set),
-    is_due_set: db.due_set_date(set) is not none,
+    due_on: calendar.due_on(db, set),
+    is_due_soon: calendar.is_due_soon(db, set),
+    is_due_set: calendar.due_set_date(db, set) is not none,
     lacks_date: not set.is_retired and set.last_service is none and model.interval is not none,
     overdue: set.overdue,
     effect: forecast,
     must_wait: set.counts() and not stock.can_spare(set.model_id),
     stays_unusable: set.stays_unusable(),
-    stays_overdue: db.stays_overdue(set),
+    stays_overdue: calendar.stays_overdue(db, set),
     job: job_card(db, id, set.job),
     is_stranded: access.is_stranded(db, set),
     actions: access.actions(db, user, set),
@@ -245,7 +245,7 @@ fn job_card(db: State, set_id: Text, saved: Job?) -> JobCard? {
 fn effect(db: State, stock: Stock, set: BreathingSet) -> Effect {
   later = if set.counts() {
     stock.with_one_less(set.model_id)
-  } else if set.stays_unusable() or db.stays_overdue(set) {
+  } else if set.stays_unusable() or calendar.stays_overdue(db, set) {
     copy stock
   } else {
     stock.with_one_more(set.model_id)

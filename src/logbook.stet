@@ -73,7 +73,8 @@ pub fn save_with_date_check(
   claim result.before == true_teams(old db) and result.after == true_teams(db)
 
   earlier = db.sets.get(id)?.overdue
-  lapse = db.newly_missed(set).map(missed => Lapse { missed, since: earlier?.since else tx.now })
+  lapse = calendar.newly_missed(db, set)
+    .map(missed => Lapse { missed, since: earlier?.since else tx.now })
   if lapse is not none { set.overdue = lapse }
   effect = save_set(edit db, edit tx, id, set, event, note: note)
   if earlier is none and lapse is some(new) {

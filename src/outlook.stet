@@ -61,7 +61,7 @@ fn rack(db: State, rows: [(Text, BreathingSet)], model_id: Text) -> List<Countin
     }
 
     if set.model_id != model_id or not set.counts() { continue }
-    days_left = db.due_on(set).map(due => time.days_between(db.today, due))
+    days_left = calendar.due_on(db, set).map(due => time.days_between(db.today, due))
     sets.push(Counting { name: SetName { id, number: set.number }, days_left })
   }
 

@@ -105,8 +105,8 @@ pub fn late_sets_are_overdue(before: State, after: State) -> Bool {
 }
 
 fn is_newly_late(before: State, after: State, id: Text, set: BreathingSet) -> Bool {
-  after.newly_missed(set) is not none
-    and not (before.sets.get(id) is some(was) and before.newly_missed(was) is not none)
+  calendar.newly_missed(after, set) is not none
+    and not (before.sets.get(id) is some(was) and calendar.newly_missed(before, was) is not none)
 }
 
 pub fn only_late_sets_become_overdue(before: State, after: State) -> Bool {
@@ -114,7 +114,7 @@ pub fn only_late_sets_become_overdue(before: State, after: State) -> Bool {
     set = new_set else return true
     lapse = set.overdue else return true
     old_set?.overdue == lapse
-      or after.newly_missed(BreathingSet { ..set, overdue: none }) == lapse.missed
+      or calendar.newly_missed(after, BreathingSet { ..set, overdue: none }) == lapse.missed
   })
 }
 

@@ -85,56 +85,6 @@ pub fn State.policy(self) -> Policy {
   Policy { team_size: @team_size, minimum: @minimum }
 }
 
-// The last day on which the set counts, if it has a last service and its model an interval.
-pub fn State.due_on(self, set: BreathingSet) -> Date? {
-  claim if set.last_service is some(last)
-      and @models.row(set.model_id)?.interval is some(interval) {
-    result is some(due) and time.days_between(last, due) == interval
-  } else {
-    result is none
-  }
-
-  (last, interval) = (try set.last_service, try @models.get(set.model_id)?.interval)
-  last.plus_days(interval) else panic("no service is dated in the future")
-}
-
-// Whether it's a minor job for its service, as it is from seven days before its date.
-pub fn State.is_due_soon(self, set: BreathingSet) -> Bool {
-  claim result == brief.is_due_soon(self, set)
-
-  set.counts() and @due_on(set) is some(due) and time.days_between(@today, due) <= 7
-}
-
-// The set's date, if it's a due set. Unlike one that's due soon, it needn't count.
-pub fn State.due_set_date(self, set: BreathingSet) -> Date? {
-  claim (result is not none) == brief.is_due_set(self, set)
-
-  if set.is_retired or set.job is not none { return none }
-  if set.overdue is some(lapse) { return lapse.missed }
-  due = try @due_on(set)
-  if time.days_between(@today, due) <= 7 { due } else { none }
-}
-
-// The date that the set has missed, if it has to be marked overdue and isn't yet.
-pub fn State.newly_missed(self, set: BreathingSet) -> Date? {
-  // The rules and the code both call this.
-  claim (result is not none) == is_late(self, set)
-  claim if result is not none { result == @due_on(set) }
-
-  if set.is_retired or set.overdue is not none { return none }
-  due = try @due_on(set)
-  if time.days_between(due, @today) > 0 { due } else { none }
-}
-
-// Whether it awaits a signature, and will be overdue once it has one.
-pub fn State.stays_overdue(self, set: BreathingSet) -> Bool {
-  claim result == brief.stays_overdue(self, set)
-
-  if set.is_retired or set.job?.repair is none { return false }
-  back = set.signed_in()
-  back.overdue is not none or @newly_missed(back) is not none
-}
-
 // No total is saved, so none can fall out of step with the sets.
 pub fn State.stock(self) -> Stock {
   claim is_stock_of(self, result)

@@ -29,7 +29,7 @@ fn chart(db: State, now: Moment) -> List<Span> {
   if db.log.size() == 0 { return [] }
   desk = calendar.as_of(db, now)
   present = Level { at: now, teams: desk.stock().teams(), minimum: desk.minimum }
-  spans(logged(db, now - window) + unsaved_lapses(db, now) + [present], now - window, now)
+  spans(logged(db, now - window) + unsaved(db, now) + [present], now - window, now)
 }
 
 // The changes since `from`, in the order that they were written.
@@ -52,12 +52,11 @@ fn logged(db: State, from: Moment) -> List<Level> {
 }
 
 // What the log will gain once the new day is saved, which a full disk can hold up.
-fn unsaved_lapses(db: State, now: Moment) -> List<Level> {
-  var turned = copy db
-  turned.today = calendar.day_of(now)
-  if turned.today == db.today { return [] }
+fn unsaved(db: State, now: Moment) -> List<Level> {
+  lapses = calendar.unsaved_lapses(db, now)
+  if lapses.is_empty() { return [] }
   var levels = List<Level>(), stock = db.stock()
-  for late in calendar.late_sets(turned) {
+  for late in lapses {
     if late.set.counts() { stock = stock.with_one_less(late.set.model_id) }
     levels.push(Level {
       at: calendar.end_of(late.missed),

@@ -49,7 +49,7 @@ spec fn shows_due_set(db: State, model_id: Text, due: DueSet) -> Bool {
     and due.number == set.number
     and due.status == true_status(db, set)
     and due.is_overdue == (set.overdue is not none)
-    and (if due.is_overdue { set.overdue?.missed } else { db.due_on(set) }) == due.due_on
+    and (if due.is_overdue { set.overdue?.missed } else { calendar.due_on(db, set) }) == due.due_on
     and due.revision == db.log.count_by(it => it.set, due.id)
 }
 
@@ -289,11 +289,11 @@ fn due_sets(db: State, model_id: Text) -> List<DueSet> {
     }
 
     if set.model_id != model_id { continue }
-    due_on = db.due_set_date(set) else continue
+    due_on = calendar.due_set_date(db, set) else continue
     sets.push(DueSet {
       id,
       number: set.number,
-      status: set.status(db.is_due_soon(set)),
+      status: set.status(calendar.is_due_soon(db, set)),
       due_on,
       is_overdue: set.overdue is not none,
       revision: cards.revision(db, id),
