@@ -12,6 +12,8 @@ import ./brief {
 }
 import ./calendar
 import ./cards { Sight }
+import ./history
+import ./log_notes { signing_note }
 import ./logbook
 import ./state { State }
 import ./team_proofs { one_model_changes, one_set_changes }
@@ -134,7 +136,7 @@ export mutation record(
       work,
       fixed_ids,
       serviced_on: if is_service {
-        logbook.first_service_day(old db, seen.value.id) else calendar.day_of(tx.now)
+        history.first_service_day(old db, seen.value.id) else calendar.day_of(tx.now)
       } else {
         none
       },
@@ -146,7 +148,7 @@ export mutation record(
     fail calls.invalid("{set.number} has no such defect.")
   }
 
-  day = logbook.first_service_day(db, seen.value.id) else db.today
+  day = history.first_service_day(db, seen.value.id) else db.today
   job.repair = Repair { work, fixed_ids, serviced_on: if is_service { day } else { none } }
   set.job = job
   event: Event = if is_service { :service_recorded } else { :repair_recorded }
@@ -209,15 +211,6 @@ export mutation sign_in(user: User, edit db: State, edit tx: Tx, seen: Seen<Sigh
     logbook.save_with_date_check(edit db, edit tx, seen.value.id, signed, event, signing_note(set))
   proof one_set_changes(before, db, seen.value.id, set, db.sets.row(seen.value.id) else set)
   effect
-}
-
-fn signing_note(set: BreathingSet) -> Text {
-  closed =
-    set.defects.filter(defect => set.is_fixed(defect)).map(defect => Text(defect.description))
-  var parts = List<Text>()
-  if set.recorded_service() is some(day) { parts.push("Serviced on {calendar.in_words(day)}") }
-  if not closed.is_empty() { parts.push("Closed: {closed.join("; ")}") }
-  parts.join(". ")
 }
 
 // Returns the set and its job, if `user` may do `action` and has seen them as they are.

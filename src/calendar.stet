@@ -9,6 +9,7 @@ import server/rules
 import server/saved_state { Tx }
 import ./breathing_set { BreathingSet, Lapse }
 import ./brief { dates_are_kept, has_marked_late_sets, is_late, is_marked, teams_on, true_teams }
+import ./log_notes
 import ./logbook
 import ./state { database, State }
 import ./team_proofs { marking_changes_no_later_day, today_is_as_foreseen }
@@ -158,7 +159,7 @@ pub fn mark_overdue(edit db: State, edit tx: Tx, onset: Onset) {
           and entry.set_id is some(id)
           and is_marked(old db, db, id)
           and db.sets.row(id)?.overdue is some(lapse)
-          and entry.note == logbook.lapse_note(lapse.missed)
+          and entry.note == log_notes.lapse_note(lapse.missed)
           and (entry.at == tx.now or entry.at == end_of(lapse.missed)))
     }
 

@@ -15,7 +15,7 @@ import ./brief {
   true_status, true_teams,
 }
 import ./calendar
-import ./logbook
+import ./history
 import ./state { State }
 import ./team_proofs { one_model_changes }
 
@@ -113,7 +113,7 @@ spec fn shows_job(db: State, set_id: Text, saved: Job?, shown: JobCard?) -> Bool
     and card.mechanic == (db.names.row(job.mechanic_id) else "")
     and card.work == job.repair?.work
     and card.serviced_on == job.repair?.serviced_on
-    and card.first_serviced_on == logbook.first_service_day(db, set_id)
+    and card.first_serviced_on == history.first_service_day(db, set_id)
     and card.sent_back_for == job.sent_back_for
 }
 
@@ -189,10 +189,10 @@ fn card(db: State, user: User, stock: Stock, id: Str, set: BreathingSet) -> SetC
     model_id: set.model_id,
     model: model.name,
     status,
-    moves: db.log.count_by(it => it.moved_set, id),
+    moves: history.moves(db, id),
     defects: set.defects.map(defect => defect_card(db, set, defect)),
     last_service: set.last_service,
-    times_dated: times_dated(db, id),
+    times_dated: history.times_dated(db, id),
     is_serviced_here: set.is_serviced_here,
     due_on: calendar.due_on(db, set),
     is_due_soon: calendar.is_due_soon(db, set),
@@ -237,7 +237,7 @@ fn job_card(db: State, set_id: Text, saved: Job?) -> JobCard? {
     started_at: job.started_at,
     work: job.repair?.work,
     serviced_on: job.repair?.serviced_on,
-    first_serviced_on: logbook.first_service_day(db, set_id),
+    first_serviced_on: history.first_service_day(db, set_id),
     sent_back_for: job.sent_back_for,
   }
 }
@@ -254,14 +254,9 @@ fn effect(db: State, stock: Stock, set: BreathingSet) -> Effect {
   Effect { before: stock.teams(), after: later.teams() }
 }
 
-// Every change to a set is logged, so its number of entries serves as a revision.
-pub fn revision(db: State, id: Str) -> Int { db.log.count_by(it => it.set, id) }
-
-pub fn times_dated(db: State, id: Str) -> Int { db.log.count_by(it => it.dated_set, id) }
-
 fn sight(db: State, stock: Stock, id: Str, set: BreathingSet) -> Sight {
   Effect { before, after } = effect(db, stock, set)
-  Sight { id, revision: revision(db, id), costs_a_team: after < before }
+  Sight { id, revision: history.revision(db, id), costs_a_team: after < before }
 }
 
 // Whether nothing that a decision rests on has changed since the set was shown.

@@ -9,6 +9,7 @@ import ./calendar
 import ./cards
 import ./cards { Sight }
 import ./impact { Impact }
+import ./log_notes
 import ./logbook
 import ./reports
 import ./set_numbers
@@ -122,14 +123,11 @@ export mutation correct(
 
   check_unused(db, id, details.number)
   impact.check_shown(shown, correction_impact(db, id, details.model_id))
-  note = "From {describe(db, was)} to {describe(db, details)}"
+  (old_model, model) = (access.model(db, was.model_id), access.model(db, details.model_id))
+  note = log_notes.correction_note(was.number, old_model, details.number, model)
   corrected = BreathingSet { ..set, number: details.number, model_id: details.model_id }
   _ = logbook.save_with_date_check(edit db, edit tx, id, corrected, :corrected, note)
   details
-}
-
-fn describe(db: State, details: Details) -> Text {
-  "{details.number} ({access.model(db, details.model_id).name})"
 }
 
 spec fn is_as_seen(db: State, now: Moment, seen: Seen<Sight>, is_retired: Bool) -> Bool {

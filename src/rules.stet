@@ -6,7 +6,9 @@ import ../share/condition { Severity }
 import ../share/events { Event }
 import ./breathing_set { BreathingSet, Job }
 import ./calendar
-import ./logbook { Entry, date_note, interval_note, lapse_note, renaming_note, service_days }
+import ./history { service_days }
+import ./log_notes { date_note, interval_note, lapse_note, renaming_note }
+import ./logbook { Entry }
 import ./roles
 import ./spelling
 import ./state { State }

@@ -6,8 +6,9 @@ import ../share/service { Interval }
 import ./access
 import ./breathing_set { BreathingSet }
 import ./calendar
-import ./cards
+import ./history
 import ./impact { Impact }
+import ./log_notes
 import ./logbook
 import ./state { Model, State }
 
@@ -54,7 +55,7 @@ fn as_saved(db: State, id: Text) -> Dated {
   Dated {
     id,
     last_service: access.set(db, id).last_service,
-    times_dated: cards.times_dated(db, id),
+    times_dated: history.times_dated(db, id),
   }
 }
 
@@ -71,7 +72,7 @@ fn refusal(db: State, sets: [Dated]) -> Text {
   for dated in sets {
     if as_saved(db, dated.id) == dated { continue }
     set = access.set(db, dated.id)
-    numbers_by_date.get_or_insert(logbook.date_text(set.last_service), []).push(set.number)
+    numbers_by_date.get_or_insert(log_notes.date_text(set.last_service), []).push(set.number)
   }
 
   var message = "Nothing was saved."
@@ -174,12 +175,12 @@ export mutation set_last_service(
           and entry.event is :last_service_set
           and entry.set_id is some(id)
           and is_dated(old db, db, id, day)
-          and entry.note == logbook.date_note((old db).sets.row(id)?.last_service, day))
+          and entry.note == log_notes.date_note((old db).sets.row(id)?.last_service, day))
     }
 
     (was, set) = (access.set(db, dated.id).last_service, with_date(db, dated.id, day))
     if set.last_service == was { continue }
-    note = logbook.date_note(was, set.last_service)
+    note = log_notes.date_note(was, set.last_service)
     _ = logbook.save_set(edit db, edit tx, dated.id, set, :last_service_set, note: note)
   }
 

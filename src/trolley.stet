@@ -10,7 +10,7 @@ import ./bench
 import ./breathing_set { BreathingSet, Job, SetNumber }
 import ./brief { is_due_set, is_fit, ready_sets, teams_if, true_status, true_teams }
 import ./calendar
-import ./cards
+import ./history
 import ./logbook { Entry }
 import ./roles { Role }
 import ./state { State }
@@ -296,7 +296,7 @@ fn due_sets(db: State, model_id: Text) -> List<DueSet> {
       status: set.status(calendar.is_due_soon(db, set)),
       due_on,
       is_overdue: set.overdue is not none,
-      revision: cards.revision(db, id),
+      revision: history.revision(db, id),
     })
   }
 
