@@ -1,5 +1,5 @@
 // The rules in NOTES.md about saved data. Each compares the State before a change with the State
-// after it, and `State.rules` runs them all after every change.
+// after it, and `State.rules` runs them all after every change, in this order.
 import time { Date }
 import server/saved_state { Tx }
 import ../share/condition { Severity }
@@ -215,6 +215,11 @@ pub fn every_set_has_a_model(before: State, after: State) -> Bool {
 
 // ## The log
 
+pub fn log_is_honest(before: State, after: State, tx: Tx) -> Bool {
+  after.log.all_old_rows(before.log, _ => false)
+    and after.log.all_new_values(before.log, entry => entry.author_id, id => id == tx.user_id)
+}
+
 pub fn changes_are_logged(before: State, after: State) -> Bool {
   after.sets.all_changes(before.sets, (id, _, _) => has_new_entry(before, after, id))
 }
@@ -289,18 +294,6 @@ fn has_new_entry(before: State, after: State, set_id: Text) -> Bool {
   )
 }
 
-// A screen is known to be out of date by this count (`cards.Sight`).
-pub fn revisions_go_up(before: State, after: State) -> Bool {
-  after.sets.all_changes(before.sets, (id, _, _) => {
-    after.log.count_by(it => it.set, id) > before.log.count_by(it => it.set, id)
-  })
-}
-
-pub fn log_is_honest(before: State, after: State, tx: Tx) -> Bool {
-  after.log.all_old_rows(before.log, _ => false)
-    and after.log.all_new_values(before.log, entry => entry.author_id, id => id == tx.user_id)
-}
-
 // Sets are added, dated and made overdue in batches, and each entry has the teams partway through.
 // So those figures are claimed of the functions in src/logbook.stet instead. Sets that are taken
 // together have a rule of their own, below.
@@ -316,36 +309,6 @@ pub fn entries_have_true_figures(before: State, after: State, tx: Tx) -> Bool {
   })
 }
 
-fn is_taken_with_others(entry: Entry, before: State, after: State) -> Bool {
-  entry.event is :repair_started | :minor_work_started
-    and not after.sets.all_changes(before.sets, (id, _, _) => entry.set_id == id)
-}
-
-// Takes the sets again in the order of their entries. Those are the last in the log, since a new id
-// sorts after earlier ones, which a proof doesn't know.
-pub fn sets_are_taken_in_turn(before: State, after: State) -> Bool {
-  added = after.log.size() - before.log.size()
-  if added <= 0 { return true }
-  taken = after.log.all()
-    .reversed()
-    .limit(added)
-    .values()
-    .filter(entry => entry.event is :repair_started | :minor_work_started)
-  if taken.is_empty() { return true }
-
-  var stock = before.stock(), gone = Set<Text>()
-  for _, entry in reverse taken {
-    id = entry.set_id else return false
-    was = before.sets.get(id) else return false
-    if gone.has(id) or entry.teams_before != stock.teams() { return false }
-    gone.add(id)
-    if was.counts() { stock = stock.with_one_less(was.model_id) }
-    if entry.teams_after != stock.teams() { return false }
-  }
-
-  true
-}
-
 // A server that was off logs a lapse at the midnight when it happened.
 fn has_true_time(entry: Entry, after: State, tx: Tx) -> Bool {
   if entry.at == tx.now { return true }
@@ -355,11 +318,9 @@ fn has_true_time(entry: Entry, after: State, tx: Tx) -> Bool {
     and entry.at == calendar.end_of(lapse.missed)
 }
 
-// However many entries a change has, no team that it loses or gains is left out or told twice.
-pub fn entries_add_up(before: State, after: State) -> Bool {
-  if after.log.size() == before.log.size() { return true }
-  after.log.total_change(before.log, entry => entry.teams_after - entry.teams_before)
-    == i128(after.stock().teams() - before.stock().teams())
+fn is_taken_with_others(entry: Entry, before: State, after: State) -> Bool {
+  entry.event is :repair_started | :minor_work_started
+    and not after.sets.all_changes(before.sets, (id, _, _) => entry.set_id == id)
 }
 
 pub fn entries_say_what_happened(before: State, after: State) -> Bool {
@@ -433,4 +394,43 @@ fn is_report(entry: Entry, was: BreathingSet, set: BreathingSet, severity: Sever
     and defect.severity == severity
     and defect.description == entry.note
     and defect.reporter_id == entry.author_id
+}
+
+// Takes the sets again in the order of their entries. Those are the last in the log, since a new id
+// sorts after earlier ones, which a proof doesn't know.
+pub fn sets_are_taken_in_turn(before: State, after: State) -> Bool {
+  added = after.log.size() - before.log.size()
+  if added <= 0 { return true }
+  taken = after.log.all()
+    .reversed()
+    .limit(added)
+    .values()
+    .filter(entry => entry.event is :repair_started | :minor_work_started)
+  if taken.is_empty() { return true }
+
+  var stock = before.stock(), gone = Set<Text>()
+  for _, entry in reverse taken {
+    id = entry.set_id else return false
+    was = before.sets.get(id) else return false
+    if gone.has(id) or entry.teams_before != stock.teams() { return false }
+    gone.add(id)
+    if was.counts() { stock = stock.with_one_less(was.model_id) }
+    if entry.teams_after != stock.teams() { return false }
+  }
+
+  true
+}
+
+// However many entries a change has, no team that it loses or gains is left out or told twice.
+pub fn entries_add_up(before: State, after: State) -> Bool {
+  if after.log.size() == before.log.size() { return true }
+  after.log.total_change(before.log, entry => entry.teams_after - entry.teams_before)
+    == i128(after.stock().teams() - before.stock().teams())
+}
+
+// A screen is known to be out of date by this count (`cards.Sight`).
+pub fn revisions_go_up(before: State, after: State) -> Bool {
+  after.sets.all_changes(before.sets, (id, _, _) => {
+    after.log.count_by(it => it.set, id) > before.log.count_by(it => it.set, id)
+  })
 }

@@ -150,6 +150,8 @@ pub State is saved_state.Stored {
       today: _,
     } = after
 
+    // ## The bench
+
     kept_minimum =
       tx.keeps_rule("minor work leaves the minimum", rules.minor_work_leaves_minimum(before, after))
     proved require kept_minimum
@@ -176,6 +178,8 @@ pub State is saved_state.Stored {
       tx.keeps_rule("a take-over leaves a signer", rules.take_over_leaves_signer(before, after))
     proved require kept_signer
 
+    // ## Defects
+
     kept_defects = tx.keeps_rule(
       "a defect closes only by a sign-in",
       rules.defects_close_only_by_sign_in(before, after),
@@ -186,72 +190,12 @@ pub State is saved_state.Stored {
       tx.keeps_rule("a retired set returns as unusable", rules.sets_return_unusable(before, after))
     proved require kept_returns
 
-    kept_names = tx.keeps_rule(
-      "only the chief can set someone else's name",
-      rules.only_chief_names_others(before, after, tx),
+    tx.guard_rule(
+      "no earlier repair names a new defect",
+      rules.new_defects_are_unrepaired(before, after),
     )
-    proved require kept_names
 
-    kept_unused =
-      tx.keeps_rule("nobody is given another's name", rules.new_names_are_unused(before, after))
-    proved require kept_unused
-
-    kept_register = tx.keeps_rule(
-      "only the chief keeps the register",
-      rules.only_chief_keeps_register(before, after, tx),
-    )
-    proved require kept_register
-
-    kept_sets = tx.keeps_rule("no set is removed", rules.no_set_is_removed(before, after))
-    proved require kept_sets
-
-    kept_policy = tx.keeps_rule(
-      "only the chief sets the policy",
-      rules.only_chief_sets_policy(before, after, tx),
-    )
-    proved require kept_policy
-
-    kept_log = tx.keeps_rule(
-      "the log is only added to, in one's own name",
-      rules.log_is_honest(before, after, tx),
-    )
-    proved require kept_log
-
-    kept_changes =
-      tx.keeps_rule("every change to a set is logged", rules.changes_are_logged(before, after))
-    proved require kept_changes
-
-    kept_policy_log =
-      tx.keeps_rule("every change to the policy is logged", rules.policy_is_logged(before, after))
-    proved require kept_policy_log
-
-    kept_renamings =
-      tx.keeps_rule("every renaming is logged", rules.renamings_are_logged(before, after))
-    proved require kept_renamings
-
-    kept_intervals = tx.keeps_rule(
-      "every change to an interval is logged",
-      rules.intervals_are_logged(before, after),
-    )
-    proved require kept_intervals
-
-    kept_dates = tx.keeps_rule(
-      "a last service changes only as it may",
-      rules.last_services_are_vouched_for(before, after, tx),
-    )
-    proved require kept_dates
-
-    kept_records = tx.keeps_rule(
-      "a service has the day of its record",
-      rules.services_are_dated_when_recorded(before, after, tx),
-    )
-    proved require kept_records
-
-    kept_first_day = tx.keeps_rule(
-      "recording work again never makes its service later",
-      rules.services_never_get_later(before, after),
-    )
-    proved require kept_first_day
+    // ## The service calendar
 
     kept_day =
       tx.keeps_rule("the day turns only to the true one", rules.day_is_true(before, after, tx))
@@ -278,6 +222,77 @@ pub State is saved_state.Stored {
     )
     proved require kept_overdue
 
+    kept_dates = tx.keeps_rule(
+      "a last service changes only as it may",
+      rules.last_services_are_vouched_for(before, after, tx),
+    )
+    proved require kept_dates
+
+    kept_records = tx.keeps_rule(
+      "a service has the day of its record",
+      rules.services_are_dated_when_recorded(before, after, tx),
+    )
+    proved require kept_records
+
+    kept_first_day = tx.keeps_rule(
+      "recording work again never makes its service later",
+      rules.services_never_get_later(before, after),
+    )
+    proved require kept_first_day
+
+    // ## The chief
+
+    kept_names = tx.keeps_rule(
+      "only the chief can set someone else's name",
+      rules.only_chief_names_others(before, after, tx),
+    )
+    proved require kept_names
+
+    kept_unused =
+      tx.keeps_rule("nobody is given another's name", rules.new_names_are_unused(before, after))
+    proved require kept_unused
+
+    kept_register = tx.keeps_rule(
+      "only the chief keeps the register",
+      rules.only_chief_keeps_register(before, after, tx),
+    )
+    proved require kept_register
+
+    kept_policy = tx.keeps_rule(
+      "only the chief sets the policy",
+      rules.only_chief_sets_policy(before, after, tx),
+    )
+    proved require kept_policy
+
+    kept_sets = tx.keeps_rule("no set is removed", rules.no_set_is_removed(before, after))
+    proved require kept_sets
+
+    // ## The log
+
+    kept_log = tx.keeps_rule(
+      "the log is only added to, in one's own name",
+      rules.log_is_honest(before, after, tx),
+    )
+    proved require kept_log
+
+    kept_changes =
+      tx.keeps_rule("every change to a set is logged", rules.changes_are_logged(before, after))
+    proved require kept_changes
+
+    kept_policy_log =
+      tx.keeps_rule("every change to the policy is logged", rules.policy_is_logged(before, after))
+    proved require kept_policy_log
+
+    kept_renamings =
+      tx.keeps_rule("every renaming is logged", rules.renamings_are_logged(before, after))
+    proved require kept_renamings
+
+    kept_intervals = tx.keeps_rule(
+      "every change to an interval is logged",
+      rules.intervals_are_logged(before, after),
+    )
+    proved require kept_intervals
+
     kept_figures = tx.keeps_rule(
       "an entry's figures are true",
       rules.entries_have_true_figures(before, after, tx),
@@ -288,10 +303,6 @@ pub State is saved_state.Stored {
       tx.keeps_rule("an entry says what happened", rules.entries_say_what_happened(before, after))
     proved require kept_events
 
-    tx.guard_rule(
-      "no earlier repair names a new defect",
-      rules.new_defects_are_unrepaired(before, after),
-    )
     tx.guard_rule("sets are taken in turn", rules.sets_are_taken_in_turn(before, after))
     tx.guard_rule("a change's entries add up", rules.entries_add_up(before, after))
     tx.guard_rule("a changed set gets a new revision", rules.revisions_go_up(before, after))
