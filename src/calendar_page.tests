@@ -111,7 +111,7 @@ test "a set on the bench is marked overdue too, and work that isn't a service le
     expect tab.texts(css("tbody tr:first-child .badge")) == ["Awaiting sign-off", "Service overdue"]
     expect tab.texts(css("tbody td"))[5] == "It won't count once it's signed in"
     tab.click("W-01")
-    expect tab.texts(css(".outlook"))
+    expect tab.texts(css(".standing"))
       == ["This work leaves its service overdue, so it won't count once it's signed in."]
   })
 }

@@ -14,7 +14,7 @@ fn report_in_turn(reporter: TestClient, numbers: [Str], severity: Severity) {
   }
 }
 
-fn repair_order(viewer: TestClient) -> List<(Text, queue.Outlook)> {
+fn repair_order(viewer: TestClient) -> List<(Text, queue.Gain)> {
   viewer.send(Server.desk.today()).repairs.map(it => (it.card.number, it.outlook))
 }
 

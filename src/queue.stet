@@ -4,14 +4,19 @@ import ../share/readiness { Stock }
 import ./cards { SetCard }
 
 // What a repair does for the brigade, from the most to the least.
-pub type Outlook =
+pub type Gain =
   | completes_team
   | toward_team  // It takes some more repairs of that model too.
   | adds_spare   // There are too few of that model for another team, even if all are repaired.
 
 // `in_hand` has the numbers of the same model's sets that are already in the workshop, apart from
 // any whose recorded repair leaves it unusable or overdue.
-pub data WaitingRepair { card: SetCard, outlook: Outlook, sets_short: Int, in_hand: List<Text> }
+pub data WaitingRepair {
+  card: SetCard,
+  outlook: Gain,  // not the 30-day screen. The desk's reply has this name, so it has to stay.
+  sets_short: Int,
+  in_hand: List<Text>,
+}
 
 // `freed_by` has the models of which one more set would let a job start that must wait now.
 pub data MinorJob { card: SetCard, freed_by: List<Text> }
@@ -50,7 +55,7 @@ pub fn repairs(stock: Stock, sets: [SetCard]) -> List<WaitingRepair> {
 fn assess(stock: Stock, sets: [SetCard], card: SetCard) -> WaitingRepair {
   sets_short = stock.sets_short(card.model_id)
   away = sets.filter(other => other.model_id == card.model_id and other.status.is_away())
-  outlook: Outlook = if sets_short == 1 {
+  gain: Gain = if sets_short == 1 {
     :completes_team
   } else if sets_short <= away.size {
     :toward_team
@@ -61,7 +66,7 @@ fn assess(stock: Stock, sets: [SetCard], card: SetCard) -> WaitingRepair {
   in_hand = away
     .filter(other => other.job is not none and not other.stays_unusable and not other.stays_overdue)
     .map(other => other.number)
-  WaitingRepair { card, outlook, sets_short, in_hand }
+  WaitingRepair { card, outlook: gain, sets_short, in_hand }
 }
 
 // Those that cost no team come first, and those that must wait come last, whatever they'd cost.

@@ -152,7 +152,8 @@ fn signed_service(was: BreathingSet, set: BreathingSet) -> Date? {
   if set.job is none { was.job?.repair?.serviced_on } else { none }
 }
 
-pub fn services_are_dated_when_recorded(before: State, after: State, tx: Tx) -> Bool {
+// That's the day of this record, or of an earlier one since the set left the rack.
+pub fn services_have_a_day_from_their_visit(before: State, after: State, tx: Tx) -> Bool {
   after.sets.all_changes(before.sets, (id, old_set, new_set) => {
     day = new_set?.job?.repair?.serviced_on else return true
     today = calendar.day_of(tx.now)

@@ -32,7 +32,7 @@ test "a set that its repair leaves unusable isn't said to be of no use to a team
     tab = crew.rafal.open_tab("/sets")
     expect tab.texts(css("tbody td"))[5] == "It won't count once it's signed in"
     tab.click("W-1")
-    expect tab.texts(css(".outlook"))
+    expect tab.texts(css(".standing"))
       == ["Its repair leaves it unusable, so it won't count once it's signed in."]
   })
 }

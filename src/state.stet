@@ -229,8 +229,8 @@ pub State is saved_state.Stored {
     proved require kept_dates
 
     kept_records = tx.keeps_rule(
-      "a service has the day of its record",
-      rules.services_are_dated_when_recorded(before, after, tx),
+      "a service has the day of a record in its visit",
+      rules.services_have_a_day_from_their_visit(before, after, tx),
     )
     proved require kept_records
 

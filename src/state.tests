@@ -372,9 +372,9 @@ test "a signed service sets the date, and nothing else changes it afterward" {
   expect broken_by("ann", role, was, set) == "a last service changes only as it may"
 }
 
-test "a service has the day of its record" {
+test "a service has the day of a record in its visit" {
   expect broken_by("ann", :mechanic, on_bench("ann"), serviced_by("ann", each(-1, 1)))
-    == "a service has the day of its record"
+    == "a service has the day of a record in its visit"
 }
 
 // Ann records a service as of that day. It was recorded on days -2 and -1 too, and in an earlier
@@ -408,7 +408,7 @@ test "recording work again never makes its service later" {
 }
 
 test "a service is no earlier than the first record of its visit" {
-  expect broken_by_recording_again(each(-9, -3)) == "a service has the day of its record"
+  expect broken_by_recording_again(each(-9, -3)) == "a service has the day of a record in its visit"
 }
 
 // Its model has an interval of 14 days, so it was due on day -1.

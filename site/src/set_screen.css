@@ -1,5 +1,5 @@
 .columns { align-items: start }
-.outlook { font-size: 1.0625rem; font-weight: 600 }
+.standing { font-size: 1.0625rem; font-weight: 600 }
 .buttons:empty { display: none }
 
 .history { margin: 0; padding: 0; list-style: none }

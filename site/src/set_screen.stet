@@ -37,7 +37,7 @@ view SetScreen(id: Text) at "/sets/{id}" in Shell {
   <div class="columns">
     <div class="stack">
       <div class="card stack">
-        <p class="outlook">{outlook(@card, @policy.minimum)}</p>
+        <p class="standing">{standing(@card, @policy.minimum)}</p>
         <ServiceNotice card={@card}/>
         <DefectList defects={@card.defects}/>
         if @card.job is some(job) { <JobSummary job={job} is_stranded={@card.is_stranded}/> }
@@ -58,7 +58,8 @@ view SetScreen(id: Text) at "/sets/{id}" in Shell {
   </div>
 }
 
-fn outlook(card: SetCard, minimum: Int) -> Text {
+// Whether it counts, and what taking it away or getting it back would do to the teams.
+fn standing(card: SetCard, minimum: Int) -> Text {
   (now, later) = (card.effect.before, teams(card.effect.after))
   if card.status is :retired { return "It's retired, and doesn't count." }
   if card.stays_unusable {

@@ -17,7 +17,7 @@ data SetRow {
   is_overdue: Bool,
   due_on: Date?,
   defects: Text,
-  outlook: Text,
+  effect_on_teams: Text,
   card: SetCard,
 }
 
@@ -33,7 +33,7 @@ view SetsScreen() at "/sets" in Shell {
     data_table.column("model", "Model", filter: true),
     data_table.column("due_on", "Service due", searchable: false),
     data_table.column("defects", "Open defects", sortable: false, cell_class: "wrap"),
-    data_table.column("outlook", "Effect on teams", sortable: false, searchable: false),
+    data_table.column("effect_on_teams", "Effect on teams", sortable: false, searchable: false),
   ]
   live table = data_table.table(
     @all_sets.map(set_row),
@@ -93,7 +93,7 @@ fn set_row(card: SetCard) -> SetRow {
     is_overdue: card.overdue is not none,
     due_on: card.due_on,
     defects: card.defects.map(defect => defect.description).join("; "),
-    outlook: if card.status is :retired {
+    effect_on_teams: if card.status is :retired {
       ""
     } else if card.stays_unusable or card.stays_overdue {
       "It won't count once it's signed in"

@@ -79,20 +79,20 @@ view Undated(sets: List<SetCard>) {
 view RepairRow(repair: WaitingRepair) {
   <WorkRow
     card={repair.card}
-    note={outlook_text(repair)}
+    note={gain_text(repair)}
     class.first={repair.outlook is :completes_team}
   />
 }
 
-fn outlook_text(repair: WaitingRepair) -> Text {
-  outlook = match repair.outlook {
+fn gain_text(repair: WaitingRepair) -> Text {
+  gain = match repair.outlook {
     :completes_team => "Completes a team."
     :toward_team => "One of {repair.sets_short} needed for another team."
     :adds_spare => return "Adds a spare. There are too few of this model for another team."
   }
 
-  if repair.in_hand.is_empty() { return outlook }
-  "{outlook} Already in the workshop: {locale.list(repair.in_hand)}."
+  if repair.in_hand.is_empty() { return gain }
+  "{gain} Already in the workshop: {locale.list(repair.in_hand)}."
 }
 
 view MinorRow(job: MinorJob, minimum: Int) {
