@@ -23,7 +23,8 @@ import ./reports
 import ./roles { Role }
 import ./routes
 import ./schedule { Dated }
-import ./trolley { Trolley }
+import ./due_sets { DueSets }
+import ./trolley
 import ./state { Model, UserName, database }
 
 with scenarios
@@ -218,7 +219,7 @@ fn make_sets_due(chief: TestClient) {
   }
 }
 
-fn due_sets(mechanic: TestClient, model_id: Str) -> Trolley {
+fn shown_to(mechanic: TestClient, model_id: Str) -> DueSets {
   mechanic.send(Server.trolley.preview(model_id))
 }
 
@@ -230,7 +231,7 @@ test "of two mechanics who take due sets together, with one team to spare, one g
   race(w70: 10, bg4: 5, () => {
     make_sets_due(signed_in("chief"))
     (mechanics, models) = ([signed_in("marek"), signed_in("ola")], ["W", each("W", "D")])
-    takings = List.filled_by(2, i => Server.trolley.start(due_sets(mechanics[i], models[i])))
+    takings = List.filled_by(2, i => Server.trolley.start(shown_to(mechanics[i], models[i])))
     replies = at_once(mechanics[0], takings[0], mechanics[1], takings[1])
     expect replies.count(reply => reply.status() == 200) == 1
     expect replies.count(reply => reply.contains("changed since you saw")) == 1
@@ -246,7 +247,7 @@ test "of a mechanic who takes the due sets and one who takes a single set, one i
   race(w70: 10, bg4: 5, () => {
     make_sets_due(signed_in("chief"))
     (marek, ola, number) = (signed_in("marek"), signed_in("ola"), each("W-2", "D-5"))
-    (shown, sight) = (due_sets(marek, "W"), seen(ola, number))
+    (shown, sight) = (shown_to(marek, "W"), seen(ola, number))
     replies = at_once(marek, Server.trolley.start(shown), ola, Server.bench.start(sight))
     expect (on_own_bench(marek).size, on_own_bench(ola).size)
       == (if replies[0].status() == 200 { (3, 0) } else { (0, 1) })

@@ -3,13 +3,14 @@ import locale
 import widgets/dialog { Dialog }
 import widgets/toasts
 import ../../src/desk { Rack }
-import ../../src/trolley { DueSet, Trolley }
+import ../../src/due_sets { DueSet, DueSets }
+import ../../src/trolley
 import ./layout { DialogButtons }
 import ./parts { Day, MustWait, StatusBadge, effect_text, teams }
 
 pub view TakeDueSets(rack: Rack, minimum: Int) {
   // This doesn't follow other people's changes, so what's confirmed is what was read.
-  var shown: Trolley? = none
+  var shown: DueSets? = none
   var refusals = 0  // Each opens the dialog afresh, at its top.
 
   fn show() {
@@ -17,15 +18,15 @@ pub view TakeDueSets(rack: Rack, minimum: Int) {
     @refusals = 0
   }
 
-  fn confirm(trolley: Trolley) {
-    effect = (await Server.trolley.start(trolley)) catch e {
+  fn confirm(due_sets: DueSets) {
+    effect = (await Server.trolley.start(due_sets)) catch e {
       if e.code != "sets_changed" { fail e }
       @shown = await Server.trolley.preview(rack.model_id)
       @refusals += 1
       return
     }
 
-    taken = trolley.sets.filter(due => not due.must_wait).map(due => Text(due.number))
+    taken = due_sets.sets.filter(due => not due.must_wait).map(due => Text(due.number))
     verb = if taken.size == 1 { "is" } else { "are" }
     toasts.show("{locale.list(taken)} {verb} on your bench. {effect_text(effect)}.", duration: 10s)
     @shown = none
@@ -36,18 +37,18 @@ pub view TakeDueSets(rack: Rack, minimum: Int) {
       "Take due sets"
     </button>
   }
-  if @shown is some(trolley) {
+  if @shown is some(due_sets) {
     <Dialog key={@refusals} aria-label="Due sets of {rack.model}" on.close={@shown = none}>
-      <form on.submit={await confirm(trolley)}>
+      <form on.submit={await confirm(due_sets)}>
         // If a button had the focus, a long list would open at its end.
-        <h2 tabindex="-1" autofocus>{heading(trolley, rack.model)}</h2>
+        <h2 tabindex="-1" autofocus>{heading(due_sets, rack.model)}</h2>
         if @refusals > 0 {
           <p class="alert warning" role="alert">
             "Nothing was taken, since things have changed. This is how they stand now."
           </p>
         }
-        <Contents trolley={trolley} minimum={minimum}/>
-        if trolley.sets.all(due => due.must_wait) {
+        <Contents due_sets={due_sets} minimum={minimum}/>
+        if due_sets.sets.all(due => due.must_wait) {
           <footer><button type="button" on.click={@shown = none}>"Go back"</button></footer>
         } else {
           <DialogButtons accept="Confirm" decline="Go back" on.cancel={@shown = none}/>
@@ -57,18 +58,18 @@ pub view TakeDueSets(rack: Rack, minimum: Int) {
   }
 }
 
-fn heading(trolley: Trolley, model: Str) -> Text {
-  going = trolley.sets.count(due => not due.must_wait)
-  if trolley.sets.is_empty() { return "No {model} is due any more" }
+fn heading(due_sets: DueSets, model: Str) -> Text {
+  going = due_sets.sets.count(due => not due.must_wait)
+  if due_sets.sets.is_empty() { return "No {model} is due any more" }
   if going == 0 { return "The due sets of {model} must wait" }
   "Take {going.with_noun("set", "sets")} of {model}?"
 }
 
-view Contents(trolley: Trolley, minimum: Int) {
-  live effect = trolley.effect
-  live waiting = trolley.sets.count(due => due.must_wait)
+view Contents(due_sets: DueSets, minimum: Int) {
+  live effect = due_sets.effect
+  live waiting = due_sets.sets.count(due => due.must_wait)
 
-  if not trolley.sets.is_empty() {
+  if not due_sets.sets.is_empty() {
     <dl class="teams">
       <div><dt>"Before"</dt><dd>{teams(@effect.before)}</dd></div>
       <div class.lower={@effect.after < @effect.before}>
@@ -81,7 +82,7 @@ view Contents(trolley: Trolley, minimum: Int) {
       </p>
     }
     <ol class="due-sets">
-      for due in trolley.sets { <DueRow due={due}/> }
+      for due in due_sets.sets { <DueRow due={due}/> }
     </ol>
   }
 }

@@ -8,15 +8,16 @@ import ./brigade {
 }
 import ./desk
 import ./main { play }
+import ./trolley
 
 with scenarios
 
-fn shown_to(viewer: TestClient) -> Trolley {
+fn shown_to(viewer: TestClient) -> DueSets {
   viewer.send(Server.trolley.preview(card(viewer, "W-13").model_id))
 }
 
 // Such as "W-02 W-01 (W-03) 3>2", where W-03 must wait.
-fn Trolley.summary(self) -> Text {
+fn DueSets.summary(self) -> Text {
   numbers = @sets.map(it => if it.must_wait { "({it.number})" } else { Text(it.number) })
   "{numbers.join(" ")} {@effect.before}>{@effect.after}"
 }
@@ -94,7 +95,7 @@ test "only a mechanic is shown the due sets" {
 
 // ## Confirming
 
-fn confirm(mechanic: TestClient, shown: Trolley) -> Effect {
+fn confirm(mechanic: TestClient, shown: DueSets) -> Effect {
   mechanic.send(Server.trolley.start(shown))
 }
 
