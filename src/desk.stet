@@ -79,10 +79,6 @@ fn desk(user: User, db: State) -> Desk {
   }
 
   claim every i in 1..result.minor_jobs.size {
-    if result.minor_jobs[i - 1].card.must_wait { result.minor_jobs[i].card.must_wait }
-  }
-
-  claim every i in 1..result.minor_jobs.size {
     queue.may_precede(result.minor_jobs[i - 1].card, result.minor_jobs[i].card)
   }
 

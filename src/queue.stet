@@ -86,16 +86,21 @@ pub spec fn may_precede(first: SetCard, second: SetCard) -> Bool {
 
 pub fn minor_jobs(stock: Stock, sets: [SetCard]) -> List<MinorJob> {
   claim is_permutation(result.map(it => it.card), sets.filter(card => card.status is :due))
-  claim every i in 1..result.size {
-    if result[i - 1].card.must_wait { result[i].card.must_wait }
-  }
-
   claim every i in 1..result.size { may_precede(result[i - 1].card, result[i].card) }
 
   var due = sets.filter(card => card.status is :due)
-  due.sort_by(card => (card.must_wait, card.must_wait or card.sight.costs_a_team, urgency(card)))
+  due.sort_by(card => (Int(cost(card)), urgency(card)))
   away = Map.of(sets.filter(card => card.status.is_away()), card => (card.model_id, card.model))
   due.map(card => MinorJob { card, freed_by: freeing_models(stock, away, card) })
+}
+
+// What starting a minor job would do to the brigade, from the least to the most. Jobs that must
+// wait are alike, since none can start, whether or not it would cost a team.
+type Cost = spare | team | must_wait
+
+fn cost(card: SetCard) -> Cost {
+  if card.must_wait { return :must_wait }
+  if card.sight.costs_a_team { :team } else { :spare }
 }
 
 fn urgency(card: SetCard) -> (Int, Moment) {
