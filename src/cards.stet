@@ -3,7 +3,7 @@ import calls { Seen }
 import time { Date }
 import extra/text_order
 import server/backend { Now, User }
-import ../share/condition { Severity, Status }
+import ../share/condition { Severity, Status, stays_out }
 import ../share/readiness { Effect, Stock }
 import ./access
 import ./access { Action }
@@ -245,7 +245,7 @@ fn job_card(db: State, set_id: Text, saved: Job?) -> JobCard? {
 fn effect(db: State, stock: Stock, set: BreathingSet) -> Effect {
   later = if set.counts() {
     stock.with_one_less(set.model_id)
-  } else if set.stays_unusable() or calendar.stays_overdue(db, set) {
+  } else if stays_out(set.stays_unusable(), calendar.stays_overdue(db, set)) {
     copy stock
   } else {
     stock.with_one_more(set.model_id)

@@ -1,5 +1,6 @@
 // The order in which the waiting sets should go to the bench.
 import time
+import ../share/condition { stays_out }
 import ../share/readiness { Stock }
 import ./cards { SetCard }
 
@@ -64,7 +65,9 @@ fn assess(stock: Stock, sets: [SetCard], card: SetCard) -> WaitingRepair {
   }
 
   in_hand = away
-    .filter(other => other.job is not none and not other.stays_unusable and not other.stays_overdue)
+    .filter(
+      other => other.job is not none and not stays_out(other.stays_unusable, other.stays_overdue)
+    )
     .map(other => other.number)
   WaitingRepair { card, outlook: gain, sets_short, in_hand }
 }

@@ -16,22 +16,9 @@ view LogScreen(
   edit page: Int = 1,
   edit page_size: Int = 25,
 ) at "/log" in Shell {
-  live found = await Server.history.search(Query {
-    search: @search,
-    filter: @filter,
-    sort: @sort,
-    page: @page,
-    page_size: @page_size,
-  })
-
-  live query = Query {
-    search: @search,
-    filter: @filter,
-    sort: @sort,
-    page: @page,
-    page_size: @page_size,
-  }
-
+  // What a screen awaits can use only its parameters, so that can't be given `@query`.
+  live found = await Server.history.search(query_of(@search, @filter, @sort, @page, @page_size))
+  live query = query_of(@search, @filter, @sort, @page, @page_size)
   live spans = await Server.trend.recent()
   live columns = log_columns()
   live table = data_table.table(
@@ -51,6 +38,10 @@ view LogScreen(
   <DataTable table={@table} label="Log" empty="Nothing has happened yet.">
     view cell(row, field) { <LogCell row={row} field={field}/> }
   </DataTable>
+}
+
+fn query_of(search: Text, filter: Text, sort: Text, page: Int, page_size: Int) -> Query {
+  Query { search, filter, sort, page, page_size }
 }
 
 fn log_columns() -> List<data_table.Column> {

@@ -2,11 +2,11 @@
 import fields
 import time { Date }
 import extra/data_table { DataTable, FilterOption }
-import ../../share/condition { Status }
+import ../../share/condition { Status, stays_out }
 import ../../src/account
 import ../../src/cards { SetCard }
 import ./layout { Shell }
-import ./parts { Day, StatusBadge, effect_text }
+import ./parts { Day, StatusBadge, effect_text, statuses }
 import ./schedule_forms { LastServiceForm }
 
 data SetRow {
@@ -14,7 +14,6 @@ data SetRow {
   number: Text,
   model: Text,
   status: Status,
-  is_overdue: Bool,
   due_on: Date?,
   defects: Text,
   effect_on_teams: Text,
@@ -26,10 +25,10 @@ SetRow is fields.Fields
 view SetsScreen() at "/sets" in Shell {
   live all_sets = await Server.cards.list()
   live me = await Server.account.me()
-  live statuses = Status.all.map(status => FilterOption { value: status.name, label: status.label })
+  live options = Status.all.map(status => FilterOption { value: status.name, label: status.label })
   live columns = [
     data_table.column("number", "Set"),
-    data_table.column("status", "Status", options: @statuses, cell_class: "card-top"),
+    data_table.column("status", "Status", options: @options, cell_class: "card-top"),
     data_table.column("model", "Model", filter: true),
     data_table.column("due_on", "Service due", searchable: false),
     data_table.column("defects", "Open defects", sortable: false, cell_class: "wrap"),
@@ -58,9 +57,9 @@ view SetsScreen() at "/sets" in Shell {
     view cell(row, field) {
       match field {
         "number" => <a class="row-link" href="/sets/{row.id}">{row.number}</a>
-        "status" => {
-          <StatusBadge status={row.status}/>
-          if row.is_overdue and row.status is not :overdue { " " <StatusBadge status={:overdue}/> }
+        "status" => for i, status in statuses(row.card) key i {
+          if i > 0 { " " }
+          <StatusBadge status={status}/>
         }
         "due_on" => if row.due_on is some(day) { <Day day={day}/> }
         else => "{@table.cell_text(row, field)}"
@@ -90,12 +89,11 @@ fn set_row(card: SetCard) -> SetRow {
     number: card.number,
     model: card.model,
     status: card.status,
-    is_overdue: card.overdue is not none,
     due_on: card.due_on,
     defects: card.defects.map(defect => defect.description).join("; "),
     effect_on_teams: if card.status is :retired {
       ""
-    } else if card.stays_unusable or card.stays_overdue {
+    } else if stays_out(card.stays_unusable, card.stays_overdue) {
       "It won't count once it's signed in"
     } else {
       "{change}: {effect_text(card.effect).lower_ascii()}"
