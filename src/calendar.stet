@@ -7,6 +7,7 @@ import tzdata
 import zone
 import server/rules
 import server/saved_state { Tx }
+import ./batches { is_batch, new_entry }
 import ./breathing_set { BreathingSet, Lapse }
 import ./brief { dates_are_kept, has_marked_late_sets, is_late, is_marked, teams_on, true_teams }
 import ./log_notes
@@ -129,42 +130,34 @@ pub fn mark_overdue(edit db: State, edit tx: Tx, onset: Onset) {
 
   late = late_sets(db)
   for done, it in late {
-    // For the proofs of `State.rules`: the loop only marks late sets, and logs each.
-    invariant identical(db.models, old db.models) and identical(db.names, old db.names)
-    invariant db.team_size == old db.team_size and db.minimum == old db.minimum
-    invariant db.today == old db.today
-    invariant tx.user_id == old tx.user_id and tx.role == old tx.role and tx.now == old tx.now
-    invariant db.sets.has_same_origin(old db.sets) and db.log.has_same_origin(old db.log)
+    invariant is_batch(old db, db, old tx, tx)
+    invariant only_marks_late_sets(old db, db) and only_logs_lapses(old db, db, tx)
     invariant every i in 0..done { db.sets.row(late[i].id)?.overdue is not none }
-    invariant every id: Text {
-      identical(db.sets.row(id), (old db).sets.row(id))
-        or (is_marked(old db, db, id)
-          and (old db).sets.row(id) is some(was)
-          and db.sets.row(id)?.overdue?.missed == newly_missed(old db, was))
-    }
-
-    invariant every id: Text {
-      identical(db.sets.row(id), (old db).sets.row(id)) or any key: Text {
-        (old db).log.row(key) is none and db.log.row(key) is some(entry) and entry.set_id == id
-      }
-    }
-
-    invariant every key: Text {
-      identical(db.log.row(key), (old db).log.row(key))
-        or ((old db).log.row(key) is none
-          and db.log.row(key) is some(entry)
-          and entry.author_id == tx.user_id
-          and entry.minimum == db.minimum
-          and entry.event is :overdue
-          and entry.set_id is some(id)
-          and is_marked(old db, db, id)
-          and db.sets.row(id)?.overdue is some(lapse)
-          and entry.note == log_notes.lapse_note(lapse.missed)
-          and (entry.at == tx.now or entry.at == end_of(lapse.missed)))
-    }
 
     since: Moment = if onset is :at_once { tx.now } else { end_of(it.missed) }
     logbook.save_lapse(edit db, edit tx, it.id, it.set, Lapse { missed: it.missed, since })
+  }
+}
+
+spec fn only_marks_late_sets(before: State, after: State) -> Bool {
+  every id: Text {
+    identical(after.sets.row(id), before.sets.row(id))
+      or (is_marked(before, after, id)
+        and before.sets.row(id) is some(was)
+        and after.sets.row(id)?.overdue?.missed == newly_missed(before, was))
+  }
+}
+
+spec fn only_logs_lapses(before: State, after: State, tx: Tx) -> Bool {
+  every key: Text {
+    if new_entry(before, after, key) is some(entry) {
+      entry.event is :overdue
+        and entry.set_id is some(id)
+        and is_marked(before, after, id)
+        and after.sets.row(id)?.overdue is some(lapse)
+        and entry.note == log_notes.lapse_note(lapse.missed)
+        and (entry.at == tx.now or entry.at == end_of(lapse.missed))
+    }
   }
 }
 

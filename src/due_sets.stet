@@ -6,6 +6,7 @@ import server/backend { Tx }
 import ../share/condition { Status }
 import ../share/readiness { Effect }
 import ./access
+import ./batches { is_batch }
 import ./bench
 import ./breathing_set { BreathingSet, Job, SetNumber }
 import ./brief { is_due_set, is_fit, ready_sets, teams_if, true_status, true_teams }
@@ -138,6 +139,7 @@ spec fn suits_rules(before: State, after: State) -> Bool {
         and has_left_rack(before, after, id)
         and before.sets.row(id) is some(was)
         and entry.event == (if is_fit(was) { :minor_work_started } else { :repair_started })
+        and (not is_fit(was) or true_teams(after) >= after.minimum)
         and ((entry.teams_before == true_teams(before) and entry.teams_after == true_teams(after))
           or any other: Text { other != id and has_left_rack(before, after, other) })
     }
@@ -148,30 +150,29 @@ spec fn has_left_rack(before: State, after: State, id: Text) -> Bool {
   before.sets.row(id) is some(was) and was.job is none and after.sets.row(id)?.job is not none
 }
 
+// Whether just these sets have ceased to count, and any minor work among them left the minimum.
+spec fn counts_without(before: State, after: State, model_id: Text, sets: [DueSet]) -> Bool {
+  (every id: Text {
+    ready_sets(after, id)
+      == ready_sets(before, id) - (if id == model_id { minor_job_count(sets) } else { 0 })
+  })
+    and true_teams(after) == teams_without(before, model_id, sets)
+    and (minor_job_count(sets) == 0 or true_teams(after) >= after.minimum)
+}
+
 pub fn take_all(edit db: State, edit tx: Tx, shown: DueSets) {
   proved require is_true(db, shown)
   claim succeeds and has_taken(old db, db, tx, shown, shown.sets.size)
   claim succeeds and has_logged(old db, db, tx, shown, shown.sets.size)
   claim succeeds and true_teams(db) == shown.effect.after
-  claim succeeds and (minor_job_count(shown.sets) == 0 or true_teams(db) >= db.minimum)
-  claim succeeds and suits_rules(old db, db)
+  claim succeeds and counts_without(old db, db, shown.model_id, shown.sets)
+  claim succeeds and is_batch(old db, db, old tx, tx) and suits_rules(old db, db)
 
   for done, due in shown.sets {
-    invariant identical(db.models, old db.models) and identical(db.names, old db.names)
-    invariant db.team_size == old db.team_size and db.minimum == old db.minimum
-    invariant db.today == old db.today
-    invariant tx.user_id == old tx.user_id and tx.role == old tx.role and tx.now == old tx.now
-    invariant db.sets.has_same_origin(old db.sets) and db.log.has_same_origin(old db.log)
+    invariant is_batch(old db, db, old tx, tx)
     invariant has_taken(old db, db, tx, shown, done)
     invariant has_logged(old db, db, tx, shown, done)
-    invariant every id: Text {
-      ready_sets(db, id)
-        == ready_sets(old db, id)
-          - (if id == shown.model_id { minor_job_count(shown.sets[..done]) } else { 0 })
-    }
-
-    invariant true_teams(db) == teams_without(old db, shown.model_id, shown.sets[..done])
-    invariant minor_job_count(shown.sets[..done]) == 0 or true_teams(db) >= db.minimum
+    invariant counts_without(old db, db, shown.model_id, shown.sets[..done])
     invariant suits_rules(old db, db)
     invariant true_teams(db) == true_teams(old db) or any id: Text { has_left_rack(old db, db, id) }
 

@@ -3,6 +3,7 @@ import calls { Edit, Seen }
 import server/backend { Now, Staff, Tx }
 import ../share/readiness { Effect }
 import ./access
+import ./batches { is_batch, new_entry }
 import ./breathing_set { BreathingSet, Note, SetNumber }
 import ./brief { true_teams }
 import ./calendar
@@ -36,43 +37,35 @@ export mutation add(
   _ = access.model(db, model_id)
   var ids = List<Text>()
   for number in new_numbers(db, numbers) {
-    // For the proofs of `State.rules`: the loop only adds sets on the rack, and their log entries.
-    invariant identical(db.models, old db.models) and identical(db.names, old db.names)
-    invariant tx.user_id == old tx.user_id and tx.role == old tx.role and tx.now == old tx.now
-    invariant every id: Text {
-      identical(db.sets.row(id), (old db).sets.row(id))
-        or ((old db).sets.row(id) is none
-          and db.sets.row(id) is some(set)
-          and set.job is none
-          and set.model_id == model_id)
-    }
-
-    invariant every id: Text {
-      identical(db.log.row(id), (old db).log.row(id))
-        or ((old db).log.row(id) is none
-          and db.log.row(id) is some(entry)
-          and entry.author_id == tx.user_id
-          and entry.at == tx.now
-          and entry.minimum == db.minimum
-          and entry.event is :added
-          and entry.set_id is some(set_id)
-          and (old db).sets.row(set_id) is none
-          and db.sets.row(set_id) is not none)
-    }
-
-    // Each new set has an entry, and the policy needs none.
-    invariant db.log.has_same_origin(old db.log)
-    invariant db.team_size == old db.team_size and db.minimum == old db.minimum
-    invariant every id: Text {
-      identical(db.sets.row(id), (old db).sets.row(id)) or any key: Text {
-        (old db).log.row(key) is none and db.log.row(key) is some(entry) and entry.set_id == id
-      }
-    }
+    invariant is_batch(old db, db, old tx, tx)
+    invariant only_adds_sets(old db, db, model_id) and only_logs_additions(old db, db, tx)
 
     ids.push(logbook.add_set(edit db, edit tx, BreathingSet { number, model_id }))
   }
 
   ids
+}
+
+spec fn only_adds_sets(before: State, after: State, model_id: Text) -> Bool {
+  every id: Text {
+    identical(after.sets.row(id), before.sets.row(id))
+      or (before.sets.row(id) is none
+        and after.sets.row(id) is some(set)
+        and set.job is none
+        and set.model_id == model_id)
+  }
+}
+
+spec fn only_logs_additions(before: State, after: State, tx: Tx) -> Bool {
+  every key: Text {
+    if new_entry(before, after, key) is some(entry) {
+      entry.event is :added
+        and entry.at == tx.now
+        and entry.set_id is some(id)
+        and before.sets.row(id) is none
+        and after.sets.row(id) is not none
+    }
+  }
 }
 
 fn new_numbers(db: State, typed: Str) -> List<SetNumber> {

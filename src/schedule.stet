@@ -4,6 +4,7 @@ import time { Date }
 import server/backend { Now, Staff, Tx }
 import ../share/service { Interval }
 import ./access
+import ./batches { is_batch, new_entry }
 import ./breathing_set { BreathingSet }
 import ./calendar
 import ./history
@@ -124,59 +125,15 @@ export mutation set_last_service(
     }
   }
 
-  // Each of those sets has the date, and no other's changes.
-  claim if succeeds {
-    every id: Text {
-      db.sets.row(id)?.last_service
-        == (if sets.any(dated => dated.id == id) {
-          day
-        } else {
-          (old db).sets.row(id)?.last_service
-        })
-    }
-  }
+  claim if succeeds { has_dated_just(old db, db, sets, day) }
 
   calendar.check_current(db, tx.now)
   check_unchanged(db, sets)
   impact.check_shown(shown, date_impact(db, sets, day))
   for done, dated in sets {
-    invariant every id: Text {
-      db.sets.row(id)?.last_service
-        == (if sets[..done].any(it => it.id == id) {
-          day
-        } else {
-          (old db).sets.row(id)?.last_service
-        })
-    }
-
-    // For the proofs of `State.rules`: the loop only dates sets that it may, and logs each.
-    invariant identical(db.models, old db.models) and identical(db.names, old db.names)
-    invariant db.team_size == old db.team_size and db.minimum == old db.minimum
-    invariant db.today == old db.today
-    invariant tx.user_id == old tx.user_id and tx.role == old tx.role and tx.now == old tx.now
-    invariant db.sets.has_same_origin(old db.sets) and db.log.has_same_origin(old db.log)
-    invariant every id: Text {
-      identical(db.sets.row(id), (old db).sets.row(id)) or is_dated(old db, db, id, day)
-    }
-
-    invariant every id: Text {
-      identical(db.sets.row(id), (old db).sets.row(id)) or any key: Text {
-        (old db).log.row(key) is none and db.log.row(key) is some(entry) and entry.set_id == id
-      }
-    }
-
-    invariant every key: Text {
-      identical(db.log.row(key), (old db).log.row(key))
-        or ((old db).log.row(key) is none
-          and db.log.row(key) is some(entry)
-          and entry.author_id == tx.user_id
-          and entry.at == tx.now
-          and entry.minimum == db.minimum
-          and entry.event is :last_service_set
-          and entry.set_id is some(id)
-          and is_dated(old db, db, id, day)
-          and entry.note == log_notes.date_note((old db).sets.row(id)?.last_service, day))
-    }
+    invariant is_batch(old db, db, old tx, tx)
+    invariant only_dates_sets(old db, db, day) and only_logs_dates(old db, db, tx, day)
+    invariant has_dated_just(old db, db, sets[..done], day)
 
     (was, set) = (access.set(db, dated.id).last_service, with_date(db, dated.id, day))
     if set.last_service == was { continue }
@@ -185,6 +142,32 @@ export mutation set_last_service(
   }
 
   calendar.mark_overdue(edit db, edit tx, :at_once)
+}
+
+// Whether each of these sets has the date, and no other's has changed.
+spec fn has_dated_just(before: State, after: State, sets: [Dated], day: Date) -> Bool {
+  every id: Text {
+    after.sets.row(id)?.last_service
+      == (if sets.any(dated => dated.id == id) { day } else { before.sets.row(id)?.last_service })
+  }
+}
+
+spec fn only_dates_sets(before: State, after: State, day: Date) -> Bool {
+  every id: Text {
+    identical(after.sets.row(id), before.sets.row(id)) or is_dated(before, after, id, day)
+  }
+}
+
+spec fn only_logs_dates(before: State, after: State, tx: Tx, day: Date) -> Bool {
+  every key: Text {
+    if new_entry(before, after, key) is some(entry) {
+      entry.event is :last_service_set
+        and entry.at == tx.now
+        and entry.set_id is some(id)
+        and is_dated(before, after, id, day)
+        and entry.note == log_notes.date_note(before.sets.row(id)?.last_service, day)
+    }
+  }
 }
 
 spec fn is_dated(before: State, after: State, id: Text, day: Date) -> Bool {
