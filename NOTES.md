@@ -24,10 +24,10 @@
    signed it in. No new interval, date or model makes it count.
 10. Recording work again never makes its service later. A service's day is the earliest on which a
     record included it since the set left the rack, whatever was sent back, reopened or taken over.
-11. Every change to a set, an interval, the minimum, the team size or a name has its own entry in
-    the log, even in a batch. It says what happened, and has the true teams before and after. It's
-    in the name of whoever made the change, and what midnight does is in no person's. The log is
-    never rewritten.
+11. Every change to a set, an interval, the minimum or the team size is logged, and so is every
+    renaming. Each set in a batch has its own entry. An entry says what happened, and has the true
+    teams before and after. It's in the name of whoever made the change, and what midnight does is
+    in no person's. The log is never rewritten.
 12. The desk lists every set that needs work. A repair that would complete another team is never
     below one that wouldn't, and a minor job is said to wait just when the bench would refuse it for
     the minimum.
@@ -52,11 +52,11 @@
 ## Other rules
 
 ### Teams and the register
-- A new brigade starts with five sets to a team, for every model, and a minimum of two teams.
+- There's one team size, for every model.
 - The chief may raise the minimum above what the brigade has. Work that's already on the bench goes
   on. While the brigade is below the minimum, a spare's minor work waits too.
-- The minimum doesn't stop the chief from retiring a set or correcting its model. A set is never
-  deleted, and the page takes no reports on one that's retired.
+- The minimum doesn't stop the chief from retiring a set or correcting its model. The page takes no
+  reports on one that's retired.
 - A new set counts at once. Up to 200 can be added at a time, and either all are added or none.
 - With several models, none is chosen until the chief picks one, for each batch. Before anything is
   saved, the chief is shown the model, how many sets and every number as it will be saved, and
@@ -66,7 +66,6 @@
 - A model can be removed only if it has no sets.
 
 ### People
-- Nobody joins by themselves. The chief invites each person.
 - An invitation or a renaming is refused if it gives someone another person's name, compared as set
   numbers are. Invited and disabled people count. People who share a name in older data may keep it.
 - The renaming of a person or a model is logged with the old name and the new, and the log then
@@ -75,8 +74,6 @@
 - A chief who is added by ADMIN_EMAIL is called "Chief", or "Chief 2" and so on if that's taken.
 
 ### Reports and the bench
-- A report is always believed, even if its author then takes the set.
-- Reports aren't limited in number.
 - A report, a record of work or a reason has up to 500 characters.
 - A mechanic may take over a set from another's bench, and may always take back one that they've
   already had during this job.
@@ -96,9 +93,7 @@
   set with the oldest open "unusable" report. An overdue set is listed as if it had been reported
   unusable when it became overdue. A set whose recorded work leaves it unusable or overdue isn't
   being seen to.
-- Minor jobs that cost no team are listed first, and those that must wait last, as one group,
-  whether or not they'd cost a team. Each is judged as if it were the next to start. In each group,
-  sets that are due soon come first, earliest date first.
+- Each minor job is judged as if it were the next to start.
 - A "What if" step leaves the plan for good once it has come true, which is when its set counts
   again, or stops counting. A sign-in that leaves the set unusable or overdue doesn't make "Get back"
   true.
@@ -129,9 +124,10 @@
   model or a return, or of the signer of a service that was already too old.
 - A server that was off catches up before it serves, and dates each entry at the midnight that it
   missed. Until a new day has been saved, the screens and the chart already show it, but nothing
-  that depends on a date is decided. Reports are still taken.
-- An overdue set that's also unusable or in the workshop has that as its status, which the list of
-  sets filters by, and is marked "Service overdue" beside it.
+  that depends on a date is decided. Reports are still taken, and logged with the earlier day's
+  teams.
+- An overdue set that's also unusable, in the workshop or retired has that as its status, and is
+  marked "Service overdue" beside it.
 - A retired set doesn't become overdue until it returns. One that was overdue already stays so.
 - A record of work says whether it included the periodic service. Any job may, early too. The form
   always starts unticked, and shows the day that the service would keep from an earlier record.
@@ -140,10 +136,9 @@
   date has passed too.
 - If a new interval, date or model would make sets overdue, the chief is first shown which, and the
   teams before and after, and confirms or goes back. It's refused if those have changed since.
-- The outlook has today and the next 30 days, if no more work is done, so a set that's in the
-  workshop never comes back in it. The desk warns of the first day that takes the teams below the
-  minimum, and names the sets that run out by then. It gives no such warning while the brigade is
-  already below the minimum.
+- The outlook starts today. A set that's in the workshop never comes back in it.
+- The desk warns of the first day that takes the teams below the minimum, and names the sets that
+  run out by then. It gives no such warning while the brigade is already below the minimum.
 
 ### Taking due sets together
 - A due set isn't retired or in the workshop, and is overdue, or due for service today or in the
