@@ -95,8 +95,8 @@
   being seen to.
 - Each minor job is judged as if it were the next to start.
 - A "What if" step leaves the plan for good once it has come true, which is when its set counts
-  again, or stops counting. A sign-in that leaves the set unusable or overdue doesn't make "Get back"
-  true.
+  again, or stops counting. A sign-in that leaves the set unusable or overdue doesn't make
+  "Get back" true.
 - The chart covers the last two weeks, or the time since the first entry if that's less. Setting up
   counts as time below the minimum, but sets that are added together are one change. A shortfall
   with no length is "less than a minute".

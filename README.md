@@ -11,7 +11,7 @@ The desk is a web app, written in Stet. You need `stet`, and Node 22.15 or later
 
     ADMIN_EMAIL=chief@example.com ADMIN_PASSWORD=a-password stet run --watch
 
-Open http://127.0.0.1:8081 and sign in with that address and password, as the chief. Nobody joins by themselves, so the chief invites everyone else. `stet run` prints each invitation's link in the terminal, in place of mailing it.
+Open http://127.0.0.1:8081 and sign in with that address and password, as the chief. Nobody joins by themselves, so the chief invites everyone else. `stet run` prints each invitation's link in the terminal, in place of mailing it. The link has port 8080, which serves the same desk.
 
 ### A first repair
 A new brigade has no sets, five sets to a team, and a minimum of two teams. Follow these steps in one browser, and look at Desk after each. To become someone else, open their link, type a password, press "Set password" and "Sign in with it", and sign in with their address.
